@@ -1,0 +1,48 @@
+# Notes
+
+## Open questions
+The brief is silent on these. Each says what the app does today.
+
+- **May a roll be measured after the customer has accepted?** No. A later measurement could put a kept roll outside the limits of a deal that's already made, so acceptance closes the order.
+- **What if two groups keep the same meters?** The one with more rolls stays, then the one that's closer to the approved shade, and then the darker one, since a light roll is easier to redye.
+- **Is a disputed offer "unaccepted"?** Yes. A new measurement cancels it, and until then the customer can still change their mind and accept it.
+- **May a manager take back more rolls, as a goodwill gesture?** Not by hand. An offer is always the app's group. A manager can tighten the order's limits, which the customer sees.
+- **Do customers see the measurements?** Yes, on their own orders, with who took them. Only the notes are hidden.
+
+## Rules that must always hold
+
+### Who may see and do what
+| Who | Sees | Does |
+|-|-|-|
+| A customer | Their own company's orders, without the dye house's notes | Complains about an order, and accepts or disputes an offer |
+| A technician | Every order and its notes | Enters orders, logs complaints, measures rolls, writes notes, and checks rolls back in |
+| A manager | The same, and everyone's accounts | All that a technician does. Makes and withdraws offers, corrects and deletes orders, adds customers, and says who works for each |
+| An admin | The same | All that a manager does, and gives out roles |
+| Someone who has joined, but has no company yet | No orders | Waits for a manager |
+
+### The rolls that stay
+1. Every kept roll is within the allowed distance of the approved shade.
+2. No two kept rolls differ by more than the allowed spread.
+3. No other group that meets those two rules keeps more meters.
+4. Every roll either stays or comes back, and never both.
+
+### Offers
+5. Only a manager makes an offer, and only once every roll has been measured.
+6. A new measurement cancels an offer that hasn't been accepted. So does a change to the order's rolls or limits.
+7. Only someone who works for the order's customer can accept or dispute its offer. The dye house never answers for them.
+8. Nobody makes or answers an offer that's different from the one on their screen.
+9. An accepted offer is final. Its rolls, measurements and limits never change.
+10. Only a roll that the customer agreed to send back can be checked in.
+
+### Records
+11. Customers see only their own orders, and can't tell which others exist.
+12. Customers never see the dye house's notes, or that there are any.
+13. An order never moves to another customer, and its history is never rewritten.
+14. An order that has had an offer is never deleted.
+
+## Other rules
+- A measurement is a whole number from -999 to 999. Plus is lighter than the approved shade, and minus is darker.
+- A roll that's exactly at a limit is within it.
+- Measuring a roll again counts as a new measurement, even if the number is the same.
+- An order has 1 to 300 rolls, each with its own label, and a length in meters with at most one decimal.
+- An order's number is kept in capitals, and can't be changed.
