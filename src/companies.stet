@@ -1,0 +1,47 @@
+// The garment makers that the dye house delivers to. The page calls them customers.
+import calls { Edit }
+import unicode
+import server/backend { Staff, Tx }
+import ./access
+import ./state { Company, State }
+
+pub type CompanyName = state.CompanyName
+
+pub data ListedCompany { key id: Text, name: CompanyName }
+
+export query list(_: Staff, db: State) -> List<ListedCompany> {
+  everyone = db.companies.all().map(row => ListedCompany { id: row.key(), name: row.value().name })
+  everyone.sorted_by(company => unicode.name_key(company.name))
+}
+
+export mutation add(_: Staff, edit db: State, edit tx: Tx, name: CompanyName) -> Text {
+  access.check_manager(tx)
+  id = tx.new_id()
+  check_name_is_free(db, id, name)
+  db.companies.insert(id, Company { name })
+  id
+}
+
+export mutation rename(
+  _: Staff,
+  edit db: State,
+  edit tx: Tx,
+  id: Text,
+  change: Edit<CompanyName>,
+) -> CompanyName {
+  access.check_manager(tx)
+  saved = db.companies.get(id) else fail calls.not_found("There's no such customer.")
+  name = change.over(saved.name)
+  check_name_is_free(db, id, name)
+  db.companies.put(id, Company { name })
+  name
+}
+
+// With two customers of one name, an order could be shown to the wrong one.
+fn check_name_is_free(db: State, id: Str, name: Str) {
+  for row in db.companies.all() {
+    if row.key() != id and unicode.name_key(row.value().name) == unicode.name_key(name) {
+      fail calls.invalid("There's already a customer with that name.", field: "name")
+    }
+  }
+}

@@ -1,0 +1,39 @@
+import test_tabs { css }
+import server/scenarios
+import ./account { joined, signed_in }
+import ./main { play }
+import ./people { invited }
+
+test "a manager adds customers and renames one, but never to a name that's taken"
+    with scenarios, test_tabs {
+  play(() => {
+    tab = invited("mia", :manager).0.open_tab("/customers")
+    expect tab.is_visible("Add your first customer, and then enter their orders.")
+    for name in ["Weft & Co", "alder Shirts", "WEFT & CO"] {
+      tab.type("New customer", name)
+      tab.click("Add")
+    }
+
+    expect tab.is_visible("There's already a customer with that name.")
+    tab.click("Rename alder Shirts")
+    tab.type("Name", "weft & co")
+    tab.click("Save")
+    expect tab.has_text(css("li"), "There's already a customer with that name.")
+    tab.type("Name", "Alder Shirts")
+    tab.click("Save")
+    expect tab.texts(css("li strong")) == ["Alder Shirts", "Weft & Co"]
+  })
+}
+
+test "a technician can list the customers but not add one, and a customer can do neither"
+    with scenarios {
+  play(() => {
+    (tom, ann) = (invited("tom", :technician).0, joined("ann"))
+    _ = signed_in("admin").send(Server.companies.add("Alder"))
+    expect tom.send(Server.companies.list()).size == 1
+    expect tom.send(Server.companies.add("Birch")) fails e
+      and e.message == "Only a manager can do that."
+    expect ann.send(Server.companies.list()) fails e and e.kind is :forbidden
+    expect ann.send(Server.companies.add("Birch")) fails e and e.kind is :forbidden
+  })
+}
