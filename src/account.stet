@@ -3,6 +3,7 @@ import calls
 import server/backend { Password, Session, User }
 import ../share/joining { anyone_may_join }
 import ./account_mail
+import ./companies
 import ./roles
 import ./roles { Role }
 import ./state { database, State }
@@ -12,12 +13,13 @@ pub type UserName = state.UserName
 pub fn name_of(db: State, user_id: Str) -> Text { db.names.get(user_id) else "" }
 
 // Who is signed in. The page chooses its menus by this, and the server checks each call anyway.
-pub data Me { name: Text, role: Role, is_staff: Bool, is_manager: Bool }
+pub data Me { name: Text, role: Role, company: Text?, is_staff: Bool, is_manager: Bool }
 
 export query me(user: User, db: State) -> Me {
   Me {
     name: name_of(db, user.id),
     role: roles.with_rank(user.role),
+    company: db.employers.get(user.id).map(id => companies.name_of(db, id)),
     is_staff: user.role >= Role.technician.rank(),
     is_manager: user.role >= Role.manager.rank(),
   }

@@ -9,6 +9,16 @@ pub type CompanyName = state.CompanyName
 
 pub data ListedCompany { key id: Text, name: CompanyName }
 
+pub fn name_of(db: State, id: Str) -> Text {
+  db.companies.get(id)?.name else panic("a company is never removed")
+}
+
+pub fn check_exists(db: State, id: Str) {
+  if not db.companies.has(id) {
+    fail calls.invalid("Choose a customer.", field: "company_id")
+  }
+}
+
 export query list(_: Staff, db: State) -> List<ListedCompany> {
   everyone = db.companies.all().map(row => ListedCompany { id: row.key(), name: row.value().name })
   everyone.sorted_by(company => unicode.name_key(company.name))

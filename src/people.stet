@@ -4,12 +4,16 @@
 //
 // Nothing here sets a password or an address, since whoever can do that can sign in as anyone, and
 // read what's private to them. People choose their own passwords, by a link that's mailed to them.
+import calls { Edit }
+import fields
 import server/backend { After, Staff, Tx }
 import server/members
 import server/password_reset
+import ./access
 import ./account
 import ./account { UserName }
 import ./account_mail
+import ./companies
 import ./roles
 import ./roles { Role }
 import ./state { database, State }
@@ -31,23 +35,34 @@ pub data Person {
   name: Text,
   email: Text,
   role: Role,
+  company_id: Text?,
+  company: Text?,
   is_invited: Bool,
   is_disabled: Bool,
   may_change: Bool,
 }
 
+pub Person is fields.Fields
+
 export query list(staff: Staff) -> List<Person> {
   roles.check_at_least(staff.role, :manager)
-  database.members().list().items.map(member => Person {
+  database.members().list().items.map(member => describe(database.state(), staff, member))
+}
+
+fn describe(db: State, staff: Staff, member: members.Member) -> Person {
+  company_id = db.employers.get(member.id)
+  Person {
     id: member.id,
-    name: account.name_of(database.state(), member.id),
+    name: account.name_of(db, member.id),
     email: member.name,
     role: roles.with_rank(member.role),
+    company_id,
+    company: company_id.map(id => companies.name_of(db, id)),
     is_invited: member.invited,
     is_disabled: member.disabled,
     may_change: member.role < staff.role
       or (member.role == staff.role and staff.role >= Role.admin.rank() and member.id != staff.id),
-  })
+  }
 }
 
 // Adds a member, and mails them a link. Until they've used it, inviting them again sends a new one.
@@ -58,28 +73,56 @@ export mutation invite(
   name: UserName,
   email: Text,
   role: Role,
+  company_id: Text? = none,
 ) -> After<Invitation, ()> {
   roles.check_at_least(staff.role, :manager)
   account_mail.check_can_send()
-  After(Invitation { name, email, role })
+  After(Invitation { name, email, role, company_id })
 }
 
-data Invitation { name: UserName, email: Text, role: Role }
+data Invitation { name: UserName, email: Text, role: Role, company_id: Text? }
 
 Invitation is backend.Change {
   fn save(self, staff: Staff, edit db: State, edit tx: Tx) {
-    roles.check_at_least(staff.role, if @role is :customer { :manager } else { :admin })
+    access.check_manager(tx)
+    if @role is not :customer { roles.check_at_least(staff.role, :admin) }
     member = password_reset.invite(edit tx, @email, members.as_staff(staff), database)
     members.set_role(edit tx, member.id, @role.rank(), members.as_staff(staff), database)
     db.names.put(member.id, @name)
+    set_employer(edit db, member.id, @company_id)
   }
+}
+
+// Says whose orders this person sees. With no company, they see none.
+export mutation set_company(
+  _: Staff,
+  edit db: State,
+  edit tx: Tx,
+  id: Text,
+  change: Edit<Text?>,
+) -> Text? {
+  access.check_manager(tx)
+  if not db.names.has(id) {
+    fail calls.not_found("That person no longer has an account.")
+  }
+
+  company_id = change.over(db.employers.get(id))
+  set_employer(edit db, id, company_id)
+  company_id
+}
+
+fn set_employer(edit db: State, user_id: Str, company_id: Text?) {
+  id = company_id else return db.employers.remove(user_id)
+  companies.check_exists(db, id)
+  db.employers.put(user_id, id)
 }
 
 // Removes someone who hasn't accepted, which ends their link and frees their address.
 export mutation withdraw(staff: Staff, edit db: State, edit tx: Tx, id: Text) {
-  roles.check_at_least(staff.role, :manager)
+  access.check_manager(tx)
   members.withdraw_invitation(edit tx, id, members.as_staff(staff), database)
   db.names.remove(id)
+  db.employers.remove(id)
 }
 
 export mutation set_role(staff: Staff, edit _db: State, edit tx: Tx, id: Text, role: Role) {
@@ -95,7 +138,7 @@ export mutation set_disabled(
   id: Text,
   is_disabled: Bool,
 ) {
-  roles.check_at_least(staff.role, :manager)
+  access.check_manager(tx)
   if is_disabled {
     members.disable(edit tx, id, members.as_staff(staff), database)
   } else {

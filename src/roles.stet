@@ -3,7 +3,12 @@
 // `User` refuses anyone below a technician.
 import calls
 
-pub type Role = customer | technician | manager | admin
+pub table Role | label: Str {
+  customer     | "Customer"
+  technician   | "Technician"
+  manager      | "Manager"
+  admin        | "Admin"
+}
 
 // The gaps are for roles that are added later, since a saved rank can't change its meaning.
 pub table Role.rank(self) -> Int {

@@ -19,6 +19,9 @@ pub type State {
   // By user id. Show these to others, and not email addresses.
   pub names: store.Table<Text, UserName> = store.Table(),
   pub companies: store.Table<Text, Company> = store.Table(),  // by id
+
+  // The id of the company that each person works for, by their user id.
+  pub employers: store.Table<Text, Text> = store.Table(),
 }
 
 pub State is store.Tables
@@ -44,7 +47,7 @@ pub State is saved_state.Stored {
   // This runs after every change, whichever mutation, job or sign-up made it. If a rule is broken,
   // nothing is saved. Each `proved require` has `stet prove` show that no mutation breaks its rule.
   fn rules(before: State, after: State, edit tx: saved_state.Tx) {
-    State { names, companies } = after
+    State { names, companies, employers } = after
     is_manager = tx.role >= Role.manager.rank()
 
     only_own_name = names.all_changes(before.names, (member_id, _, _) => member_id == tx.user_id)
@@ -53,5 +56,9 @@ pub State is saved_state.Stored {
     only_managers = companies.all_changes(before.companies, (_, _, _) => is_manager)
     kept_companies = tx.keeps_rule("only a manager can add or rename a customer", only_managers)
     proved require kept_companies
+
+    managers_link = employers.all_changes(before.employers, (_, _, _) => is_manager)
+    kept_employers = tx.keeps_rule("only a manager says who works for a customer", managers_link)
+    proved require kept_employers
   }
 }

@@ -21,3 +21,8 @@ test "only a manager can add or rename a customer" {
   expect is_allowed("mia", :manager, db => db.companies.put("birch", company))
   expect not is_allowed("tom", :technician, db => db.companies.put("birch", company))
 }
+
+test "only a manager says who works for a customer" {
+  expect is_allowed("mia", :manager, db => db.employers.put("ann", "birch"))
+  expect not is_allowed("ann", each(:customer, :technician), db => db.employers.put("ann", "birch"))
+}
