@@ -1,0 +1,33 @@
+fn mistake_in(text: Str) -> Text {
+  _ = read(text) catch Mistake(mistake) { return mistake.message }
+  ""
+}
+
+test "it reads what's typed, and what's pasted from a spreadsheet" {
+  text = "A1 52.5\r\n\n  Lot 7 B\t48,5 \nC\t60.00\n"
+  expect write(read(text)) == "A1 52.5\nLot 7 B 48.5\nC 60.0"
+}
+
+test "a length that's out of range or could be misread is refused" {
+  length = each("0", "-5", "10000", "1,200", "1.200", "52.55", "50m", "1e3")
+  expect mistake_in("A1 50\n\nA2 {length}").starts_with("Line 3: give a length from")
+}
+
+test "each other mistake is explained" {
+  expect mistake_in(" \n") == "List at least one roll."
+  expect mistake_in("52.5") == "Line 1: give a label and then a length, as in “A1 52.5”."
+  expect mistake_in("A1 50\na1 60") == "Line 2: roll a1 is listed twice."
+  expect mistake_in("{"x".repeat(21)} 50") == "Line 1: keep the label to 20 characters."
+}
+
+test "an order has up to 300 rolls" {
+  lines = List.filled_by(301, i => "R{i} 50")
+  expect read(lines[..300].join("\n")).size == 300
+  expect mistake_in(lines.join("\n")) == "An order can have up to 300 rolls."
+}
+
+test "whatever it reads, it can write and read again" (lines: List<(Text, Length)>) {
+  text = lines.map(((label, meters)) => "{label} {meters}").join("\n")
+  listed = read(text) catch _ { return }
+  expect read(write(listed)) == listed
+}
