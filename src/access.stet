@@ -1,6 +1,57 @@
 // Who may see and do what. Queries and mutations get their rows from these functions, and don't
 // test the user themselves.
-import server/backend { Tx }
+import calls
+import server/backend { Tx, User }
+import server/private_rows { Private }
+import ./order { Order }
 import ./roles
+import ./roles { Role }
+import ./state { State }
+
+// Whoever is asking. Only this module can make one, so an export can't ask as someone else.
+pub check Viewer { rank: Int, company_id: Text? }
+
+pub fn viewer(db: State, user: User) -> Viewer {
+  claim result.rank == user.role and result.company_id == db.employers.row(user.id)
+
+  Viewer { rank: user.role, company_id: db.employers.get(user.id) }
+}
+
+fn Viewer.is_staff(self) -> Bool { @rank >= Role.technician.rank() }
 
 pub fn check_manager(tx: Tx) { roles.check_at_least(tx.role, :manager) }
+
+// ## Orders
+
+// An order's owner is the company that it was delivered to.
+pub fn open_order(asker: Viewer, stored: Private<Order>) -> read Order? {
+  from stored
+
+  claim (result is not none)
+    == (asker.rank >= Role.technician.rank() or asker.company_id == some(stored.owner))
+
+  reads_for = if asker.is_staff() { stored.owner } else { try asker.company_id }
+  stored.read(private_rows.read_as(reads_for))
+}
+
+pub data Found { number: Text, company_id: Text, order: Order }
+
+// Someone else's order gets the same answer as one that doesn't exist.
+pub fn find_order(db: State, asker: Viewer, number: Str) -> Found {
+  if db.orders.get(number) is some(stored) and open_order(asker, stored) is some(order) {
+    return Found { number, company_id: stored.owner, order }
+  }
+
+  fail calls.not_found("You have no order with that number.")
+}
+
+pub fn visible_orders(db: State, asker: Viewer) -> List<Found> {
+  numbers = if asker.is_staff() {
+    db.orders.all().keys()
+  } else {
+    company_id = asker.company_id else return []
+    db.orders.all_with_key(it => it.company, company_id).keys()
+  }
+
+  numbers.map(number => find_order(db, asker, number))
+}

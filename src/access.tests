@@ -1,9 +1,14 @@
+import calls { Edit }
 import server/access_test { Customer }
-import server/scenarios { anonymous }
+import server/scenarios { TestClient, anonymous }
 import server/two_worlds
 import ./account { joined, signed_in }
+import ./desk { navy_poplin, open_desk }
 import ./main { play }
+import ./order { OrderNumber }
 import ./people { invited }
+import ./order_entry
+import ./companies
 
 // This fails if a user can see or change what's another's, or use what's only for staff. It finds
 // each export by itself.
@@ -27,7 +32,26 @@ test "only staff can tell what a member's email address is" with scenarios {
       () => admin.post_call(Server.people.invite("Ann", "ann@example.com", :customer)),
       () => admin.post_call(Server.people.invite("Ann", "amy@example.com", :customer)),
     )
+    try_staff_writes(bo, "N-1")
   })
+}
+
+test "a customer can't tell that another has an order" with scenarios {
+  set_time_limit(5m)
+  two_worlds.run(play, worlds => {
+    desk = open_desk()
+    _ = worlds.secretly(
+      owner: desk.tom,
+      outsiders: [desk.ann, joined("mal"), anonymous()],
+      () => desk.tom.post_call(Server.order_entry.add(navy_poplin, "N-2", desk.birch)),
+    )
+    try_staff_writes(desk.ann, "N-2")
+  })
+}
+
+// two_worlds can't make these up, so the scenes send them, and it compares the refusals.
+fn try_staff_writes(outsider: TestClient, number: OrderNumber) {
+  _ = outsider.post_call(Server.order_entry.add(navy_poplin, number, ""))
 }
 
 // List what a lower role may use after `except`, so that a route that's added later is refused too.
@@ -38,23 +62,37 @@ const only_for_admins = """
 
 const not_for_technicians = "/_calls/people/* /_calls/companies/* except /_calls/companies/list"
 
-// This is called for each of two users, on one server. If the test can't make an export work, it
-// prints a line to add here, and a release waits for that.
+// This is called for each of two companies, on one server. If the test can't make an export work,
+// it prints a line to add here.
 fn set_up_users(name: Str) -> Customer {
-  (user, signed_out, admin) = (joined(name), joined("old-{name}"), signed_in("admin"))
+  (signed_out, admin) = (joined("old-{name}"), signed_in("admin"))
   expect signed_out.post("/_calls/sign_out", "").status() == 204
-  ((manager, _), (leaver, leaver_id)) =
-    (invited("manager-{name}", :manager), invited("left-{name}", :manager))
+  company_id = admin.send(Server.companies.add("{name} garments"))
+  (buyer, _) = invited(name, :customer, company_id)
+  (leaver, leaver_id) = invited("left-{name}", :customer, company_id)
+  (manager, _) = invited("manager-{name}", :manager)
   (technician, _) = invited("technician-{name}", :technician)
+  add_orders(name, company_id, manager)
   Customer {
-    people: [user],
-    staff: [copy admin, copy manager, copy technician],  // They may see every user's data.
-    staff_only: ["/_calls/people/*", "/_calls/companies/*"],
+    people: [buyer],
+    staff: [copy admin, copy manager, copy technician],  // They may see every customer's data.
+    staff_only: ["/_calls/people/*", "/_calls/companies/*", "/_calls/order_entry/*"],
     refused: [
       (signed_out, "/_calls/account/me"),
       (manager, only_for_admins),
       (technician, not_for_technicians),
     ],
-    leavers: [(leaver, admin.new_call(Server.people.set_disabled(leaver_id, true)))],
+    leavers: [
+      (
+        leaver,
+        admin.new_call(Server.people.set_company(leaver_id, Edit.of(some(company_id), none))),
+      ),
+    ],
   }
+}
+
+fn add_orders(name: Str, company_id: Str, manager: TestClient) {
+  var particulars = copy navy_poplin
+  particulars.fabric.name = "{name} poplin"
+  _ = manager.send(Server.order_entry.add(particulars, "{name}-1", company_id))
 }

@@ -1,8 +1,10 @@
 // What the server saves, and the rules that it follows. Rows are held in memory, and each change is
 // synced to a log on disk before the reply is sent.
 import server/members
+import server/private_rows { Private }
 import server/saved_state
 import server/store
+import ./order { Order }
 import ./roles { Role }
 
 // A form shows the message that follows each `where`.
@@ -15,6 +17,12 @@ pub type CompanyName = Text
 // A garment maker that the dye house delivers to.
 pub data Company { name: CompanyName }
 
+pub data OrderIndexes { company: store.Index<Text> }
+
+pub OrderIndexes is store.Indexes<Text, Private<Order>> {
+  fn add_keys(edit self, _number: Text, stored: Private<Order>) { @company.add(stored.owner) }
+}
+
 pub type State {
   // By user id. Show these to others, and not email addresses.
   pub names: store.Table<Text, UserName> = store.Table(),
@@ -22,6 +30,9 @@ pub type State {
 
   // The id of the company that each person works for, by their user id.
   pub employers: store.Table<Text, Text> = store.Table(),
+
+  // By number. Each is private to its company and the staff, and only access.stet can open it.
+  pub orders: store.Table<Text, Private<Order>, store.InMemory, OrderIndexes> = store.Table(),
 }
 
 pub State is store.Tables
@@ -47,7 +58,7 @@ pub State is saved_state.Stored {
   // This runs after every change, whichever mutation, job or sign-up made it. If a rule is broken,
   // nothing is saved. Each `proved require` has `stet prove` show that no mutation breaks its rule.
   fn rules(before: State, after: State, edit tx: saved_state.Tx) {
-    State { names, companies, employers } = after
+    State { names, companies, employers, orders } = after
     is_manager = tx.role >= Role.manager.rank()
 
     only_own_name = names.all_changes(before.names, (member_id, _, _) => member_id == tx.user_id)
@@ -60,5 +71,12 @@ pub State is saved_state.Stored {
     managers_link = employers.all_changes(before.employers, (_, _, _) => is_manager)
     kept_employers = tx.keeps_rule("only a manager says who works for a customer", managers_link)
     proved require kept_employers
+
+    same_customer = orders.all_changes(before.orders, (_, was, now) => {
+      was is none or now is none or was?.owner == now?.owner
+    })
+
+    kept_owners = tx.keeps_rule("an order never moves to another customer", same_customer)
+    proved require kept_owners
   }
 }

@@ -1,9 +1,22 @@
 // These tests break each rule in `State.rules` on purpose. The mutations never do, so nothing else
 // would notice if a rule were weakened or removed.
+import ../share/packing_list
+import ../share/rolls { Limits }
+import ./order { Fabric, Stamp }
 
-// Returns whether the rules let this person make this edit.
+const stamp = Stamp { by: "tom", at: Moment.epoch() }
+
+fn new_order() -> Order {
+  fabric = Fabric { name: "Poplin", shade_name: "Navy", color: "#2b3f73" }
+  Order(fabric, Limits { distance: 4, spread: 2 }, packing_list.read("A 40\nB 50\nC 45"), stamp)
+}
+
+// Returns whether the rules let this person make this edit. Alder has one order, and Ann works
+// there.
 fn is_allowed(user_id: Str, role: Role, make_edit: fn(edit State)) -> Bool {
-  before = State {}
+  var before = State {}
+  before.employers.put("ann", "alder")
+  before.orders.put("N-1", Private("alder", new_order()))
   var after = copy before, tx = saved_state.fake_tx(user_id, Moment.epoch(), role.rank())
   make_edit(edit after)
   saved_state.run_rules(before, after, edit tx)
@@ -25,4 +38,8 @@ test "only a manager can add or rename a customer" {
 test "only a manager says who works for a customer" {
   expect is_allowed("mia", :manager, db => db.employers.put("ann", "birch"))
   expect not is_allowed("ann", each(:customer, :technician), db => db.employers.put("ann", "birch"))
+}
+
+test "an order never moves to another customer" {
+  expect not is_allowed("mia", :admin, db => db.orders.put("N-1", Private("birch", new_order())))
 }

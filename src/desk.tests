@@ -1,0 +1,49 @@
+// The people and the order that most scenes begin with.
+import server/scenarios { TestClient }
+import ../share/rolls { Limits }
+import ./account { signed_in }
+import ./order { Fabric, OrderNumber }
+import ./order_entry { Particulars }
+import ./orders { ShownOrder }
+import ./people { invited }
+import ./companies
+
+// Mia is a manager and Tom is a technician. Ann works for Alder Shirts, and Bo for Birch Workwear.
+pub data Desk {
+  mia: TestClient,
+  tom: TestClient,
+  ann: TestClient,
+  bo: TestClient,
+  alder: Text,
+  birch: Text,
+}
+
+pub const navy_poplin: Particulars = Particulars {
+  fabric: Fabric { name: "Cotton poplin", shade_name: "Harbor navy", color: "#2b3f73" },
+  limits: Limits { distance: 4, spread: 2 },
+  packing_list: "A 40\nB 42.5\nC 38\nD 70\nE 65.5\nF 50",
+}
+
+// Alder Shirts has one order, N-1, which is `navy_poplin`.
+pub fn open_desk() -> Desk {
+  admin = signed_in("admin")
+  alder = admin.send(Server.companies.add("Alder Shirts"))
+  birch = admin.send(Server.companies.add("Birch Workwear"))
+  desk = Desk {
+    mia: invited("Mia", :manager).0,
+    tom: invited("Tom", :technician).0,
+    ann: invited("Ann", :customer, alder).0,
+    bo: invited("Bo", :customer, birch).0,
+    alder,
+    birch,
+  }
+
+  desk.enter("N-1", alder)
+  desk
+}
+
+pub fn Desk.enter(self, number: OrderNumber, company_id: Str) {
+  _ = @tom.send(Server.order_entry.add(navy_poplin, number, company_id))
+}
+
+pub fn Desk.order(self, number: Str = "N-1") -> ShownOrder { @mia.send(Server.orders.one(number)) }

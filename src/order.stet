@@ -1,0 +1,34 @@
+// An order as it's saved, and each thing that can happen to it. Nothing here knows who is asking.
+// access.stet decides that.
+import ../share/rolls { Limits, Roll }
+
+// It's part of the order's address, so it starts with a letter or a digit.
+pub type OrderNumber = Text
+  where it.size <= 30
+      and it.bytes.first() is some('0'..='9' | 'A'..='Z' | 'a'..='z')
+      and it.bytes.all(c => c is '0'..='9' | 'A'..='Z' | 'a'..='z' | '-' | '/' | '.'),
+    "Use up to 30 letters and digits, with - / or . between them."
+
+pub type Name = Text
+  where not it.is_blank() and it.char_count() <= 80, "Enter a name of up to 80 characters."
+
+pub type Color = Text
+  where it.size == 7 and it.starts_with("#") and it.bytes[1..].all(c => c.to_digit(16) is not none),
+    "Choose a color."
+
+// `color` only stands for the approved shade in drawings.
+pub data Fabric { name: Name, shade_name: Name, color: Color }
+
+// Who did something, by their user id, and when.
+pub data Stamp { by: Text, at: Moment }
+
+// The customer reads an order's history, so nothing that's only for the dye house belongs here.
+pub type Happening = entered
+
+pub data Event { stamp: Stamp, what: Happening }
+
+pub data Order { fabric: Fabric, limits: Limits, rolls: List<Roll>, history: List<Event> = [] }
+
+pub fn Order.new(fabric: Fabric, limits: Limits, take rolls: List<Roll>, stamp: Stamp) -> Order {
+  Order { fabric, limits, rolls, history: [Event { stamp, what: :entered }] }
+}
