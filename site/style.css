@@ -3,6 +3,7 @@
 /* Indigo, on neutral grays, since a tinted background would change how a shade looks. */
 @palette { color: #34498c; gray: neutral }
 
+.hint { display: block; margin-top: .3rem; color: var(--muted-foreground) }
 .short-form { max-width: 28rem }
 
 /* Signing in */
@@ -24,3 +25,36 @@
 .sign-in-again > .row { order: -1 }
 .sign-in-again::backdrop { background: var(--background) }
 fieldset[name=code] { display: contents }
+
+/* An order */
+.swatch {
+  display: inline-block; flex: none; width: 2rem; height: 2rem; border-radius: .4rem;
+  box-shadow: inset 0 0 0 1px #8885; print-color-adjust: exact;
+}
+.with-swatch { display: flex; align-items: center; gap: .75rem }
+.with-swatch small { display: block; color: var(--muted-foreground); font-weight: normal }
+.order-heading { flex: 1 1 18rem; gap: 1rem }
+.order-heading .swatch { width: 3.5rem; height: 3.5rem; border-radius: .7rem }
+.order-columns { display: grid; grid-template-columns: minmax(0, 1fr); gap: 2.5rem; align-items: start }
+@media (min-width: 60rem) { .order-columns { grid-template-columns: minmax(0, 1fr) 21rem } }
+aside h2:not(:first-child) { margin-top: 1rem }
+
+.terms { display: grid; gap: .4rem }
+.terms div { display: flex; align-items: baseline; justify-content: space-between; gap: 1rem }
+.terms dt { color: var(--muted-foreground); font-weight: normal }
+.terms dd { margin: 0; font-weight: 500 }
+
+.history { margin: 0; padding: 0 0 0 .3rem; list-style: none; overflow-wrap: anywhere }
+.history li { position: relative; margin: 0; padding: 0 0 1rem 1.1rem; border-left: 1px solid var(--border) }
+.history li > * { margin: 0 }
+.history li:last-child { border-color: transparent }
+.history li::before {
+  content: ""; position: absolute; left: -.3rem; top: .4rem; width: .55rem; height: .55rem;
+  border-radius: 50%; background: var(--input);
+}
+.history li:first-child::before { background: var(--primary) }
+
+.order-form { max-width: 44rem }
+.order-form .columns { --gap: 1rem; --column-width: 16rem }
+.shade-fields { display: grid; grid-template-columns: 1fr auto; gap: .5rem }
+.packing-list { min-height: 9rem; max-height: 24rem; font-family: ui-monospace, monospace }

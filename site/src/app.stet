@@ -5,6 +5,8 @@ import site
 import ./layout { Layout }
 import ./account_screen
 import ./companies_screen
+import ./order_forms
+import ./order_screen
 import ./orders_screen
 import ./people_screen
 import ./reset_screens

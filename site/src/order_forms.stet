@@ -1,0 +1,94 @@
+// The screen that enters an order.
+import editing { Draft }
+import router
+import ../../share/packing_list
+import ../../src/companies
+import ../../src/order_entry { Particulars }
+import ./layout { Field, Shell }
+import ./words
+
+view NewOrderScreen() at "/new-order" in Shell {
+  live customers = await Server.companies.list()
+  var draft = Draft<Particulars>.blank().preset((edit new) => new.fabric.color.set("#34498c"))
+
+  <title>"Enter an order"</title>
+  <h1>"Enter an order"</h1>
+  if @customers.is_empty() {
+    <p class="empty">"A manager has to add the customer first, under Customers."</p>
+    return
+  }
+  <form
+    class="order-form"
+    edits={edit @draft}
+    key={1}
+    on.submit={
+      number = await Server.order_entry.add(form)
+      router.push("/orders/{number}")
+    }
+  >
+    <div class="columns">
+      <Field label="Order number" name="number" required autocomplete="off" autofocus/>
+      <div>
+        <label>
+          "Customer"
+          <select name="company_id" required>
+            <option value="">"Choose…"</option>
+            for company in @customers { <option value={company.id}>{company.name}</option> }
+          </select>
+        </label>
+      </div>
+    </div>
+    <ParticularsFields draft={edit @draft}/>
+    <footer>
+      <button type="button" on.click={router.push("/")}>"Cancel"</button>
+      <button class="primary">"Save the order"</button>
+    </footer>
+  </form>
+}
+
+view ParticularsFields(edit draft: Draft<Particulars>) {
+  <div class="columns">
+    <Field label="Fabric" value={edit @draft.fabric.name} required/>
+    <div class="shade-fields">
+      <Field label="Approved shade" value={edit @draft.fabric.shade_name} required/>
+      <Field label="Color" type="color" value={edit @draft.fabric.color}/>
+    </div>
+  </div>
+  <div class="columns">
+    <Field
+      label="Allowed distance"
+      hint="How far any roll may be from the approved shade."
+      inputmode="numeric"
+      value={edit @draft.limits.distance}
+      required
+    />
+    <Field
+      label="Allowed spread"
+      hint="How much any two rolls may differ."
+      inputmode="numeric"
+      value={edit @draft.limits.spread}
+      required
+    />
+  </div>
+  <div>
+    <label>
+      "Packing list"
+      <textarea
+        class="packing-list"
+        placeholder={"A1 52.5\nA2 48\nA3 61.2"}
+        value={edit @draft.packing_list}
+        required
+      ></textarea>
+    </label>
+    <small class="hint">
+      "A line for each roll: its label, and then its meters. You can paste two columns from a spreadsheet."
+    </small>
+  </div>
+  <output class="muted">{tally(@draft.packing_list.text())}</output>
+}
+
+// The total lets whoever is typing compare it with the delivery note.
+fn tally(text: Str) -> Text {
+  if text.is_blank() { return "" }
+  words.rolls_and_meters(packing_list.read(text) catch mistake { return mistake.message })
+}

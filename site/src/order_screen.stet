@@ -1,0 +1,43 @@
+// One order, as both the staff and its customer see it.
+import ../../src/orders { ShownOrder }
+import ./history { History }
+import ./layout { Shell }
+import ./roll_table { RollTable }
+import ./swatch { Swatch }
+import ./words
+
+view OrderScreen(number: Text) at "/orders/{number}" in Shell {
+  live order = await Server.orders.one(number)
+
+  <title>"Order {number}"</title>
+  <header><OrderHeading order={@order} title="Order {number}"/></header>
+  <div class="order-columns">
+    <div class="stack">
+      <h2>"Rolls"</h2>
+      <RollTable rolls={@order.rolls}/>
+    </div>
+    <aside class="stack">
+      <Terms order={@order}/>
+      <History lines={@order.history}/>
+    </aside>
+  </div>
+}
+
+pub view OrderHeading(order: ShownOrder, title: Str) {
+  <div class="with-swatch order-heading">
+    <Swatch color={order.fabric.color}/>
+    <hgroup>
+      <h1>{title}</h1>
+      <p>"{order.customer} · {order.fabric.shade_name} · {order.fabric.name}"</p>
+    </hgroup>
+  </div>
+}
+
+view Terms(order: ShownOrder) {
+  <h2>"Terms"</h2>
+  <dl class="terms">
+    <div><dt>"Delivered"</dt><dd>{words.rolls_and_meters(order.rolls)}</dd></div>
+    <div><dt>"Allowed distance"</dt><dd>"±{order.limits.distance}"</dd></div>
+    <div><dt>"Allowed spread"</dt><dd>"{order.limits.spread}"</dd></div>
+  </dl>
+}

@@ -1,0 +1,10 @@
+// How figures are written on every screen.
+import locale
+import ../../share/rolls { Meters, Roll, total_meters }
+
+// The space doesn't break, so the unit stays with its number.
+pub fn meters(length: Meters) -> Text { "{locale.number(length, decimals: 1)}\u{a0}m" }
+
+pub fn rolls_and_meters(group: [Roll]) -> Text {
+  "{group.size.with_noun("roll", "rolls")}, {meters(total_meters(group))}"
+}
