@@ -58,3 +58,6 @@ aside h2:not(:first-child) { margin-top: 1rem }
 .order-form .columns { --gap: 1rem; --column-width: 16rem }
 .shade-fields { display: grid; grid-template-columns: 1fr auto; gap: .5rem }
 .packing-list { min-height: 9rem; max-height: 24rem; font-family: ui-monospace, monospace }
+
+blockquote { margin: 0; white-space: pre-line; overflow-wrap: anywhere }
+.history blockquote { margin-block: .25rem; padding-inline-start: .6rem }

@@ -3,7 +3,7 @@
 import calls
 import server/backend { Tx, User }
 import server/private_rows { Private }
-import ./order { Order }
+import ./order { Order, Stamp }
 import ./roles
 import ./roles { Role }
 import ./state { State }
@@ -15,6 +15,11 @@ pub fn viewer(db: State, user: User) -> Viewer {
   claim result.rank == user.role and result.company_id == db.employers.row(user.id)
 
   Viewer { rank: user.role, company_id: db.employers.get(user.id) }
+}
+
+// The rules know a change's author by its Tx, so a mutation asks as them.
+pub fn author(db: State, tx: Tx) -> Viewer {
+  Viewer { rank: tx.role, company_id: db.employers.get(tx.user_id) }
 }
 
 fn Viewer.is_staff(self) -> Bool { @rank >= Role.technician.rank() }
@@ -54,4 +59,23 @@ pub fn visible_orders(db: State, asker: Viewer) -> List<Found> {
   }
 
   numbers.map(number => find_order(db, asker, number))
+}
+
+pub type Action = complain
+
+// Why someone may not do this to an order that they can see. The first row that matches wins.
+table refusal(role: Role, action: Action) -> Str? { _ | :complain => none }
+
+// Every change to a saved order goes through here.
+pub fn change_order(
+  edit db: State,
+  tx: Tx,
+  number: Str,
+  action: Action,
+  apply: fn(edit Order, Stamp) fails calls.CallError,
+) {
+  var found = find_order(db, author(db, tx), number)
+  if refusal(roles.with_rank(tx.role), action) is some(reason) { fail calls.forbidden(reason) }
+  apply(edit found.order, Stamp { by: tx.user_id, at: tx.now })
+  db.orders.put(number, Private(found.company_id, found.order))
 }

@@ -1,5 +1,6 @@
 // An order as it's saved, and each thing that can happen to it. Nothing here knows who is asking.
 // access.stet decides that.
+import calls
 import ../share/rolls { Limits, Roll }
 
 // It's part of the order's address, so it starts with a letter or a digit.
@@ -16,6 +17,9 @@ pub type Color = Text
   where it.size == 7 and it.starts_with("#") and it.bytes[1..].all(c => c.to_digit(16) is not none),
     "Choose a color."
 
+pub type Message = Text
+  where not it.is_blank() and it.char_count() <= 2_000, "Write up to 2,000 characters."
+
 // `color` only stands for the approved shade in drawings.
 pub data Fabric { name: Name, shade_name: Name, color: Color }
 
@@ -23,12 +27,40 @@ pub data Fabric { name: Name, shade_name: Name, color: Color }
 pub data Stamp { by: Text, at: Moment }
 
 // The customer reads an order's history, so nothing that's only for the dye house belongs here.
-pub type Happening = entered
+pub type Happening = entered | complained(Message)
 
 pub data Event { stamp: Stamp, what: Happening }
 
-pub data Order { fabric: Fabric, limits: Limits, rolls: List<Roll>, history: List<Event> = [] }
+pub data Order {
+  fabric: Fabric,
+  limits: Limits,
+  rolls: List<Roll>,
+  complaint: Message? = none,
+  history: List<Event> = [],
+}
+
+pub table Stage | for_staff: Str | for_customer: Str {
+  delivered     | "No complaint" | "Delivered"
+  measuring     | "To measure"   | "Being measured"
+}
 
 pub fn Order.new(fabric: Fabric, limits: Limits, take rolls: List<Roll>, stamp: Stamp) -> Order {
   Order { fabric, limits, rolls, history: [Event { stamp, what: :entered }] }
+}
+
+pub fn Order.stage(self) -> Stage {
+  if @complaint is none { :delivered } else { :measuring }
+}
+
+fn Order.record(edit self, take what: Happening, stamp: Stamp) {
+  @history.push(Event { stamp, what })
+}
+
+pub fn Order.complain(edit self, complaint: Message, stamp: Stamp) {
+  if @complaint is not none {
+    fail calls.invalid("There's already a complaint about this order.")
+  }
+
+  @complaint = complaint
+  @record(:complained(complaint), stamp)
 }

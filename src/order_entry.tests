@@ -26,7 +26,7 @@ test "a technician enters an order, and its customer finds it" with test_tabs {
     expect tab.texts(css(".terms dd")) == ["2 rolls, 1,038.7 m", "±5", "3"]
 
     theirs = desk.bo.open_tab("/")
-    expect theirs.texts(css("tbody td"))[1..3] == ["2", "1,038.7 m"]
+    expect theirs.texts(css("tbody td"))[1..4] == ["Delivered", "2", "1,038.7 m"]
     expect not theirs.is_visible("Enter an order") and not theirs.is_visible("N-1")
     theirs.click("B/27")
     expect theirs.texts(css("tbody td")) == ["R1", "990.5 m", "R2", "48.2 m"]

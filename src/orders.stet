@@ -6,13 +6,14 @@ import ./access
 import ./access { Found }
 import ./account
 import ./companies
-import ./order { Fabric, Happening }
+import ./order { Fabric, Happening, Stage }
 import ./state { State }
 
 pub data Summary {
   number: Text,
   customer: Text,
   fabric: Fabric,
+  stage: Stage,
   roll_count: Int,
   meters: Meters,
   updated: Moment,
@@ -28,6 +29,8 @@ pub data ShownOrder {
   fabric: Fabric,
   limits: Limits,
   rolls: List<Roll>,
+  stage: Stage,
+  complaint: Text?,
   history: List<HistoryLine>,
 }
 
@@ -42,6 +45,7 @@ fn summarize(db: State, found: Found) -> Summary {
     number,
     customer: companies.name_of(db, company_id),
     fabric: saved.fabric,
+    stage: saved.stage(),
     roll_count: saved.rolls.size,
     meters: total_meters(saved.rolls),
     updated: latest.stamp.at,
@@ -56,6 +60,8 @@ export query one(user: User, db: State, number: Text) -> ShownOrder {
     fabric: saved.fabric,
     limits: saved.limits,
     rolls: saved.rolls,
+    stage: saved.stage(),
+    complaint: saved.complaint,
     history: saved.history.map(event => HistoryLine {
       who: account.name_of(db, event.stamp.by),
       at: event.stamp.at,

@@ -4,6 +4,7 @@ import server/http
 import ./account
 import ./account_mail
 import ./companies
+import ./complaints
 import ./order_entry
 import ./orders
 import ./people
@@ -21,6 +22,7 @@ pub fn config() -> http.Config {
 pub fn add(edit router: backend.Router) {
   account.add_routes(edit router)
   companies.add_routes(edit router)
+  complaints.add_routes(edit router)
   order_entry.add_routes(edit router)
   orders.add_routes(edit router)
   people.add_routes(edit router)

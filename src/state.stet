@@ -5,6 +5,7 @@ import server/private_rows { Private }
 import server/saved_state
 import server/store
 import ./order { Order }
+import ./order_rules
 import ./roles { Role }
 
 // A form shows the message that follows each `where`.
@@ -78,5 +79,22 @@ pub State is saved_state.Stored {
 
     kept_owners = tx.keeps_rule("an order never moves to another customer", same_customer)
     proved require kept_owners
+
+    only_grows = every_edit(before, after, order_rules.history_only_grows)
+    kept_history = tx.keeps_rule("an order's history is never rewritten", only_grows)
+    proved require kept_history
   }
+}
+
+// Whether `rule` is true of each order that a change has edited, as it was and as it is now.
+fn every_edit(before: State, after: State, rule: fn(Order, Order) -> Bool) -> Bool {
+  after.orders.all_changes(before.orders, (_, old_row, new_row) => {
+    (some(was), some(now)) = (old_row, new_row) else return true
+    rule(contents(was), contents(now))
+  })
+}
+
+// The rules look inside every order. This isn't `pub`, so no query can.
+fn contents(stored: Private<Order>) -> read Order {
+  stored.read(private_rows.read_as(stored.owner)) else never
 }

@@ -43,3 +43,11 @@ test "only a manager says who works for a customer" {
 test "an order never moves to another customer" {
   expect not is_allowed("mia", :admin, db => db.orders.put("N-1", Private("birch", new_order())))
 }
+
+test "an order's history is never rewritten" {
+  var changed = new_order()
+  changed.complain("It's patchy.", stamp)
+  expect is_allowed("ann", :customer, db => db.orders.put("N-1", Private("alder", changed)))
+  _ = changed.history.remove(0)
+  expect not is_allowed("mia", :admin, db => db.orders.put("N-1", Private("alder", changed)))
+}

@@ -9,6 +9,7 @@ pub view History(lines: List<HistoryLine>) {
     for i, line in reverse lines key i {
       <li>
         <p>{describe(line.what)}</p>
+        if quoted(line.what) is some(words) { <blockquote>{words}</blockquote> }
         <small class="muted">"{line.who} · {locale.date_time(line.at)}"</small>
       </li>
     }
@@ -18,5 +19,14 @@ pub view History(lines: List<HistoryLine>) {
 fn describe(what: Happening) -> Text {
   match what {
     :entered => "Entered the order."
+    :complained(_) => "Made a complaint."
+  }
+}
+
+// What the person wrote, if anything.
+fn quoted(what: Happening) -> Text? {
+  match what {
+    :complained(words) => words
+    else => none
   }
 }

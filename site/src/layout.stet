@@ -68,3 +68,7 @@ pub view Field(label: Str, hint: Str = "", ...input) {
     if not hint.is_empty() { <small class="hint">{hint}</small> }
   </div>
 }
+
+pub view TextBox(label: Str, ...textarea) {
+  <div><label>{label} <textarea rows="2" ...></textarea></label></div>
+}

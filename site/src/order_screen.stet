@@ -1,18 +1,26 @@
 // One order, as both the staff and its customer see it.
+import ../../src/account
 import ../../src/orders { ShownOrder }
 import ./history { History }
 import ./layout { Shell }
+import ./next_step { NextStep }
 import ./roll_table { RollTable }
+import ./stage_badge { StageBadge }
 import ./swatch { Swatch }
 import ./words
 
 view OrderScreen(number: Text) at "/orders/{number}" in Shell {
   live order = await Server.orders.one(number)
+  live me = await Server.account.me()
 
   <title>"Order {number}"</title>
-  <header><OrderHeading order={@order} title="Order {number}"/></header>
+  <header>
+    <OrderHeading order={@order} title="Order {number}"/>
+    <StageBadge stage={@order.stage} is_staff={@me.is_staff}/>
+  </header>
   <div class="order-columns">
     <div class="stack">
+      <NextStep order={@order} is_staff={@me.is_staff}/>
       <h2>"Rolls"</h2>
       <RollTable rolls={@order.rolls}/>
     </div>

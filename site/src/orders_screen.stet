@@ -1,10 +1,12 @@
 // The first screen lists every order for the staff, and a customer's own for them.
 import icons { Icon }
-import extra/data_table
+import extra/data_table { FilterOption }
 import widgets/relative_time { RelativeTime }
 import ../../src/account
+import ../../src/order { Stage }
 import ../../src/orders { Summary }
 import ./layout { Shell }
+import ./stage_badge { StageBadge, label_of }
 import ./swatch { Swatch }
 import ./words
 
@@ -38,9 +40,11 @@ view OrdersScreen() at "/" in Shell {
 }
 
 view OrderTable(summaries: List<Summary>, is_staff: Bool) {
+  live stages = Stage.all.map(it => FilterOption { value: it.name, label: label_of(it, is_staff) })
   live columns = [
     data_table.column("number", "Order", also_shows: ["fabric.name", "fabric.shade_name"]),
     data_table.column("customer", "Customer", filter: true),
+    data_table.column("stage", "Status", options: @stages),
     data_table.column("roll_count", "Rolls"),
     data_table.column("meters", "Delivered"),
     data_table.column("updated", "Updated", cell_class: "wide-only"),
@@ -51,6 +55,7 @@ view OrderTable(summaries: List<Summary>, is_staff: Bool) {
     view cell(summary, field) {
       match field {
         "number" => <OrderLink summary={summary}/>
+        "stage" => <StageBadge stage={summary.stage} is_staff={is_staff}/>
         "meters" => "{words.meters(summary.meters)}"
         "updated" => <RelativeTime at={summary.updated} is_past={true}/>
         else => "{@table.cell_text(summary, field)}"
