@@ -61,3 +61,8 @@ aside h2:not(:first-child) { margin-top: 1rem }
 
 blockquote { margin: 0; white-space: pre-line; overflow-wrap: anywhere }
 .history blockquote { margin-block: .25rem; padding-inline-start: .6rem }
+
+/* Measurements */
+.shade { display: inline-flex; align-items: center; gap: .5rem; vertical-align: middle }
+.shade .swatch { width: 1.25rem; height: 1.25rem; border-radius: .25rem }
+.shade-entry { width: 5rem; text-align: end }

@@ -61,10 +61,18 @@ pub fn visible_orders(db: State, asker: Viewer) -> List<Found> {
   numbers.map(number => find_order(db, asker, number))
 }
 
-pub type Action = complain
+pub type Action = complain | measure
 
 // Why someone may not do this to an order that they can see. The first row that matches wins.
-table refusal(role: Role, action: Action) -> Str? { _ | :complain => none }
+table refusal(role: Role, action: Action) -> Str? {
+  :customer | :measure => "Only the dye house can measure a roll."
+  _         | _        => none
+}
+
+// The page offers only these.
+pub fn allowed_actions(asker: Viewer) -> List<Action> {
+  Action.all.filter(action => refusal(roles.with_rank(asker.rank), action) is none)
+}
 
 // Every change to a saved order goes through here.
 pub fn change_order(

@@ -3,8 +3,9 @@ import server/access_test { Customer }
 import server/scenarios { TestClient, anonymous }
 import server/two_worlds
 import ./account { joined, signed_in }
-import ./desk { navy_poplin, open_desk }
+import ./desk { first_readings, navy_poplin, open_desk }
 import ./main { play }
+import ./measuring
 import ./order { OrderNumber }
 import ./people { invited }
 import ./order_entry
@@ -76,7 +77,9 @@ fn set_up_users(name: Str) -> Customer {
   Customer {
     people: [buyer],
     staff: [copy admin, copy manager, copy technician],  // They may see every customer's data.
-    staff_only: ["/_calls/people/*", "/_calls/companies/*", "/_calls/order_entry/*"],
+    staff_only: [
+      "/_calls/people/*", "/_calls/companies/*", "/_calls/order_entry/*", "/_calls/measuring/*",
+    ],
     refused: [
       (signed_out, "/_calls/account/me"),
       (manager, only_for_admins),
@@ -94,5 +97,6 @@ fn set_up_users(name: Str) -> Customer {
 fn add_orders(name: Str, company_id: Str, manager: TestClient) {
   var particulars = copy navy_poplin
   particulars.fabric.name = "{name} poplin"
-  _ = manager.send(Server.order_entry.add(particulars, "{name}-1", company_id))
+  number = manager.send(Server.order_entry.add(particulars, "{name}-1", company_id))
+  manager.send(Server.measuring.save(number, first_readings([("A", 1), ("B", 2)])))
 }

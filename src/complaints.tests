@@ -16,7 +16,7 @@ test "a customer complains, and the desk sees it without reloading" with test_ta
     expect becomes_true(15s, () => ours.texts(css("td .badge")) == ["To measure"])
 
     ours.click("N-1")
-    expect ours.has_text(css(".next-step"), "The sleeves are lighter than the backs.")
+    expect ours.has_text(css("aside"), "The sleeves are lighter than the backs.")
     expect ours.texts(css(".history p")) == ["Made a complaint.", "Entered the order."]
     expect ours.texts(css(".history small"))[0].starts_with("Ann · Mar 1, 2027")
   })

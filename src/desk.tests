@@ -1,8 +1,8 @@
 // The people and the order that most scenes begin with.
 import server/scenarios { TestClient }
-import ../share/rolls { Limits }
+import ../share/rolls { Limits, Shade }
 import ./account { signed_in }
-import ./order { Fabric, OrderNumber }
+import ./order { Fabric, OrderNumber, Reading }
 import ./order_entry { Particulars }
 import ./orders { ShownOrder }
 import ./people { invited }
@@ -47,3 +47,8 @@ pub fn Desk.enter(self, number: OrderNumber, company_id: Str) {
 }
 
 pub fn Desk.order(self, number: Str = "N-1") -> ShownOrder { @mia.send(Server.orders.one(number)) }
+
+// For rolls that haven't been measured before.
+pub fn first_readings(shades: [(Str, Shade)]) -> List<Reading> {
+  shades.map(((label, shade)) => Reading { label, shade, times_measured: 0 })
+}

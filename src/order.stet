@@ -1,7 +1,7 @@
 // An order as it's saved, and each thing that can happen to it. Nothing here knows who is asking.
 // access.stet decides that.
 import calls
-import ../share/rolls { Limits, Roll }
+import ../share/rolls { Limits, Roll, Shade, are_measured }
 
 // It's part of the order's address, so it starts with a letter or a digit.
 pub type OrderNumber = Text
@@ -26,8 +26,12 @@ pub data Fabric { name: Name, shade_name: Name, color: Color }
 // Who did something, by their user id, and when.
 pub data Stamp { by: Text, at: Moment }
 
+// `times_measured` is the roll's as the technician saw it, so that a save which arrives late can't
+// replace a newer measurement.
+pub data Reading { label: Text, shade: Shade, times_measured: Int }
+
 // The customer reads an order's history, so nothing that's only for the dye house belongs here.
-pub type Happening = entered | complained(Message)
+pub type Happening = entered | complained(Message) | measured(List<Reading>)
 
 pub data Event { stamp: Stamp, what: Happening }
 
@@ -39,9 +43,10 @@ pub data Order {
   history: List<Event> = [],
 }
 
-pub table Stage | for_staff: Str | for_customer: Str {
-  delivered     | "No complaint" | "Delivered"
-  measuring     | "To measure"   | "Being measured"
+pub table Stage | for_staff: Str       | for_customer: Str {
+  delivered     | "No complaint"       | "Delivered"
+  measuring     | "To measure"         | "Being measured"
+  ready         | "Ready for an offer" | "Being reviewed"
 }
 
 pub fn Order.new(fabric: Fabric, limits: Limits, take rolls: List<Roll>, stamp: Stamp) -> Order {
@@ -49,7 +54,9 @@ pub fn Order.new(fabric: Fabric, limits: Limits, take rolls: List<Roll>, stamp: 
 }
 
 pub fn Order.stage(self) -> Stage {
-  if @complaint is none { :delivered } else { :measuring }
+  if are_measured(@rolls) { return :ready }
+  has_begun = @complaint is not none or @rolls.any(roll => roll.shade is not none)
+  if has_begun { :measuring } else { :delivered }
 }
 
 fn Order.record(edit self, take what: Happening, stamp: Stamp) {
@@ -63,4 +70,26 @@ pub fn Order.complain(edit self, complaint: Message, stamp: Stamp) {
 
   @complaint = complaint
   @record(:complained(complaint), stamp)
+}
+
+pub fn Order.measure(edit self, readings: [Reading], stamp: Stamp) {
+  if readings.is_empty() {
+    fail calls.invalid("Enter a measurement for at least one roll.")
+  }
+
+  for reading in readings { apply_reading(edit @rolls, reading) }
+  @record(:measured(readings), stamp)
+}
+
+fn apply_reading(edit rolls: List<Roll>, reading: Reading) {
+  at = rolls.find_where(roll => roll.label == reading.label)
+    else fail calls.invalid("Roll {reading.label} isn't part of this order.")
+  if rolls[at].times_measured != reading.times_measured {
+    fail calls.invalid(
+      "Someone has just measured roll {reading.label}. Save again to replace their number."
+    )
+  }
+
+  rolls[at].shade = reading.shade
+  rolls[at].times_measured += 1
 }

@@ -29,7 +29,7 @@ test "a technician enters an order, and its customer finds it" with test_tabs {
     expect theirs.texts(css("tbody td"))[1..4] == ["Delivered", "2", "1,038.7 m"]
     expect not theirs.is_visible("Enter an order") and not theirs.is_visible("N-1")
     theirs.click("B/27")
-    expect theirs.texts(css("tbody td")) == ["R1", "990.5 m", "R2", "48.2 m"]
+    expect theirs.texts(css("tbody td")) == ["R1", "990.5 m", "–", "R2", "48.2 m", "–"]
     theirs.visit("/orders/N-1")
     expect theirs.is_visible("You have no order with that number.")
   })

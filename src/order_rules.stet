@@ -5,3 +5,7 @@ import ./order { Order }
 pub fn history_only_grows(was: Order, now: Order) -> Bool {
   was.history.size <= now.history.size and now.history[..was.history.size] == was.history
 }
+
+pub fn has_same_terms(was: Order, now: Order) -> Bool {
+  now.rolls == was.rolls and now.limits == was.limits
+}

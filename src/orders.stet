@@ -3,7 +3,7 @@ import fields
 import server/backend { User }
 import ../share/rolls { Limits, Meters, Roll, total_meters }
 import ./access
-import ./access { Found }
+import ./access { Action, Found }
 import ./account
 import ./companies
 import ./order { Fabric, Happening, Stage }
@@ -31,6 +31,7 @@ pub data ShownOrder {
   rolls: List<Roll>,
   stage: Stage,
   complaint: Text?,
+  allowed: List<Action>,
   history: List<HistoryLine>,
 }
 
@@ -53,7 +54,8 @@ fn summarize(db: State, found: Found) -> Summary {
 }
 
 export query one(user: User, db: State, number: Text) -> ShownOrder {
-  Found { company_id, order: saved, .. } = access.find_order(db, access.viewer(db, user), number)
+  asker = access.viewer(db, user)
+  Found { company_id, order: saved, .. } = access.find_order(db, asker, number)
   ShownOrder {
     number,
     customer: companies.name_of(db, company_id),
@@ -62,6 +64,7 @@ export query one(user: User, db: State, number: Text) -> ShownOrder {
     rolls: saved.rolls,
     stage: saved.stage(),
     complaint: saved.complaint,
+    allowed: access.allowed_actions(asker),
     history: saved.history.map(event => HistoryLine {
       who: account.name_of(db, event.stamp.by),
       at: event.stamp.at,

@@ -19,7 +19,9 @@ pub table Role.rank(self) -> Int {
 }
 
 pub fn with_rank(rank: Int) -> Role {
-  Role.all.filter(role => role.rank() <= rank).max_by(role => role.rank()) else :customer
+  if rank >= Role.admin.rank() { return :admin }
+  if rank >= Role.manager.rank() { return :manager }
+  if rank >= Role.technician.rank() { :technician } else { :customer }
 }
 
 pub fn check_at_least(rank: Int, least: Role) {

@@ -5,6 +5,7 @@ import ./account
 import ./account_mail
 import ./companies
 import ./complaints
+import ./measuring
 import ./order_entry
 import ./orders
 import ./people
@@ -23,6 +24,7 @@ pub fn add(edit router: backend.Router) {
   account.add_routes(edit router)
   companies.add_routes(edit router)
   complaints.add_routes(edit router)
+  measuring.add_routes(edit router)
   order_entry.add_routes(edit router)
   orders.add_routes(edit router)
   people.add_routes(edit router)

@@ -83,6 +83,12 @@ pub State is saved_state.Stored {
     only_grows = every_edit(before, after, order_rules.history_only_grows)
     kept_history = tx.keeps_rule("an order's history is never rewritten", only_grows)
     proved require kept_history
+
+    staff_measure =
+      tx.role >= Role.technician.rank() or every_edit(before, after, order_rules.has_same_terms)
+    kept_rolls =
+      tx.keeps_rule("only staff can change an order's rolls, measurements or limits", staff_measure)
+    proved require kept_rolls
   }
 }
 

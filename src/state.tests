@@ -51,3 +51,10 @@ test "an order's history is never rewritten" {
   _ = changed.history.remove(0)
   expect not is_allowed("mia", :admin, db => db.orders.put("N-1", Private("alder", changed)))
 }
+
+test "only staff can change an order's rolls, measurements or limits" {
+  var changed = new_order()
+  if each(true, false) { changed.rolls[0].shade = 9 } else { changed.limits.spread = 0 }
+  expect is_allowed("tom", :technician, db => db.orders.put("N-1", Private("alder", changed)))
+  expect not is_allowed("ann", :customer, db => db.orders.put("N-1", Private("alder", changed)))
+}

@@ -2,6 +2,7 @@
 import locale
 import ../../src/order { Happening }
 import ../../src/orders { HistoryLine }
+import ./words
 
 pub view History(lines: List<HistoryLine>) {
   <h2>"History"</h2>
@@ -9,7 +10,6 @@ pub view History(lines: List<HistoryLine>) {
     for i, line in reverse lines key i {
       <li>
         <p>{describe(line.what)}</p>
-        if quoted(line.what) is some(words) { <blockquote>{words}</blockquote> }
         <small class="muted">"{line.who} · {locale.date_time(line.at)}"</small>
       </li>
     }
@@ -20,13 +20,8 @@ fn describe(what: Happening) -> Text {
   match what {
     :entered => "Entered the order."
     :complained(_) => "Made a complaint."
-  }
-}
-
-// What the person wrote, if anything.
-fn quoted(what: Happening) -> Text? {
-  match what {
-    :complained(words) => words
-    else => none
+    :measured(readings) => {
+      "Measured {readings.map(it => "{it.label} at {words.signed(it.shade)}").join(", ")}."
+    }
   }
 }

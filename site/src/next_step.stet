@@ -8,6 +8,7 @@ pub view NextStep(order: ShownOrder, is_staff: Bool) {
     match order.stage {
       :delivered => <ComplaintForm number={order.number} is_staff={is_staff}/>
       :measuring => <Measuring order={order}/>
+      :ready => <h2>"Every roll has been measured"</h2>
     }
   </section>
 }
@@ -31,6 +32,15 @@ view ComplaintForm(number: Text, is_staff: Bool) {
 }
 
 view Measuring(order: ShownOrder) {
-  <h2>"A cutting from each roll has to be measured"</h2>
-  if order.complaint is some(complaint) { <blockquote>{complaint}</blockquote> }
+  live done = order.rolls.count(roll => roll.shade is not none)
+
+  <h2>"{@done} of {order.rolls.size.with_noun("roll", "rolls")} measured"</h2>
+  <progress aria-label="Rolls measured" value="{@done}" max="{order.rolls.size}"></progress>
+  if order.allowed.has(:measure) {
+    <div class="row">
+      <a class="button primary" href="/orders/{order.number}/measure">"Measure the rolls"</a>
+    </div>
+  } else {
+    <p class="muted">"Once we've measured a cutting from each roll, we'll make you an offer."</p>
+  }
 }

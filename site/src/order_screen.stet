@@ -21,10 +21,19 @@ view OrderScreen(number: Text) at "/orders/{number}" in Shell {
   <div class="order-columns">
     <div class="stack">
       <NextStep order={@order} is_staff={@me.is_staff}/>
-      <h2>"Rolls"</h2>
-      <RollTable rolls={@order.rolls}/>
+      <div class="row">
+        <h2>"Rolls"</h2>
+        if @order.allowed.has(:measure) {
+          <a class="button end" href="/orders/{number}/measure">"Enter measurements"</a>
+        }
+      </div>
+      <RollTable rolls={@order.rolls} color={@order.fabric.color}/>
     </div>
     <aside class="stack">
+      if @order.complaint is some(complaint) {
+        <h2>"Complaint"</h2>
+        <blockquote>{complaint}</blockquote>
+      }
       <Terms order={@order}/>
       <History lines={@order.history}/>
     </aside>

@@ -9,6 +9,6 @@ pub fn label_of(stage: Stage, is_staff: Bool) -> Text {
 }
 
 table tone(stage: Stage) -> Literal {
-  :delivered => ""
-  :measuring => "primary"
+  :delivered           => ""
+  :measuring or :ready => "primary"
 }

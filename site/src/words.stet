@@ -8,3 +8,8 @@ pub fn meters(length: Meters) -> Text { "{locale.number(length, decimals: 1)}\u{
 pub fn rolls_and_meters(group: [Roll]) -> Text {
   "{group.size.with_noun("roll", "rolls")}, {meters(total_meters(group))}"
 }
+
+// A measurement always has its sign.
+pub fn signed(shade: Int) -> Text {
+  if shade > 0 { "+{shade}" } else if shade < 0 { "−{-shade}" } else { "0" }
+}

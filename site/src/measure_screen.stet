@@ -1,0 +1,103 @@
+// Where a technician types a measurement for each cutting.
+import calls
+import router
+import extra/data_table
+import widgets/toasts
+import ../../share/rolls { Roll, Shade }
+import ../../src/measuring
+import ../../src/order { Reading }
+import ../../src/orders { ShownOrder }
+import ./layout { Shell }
+import ./order_screen { OrderHeading }
+import ./roll_table { RollRow, ShadeCell, all_rolls }
+import ./words
+
+view MeasureScreen(number: Text) at "/orders/{number}/measure" in Shell {
+  live order = await Server.orders.one(number)
+
+  <title>"Measure {number}"</title>
+  <header><OrderHeading order={@order} title="Measure {number}"/></header>
+  if @order.allowed.has(:measure) {
+    <MeasureForm order={@order}/>
+  } else {
+    <p class="empty">"This order's rolls can't be measured from here."</p>
+    <a href="/orders/{number}">"Back to the order"</a>
+  }
+}
+
+view MeasureForm(order: ShownOrder) {
+  var typed = Map<Text, Text>()  // by label
+
+  <form
+    class="measure-form"
+    on.submit={
+      readings = readings_in(order.rolls, @typed)
+      await Server.measuring.save(order.number, readings)
+      toasts.show("Saved {readings.size.with_noun("measurement", "measurements")}.", kind: :success)
+      router.push("/orders/{order.number}")
+    }
+  >
+    <p class="muted">
+      "Plus is lighter than the approved shade, and minus is darker. Enter goes to the next roll. Leave a roll blank to keep what it has."
+    </p>
+    <MeasureTable order={order} typed={edit @typed}/>
+    <footer>
+      <button type="button" on.click={router.push("/orders/{order.number}")}>"Cancel"</button>
+      // Enter in the last roll's field comes here.
+      <button class="primary" id="entry-{order.rolls.size}">"Save measurements"</button>
+    </footer>
+  </form>
+}
+
+view MeasureTable(order: ShownOrder, edit typed: Map<Text, Text>) {
+  live rows = order.rolls.map(roll => RollRow(roll))
+  live columns = [
+    data_table.column("label", "Roll", sortable: false),
+    data_table.column("meters", "Length", sortable: false),
+    data_table.column("shade", "Saved", sortable: false),
+    data_table.column("entry", "New", numeric: true, has_data: false),
+  ]
+  live table = data_table.table(@rows, row => row.label, @columns, all_rolls)
+  live first_unmeasured = order.rolls.find_where(roll => roll.shade is none) else 0
+
+  <data_table.Table table={@table} label="Measurements" cards={false}>
+    view cell(row, field) {
+      match field {
+        "label" => <strong>{row.label}</strong>
+        "meters" => "{words.meters(row.meters)}"
+        "shade" => <ShadeCell shade={row.shade} color={order.fabric.color}/>
+        else => {
+          position = order.rolls.find_where(roll => roll.label == row.label) else return
+          text = @typed.get(row.label) else ""
+          <input
+            id="entry-{position}"
+            class="shade-entry"
+            aria-label="Shade of {row.label}"
+            aria-invalid={not text.is_blank() and read_shade(text) is none}
+            autocomplete="off"
+            autofocus={position == @first_unmeasured}
+            value={text}
+            on.input={@typed[row.label] = value}
+            on.keydown.enter.prevent={Window.focus("entry-{position + 1}")}
+          />
+        }
+      }
+    }
+  </data_table.Table>
+}
+
+// Takes the minus sign that the page itself writes, as well as a hyphen.
+fn read_shade(text: Str) -> Shade? { Shade.of(try text.trim().replace("−", "-").to_int()) }
+
+fn readings_in(saved: [Roll], typed: Map<Text, Text>) -> List<Reading> {
+  var readings = List<Reading>()
+  for roll in saved {
+    text = typed.get(roll.label) else ""
+    if text.is_blank() { continue }
+    shade = read_shade(text)
+      else fail calls.invalid("Roll {roll.label}: enter a whole number from -999 to 999.")
+    readings.push(Reading { label: roll.label, shade, times_measured: roll.times_measured })
+  }
+
+  readings
+}

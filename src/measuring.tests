@@ -1,0 +1,95 @@
+import tasks
+import test_tabs { css }
+import server/scenarios { kill, start, wait }
+import ./desk { first_readings, open_desk }
+import ./main { play }
+
+with scenarios
+
+test "a technician measures some rolls, and later the rest" with test_tabs {
+  play(() => {
+    desk = open_desk()
+    tab = desk.tom.open_tab("/orders/N-1/measure")
+    tab.type("Shade of A", "-3")
+    tab.press_in("Shade of A", "enter")
+    expect tab.is_focused("Shade of B")
+    tab.type("Shade of B", "0")
+    tab.click("Save measurements")
+    expect tab.has_text(css(".next-step"), "2 of 6 rolls measured")
+    expect tab.texts(css(".history p"))[0] == "Measured A at −3, B at 0."
+
+    tab.click("Measure the rolls")
+    expect tab.is_focused("Shade of C")
+    for (label, text) in [("A", "−2"), ("C", " +1 "), ("D", "2"), ("E", "3"), ("F", "9")] {
+      tab.type("Shade of {label}", text)
+    }
+
+    tab.click("Save measurements")
+    expect tab.texts(css("td .shade")) == ["−2", "0", "+1", "+2", "+3", "+9"]
+    expect tab.texts(css("header .badge")) == ["Ready for an offer"]
+  })
+}
+
+test "nothing is saved while any measurement isn't a whole number, or if there's none"
+    with test_tabs {
+  play(() => {
+    desk = open_desk()
+    tab = desk.tom.open_tab("/orders/N-1/measure")
+    tab.click("Save measurements")
+    expect tab.is_visible("Enter a measurement for at least one roll.")
+    tab.type("Shade of A", "1")
+    for mistake in ["1.5", "dark", "1000"] {
+      tab.type("Shade of B", mistake)
+      tab.click("Save measurements")
+      expect tab.is_visible("Roll B: enter a whole number from -999 to 999.")
+    }
+
+    expect desk.order().rolls.all(roll => roll.shade is none) and tab.value("Shade of A") == "1"
+  })
+}
+
+test "measurements are saved once, whatever the network does" with test_tabs {
+  play(() => {
+    desk = open_desk()
+    tab = desk.tom.open_tab("/orders/N-1/measure")
+    tab.type("Shade of A", "1")
+    tab.set_network(each(:lost_request(1), :lost_reply(1), :repeat(5s)))
+    tab.click("Save measurements")
+    wait(45s)
+    expect tab.address() == "/orders/N-1"
+    kill()
+    start([])
+    expect desk.order().rolls[0].times_measured == 1 and desk.order().history.size == 2
+  })
+}
+
+test "two people can measure different rolls at once, but not the same one" {
+  play(() => {
+    simulate(only: [], () => {
+      desk = open_desk()
+      people = [copy desk.tom, copy desk.mia, copy desk.mia]
+      readings = first_readings([("A", 1), ("A", 2), ("B", 3)])
+      saved = tasks.map_index(3, i => {
+        people[i].post_call(Server.measuring.save("N-1", [readings[i]])).status() < 300
+      })
+
+      expect saved[0] != saved[1] and saved[2]
+      shades = desk.order().rolls.filter_map(roll => roll.shade)
+      expect shades.size == 2 and shades[0] == (if saved[0] { 1 } else { 2 }) and shades[1] == 3
+    })
+  })
+}
+
+test "a customer can't measure, and a roll that isn't in the order spoils the whole save"
+    with test_tabs {
+  play(() => {
+    desk = open_desk()
+    expect desk.ann.open_tab("/orders/N-1/measure").count(css("input")) == 0
+    expect desk.ann.send(Server.measuring.save("N-1", first_readings([("A", 1)]))) fails e
+      and e.kind is :forbidden
+    readings = first_readings([("A", 1), ("Z", 1)])
+    expect desk.tom.send(Server.measuring.save("N-1", readings)) fails e
+      and e.message == "Roll Z isn't part of this order."
+    expect desk.order().rolls[0].shade is none
+  })
+}
