@@ -66,3 +66,9 @@ blockquote { margin: 0; white-space: pre-line; overflow-wrap: anywhere }
 .shade { display: inline-flex; align-items: center; gap: .5rem; vertical-align: middle }
 .shade .swatch { width: 1.25rem; height: 1.25rem; border-radius: .25rem }
 .shade-entry { width: 5rem; text-align: end }
+.verdict small { margin-inline-start: .25rem }
+.measure-columns { display: grid; grid-template-columns: minmax(0, 1fr); gap: 3rem; align-items: start }
+@media (min-width: 60rem) {
+  .measure-columns { grid-template-columns: 24rem minmax(0, 1fr) }
+  .measure-columns aside { position: sticky; top: 5rem }
+}

@@ -7,6 +7,7 @@ import ./order_entry { Particulars }
 import ./orders { ShownOrder }
 import ./people { invited }
 import ./companies
+import ./measuring
 
 // Mia is a manager and Tom is a technician. Ann works for Alder Shirts, and Bo for Birch Workwear.
 pub data Desk {
@@ -51,4 +52,11 @@ pub fn Desk.order(self, number: Str = "N-1") -> ShownOrder { @mia.send(Server.or
 // For rolls that haven't been measured before.
 pub fn first_readings(shades: [(Str, Shade)]) -> List<Reading> {
   shades.map(((label, shade)) => Reading { label, shade, times_measured: 0 })
+}
+
+// D and E stay, with 135.5 m. A, B and C are more rolls and closer to the approved shade, but come
+// to only 120.5 m. F is within the spread of D, but too far from the approved shade.
+pub fn Desk.measure_all(self, number: Str = "N-1") {
+  shades = first_readings([("A", -1), ("B", -2), ("C", 0), ("D", 4), ("E", 3), ("F", 6)])
+  @tom.send(Server.measuring.save(number, shades))
 }

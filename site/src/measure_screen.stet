@@ -3,11 +3,13 @@ import calls
 import router
 import extra/data_table
 import widgets/toasts
-import ../../share/rolls { Roll, Shade }
+import ../../share/matching { best_band }
+import ../../share/rolls { Roll, Shade, are_measured }
 import ../../src/measuring
 import ../../src/order { Reading }
 import ../../src/orders { ShownOrder }
 import ./layout { Shell }
+import ./lineup { Lineup }
 import ./order_screen { OrderHeading }
 import ./roll_table { RollRow, ShadeCell, all_rolls }
 import ./words
@@ -28,29 +30,54 @@ view MeasureScreen(number: Text) at "/orders/{number}/measure" in Shell {
 view MeasureForm(order: ShownOrder) {
   var typed = Map<Text, Text>()  // by label
 
-  <form
-    class="measure-form"
-    on.submit={
-      readings = readings_in(order.rolls, @typed)
-      await Server.measuring.save(order.number, readings)
-      toasts.show("Saved {readings.size.with_noun("measurement", "measurements")}.", kind: :success)
-      router.push("/orders/{order.number}")
+  <div class="measure-columns">
+    <form
+      on.submit={
+        readings = readings_in(order.rolls, @typed)
+        await Server.measuring.save(order.number, readings)
+        toasts.show(
+          "Saved {readings.size.with_noun("measurement", "measurements")}.",
+          kind: :success,
+        )
+        router.push("/orders/{order.number}")
+      }
+    >
+      <p class="muted">
+        "Plus is lighter than the approved shade, and minus is darker. Enter goes to the next roll. Leave a roll blank to keep what it has."
+      </p>
+      <MeasureTable order={order} typed={edit @typed}/>
+      <footer>
+        <button type="button" on.click={router.push("/orders/{order.number}")}>"Cancel"</button>
+        // Enter in the last roll's field comes here.
+        <button class="primary" id="entry-{order.rolls.size}">"Save measurements"</button>
+      </footer>
+    </form>
+    <Preview order={order} typed={@typed}/>
+  </div>
+}
+
+// Shows what the measurements would come to, so that a slip of the finger stands out.
+view Preview(order: ShownOrder, typed: Map<Text, Text>) {
+  live rolls = order.rolls.map(roll => with_typed_shade(roll, typed))
+
+  <aside class="stack">
+    <h2>
+      if are_measured(@rolls) { "The best group" } else { "The best group so far" }
+    </h2>
+    if @rolls.all(roll => roll.shade is none) {
+      <p class="empty">"The rolls line up here as you measure them."</p>
     }
-  >
-    <p class="muted">
-      "Plus is lighter than the approved shade, and minus is darker. Enter goes to the next roll. Leave a roll blank to keep what it has."
-    </p>
-    <MeasureTable order={order} typed={edit @typed}/>
-    <footer>
-      <button type="button" on.click={router.push("/orders/{order.number}")}>"Cancel"</button>
-      // Enter in the last roll's field comes here.
-      <button class="primary" id="entry-{order.rolls.size}">"Save measurements"</button>
-    </footer>
-  </form>
+    <Lineup
+      rolls={@rolls}
+      limits={order.limits}
+      band={best_band(@rolls, order.limits)}
+      color={order.fabric.color}
+    />
+  </aside>
 }
 
 view MeasureTable(order: ShownOrder, edit typed: Map<Text, Text>) {
-  live rows = order.rolls.map(roll => RollRow(roll))
+  live rows = order.rolls.map(roll => RollRow(roll, none, order.limits))
   live columns = [
     data_table.column("label", "Roll", sortable: false),
     data_table.column("meters", "Length", sortable: false),
@@ -88,6 +115,11 @@ view MeasureTable(order: ShownOrder, edit typed: Map<Text, Text>) {
 
 // Takes the minus sign that the page itself writes, as well as a hyphen.
 fn read_shade(text: Str) -> Shade? { Shade.of(try text.trim().replace("−", "-").to_int()) }
+
+fn with_typed_shade(roll: Roll, typed: Map<Text, Text>) -> Roll {
+  shade = read_shade(typed.get(roll.label) else "") else return roll
+  Roll { ..roll, shade }
+}
 
 fn readings_in(saved: [Roll], typed: Map<Text, Text>) -> List<Reading> {
   var readings = List<Reading>()

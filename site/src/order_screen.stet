@@ -1,8 +1,10 @@
 // One order, as both the staff and its customer see it.
+import ../../share/matching { Band, best_band }
 import ../../src/account
 import ../../src/orders { ShownOrder }
 import ./history { History }
 import ./layout { Shell }
+import ./lineup { Lineup }
 import ./next_step { NextStep }
 import ./roll_table { RollTable }
 import ./stage_badge { StageBadge }
@@ -12,6 +14,7 @@ import ./words
 view OrderScreen(number: Text) at "/orders/{number}" in Shell {
   live order = await Server.orders.one(number)
   live me = await Server.account.me()
+  live band = shown_band(@order, @me.is_staff)
 
   <title>"Order {number}"</title>
   <header>
@@ -21,13 +24,21 @@ view OrderScreen(number: Text) at "/orders/{number}" in Shell {
   <div class="order-columns">
     <div class="stack">
       <NextStep order={@order} is_staff={@me.is_staff}/>
+      if @band is some(band) {
+        <Lineup
+          rolls={@order.rolls}
+          limits={@order.limits}
+          band={band}
+          color={@order.fabric.color}
+        />
+      }
       <div class="row">
         <h2>"Rolls"</h2>
         if @order.allowed.has(:measure) {
           <a class="button end" href="/orders/{number}/measure">"Enter measurements"</a>
         }
       </div>
-      <RollTable rolls={@order.rolls} color={@order.fabric.color}/>
+      <RollTable order={@order} band={@band}/>
     </div>
     <aside class="stack">
       if @order.complaint is some(complaint) {
@@ -38,6 +49,11 @@ view OrderScreen(number: Text) at "/orders/{number}" in Shell {
       <History lines={@order.history}/>
     </aside>
   </div>
+}
+
+// The staff see the best group once every roll has been measured.
+fn shown_band(order: ShownOrder, is_staff: Bool) -> Band? {
+  if is_staff and order.stage is :ready { best_band(order.rolls, order.limits) } else { none }
 }
 
 pub view OrderHeading(order: ShownOrder, title: Str) {

@@ -1,0 +1,60 @@
+// What the page shows of the best group. desk.tests has the sums, worked out by hand.
+import test_tabs { css }
+import server/scenarios
+import ./desk { open_desk }
+import ./main { play }
+
+with scenarios
+
+test "the staff see which rolls would stay, and why each other one would come back" with test_tabs {
+  play(() => {
+    desk = open_desk()
+    desk.measure_all()
+    tab = desk.tom.open_tab("/orders/N-1")
+    expect tab.texts(css(".totals dd"))
+      == ["135.5 m", "2 rolls", "170.5 m", "4 rolls", "44%", "of 306.0 m"]
+    expect tab.texts(css("td .verdict")) == [
+      "Comes back Darker than the rolls that stay",
+      "Comes back Darker than the rolls that stay",
+      "Comes back Darker than the rolls that stay",
+      "Stays",
+      "Stays",
+      "Comes back Too light for the approved shade",
+    ]
+    expect tab.texts(css(".roll b")) == ["B", "A", "C", "E", "D", "F"]
+    expect tab.texts(css(".kept .roll b")) == ["E", "D"]
+    expect tab.has_text(css("figcaption"), "Spread of 1, with 2 allowed")
+
+    // Until there's an offer, the customer sees only the measurements.
+    theirs = desk.ann.open_tab("/orders/N-1")
+    expect theirs.count(css("td .shade")) == 6 and theirs.count(css(".lineup, .verdict")) == 0
+  })
+}
+
+test "the drawing is to scale" with test_tabs {
+  play(() => {
+    desk = open_desk()
+    desk.measure_all()
+    tab = desk.tom.open_tab("/orders/N-1")
+    (rolls, marks) = (tab.bounding_boxes(css(".roll")), tab.bounding_boxes(css(".mark")))
+    expect (rolls[4].width / rolls[1].width - 70.0 / 40.0).abs() < 0.02
+
+    // C is at 0, D is at the limit of +4, and F is past it.
+    allowed = tab.bounding_box(css(".axis .allowed"))
+    expect marks[2].overlaps(tab.bounding_box(css(".approved")))
+    expect marks.map(mark => mark.overlaps(allowed)) == [true, true, true, true, true, false]
+    expect marks[5].y < marks[4].y < marks[3].y < marks[2].y < marks[1].y < marks[0].y
+  })
+}
+
+test "the group follows a technician's typing, before anything is saved" with test_tabs {
+  play(() => {
+    desk = open_desk()
+    desk.measure_all()
+    tab = desk.tom.open_tab("/orders/N-1/measure")
+    tab.type("Shade of F", "-1")
+    expect tab.texts(css(".kept .roll b")) == ["B", "A", "F", "C"]
+    expect tab.texts(css(".totals dd"))[0] == "170.5 m"
+    expect desk.order().rolls[5].shade == 6
+  })
+}
