@@ -61,12 +61,13 @@ pub fn visible_orders(db: State, asker: Viewer) -> List<Found> {
   numbers.map(number => find_order(db, asker, number))
 }
 
-pub type Action = complain | measure
+pub type Action = complain | measure | offer
 
 // Why someone may not do this to an order that they can see. The first row that matches wins.
 table refusal(role: Role, action: Action) -> Str? {
-  :customer | :measure => "Only the dye house can measure a roll."
-  _         | _        => none
+  :customer                | :measure => "Only the dye house can measure a roll."
+  :customer or :technician | :offer   => "Only a manager can make or withdraw an offer."
+  _                        | _        => none
 }
 
 // The page offers only these.

@@ -3,13 +3,14 @@ import server/access_test { Customer }
 import server/scenarios { TestClient, anonymous }
 import server/two_worlds
 import ./account { joined, signed_in }
-import ./desk { first_readings, navy_poplin, open_desk }
+import ./desk { first_readings, navy_poplin, open_desk, seen_by, usual_shades }
 import ./main { play }
 import ./measuring
 import ./order { OrderNumber }
 import ./people { invited }
 import ./order_entry
 import ./companies
+import ./offers
 
 // This fails if a user can see or change what's another's, or use what's only for staff. It finds
 // each export by itself.
@@ -61,7 +62,8 @@ const only_for_admins = """
   /_calls/people/set_disabled /_calls/people/set_company
   """
 
-const not_for_technicians = "/_calls/people/* /_calls/companies/* except /_calls/companies/list"
+const not_for_technicians =
+  "/_calls/people/* /_calls/companies/* /_calls/offers/* except /_calls/companies/list"
 
 // This is called for each of two companies, on one server. If the test can't make an export work,
 // it prints a line to add here.
@@ -79,6 +81,7 @@ fn set_up_users(name: Str) -> Customer {
     staff: [copy admin, copy manager, copy technician],  // They may see every customer's data.
     staff_only: [
       "/_calls/people/*", "/_calls/companies/*", "/_calls/order_entry/*", "/_calls/measuring/*",
+      "/_calls/offers/*",
     ],
     refused: [
       (signed_out, "/_calls/account/me"),
@@ -98,5 +101,8 @@ fn add_orders(name: Str, company_id: Str, manager: TestClient) {
   var particulars = copy navy_poplin
   particulars.fabric.name = "{name} poplin"
   number = manager.send(Server.order_entry.add(particulars, "{name}-1", company_id))
-  manager.send(Server.measuring.save(number, first_readings([("A", 1), ("B", 2)])))
+  manager.send(Server.measuring.save(number, first_readings(usual_shades)))
+  manager.send(Server.offers.make(seen_by(manager, number), "{name} withdrawn"))
+  manager.send(Server.offers.withdraw(seen_by(manager, number)))
+  manager.send(Server.offers.make(seen_by(manager, number), "{name} offer"))
 }

@@ -1,13 +1,15 @@
 // The people and the order that most scenes begin with.
+import calls { Seen }
 import server/scenarios { TestClient }
 import ../share/rolls { Limits, Shade }
 import ./account { signed_in }
 import ./order { Fabric, OrderNumber, Reading }
 import ./order_entry { Particulars }
-import ./orders { ShownOrder }
+import ./orders { ShownOrder, Version }
 import ./people { invited }
 import ./companies
 import ./measuring
+import ./offers
 
 // Mia is a manager and Tom is a technician. Ann works for Alder Shirts, and Bo for Birch Workwear.
 pub data Desk {
@@ -56,7 +58,25 @@ pub fn first_readings(shades: [(Str, Shade)]) -> List<Reading> {
 
 // D and E stay, with 135.5 m. A, B and C are more rolls and closer to the approved shade, but come
 // to only 120.5 m. F is within the spread of D, but too far from the approved shade.
+pub const usual_shades: [(Str, Shade)] = [
+  ("A", -1), ("B", -2), ("C", 0), ("D", 4), ("E", 3), ("F", 6),
+]
+
 pub fn Desk.measure_all(self, number: Str = "N-1") {
-  shades = first_readings([("A", -1), ("B", -2), ("C", 0), ("D", 4), ("E", 3), ("F", 6)])
-  @tom.send(Server.measuring.save(number, shades))
+  @tom.send(Server.measuring.save(number, first_readings(usual_shades)))
 }
+
+pub fn Desk.remeasure(self, label: Str, shade: Shade) {
+  roll = @order().rolls.first_where(it => it.label == label) else panic("there's no such roll")
+  reading = Reading { label, shade, times_measured: roll.times_measured }
+  @tom.send(Server.measuring.save("N-1", [reading]))
+}
+
+// The order as someone would see it now.
+pub fn seen_by(person: TestClient, number: Str) -> Seen<Version> {
+  Seen.of(person.send(Server.orders.one(number)).version)
+}
+
+pub fn Desk.seen(self, number: Str = "N-1") -> Seen<Version> { seen_by(@mia, number) }
+
+pub fn Desk.offer(self, number: Str = "N-1") { @mia.send(Server.offers.make(@seen(number), "")) }

@@ -1,7 +1,8 @@
 // An order as it's saved, and each thing that can happen to it. Nothing here knows who is asking.
 // access.stet decides that.
 import calls
-import ../share/rolls { Limits, Roll, Shade, are_measured }
+import ../share/matching { Band, best_band }
+import ../share/rolls { Limits, Meters, Roll, Shade, are_measured, total_meters }
 
 // It's part of the order's address, so it starts with a letter or a digit.
 pub type OrderNumber = Text
@@ -20,6 +21,8 @@ pub type Color = Text
 pub type Message = Text
   where not it.is_blank() and it.char_count() <= 2_000, "Write up to 2,000 characters."
 
+pub type Remark = Text where it.char_count() <= 2_000, "Write up to 2,000 characters."
+
 // `color` only stands for the approved shade in drawings.
 pub data Fabric { name: Name, shade_name: Name, color: Color }
 
@@ -30,8 +33,20 @@ pub data Stamp { by: Text, at: Moment }
 // replace a newer measurement.
 pub data Reading { label: Text, shade: Shade, times_measured: Int }
 
+// The rolls in `band` stay, and the rest come back. An order's offers are numbered from 1.
+pub data Offer { number: Int, band: Band, message: Remark }
+
+// What an offer said, for the history, which outlives the measurements that it was based on.
+pub data OfferRecord { number: Int, returned: List<Text>, meters: Meters, message: Remark }
+
 // The customer reads an order's history, so nothing that's only for the dye house belongs here.
-pub type Happening = entered | complained(Message) | measured(List<Reading>)
+pub type Happening =
+  | entered
+  | complained(Message)
+  | measured(List<Reading>)
+  | offered(OfferRecord)
+  | withdrew(offer: Int)
+  | canceled(offer: Int)
 
 pub data Event { stamp: Stamp, what: Happening }
 
@@ -40,6 +55,8 @@ pub data Order {
   limits: Limits,
   rolls: List<Roll>,
   complaint: Message? = none,
+  offer: Offer? = none,
+  offers_made: Int = 0,
   history: List<Event> = [],
 }
 
@@ -47,6 +64,7 @@ pub table Stage | for_staff: Str       | for_customer: Str {
   delivered     | "No complaint"       | "Delivered"
   measuring     | "To measure"         | "Being measured"
   ready         | "Ready for an offer" | "Being reviewed"
+  offered       | "With the customer"  | "Needs your answer"
 }
 
 pub fn Order.new(fabric: Fabric, limits: Limits, take rolls: List<Roll>, stamp: Stamp) -> Order {
@@ -54,9 +72,14 @@ pub fn Order.new(fabric: Fabric, limits: Limits, take rolls: List<Roll>, stamp: 
 }
 
 pub fn Order.stage(self) -> Stage {
+  if @offer is not none { return :offered }
   if are_measured(@rolls) { return :ready }
   has_begun = @complaint is not none or @rolls.any(roll => roll.shade is not none)
   if has_begun { :measuring } else { :delivered }
+}
+
+pub fn Order.updated(self) -> Moment {
+  @history.last()?.stamp.at else panic("an order's history begins when it's entered")
 }
 
 fn Order.record(edit self, take what: Happening, stamp: Stamp) {
@@ -73,13 +96,24 @@ pub fn Order.complain(edit self, complaint: Message, stamp: Stamp) {
 }
 
 pub fn Order.measure(edit self, readings: [Reading], stamp: Stamp) {
+  spec taken_before = measurements_taken(old @rolls)
+  claim if succeeds { @offer is none and measurements_taken(@rolls) > taken_before }
+
   if readings.is_empty() {
     fail calls.invalid("Enter a measurement for at least one roll.")
   }
 
-  for reading in readings { apply_reading(edit @rolls, reading) }
+  for done, reading in readings {
+    invariant measurements_taken(@rolls) == taken_before + done
+
+    apply_reading(edit @rolls, reading)
+  }
+
   @record(:measured(readings), stamp)
+  @cancel_offer(stamp)
 }
+
+spec fn measurements_taken(rolls: [Roll]) -> Int { rolls.sum(roll => roll.times_measured) }
 
 fn apply_reading(edit rolls: List<Roll>, reading: Reading) {
   at = rolls.find_where(roll => roll.label == reading.label)
@@ -92,4 +126,31 @@ fn apply_reading(edit rolls: List<Roll>, reading: Reading) {
 
   rolls[at].shade = reading.shade
   rolls[at].times_measured += 1
+}
+
+pub fn Order.make_offer(edit self, message: Remark, stamp: Stamp) {
+  if @offer is not none {
+    fail calls.invalid("There's already an offer. Withdraw it first.")
+  }
+
+  if not are_measured(@rolls) { fail calls.invalid("Every roll has to be measured first.") }
+
+  (number, band) = (@offers_made + 1, best_band(@rolls, @limits))
+  returned = band.returned(@rolls)
+  labels = returned.map(roll => Text(roll.label))
+  @offer = Offer { number, band, message }
+  @offers_made = number
+  @record(
+    :offered(OfferRecord { number, returned: labels, meters: total_meters(returned), message }),
+    stamp,
+  )
+}
+
+pub fn Order.withdraw_offer(edit self, stamp: Stamp) {
+  withdrawn = @offer.take() else fail calls.invalid("There's no offer to withdraw.")
+  @record(:withdrew(withdrawn.number), stamp)
+}
+
+fn Order.cancel_offer(edit self, stamp: Stamp) {
+  if @offer.take() is some(canceled) { @record(:canceled(canceled.number), stamp) }
 }

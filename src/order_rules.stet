@@ -1,11 +1,47 @@
 // How an order may change. `State.rules` holds every change to these. They're written apart from
 // order.stet's methods on purpose, so that a slip there breaks one of them.
+import ../share/matching { Band, best_band }
+import ../share/rolls { Limits, Roll, are_measured }
 import ./order { Order }
 
 pub fn history_only_grows(was: Order, now: Order) -> Bool {
   was.history.size <= now.history.size and now.history[..was.history.size] == was.history
 }
 
-pub fn has_same_terms(was: Order, now: Order) -> Bool {
+pub fn has_same_rolls(was: Order, now: Order) -> Bool {
   now.rolls == was.rolls and now.limits == was.limits
+}
+
+// Whether it has the same offer as before, or none either time.
+fn has_same_offer(was: Order, now: Order) -> Bool {
+  now.offer?.number == was.offer?.number
+    and now.offer?.band == was.offer?.band
+    and now.offer?.message == was.offer?.message
+}
+
+// Measuring a roll always changes it, since that counts the times.
+pub fn measuring_cancels_offer(was: Order, now: Order) -> Bool {
+  has_same_rolls(was, now) or now.offer is none
+}
+
+pub fn leaves_offer_alone(was: Order, now: Order) -> Bool {
+  has_same_offer(was, now) or (now.offer is none and not has_same_rolls(was, now))
+}
+
+pub fn new_offer_is_best(was: Order, now: Order) -> Bool {
+  offer = now.offer else return true
+  has_same_offer(was, now)
+    or (are_measured(now.rolls) and offer.band == best_band(now.rolls, now.limits))
+}
+
+// The brief's rule, tested on the rolls themselves, whatever picked them.
+pub fn kept_rolls_match(band: Band?, rolls: [Roll], limits: Limits) -> Bool {
+  kept = (band else return true).kept(rolls)
+  kept.all(roll => {
+    roll.shade is some(shade)
+      and shade.abs() <= limits.distance
+      and kept.all(
+        other => other.shade is some(other_shade) and shade - other_shade <= limits.spread
+      )
+  })
 }

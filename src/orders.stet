@@ -6,7 +6,7 @@ import ./access
 import ./access { Action, Found }
 import ./account
 import ./companies
-import ./order { Fabric, Happening, Stage }
+import ./order { Fabric, Happening, Offer, Order, Stage }
 import ./state { State }
 
 pub data Summary {
@@ -23,14 +23,26 @@ pub Summary is fields.Fields
 
 pub data HistoryLine { who: Text, at: Moment, what: Happening }
 
+// An order as it stood when someone saw it. The page sends this with each decision, which is
+// refused if anything has happened since. The time tells it from an order that reused a deleted
+// number.
+pub data Version { number: Text, events: Int, updated: Moment }
+
+pub fn Version.new(number: Str, saved: Order) -> Version {
+  Version { number, events: saved.history.size, updated: saved.updated() }
+}
+
 pub data ShownOrder {
   number: Text,
+  version: Version,
   customer: Text,
   fabric: Fabric,
   limits: Limits,
   rolls: List<Roll>,
   stage: Stage,
   complaint: Text?,
+  offer: Offer?,
+  offers_made: Int,
   allowed: List<Action>,
   history: List<HistoryLine>,
 }
@@ -41,7 +53,6 @@ export query list(user: User, db: State) -> List<Summary> {
 
 fn summarize(db: State, found: Found) -> Summary {
   Found { number, company_id, order: saved } = found
-  latest = saved.history.last() else panic("an order's history begins when it's entered")
   Summary {
     number,
     customer: companies.name_of(db, company_id),
@@ -49,7 +60,7 @@ fn summarize(db: State, found: Found) -> Summary {
     stage: saved.stage(),
     roll_count: saved.rolls.size,
     meters: total_meters(saved.rolls),
-    updated: latest.stamp.at,
+    updated: saved.updated(),
   }
 }
 
@@ -58,12 +69,15 @@ export query one(user: User, db: State, number: Text) -> ShownOrder {
   Found { company_id, order: saved, .. } = access.find_order(db, asker, number)
   ShownOrder {
     number,
+    version: Version(number, saved),
     customer: companies.name_of(db, company_id),
     fabric: saved.fabric,
     limits: saved.limits,
     rolls: saved.rolls,
     stage: saved.stage(),
     complaint: saved.complaint,
+    offer: saved.offer,
+    offers_made: saved.offers_made,
     allowed: access.allowed_actions(asker),
     history: saved.history.map(event => HistoryLine {
       who: account.name_of(db, event.stamp.by),

@@ -6,6 +6,7 @@ import ./account_mail
 import ./companies
 import ./complaints
 import ./measuring
+import ./offers
 import ./order_entry
 import ./orders
 import ./people
@@ -25,6 +26,7 @@ pub fn add(edit router: backend.Router) {
   companies.add_routes(edit router)
   complaints.add_routes(edit router)
   measuring.add_routes(edit router)
+  offers.add_routes(edit router)
   order_entry.add_routes(edit router)
   orders.add_routes(edit router)
   people.add_routes(edit router)

@@ -85,10 +85,38 @@ pub State is saved_state.Stored {
     proved require kept_history
 
     staff_measure =
-      tx.role >= Role.technician.rank() or every_edit(before, after, order_rules.has_same_terms)
+      tx.role >= Role.technician.rank() or every_edit(before, after, order_rules.has_same_rolls)
     kept_rolls =
       tx.keeps_rule("only staff can change an order's rolls, measurements or limits", staff_measure)
     proved require kept_rolls
+
+    starts_bare = orders.all_changes(before.orders, (_, was, now) => {
+      (none, some(added)) = (was, now) else return true
+      contents(added).offer is none
+    })
+
+    managers_offer = is_manager or every_edit(before, after, order_rules.leaves_offer_alone)
+    kept_offers = tx.keeps_rule("only a manager makes or withdraws an offer", managers_offer)
+    proved require kept_offers
+
+    is_best = starts_bare and every_edit(before, after, order_rules.new_offer_is_best)
+    kept_best = tx.keeps_rule("an offer keeps the best group of fully measured rolls", is_best)
+    proved require kept_best
+
+    cancels = every_edit(before, after, order_rules.measuring_cancels_offer)
+    kept_cancels = tx.keeps_rule("a new measurement, roll or limit cancels the offer", cancels)
+    proved require kept_cancels
+  }
+
+  // A release also tests this on the orders that it starts with.
+  fn invariants(before: State, after: State, edit checks: saved_state.Checks) {
+    all_match = after.orders.all_new_values(
+      before.orders,
+      row => (contents(row).offer?.band, contents(row).rolls, contents(row).limits),
+      ((band, rolls, limits)) => order_rules.kept_rolls_match(band, rolls, limits),
+    )
+    kept_match = checks.keeps_rule("an offer's kept rolls are within both limits", all_match)
+    proved require kept_match
   }
 }
 

@@ -1,8 +1,10 @@
 // These tests break each rule in `State.rules` on purpose. The mutations never do, so nothing else
 // would notice if a rule were weakened or removed.
+import ../share/matching { Band }
 import ../share/packing_list
 import ../share/rolls { Limits }
-import ./order { Fabric, Stamp }
+import ./desk { first_readings }
+import ./order { Fabric, Offer, Stamp }
 
 const stamp = Stamp { by: "tom", at: Moment.epoch() }
 
@@ -14,13 +16,19 @@ fn new_order() -> Order {
 // Returns whether the rules let this person make this edit. Alder has one order, and Ann works
 // there.
 fn is_allowed(user_id: Str, role: Role, make_edit: fn(edit State)) -> Bool {
+  try_edit(user_id, role, new_order(), make_edit) is none
+}
+
+// Returns the name of the first rule that the edit breaks. Alder's order starts as `was`.
+fn try_edit(user_id: Str, role: Role, was: Order, make_edit: fn(edit State)) -> Text? {
   var before = State {}
   before.employers.put("ann", "alder")
-  before.orders.put("N-1", Private("alder", new_order()))
+  before.employers.put("bo", "birch")
+  before.orders.put("N-1", Private("alder", was))
   var after = copy before, tx = saved_state.fake_tx(user_id, Moment.epoch(), role.rank())
   make_edit(edit after)
   saved_state.run_rules(before, after, edit tx)
-  tx.broken_rule is none
+  tx.broken_rule.map(error => "{error.text()}")
 }
 
 test "only a manager can set someone else's name" {
@@ -44,17 +52,77 @@ test "an order never moves to another customer" {
   expect not is_allowed("mia", :admin, db => db.orders.put("N-1", Private("birch", new_order())))
 }
 
+// Returns the name of the first rule that's broken if this person changes Alder's order like this.
+fn broken_rule(user_id: Str, role: Role, was: Order, now: Order) -> Text? {
+  try_edit(user_id, role, was, db => db.orders.put("N-1", Private("alder", now)))
+}
+
+// B and C go together, and A comes back.
+fn measured_order() -> Order {
+  var order = new_order()
+  order.measure(first_readings([("A", -3), ("B", 1), ("C", 2)]), stamp)
+  order
+}
+
+fn offered_order() -> Order {
+  var order = measured_order()
+  order.make_offer("", stamp)
+  order
+}
+
 test "an order's history is never rewritten" {
-  var changed = new_order()
-  changed.complain("It's patchy.", stamp)
-  expect is_allowed("ann", :customer, db => db.orders.put("N-1", Private("alder", changed)))
-  _ = changed.history.remove(0)
-  expect not is_allowed("mia", :admin, db => db.orders.put("N-1", Private("alder", changed)))
+  var changed = measured_order()
+  if each(true, false) { _ = changed.history.pop() } else { changed.history[0].stamp.by = "mia" }
+  expect broken_rule("mia", :admin, measured_order(), changed)
+    == "an order's history is never rewritten"
 }
 
 test "only staff can change an order's rolls, measurements or limits" {
   var changed = new_order()
   if each(true, false) { changed.rolls[0].shade = 9 } else { changed.limits.spread = 0 }
-  expect is_allowed("tom", :technician, db => db.orders.put("N-1", Private("alder", changed)))
-  expect not is_allowed("ann", :customer, db => db.orders.put("N-1", Private("alder", changed)))
+  expect broken_rule("tom", :technician, new_order(), changed) is none
+  expect broken_rule("ann", :customer, new_order(), changed)
+    == "only staff can change an order's rolls, measurements or limits"
+}
+
+test "only a manager makes or withdraws an offer" {
+  withdrawn = Order { ..offered_order(), offer: none }
+  (was, now) = each((measured_order(), offered_order()), (offered_order(), withdrawn))
+  expect broken_rule("mia", :manager, was, now) is none
+  expect broken_rule("ann", each(:customer, :technician), was, now)
+    == "only a manager makes or withdraws an offer"
+}
+
+test "an offer keeps the best group of fully measured rolls" {
+  rule = "an offer keeps the best group of fully measured rolls"
+  keeps_only_a = Offer { number: 1, band: Band { darkest: -3, lightest: -1 }, message: "" }
+  expect broken_rule("mia", :manager, measured_order(), Order {
+    ..measured_order(),
+    offer: keeps_only_a,
+  }) == rule
+
+  unmeasured = Offer { number: 1, band: Band { darkest: 0, lightest: 0 }, message: "" }
+  expect broken_rule("mia", :manager, new_order(), Order { ..new_order(), offer: unmeasured })
+    == rule
+  expect not is_allowed(
+    "mia",
+    :manager,
+    db => db.orders.put("N-2", Private("alder", offered_order())),
+  )
+}
+
+test "a new measurement, roll or limit cancels the offer" {
+  var changed = offered_order()
+  if each(true, false) { changed.rolls[0].times_measured += 1 } else { changed.limits.spread = 3 }
+  expect broken_rule("tom", :technician, offered_order(), changed)
+    == "a new measurement, roll or limit cancels the offer"
+  changed.offer = none
+  expect broken_rule("tom", :technician, offered_order(), changed) is none
+}
+
+test "an offer's kept rolls are within both limits" {
+  (rolls, band) = (measured_order().rolls, Band { darkest: -3, lightest: 2 })
+  expect order_rules.kept_rolls_match(band, rolls, Limits { distance: 3, spread: 5 })
+  expect not order_rules.kept_rolls_match(band, rolls, Limits { distance: 2, spread: 5 })
+  expect not order_rules.kept_rolls_match(band, rolls, Limits { distance: 3, spread: 4 })
 }

@@ -1,6 +1,6 @@
 // What has happened to an order, newest first.
 import locale
-import ../../src/order { Happening }
+import ../../src/order { Happening, OfferRecord }
 import ../../src/orders { HistoryLine }
 import ./words
 
@@ -10,6 +10,9 @@ pub view History(lines: List<HistoryLine>) {
     for i, line in reverse lines key i {
       <li>
         <p>{describe(line.what)}</p>
+        if quoted(line.what) is some(text) and not text.is_blank() {
+          <blockquote>{text}</blockquote>
+        }
         <small class="muted">"{line.who} · {locale.date_time(line.at)}"</small>
       </li>
     }
@@ -20,8 +23,24 @@ fn describe(what: Happening) -> Text {
   match what {
     :entered => "Entered the order."
     :complained(_) => "Made a complaint."
+    :offered(offer) => "Made offer {offer.number}, {taken_back(offer)}."
+    :withdrew(number) => "Withdrew offer {number}."
+    :canceled(number) => "That canceled offer {number}."
     :measured(readings) => {
       "Measured {readings.map(it => "{it.label} at {words.signed(it.shade)}").join(", ")}."
     }
+  }
+}
+
+fn taken_back(offer: OfferRecord) -> Text {
+  if offer.returned.is_empty() { return "in which every roll stays" }
+  "to take back {words.labels(offer.returned)} ({words.meters(offer.meters)})"
+}
+
+// What the person wrote with it, if anything.
+fn quoted(what: Happening) -> Text? {
+  match what {
+    :offered(offer) => offer.message
+    else => none
   }
 }

@@ -20,6 +20,9 @@ view MeasureScreen(number: Text) at "/orders/{number}/measure" in Shell {
   <title>"Measure {number}"</title>
   <header><OrderHeading order={@order} title="Measure {number}"/></header>
   if @order.allowed.has(:measure) {
+    if @order.offer is some(offer) {
+      <p class="alert warning">"Saving a measurement cancels offer {offer.number}."</p>
+    }
     <MeasureForm order={@order}/>
   } else {
     <p class="empty">"This order's rolls can't be measured from here."</p>

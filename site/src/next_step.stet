@@ -2,13 +2,18 @@
 import ../../src/complaints
 import ../../src/orders { ShownOrder }
 import ./layout { TextBox }
+import ./offer_views { OpenOffer, Proposal }
 
 pub view NextStep(order: ShownOrder, is_staff: Bool) {
   <section class="card stack next-step" aria-label="Next step" tabindex="-1">
+    if order.offer is none and order.offers_made > 0 {
+      <p class="alert">"Offer {order.offers_made} no longer stands. The history says why."</p>
+    }
     match order.stage {
       :delivered => <ComplaintForm number={order.number} is_staff={is_staff}/>
       :measuring => <Measuring order={order}/>
-      :ready => <h2>"Every roll has been measured"</h2>
+      :ready => <Proposal order={order}/>
+      :offered => if order.offer is some(offer) { <OpenOffer order={order} offer={offer}/> }
     }
   </section>
 }

@@ -51,8 +51,10 @@ view OrderScreen(number: Text) at "/orders/{number}" in Shell {
   </div>
 }
 
-// The staff see the best group once every roll has been measured.
+// The staff see the best group once every roll has been measured, and the customer once it's
+// offered.
 fn shown_band(order: ShownOrder, is_staff: Bool) -> Band? {
+  if order.offer is some(offer) { return offer.band }
   if is_staff and order.stage is :ready { best_band(order.rolls, order.limits) } else { none }
 }
 

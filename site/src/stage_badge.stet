@@ -11,4 +11,5 @@ pub fn label_of(stage: Stage, is_staff: Bool) -> Text {
 table tone(stage: Stage) -> Literal {
   :delivered           => ""
   :measuring or :ready => "primary"
+  :offered             => "hue-2"
 }

@@ -13,3 +13,8 @@ pub fn rolls_and_meters(group: [Roll]) -> Text {
 pub fn signed(shade: Int) -> Text {
   if shade > 0 { "+{shade}" } else if shade < 0 { "−{-shade}" } else { "0" }
 }
+
+// As in "rolls A, B, and F".
+pub fn labels(listed: [Text]) -> Text {
+  "{if listed.size == 1 { "roll" } else { "rolls" }} {locale.list(listed)}"
+}

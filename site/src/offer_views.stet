@@ -1,0 +1,73 @@
+// Making an offer, and showing the one that stands.
+import calls
+import widgets/dialog
+import ../../share/matching { Band, best_band }
+import ../../share/rolls { Roll }
+import ../../src/offers
+import ../../src/order { Offer }
+import ../../src/orders { ShownOrder }
+import ./layout { TextBox }
+import ./words
+
+pub view Proposal(order: ShownOrder) {
+  <h2>"Every roll has been measured"</h2>
+  if order.allowed.has(:offer) {
+    <OfferForm order={order}/>
+  } else if order.allowed.has(:measure) {
+    <p class="muted">"A manager will now make the customer an offer."</p>
+  } else {
+    <p class="muted">"We're reviewing the measurements, and will make you an offer here."</p>
+  }
+}
+
+view OfferForm(order: ShownOrder) {
+  live decision = calls.deciding_on(order.version)
+
+  <p class="offer-terms">{terms(order.rolls, best_band(order.rolls, order.limits))}</p>
+  <form on.submit={await Server.offers.make(@decision.seen, form)}>
+    <TextBox label="Message to the customer (optional)" name="message"/>
+    <div class="row"><button class="primary">"Make this offer"</button></div>
+  </form>
+}
+
+pub view OpenOffer(order: ShownOrder, offer: Offer) {
+  <h2>"Offer {offer.number} is waiting for an answer"</h2>
+  <OfferTerms order={order} offer={offer}/>
+  if order.allowed.has(:offer) { <WithdrawButton order={order}/> }
+}
+
+view OfferTerms(order: ShownOrder, offer: Offer) {
+  <p class="offer-terms">{terms(order.rolls, offer.band)}</p>
+  if not offer.message.is_blank() { <blockquote>{offer.message}</blockquote> }
+}
+
+view WithdrawButton(order: ShownOrder) {
+  live decision = calls.deciding_on(order.version)
+
+  <div class="row">
+    <button
+      on.click={
+        detail = "The customer will no longer be able to accept it."
+        if await dialog.confirm("Withdraw this offer?", detail: detail, accept: "Withdraw") {
+          await Server.offers.withdraw(@decision.seen)
+        }
+      }
+    >
+      "Withdraw the offer"
+    </button>
+  </div>
+}
+
+// The offer in one sentence, which is the same for the manager and the customer.
+fn terms(rolls: [Roll], band: Band) -> Text {
+  (kept, returned) = (band.kept(rolls), band.returned(rolls))
+  if returned.is_empty() {
+    return "Every roll is within the order's limits, so none comes back."
+  }
+
+  if kept.is_empty() {
+    return "No roll is close enough to the approved shade, so the whole order comes back to be redyed ({words.rolls_and_meters(rolls)})."
+  }
+
+  "The dye house takes back {words.labels(returned.map(roll => Text(roll.label)))} to redye ({words.rolls_and_meters(returned)}). The rest stays ({words.rolls_and_meters(kept)})."
+}

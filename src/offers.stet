@@ -1,0 +1,24 @@
+// A manager offers to take back the rolls outside the best group.
+import calls { Seen }
+import server/backend { Staff, Tx }
+import ./access
+import ./order { Remark }
+import ./orders { Version }
+import ./state { State }
+
+// The page doesn't send the group. The server works it out from what the manager was looking at.
+export mutation make(_: Staff, edit db: State, edit tx: Tx, seen: Seen<Version>, message: Remark) {
+  number = seen.value.number
+  access.change_order(edit db, tx, number, :offer, (order, stamp) => {
+    seen.check_unchanged(Version(number, order))
+    order.make_offer(message, stamp)
+  })
+}
+
+export mutation withdraw(_: Staff, edit db: State, edit tx: Tx, seen: Seen<Version>) {
+  number = seen.value.number
+  access.change_order(edit db, tx, number, :offer, (order, stamp) => {
+    seen.check_unchanged(Version(number, order))
+    order.withdraw_offer(stamp)
+  })
+}
