@@ -72,3 +72,7 @@ blockquote { margin: 0; white-space: pre-line; overflow-wrap: anywhere }
   .measure-columns { grid-template-columns: 24rem minmax(0, 1fr) }
   .measure-columns aside { position: sticky; top: 5rem }
 }
+
+/* Offers */
+.offer-terms { font-size: 1.05rem; text-wrap: pretty }
+.source { display: block; color: var(--muted-foreground) }

@@ -61,13 +61,14 @@ pub fn visible_orders(db: State, asker: Viewer) -> List<Found> {
   numbers.map(number => find_order(db, asker, number))
 }
 
-pub type Action = complain | measure | offer
+pub type Action = complain | measure | offer | answer
 
 // Why someone may not do this to an order that they can see. The first row that matches wins.
 table refusal(role: Role, action: Action) -> Str? {
-  :customer                | :measure => "Only the dye house can measure a roll."
-  :customer or :technician | :offer   => "Only a manager can make or withdraw an offer."
-  _                        | _        => none
+  :customer                         | :measure => "Only the dye house can measure a roll."
+  :customer or :technician          | :offer   => "Only a manager can make or withdraw an offer."
+  :technician or :manager or :admin | :answer  => "Only the customer can answer an offer."
+  _                                 | _        => none
 }
 
 // The page offers only these.

@@ -10,6 +10,7 @@ import ./people { invited }
 import ./companies
 import ./measuring
 import ./offers
+import ./answers
 
 // Mia is a manager and Tom is a technician. Ann works for Alder Shirts, and Bo for Birch Workwear.
 pub data Desk {
@@ -80,3 +81,5 @@ pub fn seen_by(person: TestClient, number: Str) -> Seen<Version> {
 pub fn Desk.seen(self, number: Str = "N-1") -> Seen<Version> { seen_by(@mia, number) }
 
 pub fn Desk.offer(self, number: Str = "N-1") { @mia.send(Server.offers.make(@seen(number), "")) }
+
+pub fn Desk.accept(self, number: Str = "N-1") { @ann.send(Server.answers.accept(@seen(number))) }

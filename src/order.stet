@@ -33,8 +33,10 @@ pub data Stamp { by: Text, at: Moment }
 // replace a newer measurement.
 pub data Reading { label: Text, shade: Shade, times_measured: Int }
 
+pub type Answer = waiting | disputed(Message) | accepted
+
 // The rolls in `band` stay, and the rest come back. An order's offers are numbered from 1.
-pub data Offer { number: Int, band: Band, message: Remark }
+pub data Offer { number: Int, band: Band, message: Remark, answer: Answer = :waiting }
 
 // What an offer said, for the history, which outlives the measurements that it was based on.
 pub data OfferRecord { number: Int, returned: List<Text>, meters: Meters, message: Remark }
@@ -47,6 +49,8 @@ pub type Happening =
   | offered(OfferRecord)
   | withdrew(offer: Int)
   | canceled(offer: Int)
+  | accepted(offer: Int)
+  | disputed(offer: Int, reason: Message)
 
 pub data Event { stamp: Stamp, what: Happening }
 
@@ -65,6 +69,9 @@ pub table Stage | for_staff: Str       | for_customer: Str {
   measuring     | "To measure"         | "Being measured"
   ready         | "Ready for an offer" | "Being reviewed"
   offered       | "With the customer"  | "Needs your answer"
+  disputed      | "Disputed"           | "Disputed"
+  returning     | "Coming back"        | "Rolls to send back"
+  settled       | "Settled"            | "Settled"
 }
 
 pub fn Order.new(fabric: Fabric, limits: Limits, take rolls: List<Roll>, stamp: Stamp) -> Order {
@@ -72,7 +79,14 @@ pub fn Order.new(fabric: Fabric, limits: Limits, take rolls: List<Roll>, stamp: 
 }
 
 pub fn Order.stage(self) -> Stage {
-  if @offer is not none { return :offered }
+  if @offer is some(offer) {
+    return match offer.answer {
+      :waiting => :offered
+      :disputed(_) => :disputed
+      :accepted => if offer.band.returned(@rolls).is_empty() { :settled } else { :returning }
+    }
+  }
+
   if are_measured(@rolls) { return :ready }
   has_begun = @complaint is not none or @rolls.any(roll => roll.shade is not none)
   if has_begun { :measuring } else { :delivered }
@@ -82,11 +96,25 @@ pub fn Order.updated(self) -> Moment {
   @history.last()?.stamp.at else panic("an order's history begins when it's entered")
 }
 
+pub fn Order.is_accepted(self) -> Bool { @offer?.answer is some(:accepted) }
+
+fn Order.check_not_accepted(self) {
+  if @is_accepted() {
+    fail calls.invalid("The customer has accepted an offer, so this order can't be changed.")
+  }
+}
+
+pub fn Order.unaccepted_offer(self) -> Offer {
+  @check_not_accepted()
+  @offer else fail calls.invalid("There's no offer on this order now. Its history says why.")
+}
+
 fn Order.record(edit self, take what: Happening, stamp: Stamp) {
   @history.push(Event { stamp, what })
 }
 
 pub fn Order.complain(edit self, complaint: Message, stamp: Stamp) {
+  @check_not_accepted()
   if @complaint is not none {
     fail calls.invalid("There's already a complaint about this order.")
   }
@@ -99,6 +127,7 @@ pub fn Order.measure(edit self, readings: [Reading], stamp: Stamp) {
   spec taken_before = measurements_taken(old @rolls)
   claim if succeeds { @offer is none and measurements_taken(@rolls) > taken_before }
 
+  @check_not_accepted()
   if readings.is_empty() {
     fail calls.invalid("Enter a measurement for at least one roll.")
   }
@@ -128,8 +157,10 @@ fn apply_reading(edit rolls: List<Roll>, reading: Reading) {
   rolls[at].times_measured += 1
 }
 
+// This replaces an offer that has been disputed.
 pub fn Order.make_offer(edit self, message: Remark, stamp: Stamp) {
-  if @offer is not none {
+  @check_not_accepted()
+  if @offer?.answer is some(:waiting) {
     fail calls.invalid("There's already an offer. Withdraw it first.")
   }
 
@@ -147,10 +178,24 @@ pub fn Order.make_offer(edit self, message: Remark, stamp: Stamp) {
 }
 
 pub fn Order.withdraw_offer(edit self, stamp: Stamp) {
-  withdrawn = @offer.take() else fail calls.invalid("There's no offer to withdraw.")
+  withdrawn = @unaccepted_offer()
+  @offer = none
   @record(:withdrew(withdrawn.number), stamp)
 }
 
 fn Order.cancel_offer(edit self, stamp: Stamp) {
   if @offer.take() is some(canceled) { @record(:canceled(canceled.number), stamp) }
+}
+
+pub fn Order.accept(edit self, stamp: Stamp) {
+  offer = @unaccepted_offer()
+  @offer = Offer { ..offer, answer: :accepted }
+  @record(:accepted(offer.number), stamp)
+}
+
+pub fn Order.dispute(edit self, reason: Message, stamp: Stamp) {
+  offer = @unaccepted_offer()
+  if offer.answer is not :waiting { fail calls.invalid("This offer has already been disputed.") }
+  @offer = Offer { ..offer, answer: :disputed(reason) }
+  @record(:disputed(offer.number, reason), stamp)
 }

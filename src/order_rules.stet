@@ -34,6 +34,15 @@ pub fn new_offer_is_best(was: Order, now: Order) -> Bool {
     or (are_measured(now.rolls) and offer.band == best_band(now.rolls, now.limits))
 }
 
+// Nobody has answered, or the answer is the one that this offer had already.
+pub fn leaves_answer_alone(was: Order, now: Order) -> Bool {
+  now.offer == was.offer or now.offer?.answer is none | some(:waiting)
+}
+
+pub fn accepted_offer_is_final(was: Order, now: Order) -> Bool {
+  was.offer?.answer is not some(:accepted) or (now.offer == was.offer and has_same_rolls(was, now))
+}
+
 // The brief's rule, tested on the rolls themselves, whatever picked them.
 pub fn kept_rolls_match(band: Band?, rolls: [Roll], limits: Limits) -> Bool {
   kept = (band else return true).kept(rolls)

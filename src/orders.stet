@@ -43,6 +43,7 @@ pub data ShownOrder {
   complaint: Text?,
   offer: Offer?,
   offers_made: Int,
+  is_accepted: Bool,
   allowed: List<Action>,
   history: List<HistoryLine>,
 }
@@ -78,6 +79,7 @@ export query one(user: User, db: State, number: Text) -> ShownOrder {
     complaint: saved.complaint,
     offer: saved.offer,
     offers_made: saved.offers_made,
+    is_accepted: saved.is_accepted(),
     allowed: access.allowed_actions(asker),
     history: saved.history.map(event => HistoryLine {
       who: account.name_of(db, event.stamp.by),

@@ -106,6 +106,20 @@ pub State is saved_state.Stored {
     cancels = every_edit(before, after, order_rules.measuring_cancels_offer)
     kept_cancels = tx.keeps_rule("a new measurement, roll or limit cancels the offer", cancels)
     proved require kept_cancels
+
+    customers_answer = orders.all_changes(before.orders, (_, old_row, new_row) => {
+      (some(was), some(now)) = (old_row, new_row) else return true
+      order_rules.leaves_answer_alone(contents(was), contents(now))
+        or (tx.role < Role.technician.rank()
+          and before.employers.get(tx.user_id) == some(was.owner))
+    })
+
+    kept_answers = tx.keeps_rule("only the order's customer answers an offer", customers_answer)
+    proved require kept_answers
+
+    is_final = every_edit(before, after, order_rules.accepted_offer_is_final)
+    kept_final = tx.keeps_rule("an accepted offer is final", is_final)
+    proved require kept_final
   }
 
   // A release also tests this on the orders that it starts with.

@@ -126,3 +126,24 @@ test "an offer's kept rolls are within both limits" {
   expect not order_rules.kept_rolls_match(band, rolls, Limits { distance: 2, spread: 5 })
   expect not order_rules.kept_rolls_match(band, rolls, Limits { distance: 3, spread: 4 })
 }
+
+fn accepted_order() -> Order {
+  var order = offered_order()
+  order.accept(stamp)
+  order
+}
+
+test "only the order's customer answers an offer" {
+  var answered = offered_order()
+  if each(true, false) { answered.accept(stamp) } else { answered.dispute("No.", stamp) }
+  expect broken_rule("ann", :customer, offered_order(), answered) is none
+  (user_id, role) = each(("bo", Role.customer), ("ann", Role.technician), ("mia", Role.admin))
+  expect broken_rule(user_id, role, offered_order(), answered)
+    == "only the order's customer answers an offer"
+}
+
+test "an accepted offer is final" {
+  var changed = Order { ..accepted_order(), offer: each(none, offered_order().offer) }
+  if changed.offer is none and each(true, false) { changed.rolls[1].shade = 9 }
+  expect broken_rule("mia", :admin, accepted_order(), changed) == "an accepted offer is final"
+}

@@ -26,6 +26,8 @@ fn describe(what: Happening) -> Text {
     :offered(offer) => "Made offer {offer.number}, {taken_back(offer)}."
     :withdrew(number) => "Withdrew offer {number}."
     :canceled(number) => "That canceled offer {number}."
+    :accepted(number) => "Accepted offer {number}."
+    :disputed(number, _) => "Disputed offer {number}."
     :measured(readings) => {
       "Measured {readings.map(it => "{it.label} at {words.signed(it.shade)}").join(", ")}."
     }
@@ -41,6 +43,7 @@ fn taken_back(offer: OfferRecord) -> Text {
 fn quoted(what: Happening) -> Text? {
   match what {
     :offered(offer) => offer.message
+    :disputed(_, reason) => reason
     else => none
   }
 }

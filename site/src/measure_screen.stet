@@ -19,13 +19,19 @@ view MeasureScreen(number: Text) at "/orders/{number}/measure" in Shell {
 
   <title>"Measure {number}"</title>
   <header><OrderHeading order={@order} title="Measure {number}"/></header>
-  if @order.allowed.has(:measure) {
+  if @order.allowed.has(:measure) and not @order.is_accepted {
     if @order.offer is some(offer) {
       <p class="alert warning">"Saving a measurement cancels offer {offer.number}."</p>
     }
     <MeasureForm order={@order}/>
   } else {
-    <p class="empty">"This order's rolls can't be measured from here."</p>
+    <p class="empty">
+      if @order.is_accepted {
+        "The offer has been accepted, so the measurements are final."
+      } else {
+        "Only the dye house can measure a roll."
+      }
+    </p>
     <a href="/orders/{number}">"Back to the order"</a>
   }
 }

@@ -1,8 +1,9 @@
 // The top of an order's screen says where it stands, and offers whatever this person can do next.
 import ../../src/complaints
 import ../../src/orders { ShownOrder }
+import ./answer_views { StandingOffer }
 import ./layout { TextBox }
-import ./offer_views { OpenOffer, Proposal }
+import ./offer_views { Proposal }
 
 pub view NextStep(order: ShownOrder, is_staff: Bool) {
   <section class="card stack next-step" aria-label="Next step" tabindex="-1">
@@ -13,7 +14,7 @@ pub view NextStep(order: ShownOrder, is_staff: Bool) {
       :delivered => <ComplaintForm number={order.number} is_staff={is_staff}/>
       :measuring => <Measuring order={order}/>
       :ready => <Proposal order={order}/>
-      :offered => if order.offer is some(offer) { <OpenOffer order={order} offer={offer}/> }
+      else => if order.offer is some(offer) { <StandingOffer order={order} offer={offer}/> }
     }
   </section>
 }

@@ -1,10 +1,9 @@
-// Making an offer, and showing the one that stands.
+// Making and withdrawing an offer.
 import calls
 import widgets/dialog
 import ../../share/matching { Band, best_band }
 import ../../share/rolls { Roll }
 import ../../src/offers
-import ../../src/order { Offer }
 import ../../src/orders { ShownOrder }
 import ./layout { TextBox }
 import ./words
@@ -12,7 +11,8 @@ import ./words
 pub view Proposal(order: ShownOrder) {
   <h2>"Every roll has been measured"</h2>
   if order.allowed.has(:offer) {
-    <OfferForm order={order}/>
+    <p class="offer-terms">{terms(order.rolls, best_band(order.rolls, order.limits))}</p>
+    <OfferForm order={order} button="Make this offer"/>
   } else if order.allowed.has(:measure) {
     <p class="muted">"A manager will now make the customer an offer."</p>
   } else {
@@ -20,28 +20,16 @@ pub view Proposal(order: ShownOrder) {
   }
 }
 
-view OfferForm(order: ShownOrder) {
+pub view OfferForm(order: ShownOrder, button: Str) {
   live decision = calls.deciding_on(order.version)
 
-  <p class="offer-terms">{terms(order.rolls, best_band(order.rolls, order.limits))}</p>
   <form on.submit={await Server.offers.make(@decision.seen, form)}>
     <TextBox label="Message to the customer (optional)" name="message"/>
-    <div class="row"><button class="primary">"Make this offer"</button></div>
+    <div class="row"><button class="primary">{button}</button></div>
   </form>
 }
 
-pub view OpenOffer(order: ShownOrder, offer: Offer) {
-  <h2>"Offer {offer.number} is waiting for an answer"</h2>
-  <OfferTerms order={order} offer={offer}/>
-  if order.allowed.has(:offer) { <WithdrawButton order={order}/> }
-}
-
-view OfferTerms(order: ShownOrder, offer: Offer) {
-  <p class="offer-terms">{terms(order.rolls, offer.band)}</p>
-  if not offer.message.is_blank() { <blockquote>{offer.message}</blockquote> }
-}
-
-view WithdrawButton(order: ShownOrder) {
+pub view WithdrawButton(order: ShownOrder) {
   live decision = calls.deciding_on(order.version)
 
   <div class="row">
@@ -59,7 +47,7 @@ view WithdrawButton(order: ShownOrder) {
 }
 
 // The offer in one sentence, which is the same for the manager and the customer.
-fn terms(rolls: [Roll], band: Band) -> Text {
+pub fn terms(rolls: [Roll], band: Band) -> Text {
   (kept, returned) = (band.kept(rolls), band.returned(rolls))
   if returned.is_empty() {
     return "Every roll is within the order's limits, so none comes back."

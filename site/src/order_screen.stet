@@ -34,7 +34,7 @@ view OrderScreen(number: Text) at "/orders/{number}" in Shell {
       }
       <div class="row">
         <h2>"Rolls"</h2>
-        if @order.allowed.has(:measure) {
+        if @order.allowed.has(:measure) and not @order.is_accepted {
           <a class="button end" href="/orders/{number}/measure">"Enter measurements"</a>
         }
       </div>

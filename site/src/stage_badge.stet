@@ -12,4 +12,7 @@ table tone(stage: Stage) -> Literal {
   :delivered           => ""
   :measuring or :ready => "primary"
   :offered             => "hue-2"
+  :disputed            => "danger"
+  :returning           => "warning"
+  :settled             => "success"
 }

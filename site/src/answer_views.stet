@@ -1,0 +1,80 @@
+// An offer that stands, and the customer's answer to it.
+import calls
+import widgets/dialog
+import ../../src/answers
+import ../../src/order { Offer }
+import ../../src/orders { ShownOrder }
+import ./layout { TextBox }
+import ./offer_views { OfferForm, WithdrawButton, terms }
+
+pub view StandingOffer(order: ShownOrder, offer: Offer) {
+  live is_customer = order.allowed.has(:answer)
+
+  <h2>{headline(offer, @is_customer)}</h2>
+  <p class="offer-terms">{terms(order.rolls, offer.band)}</p>
+  if not offer.message.is_blank() { <Quote source="The dye house" text={offer.message}/> }
+  if offer.answer is :disputed(reason) { <Quote source={order.customer} text={reason}/> }
+
+  if offer.answer is :accepted { return }
+  if @is_customer {
+    <AnswerButtons order={order} offer={offer}/>
+  } else if offer.answer is :waiting {
+    if order.allowed.has(:offer) { <WithdrawButton order={order}/> }
+  } else {
+    <p class="muted">
+      "Measure the rolls in question again, or have a manager repeat the offer with a reply."
+    </p>
+    if order.allowed.has(:offer) { <OfferForm order={order} button="Offer it again"/> }
+  }
+}
+
+fn headline(offer: Offer, is_customer: Bool) -> Text {
+  match offer.answer {
+    :waiting if is_customer => "Do you accept our offer?"
+    :waiting => "Offer {offer.number} is waiting for an answer"
+    :disputed(_) if is_customer => "You've disputed our offer, and we'll look at it again"
+    :disputed(_) => "The customer disputes offer {offer.number}"
+    :accepted => "Offer {offer.number} was accepted"
+  }
+}
+
+view Quote(source: Str, text: Str) {
+  <blockquote><small class="source">{source}</small>{text}</blockquote>
+}
+
+view AnswerButtons(order: ShownOrder, offer: Offer) {
+  live decision = calls.deciding_on(order.version)
+  var is_disputing = false
+
+  if @is_disputing and offer.answer is :waiting {
+    <form
+      on.submit={
+        await Server.answers.dispute(@decision.seen, form)
+        @is_disputing = false
+      }
+    >
+      <TextBox label="What's wrong with the offer?" name="reason" required autofocus/>
+      <div class="row">
+        <button class="primary">"Send the dispute"</button>
+        <button type="button" on.click={@is_disputing = false}>"Cancel"</button>
+      </div>
+    </form>
+  } else {
+    <div class="row">
+      <button
+        class.primary={offer.answer is :waiting}
+        on.click={
+          detail = "{terms(order.rolls, offer.band)} This is final."
+          if await dialog.confirm("Accept this offer?", detail: detail, accept: "Accept") {
+            await Server.answers.accept(@decision.seen)
+          }
+        }
+      >
+        if offer.answer is :waiting { "Accept the offer" } else { "Accept it after all" }
+      </button>
+      if offer.answer is :waiting {
+        <button on.click={@is_disputing = true}>"Dispute it"</button>
+      }
+    </div>
+  }
+}
