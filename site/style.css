@@ -76,3 +76,10 @@ blockquote { margin: 0; white-space: pre-line; overflow-wrap: anywhere }
 /* Offers */
 .offer-terms { font-size: 1.05rem; text-wrap: pretty }
 .source { display: block; color: var(--muted-foreground) }
+
+/* Notes */
+.notes { --gap: .75rem; margin-top: 1rem; padding: 1rem; border-radius: var(--radius); background: var(--muted) }
+.notes h2 { display: flex; align-items: center; gap: .4rem }
+.notes form { gap: .5rem }
+.notes article p { margin: 0; white-space: pre-line; overflow-wrap: anywhere }
+@media print { .notes { display: none } }

@@ -6,7 +6,7 @@ import server/private_rows { Private }
 import ./order { Order, Stamp }
 import ./roles
 import ./roles { Role }
-import ./state { State }
+import ./state { Note, State, dye_house }
 
 // Whoever is asking. Only this module can make one, so an export can't ask as someone else.
 pub check Viewer { rank: Int, company_id: Text? }
@@ -61,19 +61,27 @@ pub fn visible_orders(db: State, asker: Viewer) -> List<Found> {
   numbers.map(number => find_order(db, asker, number))
 }
 
-pub type Action = complain | measure | offer | answer
+pub type Action = complain | measure | offer | answer | note
 
 // Why someone may not do this to an order that they can see. The first row that matches wins.
 table refusal(role: Role, action: Action) -> Str? {
   :customer                         | :measure => "Only the dye house can measure a roll."
   :customer or :technician          | :offer   => "Only a manager can make or withdraw an offer."
   :technician or :manager or :admin | :answer  => "Only the customer can answer an offer."
+  :customer                         | :note    => "Only the dye house keeps notes."
   _                                 | _        => none
 }
 
 // The page offers only these.
 pub fn allowed_actions(asker: Viewer) -> List<Action> {
   Action.all.filter(action => refusal(roles.with_rank(asker.rank), action) is none)
+}
+
+// Returns the order if the change's author may do this to it.
+pub fn order_for(db: State, tx: Tx, number: Str, action: Action) -> Found {
+  found = find_order(db, author(db, tx), number)
+  if refusal(roles.with_rank(tx.role), action) is some(reason) { fail calls.forbidden(reason) }
+  found
 }
 
 // Every change to a saved order goes through here.
@@ -84,8 +92,31 @@ pub fn change_order(
   action: Action,
   apply: fn(edit Order, Stamp) fails calls.CallError,
 ) {
-  var found = find_order(db, author(db, tx), number)
-  if refusal(roles.with_rank(tx.role), action) is some(reason) { fail calls.forbidden(reason) }
+  var found = order_for(db, tx, number, action)
   apply(edit found.order, Stamp { by: tx.user_id, at: tx.now })
   db.orders.put(number, Private(found.company_id, found.order))
+}
+
+// ## Notes
+
+pub fn open_note(asker: Viewer, stored: Private<Note>) -> read Note? {
+  from stored
+
+  claim if result is not none { asker.rank >= Role.technician.rank() }
+
+  if asker.is_staff() { stored.read(private_rows.read_as(dye_house)) } else { none }
+}
+
+// Returns each note with its id, newest first. A customer is refused whether or not there are any.
+pub fn notes_on(db: State, asker: Viewer, number: Str) -> List<(Text, Note)> {
+  claim succeeds == (asker.rank >= Role.technician.rank())
+
+  roles.check_at_least(asker.rank, :technician)
+  var found = List<(Text, Note)>()
+  for row in db.notes.all().under(number).reversed() {
+    stored = row.value()
+    if open_note(asker, stored) is some(note) { found.push((row.key().1, note)) }
+  }
+
+  found
 }

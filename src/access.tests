@@ -11,6 +11,8 @@ import ./people { invited }
 import ./order_entry
 import ./companies
 import ./offers
+import ./notes
+import ./answers
 
 // This fails if a user can see or change what's another's, or use what's only for staff. It finds
 // each export by itself.
@@ -51,6 +53,26 @@ test "a customer can't tell that another has an order" with scenarios {
   })
 }
 
+test "a customer can't tell that there's a note on their order" with scenarios {
+  set_time_limit(5m)
+  two_worlds.run(play, worlds => {
+    desk = open_desk()
+    desk.measure_all()
+    desk.offer()
+    _ = worlds.secretly(
+      owner: desk.tom,
+      outsiders: [desk.ann, desk.bo],
+      () => desk.tom.post_call(Server.notes.add("N-1", "Jet 3 ran cold.")),
+    )
+    try_staff_writes(desk.ann, "N-1")
+    for customer in [copy desk.bo, copy desk.ann] {
+      _ = customer.post_call(Server.answers.dispute(desk.seen(), "No."))
+    }
+
+    desk.accept()
+  })
+}
+
 // two_worlds can't make these up, so the scenes send them, and it compares the refusals.
 fn try_staff_writes(outsider: TestClient, number: OrderNumber) {
   _ = outsider.post_call(Server.order_entry.add(navy_poplin, number, ""))
@@ -81,7 +103,7 @@ fn set_up_users(name: Str) -> Customer {
     staff: [copy admin, copy manager, copy technician],  // They may see every customer's data.
     staff_only: [
       "/_calls/people/*", "/_calls/companies/*", "/_calls/order_entry/*", "/_calls/measuring/*",
-      "/_calls/offers/*",
+      "/_calls/offers/*", "/_calls/notes/*",
     ],
     refused: [
       (signed_out, "/_calls/account/me"),

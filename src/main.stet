@@ -15,11 +15,13 @@ import server/saved_state
 import ./access
 import ./people
 import ./routes
+import ./secrecy_proofs
 import ./state { database }
 
-// No other code can look inside a saved order.
+// No other code can look inside a saved order or note.
 claim never uses private_rows.read_as except [
   access.open_order,
+  access.open_note,
   state.State.rules,
   state.State.invariants,
 ]

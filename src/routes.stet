@@ -7,6 +7,7 @@ import ./answers
 import ./companies
 import ./complaints
 import ./measuring
+import ./notes
 import ./offers
 import ./order_entry
 import ./orders
@@ -28,6 +29,7 @@ pub fn add(edit router: backend.Router) {
   companies.add_routes(edit router)
   complaints.add_routes(edit router)
   measuring.add_routes(edit router)
+  notes.add_routes(edit router)
   offers.add_routes(edit router)
   order_entry.add_routes(edit router)
   orders.add_routes(edit router)

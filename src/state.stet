@@ -4,7 +4,7 @@ import server/members
 import server/private_rows { Private }
 import server/saved_state
 import server/store
-import ./order { Order }
+import ./order { Message, Order, Stamp }
 import ./order_rules
 import ./roles { Role }
 
@@ -17,6 +17,11 @@ pub type CompanyName = Text
 
 // A garment maker that the dye house delivers to.
 pub data Company { name: CompanyName }
+
+pub data Note { text: Message, stamp: Stamp }
+
+// Every note's owner. No company has this id.
+pub const dye_house = "dye house"
 
 pub data OrderIndexes { company: store.Index<Text> }
 
@@ -34,6 +39,9 @@ pub type State {
 
   // By number. Each is private to its company and the staff, and only access.stet can open it.
   pub orders: store.Table<Text, Private<Order>, store.InMemory, OrderIndexes> = store.Table(),
+
+  // By the order's number, and then an id. They're private to the staff.
+  pub notes: store.Table<(Text, Text), Private<Note>> = store.Table(),
 }
 
 pub State is store.Tables
@@ -59,7 +67,8 @@ pub State is saved_state.Stored {
   // This runs after every change, whichever mutation, job or sign-up made it. If a rule is broken,
   // nothing is saved. Each `proved require` has `stet prove` show that no mutation breaks its rule.
   fn rules(before: State, after: State, edit tx: saved_state.Tx) {
-    State { names, companies, employers, orders } = after
+    State { names, companies, employers, orders, notes } = after
+    is_staff = tx.role >= Role.technician.rank()
     is_manager = tx.role >= Role.manager.rank()
 
     only_own_name = names.all_changes(before.names, (member_id, _, _) => member_id == tx.user_id)
@@ -84,8 +93,7 @@ pub State is saved_state.Stored {
     kept_history = tx.keeps_rule("an order's history is never rewritten", only_grows)
     proved require kept_history
 
-    staff_measure =
-      tx.role >= Role.technician.rank() or every_edit(before, after, order_rules.has_same_rolls)
+    staff_measure = is_staff or every_edit(before, after, order_rules.has_same_rolls)
     kept_rolls =
       tx.keeps_rule("only staff can change an order's rolls, measurements or limits", staff_measure)
     proved require kept_rolls
@@ -110,8 +118,7 @@ pub State is saved_state.Stored {
     customers_answer = orders.all_changes(before.orders, (_, old_row, new_row) => {
       (some(was), some(now)) = (old_row, new_row) else return true
       order_rules.leaves_answer_alone(contents(was), contents(now))
-        or (tx.role < Role.technician.rank()
-          and before.employers.get(tx.user_id) == some(was.owner))
+        or (not is_staff and before.employers.get(tx.user_id) == some(was.owner))
     })
 
     kept_answers = tx.keeps_rule("only the order's customer answers an offer", customers_answer)
@@ -120,6 +127,10 @@ pub State is saved_state.Stored {
     is_final = every_edit(before, after, order_rules.accepted_offer_is_final)
     kept_final = tx.keeps_rule("an accepted offer is final", is_final)
     proved require kept_final
+
+    staff_write = notes.all_changes(before.notes, (_, _, _) => is_staff)
+    kept_notes = tx.keeps_rule("only staff write notes", staff_write)
+    proved require kept_notes
   }
 
   // A release also tests this on the orders that it starts with.

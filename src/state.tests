@@ -147,3 +147,9 @@ test "an accepted offer is final" {
   if changed.offer is none and each(true, false) { changed.rolls[1].shade = 9 }
   expect broken_rule("mia", :admin, accepted_order(), changed) == "an accepted offer is final"
 }
+
+test "only staff write notes" {
+  note = Private(dye_house, Note { text: "Jet 3 ran cold.", stamp })
+  expect is_allowed("tom", :technician, db => db.notes.put(("N-1", "1"), note))
+  expect not is_allowed("ann", :customer, db => db.notes.put(("N-1", "1"), note))
+}

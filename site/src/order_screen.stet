@@ -6,6 +6,7 @@ import ./history { History }
 import ./layout { Shell }
 import ./lineup { Lineup }
 import ./next_step { NextStep }
+import ./notes_panel { NotesPanel }
 import ./roll_table { RollTable }
 import ./stage_badge { StageBadge }
 import ./swatch { Swatch }
@@ -46,6 +47,7 @@ view OrderScreen(number: Text) at "/orders/{number}" in Shell {
         <blockquote>{complaint}</blockquote>
       }
       <Terms order={@order}/>
+      if @order.allowed.has(:note) { <NotesPanel number={number}/> }
       <History lines={@order.history}/>
     </aside>
   </div>
