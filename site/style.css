@@ -56,6 +56,7 @@ aside h2:not(:first-child) { margin-top: 1rem }
 
 .order-form { max-width: 44rem }
 .order-form .columns { --gap: 1rem; --column-width: 16rem }
+.order-form .delete { margin-inline-end: auto }
 .shade-fields { display: grid; grid-template-columns: 1fr auto; gap: .5rem }
 .packing-list { min-height: 9rem; max-height: 24rem; font-family: ui-monospace, monospace }
 
@@ -82,4 +83,4 @@ blockquote { margin: 0; white-space: pre-line; overflow-wrap: anywhere }
 .notes h2 { display: flex; align-items: center; gap: .4rem }
 .notes form { gap: .5rem }
 .notes article p { margin: 0; white-space: pre-line; overflow-wrap: anywhere }
-@media print { .notes { display: none } }
+@media print { .notes, .no-print { display: none } }

@@ -61,7 +61,7 @@ pub fn visible_orders(db: State, asker: Viewer) -> List<Found> {
   numbers.map(number => find_order(db, asker, number))
 }
 
-pub type Action = complain | measure | offer | answer | note
+pub type Action = complain | measure | offer | answer | note | correct
 
 // Why someone may not do this to an order that they can see. The first row that matches wins.
 table refusal(role: Role, action: Action) -> Str? {
@@ -69,6 +69,7 @@ table refusal(role: Role, action: Action) -> Str? {
   :customer or :technician          | :offer   => "Only a manager can make or withdraw an offer."
   :technician or :manager or :admin | :answer  => "Only the customer can answer an offer."
   :customer                         | :note    => "Only the dye house keeps notes."
+  :customer or :technician          | :correct => "Only a manager can correct or delete an order."
   _                                 | _        => none
 }
 
@@ -77,10 +78,10 @@ pub fn allowed_actions(asker: Viewer) -> List<Action> {
   Action.all.filter(action => refusal(roles.with_rank(asker.rank), action) is none)
 }
 
-// Returns the order if the change's author may do this to it.
-pub fn order_for(db: State, tx: Tx, number: Str, action: Action) -> Found {
-  found = find_order(db, author(db, tx), number)
-  if refusal(roles.with_rank(tx.role), action) is some(reason) { fail calls.forbidden(reason) }
+// Returns the order if they may do this to it.
+pub fn order_for(db: State, asker: Viewer, number: Str, action: Action) -> Found {
+  found = find_order(db, asker, number)
+  if refusal(roles.with_rank(asker.rank), action) is some(reason) { fail calls.forbidden(reason) }
   found
 }
 
@@ -92,7 +93,7 @@ pub fn change_order(
   action: Action,
   apply: fn(edit Order, Stamp) fails calls.CallError,
 ) {
-  var found = order_for(db, tx, number, action)
+  var found = order_for(db, author(db, tx), number, action)
   apply(edit found.order, Stamp { by: tx.user_id, at: tx.now })
   db.orders.put(number, Private(found.company_id, found.order))
 }

@@ -76,6 +76,7 @@ test "a customer can't tell that there's a note on their order" with scenarios {
 // two_worlds can't make these up, so the scenes send them, and it compares the refusals.
 fn try_staff_writes(outsider: TestClient, number: OrderNumber) {
   _ = outsider.post_call(Server.order_entry.add(navy_poplin, number, ""))
+  _ = outsider.post_call(Server.order_entry.correct(number, Edit.of(navy_poplin, navy_poplin)))
 }
 
 // List what a lower role may use after `except`, so that a route that's added later is refused too.
@@ -84,8 +85,7 @@ const only_for_admins = """
   /_calls/people/set_disabled /_calls/people/set_company
   """
 
-const not_for_technicians =
-  "/_calls/people/* /_calls/companies/* /_calls/offers/* except /_calls/companies/list"
+const not_for_technicians = "/_calls/people/* /_calls/companies/* /_calls/offers/* /_calls/order_entry/* except /_calls/companies/list /_calls/order_entry/add"
 
 // This is called for each of two companies, on one server. If the test can't make an export work,
 // it prints a line to add here.
@@ -123,6 +123,8 @@ fn add_orders(name: Str, company_id: Str, manager: TestClient) {
   var particulars = copy navy_poplin
   particulars.fabric.name = "{name} poplin"
   number = manager.send(Server.order_entry.add(particulars, "{name}-1", company_id))
+  mistake = manager.send(Server.order_entry.add(particulars, "{name}-2", company_id))
+  manager.send(Server.order_entry.delete(seen_by(manager, mistake)))
   manager.send(Server.measuring.save(number, first_readings(usual_shades)))
   manager.send(Server.offers.make(seen_by(manager, number), "{name} withdrawn"))
   manager.send(Server.offers.withdraw(seen_by(manager, number)))

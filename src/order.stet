@@ -49,6 +49,9 @@ pub type Happening =
   | offered(OfferRecord)
   | withdrew(offer: Int)
   | canceled(offer: Int)
+  | changed_fabric
+  | changed_limits(from: Limits, to: Limits)
+  | changed_rolls(from: Meters, to: Meters)
   | accepted(offer: Int)
   | disputed(offer: Int, reason: Message)
 
@@ -155,6 +158,25 @@ fn apply_reading(edit rolls: List<Roll>, reading: Reading) {
 
   rolls[at].shade = reading.shade
   rolls[at].times_measured += 1
+}
+
+// A roll that's still listed keeps its measurement.
+pub fn Order.correct(edit self, fabric: Fabric, limits: Limits, listed: [Roll], stamp: Stamp) {
+  @check_not_accepted()
+  rolls = listed.map(roll => with_saved_measurement(roll, @rolls))
+  if fabric != @fabric { @record(:changed_fabric, stamp) }
+  if limits != @limits { @record(:changed_limits(@limits, limits), stamp) }
+  if rolls != @rolls {
+    @record(:changed_rolls(total_meters(@rolls), total_meters(rolls)), stamp)
+  }
+
+  if limits != @limits or rolls != @rolls { @cancel_offer(stamp) }
+  (@fabric, @limits, @rolls) = (fabric, limits, rolls)
+}
+
+fn with_saved_measurement(listed: Roll, saved: [Roll]) -> Roll {
+  same = saved.first_where(roll => roll.label == listed.label) else return listed
+  Roll { ..same, meters: listed.meters }
 }
 
 // This replaces an offer that has been disputed.

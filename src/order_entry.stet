@@ -1,11 +1,13 @@
-// Entering an order.
-import calls
-import server/backend { Staff, Tx }
+// Entering an order, and putting right a mistake in one.
+import calls { Edit, Seen }
+import server/backend { Staff, Tx, User }
 import server/private_rows { Private }
 import ../share/packing_list
 import ../share/rolls { Limits, Roll }
+import ./access
 import ./companies
 import ./order { Fabric, Order, OrderNumber, Stamp }
+import ./orders { Version }
 import ./state { State }
 
 pub data Particulars { fabric: Fabric, limits: Limits, packing_list: Text }
@@ -29,6 +31,47 @@ export mutation add(
   entered = Order(particulars.fabric, particulars.limits, particulars.rolls(), stamp)
   db.orders.insert(key, Private(company_id, entered))
   key
+}
+
+// What the form for a correction starts from.
+export query particulars_of(user: User, db: State, number: Text) -> Particulars {
+  Particulars(access.order_for(db, access.viewer(db, user), number, :correct).order)
+}
+
+export mutation correct(
+  _: Staff,
+  edit db: State,
+  edit tx: Tx,
+  number: Text,
+  change: Edit<Particulars>,
+) -> Particulars {
+  access.change_order(edit db, tx, number, :correct, (order, stamp) => {
+    typed = change.over(Particulars(order))
+    order.correct(typed.fabric, typed.limits, typed.rolls(), stamp)
+  })
+
+  Particulars(access.find_order(db, access.author(db, tx), number).order)
+}
+
+// For an order that was entered under the wrong number or customer.
+export mutation delete(_: Staff, edit db: State, edit tx: Tx, seen: Seen<Version>) {
+  number = seen.value.number
+  saved = access.order_for(db, access.author(db, tx), number, :correct).order
+  if saved.offer is not none or saved.offers_made > 0 {
+    fail calls.invalid("This order has had an offer, so it stays on record.")
+  }
+
+  seen.check_unchanged(Version(number, saved))
+  db.orders.remove(number)
+  _ = db.notes.remove_range(:under(number))
+}
+
+fn Particulars.new(saved: Order) -> Particulars {
+  Particulars {
+    fabric: saved.fabric,
+    limits: saved.limits,
+    packing_list: packing_list.write(saved.rolls),
+  }
 }
 
 fn Particulars.rolls(self) -> List<Roll> {

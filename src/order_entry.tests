@@ -1,7 +1,8 @@
 import test_tabs { BrowserTab, css }
 import server/scenarios
-import ./desk { open_desk }
+import ./desk { navy_poplin, open_desk }
 import ./main { play }
+import ./notes
 
 with scenarios
 
@@ -45,5 +46,88 @@ test "a mistake in an order is explained, and what was typed stays" with test_ta
     tab.click("Save the order")
     expect tab.has_text(css("form"), "Line 2: roll R1 is listed twice.")
     expect tab.address() == "/new-order" and tab.value("Fabric") == "Canvas"
+  })
+}
+
+test "a correction keeps the measurements, and cancels the offer if it changes the terms"
+    with test_tabs {
+  play(() => {
+    desk = open_desk()
+    desk.measure_all()
+    desk.offer()
+    tab = desk.mia.open_tab("/orders/N-1")
+    tab.click("Correct")
+    tab.type("Fabric", "Organic poplin")
+    tab.click("Save the correction")
+    expect desk.order().stage is :offered and desk.order().fabric.name == "Organic poplin"
+
+    tab.click("Correct")
+    tab.type("Allowed spread", "4")
+    tab.type("Packing list", "A 40\nB 42.5\nC 38\nE 60\nD 70\nG 10")
+    tab.click("Save the correction")
+    expect tab.texts(css("td .shade")) == ["−1", "−2", "0", "+3", "+4"]
+    expect tab.has_text(css(".next-step"), "5 of 6 rolls measured")
+    expect tab.texts(css(".history p"))[..3] == [
+      "That canceled offer 1.",
+      "Corrected the packing list, from 306.0 m in all to 260.5 m.",
+      "Changed the limits from ±4 with a spread of 2 to ±4 with a spread of 4.",
+    ]
+  })
+}
+
+test "a correction can't undo another manager's, or follow an acceptance" {
+  play(() => {
+    desk = open_desk()
+    var wider = copy navy_poplin
+    wider.limits.spread = 3
+    start = desk.mia.send(Server.order_entry.particulars_of("N-1"))
+    saved = desk.mia.send(Server.order_entry.correct("N-1", Edit.of(start, wider)))
+    expect desk.mia.send(Server.order_entry.correct("N-1", Edit.of(start, start))) fails e
+      and e.code == "changed_elsewhere"
+
+    desk.measure_all()
+    desk.offer()
+    desk.accept()
+    expect desk.mia.send(Server.order_entry.correct("N-1", Edit.of(saved, start))) fails e
+      and e.message.starts_with("The customer has accepted an offer")
+  })
+}
+
+test "a manager deletes a mistaken order, and its notes don't pass to the next with that number"
+    with test_tabs {
+  play(() => {
+    desk = open_desk()
+    desk.enter("N-10", desk.alder)
+    for number in ["N-1", "N-10"] { desk.tom.send(Server.notes.add(number, "Jet 3 ran cold.")) }
+    old_screen = desk.seen()
+    tab = desk.mia.open_tab("/orders/N-1/correct")
+    tab.click("Delete the order")
+    tab.click("Delete")
+    expect tab.address() == "/" and tab.texts(css(".row-link")) == ["N-10"]
+
+    desk.enter("N-1", desk.birch)
+    expect desk.tom.send(Server.notes.list("N-1")).is_empty()
+    expect desk.tom.send(Server.notes.list("N-10")).size == 1
+    expect desk.mia.send(Server.order_entry.delete(old_screen)) fails e
+      and e.code == "changed_elsewhere"
+  })
+}
+
+test "a technician can't correct or delete, and nobody deletes an order that has had an offer"
+    with test_tabs {
+  play(() => {
+    desk = open_desk()
+    expect not desk.tom.open_tab("/orders/N-1").is_visible("Correct")
+    unchanged = Edit.of(navy_poplin, navy_poplin)
+    expect desk.tom.send(Server.order_entry.correct("N-1", unchanged)) fails e
+      and e.kind is :forbidden
+    expect desk.tom.send(Server.order_entry.delete(desk.seen())) fails e and e.kind is :forbidden
+
+    desk.measure_all()
+    desk.offer()
+    desk.remeasure("A", 0)
+    expect not desk.mia.open_tab("/orders/N-1/correct").is_visible("Delete the order")
+    expect desk.mia.send(Server.order_entry.delete(desk.seen())) fails e
+      and e.message == "This order has had an offer, so it stays on record."
   })
 }

@@ -8,6 +8,8 @@ pub fn history_only_grows(was: Order, now: Order) -> Bool {
   was.history.size <= now.history.size and now.history[..was.history.size] == was.history
 }
 
+pub fn never_had_offer(order: Order) -> Bool { order.offer is none and order.offers_made <= 0 }
+
 pub fn has_same_rolls(was: Order, now: Order) -> Bool {
   now.rolls == was.rolls and now.limits == was.limits
 }

@@ -89,6 +89,18 @@ pub State is saved_state.Stored {
     kept_owners = tx.keeps_rule("an order never moves to another customer", same_customer)
     proved require kept_owners
 
+    may_add_or_remove = orders.all_changes(before.orders, (_, was, now) => match (was, now) {
+      (none, _) => is_staff
+      (some(gone), none) => is_manager and order_rules.never_had_offer(contents(gone))
+      else => true
+    })
+
+    kept_orders = tx.keeps_rule(
+      "staff enter orders, and a manager deletes one only before its first offer",
+      may_add_or_remove,
+    )
+    proved require kept_orders
+
     only_grows = every_edit(before, after, order_rules.history_only_grows)
     kept_history = tx.keeps_rule("an order's history is never rewritten", only_grows)
     proved require kept_history

@@ -153,3 +153,12 @@ test "only staff write notes" {
   expect is_allowed("tom", :technician, db => db.notes.put(("N-1", "1"), note))
   expect not is_allowed("ann", :customer, db => db.notes.put(("N-1", "1"), note))
 }
+
+test "staff enter orders, and a manager deletes one only before its first offer" {
+  expect is_allowed("tom", :technician, db => db.orders.put("N-2", Private("alder", new_order())))
+  expect not is_allowed("ann", :customer, db => db.orders.put("N-2", Private("alder", new_order())))
+  expect is_allowed("mia", :manager, db => db.orders.remove("N-1"))
+  expect not is_allowed("tom", :technician, db => db.orders.remove("N-1"))
+  withdrawn = Order { ..offered_order(), offer: none }
+  expect try_edit("mia", :admin, withdrawn, db => db.orders.remove("N-1")) is not none
+}

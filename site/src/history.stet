@@ -1,5 +1,6 @@
 // What has happened to an order, newest first.
 import locale
+import ../../share/rolls { Limits }
 import ../../src/order { Happening, OfferRecord }
 import ../../src/orders { HistoryLine }
 import ./words
@@ -28,11 +29,18 @@ fn describe(what: Happening) -> Text {
     :canceled(number) => "That canceled offer {number}."
     :accepted(number) => "Accepted offer {number}."
     :disputed(number, _) => "Disputed offer {number}."
+    :changed_fabric => "Corrected the fabric's description."
+    :changed_limits(from, to) => "Changed the limits from {in_words(from)} to {in_words(to)}."
+    :changed_rolls(from, to) => {
+      "Corrected the packing list, from {words.meters(from)} in all to {words.meters(to)}."
+    }
     :measured(readings) => {
       "Measured {readings.map(it => "{it.label} at {words.signed(it.shade)}").join(", ")}."
     }
   }
 }
+
+fn in_words(limits: Limits) -> Text { "±{limits.distance} with a spread of {limits.spread}" }
 
 fn taken_back(offer: OfferRecord) -> Text {
   if offer.returned.is_empty() { return "in which every roll stays" }

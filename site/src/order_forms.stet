@@ -1,10 +1,14 @@
-// The screen that enters an order.
+// The screens that enter an order and correct one.
+import calls
 import editing { Draft }
 import router
+import widgets/dialog
 import ../../share/packing_list
 import ../../src/companies
 import ../../src/order_entry { Particulars }
+import ../../src/orders { ShownOrder }
 import ./layout { Field, Shell }
+import ./order_screen { OrderHeading }
 import ./words
 
 view NewOrderScreen() at "/new-order" in Shell {
@@ -44,6 +48,62 @@ view NewOrderScreen() at "/new-order" in Shell {
       <button class="primary">"Save the order"</button>
     </footer>
   </form>
+}
+
+view CorrectOrderScreen(number: Text) at "/orders/{number}/correct" in Shell {
+  live order = await Server.orders.one(number)
+  live saved = await Server.order_entry.particulars_of(number)
+  var draft = Draft.of(@saved)
+
+  <title>"Correct {number}"</title>
+  <header><OrderHeading order={@order} title="Correct {number}"/></header>
+  <form
+    class="order-form"
+    edits={edit @draft}
+    key={number}
+    on.submit={
+      await Server.order_entry.correct(number, form)
+      router.push("/orders/{number}")
+    }
+  >
+    if @order.is_accepted {
+      <p class="alert">"The offer has been accepted, so this order is final."</p>
+    } else if @order.offer is some(offer) {
+      <p class="alert warning">"Changing the limits or the rolls cancels offer {offer.number}."</p>
+    }
+    <ParticularsFields draft={edit @draft}/>
+    <p class="muted">
+      "A roll keeps its measurement as long as its label stays the same. The customer sees each change in the order's history."
+    </p>
+    <footer>
+      if @order.offers_made == 0 { <DeleteButton order={@order}/> }
+      <button type="button" on.click={router.push("/orders/{number}")}>"Cancel"</button>
+      <button class="primary">"Save the correction"</button>
+    </footer>
+  </form>
+}
+
+view DeleteButton(order: ShownOrder) {
+  live decision = calls.deciding_on(order.version)
+
+  <button
+    type="button"
+    class="ghost danger delete"
+    on.click={
+      detail = "Its complaint, measurements and notes go too. This can't be undone."
+      if await dialog.confirm(
+        "Delete order {order.number}?",
+        detail: detail,
+        accept: "Delete",
+        is_destructive: true,
+      ) {
+        await Server.order_entry.delete(@decision.seen)
+        router.replace("/")
+      }
+    }
+  >
+    "Delete the order"
+  </button>
 }
 
 view ParticularsFields(edit draft: Draft<Particulars>) {

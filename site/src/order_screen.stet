@@ -71,7 +71,12 @@ pub view OrderHeading(order: ShownOrder, title: Str) {
 }
 
 view Terms(order: ShownOrder) {
-  <h2>"Terms"</h2>
+  <div class="row">
+    <h2>"Terms"</h2>
+    if order.allowed.has(:correct) and not order.is_accepted {
+      <a class="end no-print" href="/orders/{order.number}/correct">"Correct"</a>
+    }
+  </div>
   <dl class="terms">
     <div><dt>"Delivered"</dt><dd>{words.rolls_and_meters(order.rolls)}</dd></div>
     <div><dt>"Allowed distance"</dt><dd>"±{order.limits.distance}"</dd></div>
