@@ -76,6 +76,7 @@ blockquote { margin: 0; white-space: pre-line; overflow-wrap: anywhere }
 
 /* Offers */
 .offer-terms { font-size: 1.05rem; text-wrap: pretty }
+.return-slip { display: flex; flex-flow: row wrap; gap: .5rem 1.5rem }
 .source { display: block; color: var(--muted-foreground) }
 
 /* Notes */

@@ -61,16 +61,17 @@ pub fn visible_orders(db: State, asker: Viewer) -> List<Found> {
   numbers.map(number => find_order(db, asker, number))
 }
 
-pub type Action = complain | measure | offer | answer | note | correct
+pub type Action = complain | measure | offer | answer | note | correct | check_in
 
 // Why someone may not do this to an order that they can see. The first row that matches wins.
 table refusal(role: Role, action: Action) -> Str? {
-  :customer                         | :measure => "Only the dye house can measure a roll."
-  :customer or :technician          | :offer   => "Only a manager can make or withdraw an offer."
-  :technician or :manager or :admin | :answer  => "Only the customer can answer an offer."
-  :customer                         | :note    => "Only the dye house keeps notes."
-  :customer or :technician          | :correct => "Only a manager can correct or delete an order."
-  _                                 | _        => none
+  :customer                         | :measure  => "Only the dye house can measure a roll."
+  :customer or :technician          | :offer    => "Only a manager can make or withdraw an offer."
+  :technician or :manager or :admin | :answer   => "Only the customer can answer an offer."
+  :customer                         | :note     => "Only the dye house keeps notes."
+  :customer                         | :check_in => "Only the dye house can check a roll in."
+  :customer or :technician          | :correct  => "Only a manager can correct or delete an order."
+  _                                 | _         => none
 }
 
 // The page offers only these.

@@ -13,6 +13,7 @@ import ./companies
 import ./offers
 import ./notes
 import ./answers
+import ./returns
 
 // This fails if a user can see or change what's another's, or use what's only for staff. It finds
 // each export by itself.
@@ -97,13 +98,13 @@ fn set_up_users(name: Str) -> Customer {
   (leaver, leaver_id) = invited("left-{name}", :customer, company_id)
   (manager, _) = invited("manager-{name}", :manager)
   (technician, _) = invited("technician-{name}", :technician)
-  add_orders(name, company_id, manager)
+  add_orders(name, company_id, manager, buyer)
   Customer {
     people: [buyer],
     staff: [copy admin, copy manager, copy technician],  // They may see every customer's data.
     staff_only: [
       "/_calls/people/*", "/_calls/companies/*", "/_calls/order_entry/*", "/_calls/measuring/*",
-      "/_calls/offers/*", "/_calls/notes/*",
+      "/_calls/offers/*", "/_calls/notes/*", "/_calls/returns/set_back",
     ],
     refused: [
       (signed_out, "/_calls/account/me"),
@@ -119,14 +120,21 @@ fn set_up_users(name: Str) -> Customer {
   }
 }
 
-fn add_orders(name: Str, company_id: Str, manager: TestClient) {
+// Leaves one order with an open offer and one with an accepted offer, and deletes a third.
+fn add_orders(name: Str, company_id: Str, manager: TestClient, buyer: TestClient) {
   var particulars = copy navy_poplin
   particulars.fabric.name = "{name} poplin"
-  number = manager.send(Server.order_entry.add(particulars, "{name}-1", company_id))
-  mistake = manager.send(Server.order_entry.add(particulars, "{name}-2", company_id))
-  manager.send(Server.order_entry.delete(seen_by(manager, mistake)))
-  manager.send(Server.measuring.save(number, first_readings(usual_shades)))
-  manager.send(Server.offers.make(seen_by(manager, number), "{name} withdrawn"))
-  manager.send(Server.offers.withdraw(seen_by(manager, number)))
-  manager.send(Server.offers.make(seen_by(manager, number), "{name} offer"))
+  numbers =
+    [1, 2, 3].map(n => manager.send(Server.order_entry.add(particulars, "{name}-{n}", company_id)))
+  (open, accepted, mistaken) = (numbers[0], numbers[1], numbers[2])
+  for number in [open, accepted] {
+    manager.send(Server.measuring.save(number, first_readings(usual_shades)))
+    manager.send(Server.offers.make(seen_by(manager, number), "{name} withdrawn"))
+    manager.send(Server.offers.withdraw(seen_by(manager, number)))
+    manager.send(Server.offers.make(seen_by(manager, number), "{name} offer"))
+  }
+
+  buyer.send(Server.answers.accept(seen_by(buyer, accepted)))
+  manager.send(Server.returns.set_back(accepted, "A", true))
+  manager.send(Server.order_entry.delete(seen_by(manager, mistaken)))
 }

@@ -54,6 +54,8 @@ pub type Happening =
   | changed_rolls(from: Meters, to: Meters)
   | accepted(offer: Int)
   | disputed(offer: Int, reason: Message)
+  | checked_in(label: Text)
+  | undid_check_in(label: Text)
 
 pub data Event { stamp: Stamp, what: Happening }
 
@@ -64,6 +66,7 @@ pub data Order {
   complaint: Message? = none,
   offer: Offer? = none,
   offers_made: Int = 0,
+  checked_in: List<Text> = [],  // the labels of the rolls that have come back
   history: List<Event> = [],
 }
 
@@ -86,7 +89,7 @@ pub fn Order.stage(self) -> Stage {
     return match offer.answer {
       :waiting => :offered
       :disputed(_) => :disputed
-      :accepted => if offer.band.returned(@rolls).is_empty() { :settled } else { :returning }
+      :accepted => if @awaited_rolls().is_empty() { :settled } else { :returning }
     }
   }
 
@@ -100,6 +103,15 @@ pub fn Order.updated(self) -> Moment {
 }
 
 pub fn Order.is_accepted(self) -> Bool { @offer?.answer is some(:accepted) }
+
+// The rolls that the customer has agreed to send back.
+fn Order.agreed_returns(self) -> List<Roll> {
+  if @offer is some(offer) and offer.answer is :accepted { offer.band.returned(@rolls) } else { [] }
+}
+
+pub fn Order.awaited_rolls(self) -> List<Roll> {
+  @agreed_returns().filter(roll => not @checked_in.has(roll.label))
+}
 
 fn Order.check_not_accepted(self) {
   if @is_accepted() {
@@ -220,4 +232,14 @@ pub fn Order.dispute(edit self, reason: Message, stamp: Stamp) {
   if offer.answer is not :waiting { fail calls.invalid("This offer has already been disputed.") }
   @offer = Offer { ..offer, answer: :disputed(reason) }
   @record(:disputed(offer.number, reason), stamp)
+}
+
+pub fn Order.set_back(edit self, label: Text, is_back: Bool, stamp: Stamp) {
+  if not @agreed_returns().any(roll => roll.label == label) {
+    fail calls.invalid("The customer hasn't agreed to send roll {label} back.")
+  }
+
+  if is_back == @checked_in.has(label) { return }
+  if is_back { @checked_in.push(label) } else { @checked_in.retain(other => other != label) }
+  @record(if is_back { :checked_in(label) } else { :undid_check_in(label) }, stamp)
 }

@@ -45,6 +45,15 @@ pub fn accepted_offer_is_final(was: Order, now: Order) -> Bool {
   was.offer?.answer is not some(:accepted) or (now.offer == was.offer and has_same_rolls(was, now))
 }
 
+pub fn only_agreed_rolls_come_back(was: Order, now: Order) -> Bool {
+  now.checked_in.all(label => {
+    was.checked_in.has(label)
+      or (now.offer is some(offer)
+        and offer.answer is :accepted
+        and now.rolls.any(roll => roll.label == label and not offer.band.holds(roll)))
+  })
+}
+
 // The brief's rule, tested on the rolls themselves, whatever picked them.
 pub fn kept_rolls_match(band: Band?, rolls: [Roll], limits: Limits) -> Bool {
   kept = (band else return true).kept(rolls)

@@ -44,6 +44,7 @@ pub data ShownOrder {
   offer: Offer?,
   offers_made: Int,
   is_accepted: Bool,
+  checked_in: List<Text>,
   allowed: List<Action>,
   history: List<HistoryLine>,
 }
@@ -80,6 +81,7 @@ export query one(user: User, db: State, number: Text) -> ShownOrder {
     offer: saved.offer,
     offers_made: saved.offers_made,
     is_accepted: saved.is_accepted(),
+    checked_in: saved.checked_in,
     allowed: access.allowed_actions(asker),
     history: saved.history.map(event => HistoryLine {
       who: account.name_of(db, event.stamp.by),

@@ -140,6 +140,11 @@ pub State is saved_state.Stored {
     kept_final = tx.keeps_rule("an accepted offer is final", is_final)
     proved require kept_final
 
+    were_agreed = every_edit(before, after, order_rules.only_agreed_rolls_come_back)
+    kept_returns =
+      tx.keeps_rule("only a roll that the customer agreed to send is checked in", were_agreed)
+    proved require kept_returns
+
     staff_write = notes.all_changes(before.notes, (_, _, _) => is_staff)
     kept_notes = tx.keeps_rule("only staff write notes", staff_write)
     proved require kept_notes

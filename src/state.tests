@@ -162,3 +162,12 @@ test "staff enter orders, and a manager deletes one only before its first offer"
   withdrawn = Order { ..offered_order(), offer: none }
   expect try_edit("mia", :admin, withdrawn, db => db.orders.remove("N-1")) is not none
 }
+
+test "only a roll that the customer agreed to send is checked in" {
+  (accepted, offered) = (accepted_order(), offered_order())
+  expect broken_rule("tom", :technician, accepted, Order { ..accepted, checked_in: ["A"] }) is none
+  expect broken_rule("tom", :technician, accepted, Order { ..accepted, checked_in: ["B"] })
+    is not none
+  expect broken_rule("tom", :technician, offered, Order { ..offered, checked_in: ["A"] })
+    is not none
+}

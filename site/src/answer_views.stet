@@ -6,6 +6,7 @@ import ../../src/order { Offer }
 import ../../src/orders { ShownOrder }
 import ./layout { TextBox }
 import ./offer_views { OfferForm, WithdrawButton, terms }
+import ./return_slip { ReturnSlip }
 
 pub view StandingOffer(order: ShownOrder, offer: Offer) {
   live is_customer = order.allowed.has(:answer)
@@ -15,8 +16,9 @@ pub view StandingOffer(order: ShownOrder, offer: Offer) {
   if not offer.message.is_blank() { <Quote source="The dye house" text={offer.message}/> }
   if offer.answer is :disputed(reason) { <Quote source={order.customer} text={reason}/> }
 
-  if offer.answer is :accepted { return }
-  if @is_customer {
+  if offer.answer is :accepted {
+    <ReturnSlip order={order} returned={offer.band.returned(order.rolls)}/>
+  } else if @is_customer {
     <AnswerButtons order={order} offer={offer}/>
   } else if offer.answer is :waiting {
     if order.allowed.has(:offer) { <WithdrawButton order={order}/> }

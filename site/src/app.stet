@@ -11,6 +11,7 @@ import ./order_screen
 import ./orders_screen
 import ./people_screen
 import ./reset_screens
+import ./returns_screen
 import ./sign_in { Welcome }
 
 // The page's settings, which an ordinary app leaves as they are.

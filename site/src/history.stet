@@ -34,6 +34,8 @@ fn describe(what: Happening) -> Text {
     :changed_rolls(from, to) => {
       "Corrected the packing list, from {words.meters(from)} in all to {words.meters(to)}."
     }
+    :checked_in(label) => "Checked in roll {label}."
+    :undid_check_in(label) => "Marked roll {label} as not back after all."
     :measured(readings) => {
       "Measured {readings.map(it => "{it.label} at {words.signed(it.shade)}").join(", ")}."
     }

@@ -39,6 +39,9 @@ pub view Shell(children: view()) in Layout {
         <a href="/" aria-current={if @section == "orders" { "page" }}>
           <Icon name={icons.layers}/>"Orders"
         </a>
+        <a href="/returns" aria-current={if @section == "returns" { "page" }}>
+          <Icon name={icons.truck}/>"Returns"
+        </a>
         if @me.is_manager {
           <a href="/customers" aria-current={if @section == "customers" { "page" }}>
             <Icon name={icons.factory}/>"Customers"

@@ -3,7 +3,7 @@ import icons { Icon }
 import extra/data_table { FilterOption }
 import widgets/relative_time { RelativeTime }
 import ../../src/account
-import ../../src/order { Stage }
+import ../../src/order { Fabric, Stage }
 import ../../src/orders { Summary }
 import ./layout { Shell }
 import ./stage_badge { StageBadge, label_of }
@@ -54,7 +54,7 @@ view OrderTable(summaries: List<Summary>, is_staff: Bool) {
   <data_table.DataTable table={@table} label="Orders">
     view cell(summary, field) {
       match field {
-        "number" => <OrderLink summary={summary}/>
+        "number" => <OrderLink number={summary.number} fabric={summary.fabric}/>
         "stage" => <StageBadge stage={summary.stage} is_staff={is_staff}/>
         "meters" => "{words.meters(summary.meters)}"
         "updated" => <RelativeTime at={summary.updated} is_past={true}/>
@@ -64,12 +64,12 @@ view OrderTable(summaries: List<Summary>, is_staff: Bool) {
   </data_table.DataTable>
 }
 
-view OrderLink(summary: Summary) {
+pub view OrderLink(number: Text, fabric: Fabric) {
   <div class="with-swatch">
-    <Swatch color={summary.fabric.color}/>
+    <Swatch color={fabric.color}/>
     <div>
-      <a class="row-link" href="/orders/{summary.number}">{summary.number}</a>
-      <small>"{summary.fabric.shade_name} · {summary.fabric.name}"</small>
+      <a class="row-link" href="/orders/{number}">{number}</a>
+      <small>"{fabric.shade_name} · {fabric.name}"</small>
     </div>
   </div>
 }

@@ -1,0 +1,26 @@
+// The rolls of an accepted offer, which the staff tick off as they arrive.
+import icons { Icon }
+import ../../share/rolls { Roll }
+import ../../src/orders { ShownOrder }
+import ../../src/returns
+
+pub view ReturnSlip(order: ShownOrder, returned: List<Roll>) {
+  if returned.is_empty() { return }
+  <fieldset class="return-slip">
+    <legend>"Back at the dye house: {order.checked_in.size} of {returned.size}"</legend>
+    for roll in returned {
+      <label>
+        <input
+          type="checkbox"
+          checked={order.checked_in.has(roll.label)}
+          disabled={not order.allowed.has(:check_in)}
+          on.change={await Server.returns.set_back(order.number, roll.label, checked)}
+        />
+        "Roll {roll.label}"
+      </label>
+    }
+  </fieldset>
+  <div class="row no-print">
+    <button on.click={Window.print()}><Icon name={icons.printer}/>"Print a return slip"</button>
+  </div>
+}

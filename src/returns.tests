@@ -1,0 +1,67 @@
+import test_tabs { css }
+import server/scenarios
+import ./desk { Desk, open_desk }
+import ./main { play }
+
+with scenarios
+
+// N-1's offer is accepted. N-2's is only made, so none of its rolls is awaited.
+fn desk_with_returns() -> Desk {
+  desk = open_desk()
+  desk.enter("N-2", desk.alder)
+  for number in ["N-1", "N-2"] {
+    desk.measure_all(number)
+    desk.offer(number)
+  }
+
+  desk.accept("N-1")
+  desk
+}
+
+test "an order is settled once its last roll is checked in" with test_tabs {
+  play(() => {
+    desk = desk_with_returns()
+    tab = desk.tom.open_tab("/returns")
+    expect tab.texts(css("td strong")) == ["A", "B", "C", "F"]
+      and tab.texts(css("hgroup p")) == ["4 rolls, 170.5 m in all"]
+    tab.click("Check in B of N-1")
+    expect tab.texts(css("hgroup p")) == ["3 rolls, 128.0 m in all"]
+    tab.click("Undo")
+    expect tab.texts(css("hgroup p")) == ["4 rolls, 170.5 m in all"]
+
+    tab.visit("/orders/N-1")
+    for label in ["A", "B", "C"] { tab.click("Roll {label}") }
+    expect tab.is_visible("Back at the dye house: 3 of 4") and desk.order().stage is :returning
+    tab.click("Roll F")
+    expect tab.texts(css("header .badge")) == ["Settled"]
+    expect desk.tom.send(Server.returns.awaited()).is_empty()
+  })
+}
+
+test "a customer sees only their own rolls to send, and can't check one in" with test_tabs {
+  play(() => {
+    desk = desk_with_returns()
+    tab = desk.ann.open_tab("/returns")
+    expect tab.texts(css("td strong")) == ["A", "B", "C", "F"] and not tab.is_visible("Check in")
+    tab.visit("/orders/N-1")
+    expect tab.is_disabled("Roll A")
+    expect desk.ann.send(Server.returns.set_back("N-1", "A", true)) fails e and e.kind is :forbidden
+    expect desk.bo.open_tab("/returns").texts(css("hgroup p")) == ["0 rolls, 0.0 m in all"]
+  })
+}
+
+test "only a roll that's due back can be checked in, and twice counts as once" {
+  play(() => {
+    desk = desk_with_returns()
+    for (number, label) in [("N-1", "D"), ("N-1", "Z"), ("N-2", "A")] {
+      expect desk.tom.send(Server.returns.set_back(number, label, true)) fails e
+        and e.message == "The customer hasn't agreed to send roll {label} back."
+    }
+
+    for person in [copy desk.tom, copy desk.mia] {
+      person.send(Server.returns.set_back("N-1", "A", true))
+    }
+
+    expect desk.order().checked_in == ["A"]
+  })
+}
