@@ -26,6 +26,19 @@
 .sign-in-again::backdrop { background: var(--background) }
 fieldset[name=code] { display: contents }
 
+/* The list of orders */
+.queues { display: grid; grid-template-columns: repeat(auto-fit, minmax(6.5rem, 1fr)); gap: .6rem }
+.queue {
+  display: grid; justify-content: start; align-content: start; padding: .75rem 1rem; text-align: start;
+  border: 1px solid var(--border); border-radius: var(--radius);
+}
+.queue:hover { background: var(--muted) }
+.queue[aria-pressed=true] { border-color: var(--primary-text); background: var(--selected) }
+.queue strong { font-size: 1.6rem; line-height: 1.2 }
+.queue span { color: var(--muted-foreground) }
+.queue.is-urgent strong { color: var(--destructive) }
+.to-answer { border-color: transparent; background: var(--selected) }
+
 /* An order */
 .swatch {
   display: inline-block; flex: none; width: 2rem; height: 2rem; border-radius: .4rem;

@@ -16,6 +16,7 @@ pub data Summary {
   stage: Stage,
   roll_count: Int,
   meters: Meters,
+  to_redye: Meters?,  // There's none without an offer.
   updated: Moment,
 }
 
@@ -62,6 +63,7 @@ fn summarize(db: State, found: Found) -> Summary {
     stage: saved.stage(),
     roll_count: saved.rolls.size,
     meters: total_meters(saved.rolls),
+    to_redye: saved.offer.map(offer => total_meters(offer.band.returned(saved.rolls))),
     updated: saved.updated(),
   }
 }
