@@ -27,9 +27,9 @@
 fieldset[name=code] { display: contents }
 
 /* The list of orders */
-.queues { display: grid; grid-template-columns: repeat(auto-fit, minmax(6.5rem, 1fr)); gap: .6rem }
+.queues { display: grid; grid-auto-flow: column; grid-auto-columns: minmax(9.5rem, 1fr); gap: .6rem; overflow-x: auto }
 .queue {
-  display: grid; justify-content: start; align-content: start; padding: .75rem 1rem; text-align: start;
+  display: grid; justify-content: start; align-content: start; gap: 0; padding: .6rem 1rem; text-align: start; outline-offset: -2px;
   border: 1px solid var(--border); border-radius: var(--radius);
 }
 .queue:hover { background: var(--muted) }
@@ -50,7 +50,8 @@ fieldset[name=code] { display: contents }
 .order-heading .swatch { width: 3.5rem; height: 3.5rem; border-radius: .7rem }
 .order-columns { display: grid; grid-template-columns: minmax(0, 1fr); gap: 2.5rem; align-items: start }
 @media (min-width: 60rem) { .order-columns { grid-template-columns: minmax(0, 1fr) 21rem } }
-aside h2:not(:first-child) { margin-top: 1rem }
+aside > :is(h2, .row):not(:first-child) { margin-top: 1rem }
+.row-link { font-weight: 600 }
 
 .terms { display: grid; gap: .4rem }
 .terms div { display: flex; align-items: baseline; justify-content: space-between; gap: 1rem }
@@ -73,14 +74,19 @@ aside h2:not(:first-child) { margin-top: 1rem }
 .shade-fields { display: grid; grid-template-columns: 1fr auto; gap: .5rem }
 .packing-list { min-height: 9rem; max-height: 24rem; font-family: ui-monospace, monospace }
 
-blockquote { margin: 0; white-space: pre-line; overflow-wrap: anywhere }
-.history blockquote { margin-block: .25rem; padding-inline-start: .6rem }
+blockquote {
+  margin: 0; padding-inline-start: .75rem; border-inline-start: 3px solid var(--border);
+  color: inherit; white-space: pre-line; overflow-wrap: anywhere;
+}
+.history blockquote { margin-block: .25rem }
+.history details { margin: 0; padding: 0; border: 0 }
+.history summary { min-height: 0; padding: 0; color: var(--muted-foreground); font-weight: normal }
 
 /* Measurements */
 .shade { display: inline-flex; align-items: center; gap: .5rem; vertical-align: middle }
 .shade .swatch { width: 1.25rem; height: 1.25rem; border-radius: .25rem }
-.shade-entry { width: 5rem; text-align: end }
-.verdict small { margin-inline-start: .25rem }
+.shade-entry { width: 5rem; margin-inline-end: 3px; text-align: end }
+.verdict .badge { margin-inline-end: .25rem }
 .measure-columns { display: grid; grid-template-columns: minmax(0, 1fr); gap: 3rem; align-items: start }
 @media (min-width: 60rem) {
   .measure-columns { grid-template-columns: 24rem minmax(0, 1fr) }
@@ -97,4 +103,4 @@ blockquote { margin: 0; white-space: pre-line; overflow-wrap: anywhere }
 .notes h2 { display: flex; align-items: center; gap: .4rem }
 .notes form { gap: .5rem }
 .notes article p { margin: 0; white-space: pre-line; overflow-wrap: anywhere }
-@media print { .notes, .no-print { display: none } }
+@media print { .shell > header, .notes, .no-print, .next-step :is(form, button) { display: none } }

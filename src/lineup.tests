@@ -31,7 +31,7 @@ test "the staff see which rolls would stay, and why each other one would come ba
   })
 }
 
-test "the drawing is to scale" with test_tabs {
+test "the drawing is to scale, and fits a phone" with test_tabs {
   play(() => {
     desk = open_desk()
     desk.measure_all()
@@ -44,6 +44,9 @@ test "the drawing is to scale" with test_tabs {
     expect marks[2].overlaps(tab.bounding_box(css(".approved")))
     expect marks.map(mark => mark.overlaps(allowed)) == [true, true, true, true, true, false]
     expect marks[5].y < marks[4].y < marks[3].y < marks[2].y < marks[1].y < marks[0].y
+
+    tab.resize(360, 800)
+    expect not tab.overflows_horizontally(css("html"))
   })
 }
 

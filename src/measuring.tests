@@ -26,6 +26,9 @@ test "a technician measures some rolls, and later the rest" with test_tabs {
 
     tab.click("Save measurements")
     expect tab.texts(css("td .shade")) == ["−2", "0", "+1", "+2", "+3", "+9"]
+    expect tab.texts(css(".history p"))[0] == "Measured 5 rolls."
+    tab.click("Each measurement")
+    expect tab.has_text(css("details"), "A at −2, C at +1, D at +2, E at +3, F at +9")
     expect tab.texts(css("header .badge")) == ["Ready for an offer"]
   })
 }

@@ -56,12 +56,12 @@ test "a correction keeps the measurements, and cancels the offer if it changes t
     desk.measure_all()
     desk.offer()
     tab = desk.mia.open_tab("/orders/N-1")
-    tab.click("Correct")
+    tab.click("Correct the order")
     tab.type("Fabric", "Organic poplin")
     tab.click("Save the correction")
     expect desk.order().stage is :offered and desk.order().fabric.name == "Organic poplin"
 
-    tab.click("Correct")
+    tab.click("Correct the order")
     tab.type("Allowed spread", "4")
     tab.type("Packing list", "A 40\nB 42.5\nC 38\nE 60\nD 70\nG 10")
     tab.click("Save the correction")
@@ -117,7 +117,7 @@ test "a technician can't correct or delete, and nobody deletes an order that has
     with test_tabs {
   play(() => {
     desk = open_desk()
-    expect not desk.tom.open_tab("/orders/N-1").is_visible("Correct")
+    expect not desk.tom.open_tab("/orders/N-1").is_visible("Correct the order")
     unchanged = Edit.of(navy_poplin, navy_poplin)
     expect desk.tom.send(Server.order_entry.correct("N-1", unchanged)) fails e
       and e.kind is :forbidden

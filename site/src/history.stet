@@ -1,9 +1,12 @@
 // What has happened to an order, newest first.
 import locale
 import ../../share/rolls { Limits }
-import ../../src/order { Happening, OfferRecord }
+import ../../src/order { Happening, OfferRecord, Reading }
 import ../../src/orders { HistoryLine }
 import ./words
+
+// Any more measurements than this are folded away.
+const most_listed = 4
 
 pub view History(lines: List<HistoryLine>) {
   <h2>"History"</h2>
@@ -13,6 +16,9 @@ pub view History(lines: List<HistoryLine>) {
         <p>{describe(line.what)}</p>
         if quoted(line.what) is some(text) and not text.is_blank() {
           <blockquote>{text}</blockquote>
+        }
+        if line.what is :measured(readings) and readings.size > most_listed {
+          <details><summary>"Each measurement"</summary>{listed(readings)}</details>
         }
         <small class="muted">"{line.who} · {locale.date_time(line.at)}"</small>
       </li>
@@ -36,10 +42,13 @@ fn describe(what: Happening) -> Text {
     }
     :checked_in(label) => "Checked in roll {label}."
     :undid_check_in(label) => "Marked roll {label} as not back after all."
-    :measured(readings) => {
-      "Measured {readings.map(it => "{it.label} at {words.signed(it.shade)}").join(", ")}."
-    }
+    :measured(readings) if readings.size > most_listed => "Measured {readings.size} rolls."
+    :measured(readings) => "Measured {listed(readings)}."
   }
+}
+
+fn listed(readings: [Reading]) -> Text {
+  readings.map(reading => "{reading.label} at {words.signed(reading.shade)}").join(", ")
 }
 
 fn in_words(limits: Limits) -> Text { "±{limits.distance} with a spread of {limits.spread}" }

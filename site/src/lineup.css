@@ -9,25 +9,35 @@
 .allowed { background: color-mix(in srgb, var(--foreground) 7%, transparent) }
 .spread { border: 1px solid var(--success); border-radius: 3px; background: color-mix(in srgb, var(--success) 16%, transparent) }
 
-.group { --tone: var(--warning); position: relative; flex-basis: 0; min-width: 3px }
+.group { --tone: var(--warning); position: relative; display: flex; flex-direction: column; flex-basis: 0; min-width: 3px }
 .group.kept { --tone: var(--success) }
 .group > .plot { position: absolute; inset-inline: 0 }
 .plot { position: relative; height: var(--plot-height) }
 .mark { position: absolute; inset-inline: 12%; height: 4px; translate: 0 -50%; border-radius: 2px; background: var(--tone) }
 
-/* A label is hidden where there's no room for it. The table has them all. */
-.rolls { display: flex }
-.roll { container-type: inline-size; flex-basis: 0; min-width: 0; text-align: center }
+/* A label turns on its side where there's little room, and hides where there's none. The table has them all. */
+.rolls { display: flex; flex: 1 }
+.roll { container-type: inline-size; flex-basis: 0; min-width: 0; overflow: hidden; text-align: center }
 .roll :global(.swatch) { display: block; width: 100%; height: 3.5rem; margin-block: .6rem .3rem; border-radius: 0 }
 .roll b, .roll small { display: block; overflow: hidden; font-size: .75rem; white-space: nowrap; text-overflow: ellipsis }
-.roll small { color: var(--muted-foreground) }
-@container (width < 1.4rem) { .roll b, .roll small { visibility: hidden } }
+.roll small { color: var(--muted-foreground); text-overflow: clip }
+@container (width < 1.75rem) {
+  .roll b { max-height: 4rem; margin: .2rem auto 0; line-height: 1; writing-mode: vertical-rl }
+  .roll small { font-size: .65rem }
+}
+@container (width < .75rem) { .roll b, .roll small { display: none } }
 
 .fate {
-  container-type: inline-size; display: block; margin-top: .4rem; padding-top: .2rem;
-  border-top: 3px solid var(--tone); color: var(--tone); font-size: .8rem; text-align: center; white-space: nowrap;
+  container-type: inline-size; height: 2.25rem; margin-top: .4rem; padding-top: .3rem; overflow: hidden;
+  border-top: 3px solid var(--tone); color: var(--tone); font-size: .8rem; line-height: 1.05; text-align: center;
 }
-@container (width < 4.5rem) { .fate span { visibility: hidden } }
+@container (width < 2.6rem) { .fate span { display: none } }
 
-figcaption { display: flex; flex-wrap: wrap; gap: .25rem 1.25rem; margin-top: .75rem; font-size: .8rem; color: var(--muted-foreground) }
+.totals { grid-template-columns: repeat(3, 1fr) }
+@media (max-width: 40rem) {
+  .totals { column-gap: .75rem }
+  .totals dd:first-of-type { font-size: 1.3rem }
+}
+
+figcaption { display: flex; flex-wrap: wrap; gap: .25rem 1.25rem; margin-top: .25rem; font-size: .8rem; color: var(--muted-foreground) }
 .key { display: inline-block; width: 1.1rem; height: .7rem; margin-right: .4rem }

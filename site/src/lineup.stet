@@ -100,8 +100,8 @@ view RollColumn(roll: Roll, scale: Scale, color: Text) {
   >
     <div class="plot"><div class="mark" style.top="{scale.from_top(F64(@shade))}%"></div></div>
     <Swatch color={color} shade={@shade}/>
-    <b>{roll.label}</b>
     <small>{words.signed(@shade)}</small>
+    <b>{roll.label}</b>
   </div>
 }
 

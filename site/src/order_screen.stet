@@ -36,7 +36,7 @@ view OrderScreen(number: Text) at "/orders/{number}" in Shell {
       <div class="row">
         <h2>"Rolls"</h2>
         if @order.allowed.has(:measure) and not @order.is_accepted {
-          <a class="button end" href="/orders/{number}/measure">"Enter measurements"</a>
+          <a class="button end no-print" href="/orders/{number}/measure">"Enter measurements"</a>
         }
       </div>
       <RollTable order={@order} band={@band}/>
@@ -74,7 +74,7 @@ view Terms(order: ShownOrder) {
   <div class="row">
     <h2>"Terms"</h2>
     if order.allowed.has(:correct) and not order.is_accepted {
-      <a class="end no-print" href="/orders/{order.number}/correct">"Correct"</a>
+      <a class="end no-print" href="/orders/{order.number}/correct">"Correct the order"</a>
     }
   </div>
   <dl class="terms">

@@ -65,8 +65,8 @@ view OrderTable(summaries: List<Summary>, is_staff: Bool, query: Query, on.query
   live columns = [
     data_table.column("number", "Order", also_shows: ["fabric.name", "fabric.shade_name"]),
     data_table.column("customer", "Customer", filter: true),
-    data_table.column("stage", "Status", options: @stages),
-    data_table.column("roll_count", "Rolls"),
+    data_table.column("stage", "Status", options: @stages, cell_class: "card-top"),
+    data_table.column("roll_count", "Rolls", cell_class: "wide-only"),
     data_table.column("meters", "Delivered"),
     data_table.column("to_redye", "To redye"),
     data_table.column("updated", "Updated", cell_class: "wide-only"),

@@ -20,7 +20,7 @@ pub view ReturnSlip(order: ShownOrder, returned: List<Roll>) {
       </label>
     }
   </fieldset>
-  <div class="row no-print">
+  <div class="row">
     <button on.click={Window.print()}><Icon name={icons.printer}/>"Print a return slip"</button>
   </div>
 }

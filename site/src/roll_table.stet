@@ -29,7 +29,7 @@ pub view RollTable(order: ShownOrder, band: Band?) {
     data_table.column("label", "Roll"),
     data_table.column("meters", "Length"),
     data_table.column("shade", "Shade"),
-    data_table.column("verdict", "Outcome", hidden: band is none, cell_class: "wrap"),
+    data_table.column("verdict", "Outcome", hidden: band is none),
   ]
   live table = data_table.table(@rows, row => row.label, @columns, @query, on.query: @query = value)
 
