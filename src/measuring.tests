@@ -51,6 +51,24 @@ test "nothing is saved while any measurement isn't a whole number, or if there's
   })
 }
 
+test "what a technician has typed survives a reload, and a colleague's save" with test_tabs {
+  play(() => {
+    desk = open_desk()
+    tab = desk.tom.open_tab("/orders/N-1/measure")
+    tab.type("Shade of D", "-3")
+    tab.type("Shade of E", "2")
+    tab.reload()
+    tab.focus("Shade of F")
+    desk.mia.send(Server.measuring.save("N-1", first_readings([("A", 1)])))
+    wait(15s)
+    expect tab.texts(css("td .shade")) == ["+1"] and tab.is_focused("Shade of F")
+    tab.click("Save measurements")
+    expect tab.texts(css("td .shade")) == ["+1", "−3", "+2"]
+    tab.click("Measure the rolls")
+    expect tab.value("Shade of D") == "" and not tab.screen().contains("You had typed")
+  })
+}
+
 test "measurements are saved once, whatever the network does" with test_tabs {
   play(() => {
     desk = open_desk()

@@ -1,5 +1,6 @@
 // Where a technician types a measurement for each cutting.
 import calls
+import editing { Draft }
 import router
 import extra/data_table
 import widgets/toasts
@@ -36,11 +37,18 @@ view MeasureScreen(number: Text) at "/orders/{number}/measure" in Shell {
   }
 }
 
+// What's typed for one roll. In a draft, it comes back after a reload.
+data Entry { key label: Text, typed: Text = "" }
+
 view MeasureForm(order: ShownOrder) {
-  var typed = Map<Text, Text>()  // by label
+  live blank = order.rolls.map(roll => Entry { label: roll.label })
+  var draft = Draft.of(@blank)
+  live typed = Map.of(@draft.value() else [], entry => (entry.label, entry.typed))
 
   <div class="measure-columns">
     <form
+      edits={edit @draft}
+      key={order.number}
       on.submit={
         readings = readings_in(order.rolls, @typed)
         await Server.measuring.save(order.number, readings)
@@ -54,7 +62,7 @@ view MeasureForm(order: ShownOrder) {
       <p class="muted">
         "Plus is lighter than the approved shade, and minus is darker. Enter goes to the next roll. Leave a roll blank to keep what it has."
       </p>
-      <MeasureTable order={order} typed={edit @typed}/>
+      <MeasureTable order={order} draft={edit @draft}/>
       <footer>
         <button type="button" on.click={router.push("/orders/{order.number}")}>"Cancel"</button>
         // Enter in the last roll's field comes here.
@@ -85,7 +93,7 @@ view Preview(order: ShownOrder, typed: Map<Text, Text>) {
   </aside>
 }
 
-view MeasureTable(order: ShownOrder, edit typed: Map<Text, Text>) {
+view MeasureTable(order: ShownOrder, edit draft: Draft<List<Entry>>) {
   live rows = order.rolls.map(roll => RollRow(roll, none, order.limits))
   live columns = [
     data_table.column("label", "Roll", sortable: false),
@@ -94,7 +102,9 @@ view MeasureTable(order: ShownOrder, edit typed: Map<Text, Text>) {
     data_table.column("entry", "New", numeric: true, has_data: false),
   ]
   live table = data_table.table(@rows, row => row.label, @columns, all_rolls)
-  live first_unmeasured = order.rolls.find_where(roll => roll.shade is none) else 0
+
+  // This isn't live, or a colleague's save would move the focus while someone is typing.
+  var first_unmeasured = order.rolls.find_where(roll => roll.shade is none) else 0
 
   <data_table.Table table={@table} label="Measurements" cards={false}>
     view cell(row, field) {
@@ -103,8 +113,8 @@ view MeasureTable(order: ShownOrder, edit typed: Map<Text, Text>) {
         "meters" => "{words.meters(row.meters)}"
         "shade" => <ShadeCell shade={row.shade} color={order.fabric.color}/>
         else => {
-          position = order.rolls.find_where(roll => roll.label == row.label) else return
-          text = @typed.get(row.label) else ""
+          position = @draft.find_where(entry => entry.label.text() == row.label) else return
+          text = @draft[position].typed.text()
           <input
             id="entry-{position}"
             class="shade-entry"
@@ -112,8 +122,7 @@ view MeasureTable(order: ShownOrder, edit typed: Map<Text, Text>) {
             aria-invalid={not text.is_blank() and read_shade(text) is none}
             autocomplete="off"
             autofocus={position == @first_unmeasured}
-            value={text}
-            on.input={@typed[row.label] = value}
+            value={edit @draft[position].typed}
             on.keydown.enter.prevent={Window.focus("entry-{position + 1}")}
           />
         }
