@@ -4,8 +4,12 @@ import server/backend { Staff, Tx, User }
 import ../share/rolls { Meters }
 import ./access
 import ./companies
-import ./order { Fabric }
+import ./order { Fabric, Order }
 import ./state { State }
+
+// The shades of the rolls that stay. A redyed roll has to match those, which may all be some way
+// from the approved shade. If none stays, it's the approved shade itself.
+pub data Target { darkest: Int, lightest: Int }
 
 pub data AwaitedRoll {
   number: Text,
@@ -14,6 +18,7 @@ pub data AwaitedRoll {
   label: Text,
   meters: Meters,
   shade: Int?,
+  target: Target,
 }
 
 pub AwaitedRoll is fields.Fields
@@ -21,6 +26,7 @@ pub AwaitedRoll is fields.Fields
 // A customer gets their own.
 export query awaited(user: User, db: State) -> List<AwaitedRoll> {
   access.visible_orders(db, access.viewer(db, user)).flat_map(found => {
+    target = target_for(found.order)
     found.order.awaited_rolls().map(roll => AwaitedRoll {
       number: found.number,
       customer: companies.name_of(db, found.company_id),
@@ -28,8 +34,15 @@ export query awaited(user: User, db: State) -> List<AwaitedRoll> {
       label: roll.label,
       meters: roll.meters,
       shade: roll.shade,
+      target,
     })
   })
+}
+
+fn target_for(saved: Order) -> Target {
+  kept = saved.offer.map(offer => offer.band.kept(saved.rolls)) else []
+  shades = kept.filter_map(roll => roll.shade)
+  Target { darkest: shades.min() else 0, lightest: shades.max() else 0 }
 }
 
 export mutation set_back(

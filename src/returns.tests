@@ -1,7 +1,9 @@
 import test_tabs { css }
 import server/scenarios
-import ./desk { Desk, open_desk }
+import ../share/rolls { Shade }
+import ./desk { Desk, first_readings, open_desk, usual_shades }
 import ./main { play }
+import ./measuring
 
 with scenarios
 
@@ -35,6 +37,20 @@ test "an order is settled once its last roll is checked in" with test_tabs {
     tab.click("Roll F")
     expect tab.texts(css("header .badge")) == ["Settled"]
     expect desk.tom.send(Server.returns.awaited()).is_empty()
+  })
+}
+
+test "a roll is redyed to match those that stay, or the approved shade if none does"
+    with test_tabs {
+  play(() => {
+    desk = desk_with_returns()
+    desk.enter("N-3", desk.alder)
+    too_dark = usual_shades.map(((label, _)) => (label, Shade(-7)))
+    desk.tom.send(Server.measuring.save("N-3", first_readings(too_dark)))
+    desk.offer("N-3")
+    desk.accept("N-3")
+    targets = desk.tom.open_tab("/returns").texts(css(".target"))
+    expect targets.size == 10 and targets[3] == "+3 to +4" and targets[4] == "0"
   })
 }
 

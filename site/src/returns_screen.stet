@@ -3,7 +3,7 @@
 import extra/data_table
 import widgets/toasts
 import ../../src/account
-import ../../src/returns { AwaitedRoll }
+import ../../src/returns { AwaitedRoll, Target }
 import ./layout { Shell }
 import ./orders_screen { OrderLink }
 import ./roll_table { ShadeCell }
@@ -38,6 +38,7 @@ view AwaitedTable(awaited: List<AwaitedRoll>, is_staff: Bool) {
     data_table.column("label", "Roll"),
     data_table.column("meters", "Length"),
     data_table.column("shade", "Shade"),
+    data_table.column("redye_to", "Redye to", numeric: true, has_data: false),
     data_table.actions_column("Check in", width: 120),
   ].filter(column => is_staff or column.field is not "customer" | "actions")
   live table = data_table.table(awaited, roll => "{roll.number} {roll.label}", @columns)
@@ -49,6 +50,7 @@ view AwaitedTable(awaited: List<AwaitedRoll>, is_staff: Bool) {
         "label" => <strong>{roll.label}</strong>
         "meters" => "{words.meters(roll.meters)}"
         "shade" => <ShadeCell shade={roll.shade} color={roll.fabric.color}/>
+        "redye_to" => <span class="target">{in_words(roll.target)}</span>
         "actions" => {
           <button
             class="small"
@@ -62,6 +64,11 @@ view AwaitedTable(awaited: List<AwaitedRoll>, is_staff: Bool) {
       }
     }
   </data_table.DataTable>
+}
+
+fn in_words(target: Target) -> Text {
+  (from, to) = (words.signed(target.darkest), words.signed(target.lightest))
+  if from == to { from } else { "{from} to {to}" }
 }
 
 // This isn't in a view, since the row goes as soon as it's saved, and Undo has to outlive that.
