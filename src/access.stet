@@ -2,6 +2,7 @@
 // test the user themselves.
 import calls
 import server/backend { Tx, User }
+import server/members
 import server/private_rows { Private }
 import ./order { Order, Stamp }
 import ./roles
@@ -97,6 +98,14 @@ pub fn change_order(
   var found = order_for(db, author(db, tx), number, action)
   apply(edit found.order, Stamp { by: tx.user_id, at: tx.now })
   db.orders.put(number, Private(found.company_id, found.order))
+}
+
+// For mail, which is sent some time after the offer was made, and to someone who isn't signed in.
+pub fn can_answer_now(db: State, member: members.Member, number: Str) -> Bool {
+  if member.disabled { return false }
+  reader = Viewer { rank: member.role, company_id: db.employers.get(member.id) }
+  found = order_for(db, reader, number, :answer) catch _ { return false }
+  found.order.stage() is :offered
 }
 
 // ## Notes

@@ -2,6 +2,7 @@
 import calls { Seen }
 import server/backend { Staff, Tx }
 import ./access
+import ./offer_mail
 import ./order { Remark }
 import ./orders { Version }
 import ./state { State }
@@ -13,6 +14,9 @@ export mutation make(_: Staff, edit db: State, edit tx: Tx, seen: Seen<Version>,
     seen.check_unchanged(Version(number, order))
     order.make_offer(message, stamp)
   })
+
+  company_id = access.find_order(db, access.author(db, tx), number).company_id
+  offer_mail.queue(db, edit tx, number, company_id)
 }
 
 export mutation withdraw(_: Staff, edit db: State, edit tx: Tx, seen: Seen<Version>) {

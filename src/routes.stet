@@ -8,6 +8,7 @@ import ./companies
 import ./complaints
 import ./measuring
 import ./notes
+import ./offer_mail
 import ./offers
 import ./order_entry
 import ./orders
@@ -40,6 +41,7 @@ pub fn add(edit router: backend.Router) {
   backend.add_sign_out(edit router, database)
   router.background(() => account_mail.send_codes(database))
   router.background(() => account_mail.send_links(database))
+  router.background(() => offer_mail.send_queued())
 }
 
 // Says who sent each request.

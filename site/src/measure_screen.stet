@@ -42,6 +42,8 @@ data Entry { key label: Text, typed: Text = "" }
 
 view MeasureForm(order: ShownOrder) {
   live blank = order.rolls.map(roll => Entry { label: roll.label })
+
+  // allow(unchecked-edit): It starts blank, and the server checks each reading's count.
   var draft = Draft.of(@blank)
   live typed = Map.of(@draft.value() else [], entry => (entry.label, entry.typed))
 

@@ -1,0 +1,57 @@
+// Tells a customer's people when there's an offer to answer. The mail only links to it, since the
+// offer may have been canceled by the time that they read it.
+import error
+import json { Json }
+import smtp
+import server/backend { Tx }
+import server/jobs
+import server/mail
+import ./access
+import ./mail_settings { Mailer }
+import ./state { database, State }
+
+data Notice { user_id: Text, number: Text }
+
+Notice is Json { is_saved = true }
+
+data OfferMails {}
+
+OfferMails is jobs.Queue {
+  name = "offer_mails"
+  Value = Notice
+}
+
+// Call this in the change that makes the offer, so that a crash can't save one without the other.
+pub fn queue(db: State, edit tx: Tx, number: Str, company_id: Str) {
+  for row in db.employers.all() {
+    if row.value() != company_id { continue }
+    OfferMails {}.add(edit tx, company_id, Notice { user_id: row.key(), number })
+  }
+}
+
+// Runs until the server stops. `account_mail.send_links` logs what's wrong with the settings.
+pub fn send_queued() {
+  (mailer, site_url) = (mail_settings.mailer(), mail_settings.site_url()) catch _ { return }
+  OfferMails {}.run_calls(database, :one_peer, job => send(mailer, site_url, job))
+}
+
+// If this fails, it's called again later. So it looks each time at whether the mail is still due.
+fn send(mailer: Mailer, site_url: Href, job: jobs.Job<Notice>) {
+  Notice { user_id, number } = job.value
+  member = database.members().get(user_id) else return
+  if not access.can_answer_now(database.state(), member, number) { return }
+
+  address = smtp.Address.parse_international(member.name)
+    else fail jobs.give_up(error.other("the address can't be mailed"))
+  link: Href = "{site_url}/orders/{number}"
+  message = smtp.Mail {
+    sender: smtp.Mailbox { name: "", address: mailer.sender },
+    to: [smtp.Mailbox { name: "", address }],
+    subject: "Our offer on order {number}",
+    text: "We've measured the rolls of order {number}. You can see our offer, and accept or dispute it, here:\n\n{link}\n",
+  }
+
+  with mail.Transport = mailer.relay {
+    jobs.require_sent(mail.try_send(job.idempotency_key, message))
+  }
+}
