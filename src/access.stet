@@ -5,7 +5,6 @@ import server/backend { Tx, User }
 import server/members
 import server/private_rows { Private }
 import ./order { Order, Stamp }
-import ./roles
 import ./roles { Role }
 import ./state { Note, State, dye_house }
 
@@ -64,26 +63,34 @@ pub fn visible_orders(db: State, asker: Viewer) -> List<Found> {
 
 pub type Action = complain | measure | offer | answer | note | correct | check_in
 
-// Why someone may not do this to an order that they can see. The first row that matches wins.
-table refusal(role: Role, action: Action) -> Str? {
-  :customer                         | :measure  => "Only the dye house can measure a roll."
-  :customer or :technician          | :offer    => "Only a manager can make or withdraw an offer."
-  :technician or :manager or :admin | :answer   => "Only the customer can answer an offer."
-  :customer                         | :note     => "Only the dye house keeps notes."
-  :customer                         | :check_in => "Only the dye house can check a roll in."
-  :customer or :technician          | :correct  => "Only a manager can correct or delete an order."
-  _                                 | _         => none
+// Who may do what to an order that they can see.
+table may(role: Role, action: Action) -> Bool {
+  _                                 | :complain                      => true
+  :customer                         | :answer                        => true
+  :technician or :manager or :admin | :measure or :note or :check_in => true
+  :manager or :admin                | :offer or :correct             => true
+  _                                 | _                              => false
+}
+
+table refusal(action: Action) -> Str {
+  :complain => "You can't complain about this order."
+  :answer   => "Only the customer can answer an offer."
+  :measure  => "Only the dye house can measure a roll."
+  :note     => "Only the dye house keeps notes."
+  :check_in => "Only the dye house can check a roll in."
+  :offer    => "Only a manager can make or withdraw an offer."
+  :correct  => "Only a manager can correct or delete an order."
 }
 
 // The page offers only these.
 pub fn allowed_actions(asker: Viewer) -> List<Action> {
-  Action.all.filter(action => refusal(roles.with_rank(asker.rank), action) is none)
+  Action.all.filter(action => may(roles.with_rank(asker.rank), action))
 }
 
 // Returns the order if they may do this to it.
 pub fn order_for(db: State, asker: Viewer, number: Str, action: Action) -> Found {
   found = find_order(db, asker, number)
-  if refusal(roles.with_rank(asker.rank), action) is some(reason) { fail calls.forbidden(reason) }
+  if not may(roles.with_rank(asker.rank), action) { fail calls.forbidden(refusal(action)) }
   found
 }
 

@@ -4,7 +4,6 @@ import server/backend { Password, Session, User }
 import ../share/joining { anyone_may_join }
 import ./account_mail
 import ./companies
-import ./roles
 import ./roles { Role }
 import ./state { database, State }
 

@@ -1,5 +1,5 @@
 // How an order may change. `State.rules` holds every change to these. They're written apart from
-// order.stet's methods on purpose, so that a slip there breaks one of them.
+// order_changes.stet on purpose, so that a slip there breaks one of them.
 import ../share/matching { Band, best_band }
 import ../share/rolls { Limits, Roll, are_measured }
 import ./order { Order }

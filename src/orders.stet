@@ -2,7 +2,6 @@
 import fields
 import server/backend { User }
 import ../share/rolls { Limits, Meters, Roll, total_meters }
-import ./access
 import ./access { Action, Found }
 import ./account
 import ./companies

@@ -1,5 +1,7 @@
-// What the server saves, and the rules that it follows. Rows are held in memory, and each change is
-// synced to a log on disk before the reply is sent.
+// What the server saves. Rows are held in memory, and each change is synced to a log on disk before
+// the reply is sent.
+part state_rules
+
 import server/members
 import server/private_rows { Private }
 import server/saved_state
@@ -54,123 +56,7 @@ pub const store_options: saved_state.Options = saved_state.Options {
     token_transport: :cookie,
     names: :confirmed_emails,
     // So that an admin who leaves can be removed by another. Any admin can then demote or disable
-    // the rest, so say that in your README.
+    // the rest.
     top_role: Role.admin.rank(),
   },
-}
-
-pub State is saved_state.Stored {
-  keeps_members = true
-  keeps_jobs = true
-  staff_role = Role.technician.rank()  // The lowest rank for an export that takes `Staff`.
-
-  // This runs after every change, whichever mutation, job or sign-up made it. If a rule is broken,
-  // nothing is saved. Each `proved require` has `stet prove` show that no mutation breaks its rule.
-  fn rules(before: State, after: State, edit tx: saved_state.Tx) {
-    State { names, companies, employers, orders, notes } = after
-    is_staff = tx.role >= Role.technician.rank()
-    is_manager = tx.role >= Role.manager.rank()
-
-    only_own_name = names.all_changes(before.names, (member_id, _, _) => member_id == tx.user_id)
-    tx.guard_rule("only a manager can set someone else's name", only_own_name or is_manager)
-
-    only_managers = companies.all_changes(before.companies, (_, _, _) => is_manager)
-    kept_companies = tx.keeps_rule("only a manager can add or rename a customer", only_managers)
-    proved require kept_companies
-
-    managers_link = employers.all_changes(before.employers, (_, _, _) => is_manager)
-    kept_employers = tx.keeps_rule("only a manager says who works for a customer", managers_link)
-    proved require kept_employers
-
-    same_customer = orders.all_changes(before.orders, (_, was, now) => {
-      was is none or now is none or was?.owner == now?.owner
-    })
-
-    kept_owners = tx.keeps_rule("an order never moves to another customer", same_customer)
-    proved require kept_owners
-
-    may_add_or_remove = orders.all_changes(before.orders, (_, was, now) => match (was, now) {
-      (none, _) => is_staff
-      (some(gone), none) => is_manager and order_rules.never_had_offer(contents(gone))
-      else => true
-    })
-
-    kept_orders = tx.keeps_rule(
-      "staff enter orders, and a manager deletes one only before its first offer",
-      may_add_or_remove,
-    )
-    proved require kept_orders
-
-    only_grows = every_edit(before, after, order_rules.history_only_grows)
-    kept_history = tx.keeps_rule("an order's history is never rewritten", only_grows)
-    proved require kept_history
-
-    staff_measure = is_staff or every_edit(before, after, order_rules.has_same_rolls)
-    kept_rolls =
-      tx.keeps_rule("only staff can change an order's rolls, measurements or limits", staff_measure)
-    proved require kept_rolls
-
-    starts_bare = orders.all_changes(before.orders, (_, was, now) => {
-      (none, some(added)) = (was, now) else return true
-      contents(added).offer is none
-    })
-
-    managers_offer = is_manager or every_edit(before, after, order_rules.leaves_offer_alone)
-    kept_offers = tx.keeps_rule("only a manager makes or withdraws an offer", managers_offer)
-    proved require kept_offers
-
-    is_best = starts_bare and every_edit(before, after, order_rules.new_offer_is_best)
-    kept_best = tx.keeps_rule("an offer keeps the best group of fully measured rolls", is_best)
-    proved require kept_best
-
-    cancels = every_edit(before, after, order_rules.measuring_cancels_offer)
-    kept_cancels = tx.keeps_rule("a new measurement, roll or limit cancels the offer", cancels)
-    proved require kept_cancels
-
-    customers_answer = orders.all_changes(before.orders, (_, old_row, new_row) => {
-      (some(was), some(now)) = (old_row, new_row) else return true
-      order_rules.leaves_answer_alone(contents(was), contents(now))
-        or (not is_staff and before.employers.get(tx.user_id) == some(was.owner))
-    })
-
-    kept_answers = tx.keeps_rule("only the order's customer answers an offer", customers_answer)
-    proved require kept_answers
-
-    is_final = every_edit(before, after, order_rules.accepted_offer_is_final)
-    kept_final = tx.keeps_rule("an accepted offer is final", is_final)
-    proved require kept_final
-
-    were_agreed = every_edit(before, after, order_rules.only_agreed_rolls_come_back)
-    kept_returns =
-      tx.keeps_rule("only a roll that the customer agreed to send is checked in", were_agreed)
-    proved require kept_returns
-
-    staff_write = notes.all_changes(before.notes, (_, _, _) => is_staff)
-    kept_notes = tx.keeps_rule("only staff write notes", staff_write)
-    proved require kept_notes
-  }
-
-  // A release also tests this on the orders that it starts with.
-  fn invariants(before: State, after: State, edit checks: saved_state.Checks) {
-    all_match = after.orders.all_new_values(
-      before.orders,
-      row => (contents(row).offer?.band, contents(row).rolls, contents(row).limits),
-      ((band, rolls, limits)) => order_rules.kept_rolls_match(band, rolls, limits),
-    )
-    kept_match = checks.keeps_rule("an offer's kept rolls are within both limits", all_match)
-    proved require kept_match
-  }
-}
-
-// Whether `rule` is true of each order that a change has edited, as it was and as it is now.
-fn every_edit(before: State, after: State, rule: fn(Order, Order) -> Bool) -> Bool {
-  after.orders.all_changes(before.orders, (_, old_row, new_row) => {
-    (some(was), some(now)) = (old_row, new_row) else return true
-    rule(contents(was), contents(now))
-  })
-}
-
-// The rules look inside every order. This isn't `pub`, so no query can.
-fn contents(stored: Private<Order>) -> read Order {
-  stored.read(private_rows.read_as(stored.owner)) else never
 }
