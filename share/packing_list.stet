@@ -38,7 +38,14 @@ pub fn read(text: Str) -> List<Roll> {
 }
 
 fn read_line(line: Str) -> Roll {
-  words = unicode.trim(line).words().list()
+  trimmed = unicode.trim(line)
+
+  // Otherwise a third column, such as a width, would be taken for the length.
+  if trimmed.split('\t').list().size > 2 {
+    fail Mistake { message: "paste only two columns, the labels and the lengths." }
+  }
+
+  words = trimmed.words().list()
   if words.size < 2 {
     fail Mistake { message: "give a label and then a length, as in “A1 52.5”." }
   }
