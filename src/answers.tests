@@ -140,3 +140,14 @@ test "nobody else answers, not even a manager who is linked to the customer" wit
     expect desk.bo.send(Server.answers.accept(desk.seen())) fails e and e.kind is :not_found
   })
 }
+
+test "an acceptance is saved once, even if the server crashes or its disk fails" {
+  play(() => {
+    desk = desk_with_offer()
+    (same_call, seen) = (desk.ann.with_header("idempotency-key", "accept-1"), desk.seen())
+    _ = simulate(() => same_call.post_call(Server.answers.accept(seen)))
+    same_call.send(Server.answers.accept(seen))
+    expect desk.order().history.count(line => line.what is :accepted(_)) == 1
+    expect desk.order().stage is :returning
+  })
+}
