@@ -45,6 +45,17 @@ test "the drawing is to scale, and fits a phone" with test_tabs {
     expect marks.map(mark => mark.overlaps(allowed)) == [true, true, true, true, true, false]
     expect marks[5].y < marks[4].y < marks[3].y < marks[2].y < marks[1].y < marks[0].y
 
+    // The box of the spread holds just the shades that stay, and a lighter roll has a lighter
+    // patch.
+    spread = tab.bounding_box(css(".group .spread"))
+    expect marks.map(mark => spread.y < mark.y < spread.y + spread.height)
+      == [false, false, false, true, true, false]
+    for (label, color) in [
+      ("B", "(40, 58, 106)"), ("C", "(43, 63, 115)"), ("F", "(87, 103, 144)"),
+    ] {
+      expect tab.attribute(css(".roll[title^={label}] .swatch"), "style")?.contains(color) == true
+    }
+
     tab.resize(360, 800)
     expect not tab.overflows_horizontally(css("html"))
   })
@@ -59,5 +70,17 @@ test "the group follows a technician's typing, before anything is saved" with te
     expect tab.texts(css(".kept .roll b")) == ["B", "A", "F", "C"]
     expect tab.texts(css(".totals dd"))[0] == "170.5 m"
     expect desk.order().rolls[5].shade == 6
+  })
+}
+
+test "a roll that hasn't been measured counts neither as staying nor as coming back"
+    with test_tabs {
+  play(() => {
+    tab = open_desk().tom.open_tab("/orders/N-1/measure")
+    expect tab.is_visible("The rolls line up here as you measure them.")
+    tab.type("Shade of A", "1")
+    tab.type("Shade of D", "-9")
+    expect tab.texts(css(".totals dd"))
+      == ["40.0 m", "1 roll", "70.0 m", "1 roll", "36%", "of 110.0 m"]
   })
 }

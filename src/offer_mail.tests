@@ -1,7 +1,11 @@
+import server/members
+import server/private_rows { Private }
 import server/scenarios { checkpoint, last_as_reply, wait }
 import ./desk { open_desk }
 import ./main { play }
+import ./order { Order }
 import ./people { invited }
+import ./state { accepted_order, measured_order, offered_order }
 
 with scenarios
 
@@ -22,4 +26,17 @@ test "an offer is mailed to each of the customer's people, and to nobody else" {
         .contains("https://app.example/orders/A%2F7")
     }
   })
+}
+
+fn is_due(order: Order, company_id: Str) -> Bool {
+  var db = State {}
+  db.employers.put("ann", company_id)
+  db.orders.put("N-1", Private("alder", order))
+  access.can_answer_now(db, members.Member { id: "ann", name: "ann@example.com", role: 0 }, "N-1")
+}
+
+test "a mail that's been held up is dropped if the offer or the person has gone" {
+  expect is_due(offered_order(), "alder")
+  expect not is_due(offered_order(), "birch")
+  expect not is_due(each(measured_order(), accepted_order()), "alder")
 }

@@ -118,3 +118,15 @@ test "an offer that races a measurement never survives it" {
     })
   })
 }
+
+test "a withdrawal that's late doesn't take away the next offer" {
+  play(() => {
+    desk = open_desk()
+    desk.measure_all()
+    desk.offer()
+    first = desk.seen()
+    desk.remeasure("F", -1)
+    desk.offer()
+    expect desk.mia.send(Server.offers.withdraw(first)) fails e and e.code == "changed_elsewhere"
+  })
+}

@@ -26,6 +26,7 @@ test "an order is settled once its last roll is checked in" with test_tabs {
     tab = desk.tom.open_tab("/returns")
     expect tab.texts(css("td strong")) == ["A", "B", "C", "F"]
       and tab.texts(css("hgroup p")) == ["4 rolls, 170.5 m in all"]
+    expect tab.texts(css("tbody td"))[1..5] == ["Alder Shirts", "A", "40.0 m", "−1"]
     tab.click("Check in B of N-1")
     expect tab.texts(css("hgroup p")) == ["3 rolls, 128.0 m in all"]
     tab.click("Undo")

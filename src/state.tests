@@ -58,13 +58,13 @@ fn broken_rule(user_id: Str, role: Role, was: Order, now: Order) -> Text? {
 }
 
 // B and C go together, and A comes back.
-fn measured_order() -> Order {
+pub fn measured_order() -> Order {
   var order = new_order()
   order.measure(first_readings([("A", -3), ("B", 1), ("C", 2)]), stamp)
   order
 }
 
-fn offered_order() -> Order {
+pub fn offered_order() -> Order {
   var order = measured_order()
   order.make_offer("", stamp)
   order
@@ -127,7 +127,7 @@ test "an offer's kept rolls are within both limits" {
   expect not order_rules.kept_rolls_match(band, rolls, Limits { distance: 3, spread: 4 })
 }
 
-fn accepted_order() -> Order {
+pub fn accepted_order() -> Order {
   var order = offered_order()
   order.accept(stamp)
   order
