@@ -1,6 +1,6 @@
 // What the page shows of the best group. desk.tests has the sums, worked out by hand.
 import test_tabs { css }
-import server/scenarios
+import server/scenarios { becomes_true }
 import ./desk { open_desk }
 import ./main { play }
 
@@ -53,8 +53,12 @@ test "the drawing is to scale, and fits a phone" with test_tabs {
     for (label, color) in [
       ("B", "(40, 58, 106)"), ("C", "(43, 63, 115)"), ("F", "(87, 103, 144)"),
     ] {
-      expect tab.attribute(css(".roll[title^={label}] .swatch"), "style")?.contains(color) == true
+      expect tab.attribute(css(".roll[data-tip^={label}] .swatch"), "style")?.contains(color)
+        == true
     }
+
+    tab.hover(css(".roll[data-tip^=E]"))
+    expect becomes_true(2s, () => tab.texts(css("[role=tooltip]")) == ["E: +3, 65.5 m"])
 
     tab.resize(360, 800)
     expect not tab.overflows_horizontally(css("html"))

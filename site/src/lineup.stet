@@ -96,7 +96,7 @@ view RollColumn(roll: Roll, scale: Scale, color: Text) {
   <div
     class="roll"
     style.flex-grow="{roll.meters.units}"
-    title="{roll.label}: {words.signed(@shade)}, {words.meters(roll.meters)}"
+    data-tip="{roll.label}: {words.signed(@shade)}, {words.meters(roll.meters)}"
   >
     <div class="plot"><div class="mark" style.top="{scale.from_top(F64(@shade))}%"></div></div>
     <Swatch color={color} shade={@shade}/>
