@@ -3,11 +3,13 @@ import calls { Edit }
 import unicode
 import server/backend { Staff, Tx }
 import ./access
+import ./account
 import ./state { Company, State }
 
 pub type CompanyName = state.CompanyName
 
-pub data ListedCompany { key id: Text, name: CompanyName }
+// `people` has the names of those who work for it.
+pub data ListedCompany { key id: Text, name: CompanyName, people: List<Text> }
 
 pub fn name_of(db: State, id: Str) -> Text {
   db.companies.get(id)?.name else panic("a company is never removed")
@@ -20,8 +22,18 @@ pub fn check_exists(db: State, id: Str) {
 }
 
 export query list(_: Staff, db: State) -> List<ListedCompany> {
-  everyone = db.companies.all().map(row => ListedCompany { id: row.key(), name: row.value().name })
+  everyone = db.companies.all().map(row => ListedCompany {
+    id: row.key(),
+    name: row.value().name,
+    people: people_of(db, row.key()),
+  })
+
   everyone.sorted_by(company => unicode.name_key(company.name))
+}
+
+fn people_of(db: State, id: Str) -> List<Text> {
+  user_ids = db.employers.all().keys().filter(user_id => db.employers.get(user_id) == id)
+  user_ids.map(user_id => account.name_of(db, user_id))
 }
 
 export mutation add(_: Staff, edit db: State, edit tx: Tx, name: CompanyName) -> Text {

@@ -1,6 +1,7 @@
 import test_tabs { css }
 import server/scenarios
 import ./account { joined, signed_in }
+import ./desk { open_desk }
 import ./main { play }
 import ./people { invited }
 
@@ -35,5 +36,15 @@ test "a technician can list the customers but not add one, and a customer can do
       and e.message == "Only a manager can do that."
     expect ann.send(Server.companies.list()) fails e and e.kind is :forbidden
     expect ann.send(Server.companies.add("Birch")) fails e and e.kind is :forbidden
+  })
+}
+
+test "each customer is listed with its people, or with a warning if it has none"
+    with scenarios, test_tabs {
+  play(() => {
+    desk = open_desk()
+    _ = (invited("Amy", :customer, desk.alder), desk.mia.send(Server.companies.add("Cedar")))
+    expect desk.mia.open_tab("/customers").texts(css("li small"))
+      == ["Ann and Amy", "Bo", "Nobody can answer their offers yet. Invite someone"]
   })
 }

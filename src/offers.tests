@@ -19,6 +19,7 @@ test "a manager makes an offer, which the customer sees, and then withdraws it" 
     ours.click("Make this offer")
     expect becomes_true(15s, () => theirs.texts(css(".offer-terms")) == [usual_terms])
     expect theirs.has_text(css(".next-step"), "We can collect on Friday.")
+    expect theirs.count(css("td .verdict")) == 6
     expect theirs.texts(css(".kept .roll b")) == ["E", "D"]
     expect theirs.texts(css(".history p"))[0]
       == "Made offer 1, to take back rolls A, B, C, and F (170.5 m)."

@@ -1,5 +1,6 @@
 // Where a manager adds and renames customers.
 import editing { Draft }
+import locale
 import ../../src/companies { ListedCompany }
 import ./layout { Shell }
 
@@ -38,7 +39,16 @@ view CompanyRow(company: ListedCompany) {
     if @is_renaming {
       <RenameForm company={company} on.close={@is_renaming = false}/>
     } else {
-      <div><strong>{company.name}</strong></div>
+      <div>
+        <strong>{company.name}</strong>
+        if company.people.is_empty() {
+          <small>
+            "Nobody can answer their offers yet. " <a href="/people">"Invite someone"</a>
+          </small>
+        } else {
+          <small>{locale.list(company.people)}</small>
+        }
+      </div>
       <button class="ghost" aria-label="Rename {company.name}" on.click={@is_renaming = true}>
         "Rename"
       </button>

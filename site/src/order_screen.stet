@@ -35,7 +35,9 @@ view OrderScreen(number: Text) at "/orders/{number}" in Shell {
       }
       <div class="row">
         <h2>"Rolls"</h2>
-        if @order.allowed.has(:measure) and not @order.is_accepted {
+        if @order.allowed.has(:measure)
+            and not @order.is_accepted
+            and @order.stage is not :measuring {
           <a class="button end no-print" href="/orders/{number}/measure">"Enter measurements"</a>
         }
       </div>

@@ -11,7 +11,7 @@ pub fn label_of(stage: Stage, is_staff: Bool) -> Text {
 table tone(stage: Stage) -> Literal {
   :delivered           => ""
   :measuring or :ready => "primary"
-  :offered             => "hue-5"
+  :offered             => "hue-4"
   :disputed            => "danger"
   :returning           => "warning"
   :settled             => "success"
