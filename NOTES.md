@@ -46,3 +46,13 @@ The brief is silent on these. Each says what the app does today.
 - Measuring a roll again counts as a new measurement, even if the number is the same.
 - An order has 1 to 300 rolls, each with its own label, and a length in meters with at most one decimal.
 - An order's number is kept in capitals, and can't be changed.
+- An order has one complaint, which the customer sends or the staff log. The staff can also measure and make an offer without one.
+- The customer sees which rolls would stay only once an offer is made.
+- If every roll matches, the offer is that none comes back, and the customer can dispute that too.
+- After a dispute, a manager can repeat the offer with a reply. It gets the next number.
+- Each of a customer's people is mailed a link when an offer is made.
+- A corrected packing list keeps the measurement of each roll whose label is the same. Correcting only the fabric's name or color leaves an offer standing.
+- A returned roll's target for redyeing is the range of the rolls that stay, or the approved shade if none does.
+- An order is settled when its offer is accepted and all of its returned rolls are checked in.
+- Notes can't be edited or removed, except with their order.
+- Two customers can't have the same name, and a person works for at most one.
