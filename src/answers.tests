@@ -93,9 +93,9 @@ test "an acceptance that's held up until after a new offer is refused" with test
 
 test "when an acceptance races a measurement, just one of them is saved" {
   play(() => {
+    desk = desk_with_offer()
+    seen = desk.seen()
     simulate(only: [], () => {
-      desk = desk_with_offer()
-      seen = desk.seen()
       saved = tasks.map_index(2, i => {
         if i == 0 {
           not (desk.ann.send(Server.answers.accept(seen)) fails _)

@@ -86,10 +86,10 @@ test "measurements are saved once, whatever the network does" with test_tabs {
 
 test "two people can measure different rolls at once, but not the same one" {
   play(() => {
+    desk = open_desk()
+    people = [copy desk.tom, copy desk.mia, copy desk.mia]
+    readings = first_readings([("A", 1), ("A", 2), ("B", 3)])
     simulate(only: [], () => {
-      desk = open_desk()
-      people = [copy desk.tom, copy desk.mia, copy desk.mia]
-      readings = first_readings([("A", 1), ("A", 2), ("B", 3)])
       saved = tasks.map_index(3, i => {
         people[i].post_call(Server.measuring.save("N-1", [readings[i]])).status() < 300
       })

@@ -101,10 +101,10 @@ test "a manager whose screen is behind a new measurement has to look again" with
 
 test "an offer that races a measurement never survives it" {
   play(() => {
+    desk = open_desk()
+    desk.measure_all()
+    seen = desk.seen()
     simulate(only: [], () => {
-      desk = open_desk()
-      desk.measure_all()
-      seen = desk.seen()
       _ = tasks.map_index(2, i => {
         if i == 0 {
           _ = desk.mia.post_call(Server.offers.make(seen, ""))
