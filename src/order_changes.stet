@@ -63,6 +63,9 @@ fn apply_reading(edit rolls: List<Roll>, reading: Reading) {
 
 // A roll that's still listed keeps its measurement.
 pub fn Order.correct(edit self, fabric: Fabric, limits: Limits, listed: [Roll], stamp: Stamp) {
+  claim @history.count(event => event.what is :offered(_))
+    == (old @history).count(event => event.what is :offered(_))
+
   @check_not_accepted()
   rolls = listed.map(roll => with_saved_measurement(roll, @rolls))
   if fabric != @fabric { @record(:changed_fabric, stamp) }

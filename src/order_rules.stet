@@ -21,6 +21,25 @@ fn has_same_offer(was: Order, now: Order) -> Bool {
     and now.offer?.message == was.offer?.message
 }
 
+// The count goes up by one with each offer, which takes that number and starts out unanswered.
+// Nothing else moves it.
+pub fn offers_are_counted(was: Order, now: Order) -> Bool {
+  if now.offers_made <= was.offers_made {
+    return now.offers_made == was.offers_made and (now.offer is none or has_same_offer(was, now))
+  }
+
+  now.offers_made - 1 == was.offers_made
+    and now.offer is some(offer)
+    and offer.number == now.offers_made
+    and offer.answer is :waiting
+}
+
+// The history is never rewritten, so an order can't lose count of an offer that it has had.
+pub fn count_matches_history(order: Order) -> Bool {
+  order.offers_made == order.history.count(event => event.what is :offered(_))
+    and (order.offer is none or (order.offer?.number == order.offers_made and order.offers_made > 0))
+}
+
 // Measuring a roll always changes it, since that counts the times.
 pub fn measuring_cancels_offer(was: Order, now: Order) -> Bool {
   has_same_rolls(was, now) or now.offer is none
@@ -39,6 +58,14 @@ pub fn new_offer_is_best(was: Order, now: Order) -> Bool {
 // Nobody has answered, or the answer is the one that this offer had already.
 pub fn leaves_answer_alone(was: Order, now: Order) -> Bool {
   now.offer == was.offer or now.offer?.answer is none | some(:waiting)
+}
+
+// Until the offer goes or the next one replaces it, its dispute can only become an acceptance.
+pub fn dispute_stands(was: Order, now: Order) -> Bool {
+  was.offer?.answer is not some(:disputed(_))
+    or now.offers_made != was.offers_made
+    or now.offer == was.offer
+    or now.offer?.answer is none | some(:accepted)
 }
 
 pub fn accepted_offer_is_final(was: Order, now: Order) -> Bool {

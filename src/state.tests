@@ -111,6 +111,39 @@ test "an offer keeps the best group of fully measured rolls" {
   )
 }
 
+test "each offer takes the next number" {
+  (measured, offered) = (measured_order(), offered_order())
+  withdrawn = Order { ..offered, offer: none }
+  first = offered.offer else never
+  (was, now) = each(
+    (copy measured, Order { ..offered, offers_made: 0 }),  // It isn't counted.
+    (copy measured, Order { ..offered, offers_made: 2, offer: Offer { ..first, number: 2 } }),
+    (copy measured, Order { ..offered, offer: Offer { ..first, number: 2 } }),
+    (copy measured, accepted_order()),
+    (copy measured, copy withdrawn),  // It's counted, but there's no offer.
+    (copy withdrawn, Order { ..withdrawn, offers_made: 0 }),
+    (copy withdrawn, copy offered),  // It comes back with its old number.
+    (copy offered, Order { ..offered, offer: Offer { ..first, message: "We'll pay nothing." } }),
+  )
+  expect broken_rule("mia", :manager, was, now) == "each offer takes the next number"
+}
+
+test "an order counts the offers in its history" {
+  var order = offered_order()
+  match each(0..3) {
+    0 => _ = order.history.pop()
+    1 => order.history.push(order.history[2])
+    else => order.history[2].what = :changed_fabric
+  }
+
+  expect order_rules.count_matches_history(offered_order())
+  expect not order_rules.count_matches_history(order)
+  order = offered_order()
+  order.history[2].what = :changed_fabric
+  expect broken_rule("mia", :manager, measured_order(), order)
+    == "an order counts the offers in its history"
+}
+
 test "a new measurement, roll or limit cancels the offer" {
   var changed = offered_order()
   if each(true, false) { changed.rolls[0].times_measured += 1 } else { changed.limits.spread = 3 }
@@ -140,6 +173,29 @@ test "only the order's customer answers an offer" {
   (user_id, role) = each(("bo", Role.customer), ("ann", Role.technician), ("mia", Role.admin))
   expect broken_rule(user_id, role, offered_order(), answered)
     == "only the order's customer answers an offer"
+}
+
+fn disputed_order() -> Order {
+  var order = offered_order()
+  order.dispute("A looks fine.", stamp)
+  order
+}
+
+test "a dispute is never wiped out or reworded" {
+  var changed = disputed_order()
+  if edit changed.offer is some(offer) { offer.answer = each(:waiting, :disputed("All is well.")) }
+  expect broken_rule("ann", :customer, disputed_order(), changed)
+    == "a dispute is never wiped out or reworded"
+  expect broken_rule("mia", each(:technician, :admin), disputed_order(), changed) is not none
+}
+
+test "a disputed offer can be accepted, withdrawn or made again" {
+  var accepted = disputed_order(), withdrawn = disputed_order(), repeated = disputed_order()
+  accepted.accept(stamp)
+  withdrawn.withdraw_offer(stamp)
+  repeated.make_offer("It shows in daylight.", stamp)
+  expect broken_rule("ann", :customer, disputed_order(), accepted) is none
+  expect broken_rule("mia", :manager, disputed_order(), each(withdrawn, repeated)) is none
 }
 
 test "an accepted offer is final" {

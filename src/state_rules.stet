@@ -54,6 +54,10 @@ pub State is saved_state.Stored {
     kept_best = tx.keeps_rule("an offer keeps the best group of fully measured rolls", is_best)
     proved require kept_best
 
+    are_counted = every_edit(before, after, order_rules.offers_are_counted)
+    kept_count = tx.keeps_rule("each offer takes the next number", are_counted)
+    proved require kept_count
+
     cancels = every_edit(before, after, order_rules.measuring_cancels_offer)
     kept_cancels = tx.keeps_rule("a new measurement, roll or limit cancels the offer", cancels)
     proved require kept_cancels
@@ -65,6 +69,10 @@ pub State is saved_state.Stored {
     )
     kept_answers = tx.keeps_rule("only the order's customer answers an offer", customers_answer)
     proved require kept_answers
+
+    stands = every_edit(before, after, order_rules.dispute_stands)
+    kept_disputes = tx.keeps_rule("a dispute is never wiped out or reworded", stands)
+    proved require kept_disputes
 
     is_final = every_edit(before, after, order_rules.accepted_offer_is_final)
     kept_final = tx.keeps_rule("an accepted offer is final", is_final)
@@ -89,6 +97,10 @@ pub State is saved_state.Stored {
     )
     kept_match = checks.keeps_rule("an offer's kept rolls are within both limits", all_match)
     proved require kept_match
+
+    counts_agree = stays_true(before, after, order_rules.count_matches_history)
+    kept_counts = checks.keeps_rule("an order counts the offers in its history", counts_agree)
+    proved require kept_counts
   }
 }
 
@@ -126,6 +138,14 @@ fn every_edit(before: State, after: State, rule: fn(Order, Order) -> Bool) -> Bo
     (some(was), some(now)) = (old_row, new_row) else return true
     rule(contents(was), contents(now))
   })
+}
+
+// Whether `fact` is true of each new order, and still true of each edited one. At a start every
+// order counts as new, so it's true of them all. A proof doesn't know that, and starts from any
+// rows, which is why this lets off an order of which it was already false.
+fn stays_true(before: State, after: State, fact: fn(Order) -> Bool) -> Bool {
+  every_added(before, after, fact)
+    and every_edit(before, after, (was, now) => fact(now) or not fact(was))
 }
 
 // The rules look inside every order. This isn't `pub`, so no query can.
