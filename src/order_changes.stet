@@ -65,6 +65,14 @@ fn apply_reading(edit rolls: List<Roll>, reading: Reading) {
 pub fn Order.correct(edit self, fabric: Fabric, limits: Limits, listed: [Roll], stamp: Stamp) {
   claim @history.count(event => event.what is :offered(_))
     == (old @history).count(event => event.what is :offered(_))
+  claim (old @history).is_prefix_of(@history)
+  claim every line in @history[old @history.size..] {
+    line.stamp == stamp and match line.what {
+      :changed_fabric | :changed_limits(_, _) | :changed_rolls(_, _) => true
+      :canceled(number) => (old @offer)?.number == number and @offer is none
+      else => false
+    }
+  }
 
   @check_not_accepted()
   rolls = listed.map(roll => with_saved_measurement(roll, @rolls))

@@ -2,10 +2,52 @@
 // order_changes.stet on purpose, so that a slip there breaks one of them.
 import ../share/matching { Band, best_band }
 import ../share/rolls { Limits, Roll, are_measured }
-import ./order { Order }
+import ./order { Event, Happening, Order, Stamp }
 
 pub fn history_only_grows(was: Order, now: Order) -> Bool {
   was.history.size <= now.history.size and now.history[..was.history.size] == was.history
+}
+
+// A screen is known to be out of date by the length of the history, so no change may skip it.
+pub fn change_is_recorded(was: Order, now: Order) -> Bool {
+  now.history.size > was.history.size or now == was
+}
+
+fn new_lines(was: Order, now: Order) -> [Event] {
+  now.history[min(was.history.size, now.history.size)..]
+}
+
+pub fn new_lines_are_by(author: Stamp, was: Order, now: Order) -> Bool {
+  new_lines(was, now).all(line => line.stamp == author)
+}
+
+pub fn was_entered_by(author: Stamp, order: Order) -> Bool {
+  order.history.first()?.what is some(:entered) and order.history.all(line => line.stamp == author)
+}
+
+// The history is what both sides would point to in a quarrel. So an answer has its line, and no
+// line tells of an offer or an answer that wasn't given.
+pub fn offer_is_told_truly(was: Order, now: Order) -> Bool {
+  lines = new_lines(was, now)
+  lines.all(line => is_true_of(line.what, was, now))
+    and (leaves_answer_alone(was, now)
+      or lines.any(line => line.what is :accepted(_) | :disputed(_, _)))
+}
+
+fn is_true_of(what: Happening, was: Order, now: Order) -> Bool {
+  (standing, answer) = (now.offer?.number, now.offer?.answer)
+  match what {
+    :offered(told) => now.offers_made != was.offers_made
+      and now.offer is some(offer)
+      and (told.number, told.message) == (offer.number, offer.message)
+      and told.returned == offer.band.returned(now.rolls).map(roll => Text(roll.label))
+    :accepted(number) => now.offer != was.offer and standing == number and answer is some(:accepted)
+    :disputed(number, reason) =>
+      now.offer != was.offer and standing == number and answer == some(:disputed(reason))
+    :withdrew(number) | :canceled(number) => was.offer?.number == number and standing != number
+    :measured(_) => standing is none
+    else => true
+  }
 }
 
 pub fn never_had_offer(order: Order) -> Bool { order.offer is none and order.offers_made <= 0 }
@@ -37,7 +79,8 @@ pub fn offers_are_counted(was: Order, now: Order) -> Bool {
 // The history is never rewritten, so an order can't lose count of an offer that it has had.
 pub fn count_matches_history(order: Order) -> Bool {
   order.offers_made == order.history.count(event => event.what is :offered(_))
-    and (order.offer is none or (order.offer?.number == order.offers_made and order.offers_made > 0))
+    and (order.offer is none
+      or (order.offer?.number == order.offers_made and order.offers_made > 0))
 }
 
 // Measuring a roll always changes it, since that counts the times.

@@ -4,13 +4,14 @@ import ../share/matching { Band }
 import ../share/packing_list
 import ../share/rolls { Limits }
 import ./desk { first_readings }
-import ./order { Fabric, Offer, Stamp }
+import ./order { Event, Fabric, Happening, Offer, OfferRecord, Stamp }
 
-const stamp = Stamp { by: "tom", at: Moment.epoch() }
+// Tom is a technician and Mia is a manager. Ann works for Alder, and Bo for Birch.
+fn by(user_id: Str) -> Stamp { Stamp { by: user_id, at: Moment.epoch() } }
 
 fn new_order() -> Order {
   fabric = Fabric { name: "Poplin", shade_name: "Navy", color: "#2b3f73" }
-  Order(fabric, Limits { distance: 4, spread: 2 }, packing_list.read("A 40\nB 50\nC 45"), stamp)
+  Order(fabric, Limits { distance: 4, spread: 2 }, packing_list.read("A 40\nB 50\nC 45"), by("tom"))
 }
 
 // Returns whether the rules let this person make this edit. Alder has one order, and Ann works
@@ -60,13 +61,13 @@ fn broken_rule(user_id: Str, role: Role, was: Order, now: Order) -> Text? {
 // B and C go together, and A comes back.
 pub fn measured_order() -> Order {
   var order = new_order()
-  order.measure(first_readings([("A", -3), ("B", 1), ("C", 2)]), stamp)
+  order.measure(first_readings([("A", -3), ("B", 1), ("C", 2)]), by("tom"))
   order
 }
 
 pub fn offered_order() -> Order {
   var order = measured_order()
-  order.make_offer("", stamp)
+  order.make_offer("", by("mia"))
   order
 }
 
@@ -77,8 +78,69 @@ test "an order's history is never rewritten" {
     == "an order's history is never rewritten"
 }
 
+// Adds a line to the history, for an edit that a test has made by hand.
+fn recorded(user_id: Str, take order: Order, what: Happening = :changed_fabric) -> Order {
+  order.history.push(Event { stamp: by(user_id), what })
+  order
+}
+
+test "every change to an order adds to its history" {
+  var changed = measured_order()
+  match each(0..4) {
+    0 => changed.rolls[0].shade = 9
+    1 => changed.limits.distance = 9
+    2 => changed.fabric.color = "#000000"
+    else => changed.complaint = "It's patchy."
+  }
+
+  expect broken_rule("mia", :admin, measured_order(), changed)
+    == "every change to an order adds to its history"
+  expect broken_rule("mia", :admin, measured_order(), recorded("mia", changed)) is none
+}
+
+test "the history says who made each change, and when" {
+  rule = "the history says who made each change, and when"
+  forged = each(by("tom"), Stamp { by: "mia", at: Moment.epoch() + 1s })
+  var changed = recorded("mia", recorded("mia", new_order()))
+  changed.history[each(1, 2)].stamp = forged
+  expect broken_rule("mia", :admin, new_order(), changed) == rule
+
+  entered = Order { ..new_order(), history: each([], [Event { stamp: forged, what: :entered }]) }
+  expect try_edit("mia", :admin, new_order(), db => db.orders.put("N-2", Private("alder", entered)))
+    == rule
+}
+
+const told_truly = "the history tells of offers and answers as they were"
+
+test "the history tells of no answer, withdrawal or measurement that didn't happen" {
+  what: Happening =
+    each(:accepted(1), :disputed(1, "No."), :withdrew(1), :canceled(1), :measured([]))
+  expect broken_rule("mia", :admin, offered_order(), recorded("mia", offered_order(), what))
+    == told_truly
+}
+
+test "the history tells of an answer as it was given" {
+  var answered = each(accepted_order(), disputed_order())
+  answered.history[3].what =
+    each(:changed_fabric, :accepted(2), :disputed(2, "A looks fine."), :disputed(1, "Other words."))
+  expect broken_rule("ann", :customer, offered_order(), answered) == told_truly
+}
+
+test "the history tells of an offer as it was made" {
+  var offered = offered_order()
+  :offered(told) = copy offered.history[2].what else never
+  offered.history[2].what = :offered(
+    each(
+      OfferRecord { ..told, number: 2 },
+      OfferRecord { ..told, returned: ["A", "B"] },
+      OfferRecord { ..told, message: "We'll pay for all of it." },
+    )
+  )
+  expect broken_rule("mia", :manager, measured_order(), offered) == told_truly
+}
+
 test "only staff can change an order's rolls, measurements or limits" {
-  var changed = new_order()
+  var changed = recorded("tom", new_order())
   if each(true, false) { changed.rolls[0].shade = 9 } else { changed.limits.spread = 0 }
   expect broken_rule("tom", :technician, new_order(), changed) is none
   expect broken_rule("ann", :customer, new_order(), changed)
@@ -86,7 +148,7 @@ test "only staff can change an order's rolls, measurements or limits" {
 }
 
 test "only a manager makes or withdraws an offer" {
-  withdrawn = Order { ..offered_order(), offer: none }
+  withdrawn = recorded("mia", Order { ..offered_order(), offer: none }, :withdrew(1))
   (was, now) = each((measured_order(), offered_order()), (offered_order(), withdrawn))
   expect broken_rule("mia", :manager, was, now) is none
   expect broken_rule("ann", each(:customer, :technician), was, now)
@@ -145,7 +207,7 @@ test "an order counts the offers in its history" {
 }
 
 test "a new measurement, roll or limit cancels the offer" {
-  var changed = offered_order()
+  var changed = recorded("tom", offered_order())
   if each(true, false) { changed.rolls[0].times_measured += 1 } else { changed.limits.spread = 3 }
   expect broken_rule("tom", :technician, offered_order(), changed)
     == "a new measurement, roll or limit cancels the offer"
@@ -162,13 +224,13 @@ test "an offer's kept rolls are within both limits" {
 
 pub fn accepted_order() -> Order {
   var order = offered_order()
-  order.accept(stamp)
+  order.accept(by("ann"))
   order
 }
 
 test "only the order's customer answers an offer" {
   var answered = offered_order()
-  if each(true, false) { answered.accept(stamp) } else { answered.dispute("No.", stamp) }
+  if each(true, false) { answered.accept(by("ann")) } else { answered.dispute("No.", by("ann")) }
   expect broken_rule("ann", :customer, offered_order(), answered) is none
   (user_id, role) = each(("bo", Role.customer), ("ann", Role.technician), ("mia", Role.admin))
   expect broken_rule(user_id, role, offered_order(), answered)
@@ -177,7 +239,7 @@ test "only the order's customer answers an offer" {
 
 fn disputed_order() -> Order {
   var order = offered_order()
-  order.dispute("A looks fine.", stamp)
+  order.dispute("A looks fine.", by("ann"))
   order
 }
 
@@ -191,9 +253,9 @@ test "a dispute is never wiped out or reworded" {
 
 test "a disputed offer can be accepted, withdrawn or made again" {
   var accepted = disputed_order(), withdrawn = disputed_order(), repeated = disputed_order()
-  accepted.accept(stamp)
-  withdrawn.withdraw_offer(stamp)
-  repeated.make_offer("It shows in daylight.", stamp)
+  accepted.accept(by("ann"))
+  withdrawn.withdraw_offer(by("mia"))
+  repeated.make_offer("It shows in daylight.", by("mia"))
   expect broken_rule("ann", :customer, disputed_order(), accepted) is none
   expect broken_rule("mia", :manager, disputed_order(), each(withdrawn, repeated)) is none
 }
@@ -205,7 +267,7 @@ test "an accepted offer is final" {
 }
 
 test "only staff write notes" {
-  note = Private(dye_house, Note { text: "Jet 3 ran cold.", stamp })
+  note = Private(dye_house, Note { text: "Jet 3 ran cold.", stamp: by("tom") })
   expect is_allowed("tom", :technician, db => db.notes.put(("N-1", "1"), note))
   expect not is_allowed("ann", :customer, db => db.notes.put(("N-1", "1"), note))
 }
@@ -221,9 +283,12 @@ test "staff enter orders, and a manager deletes one only before its first offer"
 
 test "only a roll that the customer agreed to send is checked in" {
   (accepted, offered) = (accepted_order(), offered_order())
-  expect broken_rule("tom", :technician, accepted, Order { ..accepted, checked_in: ["A"] }) is none
-  expect broken_rule("tom", :technician, accepted, Order { ..accepted, checked_in: ["B"] })
-    is not none
-  expect broken_rule("tom", :technician, offered, Order { ..offered, checked_in: ["A"] })
-    is not none
+  rule = "only a roll that the customer agreed to send is checked in"
+  expect broken_rule("tom", :technician, accepted, checked_in("tom", accepted, "A")) is none
+  expect broken_rule("tom", :technician, accepted, checked_in("tom", accepted, "B")) == rule
+  expect broken_rule("tom", :technician, offered, checked_in("tom", offered, "A")) == rule
+}
+
+fn checked_in(user_id: Str, order: Order, label: Text) -> Order {
+  recorded(user_id, Order { ..order, checked_in: [label] }, :checked_in(label))
 }

@@ -83,6 +83,20 @@ pub State is saved_state.Stored {
       tx.keeps_rule("only a roll that the customer agreed to send is checked in", were_agreed)
     proved require kept_returns
 
+    are_recorded = every_edit(before, after, order_rules.change_is_recorded)
+    kept_records = tx.keeps_rule("every change to an order adds to its history", are_recorded)
+    proved require kept_records
+
+    author = Stamp { by: tx.user_id, at: tx.now }
+    are_signed = every_added(before, after, added => order_rules.was_entered_by(author, added))
+      and every_edit(before, after, (was, now) => order_rules.new_lines_are_by(author, was, now))
+    kept_authors = tx.keeps_rule("the history says who made each change, and when", are_signed)
+    proved require kept_authors
+
+    are_true = every_edit(before, after, order_rules.offer_is_told_truly)
+    kept_truth = tx.keeps_rule("the history tells of offers and answers as they were", are_true)
+    proved require kept_truth
+
     staff_write = notes.all_changes(before.notes, (_, _, _) => is_staff)
     kept_notes = tx.keeps_rule("only staff write notes", staff_write)
     proved require kept_notes
