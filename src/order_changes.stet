@@ -63,8 +63,8 @@ fn apply_reading(edit rolls: List<Roll>, reading: Reading) {
 
 // A roll that's still listed keeps its measurement.
 pub fn Order.correct(edit self, fabric: Fabric, limits: Limits, listed: [Roll], stamp: Stamp) {
-  claim @history.count(event => event.what is :offered(_))
-    == (old @history).count(event => event.what is :offered(_))
+  // These are what the proofs of `State.rules` need to know about the lines that it adds.
+  claim order_rules.offers_in(@history) == order_rules.offers_in(old @history)
   claim (old @history).is_prefix_of(@history)
   claim every line in @history[old @history.size..] {
     line.stamp == stamp and match line.what {

@@ -56,6 +56,19 @@ pub fn has_same_rolls(was: Order, now: Order) -> Bool {
   now.rolls == was.rolls and now.limits == was.limits
 }
 
+// The fabric, the limits and the packing list are as they were, though a roll may have been measured.
+pub fn has_same_particulars(was: Order, now: Order) -> Bool {
+  now.fabric == was.fabric and now.limits == was.limits and list_same_rolls(was.rolls, now.rolls)
+}
+
+pub fn list_same_rolls(was: [Roll], now: [Roll]) -> Bool {
+  now.map(roll => (roll.label, roll.meters)) == was.map(roll => (roll.label, roll.meters))
+}
+
+pub fn complaint_stands(was: Order, now: Order) -> Bool {
+  was.complaint is none or now.complaint == was.complaint
+}
+
 // Whether it has the same offer as before, or none either time.
 fn has_same_offer(was: Order, now: Order) -> Bool {
   now.offer?.number == was.offer?.number
@@ -76,9 +89,11 @@ pub fn offers_are_counted(was: Order, now: Order) -> Bool {
     and offer.answer is :waiting
 }
 
+pub fn offers_in(history: [Event]) -> Int { history.count(line => line.what is :offered(_)) }
+
 // The history is never rewritten, so an order can't lose count of an offer that it has had.
 pub fn count_matches_history(order: Order) -> Bool {
-  order.offers_made == order.history.count(event => event.what is :offered(_))
+  order.offers_made == offers_in(order.history)
     and (order.offer is none
       or (order.offer?.number == order.offers_made and order.offers_made > 0))
 }

@@ -2,7 +2,7 @@
 // would notice if a rule were weakened or removed.
 import ../share/matching { Band }
 import ../share/packing_list
-import ../share/rolls { Limits }
+import ../share/rolls { Limits, Roll }
 import ./desk { first_readings }
 import ./order { Event, Fabric, Happening, Offer, OfferRecord, Stamp }
 
@@ -140,11 +140,49 @@ test "the history tells of an offer as it was made" {
 }
 
 test "only staff can change an order's rolls, measurements or limits" {
-  var changed = recorded("tom", new_order())
+  var changed = new_order()
   if each(true, false) { changed.rolls[0].shade = 9 } else { changed.limits.spread = 0 }
-  expect broken_rule("tom", :technician, new_order(), changed) is none
-  expect broken_rule("ann", :customer, new_order(), changed)
+  expect broken_rule("mia", :manager, new_order(), recorded("mia", changed)) is none
+  expect broken_rule("ann", :customer, new_order(), recorded("ann", changed))
     == "only staff can change an order's rolls, measurements or limits"
+  expect broken_rule("tom", :technician, new_order(), measured_order()) is none
+}
+
+test "only a manager corrects an order's fabric, limits or packing list" {
+  var changed = new_order()
+  match each(0..7) {
+    0 => changed.fabric.shade_name = "Black"
+    1 => changed.limits.distance = 9
+    2 => changed.limits.spread = 0
+    3 => changed.rolls[2].meters = 4
+    4 => changed.rolls[2].label = "Z"
+    5 => changed.rolls.push(Roll { label: "Z", meters: 4 })
+    else => _ = changed.rolls.pop()
+  }
+
+  expect broken_rule("mia", :manager, new_order(), recorded("mia", changed)) is none
+  expect broken_rule("tom", :technician, new_order(), recorded("tom", changed))
+    == "only a manager corrects an order's fabric, limits or packing list"
+}
+
+fn complained_of(user_id: Str) -> Order {
+  var order = new_order()
+  order.complain("It's patchy.", by(user_id))
+  order
+}
+
+test "a customer changes only their own orders" {
+  expect broken_rule("ann", :customer, new_order(), complained_of("ann")) is none
+  expect broken_rule("tom", :technician, new_order(), complained_of("tom")) is none
+  outsider = each("bo", "someone with no company")
+  expect broken_rule(outsider, :customer, new_order(), complained_of(outsider))
+    == "a customer changes only their own orders"
+}
+
+test "a complaint is never removed or reworded" {
+  was = complained_of("ann")
+  now = recorded("mia", Order { ..was, complaint: each(none, some("All is well.")) })
+  expect broken_rule("mia", :admin, was, now) == "a complaint is never removed or reworded"
 }
 
 test "only a manager makes or withdraws an offer" {
@@ -207,12 +245,13 @@ test "an order counts the offers in its history" {
 }
 
 test "a new measurement, roll or limit cancels the offer" {
-  var changed = recorded("tom", offered_order())
-  if each(true, false) { changed.rolls[0].times_measured += 1 } else { changed.limits.spread = 3 }
-  expect broken_rule("tom", :technician, offered_order(), changed)
+  (user_id, role) = each(("tom", Role.technician), ("mia", Role.manager))
+  var changed = recorded(user_id, offered_order())
+  if role is :technician { changed.rolls[0].times_measured += 1 } else { changed.limits.spread = 3 }
+  expect broken_rule(user_id, role, offered_order(), changed)
     == "a new measurement, roll or limit cancels the offer"
   changed.offer = none
-  expect broken_rule("tom", :technician, offered_order(), changed) is none
+  expect broken_rule(user_id, role, offered_order(), changed) is none
 }
 
 test "an offer's kept rolls are within both limits" {
@@ -272,6 +311,31 @@ test "only staff write notes" {
   expect not is_allowed("ann", :customer, db => db.notes.put(("N-1", "1"), note))
 }
 
+test "a note is never edited, and goes only with its order" {
+  var before = State {}, tx = saved_state.fake_tx("mia", Moment.epoch(), Role.admin.rank())
+  before.orders.put("N-1", Private("alder", new_order()))
+  before.notes.put(("N-1", "1"), Private(dye_house, Note {
+    text: "Jet 3 ran cold.",
+    stamp: by("mia"),
+  }))
+
+  var after = copy before
+  is_order_deleted = each(true, false)
+  if is_order_deleted { after.orders.remove("N-1") }
+  is_note_deleted = each(true, false)
+  if is_note_deleted {
+    after.notes.remove(("N-1", "1"))
+  } else {
+    after.notes.put(("N-1", "1"), Private(dye_house, Note {
+      text: "All was well.",
+      stamp: by("mia"),
+    }))
+  }
+
+  saved_state.run_rules(before, after, edit tx)
+  expect (tx.broken_rule is none) == (is_order_deleted and is_note_deleted)
+}
+
 test "staff enter orders, and a manager deletes one only before its first offer" {
   expect is_allowed("tom", :technician, db => db.orders.put("N-2", Private("alder", new_order())))
   expect not is_allowed("ann", :customer, db => db.orders.put("N-2", Private("alder", new_order())))
@@ -287,6 +351,18 @@ test "only a roll that the customer agreed to send is checked in" {
   expect broken_rule("tom", :technician, accepted, checked_in("tom", accepted, "A")) is none
   expect broken_rule("tom", :technician, accepted, checked_in("tom", accepted, "B")) == rule
   expect broken_rule("tom", :technician, offered, checked_in("tom", offered, "A")) == rule
+  entered = Private("alder", Order { ..new_order(), checked_in: ["A"] })
+  expect try_edit("tom", :technician, accepted, db => db.orders.put("N-2", entered)) == rule
+}
+
+test "only staff check a roll in, or undo that" {
+  (user_id, role) = each(("tom", Role.technician), ("ann", Role.customer))
+  is_back = each(true, false)
+  was = if is_back { accepted_order() } else { checked_in("tom", accepted_order(), "A") }
+  var now = copy was
+  now.set_back("A", is_back, by(user_id))
+  expect broken_rule(user_id, role, was, now)
+    == if role is :customer { "only staff check a roll in, or undo that" } else { none }
 }
 
 fn checked_in(user_id: Str, order: Order, label: Text) -> Order {

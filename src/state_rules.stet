@@ -12,6 +12,7 @@ pub State is saved_state.Stored {
     State { names, companies, employers, orders: _, notes } = after
     is_staff = tx.role >= Role.technician.rank()
     is_manager = tx.role >= Role.manager.rank()
+    employer = if is_staff { none } else { before.employers.get(tx.user_id) }
 
     only_own_name = names.all_changes(before.names, (member_id, _, _) => member_id == tx.user_id)
     tx.guard_rule("only a manager can set someone else's name", only_own_name or is_manager)
@@ -62,11 +63,7 @@ pub State is saved_state.Stored {
     kept_cancels = tx.keeps_rule("a new measurement, roll or limit cancels the offer", cancels)
     proved require kept_cancels
 
-    customers_answer = answers_are_from(
-      before,
-      after,
-      if is_staff { none } else { before.employers.get(tx.user_id) },
-    )
+    customers_answer = others_keep_to(before, after, employer, order_rules.leaves_answer_alone)
     kept_answers = tx.keeps_rule("only the order's customer answers an offer", customers_answer)
     proved require kept_answers
 
@@ -78,10 +75,31 @@ pub State is saved_state.Stored {
     kept_final = tx.keeps_rule("an accepted offer is final", is_final)
     proved require kept_final
 
-    were_agreed = every_edit(before, after, order_rules.only_agreed_rolls_come_back)
+    were_agreed = every_added(before, after, added => added.checked_in.is_empty())
+      and every_edit(before, after, order_rules.only_agreed_rolls_come_back)
     kept_returns =
       tx.keeps_rule("only a roll that the customer agreed to send is checked in", were_agreed)
     proved require kept_returns
+
+    staff_check_in =
+      is_staff or every_edit(before, after, (was, now) => now.checked_in == was.checked_in)
+    kept_check_ins = tx.keeps_rule("only staff check a roll in, or undo that", staff_check_in)
+    proved require kept_check_ins
+
+    managers_correct = is_manager or every_edit(before, after, order_rules.has_same_particulars)
+    kept_particulars = tx.keeps_rule(
+      "only a manager corrects an order's fabric, limits or packing list",
+      managers_correct,
+    )
+    proved require kept_particulars
+
+    only_own_orders = is_staff or others_keep_to(before, after, employer, (_, _) => false)
+    kept_apart = tx.keeps_rule("a customer changes only their own orders", only_own_orders)
+    proved require kept_apart
+
+    complaints_stand = every_edit(before, after, order_rules.complaint_stands)
+    kept_complaints = tx.keeps_rule("a complaint is never removed or reworded", complaints_stand)
+    proved require kept_complaints
 
     are_recorded = every_edit(before, after, order_rules.change_is_recorded)
     kept_records = tx.keeps_rule("every change to an order adds to its history", are_recorded)
@@ -100,6 +118,14 @@ pub State is saved_state.Stored {
     staff_write = notes.all_changes(before.notes, (_, _, _) => is_staff)
     kept_notes = tx.keeps_rule("only staff write notes", staff_write)
     proved require kept_notes
+
+    notes_stay = notes.all_changes(before.notes, ((number, _), was, now) => {
+      was is none or (now is none and not after.orders.has(number))
+    })
+
+    kept_old_notes =
+      tx.keeps_rule("a note is never edited, and goes only with its order", notes_stay)
+    proved require kept_old_notes
   }
 
   // A release also tests this on the orders that it starts with.
@@ -124,11 +150,16 @@ fn orders_stay_with_customers(before: State, after: State) -> Bool {
   })
 }
 
-// Whether each offer that a change has answered is on one of this company's orders.
-fn answers_are_from(before: State, after: State, company_id: Text?) -> Bool {
+// Whether `rule` is true of each order that a change has edited, apart from this company's.
+fn others_keep_to(
+  before: State,
+  after: State,
+  company_id: Text?,
+  rule: fn(Order, Order) -> Bool,
+) -> Bool {
   after.orders.all_changes(before.orders, (_, old_row, new_row) => {
     (some(was), some(now)) = (old_row, new_row) else return true
-    order_rules.leaves_answer_alone(contents(was), contents(now)) or company_id == some(was.owner)
+    rule(contents(was), contents(now)) or company_id == some(was.owner)
   })
 }
 
