@@ -2,7 +2,7 @@
 // columns can be pasted straight from a spreadsheet. The page reads one as it's typed, and the
 // server again when it's saved.
 import unicode
-import ./rolls { Label, Length, Meters, Roll }
+import ./rolls { Label, Length, Meters, Roll, labels_differ }
 
 pub const max_rolls = 300
 
@@ -13,8 +13,13 @@ pub fn read(text: Str) -> List<Roll> {
     1 <= result.size <= max_rolls and result.all(roll => roll.shade is none)
   }
 
+  claim if succeeds { labels_differ(result) }
+
   var found = List<Roll>(), labels = Set<Text>()
   for index, line in text.lines() {
+    invariant labels_differ(found)
+    invariant every roll in found { labels.has(unicode.name_key(roll.label)) }
+
     if unicode.trim(line).is_empty() { continue }
     roll = read_line(line) catch Mistake(mistake) {
       fail Mistake { message: "Line {index + 1}: {mistake.message}" }

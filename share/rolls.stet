@@ -26,3 +26,10 @@ pub fn are_measured(rolls: [Roll]) -> Bool {
 
   rolls.all(roll => roll.shade is not none)
 }
+
+// A measurement or a check-in names its roll by the label.
+pub spec fn labels_differ(rolls: [Roll]) -> Bool {
+  every later in 0..rolls.size {
+    every earlier in 0..later { rolls[earlier].label != rolls[later].label }
+  }
+}

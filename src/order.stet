@@ -3,7 +3,7 @@ part order_changes
 
 import calls
 import ../share/matching { Band, best_band }
-import ../share/rolls { Limits, Meters, Roll, Shade, are_measured, total_meters }
+import ../share/rolls { Limits, Meters, Roll, Shade, are_measured, labels_differ, total_meters }
 import ./order_rules
 
 // It's part of the order's address, so it starts with a letter or a digit.

@@ -30,6 +30,9 @@ pub fn Order.complain(edit self, complaint: Message, stamp: Stamp) {
 pub fn Order.measure(edit self, readings: [Reading], stamp: Stamp) {
   spec taken_before = measurements_taken(old @rolls)
   claim if succeeds { @offer is none and measurements_taken(@rolls) > taken_before }
+  claim order_rules.list_same_rolls(old @rolls, @rolls)
+  claim if labels_differ(old @rolls) { labels_differ(@rolls) }
+  claim if succeeds and labels_differ(old @rolls) { are_read_into(readings, old @rolls, @rolls) }
 
   @check_not_accepted()
   if readings.is_empty() {
@@ -38,12 +41,28 @@ pub fn Order.measure(edit self, readings: [Reading], stamp: Stamp) {
 
   for done, reading in readings {
     invariant measurements_taken(@rolls) == taken_before + done
+    invariant @rolls.size == old @rolls.size
+    invariant every at in 0..@rolls.size {
+      @rolls[at].label == (old @rolls)[at].label and @rolls[at].meters == (old @rolls)[at].meters
+    }
+
+    invariant if labels_differ(old @rolls) { are_read_into(readings[..done], old @rolls, @rolls) }
 
     apply_reading(edit @rolls, reading)
   }
 
   @record(:measured(readings), stamp)
   @cancel_offer(stamp)
+}
+
+// Each roll has the shade that was last read for its label, and one that wasn't read is as it was.
+spec fn are_read_into(readings: [Reading], was: [Roll], now: [Roll]) -> Bool {
+  now.size == was.size and every at in 0..was.size {
+    match readings.last_where(reading => reading.label == was[at].label) {
+      some(reading) => now[at].shade == reading.shade
+      none => now[at] == was[at]
+    }
+  }
 }
 
 spec fn measurements_taken(rolls: [Roll]) -> Int { rolls.sum(roll => roll.times_measured) }
@@ -63,6 +82,9 @@ fn apply_reading(edit rolls: List<Roll>, reading: Reading) {
 
 // A roll that's still listed keeps its measurement.
 pub fn Order.correct(edit self, fabric: Fabric, limits: Limits, listed: [Roll], stamp: Stamp) {
+  claim if succeeds { order_rules.list_same_rolls(listed, @rolls) }
+  claim if succeeds and labels_differ(listed) { labels_differ(@rolls) }
+
   // These are what the proofs of `State.rules` need to know about the lines that it adds.
   claim order_rules.offers_in(@history) == order_rules.offers_in(old @history)
   claim (old @history).is_prefix_of(@history)
@@ -135,6 +157,11 @@ pub fn Order.dispute(edit self, reason: Message, stamp: Stamp) {
 }
 
 pub fn Order.set_back(edit self, label: Text, is_back: Bool, stamp: Stamp) {
+  claim if succeeds { @checked_in.has(label) == is_back }
+  claim every other: Text {
+    other == label or @checked_in.has(other) == (old @checked_in).has(other)
+  }
+
   if not @agreed_returns().any(roll => roll.label == label) {
     fail calls.invalid("The customer hasn't agreed to send roll {label} back.")
   }

@@ -1,7 +1,7 @@
 // How an order may change. `State.rules` holds every change to these. They're written apart from
 // order_changes.stet on purpose, so that a slip there breaks one of them.
 import ../share/matching { Band, best_band }
-import ../share/rolls { Limits, Roll, are_measured }
+import ../share/rolls { Limits, Roll, are_measured, labels_differ }
 import ./order { Event, Happening, Order, Stamp }
 
 pub fn history_only_grows(was: Order, now: Order) -> Bool {
@@ -56,13 +56,31 @@ pub fn has_same_rolls(was: Order, now: Order) -> Bool {
   now.rolls == was.rolls and now.limits == was.limits
 }
 
-// The fabric, the limits and the packing list are as they were, though a roll may have been measured.
+// The fabric, the limits and the packing list are as they were, though a roll may have been
+// measured.
 pub fn has_same_particulars(was: Order, now: Order) -> Bool {
   now.fabric == was.fabric and now.limits == was.limits and list_same_rolls(was.rolls, now.rolls)
 }
 
 pub fn list_same_rolls(was: [Roll], now: [Roll]) -> Bool {
   now.map(roll => (roll.label, roll.meters)) == was.map(roll => (roll.label, roll.meters))
+}
+
+pub fn has_unique_labels(order: Order) -> Bool {
+  claim result == labels_differ(order.rolls)
+
+  var seen = Set<Text>()
+  for at, roll in order.rolls {
+    invariant labels_differ(order.rolls[..at])
+    invariant every label: Text {
+      seen.has(label) == any earlier in 0..at { order.rolls[earlier].label == label }
+    }
+
+    if seen.has(roll.label) { return false }
+    seen.add(roll.label)
+  }
+
+  true
 }
 
 pub fn complaint_stands(was: Order, now: Order) -> Bool {

@@ -165,6 +165,19 @@ test "only a manager corrects an order's fabric, limits or packing list" {
     == "only a manager corrects an order's fabric, limits or packing list"
 }
 
+test "each of an order's rolls has its own label" {
+  rule = "each of an order's rolls has its own label"
+  var twins = new_order()
+  twins.rolls[each(1, 2)].label = "A"
+  expect broken_rule("mia", :admin, new_order(), recorded("mia", twins)) == rule
+  expect try_edit(
+    "tom",
+    :technician,
+    new_order(),
+    db => db.orders.put("N-2", Private("alder", twins)),
+  ) == rule
+}
+
 fn complained_of(user_id: Str) -> Order {
   var order = new_order()
   order.complain("It's patchy.", by(user_id))

@@ -141,6 +141,10 @@ pub State is saved_state.Stored {
     counts_agree = stays_true(before, after, order_rules.count_matches_history)
     kept_counts = checks.keeps_rule("an order counts the offers in its history", counts_agree)
     proved require kept_counts
+
+    labels_differ = stays_true(before, after, order_rules.has_unique_labels)
+    kept_labels = checks.keeps_rule("each of an order's rolls has its own label", labels_differ)
+    proved require kept_labels
   }
 }
 
