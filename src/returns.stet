@@ -1,10 +1,11 @@
 // The rolls that customers have agreed to send back, and checking each in as it arrives.
 import fields
 import server/backend { Staff, Tx, User }
-import ../share/rolls { Meters }
-import ./access
+import ../share/rolls { Limits, Meters }
+import ./access { Found }
 import ./companies
 import ./order { Fabric, Order }
+import ./order_rules
 import ./state { State }
 
 // The shades of the rolls that stay. A redyed roll has to match those, which may all be some way
@@ -25,18 +26,43 @@ pub AwaitedRoll is fields.Fields
 
 // A customer gets their own.
 export query awaited(user: User, db: State) -> List<AwaitedRoll> {
-  access.visible_orders(db, access.viewer(db, user)).flat_map(found => {
-    target = target_for(found.order)
-    found.order.awaited_rolls().map(roll => AwaitedRoll {
-      number: found.number,
-      customer: companies.name_of(db, found.company_id),
-      fabric: found.order.fabric,
-      label: roll.label,
-      meters: roll.meters,
-      shade: roll.shade,
-      target,
-    })
+  access.visible_orders(db, access.viewer(db, user)).flat_map(found => awaited_from(db, found))
+}
+
+fn awaited_from(db: State, found: Found) -> List<AwaitedRoll> {
+  // `State.invariants` makes the condition true of every saved order.
+  claim if order_rules.kept_rolls_match(
+    found.order.offer?.band,
+    found.order.rolls,
+    found.order.limits,
+  ) {
+    every line in result { is_safe_for(line.target, found.order) }
+  }
+
+  target = target_for(found.order)
+  found.order.awaited_rolls().map(roll => AwaitedRoll {
+    number: found.number,
+    customer: companies.name_of(db, found.company_id),
+    fabric: found.order.fabric,
+    label: roll.label,
+    meters: roll.meters,
+    shade: roll.shade,
+    target,
   })
+}
+
+// A roll that's redyed to any shade in the target is within the allowed distance. It's within the
+// allowed spread of each roll that stays, and of any other that's redyed.
+spec fn is_safe_for(target: Target, saved: Order) -> Bool {
+  Limits { distance, spread } = saved.limits
+  0 <= target.lightest - target.darkest <= spread
+    and every redyed in target.darkest..=target.lightest {
+      -distance <= redyed <= distance and every roll in saved.rolls {
+        if saved.offer is some(offer) and offer.band.holds(roll) {
+          roll.shade is some(shade) and -spread <= redyed - shade <= spread
+        }
+      }
+    }
 }
 
 fn target_for(saved: Order) -> Target {
