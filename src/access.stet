@@ -51,14 +51,21 @@ pub fn find_order(db: State, asker: Viewer, number: Str) -> Found {
 }
 
 pub fn visible_orders(db: State, asker: Viewer) -> List<Found> {
-  numbers = if asker.is_staff() {
-    db.orders.all().keys()
-  } else {
-    company_id = asker.company_id else return []
-    db.orders.all_with_key(it => it.company, company_id).keys()
+  visible_numbers(db, asker).map(number => find_order(db, asker, number))
+}
+
+pub fn visible_numbers(db: State, asker: Viewer) -> List<Text> {
+  claim every number: Text {
+    result.has(number)
+      == (db.orders.row(number) is some(stored)
+        and (asker.rank >= Role.technician.rank() or asker.company_id == some(stored.owner)))
   }
 
-  numbers.map(number => find_order(db, asker, number))
+  claim result.strictly_sorted((a, b) => a < b)
+
+  if asker.is_staff() { return db.orders.all().keys() }
+  company_id = asker.company_id else return []
+  db.orders.all_with_key(it => it.company, company_id).keys()
 }
 
 pub type Action = complain | measure | offer | answer | note | correct | check_in

@@ -20,6 +20,9 @@ export query list(user: User, db: State, number: Text) -> List<ShownNote> {
 }
 
 export mutation add(_: Staff, edit db: State, edit tx: Tx, number: Text, text: Message) {
+  // Customers read an order and its history, so this leaves no trace there.
+  claim identical(db, State { ..old db, notes: db.notes })
+
   _ = access.order_for(db, access.author(db, tx), number, :note)
   note = Note { text, stamp: Stamp { by: tx.user_id, at: tx.now } }
   db.notes.insert((number, tx.new_id()), Private(dye_house, note))

@@ -26,10 +26,11 @@ pub AwaitedRoll is fields.Fields
 
 // A customer gets their own.
 export query awaited(user: User, db: State) -> List<AwaitedRoll> {
-  access.visible_orders(db, access.viewer(db, user)).flat_map(found => awaited_from(db, found))
+  access.visible_orders(db, access.viewer(db, user))
+    .flat_map(found => { awaited_from(found, companies.name_of(db, found.company_id)) })
 }
 
-fn awaited_from(db: State, found: Found) -> List<AwaitedRoll> {
+fn awaited_from(found: Found, customer: Str) -> List<AwaitedRoll> {
   // `State.invariants` makes the condition true of every saved order.
   claim if order_rules.kept_rolls_match(
     found.order.offer?.band,
@@ -42,7 +43,7 @@ fn awaited_from(db: State, found: Found) -> List<AwaitedRoll> {
   target = target_for(found.order)
   found.order.awaited_rolls().map(roll => AwaitedRoll {
     number: found.number,
-    customer: companies.name_of(db, found.company_id),
+    customer,
     fabric: found.order.fabric,
     label: roll.label,
     meters: roll.meters,
