@@ -16,6 +16,7 @@ import ./access
 import ./people
 import ./routes
 import ./secrecy_proofs
+import ./stale_screen_proofs
 import ./state { database }
 
 // No other code can look inside a saved order or note.
