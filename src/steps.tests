@@ -1,0 +1,127 @@
+// Each person tries each step at each stage of an order. The proofs say what can't happen, which a
+// server that refused everything would meet too. This says exactly what can.
+import calls { Edit }
+import server/scenarios { TestClient }
+import ./answers
+import ./complaints
+import ./desk { Desk, open_desk }
+import ./main { play }
+import ./measuring
+import ./offers
+import ./order { OrderNumber, Reading, Stage }
+import ./order_entry
+import ./orders
+import ./returns
+
+with scenarios
+
+type Person = manager | technician | customer | other_customer
+
+type Step =
+  | complain
+  | measure
+  | correct
+  | delete
+  | make_offer
+  | withdraw_offer
+  | accept
+  | dispute
+  | check_in
+
+// Where the order has got to. `reopened` has had an offer, which was withdrawn.
+type Point = entered | measured | offered | disputed | reopened | accepted
+
+// These two are written from NOTES.md.
+table may_take(person: Person, step: Step) -> Bool {
+  :other_customer         | _                     => false
+  _                       | :complain             => true
+  :customer               | :accept or :dispute   => true
+  :manager or :technician | :measure or :check_in => true
+  :manager                | :correct or :delete or :make_offer or :withdraw_offer => true
+  _                       | _                     => false
+}
+
+// The stage that a step leads to, or none if it's refused at that point.
+table stage_after(point: Point, step: Step) -> Stage? {
+  :accepted                           | :check_in             => :returning
+  :accepted                           | _                     => none
+  :entered                            | :complain or :measure => :measuring
+  :entered                            | :correct              => :delivered
+  _                                   | :measure or :correct  => :ready
+  :measured or :reopened              | :complain             => :ready
+  :offered                            | :complain             => :offered
+  :disputed                           | :complain             => :disputed
+  :measured or :disputed or :reopened | :make_offer           => :offered
+  :offered or :disputed               | :withdraw_offer       => :ready
+  :offered or :disputed               | :accept               => :returning
+  :offered                            | :dispute              => :disputed
+  _                                   | _                     => none
+}
+
+fn enter_and_reach(desk: Desk, number: OrderNumber, point: Point) {
+  desk.enter(number, desk.alder)
+  if point is :entered { return }
+  desk.measure_all(number)
+  if point is :measured { return }
+  desk.offer(number)
+  match point {
+    :disputed => take_step(desk, desk.ann, number, :dispute)
+    :reopened => take_step(desk, desk.mia, number, :withdraw_offer)
+    :accepted => take_step(desk, desk.ann, number, :accept)
+    else => {}
+  }
+}
+
+fn take_step(desk: Desk, client: TestClient, number: Str, step: Step) {
+  seen = desk.seen(number)
+  times_measured = desk.order(number).rolls[0].times_measured
+  particulars = desk.mia.send(Server.order_entry.particulars_of(number))
+  var wider = copy particulars
+  wider.limits.spread = 3
+  match step {
+    :complain => client.send(Server.complaints.add(number, "It's patchy."))
+    :measure =>
+      client.send(Server.measuring.save(number, [Reading { label: "A", shade: 2, times_measured }]))
+    :correct => _ = client.send(Server.order_entry.correct(number, Edit.of(particulars, wider)))
+    :delete => client.send(Server.order_entry.delete(seen))
+    :make_offer => client.send(Server.offers.make(seen, ""))
+    :withdraw_offer => client.send(Server.offers.withdraw(seen))
+    :accept => client.send(Server.answers.accept(seen))
+    :dispute => client.send(Server.answers.dispute(seen, "No."))
+    :check_in => client.send(Server.returns.set_back(number, "A", true))
+  }
+}
+
+table name_of(person: Person) -> Str {
+  :manager        => "Mia"
+  :technician     => "Tom"
+  :customer       => "Ann"
+  :other_customer => "Bo"
+}
+
+test "each step goes through just when it should, and a refusal changes nothing" {
+  (point, person) = (each(Point.all), each(Person.all))
+  play(() => {
+    desk = open_desk()
+    client = [copy desk.mia, copy desk.tom, copy desk.ann, copy desk.bo][Int(person)]
+    for step in Step.all {
+      number = OrderNumber("S-{Int(step)}")
+      enter_and_reach(desk, number, point)
+      before = desk.order(number)
+      if not may_take(person, step) {
+        expect take_step(desk, client, number, step) fails e and e.kind is :forbidden | :not_found
+        expect desk.order(number) == before
+      } else if step is :delete and point is :entered | :measured {
+        take_step(desk, client, number, step)
+        expect desk.order(number) fails e and e.kind is :not_found
+      } else if stage_after(point, step) is some(stage) {
+        take_step(desk, client, number, step)
+        after = desk.order(number)
+        expect after.stage == stage and after.history[before.history.size].who == name_of(person)
+      } else {
+        expect take_step(desk, client, number, step) fails e and e.kind is :invalid
+        expect desk.order(number) == before
+      }
+    }
+  })
+}
