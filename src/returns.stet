@@ -31,6 +31,13 @@ export query awaited(user: User, db: State) -> List<AwaitedRoll> {
 }
 
 fn awaited_from(found: Found, customer: Str) -> List<AwaitedRoll> {
+  // Nobody is asked to send back a roll that stays, or one that they haven't agreed to send.
+  claim every line in result {
+    found.order.offer is some(offer)
+      and offer.answer is :accepted
+      and any roll in found.order.rolls { roll.label == line.label and not offer.band.holds(roll) }
+  }
+
   // `State.invariants` makes the condition true of every saved order.
   claim if order_rules.kept_rolls_match(
     found.order.offer?.band,

@@ -15,7 +15,9 @@ pub State is saved_state.Stored {
     employer = if is_staff { none } else { before.employers.get(tx.user_id) }
 
     only_own_name = names.all_changes(before.names, (member_id, _, _) => member_id == tx.user_id)
-    tx.guard_rule("only a manager can set someone else's name", only_own_name or is_manager)
+    kept_names =
+      tx.keeps_rule("only a manager can set someone else's name", only_own_name or is_manager)
+    proved require kept_names
 
     only_managers = companies.all_changes(before.companies, (_, _, _) => is_manager)
     kept_companies = tx.keeps_rule("only a manager can add or rename a customer", only_managers)

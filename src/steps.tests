@@ -10,7 +10,6 @@ import ./measuring
 import ./offers
 import ./order { OrderNumber, Reading, Stage }
 import ./order_entry
-import ./orders
 import ./returns
 
 with scenarios
