@@ -242,19 +242,21 @@ test "each offer takes the next number" {
 }
 
 test "an order counts the offers in its history" {
-  var order = offered_order()
-  match each(0..3) {
-    0 => _ = order.history.pop()
-    1 => order.history.push(order.history[2])
-    else => order.history[2].what = :changed_fabric
-  }
+  rule = "an order counts the offers in its history"
+  var untold = offered_order()
+  untold.history[2].what = :changed_fabric
+  expect broken_rule("mia", :manager, measured_order(), untold) == rule
 
+  // One that began below zero would seem to have had no offer after its first.
+  entered = Private("alder", Order { ..new_order(), offers_made: each(-1, 1) })
+  expect try_edit("tom", :technician, new_order(), db => db.orders.put("N-2", entered)) == rule
+
+  // Only a start could meet these, since another rule refuses the change first.
+  var misnumbered = offered_order(), told_twice = offered_order()
+  if edit misnumbered.offer is some(offer) { offer.number = 2 }
+  told_twice.history.push(told_twice.history[2])
   expect order_rules.count_matches_history(offered_order())
-  expect not order_rules.count_matches_history(order)
-  order = offered_order()
-  order.history[2].what = :changed_fabric
-  expect broken_rule("mia", :manager, measured_order(), order)
-    == "an order counts the offers in its history"
+  expect not order_rules.count_matches_history(each(misnumbered, told_twice))
 }
 
 test "a new measurement, roll or limit cancels the offer" {
