@@ -119,6 +119,14 @@ test "the history tells of no answer, withdrawal or measurement that didn't happ
     == told_truly
 }
 
+test "the history doesn't tell of an offer or an answer twice, or of one that wasn't there" {
+  was = each(offered_order(), accepted_order(), disputed_order())
+  again = was.history[was.history.size - 1].what
+  expect broken_rule("mia", :admin, was, recorded("mia", was, again)) == told_truly
+  expect broken_rule("mia", :admin, new_order(), recorded("mia", new_order(), :withdrew(1)))
+    == told_truly
+}
+
 test "the history tells of an answer as it was given" {
   var answered = each(accepted_order(), disputed_order())
   answered.history[3].what =
