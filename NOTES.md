@@ -39,14 +39,20 @@ The brief is silent on these. Each says what the app does today.
 12. Customers never see the dye house's notes, or that there are any.
 13. An order never moves to another customer, and its history is never rewritten.
 14. An order that has had an offer is never deleted.
+15. Every change to an order is in its history, under the account that made it.
+16. While an offer stands, nobody wipes out or rewords its dispute. The customer can only go on to accept.
+17. Each of an order's rolls has its own label.
+
+### Redyeing
+18. A roll that's redyed to its target is within both limits, beside the rolls that stay.
 
 ## Other rules
 - A measurement is a whole number from -999 to 999. Plus is lighter than the approved shade, and minus is darker.
 - A roll that's exactly at a limit is within it.
 - Measuring a roll again counts as a new measurement, even if the number is the same.
-- An order has 1 to 300 rolls, each with its own label, and a length in meters with at most one decimal.
+- An order has 1 to 300 rolls, each with a length in meters with at most one decimal.
 - An order's number is kept in capitals, and can't be changed.
-- An order has one complaint, which the customer sends or the staff log. The staff can also measure and make an offer without one.
+- An order has one complaint, which the customer sends or the staff log, and which can't be changed. The staff can also measure and make an offer without one.
 - The customer sees which rolls would stay only once an offer is made.
 - If every roll matches, the offer is that none comes back, and the customer can dispute that too.
 - After a dispute, a manager can repeat the offer with a reply. It gets the next number.

@@ -15,25 +15,41 @@ For any rolls and limits (share/matching_proofs.stet):
 - No other such group keeps more meters, and an order that already matches stays whole.
 - Every roll either stays or comes back.
 
-For every change that the server can make (src/state_rules.stet):
-- An offer is made only by a manager, once every roll is measured, and keeps that best group.
+For every change that the server can make (src/state_rules.stet). Each of these is also checked as the change is saved:
+- An offer is made only by a manager, once every roll is measured, and keeps that best group. It takes the next number, and starts out unanswered.
 - A new measurement, or a change to the rolls or limits, cancels an unaccepted offer.
 - Only someone who is linked to the order's customer, and isn't staff, accepts or disputes it. Only a manager links people.
-- An accepted offer, and its rolls and limits, never change. Only a roll that it takes back is checked in.
-- Customers can't change measurements, limits or notes. An order never moves to another customer, and while it exists its history is only added to.
+- While an offer stands, its dispute is never wiped out or reworded, and can only become an acceptance.
+- An accepted offer, and its rolls and limits, never change. Only a roll that it takes back is checked in, and only staff do or undo that.
+- Only staff enter an order, measure or write a note. Only a manager corrects an order's fabric, limits or packing list. A customer changes only their own orders.
+- An order never moves to another customer. Only a manager deletes one, and never once it has had an offer.
+- Every change to an order adds to its history, under the account that made it and with the time, and no line is rewritten. Each offer and each answer has its line, with the right number, rolls and words. No line tells of one that wasn't given.
+- No two of an order's rolls have the same label.
+- A complaint or a note is never reworded, and goes only with its order.
+
+For what's done with a request:
+- An offer is made, withdrawn, accepted or disputed, or an order deleted, only if its offer, rolls and limits are as they were on that person's screen (src/stale_screen_proofs.stet). That leaves out an order which was deleted and entered again under the same number.
+- Each measurement goes to the roll that has its label, and a check-in marks only its own label (src/order_changes.stet).
+- A roll is listed to send back only if an accepted offer takes it back. If it's redyed to any shade in its target, it's within the allowed distance, and within the allowed spread of each roll that stays and each other that's redyed (src/returns.stet).
 
 For what's sent (src/access.stet and src/secrecy_proofs.stet):
 - A saved order can be opened only for the staff or its own customer, and a note only for the staff.
-- When a customer asks for one order, neither a note nor another customer's order changes the reply, even if it's a refusal.
+- Neither a note nor another customer's order changes the reply to a customer, even if it's a refusal. That covers the list of orders, one order, the rolls to send back, their other queries, and complaining, accepting and disputing. Writing a note changes no order.
 
-The proofs trust Stet's store and sign-in, and cover calls that return.
+### Where the proofs stop
+- They trust Stet's store and sign-in, and that it keeps customers out of an export that takes `Staff`. They cover calls that return, and say nothing of timing.
+- The proofs about secrets and about screens each list their calls by hand, so a new export isn't covered until it's added there. Those about secrets leave out mail, and joining, signing in and passwords.
+- They're about this build's changes. Orders that another build saved are checked at a start, and only for three things: that an offer's kept rolls meet both limits, that the count of offers matches the history, and that the labels differ.
 
 ## What's only tested
-- That what's typed is what's saved, that each allowed step goes through, and how ties are broken.
-- That a decision from an out-of-date screen is refused, and that races, lost replies and crashes save a thing once.
-- That only a manager corrects an order, and that one which has had an offer is never deleted.
-- That lists and the other replies give nothing away. The tests don't compare timing.
-- Accounts, mail, and all that the page shows.
+- That each allowed step goes through. src/steps.tests has a manager, a technician and two customers try each step at each stage.
+- That what's typed is what reaches those rules, how ties are broken, and that a target is the whole range of the rolls that stay.
+- What the history's other lines say, such as a measurement's numbers or an offer's meters, and who is named on a note.
+- That a late measurement or correction can't replace a newer one, and that a screen of a deleted order can't delete the next with its number.
+- That a deleted order's notes go with it, and that two customers can't have one name.
+- That races, lost replies and crashes save a thing once. The gate runs each race in only about nine orders of its tasks.
+- That the exports for staff and for accounts give nothing away. The tests don't compare timing either.
+- Accounts and roles, mail, and all that the page shows.
 
 ## Worth knowing
 - Managers say who works for a customer, so one could link a second account of their own and answer an offer. The history names the account that did. Any admin can demote or disable another.
