@@ -13,6 +13,11 @@ test "a length that's out of range or could be misread is refused" {
   expect mistake_in("A1 50\n\nA2 {length}").starts_with("Line 3: give a length from")
 }
 
+test "a pasted row's length is its whole second cell, and never a part of its label" {
+  row = each("A1\t1 200", "Roll 7\t", "A1\t52, 5")
+  expect mistake_in("A0\t50\n{row}").starts_with("Line 2: give a length from")
+}
+
 test "each other mistake is explained" {
   expect mistake_in(" \n") == "List at least one roll."
   expect mistake_in("52.5") == "Line 1: give a label and then a length, as in “A1 52.5”."
