@@ -37,3 +37,23 @@ test "whatever it reads, it can write and read again" (lines: List<(Text, Length
   listed = read(text) catch _ { return }
   expect read(write(listed)) == listed
 }
+
+// What a spreadsheet's cell may hold. Random text would rarely look like a label or a length.
+table Piece | text: Str {
+  word      | "Roll"
+  digit     | "7"
+  hundreds  | "200"
+  decimal   | "52,5"
+  space     | " "
+  no_break  | "\u{a0}"
+}
+
+fn cell_of(pieces: [Piece?]) -> Text { pieces.filter_map(piece => piece?.text).join("") }
+
+test "a pasted row is read cell by cell, or refused" (left: [Piece?; 3], right: [Piece?; 3]) {
+  (label, length) = (cell_of(left), cell_of(right))
+  listed = read("{label}\t{length}") catch _ { return }
+  expect listed.size == 1 and unicode.words(listed[0].label) == unicode.words(label)
+  expect Meters.read(unicode.trim(length).replace(",", ".")) == some(listed[0].meters)
+  expect read(write(listed)) == listed
+}
