@@ -51,6 +51,7 @@ The brief is silent on these. Each says what the app does today.
 - A roll that's exactly at a limit is within it.
 - Measuring a roll again counts as a new measurement, even if the number is the same.
 - An order has 1 to 300 rolls, each with a length in meters with at most one decimal.
+- A packing list's line that has a tab is read as a spreadsheet's row. Its first cell is the label, its whole second cell is the length, and any others have to be empty.
 - An order's number is kept in capitals, and can't be changed.
 - An order has one complaint, which the customer sends or the staff log, and which can't be changed. The staff can also measure and make an offer without one.
 - The customer sees which rolls would stay only once an offer is made.

@@ -43,25 +43,35 @@ pub fn read(text: Str) -> List<Roll> {
 }
 
 fn read_line(line: Str) -> Roll {
-  trimmed = unicode.trim(line)
-
-  // Otherwise a third column, such as a width, would be taken for the length.
-  if trimmed.split('\t').list().size > 2 {
-    fail Mistake { message: "paste only two columns, the labels and the lengths." }
-  }
-
-  words = trimmed.words().list()
-  if words.size < 2 {
+  (label_text, length_text) = columns_of(line)
+  if label_text.is_empty() {
     fail Mistake { message: "give a label and then a length, as in “A1 52.5”." }
   }
 
-  label = Label.of(words[..words.size - 1].join(" "))
-    else fail Mistake { message: "keep the label to 20 characters." }
-  meters = read_length(words[words.size - 1]) else fail Mistake {
+  label = Label.of(label_text) else fail Mistake { message: "keep the label to 20 characters." }
+  meters = read_length(length_text) else fail Mistake {
     message: "give a length from 0.1 to 9999 meters, with at most one decimal.",
   }
 
   Roll { label, meters }
+}
+
+// A pasted line has a tab between its cells, and a space inside one divides nothing. In a typed
+// line, the length is the last word.
+fn columns_of(line: Str) -> (Text, Text) {
+  cells = line.split('\t').list().map(cell => Text(unicode.trim(cell)))
+  words = cells[0].words().list()
+  if cells.size == 1 {
+    length = words.last() else return ("", "")
+    return (words[..words.size - 1].join(" "), length)
+  }
+
+  // There's no telling a third column, such as a width, from the length.
+  if cells[2..].any(cell => not cell.is_empty()) {
+    fail Mistake { message: "paste only two columns, the labels and the lengths." }
+  }
+
+  (words.join(" "), cells[1])
 }
 
 // A comma may stand for the point. "1,200" could mean 1200 or 1.2, so it's refused, as is "1.200".

@@ -8,6 +8,10 @@ test "it reads what's typed, and what's pasted from a spreadsheet" {
   expect write(read(text)) == "A1 52.5\nLot 7 B 48.5\nC 60.0"
 }
 
+test "empty cells after the length are ignored, and so is an empty row" {
+  expect write(read("A1\t50\t\n\t\t\nA2\t60\t\t")) == "A1 50.0\nA2 60.0"
+}
+
 test "a length that's out of range or could be misread is refused" {
   length = each("0", "-5", "10000", "1,200", "1.200", "52.55", "50m", "1e3")
   expect mistake_in("A1 50\n\nA2 {length}").starts_with("Line 3: give a length from")
