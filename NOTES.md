@@ -42,9 +42,10 @@ The brief is silent on these. Each says what the app does today.
 15. Every change to an order is in its history, under the account that made it.
 16. While an offer stands, nobody wipes out or rewords its dispute. The customer can only go on to accept.
 17. Each of an order's rolls has its own label.
+18. Nothing that was meant for a deleted order is saved on another that takes its number.
 
 ### Redyeing
-18. A roll that's redyed to its target is within both limits, beside the rolls that stay.
+19. A roll that's redyed to its target is within both limits, beside the rolls that stay.
 
 ## Other rules
 - A measurement is a whole number from -999 to 999. Plus is lighter than the approved shade, and minus is darker.

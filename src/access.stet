@@ -1,10 +1,10 @@
 // Who may see and do what. Queries and mutations get their rows from these functions, and don't
 // test the user themselves.
-import calls
+import calls { Seen }
 import server/backend { Tx, User }
 import server/members
 import server/private_rows { Private }
-import ./order { Order, Stamp }
+import ./order { Order, OrderId, Stamp }
 import ./roles { Role }
 import ./state { Note, State, dye_house }
 
@@ -101,17 +101,28 @@ pub fn order_for(db: State, asker: Viewer, number: Str, action: Action) -> Found
   found
 }
 
+// The same for a mutation, which mustn't reach an order that has since taken the number.
+pub fn order_to_change(db: State, tx: Tx, id: OrderId, action: Action) -> Found {
+  found = order_for(db, author(db, tx), id.number, action)
+  Seen.of(id).check_unchanged(
+    found.order.id(id.number),
+    message: "That order was deleted, and another has its number now. Nothing was saved.",
+  )
+
+  found
+}
+
 // Every change to a saved order goes through here.
 pub fn change_order(
   edit db: State,
   tx: Tx,
-  number: Str,
+  id: OrderId,
   action: Action,
   apply: fn(edit Order, Stamp) fails calls.CallError,
 ) {
-  var found = order_for(db, author(db, tx), number, action)
+  var found = order_to_change(db, tx, id, action)
   apply(edit found.order, Stamp { by: tx.user_id, at: tx.now })
-  db.orders.put(number, Private(found.company_id, found.order))
+  db.orders.put(id.number, Private(found.company_id, found.order))
 }
 
 // For mail, which is sent some time after the offer was made, and to someone who isn't signed in.

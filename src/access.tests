@@ -6,7 +6,7 @@ import ./account { joined, signed_in }
 import ./desk { first_readings, navy_poplin, open_desk, seen_by, usual_shades }
 import ./main { play }
 import ./measuring
-import ./order { OrderNumber }
+import ./order { OrderId, OrderNumber }
 import ./people { invited }
 import ./order_entry
 import ./companies
@@ -14,6 +14,7 @@ import ./offers
 import ./notes
 import ./answers
 import ./returns
+import ./complaints
 
 // This fails if a user can see or change what's another's, or use what's only for staff. It finds
 // each export by itself.
@@ -37,7 +38,7 @@ test "only staff can tell what a member's email address is" with scenarios {
       () => admin.post_call(Server.people.invite("Ann", "ann@example.com", :customer)),
       () => admin.post_call(Server.people.invite("Ann", "amy@example.com", :customer)),
     )
-    try_staff_writes(bo, "N-1")
+    try_writes(bo, "N-1")
   })
 }
 
@@ -50,7 +51,7 @@ test "a customer can't tell that another has an order" with scenarios {
       outsiders: [desk.ann, joined("mal"), anonymous()],
       () => desk.tom.post_call(Server.order_entry.add(navy_poplin, "N-2", desk.birch)),
     )
-    try_staff_writes(desk.ann, "N-2")
+    try_writes(desk.ann, "N-2")
   })
 }
 
@@ -63,10 +64,11 @@ test "a customer can't tell that there's a note on their order" with scenarios {
     _ = worlds.secretly(
       owner: desk.tom,
       outsiders: [desk.ann, desk.bo],
-      () => desk.tom.post_call(Server.notes.add("N-1", "Jet 3 ran cold.")),
+      () => desk.tom.post_call(Server.notes.add(desk.id(), "Jet 3 ran cold.")),
     )
-    try_staff_writes(desk.ann, "N-1")
+    try_writes(desk.ann, "N-1")
     for customer in [copy desk.bo, copy desk.ann] {
+      _ = customer.post_call(Server.complaints.add(desk.id(), "It's patchy."))
       _ = customer.post_call(Server.answers.dispute(desk.seen(), "No."))
     }
 
@@ -75,9 +77,11 @@ test "a customer can't tell that there's a note on their order" with scenarios {
 }
 
 // two_worlds can't make these up, so the scenes send them, and it compares the refusals.
-fn try_staff_writes(outsider: TestClient, number: OrderNumber) {
+fn try_writes(outsider: TestClient, number: OrderNumber) {
   _ = outsider.post_call(Server.order_entry.add(navy_poplin, number, ""))
-  _ = outsider.post_call(Server.order_entry.correct(number, Edit.of(navy_poplin, navy_poplin)))
+  id = OrderId { number, entered: Clock.now() }
+  _ = outsider.post_call(Server.order_entry.correct(id, Edit.of(navy_poplin, navy_poplin)))
+  _ = outsider.post_call(Server.complaints.add(id, "It's patchy."))
 }
 
 // List what a lower role may use after `except`, so that a route that's added later is refused too.
@@ -128,13 +132,15 @@ fn add_orders(name: Str, company_id: Str, manager: TestClient, buyer: TestClient
     [1, 2, 3].map(n => manager.send(Server.order_entry.add(particulars, "{name}-{n}", company_id)))
   (open, accepted, mistaken) = (numbers[0], numbers[1], numbers[2])
   for number in [open, accepted] {
-    manager.send(Server.measuring.save(number, first_readings(usual_shades)))
+    manager.send(
+      Server.measuring.save(seen_by(manager, number).value.id, first_readings(usual_shades))
+    )
     manager.send(Server.offers.make(seen_by(manager, number), "{name} withdrawn"))
     manager.send(Server.offers.withdraw(seen_by(manager, number)))
     manager.send(Server.offers.make(seen_by(manager, number), "{name} offer"))
   }
 
   buyer.send(Server.answers.accept(seen_by(buyer, accepted)))
-  manager.send(Server.returns.set_back(accepted, "A", true))
+  manager.send(Server.returns.set_back(seen_by(manager, accepted).value.id, "A", true))
   manager.send(Server.order_entry.delete(seen_by(manager, mistaken)))
 }

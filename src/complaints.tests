@@ -25,8 +25,8 @@ test "a customer complains, and the desk sees it without reloading" with test_ta
 test "the staff can log a complaint, which a later one doesn't replace" {
   play(() => {
     desk = open_desk()
-    desk.tom.send(Server.complaints.add("N-1", "By phone: two rolls are off."))
-    expect desk.ann.send(Server.complaints.add("N-1", "It's patchy.")) fails e
+    desk.tom.send(Server.complaints.add(desk.id(), "By phone: two rolls are off."))
+    expect desk.ann.send(Server.complaints.add(desk.id(), "It's patchy.")) fails e
       and e.message == "There's already a complaint about this order."
     expect desk.order().complaint == "By phone: two rolls are off."
   })
@@ -35,7 +35,7 @@ test "the staff can log a complaint, which a later one doesn't replace" {
 test "nobody complains about another customer's order" {
   play(() => {
     desk = open_desk()
-    expect desk.bo.send(Server.complaints.add("N-1", "It's patchy.")) fails e
+    expect desk.bo.send(Server.complaints.add(desk.id(), "It's patchy.")) fails e
       and e.kind is :not_found
   })
 }

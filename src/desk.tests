@@ -3,7 +3,7 @@ import calls { Seen }
 import server/scenarios { TestClient }
 import ../share/rolls { Limits, Shade }
 import ./account { signed_in }
-import ./order { Fabric, OrderNumber, Reading }
+import ./order { Fabric, OrderId, OrderNumber, Reading }
 import ./order_entry { Particulars }
 import ./orders { ShownOrder, Version }
 import ./people { invited }
@@ -52,6 +52,8 @@ pub fn Desk.enter(self, number: OrderNumber, company_id: Str) {
 
 pub fn Desk.order(self, number: Str = "N-1") -> ShownOrder { @mia.send(Server.orders.one(number)) }
 
+pub fn Desk.id(self, number: Str = "N-1") -> OrderId { @order(number).id }
+
 // For rolls that haven't been measured before.
 pub fn first_readings(shades: [(Str, Shade)]) -> List<Reading> {
   shades.map(((label, shade)) => Reading { label, shade, times_measured: 0 })
@@ -64,13 +66,13 @@ pub const usual_shades: [(Str, Shade)] = [
 ]
 
 pub fn Desk.measure_all(self, number: Str = "N-1") {
-  @tom.send(Server.measuring.save(number, first_readings(usual_shades)))
+  @tom.send(Server.measuring.save(@id(number), first_readings(usual_shades)))
 }
 
 pub fn Desk.remeasure(self, label: Str, shade: Shade) {
   roll = @order().rolls.first_where(it => it.label == label) else panic("there's no such roll")
   reading = Reading { label, shade, times_measured: roll.times_measured }
-  @tom.send(Server.measuring.save("N-1", [reading]))
+  @tom.send(Server.measuring.save(@id(), [reading]))
 }
 
 // The order as someone would see it now.

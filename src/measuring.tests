@@ -59,7 +59,7 @@ test "what a technician has typed survives a reload, and a colleague's save" wit
     tab.type("Shade of E", "2")
     tab.reload()
     tab.focus("Shade of F")
-    desk.mia.send(Server.measuring.save("N-1", first_readings([("A", 1)])))
+    desk.mia.send(Server.measuring.save(desk.id(), first_readings([("A", 1)])))
     wait(15s)
     expect tab.texts(css("td .shade")) == ["+1"] and tab.is_focused("Shade of F")
     tab.click("Save measurements")
@@ -91,7 +91,7 @@ test "two people can measure different rolls at once, but not the same one" {
     readings = first_readings([("A", 1), ("A", 2), ("B", 3)])
     simulate(only: [], () => {
       saved = tasks.map_index(3, i => {
-        people[i].post_call(Server.measuring.save("N-1", [readings[i]])).status() < 300
+        people[i].post_call(Server.measuring.save(desk.id(), [readings[i]])).status() < 300
       })
 
       expect saved[0] != saved[1] and saved[2]
@@ -106,10 +106,10 @@ test "a customer can't measure, and a roll that isn't in the order spoils the wh
   play(() => {
     desk = open_desk()
     expect desk.ann.open_tab("/orders/N-1/measure").count(css("input")) == 0
-    expect desk.ann.send(Server.measuring.save("N-1", first_readings([("A", 1)]))) fails e
+    expect desk.ann.send(Server.measuring.save(desk.id(), first_readings([("A", 1)]))) fails e
       and e.kind is :forbidden
     readings = first_readings([("A", 1), ("Z", 1)])
-    expect desk.tom.send(Server.measuring.save("N-1", readings)) fails e
+    expect desk.tom.send(Server.measuring.save(desk.id(), readings)) fails e
       and e.message == "Roll Z isn't part of this order."
     expect desk.order().rolls[0].shade is none
   })

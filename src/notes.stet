@@ -4,7 +4,7 @@ import server/backend { Staff, Tx, User }
 import server/private_rows { Private }
 import ./access
 import ./account
-import ./order { Message, Stamp }
+import ./order { Message, OrderId, Stamp }
 import ./state { Note, State, dye_house }
 
 pub data ShownNote { key id: Text, text: Text, who: Text, at: Moment }
@@ -19,11 +19,11 @@ export query list(user: User, db: State, number: Text) -> List<ShownNote> {
   })
 }
 
-export mutation add(_: Staff, edit db: State, edit tx: Tx, number: Text, text: Message) {
+export mutation add(_: Staff, edit db: State, edit tx: Tx, id: OrderId, text: Message) {
   // Customers read an order and its history, so this leaves no trace there.
   claim identical(db, State { ..old db, notes: db.notes })
 
-  _ = access.order_for(db, access.author(db, tx), number, :note)
+  _ = access.order_to_change(db, tx, id, :note)
   note = Note { text, stamp: Stamp { by: tx.user_id, at: tx.now } }
-  db.notes.insert((number, tx.new_id()), Private(dye_house, note))
+  db.notes.insert((id.number, tx.new_id()), Private(dye_house, note))
 }

@@ -10,8 +10,8 @@ test "the staff share notes on an order, which its customer never sees" with tes
   play(() => {
     desk = open_desk()
     desk.enter("N-10", desk.alder)
-    desk.mia.send(Server.notes.add("N-10", "About another order."))
-    desk.mia.send(Server.notes.add("N-1", "Jet 3 ran cold."))
+    desk.mia.send(Server.notes.add(desk.id("N-10"), "About another order."))
+    desk.mia.send(Server.notes.add(desk.id(), "Jet 3 ran cold."))
     tab = desk.tom.open_tab("/orders/N-1")
     tab.type("New note", "Check the steam valve.")
     tab.click("Add the note")
@@ -23,7 +23,7 @@ test "the staff share notes on an order, which its customer never sees" with tes
       and not theirs.contains("Jet 3")
       and not theirs.contains("note")
     expect desk.ann.send(Server.notes.list("N-1")) fails e and e.kind is :forbidden
-    expect desk.ann.send(Server.notes.add("N-1", "Hello")) fails e and e.kind is :forbidden
+    expect desk.ann.send(Server.notes.add(desk.id(), "Hello")) fails e and e.kind is :forbidden
   })
 }
 
@@ -33,7 +33,7 @@ test "a note doesn't disturb a customer who is about to accept" {
     desk.measure_all()
     desk.offer()
     seen = desk.seen()
-    desk.tom.send(Server.notes.add("N-1", "Jet 3 ran cold."))
+    desk.tom.send(Server.notes.add(desk.id(), "Jet 3 ran cold."))
     desk.ann.send(Server.answers.accept(seen))
   })
 }

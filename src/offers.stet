@@ -9,8 +9,8 @@ import ./state { State }
 
 // The page doesn't send the group. The server works it out from what the manager was looking at.
 export mutation make(_: Staff, edit db: State, edit tx: Tx, seen: Seen<Version>, message: Remark) {
-  number = seen.value.number
-  access.change_order(edit db, tx, number, :offer, (order, stamp) => {
+  number = seen.value.id.number
+  access.change_order(edit db, tx, seen.value.id, :offer, (order, stamp) => {
     seen.check_unchanged(Version(number, order))
     order.make_offer(message, stamp)
   })
@@ -20,8 +20,8 @@ export mutation make(_: Staff, edit db: State, edit tx: Tx, seen: Seen<Version>,
 }
 
 export mutation withdraw(_: Staff, edit db: State, edit tx: Tx, seen: Seen<Version>) {
-  number = seen.value.number
-  access.change_order(edit db, tx, number, :offer, (order, stamp) => {
+  number = seen.value.id.number
+  access.change_order(edit db, tx, seen.value.id, :offer, (order, stamp) => {
     seen.check_unchanged(Version(number, order))
     order.withdraw_offer(stamp)
   })

@@ -42,7 +42,7 @@ test "an offer can take back nothing, or everything" with test_tabs {
       ),
     )
     readings = desk.order().rolls.map(roll => first_readings([(roll.label, shade)])[0])
-    desk.tom.send(Server.measuring.save("N-1", readings))
+    desk.tom.send(Server.measuring.save(desk.id(), readings))
     desk.offer()
     expect desk.ann.open_tab("/orders/N-1").texts(css(".offer-terms")) == [expected]
   })

@@ -13,6 +13,9 @@ pub type OrderNumber = Text
       and it.bytes.all(c => c is '0'..='9' | 'A'..='Z' | 'a'..='z' | '-' | '/' | '.'),
     "Use up to 30 letters and digits, with - / or . between them."
 
+// A deleted order's number can be given to another, so a change names its order by this.
+pub data OrderId { number: Text, entered: Moment }
+
 pub type Name = Text
   where not it.is_blank() and it.char_count() <= 80, "Enter a name of up to 80 characters."
 
@@ -98,6 +101,11 @@ pub fn Order.stage(self) -> Stage {
   if are_measured(@rolls) { return :ready }
   has_begun = @complaint is not none or @rolls.any(roll => roll.shade is not none)
   if has_begun { :measuring } else { :delivered }
+}
+
+pub fn Order.id(self, number: Str) -> OrderId {
+  first = @history.first() else panic("an order's history begins when it's entered")
+  OrderId { number, entered: first.stamp.at }
 }
 
 pub fn Order.updated(self) -> Moment {

@@ -6,7 +6,7 @@ import ../share/packing_list
 import ../share/rolls { Limits, Roll }
 import ./access
 import ./companies
-import ./order { Fabric, Order, OrderNumber, Stamp }
+import ./order { Fabric, Order, OrderId, OrderNumber, Stamp }
 import ./orders { Version }
 import ./state { State }
 
@@ -42,21 +42,21 @@ export mutation correct(
   _: Staff,
   edit db: State,
   edit tx: Tx,
-  number: Text,
+  id: OrderId,
   change: Edit<Particulars>,
 ) -> Particulars {
-  access.change_order(edit db, tx, number, :correct, (order, stamp) => {
+  access.change_order(edit db, tx, id, :correct, (order, stamp) => {
     typed = change.over(Particulars(order))
     order.correct(typed.fabric, typed.limits, typed.rolls(), stamp)
   })
 
-  Particulars(access.find_order(db, access.author(db, tx), number).order)
+  Particulars(access.find_order(db, access.author(db, tx), id.number).order)
 }
 
 // For an order that was entered under the wrong number or customer.
 export mutation delete(_: Staff, edit db: State, edit tx: Tx, seen: Seen<Version>) {
-  number = seen.value.number
-  saved = access.order_for(db, access.author(db, tx), number, :correct).order
+  number = seen.value.id.number
+  saved = access.order_to_change(db, tx, seen.value.id, :correct).order
   if saved.offer is not none or saved.offers_made > 0 {
     fail calls.invalid("This order has had an offer, so it stays on record.")
   }

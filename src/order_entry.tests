@@ -81,14 +81,14 @@ test "a correction can't undo another manager's, or follow an acceptance" {
     var wider = copy navy_poplin
     wider.limits.spread = 3
     start = desk.mia.send(Server.order_entry.particulars_of("N-1"))
-    saved = desk.mia.send(Server.order_entry.correct("N-1", Edit.of(start, wider)))
-    expect desk.mia.send(Server.order_entry.correct("N-1", Edit.of(start, start))) fails e
+    saved = desk.mia.send(Server.order_entry.correct(desk.id(), Edit.of(start, wider)))
+    expect desk.mia.send(Server.order_entry.correct(desk.id(), Edit.of(start, start))) fails e
       and e.code == "changed_elsewhere"
 
     desk.measure_all()
     desk.offer()
     desk.accept()
-    expect desk.mia.send(Server.order_entry.correct("N-1", Edit.of(saved, start))) fails e
+    expect desk.mia.send(Server.order_entry.correct(desk.id(), Edit.of(saved, start))) fails e
       and e.message.starts_with("The customer has accepted an offer")
   })
 }
@@ -98,7 +98,10 @@ test "a manager deletes a mistaken order, and its notes don't pass to the next w
   play(() => {
     desk = open_desk()
     desk.enter("N-10", desk.alder)
-    for number in ["N-1", "N-10"] { desk.tom.send(Server.notes.add(number, "Jet 3 ran cold.")) }
+    for number in ["N-1", "N-10"] {
+      desk.tom.send(Server.notes.add(desk.id(number), "Jet 3 ran cold."))
+    }
+
     old_screen = desk.seen()
     tab = desk.mia.open_tab("/orders/N-1/correct")
     tab.click("Delete the order")
@@ -119,7 +122,7 @@ test "a technician can't correct or delete, and nobody deletes an order that has
     desk = open_desk()
     expect not desk.tom.open_tab("/orders/N-1").is_visible("Correct the order")
     unchanged = Edit.of(navy_poplin, navy_poplin)
-    expect desk.tom.send(Server.order_entry.correct("N-1", unchanged)) fails e
+    expect desk.tom.send(Server.order_entry.correct(desk.id(), unchanged)) fails e
       and e.kind is :forbidden
     expect desk.tom.send(Server.order_entry.delete(desk.seen())) fails e and e.kind is :forbidden
 

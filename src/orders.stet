@@ -5,7 +5,7 @@ import ../share/rolls { Limits, Meters, Roll, total_meters }
 import ./access { Action, Found }
 import ./account
 import ./companies
-import ./order { Fabric, Happening, Offer, Order, Stage }
+import ./order { Fabric, Happening, Offer, Order, OrderId, Stage }
 import ./state { State }
 
 pub data Summary {
@@ -24,15 +24,15 @@ pub Summary is fields.Fields
 pub data HistoryLine { who: Text, at: Moment, what: Happening }
 
 // An order as it stood when someone saw it. The page sends this with each decision, which is
-// refused if anything has happened since. The time tells it from an order that reused a deleted
-// number.
-pub data Version { number: Text, events: Int, updated: Moment }
+// refused if anything has happened since.
+pub data Version { id: OrderId, events: Int, updated: Moment }
 
 pub fn Version.new(number: Str, saved: Order) -> Version {
-  Version { number, events: saved.history.size, updated: saved.updated() }
+  Version { id: saved.id(number), events: saved.history.size, updated: saved.updated() }
 }
 
 pub data ShownOrder {
+  id: OrderId,
   number: Text,
   version: Version,
   customer: Text,
@@ -71,6 +71,7 @@ export query one(user: User, db: State, number: Text) -> ShownOrder {
   asker = access.viewer(db, user)
   Found { company_id, order: saved, .. } = access.find_order(db, asker, number)
   ShownOrder {
+    id: saved.id(number),
     number,
     version: Version(number, saved),
     customer: companies.name_of(db, company_id),

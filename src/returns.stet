@@ -4,7 +4,7 @@ import server/backend { Staff, Tx, User }
 import ../share/rolls { Limits, Meters }
 import ./access { Found }
 import ./companies
-import ./order { Fabric, Order }
+import ./order { Fabric, Order, OrderId }
 import ./order_rules
 import ./state { State }
 
@@ -13,6 +13,7 @@ import ./state { State }
 pub data Target { darkest: Int, lightest: Int }
 
 pub data AwaitedRoll {
+  order_id: OrderId,
   number: Text,
   customer: Text,
   fabric: Fabric,
@@ -49,6 +50,7 @@ fn awaited_from(found: Found, customer: Str) -> List<AwaitedRoll> {
 
   target = target_for(found.order)
   found.order.awaited_rolls().map(roll => AwaitedRoll {
+    order_id: found.order.id(found.number),
     number: found.number,
     customer,
     fabric: found.order.fabric,
@@ -83,11 +85,11 @@ export mutation set_back(
   _: Staff,
   edit db: State,
   edit tx: Tx,
-  number: Text,
+  id: OrderId,
   label: Text,
   is_back: Bool,
 ) {
-  access.change_order(edit db, tx, number, :check_in, (order, stamp) => {
+  access.change_order(edit db, tx, id, :check_in, (order, stamp) => {
     order.set_back(label, is_back, stamp)
   })
 }

@@ -47,7 +47,7 @@ test "a roll is redyed to match those that stay, or the approved shade if none d
     desk = desk_with_returns()
     desk.enter("N-3", desk.alder)
     too_dark = usual_shades.map(((label, _)) => (label, Shade(-7)))
-    desk.tom.send(Server.measuring.save("N-3", first_readings(too_dark)))
+    desk.tom.send(Server.measuring.save(desk.id("N-3"), first_readings(too_dark)))
     desk.offer("N-3")
     desk.accept("N-3")
     targets = desk.tom.open_tab("/returns").texts(css(".target"))
@@ -62,7 +62,8 @@ test "a customer sees only their own rolls to send, and can't check one in" with
     expect tab.texts(css("td strong")) == ["A", "B", "C", "F"] and not tab.is_visible("Check in")
     tab.visit("/orders/N-1")
     expect tab.is_disabled("Roll A")
-    expect desk.ann.send(Server.returns.set_back("N-1", "A", true)) fails e and e.kind is :forbidden
+    expect desk.ann.send(Server.returns.set_back(desk.id(), "A", true)) fails e
+      and e.kind is :forbidden
     expect desk.bo.open_tab("/returns").texts(css("hgroup p")) == ["0 rolls, 0.0 m in all"]
   })
 }
@@ -71,12 +72,12 @@ test "only a roll that's due back can be checked in, and twice counts as once" {
   play(() => {
     desk = desk_with_returns()
     for (number, label) in [("N-1", "D"), ("N-1", "Z"), ("N-2", "A")] {
-      expect desk.tom.send(Server.returns.set_back(number, label, true)) fails e
+      expect desk.tom.send(Server.returns.set_back(desk.id(number), label, true)) fails e
         and e.message == "The customer hasn't agreed to send roll {label} back."
     }
 
     for person in [copy desk.tom, copy desk.mia] {
-      person.send(Server.returns.set_back("N-1", "A", true))
+      person.send(Server.returns.set_back(desk.id(), "A", true))
     }
 
     expect desk.order().checked_in == ["A"]

@@ -9,7 +9,7 @@ import ./account { Me }
 import ./answers
 import ./complaints
 import ./notes { ShownNote }
-import ./order { Message, Order }
+import ./order { Message, Order, OrderId }
 import ./order_entry { Particulars }
 import ./orders { ShownOrder, Summary, Version }
 import ./returns { AwaitedRoll }
@@ -112,13 +112,13 @@ pub fn others_orders_change_no_query(
 
 // Every mutation of an order that doesn't take `Staff`. Add a case for each new one.
 pub type Mutation =
-  | complain(number: Text, complaint: Message)
+  | complain(OrderId, complaint: Message)
   | accept(Seen<Version>)
   | dispute(Seen<Version>, reason: Message)
 
 fn send(edit db: State, edit tx: Tx, sent: Mutation) {
   match sent {
-    :complain(number, complaint) => complaints.add(edit db, edit tx, number, complaint)
+    :complain(id, complaint) => complaints.add(edit db, edit tx, id, complaint)
     :accept(seen) => answers.accept(edit db, edit tx, seen)
     :dispute(seen, reason) => answers.dispute(edit db, edit tx, seen, reason)
   }

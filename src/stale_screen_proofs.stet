@@ -37,7 +37,7 @@ pub fn old_versions_are_refused(
 ) -> Bool fails nothing {
   claim result
 
-  current = version_of(db, access.author(db, tx), seen.value.number)
+  current = version_of(db, access.author(db, tx), seen.value.id.number)
   decide(edit db, edit tx, seen, decision) catch _ { return true }
   current == some(seen.value)
 }

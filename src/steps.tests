@@ -78,16 +78,18 @@ fn take_step(desk: Desk, client: TestClient, number: Str, step: Step) {
   var wider = copy particulars
   wider.limits.spread = 3
   match step {
-    :complain => client.send(Server.complaints.add(number, "It's patchy."))
-    :measure =>
-      client.send(Server.measuring.save(number, [Reading { label: "A", shade: 2, times_measured }]))
-    :correct => _ = client.send(Server.order_entry.correct(number, Edit.of(particulars, wider)))
+    :complain => client.send(Server.complaints.add(desk.id(number), "It's patchy."))
+    :measure => client.send(Server.measuring.save(desk.id(number), [
+      Reading { label: "A", shade: 2, times_measured },
+    ]))
+    :correct =>
+      _ = client.send(Server.order_entry.correct(desk.id(number), Edit.of(particulars, wider)))
     :delete => client.send(Server.order_entry.delete(seen))
     :make_offer => client.send(Server.offers.make(seen, ""))
     :withdraw_offer => client.send(Server.offers.withdraw(seen))
     :accept => client.send(Server.answers.accept(seen))
     :dispute => client.send(Server.answers.dispute(seen, "No."))
-    :check_in => client.send(Server.returns.set_back(number, "A", true))
+    :check_in => client.send(Server.returns.set_back(desk.id(number), "A", true))
   }
 }
 

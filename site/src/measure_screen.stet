@@ -50,10 +50,10 @@ view MeasureForm(order: ShownOrder) {
   <div class="measure-columns">
     <form
       edits={edit @draft}
-      key={order.number}
+      key={order.id}
       on.submit={
         readings = readings_in(order.rolls, @typed)
-        await Server.measuring.save(order.number, readings)
+        await Server.measuring.save(order.id, readings)
         toasts.show(
           "Saved {readings.size.with_noun("measurement", "measurements")}.",
           kind: :success,

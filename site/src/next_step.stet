@@ -1,5 +1,6 @@
 // The top of an order's screen says where it stands, and offers whatever this person can do next.
 import ../../src/complaints
+import ../../src/order { OrderId }
 import ../../src/orders { ShownOrder }
 import ./answer_views { StandingOffer }
 import ./layout { TextBox }
@@ -11,7 +12,7 @@ pub view NextStep(order: ShownOrder, is_staff: Bool) {
       <p class="alert">"Offer {order.offers_made} no longer stands. The history says why."</p>
     }
     match order.stage {
-      :delivered => <ComplaintForm number={order.number} is_staff={is_staff}/>
+      :delivered => <ComplaintForm id={order.id} is_staff={is_staff}/>
       :measuring => <Measuring order={order}/>
       :ready => <Proposal order={order}/>
       else => if order.offer is some(offer) { <StandingOffer order={order} offer={offer}/> }
@@ -19,11 +20,11 @@ pub view NextStep(order: ShownOrder, is_staff: Bool) {
   </section>
 }
 
-view ComplaintForm(number: Text, is_staff: Bool) {
+view ComplaintForm(id: OrderId, is_staff: Bool) {
   <h2>
     if is_staff { "There's no complaint about this order" } else { "Do the rolls not match?" }
   </h2>
-  <form on.submit={await Server.complaints.add(number, form)}>
+  <form key={id} on.submit={await Server.complaints.add(id, form)}>
     <TextBox
       label={if is_staff { "What did the customer say?" } else { "Tell us what you see" }}
       name="complaint"

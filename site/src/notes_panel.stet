@@ -2,9 +2,10 @@
 import icons { Icon }
 import locale
 import ../../src/notes
+import ../../src/order { OrderId }
 
-pub view NotesPanel(number: Text) {
-  live found = Server.notes.list(number)
+pub view NotesPanel(id: OrderId) {
+  live found = Server.notes.list(id.number)
 
   <div class="notes stack">
     <hgroup>
@@ -12,8 +13,9 @@ pub view NotesPanel(number: Text) {
       <p>"The customer can't see these."</p>
     </hgroup>
     <form
+      key={id}
       on.submit={
-        await Server.notes.add(number, form)
+        await Server.notes.add(id, form)
         form.reset()
       }
     >

@@ -60,9 +60,9 @@ view CorrectOrderScreen(number: Text) at "/orders/{number}/correct" in Shell {
   <form
     class="order-form"
     edits={edit @draft}
-    key={number}
+    key={@order.id}
     on.submit={
-      await Server.order_entry.correct(number, form)
+      await Server.order_entry.correct(@order.id, form)
       router.push("/orders/{number}")
     }
   >

@@ -49,7 +49,7 @@ view OrderScreen(number: Text) at "/orders/{number}" in Shell {
         <blockquote>{complaint}</blockquote>
       }
       <Terms order={@order}/>
-      if @order.allowed.has(:note) { <NotesPanel number={number}/> }
+      if @order.allowed.has(:note) { <NotesPanel id={@order.id}/> }
       <History lines={@order.history}/>
     </aside>
   </div>

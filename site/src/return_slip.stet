@@ -14,7 +14,7 @@ pub view ReturnSlip(order: ShownOrder, returned: List<Roll>) {
           type="checkbox"
           checked={order.checked_in.has(roll.label)}
           disabled={not order.allowed.has(:check_in)}
-          on.change={await Server.returns.set_back(order.number, roll.label, checked)}
+          on.change={await Server.returns.set_back(order.id, roll.label, checked)}
         />
         "Roll {roll.label}"
       </label>

@@ -3,6 +3,7 @@
 import extra/data_table
 import widgets/toasts
 import ../../src/account
+import ../../src/order { OrderId }
 import ../../src/returns { AwaitedRoll, Target }
 import ./layout { Shell }
 import ./orders_screen { OrderLink }
@@ -55,7 +56,7 @@ view AwaitedTable(awaited: List<AwaitedRoll>, is_staff: Bool) {
           <button
             class="small"
             aria-label="Check in {roll.label} of {roll.number}"
-            on.click={check_in(roll.number, roll.label)}
+            on.click={check_in(roll.order_id, roll.label)}
           >
             "Check in"
           </button>
@@ -72,11 +73,11 @@ fn in_words(target: Target) -> Text {
 }
 
 // This isn't in a view, since the row goes as soon as it's saved, and Undo has to outlive that.
-action check_in(number: Text, label: Text) {
+action check_in(id: OrderId, label: Text) {
   overlap if running
 
-  await Server.returns.set_back(number, label, true)
-  if await toasts.show_with_button("Roll {label} of {number} is back.", "Undo") {
-    await Server.returns.set_back(number, label, false)
+  await Server.returns.set_back(id, label, true)
+  if await toasts.show_with_button("Roll {label} of {id.number} is back.", "Undo") {
+    await Server.returns.set_back(id, label, false)
   }
 }

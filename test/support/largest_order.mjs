@@ -77,7 +77,8 @@ try {
   };
   const number = await call("order_entry/add", { particulars, number: "27/104.b", company_id });
   const readings = rolls.map(({ label, shade }) => ({ label, shade, times_measured: 0 }));
-  await call("measuring/save", { number, readings });
+  const { id } = await call("orders/one", { number });
+  await call("measuring/save", { id, readings });
   const { version } = await call("orders/one", { number });
   await call("offers/make", { seen: version, message: "" });
 
