@@ -69,6 +69,21 @@ test "what a technician has typed survives a reload, and a colleague's save" wit
   })
 }
 
+test "a number that was typed earlier doesn't replace a colleague's without a warning"
+    with test_tabs {
+  play(() => {
+    desk = open_desk()
+    tab = desk.tom.open_tab("/orders/N-1/measure")
+    tab.type("Shade of A", "3")
+    desk.mia.send(Server.measuring.save(desk.id(), first_readings([("A", -1)])))
+    wait(15s)
+    tab.click("Save measurements")
+    expect desk.order().rolls[0].shade == -1 and tab.has_text(css("form"), "measured roll A")
+    tab.click("Save measurements")
+    expect desk.order().rolls[0].shade == 3
+  })
+}
+
 test "measurements are saved once, whatever the network does" with test_tabs {
   play(() => {
     desk = open_desk()
