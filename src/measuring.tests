@@ -84,6 +84,52 @@ test "a number that was typed earlier doesn't replace a colleague's without a wa
   })
 }
 
+// What becomes of a sheet between its typing and its save.
+type Meanwhile = stays_open | hidden | reloaded | reopened | late_request
+
+test "a save stops, and names each roll, just if it was measured after its number was typed"
+    with test_tabs {
+  meanwhile = each(Meanwhile.all)
+  (theirs, warning) = each((["A", "B"], "rolls A and B"), (["B", "F"], "roll B"), (["F"], ""))
+  play(() => {
+    desk = open_desk()
+    var tab = desk.tom.open_tab("/orders/N-1/measure")
+    desk.remeasure("C", -1)
+    wait(15s)
+    for label in ["A", "B", "C"] { tab.type("Shade of {label}", "3") }
+    wait(5s)
+    match meanwhile {
+      :stays_open | :reloaded => {}
+      :hidden => tab.hide()
+      :reopened => tab.close()
+      :late_request => {
+        tab.set_network(:late_request(5s))
+        tab.click("Save measurements")
+      }
+    }
+
+    for label in theirs { desk.remeasure(label, -1) }
+    match meanwhile {
+      :stays_open => {}
+      :hidden => tab.show()
+      :reloaded => tab.reload()
+      :reopened => tab = desk.tom.open_tab("/orders/N-1/measure")
+      :late_request => tab.set_network(:ok)
+    }
+
+    wait(15s)
+    if not warning.is_empty() or meanwhile is not :late_request { tab.click("Save measurements") }
+    if not warning.is_empty() {
+      expect desk.order().rolls.all(roll => roll.shade != 3)
+      expect tab.has_text(css("form"), "measured {warning} since")
+      tab.click("Save measurements")
+    }
+
+    expect desk.order().rolls.filter(roll => roll.shade == 3).map(roll => Text(roll.label))
+      == ["A", "B", "C"]
+  })
+}
+
 test "measurements are saved once, whatever the network does" with test_tabs {
   play(() => {
     desk = open_desk()
