@@ -51,6 +51,8 @@ The brief is silent on these. Each says what the app does today.
 - A measurement is a whole number from -999 to 999. Plus is lighter than the approved shade, and minus is darker.
 - A roll that's exactly at a limit is within it.
 - Measuring a roll again counts as a new measurement, even if the number is the same.
+- If someone has measured a roll since its number was typed, the save stops and names it. Saving again replaces their number.
+- Measurements that are typed but not saved stay on that device, for that account, until they're saved, canceled or discarded.
 - An order has 1 to 300 rolls, each with a length in meters with at most one decimal.
 - A packing list's line that has a tab is read as a spreadsheet's row. Its first cell is the label, its whole second cell is the length, and any others have to be empty.
 - An order's number is kept in capitals, and can't be changed.

@@ -69,6 +69,16 @@ test "what a technician has typed survives a reload, and a colleague's save" wit
   })
 }
 
+test "Cancel throws away what was typed" with test_tabs {
+  play(() => {
+    tab = open_desk().tom.open_tab("/orders/N-1/measure")
+    tab.type("Shade of A", "3")
+    tab.click("Cancel")
+    tab.click("Enter measurements")
+    expect tab.value("Shade of A") == ""
+  })
+}
+
 test "a number that was typed earlier doesn't replace a colleague's without a warning"
     with test_tabs {
   play(() => {

@@ -71,9 +71,7 @@ fn apply_reading(edit rolls: List<Roll>, reading: Reading) {
   at = rolls.find_where(roll => roll.label == reading.label)
     else fail calls.invalid("Roll {reading.label} isn't part of this order.")
   if rolls[at].times_measured != reading.times_measured {
-    fail calls.invalid(
-      "Someone has just measured roll {reading.label}. Save again to replace their number."
-    )
+    fail calls.invalid("Someone has just measured roll {reading.label}, so nothing was saved.")
   }
 
   rolls[at].shade = reading.shade

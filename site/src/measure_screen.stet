@@ -1,5 +1,6 @@
 // Where a technician types a measurement for each cutting.
 import calls
+import drafts
 import editing { Draft }
 import router
 import extra/data_table
@@ -37,23 +38,44 @@ view MeasureScreen(number: Text) at "/orders/{number}/measure" in Shell {
   }
 }
 
-// What's typed for one roll. In a draft, it comes back after a reload.
-data Entry { key label: Text, typed: Text = "" }
+// What's typed for one roll, and how often that roll had been measured at the time. The order on
+// the screen follows other people's saves, so only this can tell that one of theirs is newer.
+data Entry { key label: Text, typed: Text = "", times_measured: Int = 0 }
 
 view MeasureForm(order: ShownOrder) {
   live blank = order.rolls.map(roll => Entry { label: roll.label })
 
   // allow(unchecked-edit): It starts blank, and the server checks each reading's count.
   var draft = Draft.of(@blank)
-  live typed = Map.of(@draft.value() else [], entry => (entry.label, entry.typed))
+  live entries = Map.of(@draft.value() else [], entry => (entry.label, entry))
+
+  // This stops a save once, so that the next press replaces the newer numbers.
+  fn stop_for_newer_measurements(readings: [Reading]) {
+    var overtaken = List<Text>()
+    for reading in readings {
+      current = times_measured(order.rolls, reading.label)
+      if reading.times_measured == current { continue }
+      overtaken.push(reading.label)
+      position = @draft.find_where(entry => entry.label.text() == reading.label)
+        else panic("each reading comes from the draft")
+      @draft[position].times_measured.set(current)
+    }
+
+    if overtaken.is_empty() { return }
+    fail calls.invalid(
+      "Someone has measured {words.labels(overtaken)} since you typed. Save again to use your numbers instead."
+    )
+  }
 
   <div class="measure-columns">
     <form
       edits={edit @draft}
       key={order.id}
       on.submit={
-        readings = readings_in(order.rolls, @typed)
+        readings = readings_in(order.rolls, @entries)
+        stop_for_newer_measurements(readings)
         await Server.measuring.save(order.id, readings)
+        form.reset()
         toasts.show(
           "Saved {readings.size.with_noun("measurement", "measurements")}.",
           kind: :success,
@@ -64,20 +86,30 @@ view MeasureForm(order: ShownOrder) {
       <p class="muted">
         "Plus is lighter than the approved shade, and minus is darker. Enter goes to the next roll. Leave a roll blank to keep what it has."
       </p>
+      // What the page keeps by itself would leave out each entry's count.
+      <drafts.Autosave name="measurements {order.id.entered}"/>
       <MeasureTable order={order} draft={edit @draft}/>
       <footer>
-        <button type="button" on.click={router.push("/orders/{order.number}")}>"Cancel"</button>
+        <button
+          type="button"
+          on.click={
+            form.reset()
+            router.push("/orders/{order.number}")
+          }
+        >
+          "Cancel"
+        </button>
         // Enter in the last roll's field comes here.
         <button class="primary" id="entry-{order.rolls.size}">"Save measurements"</button>
       </footer>
     </form>
-    <Preview order={order} typed={@typed}/>
+    <Preview order={order} entries={@entries}/>
   </div>
 }
 
 // Shows what the measurements would come to, so that a slip of the finger stands out.
-view Preview(order: ShownOrder, typed: Map<Text, Text>) {
-  live rolls = order.rolls.map(roll => with_typed_shade(roll, typed))
+view Preview(order: ShownOrder, entries: Map<Text, Entry>) {
+  live rolls = order.rolls.map(roll => with_typed_shade(roll, entries))
 
   <aside class="stack">
     <h2>
@@ -125,6 +157,7 @@ view MeasureTable(order: ShownOrder, edit draft: Draft<List<Entry>>) {
             autocomplete="off"
             autofocus={position == @first_unmeasured}
             value={edit @draft[position].typed}
+            on.input={@draft[position].times_measured.set(times_measured(order.rolls, row.label))}
             on.keydown.enter.prevent={Window.focus("entry-{position + 1}")}
           />
         }
@@ -133,22 +166,27 @@ view MeasureTable(order: ShownOrder, edit draft: Draft<List<Entry>>) {
   </data_table.Table>
 }
 
+fn times_measured(saved: [Roll], label: Str) -> Int {
+  saved.first_where(roll => roll.label == label)?.times_measured
+    else panic("the sheet lists the order's rolls")
+}
+
 // Takes the minus sign that the page itself writes, as well as a hyphen.
 fn read_shade(text: Str) -> Shade? { Shade.of(try text.trim().replace("−", "-").to_int()) }
 
-fn with_typed_shade(roll: Roll, typed: Map<Text, Text>) -> Roll {
-  shade = read_shade(typed.get(roll.label) else "") else return roll
+fn with_typed_shade(roll: Roll, entries: Map<Text, Entry>) -> Roll {
+  shade = read_shade(entries.get(roll.label)?.typed else "") else return roll
   Roll { ..roll, shade }
 }
 
-fn readings_in(saved: [Roll], typed: Map<Text, Text>) -> List<Reading> {
+fn readings_in(saved: [Roll], entries: Map<Text, Entry>) -> List<Reading> {
   var readings = List<Reading>()
   for roll in saved {
-    text = typed.get(roll.label) else ""
-    if text.is_blank() { continue }
-    shade = read_shade(text)
+    entry = entries.get(roll.label) else continue
+    if entry.typed.is_blank() { continue }
+    shade = read_shade(entry.typed)
       else fail calls.invalid("Roll {roll.label}: enter a whole number from -999 to 999.")
-    readings.push(Reading { label: roll.label, shade, times_measured: roll.times_measured })
+    readings.push(Reading { label: roll.label, shade, times_measured: entry.times_measured })
   }
 
   readings
