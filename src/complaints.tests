@@ -1,5 +1,5 @@
 import test_tabs { css }
-import server/scenarios { becomes_true }
+import server/scenarios { becomes_true, wait }
 import ./desk { open_desk }
 import ./main { play }
 
@@ -19,6 +19,21 @@ test "a customer complains, and the desk sees it without reloading" with test_ta
     expect ours.has_text(css("aside"), "The sleeves are lighter than the backs.")
     expect ours.texts(css(".history p")) == ["Made a complaint.", "Entered the order."]
     expect ours.texts(css(".history small"))[0].starts_with("Ann · Mar 1, 2027")
+  })
+}
+
+test "a customer can still complain once a roll has been measured, and keeps what they had typed"
+    with test_tabs {
+  play(() => {
+    desk = open_desk()
+    tab = desk.ann.open_tab("/orders/N-1")
+    tab.type("Tell us what you see", "It's patchy.")
+    desk.remeasure("A", 1)
+    expect becomes_true(15s, () => tab.is_visible("1 of 6 rolls measured"))
+    expect tab.is_visible("Send the complaint")
+    wait(1s)
+    tab.click("Send the complaint")
+    expect desk.order().complaint == "It's patchy." and not tab.is_visible("Send the complaint")
   })
 }
 

@@ -4,6 +4,7 @@ import server/scenarios { becomes_true }
 import ./desk { first_readings, open_desk }
 import ./main { play }
 import ./measuring
+import ./answers
 
 with scenarios
 
@@ -28,6 +29,20 @@ test "a manager makes an offer, which the customer sees, and then withdraws it" 
     ours.click("Withdraw")
     expect becomes_true(15s, () => theirs.count(css(".offer-terms")) == 0)
     expect theirs.is_visible("Offer 1 no longer stands. The history says why.")
+  })
+}
+
+test "a manager can withdraw an offer that has been disputed" with test_tabs {
+  play(() => {
+    desk = open_desk()
+    desk.measure_all()
+    desk.offer()
+    desk.ann.send(Server.answers.dispute(desk.seen(), "No."))
+    tab = desk.mia.open_tab("/orders/N-1")
+    expect tab.is_visible("Withdraw the offer")
+    tab.click("Withdraw the offer")
+    tab.click("Withdraw")
+    expect desk.order().stage is :ready
   })
 }
 
