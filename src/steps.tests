@@ -1,6 +1,7 @@
 // Each person tries each step at each stage of an order. The proofs say what can't happen, which a
 // server that refused everything would meet too. This says exactly what can.
 import calls { Edit }
+import test_tabs { css }
 import server/scenarios { TestClient }
 import ./answers
 import ./complaints
@@ -57,6 +58,8 @@ table stage_after(point: Point, step: Step) -> Stage? {
   _                                   | _                     => none
 }
 
+fn deletes(point: Point, step: Step) -> Bool { step is :delete and point is :entered | :measured }
+
 fn enter_and_reach(desk: Desk, number: OrderNumber, point: Point) {
   desk.enter(number, desk.alder)
   if point is :entered { return }
@@ -93,6 +96,10 @@ fn take_step(desk: Desk, client: TestClient, number: Str, step: Step) {
   }
 }
 
+fn client_of(desk: Desk, person: Person) -> TestClient {
+  [copy desk.mia, copy desk.tom, copy desk.ann, copy desk.bo][Int(person)]
+}
+
 table name_of(person: Person) -> Str {
   :manager        => "Mia"
   :technician     => "Tom"
@@ -104,7 +111,7 @@ test "each step goes through just when it should, and a refusal changes nothing"
   (point, person) = (each(Point.all), each(Person.all))
   play(() => {
     desk = open_desk()
-    client = [copy desk.mia, copy desk.tom, copy desk.ann, copy desk.bo][Int(person)]
+    client = client_of(desk, person)
     for step in Step.all {
       number = OrderNumber("S-{Int(step)}")
       enter_and_reach(desk, number, point)
@@ -112,7 +119,7 @@ test "each step goes through just when it should, and a refusal changes nothing"
       if not may_take(person, step) {
         expect take_step(desk, client, number, step) fails e and e.kind is :forbidden | :not_found
         expect desk.order(number) == before
-      } else if step is :delete and point is :entered | :measured {
+      } else if deletes(point, step) {
         take_step(desk, client, number, step)
         expect desk.order(number) fails e and e.kind is :not_found
       } else if stage_after(point, step) is some(stage) {
@@ -124,5 +131,37 @@ test "each step goes through just when it should, and a refusal changes nothing"
         expect desk.order(number) == before
       }
     }
+  })
+}
+
+// A step's control has one of these labels.
+table labels_of(step: Step) -> List<Text> {
+  :complain       => ["Send the complaint", "Log the complaint"]
+  :measure        => ["Enter measurements", "Measure the rolls"]
+  :correct        => ["Correct the order"]
+  :delete         => ["Delete the order"]
+  :make_offer     => ["Make this offer", "Offer it again"]
+  :withdraw_offer => ["Withdraw the offer"]
+  :accept         => ["Accept the offer", "Accept it after all"]
+  :dispute        => ["Dispute it"]
+  :check_in       => ["Roll A"]
+}
+
+test "the page offers a step just when it would go through" with test_tabs {
+  (point, person) = (each(Point.all), each(Person.all))
+  play(() => {
+    desk = open_desk()
+    enter_and_reach(desk, "S-1", point)
+    tab = client_of(desk, person).open_tab("/orders/S-1")
+    offered = Step.all.filter(step => {
+      tab.visit(if step is :delete { "/orders/S-1/correct" } else { "/orders/S-1" })
+      labels_of(step).any(label => {
+        tab.count(css("a, button, label:has(:enabled)", text: label)) > 0
+      })
+    })
+
+    expect offered == Step.all.filter(step => {
+      may_take(person, step) and (deletes(point, step) or stage_after(point, step) is not none)
+    })
   })
 }
