@@ -56,10 +56,10 @@ The brief is silent on these. Each says what the app does today.
 - An order has 1 to 300 rolls, each with a length in meters with at most one decimal.
 - A packing list's line that has a tab is read as a spreadsheet's row. Its first cell is the label, its whole second cell is the length, and any others have to be empty.
 - An order's number is kept in capitals, and can't be changed.
-- An order has one complaint, which the customer sends or the staff log, and which can't be changed. The staff can also measure and make an offer without one.
+- An order has one complaint, which the customer sends or the staff log at any time until an offer is accepted, and which can't be changed. The staff can also measure and make an offer without one.
 - The customer sees which rolls would stay only once an offer is made.
 - If every roll matches, the offer is that none comes back, and the customer can dispute that too.
-- After a dispute, a manager can repeat the offer with a reply. It gets the next number.
+- After a dispute, a manager can withdraw the offer, or repeat it with a reply under the next number.
 - Each of a customer's people is mailed a link when an offer is made.
 - A corrected packing list keeps the measurement of each roll whose label is the same. Correcting only the fabric's name or color leaves an offer standing.
 - A returned roll's target for redyeing is the range of the rolls that stay, or the approved shade if none does.

@@ -26,7 +26,10 @@ pub view StandingOffer(order: ShownOrder, offer: Offer) {
     <p class="muted">
       "Measure the rolls in question again, or have a manager repeat the offer with a reply."
     </p>
-    if order.allowed.has(:offer) { <OfferForm order={order} button="Offer it again"/> }
+    if order.allowed.has(:offer) {
+      <OfferForm order={order} button="Offer it again"/>
+      <WithdrawButton order={order}/>
+    }
   }
 }
 

@@ -1,6 +1,5 @@
 // The top of an order's screen says where it stands, and offers whatever this person can do next.
 import ../../src/complaints
-import ../../src/order { OrderId }
 import ../../src/orders { ShownOrder }
 import ./answer_views { StandingOffer }
 import ./layout { TextBox }
@@ -12,28 +11,39 @@ pub view NextStep(order: ShownOrder, is_staff: Bool) {
       <p class="alert">"Offer {order.offers_made} no longer stands. The history says why."</p>
     }
     match order.stage {
-      :delivered => <ComplaintForm id={order.id} is_staff={is_staff}/>
+      :delivered => {}
       :measuring => <Measuring order={order}/>
       :ready => <Proposal order={order}/>
       else => if order.offer is some(offer) { <StandingOffer order={order} offer={offer}/> }
     }
+
+    // It's in one place at every stage, so that it keeps its text when the order moves on.
+    if order.complaint is none and not order.is_accepted {
+      <ComplaintForm order={order} is_staff={is_staff}/>
+    }
   </section>
 }
 
-view ComplaintForm(id: OrderId, is_staff: Bool) {
-  <h2>
+view ComplaintForm(order: ShownOrder, is_staff: Bool) {
+  live is_only_step = order.stage is :delivered
+
+  if not @is_only_step { <hr class="no-print"/> }
+  <h2 class.no-print={not @is_only_step}>
     if is_staff { "There's no complaint about this order" } else { "Do the rolls not match?" }
   </h2>
-  <form key={id} on.submit={await Server.complaints.add(id, form)}>
+  <form key={order.id} on.submit={await Server.complaints.add(order.id, form)}>
     <TextBox
       label={if is_staff { "What did the customer say?" } else { "Tell us what you see" }}
       name="complaint"
       required
     />
     <div class="row">
-      <button class="primary">
+      <button class.primary={@is_only_step}>
         if is_staff { "Log the complaint" } else { "Send the complaint" }
       </button>
+      if order.stage is :offered {
+        <small class="muted">"This doesn't dispute the offer."</small>
+      }
     </div>
   </form>
 }
