@@ -3,7 +3,7 @@ import server/scenarios
 import ./account { joined, signed_in }
 import ./desk { open_desk }
 import ./main { play }
-import ./people { invited }
+import ./people { id_of, invited }
 
 test "a manager adds customers and renames one, but never to a name that's taken"
     with scenarios, test_tabs {
@@ -46,5 +46,14 @@ test "each customer is listed with its people, or with a warning if it has none"
     _ = (invited("Amy", :customer, desk.alder), desk.mia.send(Server.companies.add("Cedar")))
     expect desk.mia.open_tab("/customers").texts(css("li small"))
       == ["Ann and Amy", "Bo", "Nobody can answer their offers yet. Invite someone"]
+  })
+}
+
+test "a customer whose only buyer has been disabled gets the warning" with scenarios, test_tabs {
+  play(() => {
+    desk = open_desk()
+    desk.mia.send(Server.people.set_disabled(id_of(desk.mia, "Ann"), true))
+    expect desk.mia.open_tab("/customers").texts(css("li small"))
+      == ["Nobody can answer their offers yet. Invite someone", "Bo"]
   })
 }
