@@ -4,6 +4,7 @@ import ./account { joined, signed_in }
 import ./desk { open_desk }
 import ./main { play }
 import ./people { id_of, invited }
+import ./answers
 
 test "a manager adds customers and renames one, but never to a name that's taken"
     with scenarios, test_tabs {
@@ -55,5 +56,29 @@ test "a customer whose only buyer has been disabled gets the warning" with scena
     desk.mia.send(Server.people.set_disabled(id_of(desk.mia, "Ann"), true))
     expect desk.mia.open_tab("/customers").texts(css("li small"))
       == ["Nobody can answer their offers yet. Invite someone", "Bo"]
+  })
+}
+
+type Fate = stays | disabled | enabled_again | made_staff | unlinked | moved
+
+test "someone is listed for a customer just if they can answer its offers" with scenarios {
+  fate = each(Fate.all)
+  play(() => {
+    (desk, admin) = (open_desk(), signed_in("admin"))
+    desk.measure_all()
+    desk.offer()
+    (id, alder) = (id_of(admin, "Ann"), some(desk.alder))
+    match fate {
+      :stays => {}
+      :disabled | :enabled_again => admin.send(Server.people.set_disabled(id, true))
+      :made_staff => admin.send(Server.people.set_role(id, each(:technician, :manager, :admin)))
+      :unlinked => _ = admin.send(Server.people.set_company(id, Edit.of(alder, none)))
+      :moved => _ = admin.send(Server.people.set_company(id, Edit.of(alder, some(desk.birch))))
+    }
+
+    if fate is :enabled_again { admin.send(Server.people.set_disabled(id, false)) }
+    ann = if fate is :disabled { copy desk.ann } else { signed_in("ann") }
+    can_answer = not (ann.send(Server.answers.accept(desk.seen())) fails _)
+    expect admin.send(Server.companies.list())[0].people.has("Ann") == can_answer
   })
 }
