@@ -57,6 +57,8 @@ test "the drawing is to scale, and fits a phone" with test_tabs {
         == true
     }
 
+    // In a shorter window the hover has to scroll, which sometimes dismisses the tooltip.
+    tab.resize(1280, 1200)
     tab.hover(css(".roll[data-tip^=E]"))
     expect becomes_true(2s, () => tab.texts(css("[role=tooltip]")) == ["E: +3, 65.5 m"])
 
