@@ -65,4 +65,5 @@ The brief is silent on these. Each says what the app does today.
 - A returned roll's target for redyeing is the range of the rolls that stay, or the approved shade if none does.
 - An order is settled when its offer is accepted and all of its returned rolls are checked in.
 - Notes can't be edited or removed, except with their order.
+- Customers lists the people who may answer for each, which leaves out staff and disabled accounts. Someone who is only invited counts.
 - Two customers can't have the same name, and a person works for at most one.

@@ -125,6 +125,12 @@ pub fn change_order(
   db.orders.put(id.number, Private(found.company_id, found.order))
 }
 
+// The company whose offers this person may answer. Staff and disabled accounts keep their link.
+pub fn answers_for(db: State, member: members.Member) -> Text? {
+  if member.disabled or not may(roles.with_rank(member.role), :answer) { return none }
+  db.employers.get(member.id)
+}
+
 // For mail, which is sent some time after the offer was made, and to someone who isn't signed in.
 pub fn can_answer_now(db: State, member: members.Member, number: Str) -> Bool {
   if member.disabled { return false }

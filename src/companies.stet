@@ -4,11 +4,11 @@ import unicode
 import server/backend { Staff, Tx }
 import ./access
 import ./account
-import ./state { Company, State }
+import ./state { Company, State, database }
 
 pub type CompanyName = state.CompanyName
 
-// `people` has the names of those who work for it.
+// `people` has the names of those who may answer its offers.
 pub data ListedCompany { key id: Text, name: CompanyName, people: List<Text> }
 
 pub fn name_of(db: State, id: Str) -> Text {
@@ -21,7 +21,8 @@ pub fn check_exists(db: State, id: Str) {
   }
 }
 
-export query list(_: Staff, db: State) -> List<ListedCompany> {
+export query list(_: Staff) -> List<ListedCompany> {
+  db = database.state()
   everyone = db.companies.all().map(row => ListedCompany {
     id: row.key(),
     name: row.value().name,
@@ -33,7 +34,10 @@ export query list(_: Staff, db: State) -> List<ListedCompany> {
 
 fn people_of(db: State, id: Str) -> List<Text> {
   user_ids = db.employers.all().keys().filter(user_id => db.employers.get(user_id) == id)
-  user_ids.map(user_id => account.name_of(db, user_id))
+  user_ids
+    .filter_map(user_id => database.members().get(user_id))
+    .filter(member => access.answers_for(db, member) == id)
+    .map(member => account.name_of(db, member.id))
 }
 
 export mutation add(_: Staff, edit db: State, edit tx: Tx, name: CompanyName) -> Text {
