@@ -27,6 +27,7 @@ test "each other mistake is explained" {
   expect mistake_in("52.5") == "Line 1: give a label and then a length, as in “A1 52.5”."
   expect mistake_in("A1\t50\t140") == "Line 1: paste only two columns, the labels and the lengths."
   expect mistake_in("A1 50\na1 60") == "Line 2: roll a1 is listed twice."
+  expect mistake_in("A 1 50\nA\u{a0}1 60") == "Line 2: roll A\u{a0}1 is listed twice."
   expect mistake_in("{"x".repeat(21)} 50") == "Line 1: keep the label to 20 characters."
 }
 

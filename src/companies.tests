@@ -27,6 +27,13 @@ test "a manager adds customers and renames one, but never to a name that's taken
   })
 }
 
+test "an extra space doesn't make a new customer's name" with scenarios {
+  play(() => {
+    expect open_desk().mia.send(Server.companies.add("Alder  Shirts")) fails e
+      and e.message == "There's already a customer with that name."
+  })
+}
+
 test "a technician can list the customers but not add one, and a customer can do neither"
     with scenarios {
   play(() => {
