@@ -66,4 +66,4 @@ The brief is silent on these. Each says what the app does today.
 - An order is settled when its offer is accepted and all of its returned rolls are checked in.
 - Notes can't be edited or removed, except with their order.
 - Customers lists the people who may answer for each, which leaves out staff and disabled accounts. Someone who is only invited counts.
-- Two customers can't have the same name, and a person works for at most one.
+- Two customers can't have the same name, and a person works for at most one. Names, and rolls' labels, count as the same if they differ only in case or in the size of their spaces.

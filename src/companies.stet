@@ -1,7 +1,7 @@
 // The garment makers that the dye house delivers to. The page calls them customers.
 import calls { Edit }
-import unicode
 import server/backend { Staff, Tx }
+import ../share/names
 import ./access
 import ./account
 import ./state { Company, State, database }
@@ -29,7 +29,7 @@ export query list(_: Staff) -> List<ListedCompany> {
     people: people_of(db, row.key()),
   })
 
-  everyone.sorted_by(company => unicode.name_key(company.name))
+  everyone.sorted_by(company => names.key_of(company.name))
 }
 
 fn people_of(db: State, id: Str) -> List<Text> {
@@ -66,7 +66,7 @@ export mutation rename(
 // With two customers of one name, an order could be shown to the wrong one.
 fn check_name_is_free(db: State, id: Str, name: Str) {
   for row in db.companies.all() {
-    if row.key() != id and unicode.name_key(row.value().name) == unicode.name_key(name) {
+    if row.key() != id and names.key_of(row.value().name) == names.key_of(name) {
       fail calls.invalid("There's already a customer with that name.", field: "name")
     }
   }
