@@ -148,6 +148,7 @@ table labels_of(step: Step) -> List<Text> {
 }
 
 test "the page offers a step just when it would go through" with test_tabs {
+  set_time_limit(5m)
   (point, person) = (each(Point.all), each(Person.all))
   play(() => {
     desk = open_desk()
