@@ -3,6 +3,10 @@
 ## Open questions
 The brief is silent on these. Each says what the app does today.
 
+- **Should anything stop a manager from answering through a second account?** Nothing does. A manager can invite an address of their own under the buyer's name, link it to the customer and accept, which is final. The history then reads "Accepted offer 1. Ann", and the customer isn't mailed. Rule 7 rests on trusting the managers. The history could show the address that answered, or all of the customer's people could be mailed each answer.
+- **May a manager widen the limits after a complaint?** Yes, as far as they like, so the offer can become "Every roll is within the order's limits, so none comes back". Only the history shows the change. It could be refused, or stated in the offer.
+- **May a manager delete an order that its customer has complained about?** Yes, until its first offer. The complaint goes with it, no record is kept, and the customer isn't told. It could be refused, but then an order under the wrong number couldn't be put right.
+- **May a label end in a number, in a typed packing list?** Yes, as in "Lot 7 52". So a typed "A1 1 200" is roll "A1 1" of 200 m, and "A1 50 140" is roll "A1 50" of 140 m. Only the total under the list gives that away. Such labels could be allowed only in pasted rows.
 - **May a roll be measured after the customer has accepted?** No. A later measurement could put a kept roll outside the limits of a deal that's already made, so acceptance closes the order.
 - **What if two groups keep the same meters?** The one with more rolls stays, then the one that's closer to the approved shade, and then the darker one, since a light roll is easier to redye.
 - **Is a disputed offer "unaccepted"?** Yes. A new measurement cancels it, and until then the customer can still change their mind and accept it.

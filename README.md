@@ -10,7 +10,7 @@ Open http://127.0.0.1:8081 and sign in. Add a garment maker under Customers, inv
 `stet prove` checks the proofs, and `stet test --scripts` runs the tests. They need Node 22.15 or later, and Chromium.
 
 ## What's proved
-For any rolls and limits (share/matching_proofs.stet):
+For any rolls and limits, as they were saved (share/matching_proofs.stet):
 - Every kept roll is within the allowed distance, and no two differ by more than the allowed spread.
 - No other such group keeps more meters, and an order that already matches stays whole.
 - Every roll either stays or comes back.
@@ -23,12 +23,12 @@ For every change that the server can make (src/state_rules.stet). Each of these 
 - An accepted offer, and its rolls and limits, never change. Only a roll that it takes back is checked in, and only staff do or undo that.
 - Only staff enter an order, measure or write a note. Only a manager corrects an order's fabric, limits or packing list. A customer changes only their own orders.
 - An order never moves to another customer. Only a manager deletes one, and never once it has had an offer.
-- Every change to an order adds to its history, under the account that made it and with the time, and no line is rewritten. Each offer and each answer has its line, with the right number, rolls and words. No line tells of one that wasn't given.
+- Every change to an order adds to its history, under the account that made it and with the time, and no line is rewritten. Each offer and each answer has its line, with the right number, rolls and words. No line that's added later tells of one that wasn't given.
 - No two of an order's rolls have the same label.
 - A complaint or a note is never reworded, and goes only with its order.
 
 For what's done with a request:
-- An offer is made, withdrawn, accepted or disputed, or an order deleted, only if its offer, rolls and limits are as they were on that person's screen (src/stale_screen_proofs.stet). That leaves out an order which was deleted and entered again under the same number.
+- An offer is made, withdrawn, accepted or disputed, or an order deleted, only if its offer, rolls and limits are as they were in the version that the request names (src/stale_screen_proofs.stet). That the page names the version on the person's screen is only tested, and so is the case of a deleted order whose number was used again.
 - Each measurement goes to the roll that has its label, and a check-in marks only its own label (src/order_changes.stet).
 - A roll is listed to send back only if an accepted offer takes it back. If it's redyed to any shade in its target, it's within the allowed distance, and within the allowed spread of each roll that stays and each other that's redyed (src/returns.stet).
 
@@ -42,17 +42,18 @@ For what's sent (src/access.stet and src/secrecy_proofs.stet):
 - They're about this build's changes. Orders that another build saved are checked at a start, and only for three things: that an offer's kept rolls meet both limits, that the count of offers matches the history, and that the labels differ.
 
 ## What's only tested
-- That each allowed step goes through. src/steps.tests has a manager, a technician and two customers try each step at each stage.
-- That what's typed is what reaches those rules, how ties are broken, and that a target is the whole range of the rolls that stay.
+- That each allowed step goes through, and that the page offers it. src/steps.tests has a manager, a technician and two customers try each step at each stage.
+- That what's typed or pasted is what reaches those rules, how ties are broken, and that a target is the whole range of the rolls that stay.
 - What the history's other lines say, such as a measurement's numbers or an offer's meters, and who is named on a note.
-- That a late measurement or correction can't replace a newer one, and that a screen of a deleted order can't delete the next with its number.
+- That a measurement or correction can't replace a newer one without a warning.
+- That nothing which was meant for a deleted order reaches the next with its number. They're told apart by when each was entered.
 - That a deleted order's notes go with it, and that two customers can't have one name.
 - That races, lost replies and crashes save a thing once. The gate runs each race in only about nine orders of its tasks.
 - That the exports for staff and for accounts give nothing away. The tests don't compare timing either.
 - Accounts and roles, mail, and all that the page shows.
 
 ## Worth knowing
-- Managers say who works for a customer, so one could link a second account of their own and answer an offer. The history names the account that did. Any admin can demote or disable another.
+- Managers say who works for a customer, so one could link a second account of their own and answer an offer. The history shows only that account's name, which the manager chooses, so it could be the buyer's. The proofs don't rule that out. Any admin can demote or disable another.
 - The desk loads its whole list of orders. With 5,000, that was 1 MB before compression, and took the server about 50 ms.
 
 ## The code
