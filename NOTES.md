@@ -1,17 +1,7 @@
 # Notes
 
 ## Open questions
-The brief is silent on these. Each says what the app does today.
-
-- **Should anything stop a manager from answering through a second account?** Nothing does. A manager can invite an address of their own under the buyer's name, link it to the customer and accept, which is final. The history then reads "Accepted offer 1. Ann", and the customer isn't mailed. Rule 7 rests on trusting the managers. The history could show the address that answered, or all of the customer's people could be mailed each answer.
-- **May a manager widen the limits after a complaint?** Yes, as far as they like, so the offer can become "Every roll is within the order's limits, so none comes back". Only the history shows the change. It could be refused, or stated in the offer.
-- **May a manager delete an order that its customer has complained about?** Yes, until its first offer. The complaint goes with it, no record is kept, and the customer isn't told. It could be refused, but then an order under the wrong number couldn't be put right.
-- **May a label end in a number, in a typed packing list?** Yes, as in "Lot 7 52". So a typed "A1 1 200" is roll "A1 1" of 200 m, and "A1 50 140" is roll "A1 50" of 140 m. Only the total under the list gives that away. Such labels could be allowed only in pasted rows.
-- **May a roll be measured after the customer has accepted?** No. A later measurement could put a kept roll outside the limits of a deal that's already made, so acceptance closes the order.
-- **What if two groups keep the same meters?** The one with more rolls stays, then the one that's closer to the approved shade, and then the darker one, since a light roll is easier to redye.
-- **Is a disputed offer "unaccepted"?** Yes. A new measurement cancels it, and until then the customer can still change their mind and accept it.
-- **May a manager take back more rolls, as a goodwill gesture?** Not by hand. An offer is always the app's group. A manager can tighten the order's limits, which the customer sees.
-- **Do customers see the measurements?** Yes, on their own orders, with who took them. Only the notes are hidden.
+None.
 
 ## Rules that must always hold
 
@@ -51,10 +41,18 @@ The brief is silent on these. Each says what the app does today.
 ### Redyeing
 19. A roll that's redyed to its target is within both limits, beside the rolls that stay.
 
+### Nothing behind the customer's back
+20. Nobody accepts an offer without being shown every change to its limits and packing list since the complaint or first measurement.
+21. An order with a complaint is never deleted without a reason that's sent to its customer.
+22. No mail tells anyone of another customer's order, or of the dye house's notes.
+
 ## Other rules
 - A measurement is a whole number from -999 to 999. Plus is lighter than the approved shade, and minus is darker.
 - A roll that's exactly at a limit is within it.
+- If two groups keep the same meters, the one with more rolls stays, then the one that's closer to the approved shade, and then the darker one, since a light roll is easier to redye.
 - Measuring a roll again counts as a new measurement, even if the number is the same.
+- No roll is measured after the customer has accepted, since that could put a kept roll outside the limits of a deal that's already made.
+- Customers see the measurements on their own orders, with who took them.
 - If someone has measured a roll since its number was typed, the save stops and names it. Saving again replaces their number.
 - Measurements that are typed but not saved stay on that device, for that account, until they're saved, canceled or discarded.
 - An order has 1 to 300 rolls, each with a length in meters with at most one decimal.
@@ -62,10 +60,18 @@ The brief is silent on these. Each says what the app does today.
 - An order's number is kept in capitals, and can't be changed.
 - An order has one complaint, which the customer sends or the staff log at any time until an offer is accepted, and which can't be changed. The staff can also measure and make an offer without one.
 - The customer sees which rolls would stay only once an offer is made.
+- An offer is always the app's group, so a manager can't take back more rolls by hand. They can tighten or widen the order's limits, as far as they like, which the customer sees.
+- An offer lists each change to the limits or the packing list since the order's complaint or first measurement, whichever came first, even one that was later undone. The list is oldest first, and is never folded away. It stands with the terms in the manager's proposal, in the offer and where the customer confirms acceptance. With no such change, nothing is shown.
 - If every roll matches, the offer is that none comes back, and the customer can dispute that too.
+- A disputed offer counts as unaccepted. A new measurement cancels it, and until then the customer can still accept it.
 - After a dispute, a manager can withdraw the offer, or repeat it with a reply under the next number.
 - Each of a customer's people is mailed a link when an offer is made.
+- The history line of an acceptance or a dispute shows the address of the account that gave it, beside the name. No other line shows an address, and nor does an answer from before addresses were saved.
+- Each answer is mailed to everyone who may answer for the customer, including whoever gave it. The mail has the order's and the offer's numbers, whether it was accepted or disputed, the name and address that answered, and a link.
+- Deleting an order that has a complaint needs a reason, of up to 2,000 characters and not blank, and the form says that the customer will read it. Everyone who may answer for the customer is mailed the order's number, the manager's name and the reason, and nothing else of the order. If there's nobody to mail, rule 21 refuses the deletion until there is. An order without a complaint is deleted with no reason and no mail.
+- A crash loses no mail, a repeated request doubles none, and a refused request sends none. Someone who is disabled or has left the customer by the time that a mail goes out doesn't get it. A mail about an answer or a deletion is tried until the relay takes it, however long that is.
 - A corrected packing list keeps the measurement of each roll whose label is the same. Correcting only the fabric's name or color leaves an offer standing.
+- The history line of a corrected packing list has both totals, and names each roll that was added, was removed or has another length, with its lengths. More than four are folded away. A roll with a new label counts as removed and added, and putting the rolls in another order counts as a correction. A line from before rolls were named has only the totals.
 - A returned roll's target for redyeing is the range of the rolls that stay, or the approved shade if none does.
 - An order is settled when its offer is accepted and all of its returned rolls are checked in.
 - Notes can't be edited or removed, except with their order.
