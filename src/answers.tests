@@ -2,6 +2,7 @@ import calls { Edit }
 import tasks
 import test_tabs { css }
 import server/scenarios { becomes_true, wait }
+import ./complaints
 import ./desk { Desk, open_desk }
 import ./main { play }
 import ./offers
@@ -47,6 +48,22 @@ test "a customer disputes, hears back, and accepts the next offer" with test_tab
     expect desk.order().offer?.number == 2 and desk.order().stage is :offered
     desk.accept()
     expect desk.order().stage is :returning
+  })
+}
+
+test "the history shows everyone the address that gave each answer, and no other" with test_tabs {
+  play(() => {
+    desk = desk_with_offer()
+    other_ann = desk.add_other_ann()
+    desk.ann.send(Server.complaints.add(desk.id(), "It's patchy."))
+    desk.ann.send(Server.answers.dispute(desk.seen(), "No."))
+    other_ann.send(Server.answers.accept(desk.seen()))
+    for reader in [copy desk.ann, copy desk.tom, copy desk.mia] {
+      tab = reader.open_tab("/orders/N-1")
+      expect tab.texts(css(".history p"))[..2] == ["Accepted offer 1.", "Disputed offer 1."]
+      expect tab.texts(css(".history small")).map(byline => Text(byline.cut_text(" · ").0))
+        == ["Ann (other@example.com)", "Ann (ann@example.com)", "Ann", "Mia", "Tom", "Tom"]
+    }
   })
 }
 

@@ -46,6 +46,12 @@ pub fn open_desk() -> Desk {
   desk
 }
 
+// Gives Alder a second account that's named Ann, other@example.com, and a third that's disabled.
+pub fn Desk.add_other_ann(self) -> TestClient {
+  @mia.send(Server.people.set_disabled(invited("Lee", :customer, @alder).1, true))
+  invited("other", :customer, @alder, shown_as: "Ann").0
+}
+
 pub fn Desk.enter(self, number: OrderNumber, company_id: Str) {
   _ = @tom.send(Server.order_entry.add(navy_poplin, number, company_id))
 }

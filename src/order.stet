@@ -62,7 +62,9 @@ pub type Happening =
   | checked_in(label: Text)
   | undid_check_in(label: Text)
 
-pub data Event { stamp: Stamp, what: Happening }
+// `address` is that of the account which accepted or disputed an offer. No other line has one, and
+// nor does an answer from before addresses were saved.
+pub data Event { stamp: Stamp, what: Happening, address: Text? = none }
 
 pub data Order {
   fabric: Fabric,

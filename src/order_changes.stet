@@ -13,8 +13,8 @@ pub fn Order.unaccepted_offer(self) -> Offer {
   @offer else fail calls.invalid("There's no offer on this order now. Its history says why.")
 }
 
-fn Order.record(edit self, take what: Happening, stamp: Stamp) {
-  @history.push(Event { stamp, what })
+fn Order.record(edit self, take what: Happening, stamp: Stamp, address: Text? = none) {
+  @history.push(Event { stamp, what, address })
 }
 
 pub fn Order.complain(edit self, complaint: Message, stamp: Stamp) {
@@ -87,7 +87,7 @@ pub fn Order.correct(edit self, fabric: Fabric, limits: Limits, listed: [Roll], 
   claim order_rules.offers_in(@history) == order_rules.offers_in(old @history)
   claim (old @history).is_prefix_of(@history)
   claim every line in @history[old @history.size..] {
-    line.stamp == stamp and match line.what {
+    line.stamp == stamp and line.address is none and match line.what {
       :changed_fabric | :changed_limits(_, _) | :changed_rolls(_, _) => true
       :canceled(number) => (old @offer)?.number == number and @offer is none
       else => false
@@ -141,17 +141,17 @@ fn Order.cancel_offer(edit self, stamp: Stamp) {
   if @offer.take() is some(canceled) { @record(:canceled(canceled.number), stamp) }
 }
 
-pub fn Order.accept(edit self, stamp: Stamp) {
+pub fn Order.accept(edit self, stamp: Stamp, address: Text?) {
   offer = @unaccepted_offer()
   @offer = Offer { ..offer, answer: :accepted }
-  @record(:accepted(offer.number), stamp)
+  @record(:accepted(offer.number), stamp, address: address)
 }
 
-pub fn Order.dispute(edit self, reason: Message, stamp: Stamp) {
+pub fn Order.dispute(edit self, reason: Message, stamp: Stamp, address: Text?) {
   offer = @unaccepted_offer()
   if offer.answer is not :waiting { fail calls.invalid("This offer has already been disputed.") }
   @offer = Offer { ..offer, answer: :disputed(reason) }
-  @record(:disputed(offer.number, reason), stamp)
+  @record(:disputed(offer.number, reason), stamp, address: address)
 }
 
 pub fn Order.set_back(edit self, label: Text, is_back: Bool, stamp: Stamp) {

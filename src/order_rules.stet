@@ -13,7 +13,7 @@ pub fn change_is_recorded(was: Order, now: Order) -> Bool {
   now.history.size > was.history.size or now == was
 }
 
-fn new_lines(was: Order, now: Order) -> [Event] {
+pub fn new_lines(was: Order, now: Order) -> [Event] {
   now.history[min(was.history.size, now.history.size)..]
 }
 
@@ -23,6 +23,13 @@ pub fn new_lines_are_by(author: Stamp, was: Order, now: Order) -> Bool {
 
 pub fn was_entered_by(author: Stamp, order: Order) -> Bool {
   order.history.first()?.what is some(:entered) and order.history.all(line => line.stamp == author)
+}
+
+// A manager chooses the name of someone they invite, so only the address tells who answered.
+pub fn only_answers_give(address: Text?, lines: [Event]) -> Bool {
+  lines.all(line => {
+    if line.what is :accepted(_) | :disputed(_, _) { line.address == address } else { line.address is none }
+  })
 }
 
 // The history is what both sides would point to in a quarrel. So an answer has its line, and no

@@ -21,7 +21,7 @@ pub data Summary {
 
 pub Summary is fields.Fields
 
-pub data HistoryLine { who: Text, at: Moment, what: Happening }
+pub data HistoryLine { who: Text, address: Text?, at: Moment, what: Happening }
 
 // An order as it stood when someone saw it. The page sends this with each decision, which is
 // refused if anything has happened since.
@@ -87,6 +87,7 @@ export query one(user: User, db: State, number: Text) -> ShownOrder {
     allowed: access.allowed_actions(asker),
     history: saved.history.map(event => HistoryLine {
       who: account.name_of(db, event.stamp.by),
+      address: event.address,
       at: event.stamp.at,
       what: event.what,
     }),

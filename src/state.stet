@@ -32,7 +32,7 @@ pub OrderIndexes is store.Indexes<Text, Private<Order>> {
 }
 
 pub type State {
-  // By user id. Show these to others, and not email addresses.
+  // By user id. Show these to others, and not email addresses, which only an answer gives.
   pub names: store.Table<Text, UserName> = store.Table(),
   pub companies: store.Table<Text, Company> = store.Table(),  // by id
 

@@ -9,6 +9,9 @@ import ./order { Event, Fabric, Happening, Offer, OfferRecord, Stamp }
 // Tom is a technician and Mia is a manager. Ann works for Alder, and Bo for Birch.
 fn by(user_id: Str) -> Stamp { Stamp { by: user_id, at: Moment.epoch() } }
 
+// A fake Tx has no accounts, so to the rules nobody here has an address.
+const no_address: Text? = none
+
 fn new_order() -> Order {
   fabric = Fabric { name: "Poplin", shade_name: "Navy", color: "#2b3f73" }
   Order(fabric, Limits { distance: 4, spread: 2 }, packing_list.read("A 40\nB 50\nC 45"), by("tom"))
@@ -145,6 +148,27 @@ test "the history tells of an offer as it was made" {
     )
   )
   expect broken_rule("mia", :manager, measured_order(), offered) == told_truly
+}
+
+test "an answer's line has its account's address, and no other has one" {
+  rule = "an answer's line has its account's address, and no other has one"
+  var answered = each(accepted_order(), disputed_order())
+  expect not order_rules.only_answers_give("ann@example.com", answered.history)
+  answered.history[3].address = "ann@example.com"
+  expect order_rules.only_answers_give("ann@example.com", answered.history)
+  expect broken_rule("ann", :customer, offered_order(), answered) == rule
+
+  var offered = offered_order(), entered = new_order()
+  offered.history[2].address = "mia@example.com"
+  entered.history[0].address = "tom@example.com"
+  expect not order_rules.only_answers_give("mia@example.com", offered.history)
+  expect broken_rule("mia", :manager, measured_order(), offered) == rule
+  expect try_edit(
+    "tom",
+    :technician,
+    new_order(),
+    db => db.orders.put("N-2", Private("alder", entered)),
+  ) == rule
 }
 
 test "only staff can change an order's rolls, measurements or limits" {
@@ -286,13 +310,18 @@ test "an offer's kept rolls are within both limits" {
 
 pub fn accepted_order() -> Order {
   var order = offered_order()
-  order.accept(by("ann"))
+  order.accept(by("ann"), no_address)
   order
 }
 
 test "only the order's customer answers an offer" {
   var answered = offered_order()
-  if each(true, false) { answered.accept(by("ann")) } else { answered.dispute("No.", by("ann")) }
+  if each(true, false) {
+    answered.accept(by("ann"), no_address)
+  } else {
+    answered.dispute("No.", by("ann"), no_address)
+  }
+
   expect broken_rule("ann", :customer, offered_order(), answered) is none
   (user_id, role) = each(("bo", Role.customer), ("ann", Role.technician), ("mia", Role.admin))
   expect broken_rule(user_id, role, offered_order(), answered)
@@ -301,7 +330,7 @@ test "only the order's customer answers an offer" {
 
 fn disputed_order() -> Order {
   var order = offered_order()
-  order.dispute("A looks fine.", by("ann"))
+  order.dispute("A looks fine.", by("ann"), no_address)
   order
 }
 
@@ -315,7 +344,7 @@ test "a dispute is never wiped out or reworded" {
 
 test "a disputed offer can be accepted, withdrawn or made again" {
   var accepted = disputed_order(), withdrawn = disputed_order(), repeated = disputed_order()
-  accepted.accept(by("ann"))
+  accepted.accept(by("ann"), no_address)
   withdrawn.withdraw_offer(by("mia"))
   repeated.make_offer("It shows in daylight.", by("mia"))
   expect broken_rule("ann", :customer, disputed_order(), accepted) is none

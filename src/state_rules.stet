@@ -117,6 +117,23 @@ pub State is saved_state.Stored {
     kept_truth = tx.keeps_rule("the history tells of offers and answers as they were", are_true)
     proved require kept_truth
 
+    address = tx.members.get(tx.user_id)?.name
+    are_addressed = every_added(
+      before,
+      after,
+      added => order_rules.only_answers_give(address, added.history),
+    )
+      and every_edit(
+        before,
+        after,
+        (was, now) => order_rules.only_answers_give(address, order_rules.new_lines(was, now)),
+      )
+    kept_addresses = tx.keeps_rule(
+      "an answer's line has its account's address, and no other has one",
+      are_addressed,
+    )
+    proved require kept_addresses
+
     staff_write = notes.all_changes(before.notes, (_, _, _) => is_staff)
     kept_notes = tx.keeps_rule("only staff write notes", staff_write)
     proved require kept_notes

@@ -20,10 +20,19 @@ pub view History(lines: List<HistoryLine>) {
         if line.what is :measured(readings) and readings.size > most_listed {
           <details><summary>"Each measurement"</summary>{listed(readings)}</details>
         }
-        <small class="muted">"{line.who} · {locale.date_time(line.at)}"</small>
+        <Byline line={line}/>
       </li>
     }
   </ol>
+}
+
+// <bdi> keeps a name that's written right to left from turning the address round.
+view Byline(line: HistoryLine) {
+  <small class="muted">
+    <bdi>{line.who}</bdi>
+    if line.address is some(address) { " ({address})" }
+    " · {locale.date_time(line.at)}"
+  </small>
 }
 
 fn describe(what: Happening) -> Text {
