@@ -1,11 +1,8 @@
 // Tells a customer's people when there's an offer to answer. The mail only links to it, since the
 // offer may have been canceled by the time that they read it.
-import error
 import json { Json }
-import smtp
 import server/backend { Tx }
 import server/jobs
-import server/mail
 import ./access
 import ./mail_settings { Mailer }
 import ./state { database, State }
@@ -41,17 +38,7 @@ fn send(mailer: Mailer, site_url: Href, job: jobs.Job<Notice>) {
   member = database.members().get(user_id) else return
   if not access.can_answer_now(database.state(), member, number) { return }
 
-  address = smtp.Address.parse_international(member.name)
-    else fail jobs.give_up(error.other("the address can't be mailed"))
   link: Href = "{site_url}/orders/{number}"
-  message = smtp.Mail {
-    sender: smtp.Mailbox { name: "", address: mailer.sender },
-    to: [smtp.Mailbox { name: "", address }],
-    subject: "Our offer on order {number}",
-    text: "We've measured the rolls of order {number}. You can see our offer, and accept or dispute it, here:\n\n{link}\n",
-  }
-
-  with mail.Transport = mailer.relay {
-    jobs.require_sent(mail.try_send(job.idempotency_key, message))
-  }
+  text = "We've measured the rolls of order {number}. You can see our offer, and accept or dispute it, here:\n\n{link}\n"
+  mailer.send(member.name, "Our offer on order {number}", text, job.idempotency_key)
 }

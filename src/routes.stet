@@ -6,6 +6,7 @@ import ./account_mail
 import ./answers
 import ./companies
 import ./complaints
+import ./customer_mail
 import ./measuring
 import ./notes
 import ./offer_mail
@@ -42,6 +43,7 @@ pub fn add(edit router: backend.Router) {
   router.background(() => account_mail.send_codes(database))
   router.background(() => account_mail.send_links(database))
   router.background(() => offer_mail.send_queued())
+  router.background(() => customer_mail.send_queued())
 }
 
 // Says who sent each request.

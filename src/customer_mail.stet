@@ -1,0 +1,68 @@
+// Tells a customer's people of what they might otherwise not notice. A job holds all that its mail
+// says, and sending it reads no order and no note.
+import json { Json }
+import server/backend { Tx }
+import server/jobs
+import ./access
+import ./mail_settings { Mailer }
+import ./state { database, State }
+
+pub data Answered { number: Text, offer: Int, is_accepted: Bool, name: Text, address: Text }
+
+pub type News = answered(Answered)
+
+data Notice { user_id: Text, company_id: Text, news: News }
+
+Notice is Json { is_saved = true }
+
+data CustomerMails {}
+
+CustomerMails is jobs.Queue {
+  name = "customer_mails"
+  Value = Notice
+}
+
+// Call this in the change that it tells of, so that a crash can't save one without the other.
+pub fn queue(db: State, edit tx: Tx, company_id: Str, news: News) {
+  for row in db.employers.all() {
+    if row.value() != company_id { continue }
+    CustomerMails {}.add(edit tx, company_id, Notice { user_id: row.key(), company_id, news })
+  }
+}
+
+// Runs until the server stops. `account_mail.send_links` logs what's wrong with the settings.
+pub fn send_queued() {
+  (mailer, site_url) = (mail_settings.mailer(), mail_settings.site_url()) catch _ { return }
+  CustomerMails {}.run_calls(
+    database,
+    :one_peer,
+    job => send(mailer, site_url, job),
+    options: jobs.Options { give_up: :not_ever },
+  )
+}
+
+// If this fails, it's called again later. So it looks each time at whether they may still be told.
+fn send(mailer: Mailer, site_url: Href, job: jobs.Job<Notice>) {
+  Notice { user_id, company_id, news } = job.value
+  member = database.members().get(user_id) else return
+  if access.answers_for(database.state(), member) != company_id { return }
+
+  (subject, text) = in_words(news, site_url)
+  mailer.send(member.name, subject, text, job.idempotency_key)
+}
+
+// Returns the subject and the text.
+fn in_words(news: News, site_url: Href) -> (Text, Text) {
+  match news {
+    :answered(Answered { number, offer, is_accepted, name, address }) => {
+      verb = if is_accepted { "accepted" } else { "disputed" }
+      link: Href = "{site_url}/orders/{number}"
+
+      // The address comes first, since a manager may have chosen the name to look like another's.
+      (
+        "Offer {offer} on order {number} was {verb}",
+        "{address} ({name}) {verb} offer {offer} on order {number}. You can see the order here:\n\n{link}\n",
+      )
+    }
+  }
+}
