@@ -79,6 +79,7 @@ blockquote {
   color: inherit; white-space: pre-line; overflow-wrap: anywhere;
 }
 .history blockquote { margin-block: .25rem }
+.roll-changes { margin-block: .25rem; font-size: .9em }
 .history details { margin: 0; padding: 0; border: 0 }
 .history summary { min-height: 0; padding: 0; color: var(--muted-foreground); font-weight: normal }
 

@@ -1,5 +1,5 @@
 // The people and the order that most scenes begin with.
-import calls { Seen }
+import calls { Edit, Seen }
 import server/scenarios { TestClient }
 import ../share/rolls { Limits, Shade }
 import ./account { signed_in }
@@ -79,6 +79,13 @@ pub fn Desk.remeasure(self, label: Str, shade: Shade) {
   roll = @order().rolls.first_where(it => it.label == label) else panic("there's no such roll")
   reading = Reading { label, shade, times_measured: roll.times_measured }
   @tom.send(Server.measuring.save(@id(), [reading]))
+}
+
+pub fn Desk.correct(self, change: fn(edit Particulars)) {
+  saved = @mia.send(Server.order_entry.particulars_of("N-1"))
+  var typed = copy saved
+  change(edit typed)
+  _ = @mia.send(Server.order_entry.correct(@id(), Edit.of(saved, typed)))
 }
 
 // The order as someone would see it now.

@@ -46,6 +46,12 @@ pub data Offer { number: Int, band: Band, message: Remark, answer: Answer = :wai
 // What an offer said, for the history, which outlives the measurements that it was based on.
 pub data OfferRecord { number: Int, returned: List<Text>, meters: Meters, message: Remark }
 
+// What a correction did to one roll of the packing list.
+pub type RollChange =
+  | added(label: Text, meters: Meters)
+  | removed(label: Text, meters: Meters)
+  | resized(label: Text, from: Meters, to: Meters)
+
 // The customer reads an order's history, so nothing that's only for the dye house belongs here.
 pub type Happening =
   | entered
@@ -56,7 +62,8 @@ pub type Happening =
   | canceled(offer: Int)
   | changed_fabric
   | changed_limits(from: Limits, to: Limits)
-  | changed_rolls(from: Meters, to: Meters)
+  | changed_rolls(from: Meters, to: Meters)  // only in lines from before rolls were named
+  | corrected_rolls(from: Meters, to: Meters, changes: List<RollChange>)
   | accepted(offer: Int)
   | disputed(offer: Int, reason: Message)
   | checked_in(label: Text)

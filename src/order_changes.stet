@@ -88,7 +88,7 @@ pub fn Order.correct(edit self, fabric: Fabric, limits: Limits, listed: [Roll], 
   claim (old @history).is_prefix_of(@history)
   claim every line in @history[old @history.size..] {
     line.stamp == stamp and line.address is none and match line.what {
-      :changed_fabric | :changed_limits(_, _) | :changed_rolls(_, _) => true
+      :changed_fabric | :changed_limits(_, _) | :corrected_rolls(_, _, _) => true
       :canceled(number) => (old @offer)?.number == number and @offer is none
       else => false
     }
@@ -99,11 +99,25 @@ pub fn Order.correct(edit self, fabric: Fabric, limits: Limits, listed: [Roll], 
   if fabric != @fabric { @record(:changed_fabric, stamp) }
   if limits != @limits { @record(:changed_limits(@limits, limits), stamp) }
   if rolls != @rolls {
-    @record(:changed_rolls(total_meters(@rolls), total_meters(rolls)), stamp)
+    changes = roll_changes(@rolls, rolls)
+    @record(:corrected_rolls(total_meters(@rolls), total_meters(rolls), changes), stamp)
   }
 
   if limits != @limits or rolls != @rolls { @cancel_offer(stamp) }
   (@fabric, @limits, @rolls) = (fabric, limits, rolls)
+}
+
+// It's empty if the rolls have only been put in another order.
+fn roll_changes(was: [Roll], now: [Roll]) -> List<RollChange> {
+  added = now.filter(roll => not was.any(other => other.label == roll.label))
+  was.filter_map(roll => change_to(roll, now))
+    + added.map(roll => RollChange.added(roll.label, roll.meters))
+}
+
+fn change_to(roll: Roll, now: [Roll]) -> RollChange? {
+  same = now.first_where(other => other.label == roll.label)
+    else return :removed(roll.label, roll.meters)
+  if same.meters == roll.meters { none } else { :resized(roll.label, roll.meters, same.meters) }
 }
 
 fn with_saved_measurement(listed: Roll, saved: [Roll]) -> Roll {

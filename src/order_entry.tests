@@ -75,6 +75,48 @@ test "a correction keeps the measurements, and cancels the offer if it changes t
   })
 }
 
+test "the history names each roll that a correction adds, removes or gives another length"
+    with test_tabs {
+  (packed, total, named) = each(
+    (
+      "A 60\nB 42.5\nC 38\nD 70\nE 65.5",
+      "276.0",
+      ["Roll A went from 40.0 m to 60.0 m.", "Roll F (50.0 m) was removed."],
+    ),
+    (
+      "G 50\nB 42.5\nA 40\nC 38\nD 70\nE 65.5",
+      "306.0",
+      ["Roll F (50.0 m) was removed.", "Roll G (50.0 m) was added."],
+    ),
+    (
+      "B 42.5\nA 40\nC 38\nD 70\nE 65.5\nF 50",
+      "306.0",
+      ["The same rolls are listed in another order."],
+    ),
+  )
+  play(() => {
+    desk = open_desk()
+    desk.measure_all()
+    desk.correct(typed => typed.packing_list = packed)
+    tab = desk.ann.open_tab("/orders/N-1")
+    expect tab.texts(css(".history p"))[0]
+      == "Corrected the packing list, from 306.0 m in all to {total} m."
+    expect tab.texts(css(".history .roll-changes div")).join("|") == named.join("|")
+  })
+}
+
+test "a long list of corrected rolls is folded away" with test_tabs {
+  play(() => {
+    desk = open_desk()
+    desk.correct(typed => typed.packing_list = "A 40")
+    tab = desk.ann.open_tab("/orders/N-1")
+    expect not tab.is_visible("Roll F (50.0\u{a0}m) was removed.")
+    tab.click("Each of the 5 rolls")
+    expect tab.is_visible("Roll F (50.0\u{a0}m) was removed.")
+    expect tab.count(css(".history .roll-changes div")) == 5
+  })
+}
+
 test "a correction can't undo another manager's, or follow an acceptance" {
   play(() => {
     desk = open_desk()

@@ -1,11 +1,11 @@
 // What has happened to an order, newest first.
 import locale
 import ../../share/rolls { Limits }
-import ../../src/order { Happening, OfferRecord, Reading }
+import ../../src/order { Happening, OfferRecord, Reading, RollChange }
 import ../../src/orders { HistoryLine }
 import ./words
 
-// Any more measurements than this are folded away.
+// Any more measurements or rolls than this are folded away.
 const most_listed = 4
 
 pub view History(lines: List<HistoryLine>) {
@@ -19,6 +19,13 @@ pub view History(lines: List<HistoryLine>) {
         }
         if line.what is :measured(readings) and readings.size > most_listed {
           <details><summary>"Each measurement"</summary>{listed(readings)}</details>
+        }
+        if line.what is :corrected_rolls(_, _, changes) {
+          if changes.size > most_listed {
+            <details><summary>"Each of the {changes.size} rolls"</summary><RollChanges changes={changes}/></details>
+          } else {
+            <RollChanges changes={changes}/>
+          }
         }
         <Byline line={line}/>
       </li>
@@ -35,6 +42,21 @@ view Byline(line: HistoryLine) {
   </small>
 }
 
+view RollChanges(changes: List<RollChange>) {
+  <div class="roll-changes">
+    if changes.is_empty() { <div>"The same rolls are listed in another order."</div> }
+    for i, change in changes key i { <div>{describe_roll(change)}</div> }
+  </div>
+}
+
+fn describe_roll(change: RollChange) -> Text {
+  match change {
+    :added(label, meters) => "Roll {label} ({words.meters(meters)}) was added."
+    :removed(label, meters) => "Roll {label} ({words.meters(meters)}) was removed."
+    :resized(label, from, to) => "Roll {label} went from {words.meters(from)} to {words.meters(to)}."
+  }
+}
+
 fn describe(what: Happening) -> Text {
   match what {
     :entered => "Entered the order."
@@ -46,7 +68,7 @@ fn describe(what: Happening) -> Text {
     :disputed(number, _) => "Disputed offer {number}."
     :changed_fabric => "Corrected the fabric's description."
     :changed_limits(from, to) => "Changed the limits from {in_words(from)} to {in_words(to)}."
-    :changed_rolls(from, to) => {
+    :changed_rolls(from, to) | :corrected_rolls(from, to, _) => {
       "Corrected the packing list, from {words.meters(from)} in all to {words.meters(to)}."
     }
     :checked_in(label) => "Checked in roll {label}."
