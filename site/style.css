@@ -96,6 +96,10 @@ blockquote {
 
 /* Offers */
 .offer-terms { font-size: 1.05rem; text-wrap: pretty }
+.changed-terms { padding-inline-start: .75rem; border-inline-start: 3px solid var(--warning); overflow-wrap: anywhere }
+.changed-terms ol { margin: 0 }
+.changed-terms li { margin-top: .5rem }
+.changed-terms p { margin: 0 }
 .return-slip { display: flex; flex-flow: row wrap; gap: .5rem 1.5rem }
 .source { display: block; color: var(--muted-foreground) }
 

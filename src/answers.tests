@@ -22,6 +22,9 @@ test "a customer accepts once, whatever the network does" with test_tabs {
     desk = desk_with_offer()
     tab = desk.ann.open_tab("/orders/N-1")
     tab.click("Accept the offer")
+    tab.click("Cancel")
+    expect desk.order().stage is :offered and tab.count(css("dialog")) == 0
+    tab.click("Accept the offer")
     expect tab.has_text(css("dialog"), "takes back rolls A, B, C, and F")
     tab.set_network(each(:ok, :lost_reply(1)))
     tab.click("Accept")

@@ -123,6 +123,15 @@ pub fn Order.updated(self) -> Moment {
 
 pub fn Order.is_accepted(self) -> Bool { @offer?.answer is some(:accepted) }
 
+// Each change to the limits or the packing list since the complaint or the first measurement, oldest
+// first. Any such change cancels an offer, so while one stands, these all came before it.
+pub fn Order.changed_terms(self) -> List<Event> {
+  start = @history.find_where(line => line.what is :complained(_) | :measured(_)) else return []
+  @history[start..].filter(line => {
+    line.what is :changed_limits(_, _) | :changed_rolls(_, _) | :corrected_rolls(_, _, _)
+  })
+}
+
 // The rolls that the customer has agreed to send back.
 fn Order.agreed_returns(self) -> List<Roll> {
   if @offer is some(offer) and offer.answer is :accepted { offer.band.returned(@rolls) } else { [] }

@@ -5,7 +5,7 @@ import ../share/rolls { Limits, Meters, Roll, total_meters }
 import ./access { Action, Found }
 import ./account
 import ./companies
-import ./order { Fabric, Happening, Offer, Order, OrderId, Stage }
+import ./order { Event, Fabric, Happening, Offer, Order, OrderId, Stage }
 import ./state { State }
 
 pub data Summary {
@@ -22,6 +22,11 @@ pub data Summary {
 pub Summary is fields.Fields
 
 pub data HistoryLine { who: Text, address: Text?, at: Moment, what: Happening }
+
+pub fn HistoryLine.new(db: State, event: Event) -> HistoryLine {
+  Event { stamp, what, address } = event
+  HistoryLine { who: account.name_of(db, stamp.by), address, at: stamp.at, what }
+}
 
 // An order as it stood when someone saw it. The page sends this with each decision, which is
 // refused if anything has happened since.
@@ -47,6 +52,7 @@ pub data ShownOrder {
   checked_in: List<Text>,
   allowed: List<Action>,
   history: List<HistoryLine>,
+  changed_terms: List<HistoryLine>,
 }
 
 export query list(user: User, db: State) -> List<Summary> {
@@ -85,11 +91,7 @@ export query one(user: User, db: State, number: Text) -> ShownOrder {
     is_accepted: saved.is_accepted(),
     checked_in: saved.checked_in,
     allowed: access.allowed_actions(asker),
-    history: saved.history.map(event => HistoryLine {
-      who: account.name_of(db, event.stamp.by),
-      address: event.address,
-      at: event.stamp.at,
-      what: event.what,
-    }),
+    history: saved.history.map(event => HistoryLine(db, event)),
+    changed_terms: saved.changed_terms().map(event => HistoryLine(db, event)),
   }
 }

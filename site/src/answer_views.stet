@@ -5,14 +5,14 @@ import ../../src/answers
 import ../../src/order { Offer }
 import ../../src/orders { ShownOrder }
 import ./layout { TextBox }
-import ./offer_views { OfferForm, WithdrawButton, terms }
+import ./offer_views { OfferForm, OfferTerms, WithdrawButton }
 import ./return_slip { ReturnSlip }
 
 pub view StandingOffer(order: ShownOrder, offer: Offer) {
   live is_customer = order.allowed.has(:answer)
 
   <h2>{headline(offer, @is_customer)}</h2>
-  <p class="offer-terms">{terms(order.rolls, offer.band)}</p>
+  <OfferTerms order={order} band={offer.band}/>
   if not offer.message.is_blank() { <Quote source="The dye house" text={offer.message}/> }
   if offer.answer is :disputed(reason) { <Quote source={order.customer} text={reason}/> }
 
@@ -50,6 +50,13 @@ view Quote(source: Str, text: Str) {
 view AnswerButtons(order: ShownOrder, offer: Offer) {
   live decision = calls.deciding_on(order.version)
   var is_disputing = false
+  var is_confirming = false
+
+  action accept() {
+    skip if running
+
+    await Server.answers.accept(@decision.seen)
+  }
 
   if @is_disputing and offer.answer is :waiting {
     <form
@@ -66,15 +73,7 @@ view AnswerButtons(order: ShownOrder, offer: Offer) {
     </form>
   } else {
     <div class="row">
-      <button
-        class.primary={offer.answer is :waiting}
-        on.click={
-          detail = "{terms(order.rolls, offer.band)} This is final."
-          if await dialog.confirm("Accept this offer?", detail: detail, accept: "Accept") {
-            await Server.answers.accept(@decision.seen)
-          }
-        }
-      >
+      <button class.primary={offer.answer is :waiting} aria-busy={accept.running} on.click={@is_confirming = true}>
         if offer.answer is :waiting { "Accept the offer" } else { "Accept it after all" }
       </button>
       if offer.answer is :waiting {
@@ -82,4 +81,29 @@ view AnswerButtons(order: ShownOrder, offer: Offer) {
       }
     </div>
   }
+  if @is_confirming {
+    <AcceptDialog
+      order={order}
+      offer={offer}
+      on.answer={
+        @is_confirming = false
+        if value { accept() }
+      }
+    />
+  }
+}
+
+// The focus starts at the top, so that a long list of changes isn't scrolled past.
+view AcceptDialog(order: ShownOrder, offer: Offer, on.answer: Bool) {
+  <dialog.AlertDialog aria-label="Accept this offer?" on.close={on.answer(false)}>
+    <div class="stack">
+      <h2 tabindex="-1" autofocus>"Accept this offer?"</h2>
+      <OfferTerms order={order} band={offer.band}/>
+      <p>"This is final."</p>
+      <div class="row">
+        <button class="end" on.click={on.answer(false)}>"Cancel"</button>
+        <button class="primary" on.click={on.answer(true)}>"Accept"</button>
+      </div>
+    </div>
+  </dialog.AlertDialog>
 }

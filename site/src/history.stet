@@ -33,6 +33,23 @@ pub view History(lines: List<HistoryLine>) {
   </ol>
 }
 
+// The customer has to see all of these before accepting, so none is folded away.
+pub view ChangedTerms(lines: List<HistoryLine>) {
+  if lines.is_empty() { return }
+  <div class="changed-terms">
+    <strong>"The dye house has changed this order since its complaint or first measurement"</strong>
+    <ol>
+      for i, line in lines key i {
+        <li>
+          <p>{describe(line.what)}</p>
+          if line.what is :corrected_rolls(_, _, changes) { <RollChanges changes={changes}/> }
+          <Byline line={line}/>
+        </li>
+      }
+    </ol>
+  </div>
+}
+
 // <bdi> keeps a name that's written right to left from turning the address round.
 view Byline(line: HistoryLine) {
   <small class="muted">

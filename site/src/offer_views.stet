@@ -5,13 +5,14 @@ import ../../share/matching { Band, best_band }
 import ../../share/rolls { Roll }
 import ../../src/offers
 import ../../src/orders { ShownOrder }
+import ./history { ChangedTerms }
 import ./layout { TextBox }
 import ./words
 
 pub view Proposal(order: ShownOrder) {
   <h2>"Every roll has been measured"</h2>
   if order.allowed.has(:offer) {
-    <p class="offer-terms">{terms(order.rolls, best_band(order.rolls, order.limits))}</p>
+    <OfferTerms order={order} band={best_band(order.rolls, order.limits)}/>
     <OfferForm order={order} button="Make this offer"/>
   } else if order.allowed.has(:measure) {
     <p class="muted">"A manager will now make the customer an offer."</p>
@@ -46,8 +47,13 @@ pub view WithdrawButton(order: ShownOrder) {
   </div>
 }
 
-// The offer in one sentence, which is the same for the manager and the customer.
-pub fn terms(rolls: [Roll], band: Band) -> Text {
+// These are the same for the manager and the customer.
+pub view OfferTerms(order: ShownOrder, band: Band) {
+  <p class="offer-terms">{terms(order.rolls, band)}</p>
+  <ChangedTerms lines={order.changed_terms}/>
+}
+
+fn terms(rolls: [Roll], band: Band) -> Text {
   (kept, returned) = (band.kept(rolls), band.returned(rolls))
   if returned.is_empty() {
     return "Every roll is within the order's limits, so none comes back."
