@@ -131,6 +131,12 @@ pub fn answers_for(db: State, member: members.Member) -> Text? {
   db.employers.get(member.id)
 }
 
+pub fn can_anyone_answer_for(db: State, tx: Tx, company_id: Str) -> Bool {
+  db.employers.all().keys().any(user_id => {
+    tx.members.get(user_id) is some(member) and answers_for(db, member) == company_id
+  })
+}
+
 // For mail, which is sent some time after the offer was made, and to someone who isn't signed in.
 pub fn can_answer_now(db: State, member: members.Member, number: Str) -> Bool {
   if member.disabled { return false }

@@ -9,7 +9,10 @@ import ./state { database, State }
 
 pub data Answered { number: Text, offer: Int, is_accepted: Bool, name: Text, address: Text }
 
-pub type News = answered(Answered)
+// It has no more of the order than its number, since that may have been another customer's.
+pub data Deleted { number: Text, manager: Text, reason: Text }
+
+pub type News = answered(Answered) | deleted(Deleted)
 
 data Notice { user_id: Text, company_id: Text, news: News }
 
@@ -64,5 +67,9 @@ fn in_words(news: News, site_url: Href) -> (Text, Text) {
         "{address} ({name}) {verb} offer {offer} on order {number}. You can see the order here:\n\n{link}\n",
       )
     }
+    :deleted(Deleted { number, manager, reason }) => (
+      "Order {number} was deleted",
+      "{manager} deleted order {number}, and gave this reason:\n\n{reason}\n",
+    )
   }
 }

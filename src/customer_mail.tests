@@ -6,12 +6,13 @@ import ./answers
 import ./desk { Desk, open_desk }
 import ./main { play }
 import ./people { id_of }
+import ./order_entry
 import ./orders { Version }
 
 with scenarios
 
 // The subject and the text of each mail that they've had.
-fn mails_to(name: Str, since: Checkpoint) -> List<(Text, Text)> {
+pub fn mails_to(name: Str, since: Checkpoint) -> List<(Text, Text)> {
   since.outgoing_calls("MAIL {name}@example.com")
     .map(sent => (sent.header("subject"), sent.body.replace("\r\n", "\n")))
 }
@@ -82,16 +83,20 @@ test "when two people accept at once, the mail names the one whose answer was sa
 }
 
 // Each thing that's mailed.
-type Deed = accept | dispute
+type Deed = accept | dispute | delete
 
-fn get_ready(desk: Desk, _deed: Deed) { make_offer(desk) }
+fn get_ready(desk: Desk, deed: Deed) {
+  if deed is :delete { desk.log_complaint() } else { make_offer(desk) }
+}
 
 // However often this is called, it's the same request.
 fn request(desk: Desk, deed: Deed, seen: Seen<Version>) -> Reply {
   ann = desk.ann.with_header("idempotency-key", "the-same")
+  mia = desk.mia.with_header("idempotency-key", "the-same")
   match deed {
     :accept => ann.post_call(Server.answers.accept(seen))
     :dispute => ann.post_call(Server.answers.dispute(seen, "No."))
+    :delete => mia.post_call(Server.order_entry.delete(seen, "A mistake."))
   }
 }
 

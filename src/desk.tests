@@ -8,6 +8,7 @@ import ./order_entry { Particulars }
 import ./orders { ShownOrder, Version }
 import ./people { invited }
 import ./companies
+import ./complaints
 import ./measuring
 import ./offers
 import ./answers
@@ -59,6 +60,8 @@ pub fn Desk.enter(self, number: OrderNumber, company_id: Str) {
 pub fn Desk.order(self, number: Str = "N-1") -> ShownOrder { @mia.send(Server.orders.one(number)) }
 
 pub fn Desk.id(self, number: Str = "N-1") -> OrderId { @order(number).id }
+
+pub fn Desk.log_complaint(self) { @tom.send(Server.complaints.add(@id(), "It's patchy.")) }
 
 // For rolls that haven't been measured before.
 pub fn first_readings(shades: [(Str, Shade)]) -> List<Reading> {

@@ -4,9 +4,11 @@ import server/backend { Staff, Tx, User }
 import server/private_rows { Private }
 import ../share/packing_list
 import ../share/rolls { Limits, Roll }
-import ./access
+import ./access { Found }
+import ./account
 import ./companies
-import ./order { Fabric, Order, OrderId, OrderNumber, Stamp }
+import ./customer_mail { Deleted }
+import ./order { Fabric, Message, Order, OrderId, OrderNumber, Stamp }
 import ./orders { Version }
 import ./state { State }
 
@@ -53,17 +55,40 @@ export mutation correct(
   Particulars(access.find_order(db, access.author(db, tx), id.number).order)
 }
 
-// For an order that was entered under the wrong number or customer.
-export mutation delete(_: Staff, edit db: State, edit tx: Tx, seen: Seen<Version>) {
-  number = seen.value.id.number
-  saved = access.order_to_change(db, tx, seen.value.id, :correct).order
+// For an order that was entered under the wrong number or customer. Only one that has a complaint
+// needs a reason.
+export mutation delete(
+  _: Staff,
+  edit db: State,
+  edit tx: Tx,
+  seen: Seen<Version>,
+  reason: Message? = none,
+) {
+  Found { number, company_id, order: saved } =
+    access.order_to_change(db, tx, seen.value.id, :correct)
   if saved.offer is not none or saved.offers_made > 0 {
     fail calls.invalid("This order has had an offer, so it stays on record.")
   }
 
   seen.check_unchanged(Version(number, saved))
+  if saved.complaint is not none { mail_reason(db, edit tx, number, company_id, reason) }
   db.orders.remove(number)
   _ = db.notes.remove_range(:under(number))
+}
+
+fn mail_reason(db: State, edit tx: Tx, number: Str, company_id: Str, given: Message?) {
+  reason = given else fail calls.invalid(
+    "This order has a complaint, so give a reason for deleting it.",
+    field: "reason",
+  )
+  if not access.can_anyone_answer_for(db, tx, company_id) {
+    fail calls.invalid(
+      "Nobody at this customer can be mailed the reason. Invite or enable someone under People first."
+    )
+  }
+
+  deleted = Deleted { number, manager: account.name_of(db, tx.user_id), reason }
+  customer_mail.queue(db, edit tx, company_id, :deleted(deleted))
 }
 
 fn Particulars.new(saved: Order) -> Particulars {

@@ -16,7 +16,7 @@ pub type Decision =
   | dispute(reason: Message)
   | make_offer(Staff, Remark)
   | withdraw_offer(Staff)
-  | delete(Staff)
+  | delete(Staff, reason: Message?)
 
 fn decide(edit db: State, edit tx: Tx, seen: Seen<Version>, decision: Decision) {
   match decision {
@@ -24,7 +24,7 @@ fn decide(edit db: State, edit tx: Tx, seen: Seen<Version>, decision: Decision) 
     :dispute(reason) => answers.dispute(edit db, edit tx, seen, reason)
     :make_offer(staff, message) => offers.make(staff, edit db, edit tx, seen, message)
     :withdraw_offer(staff) => offers.withdraw(staff, edit db, edit tx, seen)
-    :delete(staff) => order_entry.delete(staff, edit db, edit tx, seen)
+    :delete(staff, reason) => order_entry.delete(staff, edit db, edit tx, seen, reason)
   }
 }
 

@@ -5,9 +5,10 @@ import router
 import widgets/dialog
 import ../../share/packing_list
 import ../../src/companies
+import ../../src/order { Message, OrderId }
 import ../../src/order_entry { Particulars }
 import ../../src/orders { ShownOrder }
-import ./layout { Field, Shell }
+import ./layout { Field, Shell, TextBox }
 import ./order_screen { OrderHeading }
 import ./words
 
@@ -53,7 +54,30 @@ view NewOrderScreen() at "/new-order" in Shell {
 view CorrectOrderScreen(number: Text) at "/orders/{number}/correct" in Shell {
   live order = await Server.orders.one(number)
   live saved = await Server.order_entry.particulars_of(number)
+  live decision = calls.deciding_on(@order.version)
   var draft = Draft.of(@saved)
+  var asking_reason_for: OrderId? = none
+
+  fn delete(reason: Message?) {
+    await Server.order_entry.delete(@decision.seen, reason)
+    router.replace("/")
+  }
+
+  fn ask_to_delete() {
+    if @order.complaint is not none {
+      @asking_reason_for = @order.id
+      return
+    }
+
+    if await dialog.confirm(
+      "Delete order {number}?",
+      detail: "Its measurements and notes go too. This can't be undone.",
+      accept: "Delete",
+      is_destructive: true,
+    ) {
+      await delete(none)
+    }
+  }
 
   <title>"Correct {number}"</title>
   <header><OrderHeading order={@order} title="Correct {number}"/></header>
@@ -76,34 +100,35 @@ view CorrectOrderScreen(number: Text) at "/orders/{number}/correct" in Shell {
       "A roll keeps its measurement as long as its label stays the same. The customer sees each change in the order's history."
     </p>
     <footer>
-      if @order.offers_made == 0 { <DeleteButton order={@order}/> }
+      if @order.offers_made == 0 {
+        <button type="button" class="ghost danger delete" on.click={await ask_to_delete()}>"Delete the order"</button>
+      }
       <button type="button" on.click={router.push("/orders/{number}")}>"Cancel"</button>
       <button class="primary">"Save the correction"</button>
     </footer>
   </form>
+  if @asking_reason_for == @order.id {
+    <ReasonDialog order={@order} on.delete={await delete(value)} on.close={@asking_reason_for = none}/>
+  }
 }
 
-view DeleteButton(order: ShownOrder) {
-  live decision = calls.deciding_on(order.version)
+view ReasonDialog(order: ShownOrder, on.delete: Message, on.close) {
+  fn send(reason: Message) { await on.delete(reason) }
 
-  <button
-    type="button"
-    class="ghost danger delete"
-    on.click={
-      detail = "Its complaint, measurements and notes go too. This can't be undone."
-      if await dialog.confirm(
-        "Delete order {order.number}?",
-        detail: detail,
-        accept: "Delete",
-        is_destructive: true,
-      ) {
-        await Server.order_entry.delete(@decision.seen)
-        router.replace("/")
-      }
-    }
-  >
-    "Delete the order"
-  </button>
+  <dialog.AlertDialog aria-label="Delete the order" on.close={on.close()}>
+    <form key={order.id} on.submit={await send(form)}>
+      <h2>"Delete order {order.number}?"</h2>
+      <p>"Its complaint, measurements and notes go too. This can't be undone."</p>
+      <TextBox label="Why is it being deleted?" name="reason" required autofocus/>
+      <p class="muted">
+        "The customer will read this. It's mailed to {order.customer}, with your name and the order's number, so leave out other customers and the notes."
+      </p>
+      <footer>
+        <button type="button" on.click={on.close()}>"Cancel"</button>
+        <button class="danger">"Delete"</button>
+      </footer>
+    </form>
+  </dialog.AlertDialog>
 }
 
 view ParticularsFields(edit draft: Draft<Particulars>) {
