@@ -127,6 +127,13 @@ pub fn change_order(
 
 // The company whose offers this person may answer. Staff and disabled accounts keep their link.
 pub fn answers_for(db: State, member: members.Member) -> Text? {
+  claim result
+    == if member.disabled or member.role >= Role.technician.rank() {
+      none
+    } else {
+      db.employers.row(member.id)
+    }
+
   if member.disabled or not may(roles.with_rank(member.role), :answer) { return none }
   db.employers.get(member.id)
 }

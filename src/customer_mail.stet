@@ -46,6 +46,12 @@ pub fn send_queued() {
 
 // If this fails, it's called again later. So it looks each time at whether they may still be told.
 fn send(mailer: Mailer, site_url: Href, job: jobs.Job<Notice>) {
+  claim before Mailer.send(_, to, _, _, _) {
+    last access.answers_for(_, checked) returned employer
+      and employer == job.value.company_id
+      and to == checked.name
+  }
+
   Notice { user_id, company_id, news } = job.value
   member = database.members().get(user_id) else return
   if access.answers_for(database.state(), member) != company_id { return }

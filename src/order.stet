@@ -123,13 +123,31 @@ pub fn Order.updated(self) -> Moment {
 
 pub fn Order.is_accepted(self) -> Bool { @offer?.answer is some(:accepted) }
 
-// Each change to the limits or the packing list since the complaint or the first measurement, oldest
-// first. Any such change cancels an offer, so while one stands, these all came before it.
+// Each change to the limits or the packing list since the complaint or the first measurement,
+// oldest first. Any such change cancels an offer, so while one stands, these all came before it.
 pub fn Order.changed_terms(self) -> List<Event> {
+  claim every line: Event {
+    result.has(line)
+      == (changes_terms(line.what) and any at in 0..@history.size {
+        @history[at] == line
+          and any earlier in 0..at { @history[earlier].what is :complained(_) | :measured(_) }
+      })
+  }
+
   start = @history.find_where(line => line.what is :complained(_) | :measured(_)) else return []
   @history[start..].filter(line => {
     line.what is :changed_limits(_, _) | :changed_rolls(_, _) | :corrected_rolls(_, _, _)
   })
+}
+
+// A new kind of line has to be put on one side or the other.
+spec fn changes_terms(what: Happening) -> Bool {
+  match what {
+    :changed_limits(_, _) | :changed_rolls(_, _) | :corrected_rolls(_, _, _) => true
+    :entered | :complained(_) | :measured(_) | :changed_fabric => false
+    :offered(_) | :withdrew(_) | :canceled(_) | :accepted(_) | :disputed(_, _) => false
+    :checked_in(_) | :undid_check_in(_) => false
+  }
 }
 
 // The rolls that the customer has agreed to send back.

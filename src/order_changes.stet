@@ -84,7 +84,8 @@ pub fn Order.correct(edit self, fabric: Fabric, limits: Limits, listed: [Roll], 
   claim if succeeds and labels_differ(listed) { labels_differ(@rolls) }
 
   // These are what the proofs of `State.rules` need to know about the lines that it adds.
-  claim order_rules.offers_in(@history) == order_rules.offers_in(old @history)
+  claim if succeeds { order_rules.changed_terms_are_told(old self, self) }
+  claim if order_rules.count_matches_history(old self) { order_rules.count_matches_history(self) }
   claim (old @history).is_prefix_of(@history)
   claim every line in @history[old @history.size..] {
     line.stamp == stamp and line.address is none and match line.what {
@@ -108,16 +109,57 @@ pub fn Order.correct(edit self, fabric: Fabric, limits: Limits, listed: [Roll], 
 }
 
 // It's empty if the rolls have only been put in another order.
-fn roll_changes(was: [Roll], now: [Roll]) -> List<RollChange> {
-  added = now.filter(roll => not was.any(other => other.label == roll.label))
-  was.filter_map(roll => change_to(roll, now))
-    + added.map(roll => RollChange.added(roll.label, roll.meters))
+pub fn roll_changes(was: [Roll], now: [Roll]) -> List<RollChange> {
+  claim are_changes_between(result, was, now)
+
+  var changes = List<RollChange>()
+  for done, roll in was {
+    invariant every change: RollChange { changes.has(change) == befell(change, was[..done], now) }
+
+    match now.first_where(other => other.label == roll.label) {
+      none => changes.push(:removed(roll.label, roll.meters))
+      some(same) if same.meters != roll.meters =>
+        changes.push(:resized(roll.label, roll.meters, same.meters))
+      else => {}
+    }
+  }
+
+  for done, roll in now {
+    invariant every change: RollChange {
+      changes.has(change) == (befell(change, was, now) or brought(change, was, now[..done]))
+    }
+
+    if not was.any(other => other.label == roll.label) {
+      changes.push(:added(roll.label, roll.meters))
+    }
+  }
+
+  changes
 }
 
-fn change_to(roll: Roll, now: [Roll]) -> RollChange? {
-  same = now.first_where(other => other.label == roll.label)
-    else return :removed(roll.label, roll.meters)
-  if same.meters == roll.meters { none } else { :resized(roll.label, roll.meters, same.meters) }
+// Each roll that has gone, is new or has another length is named with its lengths, and no other.
+spec fn are_changes_between(changes: [RollChange], was: [Roll], now: [Roll]) -> Bool {
+  opaque
+
+  every change: RollChange {
+    changes.has(change) == (befell(change, was, now) or brought(change, was, now))
+  }
+}
+
+spec fn befell(change: RollChange, was: [Roll], now: [Roll]) -> Bool {
+  any roll in was {
+    match now.first_where(other => other.label == roll.label) {
+      none => change == :removed(roll.label, roll.meters)
+      some(same) =>
+        same.meters != roll.meters and change == :resized(roll.label, roll.meters, same.meters)
+    }
+  }
+}
+
+spec fn brought(change: RollChange, was: [Roll], now: [Roll]) -> Bool {
+  any roll in now {
+    change == :added(roll.label, roll.meters) and every other in was { other.label != roll.label }
+  }
 }
 
 fn with_saved_measurement(listed: Roll, saved: [Roll]) -> Roll {

@@ -64,6 +64,18 @@ export mutation delete(
   seen: Seen<Version>,
   reason: Message? = none,
 ) {
+  // The customer's mail is queued, with the reason as it was given.
+  claim if succeeds
+      and (old db).orders.row(seen.value.id.number) is some(stored)
+      and access.open_order(access.author(old db, old tx), stored)?.complaint is not none {
+    any customer_mail.queue(_, _, mailed_to, news) returned _ {
+      mailed_to == stored.owner
+        and news is :deleted(told)
+        and told.number == seen.value.id.number
+        and reason == told.reason
+    }
+  }
+
   Found { number, company_id, order: saved } =
     access.order_to_change(db, tx, seen.value.id, :correct)
   if saved.offer is not none or saved.offers_made > 0 {

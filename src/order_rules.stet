@@ -2,7 +2,7 @@
 // order_changes.stet on purpose, so that a slip there breaks one of them.
 import ../share/matching { Band, best_band }
 import ../share/rolls { Limits, Roll, are_measured, labels_differ }
-import ./order { Event, Happening, Order, Stamp }
+import ./order { Event, Happening, Order, Stamp, roll_changes }
 
 pub fn history_only_grows(was: Order, now: Order) -> Bool {
   was.history.size <= now.history.size and now.history[..was.history.size] == was.history
@@ -28,7 +28,11 @@ pub fn was_entered_by(author: Stamp, order: Order) -> Bool {
 // A manager chooses the name of someone they invite, so only the address tells who answered.
 pub fn only_answers_give(address: Text?, lines: [Event]) -> Bool {
   lines.all(line => {
-    if line.what is :accepted(_) | :disputed(_, _) { line.address == address } else { line.address is none }
+    if line.what is :accepted(_) | :disputed(_, _) {
+      line.address == address
+    } else {
+      line.address is none
+    }
   })
 }
 
@@ -55,6 +59,22 @@ fn is_true_of(what: Happening, was: Order, now: Order) -> Bool {
     :measured(_) => standing is none
     else => true
   }
+}
+
+// An offer's list of changes is read from the history, so no change may be left out of that.
+pub fn changed_terms_are_told(was: Order, now: Order) -> Bool {
+  lines = new_lines(was, now)
+  (now.limits == was.limits
+      or lines.any(line => line.what == :changed_limits(was.limits, now.limits)))
+    and (list_same_rolls(was.rolls, now.rolls) or lines.any(line => {
+      line.what is :corrected_rolls(_, _, changes) and changes == roll_changes(was.rolls, now.rolls)
+    }))
+}
+
+// That list starts from such a line.
+pub fn complaint_or_measurement_is_told(order: Order) -> Bool {
+  (order.complaint is none and order.rolls.all(roll => roll.shade is none))
+    or order.history.any(line => line.what is :complained(_) | :measured(_))
 }
 
 pub fn never_had_offer(order: Order) -> Bool { order.offer is none and order.offers_made <= 0 }

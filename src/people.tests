@@ -7,7 +7,12 @@ import ./reset
 import ./roles { Role }
 
 // Returns someone whom the admin has invited, and their account's id.
-pub fn invited(name: Str, role: Role = :customer, company_id: Text? = none, shown_as: Text? = none) -> (TestClient, Text) {
+pub fn invited(
+  name: Str,
+  role: Role = :customer,
+  company_id: Text? = none,
+  shown_as: Text? = none,
+) -> (TestClient, Text) {
   (admin, since) = (signed_in("admin"), checkpoint())
   admin.send(Server.people.invite(shown_as else name, email_of(name), role, company_id))
   anonymous().send(Server.reset.set_password(mailed_code(name, since), "a-password"))

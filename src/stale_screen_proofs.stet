@@ -57,6 +57,7 @@ pub fn same_version_is_same_order(db: State, user: User, number: Str, now: Order
   was = access.find_order(db, access.viewer(db, user), number) catch _ { return false }
   if not change_is_recorded(was.order, now) or Version(number, now) != shown.version { return true }
   (shown.offer, shown.rolls, shown.limits) == (now.offer, now.rolls, now.limits)
+    and shown.changed_terms.map(line => line.what) == now.changed_terms().map(line => line.what)
 }
 
 // `State.rules` holds each change to this rule, so it's true across any number of them.

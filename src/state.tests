@@ -2,9 +2,9 @@
 // would notice if a rule were weakened or removed.
 import ../share/matching { Band }
 import ../share/packing_list
-import ../share/rolls { Limits, Roll }
+import ../share/rolls { Limits, Roll, total_meters }
 import ./desk { first_readings }
-import ./order { Event, Fabric, Happening, Offer, OfferRecord, Stamp }
+import ./order { Event, Fabric, Happening, Offer, OfferRecord, RollChange, Stamp, roll_changes }
 
 // Tom is a technician and Mia is a manager. Ann works for Alder, and Bo for Birch.
 fn by(user_id: Str) -> Stamp { Stamp { by: user_id, at: Moment.epoch() } }
@@ -87,6 +87,18 @@ fn recorded(user_id: Str, take order: Order, what: Happening = :changed_fabric) 
   order
 }
 
+// The same, with the lines that an edit to the limits or the rolls of `was` needs.
+fn with_lines(user_id: Str, was: Order, now: Order) -> Order {
+  totals = (total_meters(was.rolls), total_meters(now.rolls))
+  lines: List<Happening> = [
+    :measured([]),
+    :changed_limits(was.limits, now.limits),
+    :corrected_rolls(totals.0, totals.1, roll_changes(was.rolls, now.rolls)),
+  ]
+
+  Order { ..now, history: now.history + lines.map(what => Event { stamp: by(user_id), what }) }
+}
+
 test "every change to an order adds to its history" {
   var changed = measured_order()
   match each(0..4) {
@@ -98,7 +110,8 @@ test "every change to an order adds to its history" {
 
   expect broken_rule("mia", :admin, measured_order(), changed)
     == "every change to an order adds to its history"
-  expect broken_rule("mia", :admin, measured_order(), recorded("mia", changed)) is none
+  expect broken_rule("mia", :admin, measured_order(), with_lines("mia", measured_order(), changed))
+    is none
 }
 
 test "the history says who made each change, and when" {
@@ -150,6 +163,44 @@ test "the history tells of an offer as it was made" {
   expect broken_rule("mia", :manager, measured_order(), offered) == told_truly
 }
 
+const terms_told = "the history tells of each change to the limits or a roll"
+
+test "the history tells of a change to the limits" {
+  (was, wider) = (measured_order(), Limits { distance: 6, spread: 8 })
+  what: Happening =
+    each(:changed_fabric, :changed_limits(wider, wider), :changed_limits(was.limits, was.limits))
+  expect broken_rule("mia", :admin, was, recorded("mia", Order { ..was, limits: wider }, what))
+    == terms_told
+}
+
+test "the history names each roll that's added, removed or given another length" {
+  var now = new_order()
+  now.rolls = packing_list.read("A 60\nB 50\nD 25")
+  var changes: List<RollChange> = [:resized("A", 40, 60), :removed("C", 45), :added("D", 25)]
+  expect broken_rule(
+    "mia",
+    :admin,
+    new_order(),
+    recorded("mia", now, :corrected_rolls(135, 135, changes)),
+  ) is none
+  _ = changes.remove(each(0..3))
+  what: Happening = each(:changed_rolls(135, 135), :corrected_rolls(135, 135, changes))
+  expect broken_rule("mia", :admin, new_order(), recorded("mia", now, what)) == terms_told
+}
+
+test "the history tells of a complaint or a measurement" {
+  var changed = recorded("tom", new_order())
+  if each(true, false) { changed.complaint = "It's patchy." } else { changed.rolls[0].shade = 1 }
+  expect broken_rule("tom", :technician, new_order(), changed)
+    == "the history tells of a complaint or a measurement"
+}
+
+test "an offer lists a correction from before rolls were named" {
+  old_line: Happening = :changed_rolls(135, 90)
+  expect recorded("mia", measured_order(), old_line).changed_terms().map(line => line.what)
+    == [old_line]
+}
+
 test "an answer's line has its account's address, and no other has one" {
   rule = "an answer's line has its account's address, and no other has one"
   var answered = each(accepted_order(), disputed_order())
@@ -174,7 +225,7 @@ test "an answer's line has its account's address, and no other has one" {
 test "only staff can change an order's rolls, measurements or limits" {
   var changed = new_order()
   if each(true, false) { changed.rolls[0].shade = 9 } else { changed.limits.spread = 0 }
-  expect broken_rule("mia", :manager, new_order(), recorded("mia", changed)) is none
+  expect broken_rule("mia", :manager, new_order(), with_lines("mia", new_order(), changed)) is none
   expect broken_rule("ann", :customer, new_order(), recorded("ann", changed))
     == "only staff can change an order's rolls, measurements or limits"
   expect broken_rule("tom", :technician, new_order(), measured_order()) is none
@@ -192,7 +243,7 @@ test "only a manager corrects an order's fabric, limits or packing list" {
     else => _ = changed.rolls.pop()
   }
 
-  expect broken_rule("mia", :manager, new_order(), recorded("mia", changed)) is none
+  expect broken_rule("mia", :manager, new_order(), with_lines("mia", new_order(), changed)) is none
   expect broken_rule("tom", :technician, new_order(), recorded("tom", changed))
     == "only a manager corrects an order's fabric, limits or packing list"
 }
@@ -201,7 +252,7 @@ test "each of an order's rolls has its own label" {
   rule = "each of an order's rolls has its own label"
   var twins = new_order()
   twins.rolls[each(1, 2)].label = "A"
-  expect broken_rule("mia", :admin, new_order(), recorded("mia", twins)) == rule
+  expect broken_rule("mia", :admin, new_order(), with_lines("mia", new_order(), twins)) == rule
   expect try_edit(
     "tom",
     :technician,
@@ -298,7 +349,8 @@ test "a new measurement, roll or limit cancels the offer" {
   expect broken_rule(user_id, role, offered_order(), changed)
     == "a new measurement, roll or limit cancels the offer"
   changed.offer = none
-  expect broken_rule(user_id, role, offered_order(), changed) is none
+  expect broken_rule(user_id, role, offered_order(), with_lines(user_id, offered_order(), changed))
+    is none
 }
 
 test "an offer's kept rolls are within both limits" {

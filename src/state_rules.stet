@@ -117,6 +117,11 @@ pub State is saved_state.Stored {
     kept_truth = tx.keeps_rule("the history tells of offers and answers as they were", are_true)
     proved require kept_truth
 
+    terms_are_told = every_edit(before, after, order_rules.changed_terms_are_told)
+    kept_terms =
+      tx.keeps_rule("the history tells of each change to the limits or a roll", terms_are_told)
+    proved require kept_terms
+
     address = tx.members.get(tx.user_id)?.name
     are_addressed = every_added(
       before,
@@ -164,6 +169,11 @@ pub State is saved_state.Stored {
     labels_differ = stays_true(before, after, order_rules.has_unique_labels)
     kept_labels = checks.keeps_rule("each of an order's rolls has its own label", labels_differ)
     proved require kept_labels
+
+    start_is_told = stays_true(before, after, order_rules.complaint_or_measurement_is_told)
+    kept_start =
+      checks.keeps_rule("the history tells of a complaint or a measurement", start_is_told)
+    proved require kept_start
   }
 }
 

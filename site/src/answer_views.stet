@@ -73,7 +73,11 @@ view AnswerButtons(order: ShownOrder, offer: Offer) {
     </form>
   } else {
     <div class="row">
-      <button class.primary={offer.answer is :waiting} aria-busy={accept.running} on.click={@is_confirming = true}>
+      <button
+        class.primary={offer.answer is :waiting}
+        aria-busy={accept.running}
+        on.click={@is_confirming = true}
+      >
         if offer.answer is :waiting { "Accept the offer" } else { "Accept it after all" }
       </button>
       if offer.answer is :waiting {

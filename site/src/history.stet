@@ -22,7 +22,9 @@ pub view History(lines: List<HistoryLine>) {
         }
         if line.what is :corrected_rolls(_, _, changes) {
           if changes.size > most_listed {
-            <details><summary>"Each of the {changes.size} rolls"</summary><RollChanges changes={changes}/></details>
+            <details>
+              <summary>"Each of the {changes.size} rolls"</summary><RollChanges changes={changes}/>
+            </details>
           } else {
             <RollChanges changes={changes}/>
           }
@@ -70,7 +72,8 @@ fn describe_roll(change: RollChange) -> Text {
   match change {
     :added(label, meters) => "Roll {label} ({words.meters(meters)}) was added."
     :removed(label, meters) => "Roll {label} ({words.meters(meters)}) was removed."
-    :resized(label, from, to) => "Roll {label} went from {words.meters(from)} to {words.meters(to)}."
+    :resized(label, from, to) =>
+      "Roll {label} went from {words.meters(from)} to {words.meters(to)}."
   }
 }
 

@@ -101,14 +101,20 @@ view CorrectOrderScreen(number: Text) at "/orders/{number}/correct" in Shell {
     </p>
     <footer>
       if @order.offers_made == 0 {
-        <button type="button" class="ghost danger delete" on.click={await ask_to_delete()}>"Delete the order"</button>
+        <button type="button" class="ghost danger delete" on.click={await ask_to_delete()}>
+          "Delete the order"
+        </button>
       }
       <button type="button" on.click={router.push("/orders/{number}")}>"Cancel"</button>
       <button class="primary">"Save the correction"</button>
     </footer>
   </form>
   if @asking_reason_for == @order.id {
-    <ReasonDialog order={@order} on.delete={await delete(value)} on.close={@asking_reason_for = none}/>
+    <ReasonDialog
+      order={@order}
+      on.delete={await delete(value)}
+      on.close={@asking_reason_for = none}
+    />
   }
 }
 
