@@ -1,4 +1,5 @@
 #!/bin/sh
-# Takes an order of 300 rolls through the built server, from entry to an offer, and restarts it.
+# Takes an order of 300 rolls through the built server, from entry to acceptance, and restarts it.
+# It also makes the largest correction, and deletes an order with the longest reason.
 cd "$(dirname "$0")" || exit
 exec node support/largest_order.mjs "$PROGRAM"

@@ -15,6 +15,7 @@ const port = await freePort();
 const site = `http://127.0.0.1:${port}`;
 let server;
 let cookie = "";
+let printed = "";
 
 async function freePort() {
   const probe = createServer().listen(0, "127.0.0.1");
@@ -25,8 +26,9 @@ async function freePort() {
 }
 
 async function start() {
-  const env = { PORT: port, DATA: join(folder, "data"), ADMIN_EMAIL: admin.email, ADMIN_PASSWORD: admin.password };
-  server = spawn(process.argv[2], { env, stdio: "ignore", timeout: 120_000 });
+  const env = { PORT: port, SMTP: "log", DATA: join(folder, "data"), ADMIN_EMAIL: admin.email, ADMIN_PASSWORD: admin.password };
+  server = spawn(process.argv[2], { env, timeout: 120_000 });
+  for (const output of [server.stdout, server.stderr]) output.setEncoding("utf8").on("data", text => printed += text);
   for (let tries = 0; tries < 300; tries++) {
     if (await fetch(`${site}/healthz`).then(reply => reply.ok, () => false)) return;
     await sleep(100);
@@ -38,13 +40,23 @@ async function stop() {
   if (server?.kill("SIGKILL")) await once(server, "exit");
 }
 
-async function call(name, body) {
+function post(name, body) {
   const headers = { "content-type": "application/json", "idempotency-key": randomUUID(), origin: site, cookie };
-  const reply = await fetch(`${site}/_calls/${name}`, { method: "POST", headers, body: JSON.stringify(body) });
+  return fetch(`${site}/_calls/${name}`, { method: "POST", headers, body: JSON.stringify(body) });
+}
+
+async function call(name, body) {
+  const reply = await post(name, body);
   const text = await reply.text();
   assert.ok(reply.ok, `${name} got ${reply.status}: ${text}`);
   cookie = reply.headers.getSetCookie().map(line => line.split(";")[0]).join("; ") || cookie;
   return text ? JSON.parse(text) : null;
+}
+
+// With SMTP=log, the server prints each mail.
+async function mailed(pattern) {
+  for (let tries = 0; tries < 300 && !pattern.test(printed); tries++) await sleep(100);
+  return printed.match(pattern) ?? assert.fail(`no mail had ${pattern}`);
 }
 
 // The labels, the lengths and the shades all reach their limits.
@@ -78,6 +90,13 @@ try {
   const number = await call("order_entry/add", { particulars, number: "27/104.b", company_id });
   const readings = rolls.map(({ label, shade }) => ({ label, shade, times_measured: 0 }));
   const { id } = await call("orders/one", { number });
+
+  // After the complaint, every roll is swapped for another, and then back.
+  await call("complaints/add", { id, complaint: "It's patchy." });
+  for (const packing_list of [particulars.packing_list.replaceAll("R", "S"), particulars.packing_list]) {
+    const was = await call("order_entry/particulars_of", { number });
+    await call("order_entry/correct", { id, change: { was, now: { ...was, packing_list } } });
+  }
   await call("measuring/save", { id, readings });
   const { version } = await call("orders/one", { number });
   await call("offers/make", { seen: version, message: "" });
@@ -92,6 +111,29 @@ try {
   const page = await fetch(`${site}/orders/${encodeURIComponent(number)}`, { headers: { accept: "text/html" } });
   assert.equal(page.status, 200);
   assert.match(await page.text(), /Which Rolls Come Back/);
+
+  const buyer = { email: "ann@example.com", password: "another-long-password" };
+  await call("people/invite", { name: "Ann", email: buyer.email, role: "customer", company_id });
+  const [, code] = await mailed(/\/reset#([\w.-]+)/);
+
+  // The page can't send a blank reason or too long a one, but a caller can.
+  const mistaken = await call("order_entry/add", { particulars, number: "27/105", company_id });
+  const versionOf = async number => (await call("orders/one", { number })).version;
+  await call("complaints/add", { id: (await versionOf(mistaken)).id, complaint: "It's patchy." });
+  const seen = await versionOf(mistaken);
+  for (const reason of [null, "", " \n\u00a0", "é".repeat(2001)]) {
+    assert.equal((await post("order_entry/delete", { seen, reason })).status, 400);
+  }
+  // The log cuts a long line short, so this reason has twenty.
+  await call("order_entry/delete", { seen, reason: `${"é".repeat(99)}\n`.repeat(20) });
+  await mailed(/Admin deleted order 27\/105([^é]+é{99}){20}/);
+
+  await call("reset/set_password", { code, password: buyer.password });
+  await call("account/sign_in", buyer);
+  const offered = await call("orders/one", { number });
+  assert.deepEqual(offered.changed_terms.map(line => line.what.corrected_rolls.at(-1).length), [600, 600]);
+  await call("answers/accept", { seen: offered.version });
+  await mailed(/ann@example.com \(Ann\) accepted offer 1 on order 27\/104.B/);
 } finally {
   await stop();
   rmSync(folder, { recursive: true });
