@@ -1,6 +1,6 @@
 # Which Rolls Come Back
 
-A dye house's shade complaints desk. A garment maker complains that the rolls of an order don't match, and a technician measures a cutting from each. The app picks the matching group that keeps the most meters, and a manager offers to take back the rest. The customer accepts or disputes that, and the rolls are checked in as they arrive. NOTES.md has the rules, and the questions that the brief left open.
+A dye house's shade complaints desk. A garment maker complains that the rolls of an order don't match, and a technician measures a cutting from each. The app picks the matching group that keeps the most meters, and a manager offers to take back the rest. The customer accepts or disputes that, and the rolls are checked in as they arrive. An offer lists any change to the order's terms since the complaint, and the customer is mailed each answer and the reason if a complaint is deleted. NOTES.md has the rules.
 
 ## Starting it
     ADMIN_EMAIL=you@example.com ADMIN_PASSWORD=a-long-password stet run --watch
@@ -24,42 +24,53 @@ For every change that the server can make (src/state_rules.stet). Each of these 
 - Only staff enter an order, measure or write a note. Only a manager corrects an order's fabric, limits or packing list. A customer changes only their own orders.
 - An order never moves to another customer. Only a manager deletes one, and never once it has had an offer.
 - Every change to an order adds to its history, under the account that made it and with the time, and no line is rewritten. Each offer and each answer has its line, with the right number, rolls and words. No line that's added later tells of one that wasn't given.
+- An answer's line has the address of the account that gave it, and no other line has one.
+- Each change to the limits or the packing list has its line, and an order with a complaint or a measured roll has a line for one of those. The line has the limits before and after, or names just the rolls that were added, removed or given another length, with their lengths.
 - No two of an order's rolls have the same label.
 - A complaint or a note is never reworded, and goes only with its order.
 
 For what's done with a request:
-- An offer is made, withdrawn, accepted or disputed, or an order deleted, only if its offer, rolls and limits are as they were in the version that the request names (src/stale_screen_proofs.stet). That the page names the version on the person's screen is only tested, and so is the case of a deleted order whose number was used again.
+- An offer is made, withdrawn, accepted or disputed, or an order deleted, only if its offer, rolls, limits and list of changes are as they were in the version that the request names (src/stale_screen_proofs.stet). That the page names the version on the person's screen is only tested, and so is the case of a deleted order whose number was used again.
+- An order's list of changes has every line about its limits or packing list that follows a complaint or a measurement, and no other line (src/order.stet). That the page shows the list, in order and with the offer's terms, is only tested.
+- If a request deletes an order that has a complaint, it gave a reason, and that reason and the order's number are handed to the mail queue for the order's own customer (src/order_entry.stet). That the mail then reaches each of their people is only tested.
 - Each measurement goes to the roll that has its label, and a check-in marks only its own label (src/order_changes.stet).
 - A roll is listed to send back only if an accepted offer takes it back. If it's redyed to any shade in its target, it's within the allowed distance, and within the allowed spread of each roll that stays and each other that's redyed (src/returns.stet).
 
 For what's sent (src/access.stet and src/secrecy_proofs.stet):
 - A saved order can be opened only for the staff or its own customer, and a note only for the staff.
 - Neither a note nor another customer's order changes the reply to a customer, even if it's a refusal. That covers the list of orders, one order, the rolls to send back, their other queries, and complaining, accepting and disputing. Writing a note changes no order.
+- A mail about an answer or a deletion goes only to someone who, just before it's sent, is linked to the customer that it was queued for, and isn't disabled or staff (src/customer_mail.stet). What it says is only tested, and so is which customer an answer's mail is queued for.
 
 ### Where the proofs stop
 - They trust Stet's store and sign-in, and that it keeps customers out of an export that takes `Staff`. They cover calls that return, and say nothing of timing.
-- The proofs about secrets and about screens each list their calls by hand, so a new export isn't covered until it's added there. Those about secrets leave out mail, and joining, signing in and passwords.
-- They're about this build's changes. Orders that another build saved are checked at a start, and only for three things: that an offer's kept rolls meet both limits, that the count of offers matches the history, and that the labels differ.
+- The proofs about secrets and about screens each list their calls by hand, so a new export isn't covered until it's added there. Those about replies leave out mail, and joining, signing in and passwords.
+- They're about this build's changes. Orders that another build saved are checked at a start, and only for four things: that an offer's kept rolls meet both limits, that the count of offers matches the history, that the labels differ, and that a complaint or a measurement is in the history.
 
 ## What's only tested
 - That each allowed step goes through, and that the page offers it. src/steps.tests has a manager, a technician and two customers try each step at each stage.
 - That what's typed or pasted is what reaches those rules, how ties are broken, and that a target is the whole range of the rolls that stay.
-- What the history's other lines say, such as a measurement's numbers or an offer's meters, and who is named on a note.
+- What the history's other lines say, such as a measurement's numbers, an offer's meters or a correction's totals, and who is named on a note.
 - That a measurement or correction can't replace a newer one without a warning.
 - That nothing which was meant for a deleted order reaches the next with its number. They're told apart by when each was entered.
 - That a deleted order's notes go with it, and that two customers can't have one name.
 - That races, lost replies and crashes save a thing once. The gate runs each race in only about nine orders of its tasks.
 - That the exports for staff and for accounts give nothing away. The tests don't compare timing either.
-- Accounts and roles, mail, and all that the page shows.
+- That a crash doesn't lose a mail about an answer or a deletion, a repeated request doesn't double it, and a refused one sends none.
+- That an order with a complaint isn't deleted while its customer has nobody to mail.
+- Accounts and roles, the rest of mail, and all that the page shows.
 
 ## Worth knowing
-- Managers say who works for a customer, so one could link a second account of their own and answer an offer. The history shows only that account's name, which the manager chooses, so it could be the buyer's. The proofs don't rule that out. Any admin can demote or disable another.
+- Managers say who works for a customer, so one could link a second account of their own and answer an offer. They choose that account's name, so it could be the buyer's, and an acceptance is final. The proofs don't rule that out. The history shows the address that answered, and the customer's people are mailed it.
+- A manager could also disable or unlink the real buyer first, so that only the second account is mailed an answer, or a deletion's reason. The answer's address stays in the history, but a deleted order leaves no record apart from its mail. Any admin can demote or disable another.
+- A label may end in a number, as in "Lot 7 52". So in a typed packing list, "A1 1 200" is roll "A1 1" of 200 m, and not roll A1 of 1,200 m. Only the total under the list gives that away. A pasted row is read by its cells.
+- A mail can arrive twice, if the server stops just as the relay takes it.
 - The desk loads its whole list of orders. With 5,000, that was 1 MB before compression, and took the server about 50 ms.
 
 ## The code
 Start at share/matching.stet, which picks the group, and src/order.stet. src/access.stet says who may do what, the other files in src/ export what the page calls, and the page starts in site/src/app.stet. After changing a saved type, run `stet accept`.
 
-The page uses Stet's look, data tables, dialogs, menus, toasts, tooltips and icons. It leaves two parts that might fit:
+The page uses Stet's look, data tables, dialogs, menus, toasts, tooltips and icons. It leaves three parts that might fit:
+- The dialogs' ready-made question, for accepting an offer and for deleting an order with a complaint, since it has no room for a list or a field. Both use the plain alert dialog.
 - The data table's grid, since it commits each cell, where a sheet of measurements is saved as one. Plain fields also suit a tablet.
 - The combobox, since a select is enough for a dye house's few dozen customers.
 
