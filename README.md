@@ -53,7 +53,7 @@ For what's sent (src/access.stet and src/secrecy_proofs.stet):
 - That a measurement or correction can't replace a newer one without a warning.
 - That nothing which was meant for a deleted order reaches the next with its number. They're told apart by when each was entered.
 - That a deleted order's notes go with it, and that two customers can't have one name.
-- That races, lost replies and crashes save a thing once. The gate runs each race in only about nine orders of its tasks.
+- That races, lost replies and crashes save a thing once. The gate runs each race in only five to nine orders of its tasks.
 - That the exports for staff and for accounts give nothing away. The tests don't compare timing either.
 - That a crash doesn't lose a mail about an answer or a deletion, a repeated request doesn't double it, and a refused one sends none.
 - That an order with a complaint isn't deleted while its customer has nobody to mail.
