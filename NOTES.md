@@ -9,8 +9,8 @@ None.
 | Who | Sees | Does |
 |-|-|-|
 | A customer | Their own company's orders, without the dye house's notes | Complains about an order, and accepts or disputes an offer |
-| A technician | Every order and its notes | Enters orders, logs complaints, measures rolls, writes notes, and checks rolls back in |
-| A manager | The same, and everyone's accounts | All that a technician does. Makes and withdraws offers, corrects and deletes orders, adds customers, and says who works for each |
+| A technician | Every order and its notes | Enters orders, logs complaints, measures rolls, writes notes, checks rolls back in, and measures and ships them after redyeing |
+| A manager | The same, and everyone's accounts | All that a technician does. Makes and withdraws offers, corrects and deletes orders, writes rolls off, adds customers, and says who works for each |
 | An admin | The same | All that a manager does, and gives out roles |
 | Someone who has joined, but has no company yet | No orders | Waits for a manager |
 
@@ -39,19 +39,26 @@ None.
 18. Nothing that was meant for a deleted order is saved on another that takes its number.
 
 ### Redyeing
-19. A roll that's redyed to its target is within both limits, beside the rolls that stay.
+19. A roll that's redyed to its target is within both limits, beside the rolls that the customer holds.
 
 ### Nothing behind the customer's back
 20. Nobody accepts an offer without being shown every change to its limits and packing list since the complaint or first measurement.
 21. An order with a complaint is never deleted without a reason that's sent to its customer.
 22. No mail tells anyone of another customer's order, or of the dye house's notes.
 
+### Shipping again
+23. All the rolls that a customer holds, kept or shipped again, are within the allowed distance, and no two differ by more than the allowed spread.
+24. After acceptance, each roll is in exactly one place, and the meters kept, still to come back, at the dye house, shipped, shrunk and written off add up to the meters delivered.
+25. Only a roll that's at the dye house is measured again, shipped or written off, and only one that passes is shipped.
+26. A shipment or a write-off is final, and nobody makes one on an order that has changed since it was shown.
+27. An order that was settled before the desk followed redyeing stays settled, with no rolls to redye.
+
 ## Other rules
 - A measurement is a whole number from -999 to 999. Plus is lighter than the approved shade, and minus is darker.
 - A roll that's exactly at a limit is within it.
 - If two groups keep the same meters, the one with more rolls stays, then the one that's closer to the approved shade, and then the darker one, since a light roll is easier to redye.
 - Measuring a roll again counts as a new measurement, even if the number is the same.
-- No roll is measured after the customer has accepted, since that could put a kept roll outside the limits of a deal that's already made.
+- Once the customer has accepted, only a roll at the dye house is measured, and the offer keeps its own measurement and length for it.
 - Customers see the measurements on their own orders, with who took them.
 - If someone has measured a roll since its number was typed, the save stops and names it. Saving again replaces their number.
 - Measurements that are typed but not saved stay on that device, for that account, until they're saved, canceled or discarded.
@@ -69,11 +76,21 @@ None.
 - The history line of an acceptance or a dispute shows the address of the account that gave it, beside the name. No other line shows an address, and nor does an answer from before addresses were saved.
 - Each answer is mailed to everyone who may answer for the customer, including whoever gave it. The mail has the order's and the offer's numbers, whether it was accepted or disputed, the name and address that answered, and a link.
 - Deleting an order that has a complaint needs a reason, of up to 2,000 characters and not blank, and the form says that the customer will read it. Everyone who may answer for the customer is mailed the order's number, the manager's name and the reason, and nothing else of the order. If there's nobody to mail, rule 21 refuses the deletion until there is. An order without a complaint is deleted with no reason and no mail.
-- A crash loses no mail, a repeated request doubles none, and a refused request sends none. Someone who is disabled or has left the customer by the time that a mail goes out doesn't get it. A mail about an answer or a deletion is tried until the relay takes it, however long that is.
+- A crash loses no mail, a repeated request doubles none, and a refused request sends none. Someone who is disabled or has left the customer by the time that a mail goes out doesn't get it. A mail about an answer, a deletion, a shipment or a write-off is tried until the relay takes it, however long that is.
 - A corrected packing list keeps the measurement of each roll whose label is the same. Correcting only the fabric's name or color leaves an offer standing.
 - The history line of a corrected packing list has both totals, and names each roll that was added, was removed or has another length, with its lengths. More than four are folded away. A roll with a new label counts as removed and added, and putting the rolls in another order counts as a correction. A line from before rolls were named has only the totals.
-- A returned roll's target for redyeing is the range of the rolls that stay, or the approved shade if none does.
-- An order is settled when its offer is accepted and all of its returned rolls are checked in.
+- A roll is at the dye house from its check-in until it's shipped or written off. The staff have one list of those across all orders, with each one's latest shade and length, its target, its passing range and whether it passes.
+- The customer holds the kept rolls and those that were shipped again. A returned roll's target is the range of those, or the approved shade if there are none.
+- A roll passes if it has been measured since its check-in, is within the allowed distance, and is within the allowed spread of every roll that the customer holds.
+- A redyed roll can be measured any number of times, and the latest counts. One save takes any of an order's rolls. Each measurement has a shade and a length, which starts as the roll's latest, is above zero, and is no more than was delivered. So it may be more than the last.
+- A check-in can't be undone once its roll has been measured again or written off, or on an order that rule 27 keeps settled.
+- A shipment is one or more of an order's passing rolls, no two of which differ by more than the spread, and can go while others are still to come back. One that breaks a rule is refused whole, and names a roll at fault. The app proposes the one with the most meters by latest lengths, with ties broken as for an offer, and the staff can choose another.
+- Shipments are confirmed first, and numbered from 1 within their order. Each has a delivery note that both sides can print, with the order, the customer, each roll's label, shade and length, and the total.
+- Writing off a roll needs a reason, of up to 2,000 characters and not blank, and the form says that the customer will read it and that it's final. The roll needn't have been measured again.
+- Each shipment and write-off is mailed to everyone who may answer for the customer, with its rolls, its meters, any reason and a link. It goes through even if there's nobody to mail.
+- An accepted order's page shows both sides where each returned roll is, with its latest shade and length, and rule 24's six figures. A shipped roll counts at its latest length, and what it has lost as shrunk. Any other counts at its delivered length, in a write-off's line and mail too. An order that rule 27 keeps settled only says that its rolls were checked in.
+- An accepted order is "Coming back" until every returned roll has been checked in, then "Being redyed", and settled once each is shipped or written off.
+- The labels in the drawing all face one way, and are turned if its narrowest roll has too little room.
 - Notes can't be edited or removed, except with their order.
 - Customers lists the people who may answer for each, which leaves out staff and disabled accounts. Someone who is only invited counts.
 - Two customers can't have the same name, and a person works for at most one. Names, and rolls' labels, count as the same if they differ only in case or in the size of their spaces.
