@@ -1,8 +1,11 @@
 // What the page shows of the best group. desk.tests has the sums, worked out by hand.
 import test_tabs { css }
 import server/scenarios { becomes_true }
-import ./desk { open_desk }
+import ./desk { navy_poplin, open_desk }
 import ./main { play }
+import ./measuring
+import ./order { Reading }
+import ./order_entry { Particulars }
 
 with scenarios
 
@@ -88,5 +91,27 @@ test "a roll that hasn't been measured counts neither as staying nor as coming b
     tab.type("Shade of D", "-9")
     expect tab.texts(css(".totals dd"))
       == ["40.0 m", "1 roll", "70.0 m", "1 roll", "36%", "of 110.0 m"]
+  })
+}
+
+test "the labels all face one way, and are turned if any roll is too narrow" with test_tabs {
+  play(() => {
+    desk = open_desk()
+    labels = List.filled_by(24, i => "Roll-{i + 1}")
+    packing_list = List.filled_by(24, i => "{labels[i]} {40 + 10 * (i % 4)}").join("\n")
+    _ = desk.tom.send(
+      Server.order_entry.add(Particulars { ..navy_poplin, packing_list }, "N-2", desk.alder)
+    )
+    readings = labels.map(label => Reading { label, shade: 0, times_measured: 0 })
+    desk.tom.send(Server.measuring.save(desk.id("N-2"), readings))
+    desk.measure_all()
+
+    tab = desk.tom.open_tab("/orders/N-2")
+    tab.resize(1280, 900)
+    expect tab.bounding_boxes(css(".roll b")).map(box => box.height > box.width)
+      == List.filled(24, true)
+    tab.visit("/orders/N-1")
+    expect tab.bounding_boxes(css(".roll b")).map(box => box.height > box.width)
+      == List.filled(6, false)
   })
 }

@@ -1,5 +1,5 @@
 .lineup { --plot-height: 9rem; --axis-width: 4.25rem; margin: 0 }
-.drawing { position: relative; display: flex; gap: 6px; margin-top: .5rem; padding-left: var(--axis-width) }
+.drawing { position: relative; display: flex; gap: 6px; margin-top: .5rem; padding-left: var(--axis-width); font-size: var(--font-size) }
 .drawing, .key { print-color-adjust: exact }
 
 .axis { position: absolute; inset: 0 0 auto var(--axis-width); height: var(--plot-height) }
@@ -15,13 +15,17 @@
 .plot { position: relative; height: var(--plot-height) }
 .mark { position: absolute; inset-inline: 12%; height: 4px; translate: 0 -50%; border-radius: 2px; background: var(--tone) }
 
-/* A label turns on its side where there's little room, and hides where there's none. The table has them all. */
+/* A label hides where there's no room. The table has them all. */
 .rolls { display: flex; flex: 1 }
 .roll { container-type: inline-size; flex-basis: 0; min-width: 0; overflow: hidden; text-align: center }
 .roll :global(.swatch) { display: block; width: 100%; height: 3.5rem; margin-block: .6rem .3rem; border-radius: 0 }
 .roll b, .roll small { display: block; overflow: hidden; font-size: .75rem; white-space: nowrap; text-overflow: ellipsis }
 .roll small { color: var(--muted-foreground); text-overflow: clip }
-@container (width < 1.75rem) {
+
+/* They all turn on their sides if the shortest roll gets less than 1.75rem. A query can't read a
+   variable, but its em is the container's font size, so that's set to the width that they need. */
+.frame { container: frame / inline-size; font-size: calc(1.75rem * var(--times-shortest) + var(--axis-width) + 12px) }
+@container frame (width < 1em) {
   .roll b { max-height: 4rem; margin: .2rem auto 0; line-height: 1; writing-mode: vertical-rl }
   .roll small { font-size: .65rem }
 }

@@ -12,14 +12,16 @@ pub view Lineup(rolls: List<Roll>, limits: Limits, band: Band, color: Text) {
   live lighter = @measured.filter(roll => shade_of(roll) > band.lightest)
   live scale = Scale(@measured, limits)
 
-  if @measured.is_empty() { return }
+  shortest = @measured.map(roll => roll.meters.units).min() else return
   <Totals kept={@kept} returned={band.returned(@measured)}/>
   <figure class="lineup">
-    <div class="drawing" role="img" aria-label="The rolls, from darkest to lightest">
-      <Axis scale={@scale} distance={limits.distance}/>
-      <Group rolls={@darker} is_kept={false} scale={@scale} color={color}/>
-      <Group rolls={@kept} is_kept={true} scale={@scale} color={color}/>
-      <Group rolls={@lighter} is_kept={false} scale={@scale} color={color}/>
+    <div class="frame" style.--times-shortest="{F64(total_meters(@measured).units) / F64(shortest)}">
+      <div class="drawing" role="img" aria-label="The rolls, from darkest to lightest">
+        <Axis scale={@scale} distance={limits.distance}/>
+        <Group rolls={@darker} is_kept={false} scale={@scale} color={color}/>
+        <Group rolls={@kept} is_kept={true} scale={@scale} color={color}/>
+        <Group rolls={@lighter} is_kept={false} scale={@scale} color={color}/>
+      </div>
     </div>
     <figcaption>
       <span><i class="key allowed"></i>"Allowed distance, ±{limits.distance}"</span>
