@@ -1,7 +1,10 @@
-// An order as it's saved. order_changes.stet has what can happen to one.
+// An order as it's saved. order_changes.stet has what can happen to one, and order_places.stet says
+// where its rolls are once an offer is accepted.
 part order_changes
+part order_places
 
 import calls
+import server/store
 import ../share/matching { Band, best_band }
 import ../share/rolls { Limits, Meters, Roll, Shade, are_measured, labels_differ, total_meters }
 import ./order_rules
@@ -82,7 +85,35 @@ pub data Order {
   offers_made: Int = 0,
   checked_in: List<Text> = [],  // the labels of the rolls that have come back
   history: List<Event> = [],
+
+  // Its last check-in settled it, before the desk followed redyeing. Only `upgrade` sets this.
+  was_settled_at_check_in: Bool = false,
 }
+
+pub Order is store.Row {
+  version = 2
+
+  fn upgrade(take old: OrderV1) -> Order {
+    OrderV1 { fabric, limits, rolls, complaint, offer, offers_made, checked_in, history } = take old
+    var order = Order { fabric, limits, rolls, complaint, offer, offers_made, checked_in, history }
+    order.was_settled_at_check_in = not checked_in.is_empty() and order.awaited_rolls().is_empty()
+    order
+  }
+}
+
+// An order as it was saved before the desk followed redyeing.
+data OrderV1 {
+  fabric: Fabric,
+  limits: Limits,
+  rolls: List<Roll>,
+  complaint: Message? = none,
+  offer: Offer? = none,
+  offers_made: Int = 0,
+  checked_in: List<Text> = [],
+  history: List<Event> = [],
+}
+
+pub OrderV1 is store.Row
 
 pub table Stage | for_staff: Str       | for_customer: Str {
   delivered     | "No complaint"       | "Delivered"
@@ -91,6 +122,7 @@ pub table Stage | for_staff: Str       | for_customer: Str {
   offered       | "With the customer"  | "Needs your answer"
   disputed      | "Disputed"           | "Disputed"
   returning     | "Coming back"        | "Rolls to send back"
+  redyeing      | "Being redyed"       | "Being redyed"
   settled       | "Settled"            | "Settled"
 }
 
@@ -103,7 +135,8 @@ pub fn Order.stage(self) -> Stage {
     return match offer.answer {
       :waiting => :offered
       :disputed(_) => :disputed
-      :accepted => if @awaited_rolls().is_empty() { :settled } else { :returning }
+      :accepted if not @awaited_rolls().is_empty() => :returning
+      :accepted => if @has_rolls_at_dye_house() { :redyeing } else { :settled }
     }
   }
 
@@ -148,13 +181,4 @@ spec fn changes_terms(what: Happening) -> Bool {
     :offered(_) | :withdrew(_) | :canceled(_) | :accepted(_) | :disputed(_, _) => false
     :checked_in(_) | :undid_check_in(_) => false
   }
-}
-
-// The rolls that the customer has agreed to send back.
-fn Order.agreed_returns(self) -> List<Roll> {
-  if @offer is some(offer) and offer.answer is :accepted { offer.band.returned(@rolls) } else { [] }
-}
-
-pub fn Order.awaited_rolls(self) -> List<Roll> {
-  @agreed_returns().filter(roll => not @checked_in.has(roll.label))
 }

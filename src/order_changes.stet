@@ -221,6 +221,10 @@ pub fn Order.set_back(edit self, label: Text, is_back: Bool, stamp: Stamp) {
   }
 
   if is_back == @checked_in.has(label) { return }
+  if @was_settled_at_check_in {
+    fail calls.invalid("This order was settled when its last roll came back, and stays settled.")
+  }
+
   if is_back { @checked_in.push(label) } else { @checked_in.retain(other => other != label) }
   @record(if is_back { :checked_in(label) } else { :undid_check_in(label) }, stamp)
 }

@@ -62,7 +62,7 @@ test "the desk counts the orders at each stage, and a customer is shown what to 
 
     desk.ann.send(Server.answers.dispute(desk.seen("N-4"), "No."))
     tab = desk.mia.open_tab("/")
-    expect tab.texts(css(".queue strong")) == ["0", "1", "2", "1", "0"]
+    expect tab.texts(css(".queue strong")) == ["0", "1", "2", "1", "0", "0"]
     expect tab.texts(css(".row-link")) == ["N-4", "N-5", "N-3", "N-2", "N-1"]
     tab.click(css(".queue", showing: "With the customer"))
     tab.click("N-5")

@@ -20,7 +20,7 @@ fn desk_with_returns() -> Desk {
   desk
 }
 
-test "an order is settled once its last roll is checked in" with test_tabs {
+test "an order is being redyed once its last roll is checked in" with test_tabs {
   play(() => {
     desk = desk_with_returns()
     tab = desk.tom.open_tab("/returns")
@@ -36,8 +36,12 @@ test "an order is settled once its last roll is checked in" with test_tabs {
     for label in ["A", "B", "C"] { tab.click("Roll {label}") }
     expect tab.is_visible("Back at the dye house: 3 of 4") and desk.order().stage is :returning
     tab.click("Roll F")
-    expect tab.texts(css("header .badge")) == ["Settled"]
+    expect tab.texts(css("header .badge")) == ["Being redyed"]
     expect desk.tom.send(Server.returns.awaited()).is_empty()
+    tab.visit("/")
+    expect tab.texts(css(".queue strong")) == ["0", "0", "1", "0", "0", "1"]
+    tab.click(css(".queue", showing: "Being redyed"))
+    expect tab.texts(css(".row-link")) == ["N-1"]
   })
 }
 

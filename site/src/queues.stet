@@ -3,7 +3,7 @@ import ../../src/order { Stage }
 import ../../src/orders { Summary }
 import ./words
 
-const open_stages: List<Stage> = [:measuring, :ready, :offered, :disputed, :returning]
+const open_stages: List<Stage> = [:measuring, :ready, :offered, :disputed, :returning, :redyeing]
 
 // A count of the orders at each stage. Pressing one filters the list by it.
 pub view Queues(summaries: List<Summary>, chosen: List<Text>, on.toggle: Stage) {

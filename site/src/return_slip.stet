@@ -13,7 +13,7 @@ pub view ReturnSlip(order: ShownOrder, returned: List<Roll>) {
         <input
           type="checkbox"
           checked={order.checked_in.has(roll.label)}
-          disabled={not order.allowed.has(:check_in)}
+          disabled={not order.allowed.has(:check_in) or order.stage is :settled}
           on.change={await Server.returns.set_back(order.id, roll.label, checked)}
         />
         "Roll {roll.label}"

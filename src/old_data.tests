@@ -1,0 +1,46 @@
+// The last build before redyeing saved these files. They have two orders of rolls K, A, B, C and D,
+// in which only K stays. R-1 has all four of the others checked in, and R-3 has only A.
+import test_tabs { css }
+import server/scenarios { kill, start }
+import ./account { signed_in }
+import ./desk { seen_by }
+import ./main { play_on }
+import ./returns
+import ./orders
+
+with scenarios, test_tabs
+
+const snapshot: [u8] = embed "../test/support/before_redyeing/state.0"
+const journal: [u8] = embed "../test/support/before_redyeing/state.1"
+const ending: [u8] = embed "../test/support/before_redyeing/state.end"
+
+fn play_on_old_data(scene: fn()) {
+  play_on(
+    [("data/state.0", snapshot), ("data/state.1", journal), ("data/state.end", ending)],
+    scene,
+  )
+}
+
+test "an order that was settled stays settled, and one that wasn't goes on to be redyed" {
+  play_on_old_data(() => {
+    admin = signed_in("admin")
+    expect admin.send(Server.orders.list()).map(order => order.stage) == [:settled, :returning]
+    for label in ["B", "C", "D"] {
+      admin.send(Server.returns.set_back(seen_by(admin, "R-3").value.id, label, true))
+    }
+
+    kill()
+    start([])
+    expect admin.open_tab("/").texts(css("td .badge")) == ["Being redyed", "Settled"]
+  })
+}
+
+test "a check-in on an order that was settled can't be undone" {
+  play_on_old_data(() => {
+    admin = signed_in("admin")
+    expect admin.open_tab("/orders/R-1").is_disabled("Roll A")
+    expect admin.send(Server.returns.set_back(seen_by(admin, "R-1").value.id, "A", false)) fails e
+      and e.message == "This order was settled when its last roll came back, and stays settled."
+    admin.send(Server.returns.set_back(seen_by(admin, "R-3").value.id, "A", false))
+  })
+}

@@ -1,0 +1,2 @@
+
+2779349904 21148 29 2 5217
