@@ -6,13 +6,14 @@ import ./account { joined, signed_in }
 import ./desk { first_readings, navy_poplin, open_desk, seen_by, usual_shades }
 import ./main { play }
 import ./measuring
-import ./order { OrderId, OrderNumber }
+import ./order { OrderId, OrderNumber, RedyedReading }
 import ./people { invited }
 import ./order_entry
 import ./companies
 import ./offers
 import ./notes
 import ./answers
+import ./redyeing
 import ./returns
 import ./complaints
 
@@ -82,6 +83,7 @@ fn try_writes(outsider: TestClient, number: OrderNumber) {
   id = OrderId { number, entered: Clock.now() }
   _ = outsider.post_call(Server.order_entry.correct(id, Edit.of(navy_poplin, navy_poplin)))
   _ = outsider.post_call(Server.complaints.add(id, "It's patchy."))
+  _ = outsider.post_call(Server.redyeing.measure(id, []))
 }
 
 // List what a lower role may use after `except`, so that a route that's added later is refused too.
@@ -108,7 +110,7 @@ fn set_up_users(name: Str) -> Customer {
     staff: [copy admin, copy manager, copy technician],  // They may see every customer's data.
     staff_only: [
       "/_calls/people/*", "/_calls/companies/*", "/_calls/order_entry/*", "/_calls/measuring/*",
-      "/_calls/offers/*", "/_calls/notes/*", "/_calls/returns/set_back",
+      "/_calls/offers/*", "/_calls/notes/*", "/_calls/returns/set_back", "/_calls/redyeing/*",
     ],
     refused: [
       (signed_out, "/_calls/account/me"),
@@ -141,6 +143,12 @@ fn add_orders(name: Str, company_id: Str, manager: TestClient, buyer: TestClient
   }
 
   buyer.send(Server.answers.accept(seen_by(buyer, accepted)))
-  manager.send(Server.returns.set_back(seen_by(manager, accepted).value.id, "A", true))
+  for (label, is_back) in [("A", true), ("B", true), ("B", false)] {
+    manager.send(Server.returns.set_back(seen_by(manager, accepted).value.id, label, is_back))
+  }
+
+  manager.send(Server.redyeing.measure(seen_by(manager, accepted).value.id, [
+    RedyedReading { label: "A", shade: 3, meters: 39, times_measured: 1 },
+  ]))
   manager.send(Server.order_entry.delete(seen_by(manager, mistaken)))
 }

@@ -1,12 +1,13 @@
-// An order as it's saved. order_changes.stet has what can happen to one, and order_places.stet says
-// where its rolls are once an offer is accepted.
+// An order as it's saved. order_changes.stet has what can happen to one. Once an offer is accepted,
+// order_places.stet says where its rolls are, and order_redyeing.stet has what's done with them.
 part order_changes
 part order_places
+part order_redyeing
 
 import calls
 import server/store
 import ../share/matching { Band, best_band }
-import ../share/rolls { Limits, Meters, Roll, Shade, are_measured, labels_differ, total_meters }
+import ../share/rolls { Length, Limits, Meters, Roll, Shade, are_measured, labels_differ, total_meters }
 import ./order_rules
 
 // It's part of the order's address, so it starts with a letter or a digit.
@@ -41,6 +42,12 @@ pub data Stamp { by: Text, at: Moment }
 // replace a newer measurement.
 pub data Reading { label: Text, shade: Shade, times_measured: Int }
 
+// The same for a roll that has been redyed, which may have shrunk.
+pub data RedyedReading { label: Text, shade: Shade, meters: Length, times_measured: Int }
+
+// A redyed roll's latest measurement. The count includes those from before the offer.
+pub data Redyed { shade: Shade, meters: Length, times_measured: Int }
+
 pub type Answer = waiting | disputed(Message) | accepted
 
 // The rolls in `band` stay, and the rest come back. An order's offers are numbered from 1.
@@ -71,6 +78,7 @@ pub type Happening =
   | disputed(offer: Int, reason: Message)
   | checked_in(label: Text)
   | undid_check_in(label: Text)
+  | measured_redyed(List<RedyedReading>)
 
 // `address` is that of the account which accepted or disputed an offer. No other line has one, and
 // nor does an answer from before addresses were saved.
@@ -85,6 +93,9 @@ pub data Order {
   offers_made: Int = 0,
   checked_in: List<Text> = [],  // the labels of the rolls that have come back
   history: List<Event> = [],
+
+  // By label. These are kept apart from `rolls`, which stay as they were in the accepted offer.
+  redyed: Map<Text, Redyed> = Map(),
 
   // Its last check-in settled it, before the desk followed redyeing. Only `upgrade` sets this.
   was_settled_at_check_in: Bool = false,
@@ -179,6 +190,6 @@ spec fn changes_terms(what: Happening) -> Bool {
     :changed_limits(_, _) | :changed_rolls(_, _) | :corrected_rolls(_, _, _) => true
     :entered | :complained(_) | :measured(_) | :changed_fabric => false
     :offered(_) | :withdrew(_) | :canceled(_) | :accepted(_) | :disputed(_, _) => false
-    :checked_in(_) | :undid_check_in(_) => false
+    :checked_in(_) | :undid_check_in(_) | :measured_redyed(_) => false
   }
 }

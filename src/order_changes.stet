@@ -225,6 +225,10 @@ pub fn Order.set_back(edit self, label: Text, is_back: Bool, stamp: Stamp) {
     fail calls.invalid("This order was settled when its last roll came back, and stays settled.")
   }
 
+  if @redyed.has(label) {
+    fail calls.invalid("Roll {label} has been measured again, so its check-in stands.")
+  }
+
   if is_back { @checked_in.push(label) } else { @checked_in.retain(other => other != label) }
   @record(if is_back { :checked_in(label) } else { :undid_check_in(label) }, stamp)
 }

@@ -1,15 +1,66 @@
-// Where each of an order's rolls is once an offer is accepted.
+// Where each of an order's rolls is once an offer is accepted, and what a redyed one has to match.
 part of order
 
-// The rolls that the customer has agreed to send back.
-fn Order.agreed_returns(self) -> List<Roll> {
-  if @offer is some(offer) and offer.answer is :accepted { offer.band.returned(@rolls) } else { [] }
+// `checked_in` is only for an order that was settled by its check-ins.
+pub type Place = kept | awaited | at_dye_house | checked_in
+
+// Whether the customer has agreed to send this roll back.
+fn Order.takes_back(self, roll: Roll) -> Bool {
+  @offer is some(offer) and offer.answer is :accepted and not offer.band.holds(roll)
 }
+
+pub fn Order.agreed_returns(self) -> List<Roll> { @rolls.filter(roll => @takes_back(roll)) }
 
 pub fn Order.awaited_rolls(self) -> List<Roll> {
   @agreed_returns().filter(roll => not @checked_in.has(roll.label))
 }
 
-fn Order.has_rolls_at_dye_house(self) -> Bool {
+pub fn Order.place_of(self, roll: Roll) -> Place {
+  if not @takes_back(roll) { return :kept }
+  if not @checked_in.has(roll.label) { return :awaited }
+  if @was_settled_at_check_in { :checked_in } else { :at_dye_house }
+}
+
+pub fn Order.has_rolls_at_dye_house(self) -> Bool {
   not @was_settled_at_check_in and not @checked_in.is_empty()
+}
+
+// The roll with its latest shade and length.
+pub fn Order.latest(self, roll: Roll) -> Roll {
+  if not @takes_back(roll) { return roll }
+  Redyed { shade, meters, times_measured } = @redyed.get(roll.label) else return roll
+  Roll { label: roll.label, meters, shade, times_measured }
+}
+
+// The shades of the rolls that the customer holds.
+fn Order.held_shades(self) -> List<Shade> {
+  @rolls.filter(roll => @place_of(roll) is :kept).filter_map(roll => @latest(roll).shade)
+}
+
+// A redyed roll has to match those, which may all be some way from the approved shade. If there are
+// none, it's the approved shade itself.
+pub fn Order.target(self) -> Band {
+  shades = @held_shades()
+  Band { darkest: shades.min() else 0, lightest: shades.max() else 0 }
+}
+
+// The shades at which a redyed roll may go to the customer.
+pub fn Order.passing_range(self) -> Band {
+  Limits { distance, spread } = @limits
+  shades = @held_shades()
+  (some(darkest), some(lightest)) = (shades.min(), shades.max())
+    else return Band { darkest: -distance, lightest: distance }
+  Band { darkest: max(-distance, lightest - spread), lightest: min(distance, darkest + spread) }
+}
+
+pub table Finding | label: Str {
+  unmeasured | "Not measured yet"
+  passes | "Passes"
+  off_shade | "Doesn't pass"
+}
+
+// For a roll at the dye house. The caller passes `passing_range`, which takes a look at every roll.
+pub fn Order.finding(self, roll: Roll, passing_range: Band) -> Finding {
+  if not @redyed.has(roll.label) { return :unmeasured }
+  if passing_range.holds(@latest(roll)) { :passes } else { :off_shade }
 }

@@ -1,16 +1,13 @@
 // The rolls that customers have agreed to send back, and checking each in as it arrives.
 import fields
 import server/backend { Staff, Tx, User }
+import ../share/matching { Band }
 import ../share/rolls { Limits, Meters }
 import ./access { Found }
 import ./companies
 import ./order { Fabric, Order, OrderId }
 import ./order_rules
 import ./state { State }
-
-// The shades of the rolls that stay. A redyed roll has to match those, which may all be some way
-// from the approved shade. If none stays, it's the approved shade itself.
-pub data Target { darkest: Int, lightest: Int }
 
 pub data AwaitedRoll {
   order_id: OrderId,
@@ -20,7 +17,7 @@ pub data AwaitedRoll {
   label: Text,
   meters: Meters,
   shade: Int?,
-  target: Target,
+  target: Band,
 }
 
 pub AwaitedRoll is fields.Fields
@@ -48,8 +45,10 @@ fn awaited_from(found: Found, customer: Str) -> List<AwaitedRoll> {
     every line in result { is_safe_for(line.target, found.order) }
   }
 
-  target = target_for(found.order)
-  found.order.awaited_rolls().map(roll => AwaitedRoll {
+  rolls = found.order.awaited_rolls()
+  if rolls.is_empty() { return [] }
+  target = found.order.target()
+  rolls.map(roll => AwaitedRoll {
     order_id: found.order.id(found.number),
     number: found.number,
     customer,
@@ -63,7 +62,7 @@ fn awaited_from(found: Found, customer: Str) -> List<AwaitedRoll> {
 
 // A roll that's redyed to any shade in the target is within the allowed distance. It's within the
 // allowed spread of each roll that stays, and of any other that's redyed.
-spec fn is_safe_for(target: Target, saved: Order) -> Bool {
+spec fn is_safe_for(target: Band, saved: Order) -> Bool {
   Limits { distance, spread } = saved.limits
   0 <= target.lightest - target.darkest <= spread
     and every redyed in target.darkest..=target.lightest {
@@ -73,12 +72,6 @@ spec fn is_safe_for(target: Target, saved: Order) -> Bool {
         }
       }
     }
-}
-
-fn target_for(saved: Order) -> Target {
-  kept = saved.offer.map(offer => offer.band.kept(saved.rolls)) else []
-  shades = kept.filter_map(roll => roll.shade)
-  Target { darkest: shades.min() else 0, lightest: shades.max() else 0 }
 }
 
 export mutation set_back(

@@ -14,6 +14,7 @@ import ./offers
 import ./order_entry
 import ./orders
 import ./people
+import ./redyeing
 import ./reset
 import ./returns
 import ./state { database }
@@ -37,6 +38,7 @@ pub fn add(edit router: backend.Router) {
   order_entry.add_routes(edit router)
   orders.add_routes(edit router)
   people.add_routes(edit router)
+  redyeing.add_routes(edit router)
   reset.add_routes(edit router)
   returns.add_routes(edit router)
   backend.add_sign_out(edit router, database)

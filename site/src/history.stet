@@ -1,7 +1,7 @@
 // What has happened to an order, newest first.
 import locale
 import ../../share/rolls { Limits }
-import ../../src/order { Happening, OfferRecord, Reading, RollChange }
+import ../../src/order { Happening, OfferRecord, Reading, RedyedReading, RollChange }
 import ../../src/orders { HistoryLine }
 import ./words
 
@@ -19,6 +19,9 @@ pub view History(lines: List<HistoryLine>) {
         }
         if line.what is :measured(readings) and readings.size > most_listed {
           <details><summary>"Each measurement"</summary>{listed(readings)}</details>
+        }
+        if line.what is :measured_redyed(readings) and readings.size > most_listed {
+          <details><summary>"Each measurement"</summary>{with_lengths(readings)}</details>
         }
         if line.what is :corrected_rolls(_, _, changes) {
           if changes.size > most_listed {
@@ -95,11 +98,17 @@ fn describe(what: Happening) -> Text {
     :undid_check_in(label) => "Marked roll {label} as not back after all."
     :measured(readings) if readings.size > most_listed => "Measured {readings.size} rolls."
     :measured(readings) => "Measured {listed(readings)}."
+    :measured_redyed(readings) if readings.size > most_listed => "Measured {readings.size} rolls after redyeing."
+    :measured_redyed(readings) => "Measured {with_lengths(readings)} after redyeing."
   }
 }
 
 fn listed(readings: [Reading]) -> Text {
   readings.map(reading => "{reading.label} at {words.signed(reading.shade)}").join(", ")
+}
+
+fn with_lengths(readings: [RedyedReading]) -> Text {
+  readings.map(it => "{it.label} at {words.signed(it.shade)} ({words.meters(it.meters)})").join(", ")
 }
 
 fn in_words(limits: Limits) -> Text { "±{limits.distance} with a spread of {limits.spread}" }

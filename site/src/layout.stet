@@ -45,6 +45,11 @@ pub view Shell(children: view()) in Layout {
         <a href="/returns" aria-current={if @section == "returns" { "page" }}>
           <Icon name={icons.truck}/>"Returns"
         </a>
+        if @me.is_staff {
+          <a href="/redyeing" aria-current={if @section == "redyeing" { "page" }}>
+            <Icon name={icons.droplets}/>"Redyeing"
+          </a>
+        }
         if @me.is_manager {
           <a href="/customers" aria-current={if @section == "customers" { "page" }}>
             <Icon name={icons.factory}/>"Customers"

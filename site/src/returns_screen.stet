@@ -1,10 +1,10 @@
-// The rolls that are on their way back. It's the dye house's list for redyeing, and the customer's
-// for packing.
+// The rolls that are on their way back. It's the dye house's list for checking in, and the
+// customer's for packing.
 import extra/data_table
 import widgets/toasts
 import ../../src/account
 import ../../src/order { OrderId }
-import ../../src/returns { AwaitedRoll, Target }
+import ../../src/returns { AwaitedRoll }
 import ./layout { Shell }
 import ./orders_screen { OrderLink }
 import ./roll_table { ShadeCell }
@@ -51,7 +51,7 @@ view AwaitedTable(awaited: List<AwaitedRoll>, is_staff: Bool) {
         "label" => <strong>{roll.label}</strong>
         "meters" => "{words.meters(roll.meters)}"
         "shade" => <ShadeCell shade={roll.shade} color={roll.fabric.color}/>
-        "redye_to" => <span class="target">{in_words(roll.target)}</span>
+        "redye_to" => <span class="target">{words.range(roll.target)}</span>
         "actions" => {
           <button
             class="small"
@@ -65,11 +65,6 @@ view AwaitedTable(awaited: List<AwaitedRoll>, is_staff: Bool) {
       }
     }
   </data_table.DataTable>
-}
-
-fn in_words(target: Target) -> Text {
-  (from, to) = (words.signed(target.darkest), words.signed(target.lightest))
-  if from == to { from } else { "{from} to {to}" }
 }
 
 // This isn't in a view, since the row goes as soon as it's saved, and Undo has to outlive that.

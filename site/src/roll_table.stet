@@ -5,6 +5,7 @@ import ../../share/matching { Band }
 import ../../share/packing_list { max_rolls }
 import ../../share/rolls { Limits, Meters, Roll }
 import ../../share/verdict { Verdict }
+import ../../src/order { Finding }
 import ../../src/orders { ShownOrder }
 import ./swatch { Swatch }
 import ./words
@@ -51,6 +52,10 @@ pub view ShadeCell(shade: Int?, color: Text) {
   } else {
     <span class="muted">"–"</span>
   }
+}
+
+pub view FindingBadge(finding: Finding) {
+  <span class="badge finding" class.success={finding is :passes} class.warning={finding is :off_shade}>{finding.label}</span>
 }
 
 view VerdictCell(judged: Verdict?) {

@@ -1,5 +1,6 @@
 // How figures are written on every screen.
 import locale
+import ../../share/matching { Band }
 import ../../share/rolls { Meters, Roll, total_meters }
 
 // The space doesn't break, so the unit stays with its number.
@@ -12,6 +13,12 @@ pub fn rolls_and_meters(group: [Roll]) -> Text {
 // A measurement always has its sign.
 pub fn signed(shade: Int) -> Text {
   if shade > 0 { "+{shade}" } else if shade < 0 { "−{-shade}" } else { "0" }
+}
+
+// As in "−1 to +3".
+pub fn range(band: Band) -> Text {
+  (from, to) = (signed(band.darkest), signed(band.lightest))
+  if from == to { from } else { "{from} to {to}" }
 }
 
 // As in "rolls A, B, and F".

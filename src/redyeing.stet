@@ -1,0 +1,58 @@
+// The rolls that are at the dye house, which the staff measure once they're redyed.
+import fields
+import server/backend { Staff, Tx, User }
+import ../share/matching { Band }
+import ../share/rolls { Meters }
+import ./access { Found }
+import ./companies
+import ./order { Fabric, Finding, OrderId, RedyedReading }
+import ./state { State }
+
+// Its length and its shade are the latest.
+pub data RollToRedye {
+  number: Text,
+  customer: Text,
+  fabric: Fabric,
+  label: Text,
+  meters: Meters,
+  shade: Int?,
+  target: Band,
+  passing_range: Band,
+  finding: Finding,
+}
+
+pub RollToRedye is fields.Fields
+
+export query list(staff: Staff, db: State) -> List<RollToRedye> {
+  access.visible_orders(db, access.viewer(db, User.of_staff(staff)))
+    .flat_map(found => rolls_to_redye(db, found))
+}
+
+fn rolls_to_redye(db: State, found: Found) -> List<RollToRedye> {
+  Found { number, company_id, order: saved } = found
+  if not saved.has_rolls_at_dye_house() { return [] }
+  (target, passing_range) = (saved.target(), saved.passing_range())
+  saved.rolls.filter(roll => saved.place_of(roll) is :at_dye_house).map(roll => RollToRedye {
+    number,
+    customer: companies.name_of(db, company_id),
+    fabric: saved.fabric,
+    label: roll.label,
+    meters: saved.latest(roll).meters,
+    shade: saved.latest(roll).shade,
+    target,
+    passing_range,
+    finding: saved.finding(roll, passing_range),
+  })
+}
+
+export mutation measure(
+  _: Staff,
+  edit db: State,
+  edit tx: Tx,
+  id: OrderId,
+  readings: List<RedyedReading>,
+) {
+  access.change_order(edit db, tx, id, :measure, (order, stamp) => {
+    order.measure_redyed(readings, stamp)
+  })
+}
