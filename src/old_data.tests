@@ -40,7 +40,9 @@ test "an order that was settled stays settled, and one that wasn't goes on to be
 test "a check-in on an order that was settled can't be undone" {
   play_on_old_data(() => {
     admin = signed_in("admin")
-    expect admin.open_tab("/orders/R-1").is_disabled("Roll A")
+    tab = admin.open_tab("/orders/R-1")
+    expect tab.texts(css(".place")) == ["Checked in", "Checked in", "Checked in", "Checked in"]
+    expect tab.is_disabled("Roll A")
     expect admin.send(Server.returns.set_back(seen_by(admin, "R-1").value.id, "A", false)) fails e
       and e.message == "This order was settled when its last roll came back, and stays settled."
     admin.send(Server.returns.set_back(seen_by(admin, "R-3").value.id, "A", false))

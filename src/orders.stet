@@ -1,11 +1,12 @@
 // What the page shows of orders.
 import fields
 import server/backend { User }
+import ../share/matching { Band }
 import ../share/rolls { Limits, Meters, Roll, total_meters }
 import ./access { Action, Found }
 import ./account
 import ./companies
-import ./order { Event, Fabric, Happening, Offer, Order, OrderId, Stage }
+import ./order { Event, Fabric, Finding, Happening, Offer, Order, OrderId, Place, Stage }
 import ./state { State }
 
 pub data Summary {
@@ -36,6 +37,39 @@ pub fn Version.new(number: Str, saved: Order) -> Version {
   Version { id: saved.id(number), events: saved.history.size, updated: saved.updated() }
 }
 
+// A roll that the accepted offer takes back. Its length, its shade and its count are the latest.
+pub data ReturnedRoll {
+  key label: Text,
+  delivered: Meters,
+  meters: Meters,
+  shade: Int?,
+  times_measured: Int,
+  place: Place,
+  finding: Finding?,  // There's none unless it's at the dye house.
+}
+
+pub ReturnedRoll is fields.Fields
+
+pub data Returns { rolls: List<ReturnedRoll>, target: Band, passing_range: Band }
+
+fn Returns.new(saved: Order) -> Returns {
+  passing_range = saved.passing_range()
+  rolls = saved.agreed_returns().map(roll => {
+    (latest, place) = (saved.latest(roll), saved.place_of(roll))
+    ReturnedRoll {
+      label: roll.label,
+      delivered: roll.meters,
+      meters: latest.meters,
+      shade: latest.shade,
+      times_measured: latest.times_measured,
+      place,
+      finding: if place is :at_dye_house { saved.finding(roll, passing_range) } else { none },
+    }
+  })
+
+  Returns { rolls, target: saved.target(), passing_range }
+}
+
 pub data ShownOrder {
   id: OrderId,
   number: Text,
@@ -50,6 +84,7 @@ pub data ShownOrder {
   offers_made: Int,
   is_accepted: Bool,
   checked_in: List<Text>,
+  returns: Returns?,  // There's none until an offer is accepted.
   allowed: List<Action>,
   history: List<HistoryLine>,
   changed_terms: List<HistoryLine>,
@@ -90,6 +125,7 @@ export query one(user: User, db: State, number: Text) -> ShownOrder {
     offers_made: saved.offers_made,
     is_accepted: saved.is_accepted(),
     checked_in: saved.checked_in,
+    returns: if saved.is_accepted() { Returns(saved) } else { none },
     allowed: access.allowed_actions(asker),
     history: saved.history.map(event => HistoryLine(db, event)),
     changed_terms: saved.changed_terms().map(event => HistoryLine(db, event)),

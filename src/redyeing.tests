@@ -83,6 +83,27 @@ test "a check-in can't be undone once its roll has been measured again" {
   })
 }
 
+test "both sides see where each returned roll is, with its latest measurement" with test_tabs {
+  play(() => {
+    desk = desk_with_r1()
+    check_in(desk, ["A", "B"])
+    measure(desk, [("A", 1, 39.5)])
+    for reader in [copy desk.ann, copy desk.tom] {
+      tab = reader.open_tab("/orders/R-1")
+      expect tab.texts(css(".returned td")).chunks(4).map(row => row.join(" | ")) == [
+        "A | 39.5 m | +1 | At the dye house Passes",
+        "B | 42.5 m | −4 | At the dye house Not measured yet",
+        "C | 38.0 m | +5 | Still to come back",
+        "D | 50.0 m | +6 | Still to come back",
+      ]
+      expect tab.texts(css(".aim")) == ["The target is +1, and the passing range is −1 to +3."]
+    }
+
+    ours = desk.tom.open_tab("/orders/R-1")
+    expect ["A", "B", "C"].map(label => ours.is_disabled("Roll {label}")) == [true, false, false]
+  })
+}
+
 test "two people can measure different redyed rolls at once, but not the same one" {
   play(() => {
     desk = desk_with_r1()

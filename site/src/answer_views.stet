@@ -16,8 +16,8 @@ pub view StandingOffer(order: ShownOrder, offer: Offer) {
   if not offer.message.is_blank() { <Quote source="The dye house" text={offer.message}/> }
   if offer.answer is :disputed(reason) { <Quote source={order.customer} text={reason}/> }
 
-  if offer.answer is :accepted {
-    <ReturnSlip order={order} returned={offer.band.returned(order.rolls)}/>
+  if order.returns is some(returns) {
+    <ReturnSlip order={order} returned={returns.rolls}/>
   } else if @is_customer {
     <AnswerButtons order={order} offer={offer}/>
   } else if offer.answer is :waiting {

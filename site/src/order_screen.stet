@@ -7,6 +7,7 @@ import ./layout { Shell }
 import ./lineup { Lineup }
 import ./next_step { NextStep }
 import ./notes_panel { NotesPanel }
+import ./returned_rolls { ReturnedRolls }
 import ./roll_table { RollTable }
 import ./stage_badge { StageBadge }
 import ./swatch { Swatch }
@@ -25,6 +26,10 @@ view OrderScreen(number: Text) at "/orders/{number}" in Shell {
   <div class="order-columns">
     <div class="stack">
       <NextStep order={@order} is_staff={@me.is_staff}/>
+      if @order.returns is some(returns) {
+        <ReturnedRolls order={@order} returns={returns}/>
+        if not returns.rolls.is_empty() { <h2>"As accepted in offer {@order.offers_made}"</h2> }
+      }
       if @band is some(band) {
         <Lineup
           rolls={@order.rolls}

@@ -1,10 +1,9 @@
 // The rolls of an accepted offer, which the staff tick off as they arrive.
 import icons { Icon }
-import ../../share/rolls { Roll }
-import ../../src/orders { ShownOrder }
+import ../../src/orders { ReturnedRoll, ShownOrder }
 import ../../src/returns
 
-pub view ReturnSlip(order: ShownOrder, returned: List<Roll>) {
+pub view ReturnSlip(order: ShownOrder, returned: List<ReturnedRoll>) {
   if returned.is_empty() { return }
   <fieldset class="return-slip">
     <legend>"Back at the dye house: {order.checked_in.size} of {returned.size}"</legend>
@@ -13,7 +12,7 @@ pub view ReturnSlip(order: ShownOrder, returned: List<Roll>) {
         <input
           type="checkbox"
           checked={order.checked_in.has(roll.label)}
-          disabled={not order.allowed.has(:check_in) or order.stage is :settled}
+          disabled={not order.allowed.has(:check_in) or is_check_in_final(roll)}
           on.change={await Server.returns.set_back(order.id, roll.label, checked)}
         />
         "Roll {roll.label}"
@@ -23,4 +22,8 @@ pub view ReturnSlip(order: ShownOrder, returned: List<Roll>) {
   <div class="row">
     <button on.click={Window.print()}><Icon name={icons.printer}/>"Print a return slip"</button>
   </div>
+}
+
+fn is_check_in_final(roll: ReturnedRoll) -> Bool {
+  roll.place is not :awaited and roll.finding is not some(:unmeasured)
 }
