@@ -76,7 +76,7 @@ fn columns_of(line: Str) -> (Text, Text) {
 }
 
 // A comma may stand for the point. "1,200" could mean 1200 or 1.2, so it's refused, as is "1.200".
-fn read_length(word: Str) -> Length? {
+pub fn read_length(word: Str) -> Length? {
   number = word.replace(",", ".")
   if not number.bytes.all(c => c is '0'..='9' | '.') { return none }
   if number.cut('.').1 is some(decimals) and decimals.size > 2 { return none }

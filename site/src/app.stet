@@ -10,6 +10,7 @@ import ./order_forms
 import ./order_screen
 import ./orders_screen
 import ./people_screen
+import ./redyed_screen
 import ./redyeing_screen
 import ./reset_screens
 import ./returns_screen

@@ -172,7 +172,7 @@ fn times_measured(saved: [Roll], label: Str) -> Int {
 }
 
 // Takes the minus sign that the page itself writes, as well as a hyphen.
-fn read_shade(text: Str) -> Shade? { Shade.of(try text.trim().replace("−", "-").to_int()) }
+pub fn read_shade(text: Str) -> Shade? { Shade.of(try text.trim().replace("−", "-").to_int()) }
 
 fn with_typed_shade(roll: Roll, entries: Map<Text, Entry>) -> Roll {
   shade = read_shade(entries.get(roll.label)?.typed else "") else return roll
