@@ -68,15 +68,15 @@ pub fn visible_numbers(db: State, asker: Viewer) -> List<Text> {
   db.orders.all_with_key(it => it.company, company_id).keys()
 }
 
-pub type Action = complain | measure | offer | answer | note | correct | check_in
+pub type Action = complain | measure | offer | answer | note | correct | check_in | ship
 
 // Who may do what to an order that they can see.
 table may(role: Role, action: Action) -> Bool {
-  _                                 | :complain                      => true
-  :customer                         | :answer                        => true
-  :technician or :manager or :admin | :measure or :note or :check_in => true
-  :manager or :admin                | :offer or :correct             => true
-  _                                 | _                              => false
+  _                                 | :complain                               => true
+  :customer                         | :answer                                 => true
+  :technician or :manager or :admin | :measure or :note or :check_in or :ship => true
+  :manager or :admin                | :offer or :correct                      => true
+  _                                 | _                                       => false
 }
 
 table refusal(action: Action) -> Str {
@@ -85,6 +85,7 @@ table refusal(action: Action) -> Str {
   :measure  => "Only the dye house can measure a roll."
   :note     => "Only the dye house keeps notes."
   :check_in => "Only the dye house can check a roll in."
+  :ship     => "Only the dye house can ship a roll."
   :offer    => "Only a manager can make or withdraw an offer."
   :correct  => "Only a manager can correct or delete an order."
 }

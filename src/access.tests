@@ -1,4 +1,4 @@
-import calls { Edit }
+import calls { Edit, Seen }
 import server/access_test { Customer }
 import server/scenarios { TestClient, anonymous }
 import server/two_worlds
@@ -7,6 +7,7 @@ import ./desk { first_readings, navy_poplin, open_desk, seen_by, usual_shades }
 import ./main { play }
 import ./measuring
 import ./order { OrderId, OrderNumber, RedyedReading }
+import ./orders { Version }
 import ./people { invited }
 import ./order_entry
 import ./companies
@@ -67,8 +68,8 @@ test "a customer can't tell that there's a note on their order" with scenarios {
       outsiders: [desk.ann, desk.bo],
       () => desk.tom.post_call(Server.notes.add(desk.id(), "Jet 3 ran cold.")),
     )
-    try_writes(desk.ann, "N-1")
     for customer in [copy desk.bo, copy desk.ann] {
+      try_writes(customer, "N-1")
       _ = customer.post_call(Server.complaints.add(desk.id(), "It's patchy."))
       _ = customer.post_call(Server.answers.dispute(desk.seen(), "No."))
     }
@@ -84,6 +85,8 @@ fn try_writes(outsider: TestClient, number: OrderNumber) {
   _ = outsider.post_call(Server.order_entry.correct(id, Edit.of(navy_poplin, navy_poplin)))
   _ = outsider.post_call(Server.complaints.add(id, "It's patchy."))
   _ = outsider.post_call(Server.redyeing.measure(id, []))
+  seen = Seen.of(Version { id, events: 1, updated: id.entered })
+  _ = outsider.post_call(Server.redyeing.ship(seen, ["A"]))
 }
 
 // List what a lower role may use after `except`, so that a route that's added later is refused too.
@@ -150,5 +153,6 @@ fn add_orders(name: Str, company_id: Str, manager: TestClient, buyer: TestClient
   manager.send(Server.redyeing.measure(seen_by(manager, accepted).value.id, [
     RedyedReading { label: "A", shade: 3, meters: 39, times_measured: 1 },
   ]))
+  manager.send(Server.redyeing.ship(seen_by(manager, accepted), ["A"]))
   manager.send(Server.order_entry.delete(seen_by(manager, mistaken)))
 }

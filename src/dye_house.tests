@@ -43,6 +43,10 @@ pub fn measure(desk: Desk, taken: [(Str, Shade, Length)], number: Str = "R-1") {
   desk.mia.send(Server.redyeing.measure(order.id, readings))
 }
 
+pub fn ship(desk: Desk, labels: List<Text>, number: Str = "R-1") {
+  desk.tom.send(Server.redyeing.ship(desk.seen(number), labels))
+}
+
 // The labels of the rolls that pass, in every order.
 pub fn passing(desk: Desk) -> List<Text> {
   desk.tom.send(Server.redyeing.list()).filter(roll => roll.finding is :passes).map(roll => roll.label)

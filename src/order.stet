@@ -48,6 +48,9 @@ pub data RedyedReading { label: Text, shade: Shade, meters: Length, times_measur
 // A redyed roll's latest measurement. The count includes those from before the offer.
 pub data Redyed { shade: Shade, meters: Length, times_measured: Int }
 
+// How a roll left the dye house. An order's shipments are numbered from 1.
+pub type Departure = shipped(shipment: Int)
+
 pub type Answer = waiting | disputed(Message) | accepted
 
 // The rolls in `band` stay, and the rest come back. An order's offers are numbered from 1.
@@ -79,6 +82,7 @@ pub type Happening =
   | checked_in(label: Text)
   | undid_check_in(label: Text)
   | measured_redyed(List<RedyedReading>)
+  | shipped(shipment: Int, rolls: List<Roll>)  // with their latest shades and lengths
 
 // `address` is that of the account which accepted or disputed an offer. No other line has one, and
 // nor does an answer from before addresses were saved.
@@ -96,6 +100,8 @@ pub data Order {
 
   // By label. These are kept apart from `rolls`, which stay as they were in the accepted offer.
   redyed: Map<Text, Redyed> = Map(),
+  departed: Map<Text, Departure> = Map(),
+  shipments_made: Int = 0,
 
   // Its last check-in settled it, before the desk followed redyeing. Only `upgrade` sets this.
   was_settled_at_check_in: Bool = false,
@@ -190,6 +196,7 @@ spec fn changes_terms(what: Happening) -> Bool {
     :changed_limits(_, _) | :changed_rolls(_, _) | :corrected_rolls(_, _, _) => true
     :entered | :complained(_) | :measured(_) | :changed_fabric => false
     :offered(_) | :withdrew(_) | :canceled(_) | :accepted(_) | :disputed(_, _) => false
-    :checked_in(_) | :undid_check_in(_) | :measured_redyed(_) => false
+    :checked_in(_) | :undid_check_in(_) => false
+    :measured_redyed(_) | :shipped(_, _) => false
   }
 }

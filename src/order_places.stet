@@ -2,7 +2,7 @@
 part of order
 
 // `checked_in` is only for an order that was settled by its check-ins.
-pub type Place = kept | awaited | at_dye_house | checked_in
+pub type Place = kept | awaited | at_dye_house | shipped(shipment: Int) | checked_in
 
 // Whether the customer has agreed to send this roll back.
 fn Order.takes_back(self, roll: Roll) -> Bool {
@@ -17,12 +17,13 @@ pub fn Order.awaited_rolls(self) -> List<Roll> {
 
 pub fn Order.place_of(self, roll: Roll) -> Place {
   if not @takes_back(roll) { return :kept }
+  if @departed.get(roll.label) is some(:shipped(shipment)) { return :shipped(shipment) }
   if not @checked_in.has(roll.label) { return :awaited }
   if @was_settled_at_check_in { :checked_in } else { :at_dye_house }
 }
 
 pub fn Order.has_rolls_at_dye_house(self) -> Bool {
-  not @was_settled_at_check_in and not @checked_in.is_empty()
+  not @was_settled_at_check_in and @checked_in.any(label => not @departed.has(label))
 }
 
 // The roll with its latest shade and length.
@@ -34,7 +35,7 @@ pub fn Order.latest(self, roll: Roll) -> Roll {
 
 // The shades of the rolls that the customer holds.
 fn Order.held_shades(self) -> List<Shade> {
-  @rolls.filter(roll => @place_of(roll) is :kept).filter_map(roll => @latest(roll).shade)
+  @rolls.filter(roll => @place_of(roll) is :kept | :shipped(_)).filter_map(roll => @latest(roll).shade)
 }
 
 // A redyed roll has to match those, which may all be some way from the approved shade. If there are
@@ -63,4 +64,16 @@ pub table Finding | label: Str {
 pub fn Order.finding(self, roll: Roll, passing_range: Band) -> Finding {
   if not @redyed.has(roll.label) { return :unmeasured }
   if passing_range.holds(@latest(roll)) { :passes } else { :off_shade }
+}
+
+// The allowed shipment with the most meters. It's empty if no roll passes.
+pub fn Order.proposed_shipment(self) -> List<Roll> {
+  passing = @passing_rolls()
+  best_band(passing, @limits).kept(passing)
+}
+
+// With their latest shades and lengths.
+fn Order.passing_rolls(self) -> List<Roll> {
+  range = @passing_range()
+  @rolls.filter(roll => @place_of(roll) is :at_dye_house and @finding(roll, range) is :passes).map(roll => @latest(roll))
 }

@@ -26,3 +26,32 @@ pub fn Order.measure_redyed(edit self, readings: [RedyedReading], stamp: Stamp) 
 
   @record(:measured_redyed(readings), stamp)
 }
+
+pub fn Order.ship(edit self, labels: [Text], stamp: Stamp) {
+  range = @passing_range()
+  for label in labels {
+    match @finding(@roll_at_dye_house(label), range) {
+      :unmeasured => fail calls.invalid("Roll {label} hasn't been measured since it was checked in.")
+      :off_shade => fail calls.invalid("Roll {label} doesn't pass, so nothing was shipped.")
+      :passes => {}
+    }
+  }
+
+  going = @passing_rolls().filter(roll => labels.has(roll.label))
+  check_go_together(going, @limits)
+  @shipments_made += 1
+  for roll in going { @departed[roll.label] = :shipped(@shipments_made) }
+  @record(:shipped(@shipments_made, going), stamp)
+}
+
+fn check_go_together(going: [Roll], limits: Limits) {
+  (some(darkest), some(lightest)) = (going.min_by(shade_of), going.max_by(shade_of))
+    else fail calls.invalid("Choose at least one roll to ship.")
+  if shade_of(lightest) - shade_of(darkest) > limits.spread {
+    fail calls.invalid(
+      "Rolls {darkest.label} and {lightest.label} differ by more than the allowed spread, so nothing was shipped."
+    )
+  }
+}
+
+fn shade_of(roll: Roll) -> Int { roll.shade else panic("a roll that passes has been measured") }

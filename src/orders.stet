@@ -50,7 +50,7 @@ pub data ReturnedRoll {
 
 pub ReturnedRoll is fields.Fields
 
-pub data Returns { rolls: List<ReturnedRoll>, target: Band, passing_range: Band }
+pub data Returns { rolls: List<ReturnedRoll>, target: Band, passing_range: Band, proposal: List<Roll> }
 
 fn Returns.new(saved: Order) -> Returns {
   passing_range = saved.passing_range()
@@ -67,7 +67,7 @@ fn Returns.new(saved: Order) -> Returns {
     }
   })
 
-  Returns { rolls, target: saved.target(), passing_range }
+  Returns { rolls, target: saved.target(), passing_range, proposal: saved.proposed_shipment() }
 }
 
 pub data ShownOrder {

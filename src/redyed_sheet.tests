@@ -2,7 +2,7 @@
 import test_tabs { css }
 import server/scenarios { wait }
 import ./desk { Desk }
-import ./dye_house { check_in, desk_with_r1, desk_with_r1_redyed, measure }
+import ./dye_house { check_in, desk_with_r1, desk_with_r1_redyed, measure, ship }
 import ./main { play }
 import ./redyeing
 
@@ -109,6 +109,20 @@ test "a length that was typed earlier doesn't replace a colleague's without a wa
     expect latest(desk)[0] == "A 2 38.0" and tab.has_text(css("form"), "measured roll A since")
     tab.click("Save measurements")
     expect latest(desk)[0] == "A 1 39.0"
+  })
+}
+
+test "a save stops once if one of its rolls has been shipped meanwhile" {
+  play(() => {
+    desk = desk_with_r1_redyed()
+    tab = desk.tom.open_tab("/orders/R-1/redyed")
+    for label in ["A", "D"] { tab.type("Shade of {label}", "1") }
+    ship(desk, ["D"])
+    wait(15s)
+    tab.click("Save measurements")
+    expect latest(desk)[0] == "A -1 40.0" and tab.has_text(css("form"), "no longer has roll D")
+    tab.click("Save measurements")
+    expect latest(desk)[0] == "A 1 40.0"
   })
 }
 

@@ -1,4 +1,5 @@
-// The rolls that are at the dye house, which the staff measure once they're redyed.
+// The rolls that are at the dye house, which the staff measure once they're redyed, and ship again.
+import calls { Seen }
 import fields
 import server/backend { Staff, Tx, User }
 import ../share/matching { Band }
@@ -6,6 +7,7 @@ import ../share/rolls { Meters }
 import ./access { Found }
 import ./companies
 import ./order { Fabric, Finding, OrderId, RedyedReading }
+import ./orders { Version }
 import ./state { State }
 
 // Its length and its shade are the latest.
@@ -54,5 +56,13 @@ export mutation measure(
 ) {
   access.change_order(edit db, tx, id, :measure, (order, stamp) => {
     order.measure_redyed(readings, stamp)
+  })
+}
+
+export mutation ship(_: Staff, edit db: State, edit tx: Tx, seen: Seen<Version>, labels: List<Text>) {
+  number = seen.value.id.number
+  access.change_order(edit db, tx, seen.value.id, :ship, (order, stamp) => {
+    seen.check_unchanged(Version(number, order))
+    order.ship(labels, stamp)
   })
 }

@@ -61,7 +61,7 @@ fn awaited_from(found: Found, customer: Str) -> List<AwaitedRoll> {
 }
 
 // A roll that's redyed to any shade in the target is within the allowed distance. It's within the
-// allowed spread of each roll that stays, and of any other that's redyed.
+// allowed spread of each roll that the customer holds, and of any other that's redyed.
 spec fn is_safe_for(target: Band, saved: Order) -> Bool {
   Limits { distance, spread } = saved.limits
   0 <= target.lightest - target.darkest <= spread

@@ -1,6 +1,6 @@
 // What has happened to an order, newest first.
 import locale
-import ../../share/rolls { Limits }
+import ../../share/rolls { Limits, total_meters }
 import ../../src/order { Happening, OfferRecord, Reading, RedyedReading, RollChange }
 import ../../src/orders { HistoryLine }
 import ./words
@@ -94,6 +94,9 @@ fn describe(what: Happening) -> Text {
     :changed_rolls(from, to) | :corrected_rolls(from, to, _) => {
       "Corrected the packing list, from {words.meters(from)} in all to {words.meters(to)}."
     }
+    :shipped(number, rolls) => {
+      "Sent shipment {number}, of {words.labels(rolls.map(roll => Text(roll.label)))} ({words.meters(total_meters(rolls))})."
+    }
     :checked_in(label) => "Checked in roll {label}."
     :undid_check_in(label) => "Marked roll {label} as not back after all."
     :measured(readings) if readings.size > most_listed => "Measured {readings.size} rolls."
@@ -108,7 +111,7 @@ fn listed(readings: [Reading]) -> Text {
 }
 
 fn with_lengths(readings: [RedyedReading]) -> Text {
-  readings.map(it => "{it.label} at {words.signed(it.shade)} ({words.meters(it.meters)})").join(", ")
+  readings.map(it => words.measured_roll(it.label, it.shade, it.meters)).join(", ")
 }
 
 fn in_words(limits: Limits) -> Text { "±{limits.distance} with a spread of {limits.spread}" }

@@ -4,9 +4,11 @@ import ../../src/orders { ReturnedRoll, ShownOrder }
 import ../../src/returns
 
 pub view ReturnSlip(order: ShownOrder, returned: List<ReturnedRoll>) {
+  live have_any_left = returned.any(roll => roll.place is not :awaited | :at_dye_house)
+
   if returned.is_empty() { return }
   <fieldset class="return-slip">
-    <legend>"Back at the dye house: {order.checked_in.size} of {returned.size}"</legend>
+    <legend>"{if @have_any_left { "Checked in" } else { "Back at the dye house" }}: {order.checked_in.size} of {returned.size}"</legend>
     for roll in returned {
       <label>
         <input

@@ -3,6 +3,7 @@ import extra/data_table
 import ../../src/order { Place }
 import ../../src/orders { Returns, ShownOrder }
 import ./roll_table { FindingBadge, ShadeCell, all_rolls }
+import ./ship_form { ShipForm }
 import ./words
 
 pub view ReturnedRolls(order: ShownOrder, returns: Returns) {
@@ -18,6 +19,7 @@ pub view ReturnedRolls(order: ShownOrder, returns: Returns) {
     </div>
     if @has_rolls_to_redye { <Aim returns={returns}/> }
     <PlaceTable order={order} returns={returns}/>
+    if order.allowed.has(:ship) { <ShipForm order={order} returns={returns}/> }
   </section>
 }
 
@@ -57,6 +59,7 @@ fn in_words(place: Place) -> Text {
     :kept => "Kept"
     :awaited => "Still to come back"
     :at_dye_house => "At the dye house"
+    :shipped(number) => "Shipped in shipment {number}"
     :checked_in => "Checked in"
   }
 }
