@@ -103,6 +103,9 @@ blockquote {
 .return-slip { display: flex; flex-flow: row wrap; gap: .5rem 1.5rem }
 .source { display: block; color: var(--muted-foreground) }
 
+/* Redyeing */
+.delivery-note { max-width: 36rem }
+
 /* Notes */
 .notes { --gap: .75rem; margin-top: 1rem; padding: 1rem; border-radius: var(--radius); background: var(--muted) }
 .notes h2 { display: flex; align-items: center; gap: .4rem }

@@ -3,6 +3,7 @@
 import json { Json }
 import server/backend { Tx }
 import server/jobs
+import ../share/rolls { Roll, total_meters }
 import ./access
 import ./mail_settings { Mailer }
 import ./state { database, State }
@@ -12,7 +13,9 @@ pub data Answered { number: Text, offer: Int, is_accepted: Bool, name: Text, add
 // It has no more of the order than its number, since that may have been another customer's.
 pub data Deleted { number: Text, manager: Text, reason: Text }
 
-pub type News = answered(Answered) | deleted(Deleted)
+pub data Shipped { number: Text, shipment: Int, rolls: List<Roll> }
+
+pub type News = answered(Answered) | deleted(Deleted) | shipped(Shipped)
 
 data Notice { user_id: Text, company_id: Text, news: News }
 
@@ -29,7 +32,11 @@ CustomerMails is jobs.Queue {
 pub fn queue(db: State, edit tx: Tx, company_id: Str, news: News) {
   for row in db.employers.all() {
     if row.value() != company_id { continue }
-    CustomerMails {}.add(edit tx, company_id, Notice { user_id: row.key(), company_id, news })
+    CustomerMails {}.add(edit tx, company_id, Notice {
+      user_id: row.key(),
+      company_id,
+      news: copy news,
+    })
   }
 }
 
@@ -77,5 +84,13 @@ fn in_words(news: News, site_url: Href) -> (Text, Text) {
       "Order {number} was deleted",
       "{manager} deleted order {number}, and gave this reason:\n\n{reason}\n",
     )
+    :shipped(Shipped { number, shipment, rolls }) => {
+      lines = rolls.map(roll => "Roll {roll.label}: {roll.meters} m\n").join("")
+      link: Href = "{site_url}/orders/{number}/shipments/{shipment}"
+      (
+        "Shipment {shipment} of order {number} is on its way",
+        "We've redyed and shipped {total_meters(rolls)} m of order {number}.\n\n{lines}\nThe delivery note is here:\n\n{link}\n",
+      )
+    }
   }
 }

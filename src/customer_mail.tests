@@ -4,10 +4,12 @@ import server/scenarios { Checkpoint, Reply, checkpoint, kill, set_peer, start, 
 import ./account { signed_in }
 import ./answers
 import ./desk { Desk, open_desk }
+import ./dye_house { check_in, measure }
 import ./main { play }
 import ./people { id_of }
 import ./order_entry
 import ./orders { Version }
+import ./redyeing
 
 with scenarios
 
@@ -83,10 +85,16 @@ test "when two people accept at once, the mail names the one whose answer was sa
 }
 
 // Each thing that's mailed.
-type Deed = accept | dispute | delete
+type Deed = accept | dispute | delete | ship
 
 fn get_ready(desk: Desk, deed: Deed) {
-  if deed is :delete { desk.log_complaint() } else { make_offer(desk) }
+  if deed is :delete { return desk.log_complaint() }
+  make_offer(desk)
+  if deed is :accept | :dispute { return }
+  desk.accept()
+  check_in(desk, ["A"], "N-1")
+  measure(desk, [("A", 3, 40)], "N-1")
+  wait(1m)
 }
 
 // However often this is called, it's the same request.
@@ -97,6 +105,7 @@ fn request(desk: Desk, deed: Deed, seen: Seen<Version>) -> Reply {
     :accept => ann.post_call(Server.answers.accept(seen))
     :dispute => ann.post_call(Server.answers.dispute(seen, "No."))
     :delete => mia.post_call(Server.order_entry.delete(seen, "A mistake."))
+    :ship => mia.post_call(Server.redyeing.ship(seen, ["A"]))
   }
 }
 

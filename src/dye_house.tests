@@ -10,7 +10,9 @@ import ./returns
 // R-1 is Alder's, and allows a distance of 4 and a spread of 2. They've accepted that only K stays.
 pub fn desk_with_r1() -> Desk {
   desk = open_desk()
-  accept_order(desk, "R-1", "K 200\nA 40\nB 42.5\nC 38\nD 50", [("K", 1), ("A", -3), ("B", -4), ("C", 5), ("D", 6)])
+  accept_order(desk, "R-1", "K 200\nA 40\nB 42.5\nC 38\nD 50", [
+    ("K", 1), ("A", -3), ("B", -4), ("C", 5), ("D", 6),
+  ])
   desk
 }
 
@@ -23,20 +25,26 @@ pub fn desk_with_r1_redyed() -> Desk {
 }
 
 pub fn accept_order(desk: Desk, number: OrderNumber, packing_list: Str, shades: [(Str, Shade)]) {
-  _ = desk.tom.send(Server.order_entry.add(Particulars { ..navy_poplin, packing_list }, number, desk.alder))
+  _ = desk.tom.send(
+    Server.order_entry.add(Particulars { ..navy_poplin, packing_list }, number, desk.alder)
+  )
   desk.tom.send(Server.measuring.save(desk.id(number), first_readings(shades)))
   desk.offer(number)
   desk.accept(number)
 }
 
 pub fn check_in(desk: Desk, labels: [Str], number: Str = "R-1") {
-  for label in labels { desk.tom.send(Server.returns.set_back(desk.id(number), label, true)) }
+  for label in labels {
+    desk.tom.send(Server.returns.set_back(desk.id(number), label, true))
+  }
 }
 
 pub fn measure(desk: Desk, taken: [(Str, Shade, Length)], number: Str = "R-1") {
   order = desk.order(number)
   readings = taken.map(((label, shade, meters)) => {
-    times_redyed = order.history.count(line => line.what is :measured_redyed(earlier) and earlier.any(it => it.label == label))
+    times_redyed = order.history.count(
+      line => line.what is :measured_redyed(earlier) and earlier.any(it => it.label == label)
+    )
     RedyedReading { label, shade, meters, times_measured: 1 + times_redyed }
   })
 
@@ -49,5 +57,7 @@ pub fn ship(desk: Desk, labels: List<Text>, number: Str = "R-1") {
 
 // The labels of the rolls that pass, in every order.
 pub fn passing(desk: Desk) -> List<Text> {
-  desk.tom.send(Server.redyeing.list()).filter(roll => roll.finding is :passes).map(roll => roll.label)
+  desk.tom.send(Server.redyeing.list())
+    .filter(roll => roll.finding is :passes)
+    .map(roll => roll.label)
 }

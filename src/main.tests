@@ -1,6 +1,6 @@
 // Scenes run the real main on a simulated network, disk and clock.
 import server/scenarios
-import ./desk { open_desk }  // so that stet eval has it
+import ./desk { open_desk }                 // so that stet eval has it
 import ./dye_house { desk_with_r1_redyed }  // and this
 
 // Starts the server and runs a scene. Put any settings that the server needs here, as in "LIMIT=5".

@@ -7,7 +7,9 @@ part order_redyeing
 import calls
 import server/store
 import ../share/matching { Band, best_band }
-import ../share/rolls { Length, Limits, Meters, Roll, Shade, are_measured, labels_differ, total_meters }
+import ../share/rolls {
+  Length, Limits, Meters, Roll, Shade, are_measured, labels_differ, total_meters,
+}
 import ./order_rules
 
 // It's part of the order's address, so it starts with a letter or a digit.

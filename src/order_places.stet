@@ -35,7 +35,9 @@ pub fn Order.latest(self, roll: Roll) -> Roll {
 
 // The shades of the rolls that the customer holds.
 fn Order.held_shades(self) -> List<Shade> {
-  @rolls.filter(roll => @place_of(roll) is :kept | :shipped(_)).filter_map(roll => @latest(roll).shade)
+  @rolls
+    .filter(roll => @place_of(roll) is :kept | :shipped(_))
+    .filter_map(roll => @latest(roll).shade)
 }
 
 // A redyed roll has to match those, which may all be some way from the approved shade. If there are
@@ -55,9 +57,9 @@ pub fn Order.passing_range(self) -> Band {
 }
 
 pub table Finding | label: Str {
-  unmeasured | "Not measured yet"
-  passes | "Passes"
-  off_shade | "Doesn't pass"
+  unmeasured      | "Not measured yet"
+  passes          | "Passes"
+  off_shade       | "Doesn't pass"
 }
 
 // For a roll at the dye house. The caller passes `passing_range`, which takes a look at every roll.
@@ -75,5 +77,7 @@ pub fn Order.proposed_shipment(self) -> List<Roll> {
 // With their latest shades and lengths.
 fn Order.passing_rolls(self) -> List<Roll> {
   range = @passing_range()
-  @rolls.filter(roll => @place_of(roll) is :at_dye_house and @finding(roll, range) is :passes).map(roll => @latest(roll))
+  @rolls
+    .filter(roll => @place_of(roll) is :at_dye_house and @finding(roll, range) is :passes)
+    .map(roll => @latest(roll))
 }

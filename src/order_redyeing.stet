@@ -8,7 +8,9 @@ fn Order.roll_at_dye_house(self, label: Str) -> Roll {
 }
 
 pub fn Order.measure_redyed(edit self, readings: [RedyedReading], stamp: Stamp) {
-  if readings.is_empty() { fail calls.invalid("Enter a measurement for at least one roll.") }
+  if readings.is_empty() {
+    fail calls.invalid("Enter a measurement for at least one roll.")
+  }
 
   for reading in readings {
     RedyedReading { label, shade, meters, times_measured } = reading
@@ -18,7 +20,9 @@ pub fn Order.measure_redyed(edit self, readings: [RedyedReading], stamp: Stamp) 
     }
 
     if meters > delivered.meters {
-      fail calls.invalid("Roll {label} can't be longer than the {delivered.meters} m that was delivered.")
+      fail calls.invalid(
+        "Roll {label} can't be longer than the {delivered.meters} m that was delivered."
+      )
     }
 
     @redyed[label] = Redyed { shade, meters, times_measured: times_measured + 1 }
@@ -31,7 +35,8 @@ pub fn Order.ship(edit self, labels: [Text], stamp: Stamp) {
   range = @passing_range()
   for label in labels {
     match @finding(@roll_at_dye_house(label), range) {
-      :unmeasured => fail calls.invalid("Roll {label} hasn't been measured since it was checked in.")
+      :unmeasured =>
+        fail calls.invalid("Roll {label} hasn't been measured since it was checked in.")
       :off_shade => fail calls.invalid("Roll {label} doesn't pass, so nothing was shipped.")
       :passes => {}
     }
@@ -54,4 +59,6 @@ fn check_go_together(going: [Roll], limits: Limits) {
   }
 }
 
-fn shade_of(roll: Roll) -> Int { roll.shade else panic("a roll that passes has been measured") }
+fn shade_of(roll: Roll) -> Int {
+  roll.shade else panic("a roll that passes has been measured")
+}

@@ -50,7 +50,12 @@ pub data ReturnedRoll {
 
 pub ReturnedRoll is fields.Fields
 
-pub data Returns { rolls: List<ReturnedRoll>, target: Band, passing_range: Band, proposal: List<Roll> }
+pub data Returns {
+  rolls: List<ReturnedRoll>,
+  target: Band,
+  passing_range: Band,
+  proposal: List<Roll>,
+}
 
 fn Returns.new(saved: Order) -> Returns {
   passing_range = saved.passing_range()

@@ -6,6 +6,7 @@ import ../share/matching { Band }
 import ../share/rolls { Meters }
 import ./access { Found }
 import ./companies
+import ./customer_mail { Shipped }
 import ./order { Fabric, Finding, OrderId, RedyedReading }
 import ./orders { Version }
 import ./state { State }
@@ -59,10 +60,21 @@ export mutation measure(
   })
 }
 
-export mutation ship(_: Staff, edit db: State, edit tx: Tx, seen: Seen<Version>, labels: List<Text>) {
+export mutation ship(
+  _: Staff,
+  edit db: State,
+  edit tx: Tx,
+  seen: Seen<Version>,
+  labels: List<Text>,
+) {
   number = seen.value.id.number
   access.change_order(edit db, tx, seen.value.id, :ship, (order, stamp) => {
     seen.check_unchanged(Version(number, order))
     order.ship(labels, stamp)
   })
+
+  found = access.find_order(db, access.author(db, tx), number)
+  some(:shipped(shipment, rolls)) =
+    found.order.history.last()?.what else panic("a shipment has its line")
+  customer_mail.queue(db, edit tx, found.company_id, :shipped(Shipped { number, shipment, rolls }))
 }

@@ -1,14 +1,16 @@
 import tasks
 import test_tabs { css }
-import server/scenarios { becomes_true, wait }
+import server/scenarios { becomes_true, checkpoint, wait }
 import ../share/matching { Band }
+import ./customer_mail { mails_to }
 import ./desk { Desk }
 import ./dye_house {
   accept_order, check_in, desk_with_r1, desk_with_r1_redyed, measure, passing, ship,
 }
 import ./main { play }
+import ./notes
+import ./people { id_of }
 import ./redyeing
-import ./returns
 
 with scenarios
 
@@ -142,10 +144,66 @@ test "if no roll stays, the first shipment sets the target" {
   })
 }
 
-test "when two people ship at once, just one shipment is saved" {
+test "a shipment has a delivery note and a mail, for its own customer and without the notes"
+    with test_tabs {
   play(() => {
     desk = desk_with_r1_redyed()
-    (people, seen) = ([copy desk.tom, copy desk.mia], desk.seen("R-1"))
+    _ = desk.add_other_ann()
+    desk.tom.send(Server.notes.add(desk.id("R-1"), "Jet 3 ran cold."))
+    measure(desk, [("A", 2, 38.5)])
+    wait(1m)
+    since = checkpoint()
+    ship(desk, ["D", "C"])
+    ship(desk, ["A"])
+    wait(1m)
+    for reader in [copy desk.ann, copy desk.tom] {
+      tab = reader.open_tab("/orders/R-1")
+      tab.click("Delivery note 1")
+      expect tab.texts(css("td")) == ["C", "+2", "38.0 m", "D", "+3", "50.0 m"]
+      facts = tab.texts(css("dd"))
+      expect facts[..3] == ["R-1", "Alder Shirts", "1"] and facts[4] == "2 rolls, 88.0 m"
+      expect not tab.screen().contains("Jet 3")
+      tab.visit("/orders/R-1/shipments/2")
+      expect tab.texts(css("td")) == ["A", "+2", "38.5 m"]
+      tab.visit("/orders/R-1/shipments/3")
+      expect tab.is_visible("Order R-1 has no shipment 3.")
+    }
+
+    expect desk.bo.open_tab("/orders/R-1/shipments/1")
+      .is_visible("You have no order with that number.")
+    expect since.outgoing_calls("MAIL").size == 4
+    link = "The delivery note is here:\n\nhttps://app.example/orders/R-1/shipments"
+    for name in ["ann", "other"] {
+      expect mails_to(name, since).sorted() == [
+        (
+          "Shipment 1 of order R-1 is on its way",
+          "We've redyed and shipped 88.0 m of order R-1.\n\nRoll C: 38.0 m\nRoll D: 50.0 m\n\n{link}/1\n",
+        ),
+        (
+          "Shipment 2 of order R-1 is on its way",
+          "We've redyed and shipped 38.5 m of order R-1.\n\nRoll A: 38.5 m\n\n{link}/2\n",
+        ),
+      ]
+    }
+  })
+}
+
+test "having nobody to mail doesn't stop a shipment" {
+  play(() => {
+    desk = desk_with_r1_redyed()
+    desk.mia.send(Server.people.set_disabled(id_of(desk.mia, "Ann"), true))
+    since = checkpoint()
+    ship(desk, ["C"])
+    wait(1m)
+    expect shipments(desk) == ["1: C"] and since.outgoing_calls("MAIL").is_empty()
+  })
+}
+
+test "when two people ship at once, just one shipment is saved and mailed" {
+  play(() => {
+    desk = desk_with_r1_redyed()
+    wait(1m)
+    (people, seen, since) = ([copy desk.tom, copy desk.mia], desk.seen("R-1"), checkpoint())
     choices: List<List<Text>> = [["C", "D"], ["A", "B"]]
     simulate(only: [], () => {
       saved = tasks.map_index(
@@ -154,6 +212,8 @@ test "when two people ship at once, just one shipment is saved" {
       )
       expect saved[0] != saved[1]
         and shipments(desk) == [if saved[0] { "1: C D" } else { "1: A B" }]
+      wait(1m)
+      expect since.outgoing_calls("MAIL").map(sent => sent.body.contains("Roll C")) == [saved[0]]
     })
   })
 }

@@ -5,6 +5,7 @@ import site
 import ./layout { Layout }
 import ./account_screen
 import ./companies_screen
+import ./delivery_note
 import ./measure_screen
 import ./order_forms
 import ./order_screen

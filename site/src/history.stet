@@ -101,7 +101,8 @@ fn describe(what: Happening) -> Text {
     :undid_check_in(label) => "Marked roll {label} as not back after all."
     :measured(readings) if readings.size > most_listed => "Measured {readings.size} rolls."
     :measured(readings) => "Measured {listed(readings)}."
-    :measured_redyed(readings) if readings.size > most_listed => "Measured {readings.size} rolls after redyeing."
+    :measured_redyed(readings) if readings.size > most_listed =>
+      "Measured {readings.size} rolls after redyeing."
     :measured_redyed(readings) => "Measured {with_lengths(readings)} after redyeing."
   }
 }

@@ -13,9 +13,13 @@ pub view Lineup(rolls: List<Roll>, limits: Limits, band: Band, color: Text) {
   live scale = Scale(@measured, limits)
 
   shortest = @measured.map(roll => roll.meters.units).min() else return
+
   <Totals kept={@kept} returned={band.returned(@measured)}/>
   <figure class="lineup">
-    <div class="frame" style.--times-shortest="{F64(total_meters(@measured).units) / F64(shortest)}">
+    <div
+      class="frame"
+      style.--times-shortest="{F64(total_meters(@measured).units) / F64(shortest)}"
+    >
       <div class="drawing" role="img" aria-label="The rolls, from darkest to lightest">
         <Axis scale={@scale} distance={limits.distance}/>
         <Group rolls={@darker} is_kept={false} scale={@scale} color={color}/>

@@ -24,7 +24,8 @@ view RedyedScreen(number: Text) at "/orders/{number}/redyed" in Shell {
   <header><OrderHeading order={@order} title="Measure {number} after redyeing"/></header>
   if not @order.allowed.has(:measure) {
     <p class="empty">"Only the dye house can measure a roll."</p>
-  } else if @order.returns is some(returns) and returns.rolls.any(roll => roll.place is :at_dye_house) {
+  } else if @order.returns is some(returns)
+      and returns.rolls.any(roll => roll.place is :at_dye_house) {
     <RedyedForm order={@order} returns={returns}/>
     return
   } else {
@@ -60,7 +61,9 @@ view RedyedForm(order: ShownOrder, returns: Returns) {
 
     var warnings = List<Text>()
     if not gone.is_empty() {
-      warnings.push("The dye house no longer has {words.labels(gone)}, so what you typed there is dropped.")
+      warnings.push(
+        "The dye house no longer has {words.labels(gone)}, so what you typed there is dropped."
+      )
     }
 
     if not overtaken.is_empty() {
@@ -125,7 +128,9 @@ view RedyedTable(rolls: List<ReturnedRoll>, color: Text, edit draft: Draft<List<
 
   fn focus_roll_after(position: Int) {
     next = rolls[position + 1..].find_where(roll => roll.place is :at_dye_house)
-    Window.focus(if next is some(skipped) { "shade-{position + 1 + skipped}" } else { "after-entries" })
+    Window.focus(
+      if next is some(skipped) { "shade-{position + 1 + skipped}" } else { "after-entries" }
+    )
   }
 
   <data_table.Table table={@table} label="Measurements" cards={false}>
@@ -180,12 +185,18 @@ fn readings_in(rolls: [ReturnedRoll], entries: [Entry]) -> List<RedyedReading> {
   for position, roll in rolls {
     entry = entries[position]
     if not is_typed(entry, roll) { continue }
-    shade = read_shade(entry.shade)
-      else fail calls.invalid("Roll {roll.label}: enter its shade, as a whole number from -999 to 999.")
+    shade = read_shade(entry.shade) else fail calls.invalid(
+      "Roll {roll.label}: enter its shade, as a whole number from -999 to 999."
+    )
     meters = length_of(roll, entry.meters) else fail calls.invalid(
       "Roll {roll.label}: enter a length from 0.1 to the {words.meters(roll.delivered)} that was delivered."
     )
-    readings.push(RedyedReading { label: roll.label, shade, meters, times_measured: roll.times_measured })
+    readings.push(RedyedReading {
+      label: roll.label,
+      shade,
+      meters,
+      times_measured: roll.times_measured,
+    })
   }
 
   readings

@@ -19,7 +19,9 @@ view RedyeingScreen() at "/redyeing" in Shell {
     </hgroup>
   </header>
   if @rolls.is_empty() {
-    <p class="empty">"A roll is listed here from its check-in until it's shipped or written off."</p>
+    <p class="empty">
+      "A roll is listed here from its check-in until it's shipped or written off."
+    </p>
   } else {
     <RedyeingTable rolls={@rolls}/>
   }

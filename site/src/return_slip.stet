@@ -8,7 +8,9 @@ pub view ReturnSlip(order: ShownOrder, returned: List<ReturnedRoll>) {
 
   if returned.is_empty() { return }
   <fieldset class="return-slip">
-    <legend>"{if @have_any_left { "Checked in" } else { "Back at the dye house" }}: {order.checked_in.size} of {returned.size}"</legend>
+    <legend>
+      "{if @have_any_left { "Checked in" } else { "Back at the dye house" }}: {order.checked_in.size} of {returned.size}"
+    </legend>
     for roll in returned {
       <label>
         <input

@@ -14,11 +14,14 @@ pub view ReturnedRolls(order: ShownOrder, returns: Returns) {
     <div class="row">
       <h2>"Returned rolls"</h2>
       if @has_rolls_to_redye and order.allowed.has(:measure) {
-        <a class="button end no-print" href="/orders/{order.number}/redyed">"Measure redyed rolls"</a>
+        <a class="button end no-print" href="/orders/{order.number}/redyed">
+          "Measure redyed rolls"
+        </a>
       }
     </div>
     if @has_rolls_to_redye { <Aim returns={returns}/> }
     <PlaceTable order={order} returns={returns}/>
+    <DeliveryNotes order={order}/>
     if order.allowed.has(:ship) { <ShipForm order={order} returns={returns}/> }
   </section>
 }
@@ -37,7 +40,8 @@ view PlaceTable(order: ShownOrder, returns: Returns) {
     data_table.column("shade", "Shade"),
     data_table.column("now", "Where it is", has_data: false),
   ]
-  live table = data_table.table(returns.rolls, roll => roll.label, @columns, @query, on.query: @query = value)
+  live table =
+    data_table.table(returns.rolls, roll => roll.label, @columns, @query, on.query: @query = value)
 
   <data_table.Table table={@table} label="Where each returned roll is" cards={false}>
     view cell(roll, field) {
@@ -52,6 +56,16 @@ view PlaceTable(order: ShownOrder, returns: Returns) {
       }
     }
   </data_table.Table>
+}
+
+view DeliveryNotes(order: ShownOrder) {
+  for i, line in order.history key i {
+    :shipped(shipment, rolls) = line.what else continue
+    <p class="no-print">
+      <a href="/orders/{order.number}/shipments/{shipment}">"Delivery note {shipment}"</a>
+      <span class="muted">" · {words.rolls_and_meters(rolls)}"</span>
+    </p>
+  }
 }
 
 fn in_words(place: Place) -> Text {

@@ -55,7 +55,13 @@ pub view ShadeCell(shade: Int?, color: Text) {
 }
 
 pub view FindingBadge(finding: Finding) {
-  <span class="badge finding" class.success={finding is :passes} class.warning={finding is :off_shade}>{finding.label}</span>
+  <span
+    class="badge finding"
+    class.success={finding is :passes}
+    class.warning={finding is :off_shade}
+  >
+    {finding.label}
+  </span>
 }
 
 view VerdictCell(judged: Verdict?) {

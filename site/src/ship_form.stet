@@ -31,7 +31,9 @@ pub view ShipForm(order: ShownOrder, returns: Returns) {
   if @passing.is_empty() { return }
   <form class="card ship-form no-print" on.submit={await ship()}>
     <h3>"The next shipment"</h3>
-    <p class="proposal">"The most that can go together is {words.labels(@proposed)} ({words.rolls_and_meters(returns.proposal)})."</p>
+    <p class="proposal">
+      "The most that can go together is {words.labels(@proposed)} ({words.rolls_and_meters(returns.proposal)})."
+    </p>
     <fieldset class="return-slip">
       <legend>"The rolls that pass"</legend>
       for roll in @passing {
@@ -54,7 +56,11 @@ pub view ShipForm(order: ShownOrder, returns: Returns) {
 }
 
 fn described(roll: ReturnedRoll) -> Text {
-  words.measured_roll(roll.label, roll.shade else panic("a roll that passes has been measured"), roll.meters)
+  words.measured_roll(
+    roll.label,
+    roll.shade else panic("a roll that passes has been measured"),
+    roll.meters,
+  )
 }
 
 fn total(rolls: [ReturnedRoll]) -> Text {

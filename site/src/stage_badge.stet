@@ -14,6 +14,6 @@ table tone(stage: Stage) -> Literal {
   :offered             => "hue-4"
   :disputed            => "danger"
   :returning           => "warning"
-  :redyeing => "hue-2"
+  :redyeing            => "hue-2"
   :settled             => "success"
 }

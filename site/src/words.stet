@@ -16,7 +16,9 @@ pub fn signed(shade: Int) -> Text {
 }
 
 // As in "C at +2 (38.0 m)".
-pub fn measured_roll(label: Str, shade: Int, length: Meters) -> Text { "{label} at {signed(shade)} ({meters(length)})" }
+pub fn measured_roll(label: Str, shade: Int, length: Meters) -> Text {
+  "{label} at {signed(shade)} ({meters(length)})"
+}
 
 // As in "−1 to +3".
 pub fn range(band: Band) -> Text {
