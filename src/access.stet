@@ -68,26 +68,27 @@ pub fn visible_numbers(db: State, asker: Viewer) -> List<Text> {
   db.orders.all_with_key(it => it.company, company_id).keys()
 }
 
-pub type Action = complain | measure | offer | answer | note | correct | check_in | ship
+pub type Action = complain | measure | offer | answer | note | correct | check_in | ship | write_off
 
 // Who may do what to an order that they can see.
 table may(role: Role, action: Action) -> Bool {
   _                                 | :complain                               => true
   :customer                         | :answer                                 => true
   :technician or :manager or :admin | :measure or :note or :check_in or :ship => true
-  :manager or :admin                | :offer or :correct                      => true
+  :manager or :admin                | :offer or :correct or :write_off        => true
   _                                 | _                                       => false
 }
 
 table refusal(action: Action) -> Str {
-  :complain => "You can't complain about this order."
-  :answer   => "Only the customer can answer an offer."
-  :measure  => "Only the dye house can measure a roll."
-  :note     => "Only the dye house keeps notes."
-  :check_in => "Only the dye house can check a roll in."
-  :ship     => "Only the dye house can ship a roll."
-  :offer    => "Only a manager can make or withdraw an offer."
-  :correct  => "Only a manager can correct or delete an order."
+  :complain  => "You can't complain about this order."
+  :answer    => "Only the customer can answer an offer."
+  :measure   => "Only the dye house can measure a roll."
+  :note      => "Only the dye house keeps notes."
+  :check_in  => "Only the dye house can check a roll in."
+  :ship      => "Only the dye house can ship a roll."
+  :offer     => "Only a manager can make or withdraw an offer."
+  :correct   => "Only a manager can correct or delete an order."
+  :write_off => "Only a manager can write off a roll."
 }
 
 // The page offers only these.

@@ -87,6 +87,7 @@ fn try_writes(outsider: TestClient, number: OrderNumber) {
   _ = outsider.post_call(Server.redyeing.measure(id, []))
   seen = Seen.of(Version { id, events: 1, updated: id.entered })
   _ = outsider.post_call(Server.redyeing.ship(seen, ["A"]))
+  _ = outsider.post_call(Server.redyeing.write_off(seen, "A", "It's torn."))
 }
 
 // List what a lower role may use after `except`, so that a route that's added later is refused too.
@@ -95,7 +96,7 @@ const only_for_admins = """
   /_calls/people/set_disabled /_calls/people/set_company
   """
 
-const not_for_technicians = "/_calls/people/* /_calls/companies/* /_calls/offers/* /_calls/order_entry/* except /_calls/companies/list /_calls/order_entry/add"
+const not_for_technicians = "/_calls/people/* /_calls/companies/* /_calls/offers/* /_calls/order_entry/* /_calls/redyeing/write_off except /_calls/companies/list /_calls/order_entry/add"
 
 // This is called for each of two companies, on one server. If the test can't make an export work,
 // it prints a line to add here.
@@ -146,7 +147,7 @@ fn add_orders(name: Str, company_id: Str, manager: TestClient, buyer: TestClient
   }
 
   buyer.send(Server.answers.accept(seen_by(buyer, accepted)))
-  for (label, is_back) in [("A", true), ("B", true), ("B", false)] {
+  for (label, is_back) in [("A", true), ("B", true), ("B", false), ("C", true)] {
     manager.send(Server.returns.set_back(seen_by(manager, accepted).value.id, label, is_back))
   }
 
@@ -154,5 +155,6 @@ fn add_orders(name: Str, company_id: Str, manager: TestClient, buyer: TestClient
     RedyedReading { label: "A", shade: 3, meters: 39, times_measured: 1 },
   ]))
   manager.send(Server.redyeing.ship(seen_by(manager, accepted), ["A"]))
+  manager.send(Server.redyeing.write_off(seen_by(manager, accepted), "C", "{name} streaks"))
   manager.send(Server.order_entry.delete(seen_by(manager, mistaken)))
 }

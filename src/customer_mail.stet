@@ -3,7 +3,7 @@
 import json { Json }
 import server/backend { Tx }
 import server/jobs
-import ../share/rolls { Roll, total_meters }
+import ../share/rolls { Meters, Roll, total_meters }
 import ./access
 import ./mail_settings { Mailer }
 import ./state { database, State }
@@ -15,7 +15,9 @@ pub data Deleted { number: Text, manager: Text, reason: Text }
 
 pub data Shipped { number: Text, shipment: Int, rolls: List<Roll> }
 
-pub type News = answered(Answered) | deleted(Deleted) | shipped(Shipped)
+pub data WrittenOff { number: Text, label: Text, meters: Meters, reason: Text }
+
+pub type News = answered(Answered) | deleted(Deleted) | shipped(Shipped) | written_off(WrittenOff)
 
 data Notice { user_id: Text, company_id: Text, news: News }
 
@@ -90,6 +92,13 @@ fn in_words(news: News, site_url: Href) -> (Text, Text) {
       (
         "Shipment {shipment} of order {number} is on its way",
         "We've redyed and shipped {total_meters(rolls)} m of order {number}.\n\n{lines}\nThe delivery note is here:\n\n{link}\n",
+      )
+    }
+    :written_off(WrittenOff { number, label, meters, reason }) => {
+      link: Href = "{site_url}/orders/{number}"
+      (
+        "A roll of order {number} was written off",
+        "We've written off roll {label} ({meters} m) of order {number}, for this reason:\n\n{reason}\n\nYou can see the order here:\n\n{link}\n",
       )
     }
   }

@@ -85,7 +85,7 @@ test "when two people accept at once, the mail names the one whose answer was sa
 }
 
 // Each thing that's mailed.
-type Deed = accept | dispute | delete | ship
+type Deed = accept | dispute | delete | ship | write_off
 
 fn get_ready(desk: Desk, deed: Deed) {
   if deed is :delete { return desk.log_complaint() }
@@ -106,6 +106,7 @@ fn request(desk: Desk, deed: Deed, seen: Seen<Version>) -> Reply {
     :dispute => ann.post_call(Server.answers.dispute(seen, "No."))
     :delete => mia.post_call(Server.order_entry.delete(seen, "A mistake."))
     :ship => mia.post_call(Server.redyeing.ship(seen, ["A"]))
+    :write_off => mia.post_call(Server.redyeing.write_off(seen, "A", "It's torn."))
   }
 }
 

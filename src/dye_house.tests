@@ -55,6 +55,10 @@ pub fn ship(desk: Desk, labels: List<Text>, number: Str = "R-1") {
   desk.tom.send(Server.redyeing.ship(desk.seen(number), labels))
 }
 
+pub fn write_off(desk: Desk, label: Str) {
+  desk.mia.send(Server.redyeing.write_off(desk.seen("R-1"), label, "Torn in the jet."))
+}
+
 // The labels of the rolls that pass, in every order.
 pub fn passing(desk: Desk) -> List<Text> {
   desk.tom.send(Server.redyeing.list())

@@ -51,7 +51,7 @@ pub data RedyedReading { label: Text, shade: Shade, meters: Length, times_measur
 pub data Redyed { shade: Shade, meters: Length, times_measured: Int }
 
 // How a roll left the dye house. An order's shipments are numbered from 1.
-pub type Departure = shipped(shipment: Int)
+pub type Departure = shipped(shipment: Int) | written_off
 
 pub type Answer = waiting | disputed(Message) | accepted
 
@@ -84,7 +84,8 @@ pub type Happening =
   | checked_in(label: Text)
   | undid_check_in(label: Text)
   | measured_redyed(List<RedyedReading>)
-  | shipped(shipment: Int, rolls: List<Roll>)  // with their latest shades and lengths
+  | shipped(shipment: Int, rolls: List<Roll>)                // with their latest shades and lengths
+  | wrote_off(label: Text, meters: Meters, reason: Message)  // with its length as delivered
 
 // `address` is that of the account which accepted or disputed an offer. No other line has one, and
 // nor does an answer from before addresses were saved.
@@ -199,6 +200,6 @@ spec fn changes_terms(what: Happening) -> Bool {
     :entered | :complained(_) | :measured(_) | :changed_fabric => false
     :offered(_) | :withdrew(_) | :canceled(_) | :accepted(_) | :disputed(_, _) => false
     :checked_in(_) | :undid_check_in(_) => false
-    :measured_redyed(_) | :shipped(_, _) => false
+    :measured_redyed(_) | :shipped(_, _) | :wrote_off(_, _, _) => false
   }
 }

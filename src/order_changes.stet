@@ -225,6 +225,10 @@ pub fn Order.set_back(edit self, label: Text, is_back: Bool, stamp: Stamp) {
     fail calls.invalid("This order was settled when its last roll came back, and stays settled.")
   }
 
+  if @departed.has(label) {
+    fail calls.invalid("Roll {label} has been shipped or written off, so its check-in stands.")
+  }
+
   if @redyed.has(label) {
     fail calls.invalid("Roll {label} has been measured again, so its check-in stands.")
   }

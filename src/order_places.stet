@@ -2,7 +2,7 @@
 part of order
 
 // `checked_in` is only for an order that was settled by its check-ins.
-pub type Place = kept | awaited | at_dye_house | shipped(shipment: Int) | checked_in
+pub type Place = kept | awaited | at_dye_house | shipped(shipment: Int) | written_off | checked_in
 
 // Whether the customer has agreed to send this roll back.
 fn Order.takes_back(self, roll: Roll) -> Bool {
@@ -17,9 +17,12 @@ pub fn Order.awaited_rolls(self) -> List<Roll> {
 
 pub fn Order.place_of(self, roll: Roll) -> Place {
   if not @takes_back(roll) { return :kept }
-  if @departed.get(roll.label) is some(:shipped(shipment)) { return :shipped(shipment) }
-  if not @checked_in.has(roll.label) { return :awaited }
-  if @was_settled_at_check_in { :checked_in } else { :at_dye_house }
+  match @departed.get(roll.label) {
+    some(:shipped(shipment)) => :shipped(shipment)
+    some(:written_off) => :written_off
+    none if not @checked_in.has(roll.label) => :awaited
+    none => if @was_settled_at_check_in { :checked_in } else { :at_dye_house }
+  }
 }
 
 pub fn Order.has_rolls_at_dye_house(self) -> Bool {

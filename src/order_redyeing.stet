@@ -62,3 +62,9 @@ fn check_go_together(going: [Roll], limits: Limits) {
 fn shade_of(roll: Roll) -> Int {
   roll.shade else panic("a roll that passes has been measured")
 }
+
+pub fn Order.write_off(edit self, label: Text, reason: Message, stamp: Stamp) {
+  delivered = @roll_at_dye_house(label)
+  @departed[label] = :written_off
+  @record(:wrote_off(label, delivered.meters, reason), stamp)
+}

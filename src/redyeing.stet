@@ -1,4 +1,5 @@
-// The rolls that are at the dye house, which the staff measure once they're redyed, and ship again.
+// The rolls that are at the dye house, which the staff measure once they're redyed, and then ship
+// again or write off.
 import calls { Seen }
 import fields
 import server/backend { Staff, Tx, User }
@@ -6,8 +7,8 @@ import ../share/matching { Band }
 import ../share/rolls { Meters }
 import ./access { Found }
 import ./companies
-import ./customer_mail { Shipped }
-import ./order { Fabric, Finding, OrderId, RedyedReading }
+import ./customer_mail { News, Shipped, WrittenOff }
+import ./order { Fabric, Finding, Message, OrderId, RedyedReading }
 import ./orders { Version }
 import ./state { State }
 
@@ -73,8 +74,35 @@ export mutation ship(
     order.ship(labels, stamp)
   })
 
+  mail_departure(db, edit tx, number)
+}
+
+export mutation write_off(
+  _: Staff,
+  edit db: State,
+  edit tx: Tx,
+  seen: Seen<Version>,
+  label: Text,
+  reason: Message,
+) {
+  number = seen.value.id.number
+  access.change_order(edit db, tx, seen.value.id, :write_off, (order, stamp) => {
+    seen.check_unchanged(Version(number, order))
+    order.write_off(label, reason, stamp)
+  })
+
+  mail_departure(db, edit tx, number)
+}
+
+// Tells of the shipment or the write-off that has just been saved, as the history has it.
+fn mail_departure(db: State, edit tx: Tx, number: Str) {
   found = access.find_order(db, access.author(db, tx), number)
-  some(:shipped(shipment, rolls)) =
-    found.order.history.last()?.what else panic("a shipment has its line")
-  customer_mail.queue(db, edit tx, found.company_id, :shipped(Shipped { number, shipment, rolls }))
+  news: News = match found.order.history.last()?.what {
+    some(:shipped(shipment, rolls)) => :shipped(Shipped { number, shipment, rolls })
+    some(:wrote_off(label, meters, reason)) =>
+      :written_off(WrittenOff { number, label, meters, reason })
+    else => panic("a shipment or a write-off has its line")
+  }
+
+  customer_mail.queue(db, edit tx, found.company_id, news)
 }

@@ -97,6 +97,7 @@ fn describe(what: Happening) -> Text {
     :shipped(number, rolls) => {
       "Sent shipment {number}, of {words.labels(rolls.map(roll => Text(roll.label)))} ({words.meters(total_meters(rolls))})."
     }
+    :wrote_off(label, meters, _) => "Wrote off roll {label} ({words.meters(meters)})."
     :checked_in(label) => "Checked in roll {label}."
     :undid_check_in(label) => "Marked roll {label} as not back after all."
     :measured(readings) if readings.size > most_listed => "Measured {readings.size} rolls."
@@ -126,7 +127,7 @@ fn taken_back(offer: OfferRecord) -> Text {
 fn quoted(what: Happening) -> Text? {
   match what {
     :offered(offer) => offer.message
-    :disputed(_, reason) => reason
+    :disputed(_, reason) | :wrote_off(_, _, reason) => reason
     else => none
   }
 }

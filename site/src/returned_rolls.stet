@@ -1,7 +1,11 @@
 // Where an accepted offer's rolls are now, as both sides see it.
+import calls
 import extra/data_table
-import ../../src/order { Place }
-import ../../src/orders { Returns, ShownOrder }
+import widgets/dialog
+import ../../src/order { Message, Place }
+import ../../src/orders { ReturnedRoll, Returns, ShownOrder }
+import ../../src/redyeing
+import ./layout { TextBox }
 import ./roll_table { FindingBadge, ShadeCell, all_rolls }
 import ./ship_form { ShipForm }
 import ./words
@@ -34,12 +38,17 @@ pub view Aim(returns: Returns) {
 
 view PlaceTable(order: ShownOrder, returns: Returns) {
   var query = all_rolls
+  var writing_off: ReturnedRoll? = none
+  live decision = calls.deciding_on(order.version)
+  live may_write_off =
+    order.allowed.has(:write_off) and returns.rolls.any(roll => roll.place is :at_dye_house)
   live columns = [
     data_table.column("label", "Roll"),
     data_table.column("meters", "Length"),
     data_table.column("shade", "Shade"),
     data_table.column("now", "Where it is", has_data: false),
-  ]
+    data_table.actions_column("Write off", width: 110),
+  ].filter(column => @may_write_off or column.field != "actions")
   live table =
     data_table.table(returns.rolls, roll => roll.label, @columns, @query, on.query: @query = value)
 
@@ -49,6 +58,15 @@ view PlaceTable(order: ShownOrder, returns: Returns) {
         "label" => <strong>{roll.label}</strong>
         "meters" => "{words.meters(roll.meters)}"
         "shade" => <ShadeCell shade={roll.shade} color={order.fabric.color}/>
+        "actions" => if roll.place is :at_dye_house {
+          <button
+            class="small no-print"
+            aria-label="Write off {roll.label}"
+            on.click={@writing_off = roll}
+          >
+            "Write off"
+          </button>
+        }
         else => {
           <span class="place">{in_words(roll.place)}</span>
           if roll.finding is some(finding) { " " <FindingBadge finding={finding}/> }
@@ -56,6 +74,36 @@ view PlaceTable(order: ShownOrder, returns: Returns) {
       }
     }
   </data_table.Table>
+  if @writing_off is some(roll) {
+    <WriteOffDialog
+      order={order}
+      roll={roll}
+      on.write_off={
+        await Server.redyeing.write_off(@decision.seen, roll.label, value)
+        @writing_off = none
+      }
+      on.close={@writing_off = none}
+    />
+  }
+}
+
+view WriteOffDialog(order: ShownOrder, roll: ReturnedRoll, on.write_off: Message, on.close) {
+  fn send(reason: Message) { await on.write_off(reason) }
+
+  <dialog.AlertDialog aria-label="Write off the roll" on.close={on.close()}>
+    <form key={(order.id, roll.label)} on.submit={await send(form)}>
+      <h2>"Write off roll {roll.label}?"</h2>
+      <p>"The customer won't get its {words.meters(roll.delivered)} back. This is final."</p>
+      <TextBox label="Why is it being written off?" name="reason" required autofocus/>
+      <p class="muted">
+        "The customer will read this. It's mailed to {order.customer} and goes in the history, so leave out other customers and the notes."
+      </p>
+      <footer>
+        <button type="button" on.click={on.close()}>"Cancel"</button>
+        <button class="danger">"Write it off"</button>
+      </footer>
+    </form>
+  </dialog.AlertDialog>
 }
 
 view DeliveryNotes(order: ShownOrder) {
@@ -74,6 +122,7 @@ fn in_words(place: Place) -> Text {
     :awaited => "Still to come back"
     :at_dye_house => "At the dye house"
     :shipped(number) => "Shipped in shipment {number}"
+    :written_off => "Written off"
     :checked_in => "Checked in"
   }
 }
