@@ -104,6 +104,8 @@ blockquote {
 .source { display: block; color: var(--muted-foreground) }
 
 /* Redyeing */
+.figures { grid-template-columns: repeat(auto-fit, minmax(max(8rem, 28%), 1fr)) }
+.figures dd:first-of-type { font-size: 1.3rem }
 .delivery-note { max-width: 36rem }
 
 /* Notes */

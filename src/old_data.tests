@@ -42,7 +42,7 @@ test "a check-in on an order that was settled can't be undone" {
     admin = signed_in("admin")
     tab = admin.open_tab("/orders/R-1")
     expect tab.texts(css(".place")) == ["Checked in", "Checked in", "Checked in", "Checked in"]
-    expect tab.is_disabled("Roll A")
+    expect tab.is_disabled("Roll A") and tab.count(css(".figures")) == 0
     expect admin.send(Server.returns.set_back(seen_by(admin, "R-1").value.id, "A", false)) fails e
       and e.message == "This order was settled when its last roll came back, and stays settled."
     admin.send(Server.returns.set_back(seen_by(admin, "R-3").value.id, "A", false))

@@ -84,3 +84,33 @@ fn Order.passing_rolls(self) -> List<Roll> {
     .filter(roll => @place_of(roll) is :at_dye_house and @finding(roll, range) is :passes)
     .map(roll => @latest(roll))
 }
+
+// Where the meters that were delivered are now.
+pub data Figures {
+  kept: Meters = 0,
+  awaited: Meters = 0,
+  at_dye_house: Meters = 0,
+  shipped: Meters = 0,
+  shrunk: Meters = 0,
+  written_off: Meters = 0,
+}
+
+// There are none for an order that was settled by its check-ins, since nobody saved what came next.
+pub fn Order.figures(self) -> Figures? {
+  var figures = Figures {}
+  for roll in @rolls {
+    match @place_of(roll) {
+      :kept => figures.kept += roll.meters
+      :awaited => figures.awaited += roll.meters
+      :at_dye_house => figures.at_dye_house += roll.meters
+      :shipped(_) => {
+        figures.shipped += @latest(roll).meters
+        figures.shrunk += roll.meters - @latest(roll).meters
+      }
+      :written_off => figures.written_off += roll.meters
+      :checked_in => return none
+    }
+  }
+
+  figures
+}

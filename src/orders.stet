@@ -6,7 +6,7 @@ import ../share/rolls { Limits, Meters, Roll, total_meters }
 import ./access { Action, Found }
 import ./account
 import ./companies
-import ./order { Event, Fabric, Finding, Happening, Offer, Order, OrderId, Place, Stage }
+import ./order { Event, Fabric, Figures, Finding, Happening, Offer, Order, OrderId, Place, Stage }
 import ./state { State }
 
 pub data Summary {
@@ -55,6 +55,7 @@ pub data Returns {
   target: Band,
   passing_range: Band,
   proposal: List<Roll>,
+  figures: Figures?,
 }
 
 fn Returns.new(saved: Order) -> Returns {
@@ -72,7 +73,13 @@ fn Returns.new(saved: Order) -> Returns {
     }
   })
 
-  Returns { rolls, target: saved.target(), passing_range, proposal: saved.proposed_shipment() }
+  Returns {
+    rolls,
+    target: saved.target(),
+    passing_range,
+    proposal: saved.proposed_shipment(),
+    figures: saved.figures(),
+  }
 }
 
 pub data ShownOrder {

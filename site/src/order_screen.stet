@@ -28,7 +28,7 @@ view OrderScreen(number: Text) at "/orders/{number}" in Shell {
       <NextStep order={@order} is_staff={@me.is_staff}/>
       if @order.returns is some(returns) {
         <ReturnedRolls order={@order} returns={returns}/>
-        if not returns.rolls.is_empty() { <h2>"As accepted in offer {@order.offers_made}"</h2> }
+        <h2>"As accepted in offer {@order.offers_made}"</h2>
       }
       if @band is some(band) {
         <Lineup

@@ -2,7 +2,7 @@
 import calls
 import extra/data_table
 import widgets/dialog
-import ../../src/order { Message, Place }
+import ../../src/order { Figures, Message, Place }
 import ../../src/orders { ReturnedRoll, Returns, ShownOrder }
 import ../../src/redyeing
 import ./layout { TextBox }
@@ -13,6 +13,7 @@ import ./words
 pub view ReturnedRolls(order: ShownOrder, returns: Returns) {
   live has_rolls_to_redye = returns.rolls.any(roll => roll.place is :at_dye_house)
 
+  if returns.figures is some(figures) { <MeterFigures figures={figures}/> }
   if returns.rolls.is_empty() { return }
   <section class="stack returned" aria-label="Returned rolls">
     <div class="row">
@@ -28,6 +29,17 @@ pub view ReturnedRolls(order: ShownOrder, returns: Returns) {
     <DeliveryNotes order={order}/>
     if order.allowed.has(:ship) { <ShipForm order={order} returns={returns}/> }
   </section>
+}
+
+view MeterFigures(figures: Figures) {
+  <dl class="stats figures">
+    <div><dt>"Kept"</dt><dd>{words.meters(figures.kept)}</dd></div>
+    <div><dt>"Still to come back"</dt><dd>{words.meters(figures.awaited)}</dd></div>
+    <div><dt>"At the dye house"</dt><dd>{words.meters(figures.at_dye_house)}</dd></div>
+    <div><dt>"Shipped"</dt><dd>{words.meters(figures.shipped)}</dd></div>
+    <div><dt>"Shrunk"</dt><dd>{words.meters(figures.shrunk)}</dd></div>
+    <div><dt>"Written off"</dt><dd>{words.meters(figures.written_off)}</dd></div>
+  </dl>
 }
 
 pub view Aim(returns: Returns) {
@@ -80,7 +92,7 @@ view PlaceTable(order: ShownOrder, returns: Returns) {
       roll={roll}
       on.write_off={
         await Server.redyeing.write_off(@decision.seen, roll.label, value)
-        @writing_off = none
+        if @writing_off == roll { @writing_off = none }
       }
       on.close={@writing_off = none}
     />
