@@ -106,6 +106,7 @@ blockquote {
 /* Redyeing */
 .figures { grid-template-columns: repeat(auto-fit, minmax(max(8rem, 28%), 1fr)) }
 .figures dd:first-of-type { font-size: 1.3rem }
+.ship-form { max-width: none }
 .delivery-note { max-width: 36rem }
 
 /* Notes */

@@ -135,3 +135,15 @@ test "a customer has no sheet, and can't measure" {
       and e.kind is :forbidden
   })
 }
+
+test "the sheet and the table of returned rolls fit a phone" {
+  play(() => {
+    tab = desk_with_r1_redyed().mia.open_tab("/orders/R-1/redyed")
+    tab.resize(360, 800)
+    field = tab.bounding_box("Length of A")
+    expect field.x + field.width <= 360.0
+    tab.visit("/orders/R-1")
+    button = tab.bounding_box("Write off A")
+    expect button.x + button.width <= 360.0 and not tab.overflows_horizontally(css("html"))
+  })
+}

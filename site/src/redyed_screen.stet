@@ -20,8 +20,8 @@ import ./words
 view RedyedScreen(number: Text) at "/orders/{number}/redyed" in Shell {
   live order = await Server.orders.one(number)
 
-  <title>"Measure {number} after redyeing"</title>
-  <header><OrderHeading order={@order} title="Measure {number} after redyeing"/></header>
+  <title>"Measure {number} again"</title>
+  <header><OrderHeading order={@order} title="Measure {number} again"/></header>
   if not @order.allowed.has(:measure) {
     <p class="empty">"Only the dye house can measure a roll."</p>
   } else if @order.returns is some(returns)
@@ -113,7 +113,6 @@ view RedyedTable(rolls: List<ReturnedRoll>, color: Text, edit draft: Draft<List<
   live rows = rolls.filter(roll => roll.place is :at_dye_house)
   live columns = [
     data_table.column("label", "Roll", sortable: false),
-    data_table.column("delivered", "Delivered", sortable: false, cell_class: "wide-only"),
     data_table.column("shade", "Saved", sortable: false),
     data_table.column("new_shade", "New shade", numeric: true, has_data: false),
     data_table.column("new_length", "Length (m)", numeric: true, has_data: false),
@@ -138,7 +137,6 @@ view RedyedTable(rolls: List<ReturnedRoll>, color: Text, edit draft: Draft<List<
       position = @draft.find_where(entry => entry.label.text() == roll.label) else return
       match field {
         "label" => <strong>{roll.label}</strong>
-        "delivered" => "{words.meters(roll.delivered)}"
         "shade" => <ShadeCell shade={roll.shade} color={color}/>
         "new_shade" => {
           text = @draft[position].shade.text()

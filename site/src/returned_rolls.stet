@@ -64,7 +64,7 @@ view PlaceTable(order: ShownOrder, returns: Returns) {
   live table =
     data_table.table(returns.rolls, roll => roll.label, @columns, @query, on.query: @query = value)
 
-  <data_table.Table table={@table} label="Where each returned roll is" cards={false}>
+  <data_table.Table table={@table} label="Where each returned roll is">
     view cell(roll, field) {
       match field {
         "label" => <strong>{roll.label}</strong>
