@@ -63,7 +63,7 @@ test "the proposed shipment goes once it's confirmed, and narrows the passing ra
       .starts_with("C at +2 (38.0 m), D at +3 (50.0 m). That's 2 rolls, 88.0 m.")
     tab.set_network(each(:ok, :lost_reply(1)))
     tab.click("Ship")
-    expect becomes_true(45s, () => not tab.is_visible("Ship the chosen rolls"))
+    expect becomes_true(45s, () => tab.is_visible("No roll at the dye house passes yet."))
     expect shipments(desk) == ["1: C D"]
       and passing_range(desk) == (1, 3)
       and passing(desk).is_empty()
@@ -215,6 +215,25 @@ test "when two people ship at once, just one shipment is saved and mailed" {
       wait(1m)
       expect since.outgoing_calls("MAIL").map(sent => sent.body.contains("Roll C")) == [saved[0]]
     })
+  })
+}
+
+test "whoever is beaten to a shipment is told, even if no roll passes any more" with test_tabs {
+  has_pressed = each(true, false)
+  play(() => {
+    desk = desk_with_r1_redyed()
+    tab = desk.mia.open_tab("/orders/R-1")
+    for label in ["A", "B", "C", "D"] { tab.click("Ship {label}") }
+    tab.click("Ship the chosen rolls")
+    if has_pressed {
+      tab.set_network(:late_request(5s))
+      tab.click("Ship")
+    }
+
+    ship(desk, ["C", "D"])
+    wait(30s)
+    if not has_pressed { tab.click("Ship") }
+    expect shipments(desk) == ["1: C D"] and tab.has_text(css(".ship-form"), "changed")
   })
 }
 

@@ -28,26 +28,31 @@ pub view ShipForm(order: ShownOrder, returns: Returns) {
     }
   }
 
-  if @passing.is_empty() { return }
+  // It stays when no roll passes, so that whoever a colleague has beaten to a shipment is told.
+  if not returns.rolls.any(roll => roll.place is :at_dye_house) { return }
   <form class="card ship-form no-print" on.submit={await ship()}>
     <h3>"The next shipment"</h3>
-    <p class="proposal">
-      "The most that can go together is {words.labels(@proposed)} ({words.rolls_and_meters(returns.proposal)})."
-    </p>
-    <fieldset class="return-slip">
-      <legend>"The rolls that pass"</legend>
-      for roll in @passing {
-        <label>
-          <input
-            type="checkbox"
-            aria-label="Ship {roll.label}"
-            checked={@chosen.any(it => it.label == roll.label)}
-            on.change={choose(roll.label, checked)}
-          />
-          "{described(roll)}"
-        </label>
-      }
-    </fieldset>
+    if @passing.is_empty() {
+      <p class="muted">"No roll at the dye house passes yet."</p>
+    } else {
+      <p class="proposal">
+        "The most that can go together is {words.labels(@proposed)} ({words.rolls_and_meters(returns.proposal)})."
+      </p>
+      <fieldset class="return-slip">
+        <legend>"The rolls that pass"</legend>
+        for roll in @passing {
+          <label>
+            <input
+              type="checkbox"
+              aria-label="Ship {roll.label}"
+              checked={@chosen.any(it => it.label == roll.label)}
+              on.change={choose(roll.label, checked)}
+            />
+            "{described(roll)}"
+          </label>
+        }
+      </fieldset>
+    }
     <div class="row">
       <button class="primary" disabled={@chosen.is_empty()}>"Ship the chosen rolls"</button>
       <output class="muted">{total(@chosen)}</output>
