@@ -8,6 +8,7 @@ import ./order { Message, Order, Remark }
 import ./order_entry
 import ./order_rules { change_is_recorded }
 import ./orders { Version }
+import ./redyeing
 import ./state { State }
 
 // Every mutation that takes a `Seen`. Add a case for each new one.
@@ -17,6 +18,8 @@ pub type Decision =
   | make_offer(Staff, Remark)
   | withdraw_offer(Staff)
   | delete(Staff, reason: Message?)
+  | ship(Staff, labels: List<Text>)
+  | write_off(Staff, label: Text, reason: Message)
 
 fn decide(edit db: State, edit tx: Tx, seen: Seen<Version>, decision: Decision) {
   match decision {
@@ -25,6 +28,9 @@ fn decide(edit db: State, edit tx: Tx, seen: Seen<Version>, decision: Decision) 
     :make_offer(staff, message) => offers.make(staff, edit db, edit tx, seen, message)
     :withdraw_offer(staff) => offers.withdraw(staff, edit db, edit tx, seen)
     :delete(staff, reason) => order_entry.delete(staff, edit db, edit tx, seen, reason)
+    :ship(staff, labels) => redyeing.ship(staff, edit db, edit tx, seen, labels)
+    :write_off(staff, label, reason) =>
+      redyeing.write_off(staff, edit db, edit tx, seen, label, reason)
   }
 }
 

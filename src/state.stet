@@ -8,6 +8,7 @@ import server/saved_state
 import server/store
 import ./order { Message, Order, Stamp }
 import ./order_rules
+import ./redyeing_rules
 import ./roles { Role }
 
 // A form shows the message that follows each `where`.

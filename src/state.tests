@@ -7,12 +7,12 @@ import ./desk { first_readings }
 import ./order { Event, Fabric, Happening, Offer, OfferRecord, RollChange, Stamp, roll_changes }
 
 // Tom is a technician and Mia is a manager. Ann works for Alder, and Bo for Birch.
-fn by(user_id: Str) -> Stamp { Stamp { by: user_id, at: Moment.epoch() } }
+pub fn by(user_id: Str) -> Stamp { Stamp { by: user_id, at: Moment.epoch() } }
 
 // A fake Tx has no accounts, so to the rules nobody here has an address.
 const no_address: Text? = none
 
-fn new_order() -> Order {
+pub fn new_order() -> Order {
   fabric = Fabric { name: "Poplin", shade_name: "Navy", color: "#2b3f73" }
   Order(fabric, Limits { distance: 4, spread: 2 }, packing_list.read("A 40\nB 50\nC 45"), by("tom"))
 }
@@ -24,7 +24,7 @@ fn is_allowed(user_id: Str, role: Role, make_edit: fn(edit State)) -> Bool {
 }
 
 // Returns the name of the first rule that the edit breaks. Alder's order starts as `was`.
-fn try_edit(user_id: Str, role: Role, was: Order, make_edit: fn(edit State)) -> Text? {
+pub fn try_edit(user_id: Str, role: Role, was: Order, make_edit: fn(edit State)) -> Text? {
   var before = State {}
   before.employers.put("ann", "alder")
   before.employers.put("bo", "birch")
@@ -57,7 +57,7 @@ test "an order never moves to another customer" {
 }
 
 // Returns the name of the first rule that's broken if this person changes Alder's order like this.
-fn broken_rule(user_id: Str, role: Role, was: Order, now: Order) -> Text? {
+pub fn broken_rule(user_id: Str, role: Role, was: Order, now: Order) -> Text? {
   try_edit(user_id, role, was, db => db.orders.put("N-1", Private("alder", now)))
 }
 
@@ -82,7 +82,7 @@ test "an order's history is never rewritten" {
 }
 
 // Adds a line to the history, for an edit that a test has made by hand.
-fn recorded(user_id: Str, take order: Order, what: Happening = :changed_fabric) -> Order {
+pub fn recorded(user_id: Str, take order: Order, what: Happening = :changed_fabric) -> Order {
   order.history.push(Event { stamp: by(user_id), what })
   order
 }

@@ -1,4 +1,5 @@
-// The rules that every change has to follow. order_rules.stet has those that are about one order.
+// The rules that every change has to follow. order_rules.stet and redyeing_rules.stet have those
+// that are about one order.
 part of state
 
 pub State is saved_state.Stored {
@@ -139,6 +140,40 @@ pub State is saved_state.Stored {
     )
     proved require kept_addresses
 
+    staff_redye = every_added(before, after, redyeing_rules.has_not_begun)
+      and (is_staff or every_edit(before, after, redyeing_rules.leaves_redyeing_alone))
+      and (is_manager or every_edit(before, after, redyeing_rules.writes_nothing_off))
+    kept_redyers = tx.keeps_rule(
+      "only staff measure or ship a redyed roll, and only a manager writes one off",
+      staff_redye,
+    )
+    proved require kept_redyers
+
+    are_here = every_edit(before, after, redyeing_rules.measures_only_at_dye_house)
+    kept_redyed = tx.keeps_rule(
+      "only a roll at the dye house is measured again, at no more than its delivered length",
+      are_here,
+    )
+    proved require kept_redyed
+
+    leave_once = every_edit(before, after, redyeing_rules.rolls_leave_once)
+    kept_departures = tx.keeps_rule(
+      "only a roll at the dye house is shipped or written off, and that's final",
+      leave_once,
+    )
+    proved require kept_departures
+
+    check_ins_stand = every_edit(before, after, redyeing_rules.check_ins_stand)
+    kept_arrivals = tx.keeps_rule("a check-in stands once something rests on it", check_ins_stand)
+    proved require kept_arrivals
+
+    departures_are_told = every_edit(before, after, redyeing_rules.departures_are_told_truly)
+    kept_shipments = tx.keeps_rule(
+      "the history tells of shipments and write-offs as they were",
+      departures_are_told,
+    )
+    proved require kept_shipments
+
     staff_write = notes.all_changes(before.notes, (_, _, _) => is_staff)
     kept_notes = tx.keeps_rule("only staff write notes", staff_write)
     proved require kept_notes
@@ -161,6 +196,11 @@ pub State is saved_state.Stored {
     )
     kept_match = checks.keeps_rule("an offer's kept rolls are within both limits", all_match)
     proved require kept_match
+
+    shipped_match = stays_true(before, after, redyeing_rules.shipped_rolls_match)
+    kept_shipped =
+      checks.keeps_rule("a shipped roll matches all that the customer holds", shipped_match)
+    proved require kept_shipped
 
     counts_agree = stays_true(before, after, order_rules.count_matches_history)
     kept_counts = checks.keeps_rule("an order counts the offers in its history", counts_agree)

@@ -1,0 +1,131 @@
+// As in state.tests, these break each rule on purpose.
+import server/private_rows { Private }
+import ../share/packing_list
+import ../share/rolls { Length, Limits }
+import ./desk { first_readings, navy_poplin }
+import ./order { Redyed, RedyedReading }
+import ./state { broken_rule, by, new_order, recorded, try_edit }
+
+// K stays at +1. A, B and C are checked in, and D is still to come. A is redyed to +3 and B to -1.
+fn redyed_order() -> Order {
+  rolls = packing_list.read("K 200\nA 40\nB 42.5\nC 38\nD 50")
+  var order = Order(navy_poplin.fabric, navy_poplin.limits, rolls, by("tom"))
+  order.measure(first_readings([("K", 1), ("A", -3), ("B", -4), ("C", 5), ("D", 6)]), by("tom"))
+  order.make_offer("", by("mia"))
+  order.accept(by("ann"), none)
+  for label in ["A", "B", "C"] { order.set_back(label, true, by("tom")) }
+  measured(measured(order, "A", 3), "B", -1)
+}
+
+fn measured(take order: Order, label: Str, shade: Shade, user_id: Str = "mia") -> Order {
+  times_measured = order.redyed.get(label)?.times_measured else 1
+  order.measure_redyed([RedyedReading { label, shade, meters: 30, times_measured }], by(user_id))
+  order
+}
+
+fn shipped_a(user_id: Str = "mia") -> Order {
+  var order = redyed_order()
+  order.ship(["A"], by(user_id))
+  order
+}
+
+fn wrote_off_c(user_id: Str = "mia") -> Order {
+  var order = redyed_order()
+  order.write_off("C", "It's torn.", by(user_id))
+  order
+}
+
+// An admin may do the most, so what's refused to one is refused to everyone.
+fn broken_by(was: Order, now: Order) -> Text? { broken_rule("mia", :admin, was, now) }
+
+test "only staff measure or ship a redyed roll, and only a manager writes one off" {
+  rule = "only staff measure or ship a redyed roll, and only a manager writes one off"
+  (was, now) = (redyed_order(), each(measured(redyed_order(), "C", 1, "ann"), shipped_a("ann")))
+  expect broken_rule("ann", :technician, was, now) is none
+  expect broken_rule("ann", :customer, was, now) == rule
+  expect broken_rule("tom", :technician, was, wrote_off_c("tom")) == rule
+  expect broken_rule("tom", :manager, was, wrote_off_c("tom")) is none
+
+  entered = each(
+    Order { ..new_order(), redyed: was.redyed },
+    Order { ..new_order(), was_settled_at_check_in: true },
+  )
+  expect try_edit("tom", :technician, was, db => db.orders.put("N-2", Private("alder", entered)))
+    == rule
+}
+
+test "only a roll at the dye house is measured again, at no more than its delivered length" {
+  rule = "only a roll at the dye house is measured again, at no more than its delivered length"
+  (label, meters) =
+    each(("K", Length(30)), ("D", Length(30)), ("A", Length(30)), ("C", Length(38.1)))
+  var now = recorded("mia", shipped_a()), forgotten = recorded("mia", shipped_a())
+  now.redyed[label] = Redyed { shade: 2, meters, times_measured: 3 }
+  _ = forgotten.redyed.swap_remove("B")
+  expect broken_by(shipped_a(), now) == rule and broken_by(shipped_a(), forgotten) == rule
+}
+
+test "only a roll at the dye house is shipped or written off, and that's final" {
+  rule = "only a roll at the dye house is shipped or written off, and that's final"
+  var now = recorded("mia", shipped_a()), taken_back = recorded("mia", shipped_a())
+  now.departed[each("K", "D", "A")] = each(:written_off, :shipped(2))
+  taken_back.departed.clear()
+  expect broken_by(shipped_a(), now) == rule and broken_by(shipped_a(), taken_back) == rule
+}
+
+test "a check-in stands once something rests on it" {
+  rule = "a check-in stands once something rests on it"
+  settled = Order { ..redyed_order(), was_settled_at_check_in: true }
+  (was, label) = each((redyed_order(), "A"), (wrote_off_c(), "C"), (copy settled, "C"))
+  var now = recorded("mia", was)
+  now.checked_in.retain(other => other != label)
+  expect broken_by(was, now) == rule
+  expect broken_by(settled, recorded("mia", redyed_order())) == rule
+  expect broken_by(redyed_order(), recorded("mia", settled)) == rule
+}
+
+const told_truly = "the history tells of shipments and write-offs as they were"
+
+test "the history tells of a shipment as it was" {
+  var now = shipped_a()
+  last = now.history.size - 1
+  :shipped(_, rolls) = copy now.history[last].what else never
+  now.history[last].what = each(
+    :changed_fabric,
+    :shipped(2, rolls),
+    :shipped(1, []),
+    :shipped(1, [Roll { ..rolls[0], shade: 1 }]),
+    :shipped(1, [Roll { ..rolls[0], meters: 40 }]),
+    :shipped(1, rolls + [Roll { ..rolls[0], label: "B", shade: -1 }]),
+  )
+  expect broken_by(redyed_order(), now) == told_truly
+  expect broken_by(redyed_order(), recorded("mia", Order { ..redyed_order(), shipments_made: 1 }))
+    == told_truly
+}
+
+test "the history tells of a write-off as it was, and only once" {
+  var now = wrote_off_c()
+  last = now.history.size - 1
+  expect broken_by(now, recorded("mia", now, now.history[last].what)) == told_truly
+  now.history[last].what =
+    each(:changed_fabric, :wrote_off("B", 42.5, "No."), :wrote_off("C", 30, "No."))
+  expect broken_by(redyed_order(), now) == told_truly
+}
+
+// Ships B without asking whether it passes.
+fn with_b_forced_out(take order: Order) -> Order {
+  order.shipments_made += 1
+  order.departed["B"] = :shipped(order.shipments_made)
+  recorded("mia", order, :shipped(order.shipments_made, [order.latest(order.rolls[2])]))
+}
+
+test "a shipped roll matches all that the customer holds" {
+  rule = "a shipped roll matches all that the customer holds"
+  expect broken_by(redyed_order(), with_b_forced_out(redyed_order())) is none
+  was = each(
+    shipped_a(),                       // B is too far from A,
+    measured(redyed_order(), "B", 4),  // or from K,
+    // or from the approved shade.
+    Order { ..measured(redyed_order(), "B", 2), limits: Limits { distance: 1, spread: 2 } },
+  )
+  expect broken_by(was, with_b_forced_out(was)) == rule
+}
