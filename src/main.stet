@@ -14,6 +14,7 @@ import server/private_rows
 import server/saved_state
 import ./access
 import ./people
+import ./redyeing_proofs
 import ./routes
 import ./secrecy_proofs
 import ./stale_screen_proofs

@@ -11,6 +11,7 @@ import ../share/rolls {
   Length, Limits, Meters, Roll, Shade, are_measured, labels_differ, total_meters,
 }
 import ./order_rules
+import ./redyeing_rules
 
 // It's part of the order's address, so it starts with a letter or a digit.
 pub type OrderNumber = Text

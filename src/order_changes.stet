@@ -86,6 +86,7 @@ pub fn Order.correct(edit self, fabric: Fabric, limits: Limits, listed: [Roll], 
   // These are what the proofs of `State.rules` need to know about the lines that it adds.
   claim if succeeds { order_rules.changed_terms_are_told(old self, self) }
   claim if order_rules.count_matches_history(old self) { order_rules.count_matches_history(self) }
+  claim @offer is none or (@offer == old @offer and @rolls == old @rolls and @limits == old @limits)
   claim (old @history).is_prefix_of(@history)
   claim every line in @history[old @history.size..] {
     line.stamp == stamp and line.address is none and match line.what {

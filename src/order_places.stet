@@ -46,17 +46,43 @@ fn Order.held_shades(self) -> List<Shade> {
 // A redyed roll has to match those, which may all be some way from the approved shade. If there are
 // none, it's the approved shade itself.
 pub fn Order.target(self) -> Band {
+  claim every shade: Int {
+    if @holds_shade(shade) { result.darkest <= shade <= result.lightest }
+  }
+
+  claim (@holds_shade(result.darkest) and @holds_shade(result.lightest))
+    or (result == Band { darkest: 0, lightest: 0 } and every shade: Int { not @holds_shade(shade) })
+
   shades = @held_shades()
   Band { darkest: shades.min() else 0, lightest: shades.max() else 0 }
 }
 
+pub spec fn Order.holds_shade(self, shade: Int) -> Bool {
+  any roll in @rolls {
+    @place_of(roll) is :kept | :shipped(_) and @latest(roll).shade is some(held) and held == shade
+  }
+}
+
 // The shades at which a redyed roll may go to the customer.
 pub fn Order.passing_range(self) -> Band {
+  claim every shade: Int {
+    (result.darkest <= shade <= result.lightest) == @may_join_held(shade)
+  }
+
   Limits { distance, spread } = @limits
   shades = @held_shades()
   (some(darkest), some(lightest)) = (shades.min(), shades.max())
     else return Band { darkest: -distance, lightest: distance }
   Band { darkest: max(-distance, lightest - spread), lightest: min(distance, darkest + spread) }
+}
+
+// It's within the allowed distance, and the allowed spread of every roll that the customer holds.
+pub spec fn Order.may_join_held(self, shade: Int) -> Bool {
+  -@limits.distance <= shade <= @limits.distance and every roll in @rolls {
+    if @place_of(roll) is :kept | :shipped(_) and @latest(roll).shade is some(held) {
+      -@limits.spread <= shade - held <= @limits.spread
+    }
+  }
 }
 
 pub table Finding | label: Str {
@@ -78,7 +104,16 @@ pub fn Order.proposed_shipment(self) -> List<Roll> {
 }
 
 // With their latest shades and lengths.
-fn Order.passing_rolls(self) -> List<Roll> {
+pub fn Order.passing_rolls(self) -> List<Roll> {
+  claim every sent: Roll {
+    result.has(sent) == any roll in @rolls {
+      @place_of(roll) is :at_dye_house
+        and @redyed.get(roll.label) is some(latest)
+        and @may_join_held(latest.shade)
+        and sent == @latest(roll)
+    }
+  }
+
   range = @passing_range()
   @rolls
     .filter(roll => @place_of(roll) is :at_dye_house and @finding(roll, range) is :passes)
@@ -95,10 +130,19 @@ pub data Figures {
   written_off: Meters = 0,
 }
 
+spec fn Figures.total(self) -> Meters {
+  @kept + @awaited + @at_dye_house + @shipped + @shrunk + @written_off
+}
+
 // There are none for an order that was settled by its check-ins, since nobody saved what came next.
 pub fn Order.figures(self) -> Figures? {
+  claim if result is none { @was_settled_at_check_in }
+  claim if result is some(found) { found.total() == @rolls.sum(roll => roll.meters) }
+
   var figures = Figures {}
-  for roll in @rolls {
+  for done, roll in @rolls {
+    invariant figures.total() == @rolls[..done].sum(it => it.meters)
+
     match @place_of(roll) {
       :kept => figures.kept += roll.meters
       :awaited => figures.awaited += roll.meters

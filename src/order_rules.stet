@@ -186,6 +186,8 @@ pub fn only_agreed_rolls_come_back(was: Order, now: Order) -> Bool {
 
 // The brief's rule, tested on the rolls themselves, whatever picked them.
 pub fn kept_rolls_match(band: Band?, rolls: [Roll], limits: Limits) -> Bool {
+  claim if band is none { result }
+
   kept = (band else return true).kept(rolls)
   kept.all(roll => {
     roll.shade is some(shade)

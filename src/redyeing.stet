@@ -68,6 +68,12 @@ export mutation ship(
   seen: Seen<Version>,
   labels: List<Text>,
 ) {
+  claim if succeeds and (old db).orders.row(seen.value.id.number) is some(stored) {
+    any customer_mail.queue(_, _, mailed_to, news) returned _ {
+      mailed_to == stored.owner and news is :shipped(told) and told.number == seen.value.id.number
+    }
+  }
+
   number = seen.value.id.number
   access.change_order(edit db, tx, seen.value.id, :ship, (order, stamp) => {
     seen.check_unchanged(Version(number, order))
@@ -85,6 +91,16 @@ export mutation write_off(
   label: Text,
   reason: Message,
 ) {
+  claim if succeeds and (old db).orders.row(seen.value.id.number) is some(stored) {
+    any customer_mail.queue(_, _, mailed_to, news) returned _ {
+      mailed_to == stored.owner
+        and news is :written_off(told)
+        and told.number == seen.value.id.number
+        and told.label == label
+        and told.reason == reason
+    }
+  }
+
   number = seen.value.id.number
   access.change_order(edit db, tx, seen.value.id, :write_off, (order, stamp) => {
     seen.check_unchanged(Version(number, order))

@@ -7,6 +7,7 @@ import ./access { Found }
 import ./companies
 import ./order { Fabric, Order, OrderId }
 import ./order_rules
+import ./redyeing_rules
 import ./state { State }
 
 pub data AwaitedRoll {
@@ -41,13 +42,13 @@ fn awaited_from(found: Found, customer: Str) -> List<AwaitedRoll> {
     found.order.offer?.band,
     found.order.rolls,
     found.order.limits,
-  ) {
+  ) and redyeing_rules.shipped_rolls_match(found.order) {
     every line in result { is_safe_for(line.target, found.order) }
   }
 
   rolls = found.order.awaited_rolls()
   if rolls.is_empty() { return [] }
-  target = found.order.target()
+  target = safe_target(found.order)
   rolls.map(roll => AwaitedRoll {
     order_id: found.order.id(found.number),
     number: found.number,
@@ -60,6 +61,23 @@ fn awaited_from(found: Found, customer: Str) -> List<AwaitedRoll> {
   })
 }
 
+fn safe_target(saved: Order) -> Band {
+  claim if saved.is_accepted()
+      and order_rules.kept_rolls_match(saved.offer?.band, saved.rolls, saved.limits)
+      and redyeing_rules.shipped_rolls_match(saved) {
+    is_safe_for(result, saved)
+  }
+
+  target = saved.target()
+  prove every roll in saved.rolls {
+    if saved.place_of(roll) is :kept | :shipped(_) and saved.latest(roll).shade is some(shade) {
+      saved.holds_shade(shade)
+    }
+  }
+
+  target
+}
+
 // A roll that's redyed to any shade in the target is within the allowed distance. It's within the
 // allowed spread of each roll that the customer holds, and of any other that's redyed.
 spec fn is_safe_for(target: Band, saved: Order) -> Bool {
@@ -69,6 +87,8 @@ spec fn is_safe_for(target: Band, saved: Order) -> Bool {
       -distance <= redyed <= distance and every roll in saved.rolls {
         if saved.offer is some(offer) and offer.band.holds(roll) {
           roll.shade is some(shade) and -spread <= redyed - shade <= spread
+        } else if saved.departed.get(roll.label) is some(:shipped(_)) {
+          saved.redyed.get(roll.label) is some(sent) and -spread <= redyed - sent.shade <= spread
         }
       }
     }

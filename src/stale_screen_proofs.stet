@@ -62,7 +62,8 @@ pub fn same_version_is_same_order(db: State, user: User, number: Str, now: Order
   shown = orders.one(user, db, number) catch _ { return true }
   was = access.find_order(db, access.viewer(db, user), number) catch _ { return false }
   if not change_is_recorded(was.order, now) or Version(number, now) != shown.version { return true }
-  (shown.offer, shown.rolls, shown.limits) == (now.offer, now.rolls, now.limits)
+  now == was.order
+    and (shown.offer, shown.rolls, shown.limits) == (now.offer, now.rolls, now.limits)
     and shown.changed_terms.map(line => line.what) == now.changed_terms().map(line => line.what)
 }
 
