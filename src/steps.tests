@@ -6,11 +6,13 @@ import server/scenarios { TestClient }
 import ./answers
 import ./complaints
 import ./desk { Desk, open_desk }
+import ./dye_house { check_in, measure }
 import ./main { play }
 import ./measuring
 import ./offers
-import ./order { OrderNumber, Reading, Stage }
+import ./order { OrderNumber, Reading, RedyedReading, Stage }
 import ./order_entry
+import ./redyeing
 import ./returns
 
 with scenarios
@@ -27,35 +29,44 @@ type Step =
   | accept
   | dispute
   | check_in
+  | measure_redyed
+  | ship
+  | write_off
 
-// Where the order has got to. `reopened` has had an offer, which was withdrawn.
-type Point = entered | measured | offered | disputed | reopened | accepted
+// Where the order has got to. `reopened` has had an offer, which was withdrawn. At `redyed`, only
+// roll A is still to come back, and roll B passes.
+type Point = entered | measured | offered | disputed | reopened | accepted | redyed
 
 // These two are written from NOTES.md.
 table may_take(person: Person, step: Step) -> Bool {
-  :other_customer         | _                     => false
-  _                       | :complain             => true
-  :customer               | :accept or :dispute   => true
-  :manager or :technician | :measure or :check_in => true
+  :other_customer         | _                        => false
+  _                       | :complain                => true
+  :customer               | :accept or :dispute      => true
+  :manager or :technician | :measure or :check_in    => true
+  :manager or :technician | :measure_redyed or :ship => true
+  :manager                | :write_off               => true
   :manager                | :correct or :delete or :make_offer or :withdraw_offer => true
-  _                       | _                     => false
+  _                       | _                        => false
 }
 
 // The stage that a step leads to, or none if it's refused at that point.
 table stage_after(point: Point, step: Step) -> Stage? {
-  :accepted                           | :check_in             => :returning
-  :accepted                           | _                     => none
-  :entered                            | :complain or :measure => :measuring
-  :entered                            | :correct              => :delivered
-  _                                   | :measure or :correct  => :ready
-  :measured or :reopened              | :complain             => :ready
-  :offered                            | :complain             => :offered
-  :disputed                           | :complain             => :disputed
-  :measured or :disputed or :reopened | :make_offer           => :offered
-  :offered or :disputed               | :withdraw_offer       => :ready
-  :offered or :disputed               | :accept               => :returning
-  :offered                            | :dispute              => :disputed
-  _                                   | _                     => none
+  :redyed                             | :check_in                              => :redyeing
+  :redyed                             | :measure_redyed or :ship or :write_off => :returning
+  :redyed                             | _                                      => none
+  :accepted                           | :check_in                              => :returning
+  :accepted                           | _                                      => none
+  :entered                            | :complain or :measure                  => :measuring
+  :entered                            | :correct                               => :delivered
+  _                                   | :measure or :correct                   => :ready
+  :measured or :reopened              | :complain                              => :ready
+  :offered                            | :complain                              => :offered
+  :disputed                           | :complain                              => :disputed
+  :measured or :disputed or :reopened | :make_offer                            => :offered
+  :offered or :disputed               | :withdraw_offer                        => :ready
+  :offered or :disputed               | :accept                                => :returning
+  :offered                            | :dispute                               => :disputed
+  _                                   | _                                      => none
 }
 
 fn deletes(point: Point, step: Step) -> Bool { step is :delete and point is :entered | :measured }
@@ -70,6 +81,11 @@ fn enter_and_reach(desk: Desk, number: OrderNumber, point: Point) {
     :disputed => take_step(desk, desk.ann, number, :dispute)
     :reopened => take_step(desk, desk.mia, number, :withdraw_offer)
     :accepted => take_step(desk, desk.ann, number, :accept)
+    :redyed => {
+      take_step(desk, desk.ann, number, :accept)
+      check_in(desk, ["B", "C", "F"], number)
+      measure(desk, [("B", 3, 42)], number)
+    }
     else => {}
   }
 }
@@ -93,6 +109,11 @@ fn take_step(desk: Desk, client: TestClient, number: Str, step: Step) {
     :accept => client.send(Server.answers.accept(seen))
     :dispute => client.send(Server.answers.dispute(seen, "No."))
     :check_in => client.send(Server.returns.set_back(desk.id(number), "A", true))
+    :measure_redyed => client.send(Server.redyeing.measure(desk.id(number), [
+      RedyedReading { label: "B", shade: 2, meters: 41, times_measured: 2 },
+    ]))
+    :ship => client.send(Server.redyeing.ship(seen, ["B"]))
+    :write_off => client.send(Server.redyeing.write_off(seen, "B", "It's torn."))
   }
 }
 
@@ -145,6 +166,9 @@ table labels_of(step: Step) -> List<Text> {
   :accept         => ["Accept the offer", "Accept it after all"]
   :dispute        => ["Dispute it"]
   :check_in       => ["Roll A"]
+  :measure_redyed => ["Measure redyed rolls"]
+  :ship           => ["Ship the chosen rolls"]
+  :write_off      => ["Write off"]
 }
 
 test "the page offers a step just when it would go through" with test_tabs {

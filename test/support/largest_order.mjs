@@ -134,6 +134,49 @@ try {
   assert.deepEqual(offered.changed_terms.map(line => line.what.corrected_rolls.at(-1).length), [600, 600]);
   await call("answers/accept", { seen: offered.version });
   await mailed(/ann@example.com \(Ann\) accepted offer 1 on order 27\/104.B/);
+
+  // No roll of this order is close enough, so all of them come back.
+  await call("account/sign_in", admin);
+  const redyed = await call("order_entry/add", { particulars, number: "27/106", company_id });
+  const redyedId = (await versionOf(redyed)).id;
+  await call("measuring/save", { id: redyedId, readings: readings.map(reading => ({ ...reading, shade: 999 })) });
+  await call("offers/make", { seen: await versionOf(redyed), message: "" });
+  await call("account/sign_in", buyer);
+  await call("answers/accept", { seen: await versionOf(redyed) });
+  await call("account/sign_in", admin);
+  for (const { label } of rolls) await call("returns/set_back", { id: redyedId, label, is_back: true });
+
+  // The page can't send these lengths either.
+  for (const meters of [0, -1, rolls[1].meters + 0.1]) {
+    const reading = { label: rolls[1].label, shade: 0, meters: meters.toFixed(1), times_measured: 1 };
+    assert.equal((await post("redyeing/measure", { id: redyedId, readings: [reading] })).status, 400);
+  }
+  const remeasure = (shadeOf, times_measured) => call("redyeing/measure", {
+    id: redyedId,
+    readings: rolls.map(roll => ({ label: roll.label, shade: shadeOf(roll), meters: (roll.meters - 1).toFixed(1), times_measured })),
+  });
+  await remeasure(roll => roll.shade, 1);
+  const listed = await call("redyeing/list", {});
+  assert.equal(listed.length, 300);
+  assert.equal(listed.filter(roll => roll.finding === "passes").length, rolls.filter(roll => Math.abs(roll.shade) <= limits.distance).length);
+
+  await remeasure(roll => Math.abs(roll.shade) % 251, 2);
+  const [torn, ...sent] = rolls;
+  for (const reason of ["", " \n\u00a0", "é".repeat(2001)]) {
+    assert.equal((await post("redyeing/write_off", { seen: await versionOf(redyed), label: torn.label, reason })).status, 400);
+  }
+  await call("redyeing/write_off", { seen: await versionOf(redyed), label: torn.label, reason: `${"é".repeat(99)}\n`.repeat(20) });
+  await mailed(/written off roll R0x+ \(9999.0 m\) of order 27\/106([^é]+é{99}){20}/);
+  const { returns: { proposal } } = await call("orders/one", { number: redyed });
+  await call("redyeing/ship", { seen: await versionOf(redyed), labels: proposal.map(roll => roll.label) });
+  const shipped = sent.reduce((sum, roll) => sum + roll.meters - 1, 0);
+  await mailed(new RegExp(`shipped ${shipped}.0 m of order 27/106`));
+
+  await stop();
+  await start();
+  const settled = await call("orders/one", { number: redyed });
+  assert.equal(settled.stage, "settled");
+  assert.deepEqual(Object.values(settled.returns.figures).map(Number), [0, 0, 0, shipped, 299, torn.meters]);
 } finally {
   await stop();
   rmSync(folder, { recursive: true });
