@@ -83,6 +83,7 @@ None.
 - The customer holds the kept rolls and those that were shipped again. A returned roll's target is the range of those, or the approved shade if there are none.
 - A roll passes if it has been measured since its check-in, is within the allowed distance, and is within the allowed spread of every roll that the customer holds.
 - A redyed roll can be measured any number of times, and the latest counts. One save takes any of an order's rolls. Each measurement has a shade and a length, which starts as the roll's latest, is above zero, and is no more than was delivered. So it may be more than the last.
+- If a roll has left the dye house since its numbers were typed, the save stops once, names it and drops them.
 - A check-in can't be undone once its roll has been measured again or written off, or on an order that rule 27 keeps settled.
 - A shipment is one or more of an order's passing rolls, no two of which differ by more than the spread, and can go while others are still to come back. One that breaks a rule is refused whole, and names a roll at fault. The app proposes the one with the most meters by latest lengths, with ties broken as for an offer, and the staff can choose another.
 - Shipments are confirmed first, and numbered from 1 within their order. Each has a delivery note that both sides can print, with the order, the customer, each roll's label, shade and length, and the total.

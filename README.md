@@ -1,6 +1,6 @@
 # Which Rolls Come Back
 
-A dye house's shade complaints desk. A garment maker complains that the rolls of an order don't match, and a technician measures a cutting from each. The app picks the matching group that keeps the most meters, and a manager offers to take back the rest. The customer accepts or disputes that, and the rolls are checked in as they arrive. An offer lists any change to the order's terms since the complaint, and the customer is mailed each answer and the reason if a complaint is deleted. NOTES.md has the rules.
+A dye house's shade complaints desk. A garment maker complains that the rolls of an order don't match, and a technician measures a cutting from each. The app picks the matching group that keeps the most meters, and a manager offers to take back the rest. The customer accepts or disputes that, and the rolls are checked in as they arrive. They're redyed and measured again, and then shipped if they match what the customer holds, or written off. An offer lists any change to the order's terms since the complaint, and the customer is mailed each answer, each shipment and write-off, and the reason if a complaint is deleted. NOTES.md has the rules.
 
 ## Starting it
     ADMIN_EMAIL=you@example.com ADMIN_PASSWORD=a-long-password stet run --watch
@@ -21,6 +21,10 @@ For every change that the server can make (src/state_rules.stet). Each of these 
 - Only someone who is linked to the order's customer, and isn't staff, accepts or disputes it. Only a manager links people.
 - While an offer stands, its dispute is never wiped out or reworded, and can only become an acceptance.
 - An accepted offer, and its rolls and limits, never change. Only a roll that it takes back is checked in, and only staff do or undo that.
+- A roll that's shipped again has been measured since its check-in, is within the allowed distance, and is within the allowed spread of every roll that the customer holds. So all that they hold go together (src/redyeing_proofs.stet).
+- Only staff measure or ship a redyed roll, and only a manager writes one off. Each needs the roll to be at the dye house, and no new length is more than was delivered.
+- A roll is shipped or written off at most once, and its measurement never changes after that. A check-in is never undone once its roll has been measured again or has left, or on an order that's marked as settled before redyeing. Putting that mark on the right old orders is only tested.
+- Each roll that's shipped or written off is named in a line of the history, and no such line names another. A shipment's line takes the next number, and has its rolls' latest shades and lengths.
 - Only staff enter an order, measure or write a note. Only a manager corrects an order's fabric, limits or packing list. A customer changes only their own orders.
 - An order never moves to another customer. Only a manager deletes one, and never once it has had an offer.
 - Every change to an order adds to its history, under the account that made it and with the time, and no line is rewritten. Each offer and each answer has its line, with the right number, rolls and words. No line that's added later tells of one that wasn't given.
@@ -30,32 +34,36 @@ For every change that the server can make (src/state_rules.stet). Each of these 
 - A complaint or a note is never reworded, and goes only with its order.
 
 For what's done with a request:
-- An offer is made, withdrawn, accepted or disputed, or an order deleted, only if its offer, rolls, limits and list of changes are as they were in the version that the request names (src/stale_screen_proofs.stet). That the page names the version on the person's screen is only tested, and so is the case of a deleted order whose number was used again.
+- An offer is made, withdrawn, accepted or disputed, a roll shipped or written off, or an order deleted, only if the whole order is as it was in the version that the request names (src/stale_screen_proofs.stet). That the page names the version on the person's screen is only tested, and so is the case of a deleted order whose number was used again.
 - An order's list of changes has every line about its limits or packing list that follows a complaint or a measurement, and no other line (src/order.stet). That the page shows the list, in order and with the offer's terms, is only tested.
 - If a request deletes an order that has a complaint, it gave a reason, and that reason and the order's number are handed to the mail queue for the order's own customer (src/order_entry.stet). That the mail then reaches each of their people is only tested.
 - Each measurement goes to the roll that has its label, and a check-in marks only its own label (src/order_changes.stet).
-- A roll is listed to send back only if an accepted offer takes it back. If it's redyed to any shade in its target, it's within the allowed distance, and within the allowed spread of each roll that stays and each other that's redyed (src/returns.stet).
+- A roll is listed to send back only if an accepted offer takes it back. If it's redyed to any shade in its target, it's within the allowed distance, and within the allowed spread of each roll that the customer holds and each other that's redyed to that target (src/returns.stet).
+- The passing range has just the shades that are within the allowed distance, and within the spread of every roll that the customer holds. The proposed shipment is of rolls that pass and go together, and no other such group has more meters. The six figures add up to the meters delivered (src/order_places.stet and src/redyeing_proofs.stet). These share the code that gives each roll its one place and its latest measurement. That it's the right place, and so the right figure, is only tested.
+- Each shipment and write-off is handed to the mail queue for the order's own customer, with the order's number, and a write-off with its roll and its reason as they were given (src/redyeing.stet).
 
 For what's sent (src/access.stet and src/secrecy_proofs.stet):
 - A saved order can be opened only for the staff or its own customer, and a note only for the staff.
 - Neither a note nor another customer's order changes the reply to a customer, even if it's a refusal. That covers the list of orders, one order, the rolls to send back, their other queries, and complaining, accepting and disputing. Writing a note changes no order.
-- A mail about an answer or a deletion goes only to someone who, just before it's sent, is linked to the customer that it was queued for, and isn't disabled or staff (src/customer_mail.stet). What it says is only tested, and so is which customer an answer's mail is queued for.
+- A mail about an answer, a deletion, a shipment or a write-off goes only to someone who, just before it's sent, is linked to the customer that it was queued for, and isn't disabled or staff (src/customer_mail.stet). What it says is only tested, and so is which customer an answer's mail is queued for.
 
 ### Where the proofs stop
 - They trust Stet's store and sign-in, and that it keeps customers out of an export that takes `Staff`. They cover calls that return, and say nothing of timing.
 - The proofs about secrets and about screens each list their calls by hand, so a new export isn't covered until it's added there. Those about replies leave out mail, and joining, signing in and passwords.
-- They're about this build's changes. Orders that another build saved are checked at a start, and only for four things: that an offer's kept rolls meet both limits, that the count of offers matches the history, that the labels differ, and that a complaint or a measurement is in the history.
+- They're about this build's changes. Orders that another build saved are checked at a start, and only for five things: that an offer's kept rolls meet both limits, that shipped rolls do too, that the count of offers matches the history, that the labels differ, and that a complaint or a measurement is in the history.
 
 ## What's only tested
 - That each allowed step goes through, and that the page offers it. src/steps.tests has a manager, a technician and two customers try each step at each stage.
-- That what's typed or pasted is what reaches those rules, how ties are broken, and that a target is the whole range of the rolls that stay.
+- That what's typed or pasted is what reaches those rules, and how ties are broken.
+- That a shipment is of just the rolls that were chosen, that a redyed roll's measurement is saved as it was sent, and when an order is being redyed or settled. src/redyeing_model.tests compares these, the figures and the proposal with a slow model.
+- That data from before redyeing opens, with its settled orders still settled. src/old_data.tests starts on files that the last such build wrote.
 - What the history's other lines say, such as a measurement's numbers, an offer's meters or a correction's totals, and who is named on a note.
 - That a measurement or correction can't replace a newer one without a warning.
 - That nothing which was meant for a deleted order reaches the next with its number. They're told apart by when each was entered.
 - That a deleted order's notes go with it, and that two customers can't have one name.
 - That races, lost replies and crashes save a thing once. The gate runs each race in only five to nine orders of its tasks.
 - That the exports for staff and for accounts give nothing away. The tests don't compare timing either.
-- That a crash doesn't lose a mail about an answer or a deletion, a repeated request doesn't double it, and a refused one sends none.
+- That a crash doesn't lose a mail about an answer, a deletion, a shipment or a write-off, a repeated request doesn't double it, and a refused one sends none.
 - That an order with a complaint isn't deleted while its customer has nobody to mail.
 - Accounts and roles, the rest of mail, and all that the page shows.
 
@@ -63,15 +71,17 @@ For what's sent (src/access.stet and src/secrecy_proofs.stet):
 - Managers say who works for a customer, so one could link a second account of their own and answer an offer. They choose that account's name, so it could be the buyer's, and an acceptance is final. The proofs don't rule that out. The history shows the address that answered, and the customer's people are mailed it.
 - A manager could also disable or unlink the real buyer first, so that only the second account is mailed an answer, or a deletion's reason. The answer's address stays in the history, but a deleted order leaves no record apart from its mail. Any admin can demote or disable another.
 - A label may end in a number, as in "Lot 7 52". So in a typed packing list, "A1 1 200" is roll "A1 1" of 200 m, and not roll A1 of 1,200 m. Only the total under the list gives that away. A pasted row is read by its cells.
+- A shipment is checked against the latest measurements, whenever they were taken. A number that was typed wrongly can't be put right once its roll is shipped.
 - A mail can arrive twice, if the server stops just as the relay takes it.
 - The desk loads its whole list of orders. With 5,000, that was 1 MB before compression, and took the server about 50 ms.
 
 ## The code
-Start at share/matching.stet, which picks the group, and src/order.stet. src/access.stet says who may do what, the other files in src/ export what the page calls, and the page starts in site/src/app.stet. After changing a saved type, run `stet accept`.
+Start at share/matching.stet, which picks the group, and src/order.stet. src/order_places.stet says where each returned roll is, and whether it passes. src/access.stet says who may do what, the other files in src/ export what the page calls, and the page starts in site/src/app.stet. After changing a saved type, run `stet accept`.
 
-The page uses Stet's look, data tables, dialogs, menus, toasts, tooltips and icons. It leaves three parts that might fit:
-- The dialogs' ready-made question, for accepting an offer and for deleting an order with a complaint, since it has no room for a list or a field. Both use the plain alert dialog.
+The page uses Stet's look, data tables, dialogs, menus, toasts, tooltips and icons. It leaves four parts that might fit:
+- The dialogs' ready-made question, for accepting an offer, deleting an order with a complaint and writing off a roll, since it has no room for a list or a field. They use the plain alert dialog.
 - The data table's grid, since it commits each cell, where a sheet of measurements is saved as one. Plain fields also suit a tablet.
+- The data table's selection, for choosing a shipment, since only the rolls that pass may be chosen, and the choice starts as the proposal. Plain checkboxes do that.
 - The combobox, since a select is enough for a dye house's few dozen customers.
 
 ## Putting it online
@@ -81,5 +91,6 @@ For a hosting service, run `stet release --verify --target x86_64-linux-gnu` and
 - HOST=0.0.0.0 serves other machines, and PORT is 8080 by default. HOSTS lists the names that people call it by, separated by commas, such as notes.example.com or a router's nas.lan or nas.fritz.box. The server refuses any other, apart from an address or a local name such as localhost.
 - STET_BEHIND_PROXY=https says that a proxy in front of it handles TLS. With no proxy, as on a local network, set it to `none`. Passwords and cookies then travel unencrypted.
 - DATA is the folder that it saves in, which has to be on a disk that lasts. After the first start, set DATA_THERE=1, so that it won't start empty if that disk is missing. Back it up with `out/backup --from FOLDER --to NEW_FOLDER`, and never with cp.
+- The release that added redyeing converts the saved orders, and an earlier one won't start on them. Take a backup before it first starts.
 - ADMIN_EMAIL and ADMIN_PASSWORD add an admin. Use an address that's yours, since its mail can reset the password. If no admin can sign in, a new address adds another.
 - SMTP is the mail relay's HOST:PORT, and SMTP_LOGIN is user:password@HOST if it needs a login. MAIL_FROM is the sender's address, and SITE_URL is where a mail's links lead.
