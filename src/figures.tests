@@ -1,4 +1,4 @@
-// The six figures on an accepted order's page.
+// The six figures on an accepted order's page, and what the list of orders makes of them.
 import test_tabs { css }
 import server/scenarios
 import ./desk { Desk }
@@ -54,5 +54,28 @@ test "a settled order accounts for every meter" {
     accept_order(desk, "R-2", "X 30", [("X", 1)])
     expect figures(desk, "R-2") == "30.0 m, 0.0 m, 0.0 m, 0.0 m, 0.0 m, 0.0 m"
     expect desk.order("R-2").stage is :settled and figures(desk, "N-1") == ""
+  })
+}
+
+fn to_redye(desk: Desk) -> Text {
+  shown = [copy desk.ann, copy desk.tom].map(
+    reader => reader.open_tab("/?search=R-1").texts(css("tbody td")).reversed()[1]
+  )
+  expect shown[0] == shown[1]
+  shown[0]
+}
+
+test "the list shows what's still to come back or at the dye house as to redye" {
+  play(() => {
+    desk = desk_with_r1()
+    expect to_redye(desk) == "170.5 m"
+    check_in(desk, ["A", "B", "C", "D"])
+    measure(desk, [("A", 2, 38.5), ("C", 2, 38), ("D", 3, 50)])
+    expect to_redye(desk) == "170.5 m"
+    ship(desk, ["C", "D"])
+    expect to_redye(desk) == "82.5 m"
+    ship(desk, ["A"])
+    write_off(desk, "B")
+    expect to_redye(desk) == "0.0 m"
   })
 }

@@ -26,6 +26,7 @@ test "an order that was settled stays settled, and one that wasn't goes on to be
   play_on_old_data(() => {
     admin = signed_in("admin")
     expect admin.send(Server.orders.list()).map(order => order.stage) == [:settled, :returning]
+    expect admin.send(Server.orders.list()).map(order => order.to_redye) == [some(0), some(170.5)]
     expect admin.send(Server.redyeing.list()).map(roll => "{roll.number} {roll.label}") == ["R-3 A"]
     for label in ["B", "C", "D"] {
       admin.send(Server.returns.set_back(seen_by(admin, "R-3").value.id, label, true))

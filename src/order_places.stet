@@ -158,3 +158,17 @@ pub fn Order.figures(self) -> Figures? {
 
   figures
 }
+
+// What the offer takes back, and once it's accepted, what's left of that to redye.
+pub fn Order.to_redye(self) -> Meters? {
+  claim (result is none) == (@offer is none)
+  claim if @is_accepted() and @figures() is some(shown) {
+    result == shown.awaited + shown.at_dye_house
+  }
+
+  claim if @stage() is :settled { result == 0 }
+
+  offer = try @offer
+  if not @is_accepted() { return total_meters(offer.band.returned(@rolls)) }
+  total_meters(@rolls.filter(roll => @place_of(roll) is :awaited | :at_dye_house))
+}

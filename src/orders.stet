@@ -115,7 +115,7 @@ fn summarize(db: State, found: Found) -> Summary {
     stage: saved.stage(),
     roll_count: saved.rolls.size,
     meters: total_meters(saved.rolls),
-    to_redye: saved.offer.map(offer => total_meters(offer.band.returned(saved.rolls))),
+    to_redye: saved.to_redye(),
     updated: saved.updated(),
   }
 }

@@ -155,6 +155,9 @@ fn expect_same(order: Order, model: Model) {
     written_off: model.meters(:written_off, it => it.delivered),
   }
 
+  expect order.to_redye()
+    == model.meters(:awaited, it => it.delivered) + model.meters(:here, it => it.delivered)
+
   places = model.rolls.map(it => it.place)
   stage: Stage = if places.has(:awaited) {
     :returning
