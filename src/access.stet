@@ -177,3 +177,10 @@ pub fn notes_on(db: State, asker: Viewer, number: Str) -> List<(Text, Note)> {
 
   found
 }
+
+// The same, but a customer has none, whether or not there are any.
+pub fn visible_notes(db: State, asker: Viewer, number: Str) -> List<(Text, Note)> {
+  claim if asker.rank < Role.technician.rank() { succeeds and result.is_empty() }
+
+  if asker.is_staff() { notes_on(db, asker, number) } else { [] }
+}

@@ -17,6 +17,7 @@ import ./people
 import ./redyeing
 import ./reset
 import ./returns
+import ./search
 import ./state { database }
 
 // To keep one user from filling the server, add `calls_per_tenant` (`stet doc OVERLOAD`).
@@ -41,6 +42,7 @@ pub fn add(edit router: backend.Router) {
   redyeing.add_routes(edit router)
   reset.add_routes(edit router)
   returns.add_routes(edit router)
+  search.add_routes(edit router)
   backend.add_sign_out(edit router, database)
   router.background(() => account_mail.send_codes(database))
   router.background(() => account_mail.send_links(database))
