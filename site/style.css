@@ -38,6 +38,9 @@ fieldset[name=code] { display: contents }
 .queue span { color: var(--muted-foreground) }
 .queue.is-urgent strong { color: var(--destructive) }
 .to-answer { border-color: transparent; background: var(--selected) }
+.with-swatch .found-text { white-space: normal; overflow-wrap: anywhere }
+/* "No results" isn't known until the server has looked in the texts. */
+table[aria-busy=true] + .table-message { visibility: hidden }
 
 /* An order */
 .swatch {

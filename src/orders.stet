@@ -20,8 +20,6 @@ pub data Summary {
   updated: Moment,
 }
 
-pub Summary is fields.Fields
-
 pub data HistoryLine { who: Text, address: Text?, at: Moment, what: Happening }
 
 pub fn HistoryLine.new(db: State, event: Event) -> HistoryLine {

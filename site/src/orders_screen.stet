@@ -1,11 +1,15 @@
 // The first screen lists every order for the staff, and a customer's own for them.
 import icons { Icon }
+import text_search
 import extra/data_table { FilterOption, Query }
 import widgets/relative_time { RelativeTime }
 import ../../src/account
+import ../../src/excerpt { Excerpt }
 import ../../src/order { Fabric, Stage }
 import ../../src/orders { Summary }
+import ../../src/search { Hit, Hits }
 import ./layout { Shell }
+import ./order_rows
 import ./queues { OffersToAnswer, Queues }
 import ./stage_badge { StageBadge, label_of }
 import ./swatch { Swatch }
@@ -21,6 +25,7 @@ view OrdersScreen(
 ) at "/" in Shell {
   live me = await Server.account.me()
   live summaries = await Server.orders.list()
+  live hits = await Server.search.in_texts(@search)
   live query = Query {
     search: @search,
     filter: @filter,
@@ -52,6 +57,7 @@ view OrdersScreen(
   } else {
     <OrderTable
       summaries={@summaries}
+      hits={@hits}
       is_staff={@me.is_staff}
       query={@query}
       on.query={(@search, @filter, @sort, @page, @page_size) = value.parts()}
@@ -59,11 +65,20 @@ view OrdersScreen(
   }
 }
 
-view OrderTable(summaries: List<Summary>, is_staff: Bool, query: Query, on.query: Query) {
+view OrderTable(
+  summaries: List<Summary>,
+  hits: Hits,
+  is_staff: Bool,
+  query: Query,
+  on.query: Query,
+) {
+  live rows = order_rows.join(summaries, hits.orders)
   live chosen = query.filter_values("stage")
   live stages = Stage.all.map(it => FilterOption { value: it.name, label: label_of(it, is_staff) })
   live columns = [
-    data_table.column("number", "Order", also_shows: ["fabric.name", "fabric.shade_name"]),
+    data_table.column("number", "Order", also_shows: [
+      "fabric.name", "fabric.shade_name", "hit.words", "hit.excerpt.text",
+    ]),
     data_table.column("customer", "Customer", filter: true),
     data_table.column("stage", "Status", options: @stages, cell_class: "card-top"),
     data_table.column("roll_count", "Rolls", cell_class: "wide-only"),
@@ -72,11 +87,12 @@ view OrderTable(summaries: List<Summary>, is_staff: Bool, query: Query, on.query
     data_table.column("updated", "Updated", cell_class: "wide-only"),
   ].filter(column => is_staff or column.field != "customer")
   live table = data_table.table(
-    summaries,
+    @rows,
     row => row.number,
     @columns,
     query,
     default_sort: "-updated",
+    is_loading: hits.search != query.search,
     on.query: on.query(value),
   )
 
@@ -90,25 +106,42 @@ view OrderTable(summaries: List<Summary>, is_staff: Bool, query: Query, on.query
     <OffersToAnswer summaries={summaries}/>
   }
   <data_table.DataTable table={@table} label="Orders">
-    view cell(summary, field) {
+    view cell(row, field) {
       match field {
-        "number" => <OrderLink number={summary.number} fabric={summary.fabric}/>
-        "stage" => <StageBadge stage={summary.stage} is_staff={is_staff}/>
-        "meters" => "{words.meters(summary.meters)}"
-        "to_redye" => "{summary.to_redye.map(words.meters) else "–"}"
-        "updated" => <RelativeTime at={summary.updated} is_past={true}/>
-        else => "{@table.cell_text(summary, field)}"
+        "number" => <OrderLink number={row.number} fabric={row.fabric}>
+          if row.hit is some(hit) { <Quote hit={hit} words={query.search_words()}/> }
+        </OrderLink>
+        "stage" => <StageBadge stage={row.stage} is_staff={is_staff}/>
+        "meters" => "{words.meters(row.meters)}"
+        "to_redye" => "{row.to_redye.map(words.meters) else "–"}"
+        "updated" => <RelativeTime at={row.updated} is_past={true}/>
+        else => "{@table.cell_text(row, field)}"
       }
     }
   </data_table.DataTable>
 }
 
-pub view OrderLink(number: Text, fabric: Fabric) {
+pub view OrderLink(number: Text, fabric: Fabric, children: view()) {
   <div class="with-swatch">
     <Swatch color={fabric.color}/>
     <div>
       <a class="row-link" href="/orders/{number}">{number}</a>
       <small>"{fabric.shade_name} · {fabric.name}"</small>
+      children()
     </div>
   </div>
+}
+
+// A hit may be for an earlier search, so it's only shown while it has one of these words.
+view Quote(hit: Hit, words: List<Text>) {
+  Excerpt { text, is_start_cut, is_end_cut } = hit.excerpt
+
+  if words.any(word => text_search.contains(text, word)) {
+    <small class="found-text">
+      <b>"{hit.kind.label}: "</b>
+      if is_start_cut { "…" }
+      {text}
+      if is_end_cut { "…" }
+    </small>
+  }
 }
