@@ -1,3 +1,5 @@
+import extra/data_table { Query }
+
 fn cut(word: Str, text: Str) -> Text {
   Excerpt { text: kept, is_start_cut, is_end_cut } = around(word, text)
   "{if is_start_cut { "<" } else { "" }}{kept}{if is_end_cut { ">" } else { "" }}"
@@ -39,6 +41,8 @@ const pieces: [Str] = [
   "É",
   "e\u{301}",
   "\u{301}",
+  "\u{306}",
+  "и",
   "ß",
   "İ",
   "Æ",
@@ -57,8 +61,10 @@ const pieces: [Str] = [
 
 type Piece = Int where 0 <= it < pieces.size
 
+fn spell(chosen: [Piece]) -> Text { chosen.map(piece => Text(pieces[piece])).join("") }
+
 test "whatever a search finds in a text is in its excerpt" (written: List<Piece>, times: u8) {
-  text = written.map(piece => Text(pieces[piece])).join("").repeat(Int(times) % 9 + 1)
+  text = spell(written).repeat(Int(times) % 9 + 1)
   letters = text_search.fold(text).chars.list()
   for from in 0..min(letters.size, 40) {
     word = letters[from..min(letters.size, from + 1 + from % 3)].map(it => "{it}").join("")
@@ -66,5 +72,20 @@ test "whatever a search finds in a text is in its excerpt" (written: List<Piece>
     kept = around(word, text).text
     expect text.contains(kept) and text_search.contains(kept, word)
     expect grapheme_count(kept) <= 60
+  }
+}
+
+// The search finds a word by folding the text, and `around` panics if it can't then place it.
+test "a word that's typed in any form can be placed in any text that has it" (
+  written: List<Piece>,
+  typed: [Piece; 3],
+) {
+  search = spell(typed)
+  for text in [spell(written), "{spell(written)}{search}{spell(written)}"] {
+    for word in Query { search }.search_words() {
+      if text_search.fold(text).contains(word) {
+        expect text_search.contains(around(word, text).text, word)
+      }
+    }
   }
 }
