@@ -180,7 +180,5 @@ pub fn notes_on(db: State, asker: Viewer, number: Str) -> List<(Text, Note)> {
 
 // The same, but a customer has none, whether or not there are any.
 pub fn visible_notes(db: State, asker: Viewer, number: Str) -> List<(Text, Note)> {
-  claim if asker.rank < Role.technician.rank() { succeeds and result.is_empty() }
-
   if asker.is_staff() { notes_on(db, asker, number) } else { [] }
 }

@@ -134,14 +134,20 @@ spec fn Figures.total(self) -> Meters {
   @kept + @awaited + @at_dye_house + @shipped + @shrunk + @written_off
 }
 
+spec fn Order.yet_to_redye(self, rolls: [Roll]) -> Meters {
+  rolls.filter(roll => @place_of(roll) is :awaited | :at_dye_house).sum(roll => roll.meters)
+}
+
 // There are none for an order that was settled by its check-ins, since nobody saved what came next.
 pub fn Order.figures(self) -> Figures? {
   claim if result is none { @was_settled_at_check_in }
   claim if result is some(found) { found.total() == @rolls.sum(roll => roll.meters) }
+  claim if result is some(found) { found.awaited + found.at_dye_house == @yet_to_redye(@rolls) }
 
   var figures = Figures {}
   for done, roll in @rolls {
     invariant figures.total() == @rolls[..done].sum(it => it.meters)
+    invariant figures.awaited + figures.at_dye_house == @yet_to_redye(@rolls[..done])
 
     match @place_of(roll) {
       :kept => figures.kept += roll.meters

@@ -18,6 +18,8 @@ pub table Kind | label: Str {
 
 data Writing { kind: Kind, text: Text, at: Moment }
 
+spec fn Writing.has(self, word: Str) -> Bool { text_search.fold(@text).contains(word) }
+
 // An order whose texts have some of the words. The excerpt is from the newest that has one.
 pub data Hit { key number: Text, words: List<Text>, kind: Kind, excerpt: Excerpt }
 
@@ -29,17 +31,26 @@ export query in_texts(user: User, db: State, search: Text) -> Hits {
   words = Set.of(Query { search }.search_words()).keys()
   if words.is_empty() { return Hits { search, orders: [] } }
 
+  // All the reading is done in a `map`, which the proofs about secrets can follow.
   asker = access.viewer(db, user)
-  orders = access.visible_numbers(db, asker).filter_map(number => {
-    history = access.find_order(db, asker, number).order.history
-    look_for(words, number, writings(history, access.visible_notes(db, asker, number)))
+  readable = access.visible_orders(db, asker).map(found => {
+    (found.number, writings(found.order.history, access.visible_notes(db, asker, found.number)))
   })
 
-  Hits { search, orders }
+  Hits { search, orders: readable.filter_map(((number, texts)) => look_for(words, number, texts)) }
 }
 
 // An order's texts, newest first. The history still has those of an offer that has gone.
 fn writings(history: [Event], newest_notes_first: [(Text, Note)]) -> List<Writing> {
+  claim every writing: Writing {
+    result.has(writing)
+      == ((any line in history { writing_in(line) == writing }) or any entry in newest_notes_first {
+        writing == Writing { kind: :note, text: entry.1.text, at: entry.1.stamp.at }
+      })
+  }
+
+  claim every later in 1..result.size { result[later - 1].at >= result[later].at }
+
   var all = newest_notes_first.map(((_, note)) => Writing {
     kind: :note,
     text: note.text,
@@ -70,6 +81,23 @@ fn writing_in(line: Event) -> Writing? {
 }
 
 fn look_for(words: [Text], number: Str, newest_first: [Writing]) -> Hit? {
+  // It lists just the words that are in a text. A word that it added could get an order found.
+  claim every word: Text {
+    (result is some(hit) and hit.words.has(word))
+      == (words.has(word) and any writing in newest_first { writing.has(word) })
+  }
+
+  // It names the kind of the first text that has any of them.
+  claim if result is some(hit) {
+    hit.number == number and any at in 0..newest_first.size {
+      newest_first[at].kind == hit.kind
+        and (any word in words { newest_first[at].has(word) })
+        and every newer in 0..at {
+          every word in words { not newest_first[newer].has(word) }
+        }
+    }
+  }
+
   folded = newest_first.map(writing => text_search.fold(writing.text))
   found = words.filter(word => folded.any(text => text.contains(word)))
   newest = try folded.find_where(text => found.any(word => text.contains(word)))

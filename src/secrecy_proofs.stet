@@ -14,6 +14,7 @@ import ./order_entry { Particulars }
 import ./orders { ShownOrder, Summary, Version }
 import ./returns { AwaitedRoll }
 import ./roles { Role }
+import ./search
 import ./state { Note, State }
 
 type Outcome<T, E> = replied(T) | refused(E)
@@ -28,7 +29,7 @@ fn is_outsider(db: State, user_id: Str, rank: Int, theirs: Private<Order>) -> Bo
 
 // ## Queries
 
-// Every query that doesn't take `Staff`. Add a case for each new one.
+// Every query that doesn't take `Staff`, but for the search. Add a case for each new one.
 pub type Query = me | orders | awaited | order(Text) | particulars(Text) | notes(Text)
 
 type Reply =
@@ -105,6 +106,48 @@ pub fn others_orders_change_no_query(
   // The lists start from the same numbers, in the same order.
   proof same_members_sorted(listed_before, listed_after, (a, b) => a < b)
   prove identical(before, after) by { cases asked }
+  proof_only(identical(before, after))
+}
+
+// ## The search
+
+// These cover which orders are found, by which words, and which text is quoted. Notes do change
+// the staff's search, so it isn't one of the queries above.
+pub fn notes_change_no_customers_search(
+  edit db: State,
+  user: User,
+  typed: Str,
+  key: (Text, Text),
+  note: Private<Note>,
+) -> ProofOnly<Bool> fails nothing {
+  claim result
+
+  if user.role >= Role.technician.rank() { return proof_only(true) }
+  before = outcome(() => search.in_texts(user, db, typed))
+  db.notes.put(key, note)
+  after = outcome(() => search.in_texts(user, db, typed))
+  proof_only(identical(before, after))
+}
+
+pub fn others_orders_change_no_search(
+  edit db: State,
+  user: User,
+  typed: Str,
+  number: Str,
+  theirs: Private<Order>,
+) -> ProofOnly<Bool> fails nothing {
+  claim result
+
+  if not is_outsider(db, user.id, user.role, theirs) or db.orders.has(number) {
+    return proof_only(true)
+  }
+
+  listed_before = access.visible_numbers(db, access.viewer(db, user))
+  before = outcome(() => search.in_texts(user, db, typed))
+  db.orders.put(number, theirs)
+  listed_after = access.visible_numbers(db, access.viewer(db, user))
+  after = outcome(() => search.in_texts(user, db, typed))
+  proof same_members_sorted(listed_before, listed_after, (a, b) => a < b)
   proof_only(identical(before, after))
 }
 
