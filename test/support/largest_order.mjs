@@ -1,63 +1,6 @@
 // The steps of ../largest_order.sh. Its argument is the built server.
 import assert from "node:assert/strict";
-import { spawn } from "node:child_process";
-import { randomUUID } from "node:crypto";
-import { once } from "node:events";
-import { mkdtempSync, rmSync } from "node:fs";
-import { createServer } from "node:net";
-import { tmpdir } from "node:os";
-import { join } from "node:path";
-import { setTimeout as sleep } from "node:timers/promises";
-
-const admin = { email: "admin@example.com", password: "a-long-password" };
-const folder = mkdtempSync(join(tmpdir(), "rolls-"));
-const port = await freePort();
-const site = `http://127.0.0.1:${port}`;
-let server;
-let cookie = "";
-let printed = "";
-
-async function freePort() {
-  const probe = createServer().listen(0, "127.0.0.1");
-  await once(probe, "listening");
-  const { port } = probe.address();
-  await once(probe.close(), "close");
-  return port;
-}
-
-async function start() {
-  const env = { PORT: port, SMTP: "log", DATA: join(folder, "data"), ADMIN_EMAIL: admin.email, ADMIN_PASSWORD: admin.password };
-  server = spawn(process.argv[2], { env, timeout: 120_000 });
-  for (const output of [server.stdout, server.stderr]) output.setEncoding("utf8").on("data", text => printed += text);
-  for (let tries = 0; tries < 300; tries++) {
-    if (await fetch(`${site}/healthz`).then(reply => reply.ok, () => false)) return;
-    await sleep(100);
-  }
-  assert.fail("the server didn't start");
-}
-
-async function stop() {
-  if (server?.kill("SIGKILL")) await once(server, "exit");
-}
-
-function post(name, body) {
-  const headers = { "content-type": "application/json", "idempotency-key": randomUUID(), origin: site, cookie };
-  return fetch(`${site}/_calls/${name}`, { method: "POST", headers, body: JSON.stringify(body) });
-}
-
-async function call(name, body) {
-  const reply = await post(name, body);
-  const text = await reply.text();
-  assert.ok(reply.ok, `${name} got ${reply.status}: ${text}`);
-  cookie = reply.headers.getSetCookie().map(line => line.split(";")[0]).join("; ") || cookie;
-  return text ? JSON.parse(text) : null;
-}
-
-// With SMTP=log, the server prints each mail.
-async function mailed(pattern) {
-  for (let tries = 0; tries < 300 && !pattern.test(printed); tries++) await sleep(100);
-  return printed.match(pattern) ?? assert.fail(`no mail had ${pattern}`);
-}
+import { admin, call, cleanUp, mailed, post, site, start, stop } from "./server.mjs";
 
 // The labels, the lengths and the shades all reach their limits.
 const limits = { distance: 900, spread: 250 };
@@ -178,6 +121,5 @@ try {
   assert.equal(settled.stage, "settled");
   assert.deepEqual(Object.values(settled.returns.figures).map(Number), [0, 0, 0, shipped, 299, torn.meters]);
 } finally {
-  await stop();
-  rmSync(folder, { recursive: true });
+  await cleanUp();
 }
