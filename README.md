@@ -1,6 +1,6 @@
 # Which Rolls Come Back
 
-A dye house's shade complaints desk. A garment maker complains that the rolls of an order don't match, and a technician measures a cutting from each. The app picks the matching group that keeps the most meters, and a manager offers to take back the rest. The customer accepts or disputes that, and the rolls are checked in as they arrive. They're redyed and measured again, and then shipped if they match what the customer holds, or written off. An offer lists any change to the order's terms since the complaint, and the customer is mailed each answer, each shipment and write-off, and the reason if a complaint is deleted. NOTES.md has the rules.
+A dye house's shade complaints desk. A garment maker complains that the rolls of an order don't match, and a technician measures a cutting from each. The app picks the matching group that keeps the most meters, and a manager offers to take back the rest. The customer accepts or disputes that, and the rolls are checked in as they arrive. They're redyed and measured again, and then shipped if they match what the customer holds, or written off. An offer lists any change to the order's terms since the complaint, and the customer is mailed each answer, each shipment and write-off, and the reason if a complaint is deleted. The search in Orders also finds an order by what was written on it. NOTES.md has the rules.
 
 ## Starting it
     ADMIN_EMAIL=you@example.com ADMIN_PASSWORD=a-long-password stet run --watch
@@ -40,11 +40,13 @@ For what's done with a request:
 - Each measurement goes to the roll that has its label, and a check-in marks only its own label (src/order_changes.stet).
 - A roll is listed to send back only if an accepted offer takes it back. If it's redyed to any shade in its target, it's within the allowed distance, and within the allowed spread of each roll that the customer holds and each other that's redyed to that target (src/returns.stet).
 - The passing range has just the shades that are within the allowed distance, and within the spread of every roll that the customer holds. The proposed shipment is of rolls that pass and go together, and no other such group has more meters. The six figures add up to the meters delivered (src/order_places.stet and src/redyeing_proofs.stet). These share the code that gives each roll its one place and its latest measurement. That it's the right place, and so the right figure, is only tested.
+- Once an offer is accepted, an order's meters to redye are those figures' meters still to come back plus those at the dye house. A settled order has none (src/order_places.stet).
+- Of the texts that a search is given for an order, it reports just the words that are in one, and the kind of the newest that has any (src/search.stet). Which lines of the history count as texts, the words that it quotes, and that the page then lists only the orders with every word, are only tested. A search is given the data only to read, so it can't change any.
 - Each shipment and write-off is handed to the mail queue for the order's own customer, with the order's number, and a write-off with its roll and its reason as they were given (src/redyeing.stet).
 
 For what's sent (src/access.stet and src/secrecy_proofs.stet):
 - A saved order can be opened only for the staff or its own customer, and a note only for the staff.
-- Neither a note nor another customer's order changes the reply to a customer, even if it's a refusal. That covers the list of orders, one order, the rolls to send back, their other queries, and complaining, accepting and disputing. Writing a note changes no order.
+- Neither a note nor another customer's order changes the reply to a customer, even if it's a refusal. That covers the list of orders, the search, one order, the rolls to send back, their other queries, and complaining, accepting and disputing. Writing a note changes no order.
 - A mail about an answer, a deletion, a shipment or a write-off goes only to someone who, just before it's sent, is linked to the customer that it was queued for, and isn't disabled or staff (src/customer_mail.stet). What it says is only tested, and so is which customer an answer's mail is queued for.
 
 ### Where the proofs stop
@@ -56,6 +58,7 @@ For what's sent (src/access.stet and src/secrecy_proofs.stet):
 - That each allowed step goes through, and that the page offers it. src/steps.tests has a manager, a technician and two customers try each step at each stage.
 - That what's typed or pasted is what reaches those rules, and how ties are broken.
 - That a shipment is of just the rolls that were chosen, that a redyed roll's measurement is saved as it was sent, and when an order is being redyed or settled. src/redyeing_model.tests compares these, the figures and the proposal with a slow model.
+- That a search's filters, sorting, pages and Back work, and how its words are split and a long text is cut. src/search_model.tests compares what the server finds with a slow model, and test/large_desk.sh searches 5,000 orders. How fast the page keeps up was only measured by hand.
 - That data from before redyeing opens, with its settled orders still settled. src/old_data.tests starts on files that the last such build wrote.
 - What the history's other lines say, such as a measurement's numbers, an offer's meters or a correction's totals, and who is named on a note.
 - That a measurement or correction can't replace a newer one without a warning.
@@ -74,9 +77,10 @@ For what's sent (src/access.stet and src/secrecy_proofs.stet):
 - A shipment is checked against the latest measurements, whenever they were taken. A number that was typed wrongly can't be put right once its roll is shipped.
 - A mail can arrive twice, if the server stops just as the relay takes it.
 - The desk loads its whole list of orders. With 5,000, that was 1 MB before compression, and took the server about 50 ms.
+- Each keystroke of a search has the server read all the texts that the person may see. With 5,000 orders of four 200-character texts, that took 30 to 60 ms, and the rows were complete 100 to 200 ms after the key. With four of 2,000 characters each, they took 250 to 400 ms. Until the answer comes, or in an outage, the list has only the orders that are already known to have every word.
 
 ## The code
-Start at share/matching.stet, which picks the group, and src/order.stet. src/order_places.stet says where each returned roll is, and whether it passes. src/access.stet says who may do what, the other files in src/ export what the page calls, and the page starts in site/src/app.stet. After changing a saved type, run `stet accept`.
+Start at share/matching.stet, which picks the group, and src/order.stet. src/order_places.stet says where each returned roll is, and whether it passes. src/search.stet looks in an order's texts. src/access.stet says who may do what, the other files in src/ export what the page calls, and the page starts in site/src/app.stet. After changing a saved type, run `stet accept`.
 
 The page uses Stet's look, data tables, dialogs, menus, toasts, tooltips and icons. It leaves four parts that might fit:
 - The dialogs' ready-made question, for accepting an offer, deleting an order with a complaint and writing off a roll, since it has no room for a list or a field. They use the plain alert dialog.
