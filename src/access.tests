@@ -71,7 +71,7 @@ test "a customer can't tell that there's a note on their order" with scenarios {
     )
     for customer in [copy desk.bo, copy desk.ann] {
       try_writes(customer, "N-1")
-      _ = customer.post_call(Server.search.in_texts("jet"))
+      _ = customer.post_call(Server.search.in_texts(["jet"]))
       _ = customer.post_call(Server.complaints.add(desk.id(), "It's patchy."))
       _ = customer.post_call(Server.answers.dispute(desk.seen(), "No."))
     }
@@ -159,5 +159,5 @@ fn add_orders(name: Str, company_id: Str, manager: TestClient, buyer: TestClient
   manager.send(Server.redyeing.ship(seen_by(manager, accepted), ["A"]))
   manager.send(Server.redyeing.write_off(seen_by(manager, accepted), "C", "{name} streaks"))
   manager.send(Server.order_entry.delete(seen_by(manager, mistaken)))
-  expect buyer.send(Server.search.in_texts(name)).orders.size == 2
+  expect buyer.send(Server.search.in_texts([Text(name)])).orders.size == 2
 }

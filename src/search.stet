@@ -1,7 +1,6 @@
 // Looks for a search's words in what has been written on the orders. The page's table looks in the
 // columns, and shows the orders that have every word in one place or the other.
 import text_search
-import extra/data_table { Query }
 import server/backend { User }
 import ./access
 import ./excerpt { Excerpt }
@@ -24,11 +23,11 @@ spec fn Writing.has(self, word: Str) -> Bool { text_search.fold(@text).contains(
 pub data Hit { key number: Text, words: List<Text>, kind: Kind, excerpt: Excerpt }
 
 // `search` tells the page whether these are for what's in its box yet.
-pub data Hits { search: Text, orders: List<Hit> }
+pub data Hits { search: List<Text>, orders: List<Hit> }
 
-export query in_texts(user: User, db: State, search: Text) -> Hits {
-  // They're split and folded as the table does it.
-  words = Set.of(Query { search }.search_words()).keys()
+// The page splits the search into words, as its table does.
+export query in_texts(user: User, db: State, search: List<Text>) -> Hits {
+  words = Set.of(search.map(word => text_search.fold(word))).keys().filter(it => not it.is_empty())
   if words.is_empty() { return Hits { search, orders: [] } }
 
   // All the reading is done in a `map`, which the proofs about secrets can follow.

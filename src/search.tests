@@ -44,7 +44,8 @@ pub fn add_note(desk: Desk, number: Str, text: Message) {
 }
 
 fn hits(person: TestClient, search: Str) -> List<Text> {
-  person.send(Server.search.in_texts(search)).orders
+  words = search.split(' ').list().map(word => Text(word))
+  person.send(Server.search.in_texts(words)).orders
     .map(hit => "{hit.number} has {hit.words.join(" ")}. {hit.kind.label}: {hit.excerpt.text}")
 }
 
@@ -60,7 +61,7 @@ test "each order's words are found in any of its texts, and the newest is quoted
       "S-1 has coll. Dispute: The collars differ too",
       "S-3 has tail torn. Write-off: Torn on the stenter",
     ]
-    for nothing in ["", " \t", "\u{301}", "navy", "complaint", "daylightwe", "fridaysleeves"] {
+    for nothing in ["", "  ", "\u{301}", "navy", "complaint", "daylightwe", "fridaysleeves"] {
       expect hits(desk.tom, nothing).is_empty()
     }
   })

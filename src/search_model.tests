@@ -75,7 +75,7 @@ test "the search finds what a plain model does" (steps: Steps, pair: (Word, Word
     }
 
     for words in Word.all.map(word => List.filled(1, word)) + [[pair.0, pair.1]] {
-      search = words.map(it => it.written).join(" ")
+      search = words.map(it => Text(it.written))
       for (person, is_staff, numbers) in [(desk.tom, true, "N-1 N-2"), (desk.ann, false, "N-1")] {
         found = person.send(Server.search.in_texts(search)).orders.map(hit => {
           "{hit.number} {hit.words.sorted().join(" ")} {hit.kind.name} {hit.excerpt.text}"

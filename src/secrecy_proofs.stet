@@ -116,7 +116,7 @@ pub fn others_orders_change_no_query(
 pub fn notes_change_no_customers_search(
   edit db: State,
   user: User,
-  typed: Str,
+  typed: List<Text>,
   key: (Text, Text),
   note: Private<Note>,
 ) -> ProofOnly<Bool> fails nothing {
@@ -132,7 +132,7 @@ pub fn notes_change_no_customers_search(
 pub fn others_orders_change_no_search(
   edit db: State,
   user: User,
-  typed: Str,
+  typed: List<Text>,
   number: Str,
   theirs: Private<Order>,
 ) -> ProofOnly<Bool> fails nothing {

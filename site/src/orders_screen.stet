@@ -25,7 +25,7 @@ view OrdersScreen(
 ) at "/" in Shell {
   live me = await Server.account.me()
   live summaries = await Server.orders.list()
-  live hits = await Server.search.in_texts(@search)
+  live hits = await Server.search.in_texts(Query { search: @search }.search_words())
   live query = Query {
     search: @search,
     filter: @filter,
@@ -73,6 +73,7 @@ view OrderTable(
   on.query: Query,
 ) {
   live rows = order_rows.join(summaries, hits.orders)
+  live search_words = query.search_words()
   live chosen = query.filter_values("stage")
   live stages = Stage.all.map(it => FilterOption { value: it.name, label: label_of(it, is_staff) })
   live columns = [
@@ -92,7 +93,7 @@ view OrderTable(
     @columns,
     query,
     default_sort: "-updated",
-    is_loading: hits.search != query.search,
+    is_loading: hits.search != @search_words,
     on.query: on.query(value),
   )
 
@@ -109,7 +110,7 @@ view OrderTable(
     view cell(row, field) {
       match field {
         "number" => <OrderLink number={row.number} fabric={row.fabric}>
-          if row.hit is some(hit) { <Quote hit={hit} words={query.search_words()}/> }
+          if row.hit is some(hit) { <Quote hit={hit} words={@search_words}/> }
         </OrderLink>
         "stage" => <StageBadge stage={row.stage} is_staff={is_staff}/>
         "meters" => "{words.meters(row.meters)}"

@@ -20,7 +20,7 @@ async function enter(n, company_id) {
 // It takes about a fifth of a second. The limit leaves room for a slow, busy machine.
 async function search(search) {
   const began = performance.now();
-  const { orders } = await call("search/in_texts", { search });
+  const { orders } = await call("search/in_texts", { search: search.split(" ") });
   const took = Math.round(performance.now() - began);
   console.log(`"${search}" took ${took} ms`);
   assert.ok(took < 3000);
