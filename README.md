@@ -23,36 +23,50 @@ For every change that the server can make (src/state_rules.stet). Each of these 
 - An accepted offer, and its rolls and limits, never change. Only a roll that it takes back is checked in, and only staff do or undo that.
 - A roll that's shipped again has been measured since its check-in, is within the allowed distance, and is within the allowed spread of every roll that the customer holds. So all that they hold go together (src/redyeing_proofs.stet).
 - Only staff measure or ship a redyed roll, and only a manager writes one off. Each needs the roll to be at the dye house, and no new length is more than was delivered.
-- A roll is shipped or written off at most once, and its measurement never changes after that. A check-in is never undone once its roll has been measured again or has left, or on an order that's marked as settled before redyeing. Putting that mark on the right old orders is only tested.
+- A roll is shipped or written off at most once, and its measurement never changes after that.
+- A check-in is never undone once its roll has been measured again, shipped or written off. Nor is it on an order that's marked as settled before the desk followed redyeing. Marking the right orders is only tested.
 - Each roll that's shipped or written off is named in a line of the history, and no such line names another. A shipment's line takes the next number, and has its rolls' latest shades and lengths.
 - Only staff enter an order, measure or write a note. Only a manager corrects an order's fabric, limits or packing list. A customer changes only their own orders.
 - An order never moves to another customer. Only a manager deletes one, and never once it has had an offer.
 - Every change to an order adds to its history, under the account that made it and with the time, and no line is rewritten. Each offer and each answer has its line, with the right number, rolls and words. No line that's added later tells of one that wasn't given.
 - An answer's line has the address of the account that gave it, and no other line has one.
-- Each change to the limits or the packing list has its line, and an order with a complaint or a measured roll has a line for one of those. The line has the limits before and after, or names just the rolls that were added, removed or given another length, with their lengths.
-- No two of an order's rolls have the same label.
+- Each change to the limits has a line with the old and new limits. Each change to the packing list has a line that names just the rolls that were added, removed or given another length, with their lengths.
+- If an order has a complaint or a measured roll, its history tells of a complaint or a measurement.
+- No two of an order's rolls have exactly the same label. Refusing labels that differ only in case or spaces, such as "a1" and "A1", is only tested.
 - A complaint or a note is never reworded, and goes only with its order.
 
 For what's done with a request:
-- An offer is made, withdrawn, accepted or disputed, a roll shipped or written off, or an order deleted, only if the whole order is as it was in the version that the request names (src/stale_screen_proofs.stet). That the page names the version on the person's screen is only tested, and so is the case of a deleted order whose number was used again.
-- An order's list of changes has every line about its limits or packing list that follows a complaint or a measurement, and no other line (src/order.stet). That the page shows the list, in order and with the offer's terms, is only tested.
-- If a request deletes an order that has a complaint, it gave a reason, and that reason and the order's number are handed to the mail queue for the order's own customer (src/order_entry.stet). That the mail then reaches each of their people is only tested.
-- Each measurement goes to the roll that has its label, and a check-in marks only its own label (src/order_changes.stet).
-- A roll is listed to send back only if an accepted offer takes it back. If it's redyed to any shade in its target, it's within the allowed distance, and within the allowed spread of each roll that the customer holds and each other that's redyed to that target (src/returns.stet).
-- The passing range has just the shades that are within the allowed distance, and within the spread of every roll that the customer holds. The proposed shipment is of rolls that pass and go together, and no other such group has more meters. The six figures add up to the meters delivered (src/order_places.stet and src/redyeing_proofs.stet). These share the code that gives each roll its one place and its latest measurement. That it's the right place, and so the right figure, is only tested.
-- Once an offer is accepted, an order's meters to redye are those figures' meters still to come back plus those at the dye house. A settled order has none (src/order_places.stet).
-- Of the texts that a search is given for an order, it reports just the words that are in one, and the kind of the newest that has any (src/search.stet). Which lines of the history count as texts, the words that it quotes, and that the page then lists only the orders with every word, are only tested. A search is given the data only to read, so it can't change any.
-- Each shipment and write-off is handed to the mail queue for the order's own customer, with the order's number, and a write-off with its roll and its reason as they were given (src/redyeing.stet).
+- Each request to make, withdraw, accept or dispute an offer, ship or write off a roll, or delete an order names a version of the order. It's refused if the order has changed since that version (src/stale_screen_proofs.stet). That the page names the version on the person's screen is only tested.
+- The changes that are listed with an offer are just the history's changes to the limits or packing list since the complaint or first measurement (src/order.stet). That the page shows them, in order, is only tested.
+- Before an offer is accepted, each measurement is saved on the roll that has its label (src/order_changes.stet). That it stays there when the packing list is corrected is only tested.
+- Checking a roll in, or undoing that, affects no other roll (src/order_changes.stet).
 
-For what's sent (src/access.stet and src/secrecy_proofs.stet):
-- A saved order can be opened only for the staff or its own customer, and a note only for the staff.
+For returned rolls (src/returns.stet, src/order_places.stet and src/redyeing_proofs.stet). These all rest on the code that says where each roll is, and which measurement is its latest. That code is only tested, so a roll could be counted in the wrong figure without breaking a proof:
+- A roll is listed to send back only if an accepted offer takes it back.
+- A roll that's redyed to any shade in its target is within the allowed distance. It's within the allowed spread of each roll that the customer holds, and of each other that's redyed to that target.
+- The passing range has just the shades that are within the allowed distance, and within the allowed spread of every roll that the customer holds.
+- The proposed shipment is of rolls that pass and go together, and no other such group has more meters.
+- The meters kept, still to come back, at the dye house, shipped, shrunk and written off add up to the meters delivered.
+- Once an offer is accepted, "To redye" is the meters still to come back plus those at the dye house. It's 0 m on a settled order.
+
+For the search (src/search.stet). Only its look through one order's texts is proved. That it's given every order and all of its texts, what it quotes, and that the page lists just the orders with every word, are only tested:
+- It reports a word just if one of those texts has it.
+- The kind that it names, such as "Note", is that of the newest text that has any of the words.
+- Searching changes nothing, since it can only read.
+
+For who sees what (src/access.stet and src/secrecy_proofs.stet):
+- Only the staff and its own customer can open an order, and only the staff a note.
 - Neither a note nor another customer's order changes the reply to a customer, even if it's a refusal. That covers the list of orders, the search, one order, the rolls to send back, their other queries, and complaining, accepting and disputing. Writing a note changes no order.
-- A mail about an answer, a deletion, a shipment or a write-off goes only to someone who, just before it's sent, is linked to the customer that it was queued for, and isn't disabled or staff (src/customer_mail.stet). What it says is only tested, and so is which customer an answer's mail is queued for.
+
+For mail, only the first and last steps are proved. The step between them, which makes a mail for each of a customer's people and marks it as that customer's, is only tested. So are the mails' wording, and which customer is told of an answer. It therefore isn't proved that a mail arrives, or that no other customer gets it:
+- An order with a complaint is deleted only with a reason. Its number and that reason are passed on to be mailed to its own customer (src/order_entry.stet).
+- Each shipment and write-off is passed on in the same way, with the order's number. A write-off also has its roll and its reason (src/redyeing.stet).
+- A mail about an answer, a deletion, a shipment or a write-off goes only to someone who still works for the customer that it's marked for, and isn't disabled or staff (src/customer_mail.stet).
 
 ### Where the proofs stop
 - They trust Stet's store and sign-in, and that it keeps customers out of an export that takes `Staff`. They cover calls that return, and say nothing of timing.
 - The proofs about secrets and about screens each list their calls by hand, so a new export isn't covered until it's added there. Those about replies leave out mail, and joining, signing in and passwords.
-- They're about this build's changes. Orders that another build saved are checked at a start, and only for five things: that an offer's kept rolls meet both limits, that shipped rolls do too, that the count of offers matches the history, that the labels differ, and that a complaint or a measurement is in the history.
+- They cover the changes that this release makes. Orders that another release saved are checked when the server starts, and only for five things: that an offer's kept rolls meet both limits, that shipped rolls do too, that the count of offers matches the history, that the labels differ, and that a complaint or a measurement is in the history.
 
 ## What's only tested
 - That each allowed step goes through, and that the page offers it. src/steps.tests has a manager, a technician and two customers try each step at each stage.
