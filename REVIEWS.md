@@ -32,3 +32,32 @@ I saw each of these. They may be deliberate, but could hurt a user.
 - **An order with a complaint is deleted even if a buyer's address bounces.** The relay answered 550, and the manager wasn't told. If that's the customer's only address, the reason reaches nobody, and the order leaves no other record.
 - **A typed length with a space in it is saved wrongly.** `A1 1 200` became roll "A1 1" of 200 m, and `A2 52, 5` became roll "A2 52," of 5 m. README.md names the first.
 - **A manager can change an invited technician's role.** Inviting that address again, before the invitation is used, made it a customer with a new name, with no warning. NOTES.md leaves roles to admins.
+
+## 2027-01-09, at 49c24e2
+The code hasn't changed since the review above, so its three bugs are still open. I looked where it didn't, in scenes and on the built server, with Chromium and a relay of my own.
+- Accounts: joining with an invited address, moving, demoting or disabling someone whose page is open, and a customer signing in after a technician on one device.
+- Forms: a number that's reused, typing during a save, one sheet in two tabs, a sheet reopened after a correction, a dialog whose offer changes, and double clicks and taps on "Check in".
+- Odd order numbers, customers' names in the filter, limits, pasted lists and page addresses.
+- Printing a return slip and a delivery note, with 300 rolls and with a note half typed. No note was printed.
+- Mail with one mailbox full, and with the relay down for days.
+- 5,000 orders of 60 rolls, nearly all shipped again, with six tabs following. Each list took the server under 100 ms, and a restart under a second.
+
+I saw no wrong group, wrong figure or server panic. There are two more bugs, worst first. Both need an unusual start.
+
+### 1. An offer's message for a deleted order is sent to the customer who gets its number
+- **Input:** Alder's order N-1 is fully measured, and has had no offer. A manager types "Alder: we will credit 5,000" in "Message to the customer", and switches to another tab. N-1 is deleted, entered again for Birch, and measured. The manager goes back to the first tab, presses "Make this offer", and presses it again when told to. In a scene, that's `tab.hide()` and `tab.show()` around the deletion, the entry and `desk.measure_all()`. The message also stays if the tab was offline instead.
+- **Right answer:** The message isn't in the new order's form. Rule 18 says that "nothing that was meant for a deleted order is saved on another that takes its number". The tests hold the complaint, the note, the sheet, the correction and a deletion's reason to that, with the same steps.
+- **What it did:** The heading changed to Birch Workwear, and the message stayed in its box. The first press gave only the usual "this has changed since you opened it. Please check it and try again", with nothing about a deletion. The second made the offer, and Birch's buyer could read the words that were meant for Alder. They're in the history too, which is never rewritten.
+
+### 2. Some order numbers are saved, but no link to the order works
+- **Input:** Enter an order with the number `27/.`, `A/./B` or `A/../B`. That is, one with only a dot or two after a slash, as a slip of the finger could give.
+- **Right answer:** The form refuses the number, or else the order opens like any other, as `27/`, `27//4` and `27/.5` do. NOTES.md says that each of a customer's people "is mailed a link when an offer is made".
+- **What it did:** Saving `27/.` stayed on the form with "Something went wrong", though the order was saved, and a second press said "There's already an order with that number". Its row in Orders couldn't be opened, so the page gave no way to measure, correct or delete it. Only typing `/orders/27%2F.` by hand reached it. When I made offers on the other two by calling the server, each mail's link was `about:invalid`, and the customer's rows and "Review" buttons led nowhere.
+
+### For the owner to decide
+I saw each of these. They may be deliberate, but could hurt a user.
+- **The approved shade can be renamed under a standing offer, and the old name is lost.** A manager changed "Harbor navy" to "Midnight", and the poplin to twill. The offer stood and listed no change, and the history said only "Corrected the fabric's description". The customer's page no longer said anywhere what they had ordered. NOTES.md lets the offer stand, but every measurement is a distance from that shade.
+- **Limits that are widened just before a phoned complaint is logged aren't listed with the offer.** Both went to 20, and only the history said so. Rule 20 starts at the complaint, and the staff choose when to log one.
+- **An offer's mail is dropped if the relay is down for over three days.** After 48 hours it arrived, and after 80 it didn't, while the order went on waiting for an answer. NOTES.md promises endless tries only for the other mails about an order.
+- **A complaint that the staff log shuts out the customer's own.** A buyer was typing hers when a technician logged "It's patchy." Her form went, with a notice that quoted her text, and she had nowhere to send it until there was an offer to dispute. NOTES.md allows one complaint.
+- **A spreadsheet's total is read as a roll.** Pasting the rows `A 40`, `B 50` and `Total 90` gave "3 rolls, 180.0 m" with no warning.
