@@ -1,12 +1,13 @@
 // A deleted order's number can be given to another. Nothing that was meant for the first may reach
 // the second, which can be another customer's.
-import test_tabs
+import test_tabs { BrowserTab, css }
 import server/scenarios { wait }
 import ./desk { Desk, open_desk }
 import ./main { play }
 import ./order_entry
 import ./orders
 import ./notes
+import ./search
 
 with scenarios, test_tabs
 
@@ -26,6 +27,78 @@ test "one customer's complaint isn't logged on another's order" {
     wait(5s)
     tab.click("Log the complaint")
     expect desk.bo.send(Server.orders.one("N-1")).complaint is none
+  })
+}
+
+const message_box = "Message to the customer (optional)"
+const credit = "Alder: we will credit 5,000"
+
+// How a tab misses what happens to its order.
+type Absence = hidden | offline | reloaded | closed
+
+// Returns the tab that they come back to.
+fn while_away(desk: Desk, tab: BrowserTab, absence: Absence, meanwhile: fn()) -> BrowserTab {
+  path = tab.address()
+  wait(2s)
+  match absence {
+    :hidden | :reloaded => tab.hide()
+    :offline => tab.set_network(:offline)
+    :closed => tab.close()
+  }
+
+  meanwhile()
+  match absence {
+    :hidden => tab.show()
+    :offline => tab.set_network(:ok)
+    :reloaded => {
+      tab.reload()
+      tab.show()
+    }
+    :closed => return desk.mia.open_tab(path)
+  }
+
+  wait(20s)
+  tab
+}
+
+// The first press only says that the order has changed, unless the page has been loaded since.
+fn make_offer(tab: BrowserTab, absence: Absence) {
+  tab.click("Make this offer")
+  if absence is :hidden | :offline { tab.click("Make this offer") }
+}
+
+test "an offer's message for a deleted order isn't sent with the next one's offer" {
+  (absence, is_birch) = (each(Absence.all), each(true, false))
+  play(() => {
+    desk = open_desk()
+    desk.measure_all()
+    first_tab = desk.mia.open_tab("/orders/N-1")
+    first_tab.type(message_box, credit)
+    tab = while_away(desk, first_tab, absence, () => {
+      desk.mia.send(Server.order_entry.delete(desk.seen()))
+      desk.enter("N-1", if is_birch { desk.birch } else { desk.alder })
+      desk.measure_all()
+    })
+
+    expect tab.value(message_box) == ""
+    make_offer(tab, absence)
+    expect desk.order().offer?.message == ""
+    buyer = if is_birch { desk.bo } else { desk.ann }
+    expect buyer.send(Server.search.in_texts(["credit"])).orders.is_empty()
+  })
+}
+
+test "an offer's message stays on an order that has only changed" {
+  absence = each(Absence.all)
+  play(() => {
+    desk = open_desk()
+    desk.measure_all()
+    first_tab = desk.mia.open_tab("/orders/N-1")
+    first_tab.type(message_box, credit)
+    tab = while_away(desk, first_tab, absence, () => desk.remeasure("A", 0))
+    expect tab.value(message_box) == credit
+    make_offer(tab, absence)
+    expect desk.order().offer?.message == credit
   })
 }
 
