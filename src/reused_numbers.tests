@@ -1,6 +1,6 @@
 // A deleted order's number can be given to another. Nothing that was meant for the first may reach
 // the second, which can be another customer's.
-import test_tabs { BrowserTab, css }
+import test_tabs { BrowserTab }
 import server/scenarios { wait }
 import ./desk { Desk, open_desk }
 import ./main { play }
@@ -99,6 +99,38 @@ test "an offer's message stays on an order that has only changed" {
     expect tab.value(message_box) == credit
     make_offer(tab, absence)
     expect desk.order().offer?.message == credit
+  })
+}
+
+// The label and the text of each field on the screen, which writes one as <Fabric: "Poplin">.
+fn fields(tab: BrowserTab) -> List<(Text, Text)> {
+  tab.screen().split('<').list()[1..].filter_map(piece => {
+    (label, text) = piece.cut('>').0.cut_text(": ")
+    (Text(label), Text(try text))
+  })
+}
+
+// The fields are found on the page, so this also covers a form that's added later.
+test "every field of the order that takes a number is as it would be on a fresh page" {
+  set_time_limit(2m)
+  (screen, is_measured) = (each("", "/measure", "/correct"), each(false, true))
+  absence = each(Absence.all)
+  play(() => {
+    desk = open_desk()
+    if is_measured { desk.measure_all() }
+    first_tab = desk.mia.open_tab("/orders/N-1{screen}")
+    fresh = fields(first_tab)
+    expect not fresh.is_empty()
+    for (label, _) in fresh {
+      first_tab.type(label, if label == "Color" { "#333333" } else { "3" })
+    }
+
+    tab = while_away(desk, first_tab, absence, () => {
+      give_number_to_birch(desk)
+      if is_measured { desk.measure_all() }
+    })
+
+    expect fields(tab) == fresh
   })
 }
 
