@@ -36,7 +36,7 @@ None.
 15. Every change to an order is in its history, under the account that made it.
 16. While an offer stands, nobody wipes out or rewords its dispute. The customer can only go on to accept.
 17. Each of an order's rolls has its own label.
-18. Nothing that was meant for a deleted order is saved on another that takes its number.
+18. Nothing that was typed or meant for a deleted order reaches another that takes its number, even if it's the same customer's.
 
 ### Redyeing
 19. A roll that's redyed to its target is within both limits, beside the rolls that the customer holds.
@@ -73,6 +73,7 @@ None.
 - The customer sees which rolls would stay only once an offer is made.
 - An offer is always the app's group, so a manager can't take back more rolls by hand. They can tighten or widen the order's limits, as far as they like, which the customer sees.
 - An offer lists each change to the limits or the packing list since the order's complaint or first measurement, whichever came first, even one that was later undone. The list is oldest first, and is never folded away. It stands with the terms in the manager's proposal, in the offer and where the customer confirms acceptance. With no such change, nothing is shown.
+- An offer's message that's typed but not sent stays in its box when the order changes, or the page is reloaded. If the box goes, as when a roll is added and has to be measured, or the order is deleted, the page only quotes the message to whoever typed it.
 - If every roll matches, the offer is that none comes back, and the customer can dispute that too.
 - A disputed offer counts as unaccepted. A new measurement cancels it, and until then the customer can still accept it.
 - After a dispute, a manager can withdraw the offer, or repeat it with a reply under the next number.

@@ -24,7 +24,7 @@ pub view Proposal(order: ShownOrder) {
 pub view OfferForm(order: ShownOrder, button: Str) {
   live decision = calls.deciding_on(order.version)
 
-  <form on.submit={await Server.offers.make(@decision.seen, form)}>
+  <form key={order.id} on.submit={await Server.offers.make(@decision.seen, form)}>
     <TextBox label="Message to the customer (optional)" name="message"/>
     <div class="row"><button class="primary">{button}</button></div>
   </form>
