@@ -55,6 +55,27 @@ test "an order needs every word, each in any of its texts or columns" {
   })
 }
 
+test "the day that an order was updated doesn't get it found" {
+  play(() => {
+    desk = desk_with_texts()
+    tab = desk.tom.open_tab("/")
+    for typed in ["jet 7", "jet mar", "2027", "now"] { expect found(tab, typed).is_empty() }
+    expect found(tab, "jet 2") == ["S-2", pressure]
+    for typed in ["jet 4", "jet 306"] { expect found(tab, typed) == ["S-3", tail, "S-2", pressure] }
+    expect found(desk.ann.open_tab("/"), "2027").is_empty()
+
+    add_note(desk, "S-1", "Jet 7 in March 2027")
+    for typed in ["jet 7", "jet mar", "2027"] {
+      expect found(tab, typed) == ["S-1", "Note: Jet 7 in March 2027"]
+    }
+
+    expect found(tab, "") == ["S-3", "S-1", "S-2"]
+    expect tab.texts(css("td time")) == ["now", "now", "now"]
+    tab.click("Updated")
+    expect rows(tab) == ["S-2", "S-1", "S-3"]
+  })
+}
+
 test "a withdrawn offer, its dispute and a write-off are found" {
   play(() => {
     tab = desk_with_texts().mia.open_tab("/")
