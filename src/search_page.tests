@@ -76,6 +76,36 @@ test "the day that an order was updated doesn't get it found" {
   })
 }
 
+// Single letters and digits give away whatever else is searched, however it's written.
+test "a word finds just the orders that show it outside Updated, or have it in a text" {
+  set_time_limit(2m)
+  is_staff = each(true, false)
+  play(() => {
+    desk = desk_with_texts()
+    person = if is_staff { desk.tom } else { desk.ann }
+    tab = person.open_tab("/")
+    numbers = rows(tab)
+    shown = List.filled_by(numbers.size, row => {
+      // The unit after a length isn't searched.
+      tab.texts(css("tbody tr:nth-child({row + 1}) td:not(:has(time))"))
+        .map(cell => (cell.strip_suffix(" m") else cell).lower_ascii())
+        .join(" ")
+    })
+
+    for letter in "abcdefghijklmnopqrstuvwxyz0123456789#:/".chars {
+      word = "{letter}"
+      in_texts = person.send(Server.search.in_texts([word])).orders.map(hit => hit.number)
+      var expected = List<Text>()
+      for row, number in numbers {
+        if shown[row].contains(word) or in_texts.has(number) { expected.push(number) }
+      }
+
+      tab.type("Search", word)
+      expect (word, tab.texts(css(".row-link"))) == (word, expected)
+    }
+  })
+}
+
 test "a withdrawn offer, its dispute and a write-off are found" {
   play(() => {
     tab = desk_with_texts().mia.open_tab("/")
