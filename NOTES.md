@@ -54,7 +54,7 @@ None.
 27. An order that was settled before the desk followed redyeing stays settled, with no rolls to redye.
 
 ### Searching
-28. An order is found only if it has every word of the search.
+28. An order is found only if each word of the search is in its row, apart from Updated, or in a text that the person may read.
 29. Searching changes nothing, and leaves no line in any history.
 
 ## Other rules
@@ -97,7 +97,7 @@ None.
 - An accepted order's page shows both sides where each returned roll is, with its latest shade and length, and rule 24's six figures. A shipped roll counts at its latest length, and what it has lost as shrunk. Any other counts at its delivered length, in a write-off's line and mail too. An order that rule 27 keeps settled only says that its rolls were checked in.
 - An accepted order is "Coming back" until every returned roll has been checked in, then "Being redyed", and settled once each is shipped or written off.
 - "To redye" in Orders is a dash without an offer, and is what the offer takes back until that's accepted. After that it's the meters still to come back plus those at the dye house, as in rule 24's figures. It's 0 m on any settled order.
-- The search in Orders looks in the list's columns, and in each order's complaint, notes, offers' messages, and reasons for disputes and write-offs, even if the offer was withdrawn, canceled or replaced. By rule 12, a customer's search never looks in the notes. Words match in any order, as part of a longer word, and whatever their case or accents, and each can be in a different text or column. A number is looked for in the texts as it's typed, so "1,200" isn't taken for "1200" as it is in a column. The other lists search only their columns.
+- The search in Orders looks in the list's columns, apart from Updated, and in each order's complaint, notes, offers' messages, and reasons for disputes and write-offs, even if the offer was withdrawn, canceled or replaced. By rule 12, a customer's search never looks in the notes. Words match in any order, as part of a longer word, and whatever their case or accents, and each can be in a different text or column. A number is looked for in the texts as it's typed, so "1,200" isn't taken for "1200" as it is in a column. The other lists search only their columns.
 - If any word of the search is in such a text, the row shows the newest text that has one, and its kind. A note counts as newer than another text from the same instant. A text of over 60 characters is cut to about that, around the longest of the words that it has.
 - The labels in the drawing all face one way, and are turned if its narrowest roll has too little room.
 - Notes can't be edited or removed, except with their order.

@@ -88,6 +88,7 @@ For mail, only the first and last steps are proved. The step between them, which
 - Managers say who works for a customer, so one could link a second account of their own and answer an offer. They choose that account's name, so it could be the buyer's, and an acceptance is final. The proofs don't rule that out. The history shows the address that answered, and the customer's people are mailed it.
 - A manager could also disable or unlink the real buyer first, so that only the second account is mailed an answer, or a deletion's reason. The answer's address stays in the history, but a deleted order leaves no record apart from its mail. Any admin can demote or disable another.
 - A label may end in a number, as in "Lot 7 52". So in a typed packing list, "A1 1 200" is roll "A1 1" of 200 m, and not roll A1 of 1,200 m. Only the total under the list gives that away. A pasted row is read by its cells.
+- The search looks in every column but Updated, so a digit can match an order's number, roll count or meters. "jet 2" finds order S-2 even if its note says "Jet 4", and "jet 6" finds any order of 6 rolls whose note mentions a jet.
 - A shipment is checked against the latest measurements, whenever they were taken. A number that was typed wrongly can't be put right once its roll is shipped.
 - A mail can arrive twice, if the server stops just as the relay takes it.
 - The desk loads its whole list of orders. With 5,000, that was 1 MB before compression, and took the server about 50 ms.

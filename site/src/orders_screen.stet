@@ -85,7 +85,7 @@ view OrderTable(
     data_table.column("roll_count", "Rolls", cell_class: "wide-only"),
     data_table.column("meters", "Delivered"),
     data_table.column("to_redye", "To redye"),
-    data_table.column("updated", "Updated", cell_class: "wide-only"),
+    data_table.column("updated", "Updated", cell_class: "wide-only", searchable: false),
   ].filter(column => is_staff or column.field != "customer")
   live table = data_table.table(
     @rows,
