@@ -1,6 +1,7 @@
 // How an order may change. `State.rules` holds every change to these. They're written apart from
 // order_changes.stet on purpose, so that a slip there breaks one of them.
 import ../share/matching { Band, best_band }
+import ../share/names
 import ../share/rolls { Limits, Roll, are_measured, labels_differ }
 import ./order { Event, Happening, Order, Stamp, roll_changes }
 
@@ -75,6 +76,20 @@ pub fn changed_terms_are_told(was: Order, now: Order) -> Bool {
 pub fn complaint_or_measurement_is_told(order: Order) -> Bool {
   (order.complaint is none and order.rolls.all(roll => roll.shade is none))
     or order.history.any(line => line.what is :complained(_) | :measured(_))
+}
+
+// Only measuring changes the measurement of a roll that's still listed, however it's now spelled.
+pub fn measurements_stay(was: Order, now: Order) -> Bool {
+  if now.rolls == was.rolls or new_lines(was, now).any(line => line.what is :measured(_)) {
+    return true
+  }
+
+  keys = was.rolls.map(roll => names.key_of(roll.label))
+  now.rolls.all(roll => {
+    at = keys.find(names.key_of(roll.label)) else return true
+    Roll { shade, times_measured, .. } = was.rolls[at]
+    shade is none or (roll.shade == shade and roll.times_measured == times_measured)
+  })
 }
 
 pub fn never_had_offer(order: Order) -> Bool { order.offer is none and order.offers_made <= 0 }

@@ -2,7 +2,7 @@
 // would notice if a rule were weakened or removed.
 import ../share/matching { Band }
 import ../share/packing_list
-import ../share/rolls { Limits, Roll, total_meters }
+import ../share/rolls { Label, Limits, Roll, total_meters }
 import ./desk { first_readings }
 import ./order { Event, Fabric, Happening, Offer, OfferRecord, RollChange, Stamp, roll_changes }
 
@@ -186,6 +186,21 @@ test "the history names each roll that's added, removed or given another length"
   _ = changes.remove(each(0..3))
   what: Happening = each(:changed_rolls(135, 135), :corrected_rolls(135, 135, changes))
   expect broken_rule("mia", :admin, new_order(), recorded("mia", now, what)) == terms_told
+}
+
+test "a roll that's still listed keeps its measurement" {
+  (was, label) = (measured_order(), each("A", "a", "A\u{a0}"))
+  var now = measured_order()
+  now.rolls[0].label = Label.of(label) else never
+  match each(0..3) {
+    0 => now.rolls[0].shade = none
+    1 => now.rolls[0].shade = was.rolls[1].shade
+    else => now.rolls[0].times_measured = 0
+  }
+
+  what: Happening = :corrected_rolls(135, 135, roll_changes(was.rolls, now.rolls))
+  expect broken_rule("mia", :admin, was, recorded("mia", now, what))
+    == "a roll that's still listed keeps its measurement"
 }
 
 test "the history tells of a complaint or a measurement" {

@@ -123,6 +123,10 @@ pub State is saved_state.Stored {
       tx.keeps_rule("the history tells of each change to the limits or a roll", terms_are_told)
     proved require kept_terms
 
+    shades_stay = every_edit(before, after, order_rules.measurements_stay)
+    kept_shades = tx.keeps_rule("a roll that's still listed keeps its measurement", shades_stay)
+    proved require kept_shades
+
     address = tx.members.get(tx.user_id)?.name
     are_addressed = every_added(
       before,
