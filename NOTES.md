@@ -35,7 +35,7 @@ None.
 14. An order that has had an offer is never deleted.
 15. Every change to an order is in its history, under the account that made it.
 16. While an offer stands, nobody wipes out or rewords its dispute. The customer can only go on to accept.
-17. Each of an order's rolls has its own label.
+17. Each of an order's rolls has its own label, and no correction loses the measurement of a roll that's still on the list.
 18. Nothing that was typed or meant for a deleted order reaches another that takes its number, even if it's the same customer's.
 
 ### Redyeing
@@ -82,8 +82,8 @@ None.
 - Each answer is mailed to everyone who may answer for the customer, including whoever gave it. The mail has the order's and the offer's numbers, whether it was accepted or disputed, the name and address that answered, and a link.
 - Deleting an order that has a complaint needs a reason, of up to 2,000 characters and not blank, and the form says that the customer will read it. Everyone who may answer for the customer is mailed the order's number, the manager's name and the reason, and nothing else of the order. If there's nobody to mail, rule 21 refuses the deletion until there is. An order without a complaint is deleted with no reason and no mail.
 - A crash loses no mail, a repeated request doubles none, and a refused request sends none. Someone who is disabled or has left the customer by the time that a mail goes out doesn't get it. A mail about an answer, a deletion, a shipment or a write-off is tried until the relay takes it, however long that is.
-- A corrected packing list keeps the measurement of each roll whose label is the same. Correcting only the fabric's name or color leaves an offer standing.
-- The history line of a corrected packing list has both totals, and names each roll that was added, was removed or has another length, with its lengths. More than four are folded away. A roll with a new label counts as removed and added, and putting the rolls in another order counts as a correction. A line from before rolls were named has only the totals.
+- In a corrected packing list, a label that counts as the same is the same roll. It takes the new spelling, and keeps its measurement and any number that's typed for it, even one that's on its way to the server. Correcting only the fabric's name or color leaves an offer standing.
+- The history line of a corrected packing list has both totals, and names each roll that was added, was removed or has another length, with its lengths. More than four are folded away. A roll with a new label counts as removed and added. A respelled roll is named only if its length changed too, by its new spelling. Respelling a label, or putting the rolls in another order, counts as a correction, and a line that names no roll says which it was. If it was both, it tells of the respelling. Earlier lines keep the old spelling. A line from before rolls were named has only the totals.
 - A roll is at the dye house from its check-in until it's shipped or written off. The staff have one list of those across all orders, with each one's latest shade and length, its target, its passing range and whether it passes.
 - The customer holds the kept rolls and those that were shipped again. A returned roll's target is the range of those, or the approved shade if there are none.
 - A roll passes if it has been measured since its check-in, is within the allowed distance, and is within the allowed spread of every roll that the customer holds.

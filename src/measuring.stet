@@ -6,6 +6,7 @@ import ./state { State }
 
 export mutation save(_: Staff, edit db: State, edit tx: Tx, id: OrderId, readings: List<Reading>) {
   access.change_order(edit db, tx, id, :measure, (order, stamp) => {
-    order.measure(readings, stamp)
+    respelled = order.respell(readings)
+    order.measure(respelled, stamp)
   })
 }

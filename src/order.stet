@@ -7,6 +7,7 @@ part order_redyeing
 import calls
 import server/store
 import ../share/matching { Band, best_band }
+import ../share/names
 import ../share/rolls {
   Length, Limits, Meters, Roll, Shade, are_measured, labels_differ, total_meters,
 }
@@ -87,6 +88,7 @@ pub type Happening =
   | measured_redyed(List<RedyedReading>)
   | shipped(shipment: Int, rolls: List<Roll>)                // with their latest shades and lengths
   | wrote_off(label: Text, meters: Meters, reason: Message)  // with its length as delivered
+  | respelled_rolls(total: Meters)  // a correction that names no roll, but respells one
 
 // `address` is that of the account which accepted or disputed an offer. No other line has one, and
 // nor does an answer from before addresses were saved.
@@ -190,14 +192,16 @@ pub fn Order.changed_terms(self) -> List<Event> {
 
   start = @history.find_where(line => line.what is :complained(_) | :measured(_)) else return []
   @history[start..].filter(line => {
-    line.what is :changed_limits(_, _) | :changed_rolls(_, _) | :corrected_rolls(_, _, _)
+    line.what is :changed_limits(_, _) | :changed_rolls(_, _)
+      or line.what is :corrected_rolls(_, _, _) | :respelled_rolls(_)
   })
 }
 
 // A new kind of line has to be put on one side or the other.
 spec fn changes_terms(what: Happening) -> Bool {
   match what {
-    :changed_limits(_, _) | :changed_rolls(_, _) | :corrected_rolls(_, _, _) => true
+    :changed_limits(_, _) | :changed_rolls(_, _) => true
+    :corrected_rolls(_, _, _) | :respelled_rolls(_) => true
     :entered | :complained(_) | :measured(_) | :changed_fabric => false
     :offered(_) | :withdrew(_) | :canceled(_) | :accepted(_) | :disputed(_, _) => false
     :checked_in(_) | :undid_check_in(_) => false

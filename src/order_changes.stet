@@ -27,6 +27,15 @@ pub fn Order.complain(edit self, complaint: Message, stamp: Stamp) {
   @record(:complained(complaint), stamp)
 }
 
+// A label may have been respelled since the sheet with these readings was drawn.
+pub fn Order.respell(self, readings: [Reading]) -> List<Reading> {
+  keys = keys_of(@rolls)
+  readings.map(reading => {
+    at = keys.find(names.key_of(reading.label)) else return reading
+    Reading { ..reading, label: @rolls[at].label }
+  })
+}
+
 pub fn Order.measure(edit self, readings: [Reading], stamp: Stamp) {
   spec taken_before = measurements_taken(old @rolls)
   claim if succeeds { @offer is none and measurements_taken(@rolls) > taken_before }
@@ -78,10 +87,11 @@ fn apply_reading(edit rolls: List<Roll>, reading: Reading) {
   rolls[at].times_measured += 1
 }
 
-// A roll that's still listed keeps its measurement.
+// A roll that's still listed keeps its measurement, and takes the spelling that it's listed with.
 pub fn Order.correct(edit self, fabric: Fabric, limits: Limits, listed: [Roll], stamp: Stamp) {
   claim if succeeds { order_rules.list_same_rolls(listed, @rolls) }
   claim if succeeds and labels_differ(listed) { labels_differ(@rolls) }
+  claim if succeeds { order_rules.keep_measurements(old @rolls, @rolls) }
 
   // These are what the proofs of `State.rules` need to know about the lines that it adds.
   claim if succeeds { order_rules.changed_terms_are_told(old self, self) }
@@ -90,37 +100,55 @@ pub fn Order.correct(edit self, fabric: Fabric, limits: Limits, listed: [Roll], 
   claim (old @history).is_prefix_of(@history)
   claim every line in @history[old @history.size..] {
     line.stamp == stamp and line.address is none and match line.what {
-      :changed_fabric | :changed_limits(_, _) | :corrected_rolls(_, _, _) => true
+      :changed_fabric | :changed_limits(_, _) => true
+      :corrected_rolls(_, _, _) | :respelled_rolls(_) => true
       :canceled(number) => (old @offer)?.number == number and @offer is none
       else => false
     }
   }
 
   @check_not_accepted()
-  rolls = listed.map(roll => with_saved_measurement(roll, @rolls))
+  rolls = with_saved_measurements(listed, @rolls)
   if fabric != @fabric { @record(:changed_fabric, stamp) }
   if limits != @limits { @record(:changed_limits(@limits, limits), stamp) }
-  if rolls != @rolls {
-    changes = roll_changes(@rolls, rolls)
-    @record(:corrected_rolls(total_meters(@rolls), total_meters(rolls), changes), stamp)
-  }
-
+  if rolls != @rolls { @record(correction(@rolls, rolls), stamp) }
   if limits != @limits or rolls != @rolls { @cancel_offer(stamp) }
   (@fabric, @limits, @rolls) = (fabric, limits, rolls)
 }
 
-// It's empty if the rolls have only been put in another order.
+// Two labels with the same key name the same roll.
+fn keys_of(rolls: [Roll]) -> List<Text> { rolls.map(roll => names.key_of(roll.label)) }
+
+fn with_saved_measurements(listed: [Roll], saved: [Roll]) -> List<Roll> {
+  keys = keys_of(saved)
+  listed.map(roll => {
+    at = keys.find(names.key_of(roll.label)) else return roll
+    Roll { ..saved[at], label: roll.label, meters: roll.meters }
+  })
+}
+
+fn correction(was: [Roll], now: [Roll]) -> Happening {
+  changes = roll_changes(was, now)
+  if changes.is_empty() and now.any(roll => not was.has(roll)) {
+    return :respelled_rolls(total_meters(now))
+  }
+
+  :corrected_rolls(total_meters(was), total_meters(now), changes)
+}
+
+// It's empty if the rolls have only been respelled or put in another order.
 pub fn roll_changes(was: [Roll], now: [Roll]) -> List<RollChange> {
   claim are_changes_between(result, was, now)
 
+  (old_keys, new_keys) = (keys_of(was), keys_of(now))
   var changes = List<RollChange>()
   for done, roll in was {
     invariant every change: RollChange { changes.has(change) == befell(change, was[..done], now) }
 
-    match now.first_where(other => other.label == roll.label) {
+    match new_keys.find(old_keys[done]) {
       none => changes.push(:removed(roll.label, roll.meters))
-      some(same) if same.meters != roll.meters =>
-        changes.push(:resized(roll.label, roll.meters, same.meters))
+      some(at) if now[at].meters != roll.meters =>
+        changes.push(:resized(now[at].label, roll.meters, now[at].meters))
       else => {}
     }
   }
@@ -130,15 +158,14 @@ pub fn roll_changes(was: [Roll], now: [Roll]) -> List<RollChange> {
       changes.has(change) == (befell(change, was, now) or brought(change, was, now[..done]))
     }
 
-    if not was.any(other => other.label == roll.label) {
-      changes.push(:added(roll.label, roll.meters))
-    }
+    if not old_keys.has(new_keys[done]) { changes.push(:added(roll.label, roll.meters)) }
   }
 
   changes
 }
 
 // Each roll that has gone, is new or has another length is named with its lengths, and no other.
+// One that's still listed is named as it's spelled now.
 spec fn are_changes_between(changes: [RollChange], was: [Roll], now: [Roll]) -> Bool {
   opaque
 
@@ -147,25 +174,25 @@ spec fn are_changes_between(changes: [RollChange], was: [Roll], now: [Roll]) -> 
   }
 }
 
+spec fn are_same_roll(one: Roll, other: Roll) -> Bool {
+  names.key_of(one.label) == names.key_of(other.label)
+}
+
 spec fn befell(change: RollChange, was: [Roll], now: [Roll]) -> Bool {
   any roll in was {
-    match now.first_where(other => other.label == roll.label) {
+    match now.first_where(other => are_same_roll(other, roll)) {
       none => change == :removed(roll.label, roll.meters)
       some(same) =>
-        same.meters != roll.meters and change == :resized(roll.label, roll.meters, same.meters)
+        same.meters != roll.meters and change == :resized(same.label, roll.meters, same.meters)
     }
   }
 }
 
 spec fn brought(change: RollChange, was: [Roll], now: [Roll]) -> Bool {
   any roll in now {
-    change == :added(roll.label, roll.meters) and every other in was { other.label != roll.label }
+    change == :added(roll.label, roll.meters)
+      and every other in was { not are_same_roll(other, roll) }
   }
-}
-
-fn with_saved_measurement(listed: Roll, saved: [Roll]) -> Roll {
-  same = saved.first_where(roll => roll.label == listed.label) else return listed
-  Roll { ..same, meters: listed.meters }
 }
 
 // This replaces an offer that has been disputed.

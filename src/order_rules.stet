@@ -68,7 +68,11 @@ pub fn changed_terms_are_told(was: Order, now: Order) -> Bool {
   (now.limits == was.limits
       or lines.any(line => line.what == :changed_limits(was.limits, now.limits)))
     and (list_same_rolls(was.rolls, now.rolls) or lines.any(line => {
-      line.what is :corrected_rolls(_, _, changes) and changes == roll_changes(was.rolls, now.rolls)
+      match line.what {
+        :corrected_rolls(_, _, changes) => changes == roll_changes(was.rolls, now.rolls)
+        :respelled_rolls(_) => roll_changes(was.rolls, now.rolls).is_empty()
+        else => false
+      }
     }))
 }
 
@@ -80,15 +84,17 @@ pub fn complaint_or_measurement_is_told(order: Order) -> Bool {
 
 // Only measuring changes the measurement of a roll that's still listed, however it's now spelled.
 pub fn measurements_stay(was: Order, now: Order) -> Bool {
-  if now.rolls == was.rolls or new_lines(was, now).any(line => line.what is :measured(_)) {
-    return true
-  }
+  now.rolls == was.rolls
+    or new_lines(was, now).any(line => line.what is :measured(_))
+    or keep_measurements(was.rolls, now.rolls)
+}
 
-  keys = was.rolls.map(roll => names.key_of(roll.label))
-  now.rolls.all(roll => {
+pub fn keep_measurements(was: [Roll], now: [Roll]) -> Bool {
+  keys = was.map(roll => names.key_of(roll.label))
+  now.all(roll => {
     at = keys.find(names.key_of(roll.label)) else return true
-    Roll { shade, times_measured, .. } = was.rolls[at]
-    shade is none or (roll.shade == shade and roll.times_measured == times_measured)
+    was[at].shade is none
+      or (roll.shade == was[at].shade and roll.times_measured == was[at].times_measured)
   })
 }
 

@@ -73,7 +73,7 @@ fn writing_in(line: Event) -> Writing? {
     :disputed(_, text) => Writing { kind: :dispute, text, at }
     :wrote_off(_, _, text) => Writing { kind: :write_off, text, at }
     :entered | :measured(_) | :withdrew(_) | :canceled(_) | :accepted(_) => none
-    :changed_fabric | :changed_limits(_, _) | :changed_rolls(_, _) => none
+    :changed_fabric | :changed_limits(_, _) | :changed_rolls(_, _) | :respelled_rolls(_) => none
     :corrected_rolls(_, _, _) | :checked_in(_) | :undid_check_in(_) => none
     :measured_redyed(_) | :shipped(_, _) => none
   }

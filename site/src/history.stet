@@ -1,6 +1,6 @@
 // What has happened to an order, newest first.
 import locale
-import ../../share/rolls { Limits, total_meters }
+import ../../share/rolls { Limits, Meters, total_meters }
 import ../../src/order { Happening, OfferRecord, Reading, RedyedReading, RollChange }
 import ../../src/orders { HistoryLine }
 import ./words
@@ -32,6 +32,7 @@ pub view History(lines: List<HistoryLine>) {
             <RollChanges changes={changes}/>
           }
         }
+        if line.what is :respelled_rolls(_) { <Respelling/> }
         <Byline line={line}/>
       </li>
     }
@@ -48,6 +49,7 @@ pub view ChangedTerms(lines: List<HistoryLine>) {
         <li>
           <p>{describe(line.what)}</p>
           if line.what is :corrected_rolls(_, _, changes) { <RollChanges changes={changes}/> }
+          if line.what is :respelled_rolls(_) { <Respelling/> }
           <Byline line={line}/>
         </li>
       }
@@ -71,6 +73,12 @@ view RollChanges(changes: List<RollChange>) {
   </div>
 }
 
+view Respelling() {
+  <div class="roll-changes">
+    <div>"The same rolls are listed, with the case or spaces of a label corrected."</div>
+  </div>
+}
+
 fn describe_roll(change: RollChange) -> Text {
   match change {
     :added(label, meters) => "Roll {label} ({words.meters(meters)}) was added."
@@ -91,9 +99,8 @@ fn describe(what: Happening) -> Text {
     :disputed(number, _) => "Disputed offer {number}."
     :changed_fabric => "Corrected the fabric's description."
     :changed_limits(from, to) => "Changed the limits from {in_words(from)} to {in_words(to)}."
-    :changed_rolls(from, to) | :corrected_rolls(from, to, _) => {
-      "Corrected the packing list, from {words.meters(from)} in all to {words.meters(to)}."
-    }
+    :changed_rolls(from, to) | :corrected_rolls(from, to, _) => corrected_list(from, to)
+    :respelled_rolls(total) => corrected_list(total, total)
     :shipped(number, rolls) => {
       "Sent shipment {number}, of {words.labels(rolls.map(roll => Text(roll.label)))} ({words.meters(total_meters(rolls))})."
     }
@@ -106,6 +113,10 @@ fn describe(what: Happening) -> Text {
       "Measured {readings.size} rolls after redyeing."
     :measured_redyed(readings) => "Measured {with_lengths(readings)} after redyeing."
   }
+}
+
+fn corrected_list(from: Meters, to: Meters) -> Text {
+  "Corrected the packing list, from {words.meters(from)} in all to {words.meters(to)}."
 }
 
 fn listed(readings: [Reading]) -> Text {

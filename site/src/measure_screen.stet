@@ -6,6 +6,7 @@ import router
 import extra/data_table
 import widgets/toasts
 import ../../share/matching { best_band }
+import ../../share/names
 import ../../share/rolls { Roll, Shade, are_measured }
 import ../../src/measuring
 import ../../src/order { Reading }
@@ -40,14 +41,18 @@ view MeasureScreen(number: Text) at "/orders/{number}/measure" in Shell {
 
 // What's typed for one roll, and how often that roll had been measured at the time. The order on
 // the screen follows other people's saves, so only this can tell that one of theirs is newer.
-data Entry { key label: Text, typed: Text = "", times_measured: Int = 0 }
+data Entry { key roll: Text, typed: Text = "", times_measured: Int = 0 }
+
+// An entry stays with its roll when the label is respelled. This is in capitals, as most labels are,
+// so that it still fits a draft that a device kept under the label itself.
+fn entry_key(label: Str) -> Text { names.key_of(label).upper_ascii() }
 
 view MeasureForm(order: ShownOrder) {
-  live blank = order.rolls.map(roll => Entry { label: roll.label })
+  live blank = order.rolls.map(roll => Entry { roll: entry_key(roll.label) })
 
   // allow(unchecked-edit): It starts blank, and the server checks each reading's count.
   var draft = Draft.of(@blank)
-  live entries = Map.of(@draft.value() else [], entry => (entry.label, entry))
+  live entries = Map.of(@draft.value() else [], entry => (entry.roll, entry))
 
   // This stops a save once, so that the next press replaces the newer numbers.
   fn stop_for_newer_measurements(readings: [Reading]) {
@@ -56,7 +61,8 @@ view MeasureForm(order: ShownOrder) {
       current = times_measured(order.rolls, reading.label)
       if reading.times_measured == current { continue }
       overtaken.push(reading.label)
-      position = @draft.find_where(entry => entry.label.text() == reading.label)
+      wanted = entry_key(reading.label)
+      position = @draft.find_where(entry => entry.roll.text() == wanted)
         else panic("each reading comes from the draft")
       @draft[position].times_measured.set(current)
     }
@@ -147,7 +153,8 @@ view MeasureTable(order: ShownOrder, edit draft: Draft<List<Entry>>) {
         "meters" => "{words.meters(row.meters)}"
         "shade" => <ShadeCell shade={row.shade} color={order.fabric.color}/>
         else => {
-          position = @draft.find_where(entry => entry.label.text() == row.label) else return
+          wanted = entry_key(row.label)
+          position = @draft.find_where(entry => entry.roll.text() == wanted) else return
           text = @draft[position].typed.text()
           <input
             id="entry-{position}"
@@ -175,14 +182,14 @@ fn times_measured(saved: [Roll], label: Str) -> Int {
 pub fn read_shade(text: Str) -> Shade? { Shade.of(try text.trim().replace("−", "-").to_int()) }
 
 fn with_typed_shade(roll: Roll, entries: Map<Text, Entry>) -> Roll {
-  shade = read_shade(entries.get(roll.label)?.typed else "") else return roll
+  shade = read_shade(entries.get(entry_key(roll.label))?.typed else "") else return roll
   Roll { ..roll, shade }
 }
 
 fn readings_in(saved: [Roll], entries: Map<Text, Entry>) -> List<Reading> {
   var readings = List<Reading>()
   for roll in saved {
-    entry = entries.get(roll.label) else continue
+    entry = entries.get(entry_key(roll.label)) else continue
     if entry.typed.is_blank() { continue }
     shade = read_shade(entry.typed)
       else fail calls.invalid("Roll {roll.label}: enter a whole number from -999 to 999.")

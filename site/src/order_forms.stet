@@ -97,7 +97,7 @@ view CorrectOrderScreen(number: Text) at "/orders/{number}/correct" in Shell {
     }
     <ParticularsFields draft={edit @draft}/>
     <p class="muted">
-      "A roll keeps its measurement as long as its label stays the same. The customer sees each change in the order's history."
+      "A roll keeps its measurement as long as its label stays the same, apart from case and spaces. The customer sees each change in the order's history."
     </p>
     <footer>
       if @order.offers_made == 0 {
