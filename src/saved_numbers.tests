@@ -15,7 +15,7 @@ fn typed(tab: BrowserTab) -> List<Text> { labels.map(label => tab.value("Shade o
 fn says_unsaved(tab: BrowserTab) -> Bool { tab.screen().contains("You typed this earlier") }
 
 // Each save of measurements in the history, oldest first.
-fn saves(desk: Desk, number: Str = "N-1") -> List<Text> {
+pub fn saves(desk: Desk, number: Str = "N-1") -> List<Text> {
   desk.order(number).history.filter_map(line => match line.what {
     :measured(readings) => readings.map(it => "{it.label} {it.shade}").join(", ")
     :measured_redyed(readings) => readings.map(it => "{it.label} {it.shade} {it.meters}").join(", ")
