@@ -64,8 +64,10 @@ None.
 - Measuring a roll again counts as a new measurement, even if the number is the same.
 - Once the customer has accepted, only a roll at the dye house is measured, and the offer keeps its own measurement and length for it.
 - Customers see the measurements on their own orders, with who took them.
-- If someone has measured a roll since its number was typed, the save stops and names it. Saving again replaces their number.
-- Measurements that are typed but not saved stay on that device, for that account, until they're saved, canceled or discarded.
+- On both sheets, a typed number counts as saved once that very number has been saved for its roll since it was typed, by anyone, even if it was later replaced. It then leaves the sheet, and isn't sent again or warned about. If it was already on its way, the server leaves it out and saves the rest. Typing a roll's saved number afresh is a new measurement.
+- "Since it was typed" goes by the measurements that the sheet had at the last keystroke for that roll, so one that an offline sheet hadn't heard of counts as later. For a redyed roll, both the shade and the length have to match. A length that wasn't typed is the one that the sheet showed then.
+- If someone has measured a roll at another number since one was typed, the save stops and names it. Saving again replaces their number.
+- Measurements that are typed but not saved stay on that device, for that account, until they're saved, canceled or discarded. Once a sheet can't be saved any more, its screen lists them.
 - An order has 1 to 300 rolls, each with a length in meters with at most one decimal.
 - A packing list's line that has a tab is read as a spreadsheet's row. Its first cell is the label, its whole second cell is the length, and any others have to be empty.
 - An order's number is kept in capitals, and can't be changed.
@@ -88,7 +90,7 @@ None.
 - The customer holds the kept rolls and those that were shipped again. A returned roll's target is the range of those, or the approved shade if there are none.
 - A roll passes if it has been measured since its check-in, is within the allowed distance, and is within the allowed spread of every roll that the customer holds.
 - A redyed roll can be measured any number of times, and the latest counts. One save takes any of an order's rolls. Each measurement has a shade and a length, which starts as the roll's latest, is above zero, and is no more than was delivered. So it may be more than the last.
-- If a roll has left the dye house since its numbers were typed, the save stops once, names it and drops them.
+- If a roll has left the dye house since its numbers were typed, and they weren't saved, the save stops once, names it and drops them.
 - A check-in can't be undone once its roll has been measured again or written off, or on an order that rule 27 keeps settled.
 - A shipment is one or more of an order's passing rolls, no two of which differ by more than the spread, and can go while others are still to come back. One that breaks a rule is refused whole, and names a roll at fault. The app proposes the one with the most meters by latest lengths, with ties broken as for an offer, and the staff can choose another.
 - Shipments are confirmed first, and numbered from 1 within their order. Each has a delivery note that both sides can print, with the order, the customer, each roll's label, shade and length, and the total.

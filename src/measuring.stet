@@ -6,7 +6,8 @@ import ./state { State }
 
 export mutation save(_: Staff, edit db: State, edit tx: Tx, id: OrderId, readings: List<Reading>) {
   access.change_order(edit db, tx, id, :measure, (order, stamp) => {
-    respelled = order.respell(readings)
-    order.measure(respelled, stamp)
+    unsaved = order.unsaved(readings)
+    if unsaved.is_empty() and not readings.is_empty() { return }
+    order.measure(unsaved, stamp)
   })
 }

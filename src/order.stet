@@ -1,12 +1,14 @@
 // An order as it's saved. order_changes.stet has what can happen to one. Once an offer is accepted,
 // order_places.stet says where its rolls are, and order_redyeing.stet has what's done with them.
 part order_changes
+part order_measurements
 part order_places
 part order_redyeing
 
 import calls
 import server/store
 import ../share/matching { Band, best_band }
+import ../share/measurements { Measurement, Measurements }
 import ../share/names
 import ../share/rolls {
   Length, Limits, Meters, Roll, Shade, are_measured, labels_differ, total_meters,

@@ -27,15 +27,6 @@ pub fn Order.complain(edit self, complaint: Message, stamp: Stamp) {
   @record(:complained(complaint), stamp)
 }
 
-// A label may have been respelled since the sheet with these readings was drawn.
-pub fn Order.respell(self, readings: [Reading]) -> List<Reading> {
-  keys = keys_of(@rolls)
-  readings.map(reading => {
-    at = keys.find(names.key_of(reading.label)) else return reading
-    Reading { ..reading, label: @rolls[at].label }
-  })
-}
-
 pub fn Order.measure(edit self, readings: [Reading], stamp: Stamp) {
   spec taken_before = measurements_taken(old @rolls)
   claim if succeeds { @offer is none and measurements_taken(@rolls) > taken_before }

@@ -2,6 +2,7 @@
 import fields
 import server/backend { User }
 import ../share/matching { Band }
+import ../share/measurements { Measurements }
 import ../share/rolls { Limits, Meters, Roll, total_meters }
 import ./access { Action, Found }
 import ./account
@@ -88,6 +89,7 @@ pub data ShownOrder {
   fabric: Fabric,
   limits: Limits,
   rolls: List<Roll>,
+  measurements: Measurements,
   stage: Stage,
   complaint: Text?,
   offer: Offer?,
@@ -129,6 +131,7 @@ export query one(user: User, db: State, number: Text) -> ShownOrder {
     fabric: saved.fabric,
     limits: saved.limits,
     rolls: saved.rolls,
+    measurements: saved.measurements(),
     stage: saved.stage(),
     complaint: saved.complaint,
     offer: saved.offer,

@@ -57,7 +57,9 @@ export mutation measure(
   readings: List<RedyedReading>,
 ) {
   access.change_order(edit db, tx, id, :measure, (order, stamp) => {
-    order.measure_redyed(readings, stamp)
+    unsaved = order.unsaved_redyed(readings)
+    if unsaved.is_empty() and not readings.is_empty() { return }
+    order.measure_redyed(unsaved, stamp)
   })
 }
 

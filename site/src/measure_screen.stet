@@ -6,6 +6,7 @@ import router
 import extra/data_table
 import widgets/toasts
 import ../../share/matching { best_band }
+import ../../share/measurements { Measurement }
 import ../../share/names
 import ../../share/rolls { Roll, Shade, are_measured }
 import ../../src/measuring
@@ -15,6 +16,7 @@ import ./layout { Shell }
 import ./lineup { Lineup }
 import ./order_screen { OrderHeading }
 import ./roll_table { RollRow, ShadeCell, all_rolls }
+import ./sheet
 import ./words
 
 view MeasureScreen(number: Text) at "/orders/{number}/measure" in Shell {
@@ -36,6 +38,7 @@ view MeasureScreen(number: Text) at "/orders/{number}/measure" in Shell {
       }
     </p>
     <a href="/orders/{number}">"Back to the order"</a>
+    if @order.allowed.has(:measure) { <ClosedSheet order={@order}/> }
   }
 }
 
@@ -47,12 +50,20 @@ data Entry { key roll: Text, typed: Text = "", times_measured: Int = 0 }
 // so that it still fits a draft that a device kept under the label itself.
 fn entry_key(label: Str) -> Text { names.key_of(label).upper_ascii() }
 
+fn blank_entries(rolls: [Roll]) -> List<Entry> {
+  rolls.map(roll => Entry { roll: entry_key(roll.label) })
+}
+
+fn entries_in(draft: Draft<List<Entry>>) -> Map<Text, Entry> {
+  Map.of(draft.value() else [], entry => (entry.roll, entry))
+}
+
 view MeasureForm(order: ShownOrder) {
-  live blank = order.rolls.map(roll => Entry { roll: entry_key(roll.label) })
+  live blank = blank_entries(order.rolls)
 
   // allow(unchecked-edit): It starts blank, and the server checks each reading's count.
   var draft = Draft.of(@blank)
-  live entries = Map.of(@draft.value() else [], entry => (entry.roll, entry))
+  live entries = entries_in(@draft)
 
   // This stops a save once, so that the next press replaces the newer numbers.
   fn stop_for_newer_measurements(readings: [Reading]) {
@@ -75,6 +86,7 @@ view MeasureForm(order: ShownOrder) {
 
   <div class="measure-columns">
     <form
+      id="sheet"
       edits={edit @draft}
       key={order.id}
       on.submit={
@@ -94,6 +106,7 @@ view MeasureForm(order: ShownOrder) {
       </p>
       // What the page keeps by itself would leave out each entry's count.
       <drafts.Autosave name="measurements {order.id.entered}"/>
+      <DropSaved order={order} entries={@entries} draft={edit @draft}/>
       <MeasureTable order={order} draft={edit @draft}/>
       <footer>
         <button
@@ -111,6 +124,51 @@ view MeasureForm(order: ShownOrder) {
     </form>
     <Preview order={order} entries={@entries}/>
   </div>
+}
+
+// Shows what was typed too late to be saved. Without a form, the layout would list the whole draft
+// as unsaved.
+view ClosedSheet(order: ShownOrder) {
+  live blank = blank_entries(order.rolls)
+
+  // allow(unchecked-edit): It's never sent.
+  var draft = Draft.of(@blank)
+  live entries = entries_in(@draft)
+
+  <form id="sheet" edits={edit @draft} key={order.id}>
+    <drafts.Autosave name="measurements {order.id.entered}"/>
+    <DropSaved order={order} entries={@entries} draft={edit @draft}/>
+    for roll in order.rolls {
+      entry = @entries.get(entry_key(roll.label)) else continue
+      if not entry.typed.is_blank() { <p>"Shade of {roll.label}: {entry.typed}"</p> }
+    }
+  </form>
+}
+
+// Takes each number off the sheet once it has been saved, by anyone. It draws nothing.
+view DropSaved(order: ShownOrder, entries: Map<Text, Entry>, edit draft: Draft<List<Entry>>) {
+  live saved = order.rolls.filter_map(roll => {
+    entry = try entries.get(entry_key(roll.label))
+    typed = Measurement { shade: try read_shade(entry.typed) }
+    is_saved = order.measurements.has_since(roll.label, entry.times_measured, typed)
+    if is_saved { entry.roll } else { none }
+  })
+
+  task drop {
+    run while not @saved.is_empty()
+    restart on @saved
+
+    if entries.all((roll, entry) => @saved.has(roll) or entry.typed.is_blank()) {
+      await sheet.finish()
+      return
+    }
+
+    for roll in copy @saved {
+      position = @draft.find_where(entry => entry.roll.text() == roll)
+        else panic("each entry comes from the draft")
+      @draft[position].set(Entry { roll })
+    }
+  }
 }
 
 // Shows what the measurements would come to, so that a slip of the finger stands out.

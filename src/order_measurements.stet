@@ -1,0 +1,48 @@
+// What has been measured of an order's rolls, and what's left to save of a sheet that arrives late.
+part of order
+
+pub fn Order.measurements(self) -> Measurements {
+  var by_key = Map<Text, List<Measurement>>()
+  for line in @history {
+    if line.what is :measured(readings) {
+      for Reading { label, shade, .. } in readings {
+        by_key.get_or_insert(names.key_of(label), []).push(Measurement { shade })
+      }
+    } else if line.what is :measured_redyed(readings) {
+      for RedyedReading { label, shade, meters, .. } in readings {
+        by_key.get_or_insert(names.key_of(label), []).push(Measurement { shade, meters })
+      }
+    }
+  }
+
+  var by_label = Map<Text, List<Measurement>>()
+  for roll in @rolls {
+    taken = by_key.get(names.key_of(roll.label)) else continue
+
+    // Any before these were of a roll with this label that has been removed.
+    by_label[roll.label] = taken[taken.size - @latest(roll).times_measured..]
+  }
+
+  Measurements { by_label }
+}
+
+// Leaves out those that have been saved since they were typed. The rest get their rolls' labels as
+// they're spelled now.
+pub fn Order.unsaved(self, readings: [Reading]) -> List<Reading> {
+  (keys, saved) = (keys_of(@rolls), @measurements())
+  readings
+    .map(reading => {
+      at = keys.find(names.key_of(reading.label)) else return reading
+      Reading { ..reading, label: @rolls[at].label }
+    })
+    .filter(it => not saved.has_since(it.label, it.times_measured, Measurement { shade: it.shade }))
+}
+
+// A label can't be respelled once an offer is accepted.
+pub fn Order.unsaved_redyed(self, readings: [RedyedReading]) -> List<RedyedReading> {
+  saved = @measurements()
+  readings.filter(reading => {
+    RedyedReading { label, shade, meters, times_measured } = reading
+    not saved.has_since(label, times_measured, Measurement { shade, meters })
+  })
+}
