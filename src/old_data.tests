@@ -49,3 +49,33 @@ test "a check-in on an order that was settled can't be undone" {
     admin.send(Server.returns.set_back(seen_by(admin, "R-3").value.id, "A", false))
   })
 }
+
+// The last build that took such numbers saved these, with the orders 27/1, 27/. and A/../B.
+const dotted_snapshot: [u8] = embed "../test/support/dotted_numbers/state.0"
+const dotted_journal: [u8] = embed "../test/support/dotted_numbers/state.1"
+const dotted_ending: [u8] = embed "../test/support/dotted_numbers/state.end"
+
+test "an order whose number is now refused is listed, and is reached as README.md says" {
+  (number, path) = each(("27/.", "/orders/27%2F."), ("A/../B", "/orders/A%2F..%2FB"))
+  play_on(
+    [
+      ("data/state.0", dotted_snapshot),
+      ("data/state.1", dotted_journal),
+      ("data/state.end", dotted_ending),
+    ],
+    () => {
+      tab = signed_in("admin").open_tab("/")
+      expect tab.texts(css(".row-link")) == ["A/../B", "27/.", "27/1"]
+      tab.visit(path)
+      expect tab.texts(css("h1")) == ["Order {number}"]
+
+      tab.visit("{path}/measure")
+      expect tab.texts(css("h1")) == ["Measure {number}"]
+
+      tab.visit("{path}/correct")
+      tab.click("Delete the order")
+      tab.click("Delete")
+      expect tab.count(css(".row-link")) == 2 and not tab.is_visible(number)
+    },
+  )
+}

@@ -6,7 +6,7 @@ import ./notes
 
 with scenarios
 
-fn fill_in(tab: BrowserTab, number: Str, packed: Str) {
+pub fn fill_in(tab: BrowserTab, number: Str, packed: Str) {
   tab.click("Enter an order")
   tab.type("Order number", number)
   tab.type("Customer", "Birch Workwear")

@@ -1,0 +1,2 @@
+
+1604562027 8544 11 2 5449
