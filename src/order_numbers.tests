@@ -3,6 +3,7 @@ import test_tabs { css }
 import server/scenarios { checkpoint, last_as_reply, wait }
 import ./desk { Desk, navy_poplin, open_desk }
 import ./main { play }
+import ./order { OrderNumber }
 import ./order_entry { fill_in }
 import ./orders
 
@@ -63,4 +64,17 @@ test "any other number with dots and slashes opens from its row, and from its of
     path = mail.cut_text("https://app.example").1 else panic("the mail has no link")
     expect desk.bo.open_tab(path.trim()).texts(css("h1")) == ["Order {number}"]
   })
+}
+
+test "a number is taken just if it makes a link" {
+  // Every way to follow a digit with up to six characters, one for each kind that's allowed.
+  var longest: List<Text> = ["7"]
+  for _ in 0..=6 {
+    for number in longest {
+      link: Href = "/orders/{number}/measure"
+      expect (number, OrderNumber.of(number) is not none) == (number, link.is_valid())
+    }
+
+    longest = longest.flat_map(number => ["a", "-", ".", "/"].map(it => "{number}{it}"))
+  }
 }
