@@ -70,7 +70,7 @@ None.
 - Measurements that are typed but not saved stay on that device, for that account, until they're saved, canceled or discarded. Once a sheet can't be saved any more, its screen lists them.
 - An order has 1 to 300 rolls, each with a length in meters with at most one decimal.
 - A packing list's line that has a tab is read as a spreadsheet's row. Its first cell is the label, its whole second cell is the length, and any others have to be empty.
-- An order's number is kept in capitals, and can't be changed.
+- An order's number is kept in capitals, and can't be changed. A new one is refused, at its field, if it has only one or two dots between two slashes or after its last, as in "27/." or "A/../B".
 - An order has one complaint, which the customer sends or the staff log at any time until an offer is accepted, and which can't be changed. The staff can also measure and make an offer without one.
 - The customer sees which rolls would stay only once an offer is made.
 - An offer is always the app's group, so a manager can't take back more rolls by hand. They can tighten or widen the order's limits, as far as they like, which the customer sees.

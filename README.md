@@ -90,6 +90,7 @@ For mail, only the first and last steps are proved. The step between them, which
 - A label may end in a number, as in "Lot 7 52". So in a typed packing list, "A1 1 200" is roll "A1 1" of 200 m, and not roll A1 of 1,200 m. Only the total under the list gives that away. A pasted row is read by its cells.
 - The search looks in every column but Updated, so a digit can match an order's number, roll count or meters. "jet 2" finds order S-2 even if its note says "Jet 4", and "jet 6" finds any order of 6 rolls whose note mentions a jet.
 - A shipment is checked against the latest measurements, whenever they were taken. A number that was typed wrongly can't be put right once its roll is shipped.
+- An earlier release took order numbers such as "27/." and "A/../B". Such an order is still listed, but no link to it works, in the page or in mail. Type its address instead, with %2F for each slash in the number, as in `/orders/27%2F.` or `/orders/A%2F..%2FB`, and add `/measure`, `/correct` or `/redyed` for those screens. A save there works, though the page then says "Something went wrong". If the order has had no offer, it's best for a manager to delete it at `/correct`, and enter it under another number.
 - A mail can arrive twice, if the server stops just as the relay takes it.
 - The desk loads its whole list of orders. With 5,000, that was 1 MB before compression, and took the server about 50 ms.
 - Each keystroke of a search has the server read all the texts that the person may see. With 5,000 orders of four 200-character texts, that took 30 to 60 ms, and the rows were complete 100 to 200 ms after the key. With four of 2,000 characters each, they took 250 to 400 ms. Until the answer comes, or in an outage, the list has only the orders that are already known to have every word.

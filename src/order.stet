@@ -17,11 +17,17 @@ import ./order_rules
 import ./redyeing_rules
 
 // It's part of the order's address, so it starts with a letter or a digit.
-pub type OrderNumber = Text
+pub type NumberText = Text
   where it.size <= 30
       and it.bytes.first() is some('0'..='9' | 'A'..='Z' | 'a'..='z')
       and it.bytes.all(c => c is '0'..='9' | 'A'..='Z' | 'a'..='z' | '-' | '/' | '.'),
     "Use up to 30 letters and digits, with - / or . between them."
+
+// In an address, "." and ".." mean this folder and the one above. An older order may have such a
+// number, so this type is only for entering one.
+pub type OrderNumber = NumberText
+  where not "{it}/".contains("/./") and not "{it}/".contains("/../"),
+    "One or two dots can't stand alone after a slash, since no link would open the order."
 
 // A deleted order's number can be given to another, so a change names its order by this.
 pub data OrderId { number: Text, entered: Moment }
