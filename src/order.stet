@@ -94,7 +94,7 @@ pub type Happening =
   | checked_in(label: Text)
   | undid_check_in(label: Text)
   | measured_redyed(List<RedyedReading>)
-  | shipped(shipment: Int, rolls: List<Roll>)                // with their latest shades and lengths
+  | shipped(shipment: Int, rolls: List<Roll>)  // with their latest shades and lengths
   | wrote_off(label: Text, meters: Meters, reason: Message)  // with its length as delivered
   | respelled_rolls(total: Meters)  // a correction that names no roll, but respells one
 

@@ -82,10 +82,12 @@ fn apply_reading(edit rolls: List<Roll>, reading: Reading) {
 pub fn Order.correct(edit self, fabric: Fabric, limits: Limits, listed: [Roll], stamp: Stamp) {
   claim if succeeds { order_rules.list_same_rolls(listed, @rolls) }
   claim if succeeds and labels_differ(listed) { labels_differ(@rolls) }
-  claim if succeeds { order_rules.keep_measurements(old @rolls, @rolls) }
+  claim if succeeds { order_rules.none_is_lost(old @rolls, @rolls) }
 
   // These are what the proofs of `State.rules` need to know about the lines that it adds.
+  claim if succeeds { order_rules.change_is_recorded(old self, self) }
   claim if succeeds { order_rules.changed_terms_are_told(old self, self) }
+  claim if succeeds { redyeing_rules.rolls_leave_once(old self, self) }
   claim if order_rules.count_matches_history(old self) { order_rules.count_matches_history(self) }
   claim @offer is none or (@offer == old @offer and @rolls == old @rolls and @limits == old @limits)
   claim (old @history).is_prefix_of(@history)
@@ -111,11 +113,27 @@ pub fn Order.correct(edit self, fabric: Fabric, limits: Limits, listed: [Roll], 
 fn keys_of(rolls: [Roll]) -> List<Text> { rolls.map(roll => names.key_of(roll.label)) }
 
 fn with_saved_measurements(listed: [Roll], saved: [Roll]) -> List<Roll> {
+  claim order_rules.list_same_rolls(listed, result) and order_rules.none_is_lost(saved, result)
+  claim if are_unmeasured(listed) and are_unmeasured(saved) { are_unmeasured(result) }
+
   keys = keys_of(saved)
-  listed.map(roll => {
-    at = keys.find(names.key_of(roll.label)) else return roll
-    Roll { ..saved[at], label: roll.label, meters: roll.meters }
-  })
+  var rolls = List<Roll>()
+  for done, roll in listed {
+    invariant order_rules.list_same_rolls(listed[..done], rolls)
+    invariant every earlier in rolls { order_rules.has_its_measurement(earlier, saved) }
+    invariant if are_unmeasured(listed) and are_unmeasured(saved) { are_unmeasured(rolls) }
+
+    rolls.push(match keys.find(names.key_of(roll.label)) {
+      some(at) => Roll { ..saved[at], label: roll.label, meters: roll.meters }
+      none => roll
+    })
+  }
+
+  rolls
+}
+
+spec fn are_unmeasured(rolls: [Roll]) -> Bool {
+  every roll in rolls { roll.shade is none }
 }
 
 fn correction(was: [Roll], now: [Roll]) -> Happening {

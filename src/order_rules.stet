@@ -89,13 +89,31 @@ pub fn measurements_stay(was: Order, now: Order) -> Bool {
     or keep_measurements(was.rolls, now.rolls)
 }
 
-pub fn keep_measurements(was: [Roll], now: [Roll]) -> Bool {
+fn keep_measurements(was: [Roll], now: [Roll]) -> Bool {
+  claim result == none_is_lost(was, now)
+
   keys = was.map(roll => names.key_of(roll.label))
-  now.all(roll => {
-    at = keys.find(names.key_of(roll.label)) else return true
-    was[at].shade is none
-      or (roll.shade == was[at].shade and roll.times_measured == was[at].times_measured)
-  })
+  for done, roll in now {
+    invariant every earlier in now[..done] { has_its_measurement(earlier, was) }
+
+    at = keys.find(names.key_of(roll.label)) else continue
+    if was[at].shade is none { continue }
+    if roll.shade != was[at].shade or roll.times_measured != was[at].times_measured { return false }
+  }
+
+  true
+}
+
+pub spec fn none_is_lost(was: [Roll], now: [Roll]) -> Bool {
+  opaque
+
+  every roll in now { has_its_measurement(roll, was) }
+}
+
+pub spec fn has_its_measurement(roll: Roll, was: [Roll]) -> Bool {
+  same =
+    was.first_where(other => names.key_of(other.label) == names.key_of(roll.label)) else return true
+  same.shade is none or (roll.shade == same.shade and roll.times_measured == same.times_measured)
 }
 
 pub fn never_had_offer(order: Order) -> Bool { order.offer is none and order.offers_made <= 0 }

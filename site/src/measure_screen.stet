@@ -46,8 +46,8 @@ view MeasureScreen(number: Text) at "/orders/{number}/measure" in Shell {
 // the screen follows other people's saves, so only this can tell that one of theirs is newer.
 data Entry { key roll: Text, typed: Text = "", times_measured: Int = 0 }
 
-// An entry stays with its roll when the label is respelled. This is in capitals, as most labels are,
-// so that it still fits a draft that a device kept under the label itself.
+// An entry stays with its roll when the label is respelled. This is in capitals, as most labels
+// are, so that it still fits a draft that a device kept under the label itself.
 fn entry_key(label: Str) -> Text { names.key_of(label).upper_ascii() }
 
 fn blank_entries(rolls: [Roll]) -> List<Entry> {

@@ -163,7 +163,11 @@ view ClosedSheet(order: ShownOrder, returns: Returns) {
 }
 
 // Takes each roll's numbers off the sheet once they've been saved, by anyone. It draws nothing.
-view DropSaved(rolls: List<ReturnedRoll>, measurements: Measurements, edit draft: Draft<List<Entry>>) {
+view DropSaved(
+  rolls: List<ReturnedRoll>,
+  measurements: Measurements,
+  edit draft: Draft<List<Entry>>,
+) {
   live entries = @draft.map(entry_in)
   live saved = @entries.filter(entry => is_saved(entry, measurements)).map(entry => entry.label)
 
