@@ -41,6 +41,15 @@ try {
     await call("order_entry/correct", { id, change: { was, now: { ...was, packing_list } } });
   }
   await call("measuring/save", { id, readings });
+
+  // Every label is respelled, and the same sheet then arrives again, with the old spellings.
+  const was = await call("order_entry/particulars_of", { number });
+  await call("order_entry/correct", { id, change: { was, now: { ...was, packing_list: was.packing_list.toUpperCase() } } });
+  await call("measuring/save", { id, readings });
+  assert.deepEqual(
+    (await call("orders/one", { number })).rolls.map(roll => [roll.label, roll.shade, roll.times_measured]),
+    rolls.map(roll => [roll.label.toUpperCase(), roll.shade, 1]),
+  );
   const { version } = await call("orders/one", { number });
   await call("offers/make", { seen: version, message: "" });
 
@@ -74,7 +83,9 @@ try {
   await call("reset/set_password", { code, password: buyer.password });
   await call("account/sign_in", buyer);
   const offered = await call("orders/one", { number });
-  assert.deepEqual(offered.changed_terms.map(line => line.what.corrected_rolls.at(-1).length), [600, 600]);
+  const [swapped, swappedBack, respelled, ...others] = offered.changed_terms.map(line => line.what);
+  assert.deepEqual([swapped, swappedBack].map(what => what.corrected_rolls.at(-1).length), [600, 600]);
+  assert.deepEqual([Object.keys(respelled), others], [["respelled_rolls"], []]);
   await call("answers/accept", { seen: offered.version });
   await mailed(/ann@example.com \(Ann\) accepted offer 1 on order 27\/104.B/);
 
