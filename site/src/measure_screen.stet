@@ -37,7 +37,7 @@ view MeasureScreen(number: Text) at "/orders/{number}/measure" in Shell {
         "Only the dye house can measure a roll."
       }
     </p>
-    <a href="/orders/{number}">"Back to the order"</a>
+    <p><a href="/orders/{number}">"Back to the order"</a></p>
     if @order.allowed.has(:measure) { <ClosedSheet order={@order}/> }
   }
 }
@@ -138,10 +138,12 @@ view ClosedSheet(order: ShownOrder) {
   <form id="sheet" edits={edit @draft} key={order.id}>
     <drafts.Autosave name="measurements {order.id.entered}"/>
     <DropSaved order={order} entries={@entries} draft={edit @draft}/>
-    for roll in order.rolls {
-      entry = @entries.get(entry_key(roll.label)) else continue
-      if not entry.typed.is_blank() { <p>"Shade of {roll.label}: {entry.typed}"</p> }
-    }
+    <div>
+      for roll in order.rolls {
+        entry = @entries.get(entry_key(roll.label)) else continue
+        if not entry.typed.is_blank() { <div>"Shade of {roll.label}: {entry.typed}"</div> }
+      }
+    </div>
   </form>
 }
 

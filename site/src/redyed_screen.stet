@@ -33,7 +33,7 @@ view RedyedScreen(number: Text) at "/orders/{number}/redyed" in Shell {
   } else {
     <p class="empty">"None of this order's rolls is at the dye house."</p>
   }
-  <a href="/orders/{number}">"Back to the order"</a>
+  <p><a href="/orders/{number}">"Back to the order"</a></p>
   if @order.allowed.has(:measure) and @order.returns is some(returns) {
     <ClosedSheet order={@order} returns={returns}/>
   }
@@ -154,11 +154,12 @@ view ClosedSheet(order: ShownOrder, returns: Returns) {
   <form id="sheet" edits={edit @draft} key={order.id}>
     <drafts.Autosave name="redyed {order.id.entered}"/>
     <DropSaved rolls={returns.rolls} measurements={order.measurements} draft={edit @draft}/>
-    for position, roll in returns.rolls {
-      entry = entry_in(@draft[position])
-      if not entry.shade.is_blank() { <p>"Shade of {roll.label}: {entry.shade}"</p> }
-      if not entry.meters.is_blank() { <p>"Length of {roll.label}: {entry.meters}"</p> }
-    }
+    <div>
+      for entry in @draft.map(entry_in) {
+        if not entry.shade.is_blank() { <div>"Shade of {entry.label}: {entry.shade}"</div> }
+        if not entry.meters.is_blank() { <div>"Length of {entry.label}: {entry.meters}"</div> }
+      }
+    </div>
   </form>
 }
 
