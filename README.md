@@ -30,7 +30,8 @@ For every change that the server can make (src/state_rules.stet). Each of these 
 - An order never moves to another customer. Only a manager deletes one, and never once it has had an offer.
 - Every change to an order adds to its history, under the account that made it and with the time, and no line is rewritten. Each offer and each answer has its line, with the right number, rolls and words. No line that's added later tells of one that wasn't given.
 - An answer's line has the address of the account that gave it, and no other line has one.
-- Each change to the limits has a line with the old and new limits. Each change to the packing list has a line that names just the rolls that were added, removed or given another length, with their lengths.
+- Each change to the limits has a line with the old and new limits. Each change to the packing list has a line that names just the rolls that were added, removed or given another length, with their lengths. A roll whose label is only respelled isn't named.
+- A roll that's still listed keeps its measurement through a correction, and through any other change that records no measurement, even if its label is respelled. Here and in the line above, which spellings count as the same is only tested.
 - If an order has a complaint or a measured roll, its history tells of a complaint or a measurement.
 - No two of an order's rolls have exactly the same label. Refusing labels that differ only in case or spaces, such as "a1" and "A1", is only tested.
 - A complaint or a note is never reworded, and goes only with its order.
@@ -38,7 +39,7 @@ For every change that the server can make (src/state_rules.stet). Each of these 
 For what's done with a request:
 - Each request to make, withdraw, accept or dispute an offer, ship or write off a roll, or delete an order names a version of the order. It's refused if the order has changed since that version (src/stale_screen_proofs.stet). That the page names the version on the person's screen is only tested.
 - The changes that are listed with an offer are just the history's changes to the limits or packing list since the complaint or first measurement (src/order.stet). That the page shows them, in order, is only tested.
-- Before an offer is accepted, each measurement is saved on the roll that has its label (src/order_changes.stet). That it stays there when the packing list is corrected is only tested.
+- Before an offer is accepted, each measurement that's recorded goes on the roll that has its label (src/order_changes.stet). The step before that is only tested. It follows a respelled label, and leaves out a number that has been saved since it was typed.
 - Checking a roll in, or undoing that, affects no other roll (src/order_changes.stet).
 
 For returned rolls (src/returns.stet, src/order_places.stet and src/redyeing_proofs.stet). These all rest on the code that says where each roll is, and which measurement is its latest. That code is only tested, so a roll could be counted in the wrong figure without breaking a proof:
@@ -72,11 +73,13 @@ For mail, only the first and last steps are proved. The step between them, which
 - That each allowed step goes through, and that the page offers it. src/steps.tests has a manager, a technician and two customers try each step at each stage.
 - That what's typed or pasted is what reaches those rules, and how ties are broken.
 - That a shipment is of just the rolls that were chosen, that a redyed roll's measurement is saved as it was sent, and when an order is being redyed or settled. src/redyeing_model.tests compares these, the figures and the proposal with a slow model.
-- That a search's filters, sorting, pages and Back work, and how its words are split and a long text is cut. src/search_model.tests compares what the server finds with a slow model, and test/large_desk.sh searches 5,000 orders. How fast the page keeps up was only measured by hand.
+- That a search's filters, sorting, pages and Back work, and how its words are split and a long text is cut. src/search_model.tests compares what the server finds with a slow model, src/search_page.tests tries each letter and digit against what the rows show, and test/large_desk.sh searches 5,000 orders. How fast the page keeps up was only measured by hand.
 - That data from before redyeing opens, with its settled orders still settled. src/old_data.tests starts on files that the last such build wrote.
 - What the history's other lines say, such as a measurement's numbers, an offer's meters or a correction's totals, and who is named on a note.
 - That a measurement or correction can't replace a newer one without a warning.
-- That nothing which was meant for a deleted order reaches the next with its number. They're told apart by when each was entered.
+- That a typed number leaves its sheet just when it has been saved, and stays with a respelled roll. src/sheet_model.tests compares both sheets with a plain model, through lost replies, reloads and a colleague's saves.
+- That an order number is taken just if it makes a link, and that data with a number which doesn't still opens.
+- That nothing which was meant for a deleted order reaches the next with its number. They're told apart by when each was entered. src/reused_numbers.tests types in every field that it finds on an order's page, its sheet and its correction.
 - That a deleted order's notes go with it, and that two customers can't have one name.
 - That races, lost replies and crashes save a thing once. The gate runs each race in only five to nine orders of its tasks.
 - That the exports for staff and for accounts give nothing away. The tests don't compare timing either.
@@ -91,12 +94,14 @@ For mail, only the first and last steps are proved. The step between them, which
 - The search looks in every column but Updated, so a digit can match an order's number, roll count or meters. "jet 2" finds order S-2 even if its note says "Jet 4", and "jet 6" finds any order of 6 rolls whose note mentions a jet.
 - A shipment is checked against the latest measurements, whenever they were taken. A number that was typed wrongly can't be put right once its roll is shipped.
 - An earlier release took order numbers such as "27/." and "A/../B". Such an order is still listed, but no link to it works, in the page or in mail. Type its address instead, with %2F for each slash in the number, as in `/orders/27%2F.` or `/orders/A%2F..%2FB`, and add `/measure`, `/correct` or `/redyed` for those screens. A save there works, though the page then says "Something went wrong". If the order has had no offer, it's best for a manager to delete it at `/correct`, and enter it under another number.
+- For ten seconds after a reload that cut off a save's reply, the next press of Save is stopped once, with "Your earlier try was saved". That comes from Stet.
+- Stet can't put typed numbers back on a sheet if one of their rolls has been removed from the list, or while another tab has them. It then says that they're all unsaved, even any that have been saved. Nothing is sent from there.
 - A mail can arrive twice, if the server stops just as the relay takes it.
 - The desk loads its whole list of orders. With 5,000, that was 1 MB before compression, and took the server about 50 ms.
 - Each keystroke of a search has the server read all the texts that the person may see. With 5,000 orders of four 200-character texts, that took 30 to 60 ms, and the rows were complete 100 to 200 ms after the key. With four of 2,000 characters each, they took 250 to 400 ms. Until the answer comes, or in an outage, the list has only the orders that are already known to have every word.
 
 ## The code
-Start at share/matching.stet, which picks the group, and src/order.stet. src/order_places.stet says where each returned roll is, and whether it passes. src/search.stet looks in an order's texts. src/access.stet says who may do what, the other files in src/ export what the page calls, and the page starts in site/src/app.stet. After changing a saved type, run `stet accept`.
+Start at share/matching.stet, which picks the group, and src/order.stet. src/order_places.stet says where each returned roll is, and whether it passes. src/order_measurements.stet and share/measurements.stet tell whether a typed number has been saved. src/search.stet looks in an order's texts. src/access.stet says who may do what, the other files in src/ export what the page calls, and the page starts in site/src/app.stet. After changing a saved type, run `stet accept`.
 
 The page uses Stet's look, data tables, dialogs, menus, toasts, tooltips and icons. It leaves four parts that might fit:
 - The dialogs' ready-made question, for accepting an offer, deleting an order with a complaint and writing off a roll, since it has no room for a list or a field. They use the plain alert dialog.
@@ -112,5 +117,6 @@ For a hosting service, run `stet release --verify --target x86_64-linux-gnu` and
 - STET_BEHIND_PROXY=https says that a proxy in front of it handles TLS. With no proxy, as on a local network, set it to `none`. Passwords and cookies then travel unencrypted.
 - DATA is the folder that it saves in, which has to be on a disk that lasts. After the first start, set DATA_THERE=1, so that it won't start empty if that disk is missing. Back it up with `out/backup --from FOLDER --to NEW_FOLDER`, and never with cp.
 - The release that added redyeing converts the saved orders, and an earlier one won't start on them. Take a backup before it first starts.
+- Once a correction has only respelled labels, a release from before that kind of history line won't open the data.
 - ADMIN_EMAIL and ADMIN_PASSWORD add an admin. Use an address that's yours, since its mail can reset the password. If no admin can sign in, a new address adds another.
 - SMTP is the mail relay's HOST:PORT, and SMTP_LOGIN is user:password@HOST if it needs a login. MAIL_FROM is the sender's address, and SITE_URL is where a mail's links lead.
