@@ -1,6 +1,7 @@
 import server/members
 import server/private_rows { Private }
-import server/scenarios { checkpoint, last_as_reply, wait }
+import server/scenarios { checkpoint, last_as_reply, set_peer, wait }
+import ./customer_mail { mails_to }
 import ./desk { open_desk }
 import ./main { play }
 import ./order { Order }
@@ -25,6 +26,28 @@ test "an offer is mailed to each of the customer's people, and to nobody else" {
       expect last_as_reply(since.outgoing_calls(to)).body
         .contains("https://app.example/orders/A%2F7")
     }
+  })
+}
+
+test "an offer's mail is given up after three days, and an answer's isn't" {
+  outage = each(48h, 96h)
+  play(() => {
+    desk = open_desk()
+    desk.enter("N-2", desk.alder)
+    since = checkpoint()
+    set_peer("smtp", :down)
+    for number in ["N-1", "N-2"] {
+      desk.measure_all(number)
+      desk.offer(number)
+    }
+
+    desk.accept("N-2")
+    wait(outage)
+    set_peer("smtp", :ok)
+    wait(30m)
+    var subjects: List<Text> = ["Offer 1 on order N-2 was accepted"]
+    if outage < 72h { subjects.push("Our offer on order N-1") }
+    expect mails_to("ann", since).map(mail => mail.0).sorted() == subjects
   })
 }
 

@@ -32,6 +32,20 @@ test "a manager makes an offer, which the customer sees, and then withdraws it" 
   })
 }
 
+test "a message is quoted if its box goes, and the box comes back empty" with test_tabs {
+  play(() => {
+    desk = open_desk()
+    desk.measure_all()
+    (tab, box) = (desk.mia.open_tab("/orders/N-1"), "Message to the customer (optional)")
+    tab.type(box, "We will collect on Friday")
+    desk.correct(typed => typed.packing_list += "\nG 30")
+    expect becomes_true(15s, () => not tab.is_visible(box))
+    expect tab.screen().contains("We will collect on Friday")
+    desk.remeasure("G", 3)
+    expect becomes_true(15s, () => tab.is_visible(box)) and tab.value(box) == ""
+  })
+}
+
 test "a manager can withdraw an offer that has been disputed" with test_tabs {
   play(() => {
     desk = open_desk()

@@ -66,6 +66,41 @@ test "respelling alone is a correction, which cancels the offer and names no rol
   })
 }
 
+test "a reordering and a respelling each say which they were, in the history and in the offer" {
+  play(() => {
+    desk = open_desk()
+    desk.correct(typed => typed.packing_list = "a1 40\nB 50")
+    desk.log_complaint()
+    for listed in ["B 50\na1 40", "A1 40\nB 50"] {
+      desk.correct(typed => typed.packing_list = listed)
+    }
+
+    desk.tom.send(Server.measuring.save(desk.id(), first_readings([("A1", 1), ("B", 2)])))
+    desk.offer()
+    tab = desk.ann.open_tab("/orders/N-1")
+    totals = "Corrected the packing list, from 90.0 m in all to 90.0 m."
+    reordered = "The same rolls are listed in another order."
+    respelled = "The same rolls are listed, with the case or spaces of a label corrected."
+    expect tab.texts(css(".changed-terms li :is(p, .roll-changes div)"))
+      == [totals, reordered, totals, respelled]
+    expect tab.texts(css(".history li :is(p, .roll-changes div)"))[2..7]
+      == [totals, respelled, totals, reordered, "Made a complaint."]
+  })
+}
+
+test "a number that's typed for a roll stays with it when the rolls are reordered" {
+  play(() => {
+    desk = open_desk()
+    desk.correct(typed => typed.packing_list = "A1 40\nB 50")
+    tab = desk.tom.open_tab("/orders/N-1/measure")
+    tab.type("Shade of A1", "+1")
+    desk.correct(typed => typed.packing_list = "B 50\nA1 40")
+    wait(15s)
+    expect tab.texts(css("td strong")) == ["B", "A1"]
+    expect tab.value("Shade of A1") == "+1" and tab.value("Shade of B") == ""
+  })
+}
+
 // What becomes of a sheet while its roll is respelled.
 type Meanwhile = stays_open | reloaded | reopened | late_request
 
@@ -92,6 +127,7 @@ test "a number that's typed for a roll stays with it when it's respelled" {
     }
 
     expect rolls(desk) == ["A1 at 3", "a2 unmeasured", "Lot 7 unmeasured"]
+    expect tab.address() == "/orders/N-1"
     expect tab.texts(css(".history p"))[0] == "Measured A1 at +3."
   })
 }

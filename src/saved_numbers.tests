@@ -87,6 +87,23 @@ test "a number that a colleague has saved goes, and the others stay with their w
   })
 }
 
+test "a number that a colleague saved and then replaced goes from a hidden tab, with no warning" {
+  play(() => {
+    desk = open_desk()
+    tab = desk.tom.open_tab("/orders/N-1/measure")
+    tab.type("Shade of A", "+1")
+    tab.type("Shade of B", "+2")
+    tab.hide()
+    desk.mia.send(Server.measuring.save(desk.id(), first_readings([("A", 1)])))
+    desk.remeasure("A", 4)
+    tab.show()
+    wait(5s)
+    expect typed(tab) == ["", "+2", "", "", "", ""]
+    tab.click("Save measurements")
+    expect saves(desk) == ["A 1", "A 4", "B 2"] and desk.order().rolls[0].shade == 4
+  })
+}
+
 fn redyed_sheet_with_a_number(desk: Desk) -> BrowserTab {
   check_in(desk, ["A"])
   tab = desk.tom.open_tab("/orders/R-1/redyed")
@@ -124,6 +141,26 @@ test "a redyed roll's numbers are unsaved if a colleague saved only one of them"
     expect says_unsaved(tab)
     tab.click("Save measurements")
     expect tab.has_text(css("form"), "measured roll A since") and saves(desk, "R-1").size == 2
+  })
+}
+
+test "a shade that's typed with no length is saved only along with the length that was shown" {
+  play(() => {
+    desk = desk_with_r1()
+    check_in(desk, ["A", "B"])
+    tab = desk.tom.open_tab("/orders/R-1/redyed")
+    tab.type("Shade of A", "+1")
+    tab.type("Shade of B", "+2")
+    measure(desk, [("A", 1, 40), ("B", 2, 41)])
+    wait(15s)
+    expect tab.value("Shade of A") == ""
+    expect tab.value("Shade of B") == "+2" and tab.value("Length of B") == "41.0"
+    tab.click("Save measurements")
+    expect tab.is_visible(
+      "Someone has measured roll B since you typed. Save again to use the numbers that are on this sheet."
+    )
+    tab.click("Save measurements")
+    expect saves(desk, "R-1")[1..] == ["A 1 40.0, B 2 41.0", "B 2 41.0"]
   })
 }
 
