@@ -246,6 +246,22 @@ test "two people who save the same number at once have measured the roll once" {
   })
 }
 
+test "a number that's typed for a removed roll outlasts the others being saved" {
+  play(() => {
+    desk = open_desk()
+    tab = desk.tom.open_tab("/orders/N-1/measure")
+    tab.type("Shade of A", "+1")
+    tab.type("Shade of B", "+2")
+    desk.correct(particulars => particulars.packing_list = "B 50")
+    wait(15s)
+    desk.remeasure("B", 2)
+    wait(15s)
+    desk.correct(particulars => particulars.packing_list = "A 40\nB 50")
+    wait(15s)
+    expect tab.value("Shade of A") == "+1" and tab.value("Shade of B") == ""
+  })
+}
+
 test "a roll that's removed and listed again has none of its old measurements" {
   play(() => {
     desk = open_desk()
