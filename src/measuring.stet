@@ -6,8 +6,6 @@ import ./state { State }
 
 export mutation save(_: Staff, edit db: State, edit tx: Tx, id: OrderId, readings: List<Reading>) {
   access.change_order(edit db, tx, id, :measure, (order, stamp) => {
-    unsaved = order.unsaved(readings)
-    if unsaved.is_empty() and not readings.is_empty() { return }
-    order.measure(unsaved, stamp)
+    if order.unsaved(readings) is some(unsaved) { order.measure(unsaved, stamp) }
   })
 }

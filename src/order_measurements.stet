@@ -26,23 +26,32 @@ pub fn Order.measurements(self) -> Measurements {
   Measurements { by_label }
 }
 
-// Leaves out those that have been saved since they were typed. The rest get their rolls' labels as
-// they're spelled now.
-pub fn Order.unsaved(self, readings: [Reading]) -> List<Reading> {
+// The readings get their rolls' labels as they're spelled now. See `left_to_save` for the rest.
+pub fn Order.unsaved(self, readings: [Reading]) -> List<Reading>? {
   (keys, saved) = (keys_of(@rolls), @measurements())
-  readings
-    .map(reading => {
-      at = keys.find(names.key_of(reading.label)) else return reading
-      Reading { ..reading, label: @rolls[at].label }
-    })
-    .filter(it => not saved.has_since(it.label, it.times_measured, Measurement { shade: it.shade }))
+  respelled = readings.map(reading => {
+    at = keys.find(names.key_of(reading.label)) else return reading
+    Reading { ..reading, label: @rolls[at].label }
+  })
+
+  left_to_save(respelled, reading => {
+    saved.has_since(reading.label, reading.times_measured, Measurement { shade: reading.shade })
+  })
 }
 
 // A label can't be respelled once an offer is accepted.
-pub fn Order.unsaved_redyed(self, readings: [RedyedReading]) -> List<RedyedReading> {
+pub fn Order.unsaved_redyed(self, readings: [RedyedReading]) -> List<RedyedReading>? {
   saved = @measurements()
-  readings.filter(reading => {
+  left_to_save(readings, reading => {
     RedyedReading { label, shade, meters, times_measured } = reading
-    not saved.has_since(label, times_measured, Measurement { shade, meters })
+    saved.has_since(label, times_measured, Measurement { shade, meters })
   })
+}
+
+// Leaves out the readings that have been saved since they were typed. It's none if that's all of
+// them, and the save then succeeds with nothing to do. A sheet that was sent blank gives an empty
+// list instead, which goes on to be refused.
+fn left_to_save<R: Copy + Owned>(sent: [R], is_saved: fn(R) -> Bool) -> List<R>? {
+  left = sent.filter(reading => not is_saved(reading))
+  if left.is_empty() and not sent.is_empty() { none } else { left }
 }

@@ -57,9 +57,7 @@ export mutation measure(
   readings: List<RedyedReading>,
 ) {
   access.change_order(edit db, tx, id, :measure, (order, stamp) => {
-    unsaved = order.unsaved_redyed(readings)
-    if unsaved.is_empty() and not readings.is_empty() { return }
-    order.measure_redyed(unsaved, stamp)
+    if order.unsaved_redyed(readings) is some(unsaved) { order.measure_redyed(unsaved, stamp) }
   })
 }
 
