@@ -1,6 +1,8 @@
-// An order as it's saved. order_changes.stet has what can happen to one. Once an offer is accepted,
-// order_places.stet says where its rolls are, and order_redyeing.stet has what's done with them.
+// An order as it's saved. order_changes.stet has what can happen to one, and order_corrections.stet
+// how it's corrected. Once an offer is accepted, order_places.stet says where its rolls are, and
+// order_redyeing.stet has what's done with them.
 part order_changes
+part order_corrections
 part order_measurements
 part order_places
 part order_redyeing
