@@ -2,8 +2,8 @@
 // columns can be pasted straight from a spreadsheet. The page reads one as it's typed, and the
 // server again when it's saved.
 import unicode
-import ./names
 import ./rolls { Label, Length, Meters, Roll, labels_differ }
+import ./same_roll
 
 pub const max_rolls = 300
 
@@ -19,14 +19,14 @@ pub fn read(text: Str) -> List<Roll> {
   var found = List<Roll>(), labels = Set<Text>()
   for index, line in text.lines() {
     invariant labels_differ(found)
-    invariant every roll in found { labels.has(names.key_of(roll.label)) }
+    invariant every roll in found { labels.has(same_roll.key_of(roll.label)) }
 
     if unicode.trim(line).is_empty() { continue }
     roll = read_line(line) catch Mistake(mistake) {
       fail Mistake { message: "Line {index + 1}: {mistake.message}" }
     }
 
-    label = names.key_of(roll.label)
+    label = same_roll.key_of(roll.label)
     if labels.has(label) {
       fail Mistake { message: "Line {index + 1}: roll {roll.label} is listed twice." }
     }

@@ -15,6 +15,7 @@ import ../share/names
 import ../share/rolls {
   Length, Limits, Meters, Roll, Shade, are_measured, labels_differ, total_meters,
 }
+import ../share/same_roll
 import ./order_rules
 import ./redyeing_rules
 
@@ -90,7 +91,7 @@ pub type Happening =
   | changed_fabric
   | changed_limits(from: Limits, to: Limits)
   | changed_rolls(from: Meters, to: Meters)  // only in lines from before rolls were named
-  | corrected_rolls(from: Meters, to: Meters, changes: List<RollChange>)
+  | corrected_rolls(from: Meters, to: Meters, changes: List<RollChange>)  // empty if only reordered
   | accepted(offer: Int)
   | disputed(offer: Int, reason: Message)
   | checked_in(label: Text)

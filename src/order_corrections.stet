@@ -32,21 +32,18 @@ pub fn Order.correct(edit self, fabric: Fabric, limits: Limits, listed: [Roll], 
   (@fabric, @limits, @rolls) = (fabric, limits, rolls)
 }
 
-// Two labels with the same key name the same roll.
-fn keys_of(rolls: [Roll]) -> List<Text> { rolls.map(roll => names.key_of(roll.label)) }
-
 fn with_saved_measurements(listed: [Roll], saved: [Roll]) -> List<Roll> {
   claim order_rules.list_same_rolls(listed, result) and order_rules.none_is_lost(saved, result)
   claim if are_unmeasured(listed) and are_unmeasured(saved) { are_unmeasured(result) }
 
-  keys = keys_of(saved)
+  keys = same_roll.keys_of(saved)
   var rolls = List<Roll>()
   for done, roll in listed {
     invariant order_rules.list_same_rolls(listed[..done], rolls)
     invariant every earlier in rolls { order_rules.has_its_measurement(earlier, saved) }
     invariant if are_unmeasured(listed) and are_unmeasured(saved) { are_unmeasured(rolls) }
 
-    rolls.push(match keys.find(names.key_of(roll.label)) {
+    rolls.push(match same_roll.position_of(roll.label, keys) {
       some(at) => Roll { ..saved[at], label: roll.label, meters: roll.meters }
       none => roll
     })
@@ -59,6 +56,7 @@ spec fn are_unmeasured(rolls: [Roll]) -> Bool {
   every roll in rolls { roll.shade is none }
 }
 
+// A correction that names no roll has respelled one, or else only reordered them.
 fn correction(was: [Roll], now: [Roll]) -> Happening {
   changes = roll_changes(was, now)
   if changes.is_empty() and now.any(roll => not was.has(roll)) {
@@ -72,7 +70,7 @@ fn correction(was: [Roll], now: [Roll]) -> Happening {
 pub fn roll_changes(was: [Roll], now: [Roll]) -> List<RollChange> {
   claim are_changes_between(result, was, now)
 
-  (old_keys, new_keys) = (keys_of(was), keys_of(now))
+  (old_keys, new_keys) = (same_roll.keys_of(was), same_roll.keys_of(now))
   var changes = List<RollChange>()
   for done, roll in was {
     invariant every change: RollChange { changes.has(change) == befell(change, was[..done], now) }
@@ -106,6 +104,7 @@ spec fn are_changes_between(changes: [RollChange], was: [Roll], now: [Roll]) -> 
   }
 }
 
+// This is written apart from same_roll.stet, which it checks.
 spec fn are_same_roll(one: Roll, other: Roll) -> Bool {
   names.key_of(one.label) == names.key_of(other.label)
 }

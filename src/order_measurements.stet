@@ -6,18 +6,18 @@ pub fn Order.measurements(self) -> Measurements {
   for line in @history {
     if line.what is :measured(readings) {
       for Reading { label, shade, .. } in readings {
-        by_key.get_or_insert(names.key_of(label), []).push(Measurement { shade })
+        by_key.get_or_insert(same_roll.key_of(label), []).push(Measurement { shade })
       }
     } else if line.what is :measured_redyed(readings) {
       for RedyedReading { label, shade, meters, .. } in readings {
-        by_key.get_or_insert(names.key_of(label), []).push(Measurement { shade, meters })
+        by_key.get_or_insert(same_roll.key_of(label), []).push(Measurement { shade, meters })
       }
     }
   }
 
   var by_label = Map<Text, List<Measurement>>()
   for roll in @rolls {
-    taken = by_key.get(names.key_of(roll.label)) else continue
+    taken = by_key.get(same_roll.key_of(roll.label)) else continue
 
     // Any before these were of a roll with this label that has been removed.
     by_label[roll.label] = taken[taken.size - @latest(roll).times_measured..]
@@ -28,9 +28,9 @@ pub fn Order.measurements(self) -> Measurements {
 
 // The readings get their rolls' labels as they're spelled now. See `left_to_save` for the rest.
 pub fn Order.unsaved(self, readings: [Reading]) -> List<Reading>? {
-  (keys, saved) = (keys_of(@rolls), @measurements())
+  (keys, saved) = (same_roll.keys_of(@rolls), @measurements())
   respelled = readings.map(reading => {
-    at = keys.find(names.key_of(reading.label)) else return reading
+    at = same_roll.position_of(reading.label, keys) else return reading
     Reading { ..reading, label: @rolls[at].label }
   })
 

@@ -63,6 +63,9 @@ fn is_true_of(what: Happening, was: Order, now: Order) -> Bool {
 }
 
 // An offer's list of changes is read from the history, so no change may be left out of that.
+//
+// This calls `roll_changes`, which also writes the line, so as a guard it can't notice a slip there.
+// That's safe because `roll_changes` is proved against `are_changes_between`, a spec of its own.
 pub fn changed_terms_are_told(was: Order, now: Order) -> Bool {
   lines = new_lines(was, now)
   (now.limits == was.limits

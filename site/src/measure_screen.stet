@@ -6,8 +6,8 @@ import editing { Draft }
 import extra/data_table
 import ../../share/matching { best_band }
 import ../../share/measurements { Measurement, Measurements }
-import ../../share/names
 import ../../share/rolls { Roll, are_measured }
+import ../../share/same_roll
 import ../../src/measuring
 import ../../src/order { Reading }
 import ../../src/orders { ShownOrder }
@@ -48,7 +48,7 @@ data Entry { key roll: Text, typed: Text = "", times_measured: Int = 0 }
 
 // An entry stays with its roll when the label is respelled. This is in capitals, as most labels
 // are, so that it still fits a draft that a device kept under the label itself.
-fn entry_key(label: Str) -> Text { names.key_of(label).upper_ascii() }
+fn entry_key(label: Str) -> Text { same_roll.key_of(label).upper_ascii() }
 
 fn position_in(draft: Draft<List<Entry>>, label: Str) -> Int? {
   wanted = entry_key(label)
