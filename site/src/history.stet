@@ -23,16 +23,16 @@ pub view History(lines: List<HistoryLine>) {
         if line.what is :measured_redyed(readings) and readings.size > most_listed {
           <details><summary>"Each measurement"</summary>{with_lengths(readings)}</details>
         }
-        if line.what is :corrected_rolls(_, _, changes) {
-          if changes.size > most_listed {
+        if describe_correction(line.what) is some(sentences) {
+          if sentences.size > most_listed {
             <details>
-              <summary>"Each of the {changes.size} rolls"</summary><RollChanges changes={changes}/>
+              <summary>"Each of the {sentences.size} rolls"</summary>
+              <RollChanges sentences={sentences}/>
             </details>
           } else {
-            <RollChanges changes={changes}/>
+            <RollChanges sentences={sentences}/>
           }
         }
-        if line.what is :respelled_rolls(_) { <Respelling/> }
         <Byline line={line}/>
       </li>
     }
@@ -48,8 +48,7 @@ pub view ChangedTerms(lines: List<HistoryLine>) {
       for i, line in lines key i {
         <li>
           <p>{describe(line.what)}</p>
-          if line.what is :corrected_rolls(_, _, changes) { <RollChanges changes={changes}/> }
-          if line.what is :respelled_rolls(_) { <Respelling/> }
+          if describe_correction(line.what) is some(sentences) { <RollChanges sentences={sentences}/> }
           <Byline line={line}/>
         </li>
       }
@@ -66,17 +65,21 @@ view Byline(line: HistoryLine) {
   </small>
 }
 
-view RollChanges(changes: List<RollChange>) {
+view RollChanges(sentences: List<Text>) {
   <div class="roll-changes">
-    if changes.is_empty() { <div>"The same rolls are listed in another order."</div> }
-    for i, change in changes key i { <div>{describe_roll(change)}</div> }
+    for i, sentence in sentences key i { <div>{sentence}</div> }
   </div>
 }
 
-view Respelling() {
-  <div class="roll-changes">
-    <div>"The same rolls are listed, with the case or spaces of a label corrected."</div>
-  </div>
+// There's a sentence for each roll that's named. A correction that names none says what it did.
+fn describe_correction(what: Happening) -> List<Text>? {
+  match what {
+    :respelled_rolls(_) =>
+      ["The same rolls are listed, with the case or spaces of a label corrected."]
+    :corrected_rolls(_, _, []) => ["The same rolls are listed in another order."]
+    :corrected_rolls(_, _, changes) => changes.map(describe_roll)
+    else => none
+  }
 }
 
 fn describe_roll(change: RollChange) -> Text {
