@@ -7,12 +7,13 @@ import ./order_entry { Particulars }
 import ./redyeing
 import ./returns
 
+pub const r1_packing_list = "K 200\nA 40\nB 42.5\nC 38\nD 50"
+pub const r1_shades: [(Str, Shade)] = [("K", 1), ("A", -3), ("B", -4), ("C", 5), ("D", 6)]
+
 // R-1 is Alder's, and allows a distance of 4 and a spread of 2. They've accepted that only K stays.
 pub fn desk_with_r1() -> Desk {
   desk = open_desk()
-  accept_order(desk, "R-1", "K 200\nA 40\nB 42.5\nC 38\nD 50", [
-    ("K", 1), ("A", -3), ("B", -4), ("C", 5), ("D", 6),
-  ])
+  accept_order(desk, "R-1", r1_packing_list, r1_shades)
   desk
 }
 

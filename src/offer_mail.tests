@@ -6,7 +6,7 @@ import ./desk { open_desk }
 import ./main { play }
 import ./order { Order }
 import ./people { invited }
-import ./state { accepted_order, measured_order, offered_order }
+import ./rules/sample_orders { accepted_order, measured_order, offered_order }
 
 with scenarios
 

@@ -1,42 +1,9 @@
 // As in state.tests, these break each rule on purpose.
 import server/private_rows { Private }
-import ../share/packing_list
 import ../share/rolls { Length, Limits }
-import ./desk { first_readings, navy_poplin }
-import ./order { Redyed, RedyedReading }
-import ./state { broken_rule, by, new_order, recorded, try_edit }
-
-// K stays at +1. A, B and C are checked in, and D is still to come. A is redyed to +3 and B to -1.
-fn redyed_order() -> Order {
-  rolls = packing_list.read("K 200\nA 40\nB 42.5\nC 38\nD 50")
-  var order = Order(navy_poplin.fabric, navy_poplin.limits, rolls, by("tom"))
-  order.measure(first_readings([("K", 1), ("A", -3), ("B", -4), ("C", 5), ("D", 6)]), by("tom"))
-  order.make_offer("", by("mia"))
-  order.accept(by("ann"), none)
-  for label in ["A", "B", "C"] { order.set_back(label, true, by("tom")) }
-  measured(measured(order, "A", 3), "B", -1)
-}
-
-fn measured(take order: Order, label: Str, shade: Shade, user_id: Str = "mia") -> Order {
-  times_measured = order.redyed.get(label)?.times_measured else 1
-  order.measure_redyed([RedyedReading { label, shade, meters: 30, times_measured }], by(user_id))
-  order
-}
-
-fn shipped_a(user_id: Str = "mia") -> Order {
-  var order = redyed_order()
-  order.ship(["A"], by(user_id))
-  order
-}
-
-fn wrote_off_c(user_id: Str = "mia") -> Order {
-  var order = redyed_order()
-  order.write_off("C", "It's torn.", by(user_id))
-  order
-}
-
-// An admin may do the most, so what's refused to one is refused to everyone.
-fn broken_by(was: Order, now: Order) -> Text? { broken_rule("mia", :admin, was, now) }
+import ./order { Redyed }
+import ./rules/breaking { broken_by, broken_rule, recorded, try_edit }
+import ./rules/sample_orders { measured, new_order, redyed_order, shipped_a, wrote_off_c }
 
 test "only staff measure or ship a redyed roll, and only a manager writes one off" {
   rule = "only staff measure or ship a redyed roll, and only a manager writes one off"

@@ -1,38 +1,11 @@
-// These tests break each rule in `State.rules` on purpose. The mutations never do, so nothing else
-// would notice if a rule were weakened or removed.
+// These tests break each rule in `State.rules` on purpose.
 import ../share/matching { Band }
 import ../share/packing_list
-import ../share/rolls { Label, Limits, Roll, total_meters }
-import ./desk { first_readings }
-import ./order { Event, Fabric, Happening, Offer, OfferRecord, RollChange, Stamp, roll_changes }
-
-// Tom is a technician and Mia is a manager. Ann works for Alder, and Bo for Birch.
-pub fn by(user_id: Str) -> Stamp { Stamp { by: user_id, at: Moment.epoch() } }
-
-// A fake Tx has no accounts, so to the rules nobody here has an address.
-const no_address: Text? = none
-
-pub fn new_order() -> Order {
-  fabric = Fabric { name: "Poplin", shade_name: "Navy", color: "#2b3f73" }
-  Order(fabric, Limits { distance: 4, spread: 2 }, packing_list.read("A 40\nB 50\nC 45"), by("tom"))
-}
-
-// Returns whether the rules let this person make this edit. Alder has one order, and Ann works
-// there.
-fn is_allowed(user_id: Str, role: Role, make_edit: fn(edit State)) -> Bool {
-  try_edit(user_id, role, new_order(), make_edit) is none
-}
-
-// Returns the name of the first rule that the edit breaks. Alder's order starts as `was`.
-pub fn try_edit(user_id: Str, role: Role, was: Order, make_edit: fn(edit State)) -> Text? {
-  var before = State {}
-  before.employers.put("ann", "alder")
-  before.employers.put("bo", "birch")
-  before.orders.put("N-1", Private("alder", was))
-  var after = copy before, tx = saved_state.fake_tx(user_id, Moment.epoch(), role.rank())
-  make_edit(edit after)
-  saved_state.run_rules(before, after, edit tx)
-  tx.broken_rule.map(error => "{error.text()}")
+import ../share/rolls { Label, Limits, Roll }
+import ./order { Event, Happening, Offer, OfferRecord, RollChange, Stamp, roll_changes }
+import ./rules/breaking { broken_rule, is_allowed, recorded, try_edit, with_lines }
+import ./rules/sample_orders {
+  accepted_order, by, disputed_order, measured_order, new_order, no_address, offered_order,
 }
 
 test "only a manager can set someone else's name" {
@@ -56,47 +29,11 @@ test "an order never moves to another customer" {
   expect not is_allowed("mia", :admin, db => db.orders.put("N-1", Private("birch", new_order())))
 }
 
-// Returns the name of the first rule that's broken if this person changes Alder's order like this.
-pub fn broken_rule(user_id: Str, role: Role, was: Order, now: Order) -> Text? {
-  try_edit(user_id, role, was, db => db.orders.put("N-1", Private("alder", now)))
-}
-
-// B and C go together, and A comes back.
-pub fn measured_order() -> Order {
-  var order = new_order()
-  order.measure(first_readings([("A", -3), ("B", 1), ("C", 2)]), by("tom"))
-  order
-}
-
-pub fn offered_order() -> Order {
-  var order = measured_order()
-  order.make_offer("", by("mia"))
-  order
-}
-
 test "an order's history is never rewritten" {
   var changed = measured_order()
   if each(true, false) { _ = changed.history.pop() } else { changed.history[0].stamp.by = "mia" }
   expect broken_rule("mia", :admin, measured_order(), changed)
     == "an order's history is never rewritten"
-}
-
-// Adds a line to the history, for an edit that a test has made by hand.
-pub fn recorded(user_id: Str, take order: Order, what: Happening = :changed_fabric) -> Order {
-  order.history.push(Event { stamp: by(user_id), what })
-  order
-}
-
-// The same, with the lines that an edit to the limits or the rolls of `was` needs.
-fn with_lines(user_id: Str, was: Order, now: Order) -> Order {
-  totals = (total_meters(was.rolls), total_meters(now.rolls))
-  lines: List<Happening> = [
-    :measured([]),
-    :changed_limits(was.limits, now.limits),
-    :corrected_rolls(totals.0, totals.1, roll_changes(was.rolls, now.rolls)),
-  ]
-
-  Order { ..now, history: now.history + lines.map(what => Event { stamp: by(user_id), what }) }
 }
 
 test "every change to an order adds to its history" {
@@ -375,12 +312,6 @@ test "an offer's kept rolls are within both limits" {
   expect not order_rules.kept_rolls_match(band, rolls, Limits { distance: 3, spread: 4 })
 }
 
-pub fn accepted_order() -> Order {
-  var order = offered_order()
-  order.accept(by("ann"), no_address)
-  order
-}
-
 test "only the order's customer answers an offer" {
   var answered = offered_order()
   if each(true, false) {
@@ -393,12 +324,6 @@ test "only the order's customer answers an offer" {
   (user_id, role) = each(("bo", Role.customer), ("ann", Role.technician), ("mia", Role.admin))
   expect broken_rule(user_id, role, offered_order(), answered)
     == "only the order's customer answers an offer"
-}
-
-fn disputed_order() -> Order {
-  var order = offered_order()
-  order.dispute("A looks fine.", by("ann"), no_address)
-  order
 }
 
 test "a dispute is never wiped out or reworded" {
