@@ -11,9 +11,8 @@ pub State is saved_state.Stored {
   // nothing is saved. Each `proved require` has `stet prove` show that no mutation breaks its rule.
   fn rules(before: State, after: State, edit tx: saved_state.Tx) {
     State { names, companies, employers, orders: _, notes } = after
-    is_staff = tx.role >= Role.technician.rank()
-    is_manager = tx.role >= Role.manager.rank()
-    employer = if is_staff { none } else { before.employers.get(tx.user_id) }
+    change = Change { before, after }
+    (is_staff, is_manager) = (is_by_staff(tx), is_by_manager(tx))
 
     only_own_name = names.all_changes(before.names, (member_id, _, _) => member_id == tx.user_id)
     kept_names =
@@ -28,115 +27,113 @@ pub State is saved_state.Stored {
     kept_employers = tx.keeps_rule("only a manager says who works for a customer", managers_link)
     proved require kept_employers
 
-    same_customer = orders_stay_with_customers(before, after)
+    same_customer = after.orders.all_changes(before.orders, (_, was, now) => {
+      was is none or now is none or was?.owner == now?.owner
+    })
+
     kept_owners = tx.keeps_rule("an order never moves to another customer", same_customer)
     proved require kept_owners
 
-    may_add_or_remove = every_added(before, after, _ => is_staff)
-      and every_removed(before, after, gone => is_manager and order_rules.never_had_offer(gone))
+    may_add_or_remove = change.every_added(_ => is_staff)
+      and change.every_removed(gone => is_manager and order_rules.never_had_offer(gone))
     kept_orders = tx.keeps_rule(
       "staff enter orders, and a manager deletes one only before its first offer",
       may_add_or_remove,
     )
     proved require kept_orders
 
-    only_grows = every_edit(before, after, order_rules.history_only_grows)
+    only_grows = change.every_edit(order_rules.history_only_grows)
     kept_history = tx.keeps_rule("an order's history is never rewritten", only_grows)
     proved require kept_history
 
-    staff_measure = is_staff or every_edit(before, after, order_rules.has_same_rolls)
+    staff_measure = is_staff or change.every_edit(order_rules.has_same_rolls)
     kept_rolls =
       tx.keeps_rule("only staff can change an order's rolls, measurements or limits", staff_measure)
     proved require kept_rolls
 
-    managers_offer = is_manager or every_edit(before, after, order_rules.leaves_offer_alone)
+    managers_offer = is_manager or change.every_edit(order_rules.leaves_offer_alone)
     kept_offers = tx.keeps_rule("only a manager makes or withdraws an offer", managers_offer)
     proved require kept_offers
 
-    is_best = every_added(before, after, added => added.offer is none)
-      and every_edit(before, after, order_rules.new_offer_is_best)
+    is_best = change.every_added(added => added.offer is none)
+      and change.every_edit(order_rules.new_offer_is_best)
     kept_best = tx.keeps_rule("an offer keeps the best group of fully measured rolls", is_best)
     proved require kept_best
 
-    are_counted = every_edit(before, after, order_rules.offers_are_counted)
+    are_counted = change.every_edit(order_rules.offers_are_counted)
     kept_count = tx.keeps_rule("each offer takes the next number", are_counted)
     proved require kept_count
 
-    cancels = every_edit(before, after, order_rules.measuring_cancels_offer)
+    cancels = change.every_edit(order_rules.measuring_cancels_offer)
     kept_cancels = tx.keeps_rule("a new measurement, roll or limit cancels the offer", cancels)
     proved require kept_cancels
 
-    customers_answer = others_keep_to(before, after, employer, order_rules.leaves_answer_alone)
+    customers_answer = change.others_keep_to(tx, order_rules.leaves_answer_alone)
     kept_answers = tx.keeps_rule("only the order's customer answers an offer", customers_answer)
     proved require kept_answers
 
-    stands = every_edit(before, after, order_rules.dispute_stands)
+    stands = change.every_edit(order_rules.dispute_stands)
     kept_disputes = tx.keeps_rule("a dispute is never wiped out or reworded", stands)
     proved require kept_disputes
 
-    is_final = every_edit(before, after, order_rules.accepted_offer_is_final)
+    is_final = change.every_edit(order_rules.accepted_offer_is_final)
     kept_final = tx.keeps_rule("an accepted offer is final", is_final)
     proved require kept_final
 
-    were_agreed = every_added(before, after, added => added.checked_in.is_empty())
-      and every_edit(before, after, order_rules.only_agreed_rolls_come_back)
+    were_agreed = change.every_added(added => added.checked_in.is_empty())
+      and change.every_edit(order_rules.only_agreed_rolls_come_back)
     kept_returns =
       tx.keeps_rule("only a roll that the customer agreed to send is checked in", were_agreed)
     proved require kept_returns
 
-    staff_check_in =
-      is_staff or every_edit(before, after, (was, now) => now.checked_in == was.checked_in)
+    staff_check_in = is_staff or change.every_edit((was, now) => now.checked_in == was.checked_in)
     kept_check_ins = tx.keeps_rule("only staff check a roll in, or undo that", staff_check_in)
     proved require kept_check_ins
 
-    managers_correct = is_manager or every_edit(before, after, order_rules.has_same_particulars)
+    managers_correct = is_manager or change.every_edit(order_rules.has_same_particulars)
     kept_particulars = tx.keeps_rule(
       "only a manager corrects an order's fabric, limits or packing list",
       managers_correct,
     )
     proved require kept_particulars
 
-    only_own_orders = is_staff or others_keep_to(before, after, employer, (_, _) => false)
+    only_own_orders = is_staff or change.others_keep_to(tx, (_, _) => false)
     kept_apart = tx.keeps_rule("a customer changes only their own orders", only_own_orders)
     proved require kept_apart
 
-    complaints_stand = every_edit(before, after, order_rules.complaint_stands)
+    complaints_stand = change.every_edit(order_rules.complaint_stands)
     kept_complaints = tx.keeps_rule("a complaint is never removed or reworded", complaints_stand)
     proved require kept_complaints
 
-    are_recorded = every_edit(before, after, order_rules.change_is_recorded)
+    are_recorded = change.every_edit(order_rules.change_is_recorded)
     kept_records = tx.keeps_rule("every change to an order adds to its history", are_recorded)
     proved require kept_records
 
     author = Stamp { by: tx.user_id, at: tx.now }
-    are_signed = every_added(before, after, added => order_rules.was_entered_by(author, added))
-      and every_edit(before, after, (was, now) => order_rules.new_lines_are_by(author, was, now))
+    are_signed = change.every_added(added => order_rules.was_entered_by(author, added))
+      and change.every_edit((was, now) => order_rules.new_lines_are_by(author, was, now))
     kept_authors = tx.keeps_rule("the history says who made each change, and when", are_signed)
     proved require kept_authors
 
-    are_true = every_edit(before, after, order_rules.offer_is_told_truly)
+    are_true = change.every_edit(order_rules.offer_is_told_truly)
     kept_truth = tx.keeps_rule("the history tells of offers and answers as they were", are_true)
     proved require kept_truth
 
-    terms_are_told = every_edit(before, after, order_rules.changed_terms_are_told)
+    terms_are_told = change.every_edit(order_rules.changed_terms_are_told)
     kept_terms =
       tx.keeps_rule("the history tells of each change to the limits or a roll", terms_are_told)
     proved require kept_terms
 
-    shades_stay = every_edit(before, after, order_rules.measurements_stay)
+    shades_stay = change.every_edit(order_rules.measurements_stay)
     kept_shades = tx.keeps_rule("a roll that's still listed keeps its measurement", shades_stay)
     proved require kept_shades
 
     address = tx.members.get(tx.user_id)?.name
-    are_addressed = every_added(
-      before,
-      after,
-      added => order_rules.only_answers_give(address, added.history),
+    are_addressed = change.every_added(
+      added => order_rules.only_answers_give(address, added.history)
     )
-      and every_edit(
-        before,
-        after,
-        (was, now) => order_rules.only_answers_give(address, order_rules.new_lines(was, now)),
+      and change.every_edit(
+        (was, now) => order_rules.only_answers_give(address, order_rules.new_lines(was, now))
       )
     kept_addresses = tx.keeps_rule(
       "an answer's line has its account's address, and no other has one",
@@ -144,34 +141,34 @@ pub State is saved_state.Stored {
     )
     proved require kept_addresses
 
-    staff_redye = every_added(before, after, redyeing_rules.has_not_begun)
-      and (is_staff or every_edit(before, after, redyeing_rules.leaves_redyeing_alone))
-      and (is_manager or every_edit(before, after, redyeing_rules.writes_nothing_off))
+    staff_redye = change.every_added(redyeing_rules.has_not_begun)
+      and (is_staff or change.every_edit(redyeing_rules.leaves_redyeing_alone))
+      and (is_manager or change.every_edit(redyeing_rules.writes_nothing_off))
     kept_redyers = tx.keeps_rule(
       "only staff measure or ship a redyed roll, and only a manager writes one off",
       staff_redye,
     )
     proved require kept_redyers
 
-    are_here = every_edit(before, after, redyeing_rules.measures_only_at_dye_house)
+    are_here = change.every_edit(redyeing_rules.measures_only_at_dye_house)
     kept_redyed = tx.keeps_rule(
       "only a roll at the dye house is measured again, at no more than its delivered length",
       are_here,
     )
     proved require kept_redyed
 
-    leave_once = every_edit(before, after, redyeing_rules.rolls_leave_once)
+    leave_once = change.every_edit(redyeing_rules.rolls_leave_once)
     kept_departures = tx.keeps_rule(
       "only a roll at the dye house is shipped or written off, and that's final",
       leave_once,
     )
     proved require kept_departures
 
-    check_ins_stand = every_edit(before, after, redyeing_rules.check_ins_stand)
+    check_ins_stand = change.every_edit(redyeing_rules.check_ins_stand)
     kept_arrivals = tx.keeps_rule("a check-in stands once something rests on it", check_ins_stand)
     proved require kept_arrivals
 
-    departures_are_told = every_edit(before, after, redyeing_rules.departures_are_told_truly)
+    departures_are_told = change.every_edit(redyeing_rules.departures_are_told_truly)
     kept_shipments = tx.keeps_rule(
       "the history tells of shipments and write-offs as they were",
       departures_are_told,
@@ -193,84 +190,30 @@ pub State is saved_state.Stored {
 
   // A release also tests this on the orders that it starts with.
   fn invariants(before: State, after: State, edit checks: saved_state.Checks) {
-    all_match = after.orders.all_new_values(
-      before.orders,
-      row => (contents(row).offer?.band, contents(row).rolls, contents(row).limits),
+    change = Change { before, after }
+    all_match = change.every_new_value(
+      order => (order.offer?.band, order.rolls, order.limits),
       ((band, rolls, limits)) => order_rules.kept_rolls_match(band, rolls, limits),
     )
     kept_match = checks.keeps_rule("an offer's kept rolls are within both limits", all_match)
     proved require kept_match
 
-    shipped_match = stays_true(before, after, redyeing_rules.shipped_rolls_match)
+    shipped_match = change.stays_true(redyeing_rules.shipped_rolls_match)
     kept_shipped =
       checks.keeps_rule("a shipped roll matches all that the customer holds", shipped_match)
     proved require kept_shipped
 
-    counts_agree = stays_true(before, after, order_rules.count_matches_history)
+    counts_agree = change.stays_true(order_rules.count_matches_history)
     kept_counts = checks.keeps_rule("an order counts the offers in its history", counts_agree)
     proved require kept_counts
 
-    labels_differ = stays_true(before, after, order_rules.has_unique_labels)
+    labels_differ = change.stays_true(order_rules.has_unique_labels)
     kept_labels = checks.keeps_rule("each of an order's rolls has its own label", labels_differ)
     proved require kept_labels
 
-    start_is_told = stays_true(before, after, order_rules.complaint_or_measurement_is_told)
+    start_is_told = change.stays_true(order_rules.complaint_or_measurement_is_told)
     kept_start =
       checks.keeps_rule("the history tells of a complaint or a measurement", start_is_told)
     proved require kept_start
   }
-}
-
-fn orders_stay_with_customers(before: State, after: State) -> Bool {
-  after.orders.all_changes(before.orders, (_, was, now) => {
-    was is none or now is none or was?.owner == now?.owner
-  })
-}
-
-// Whether `rule` is true of each order that a change has edited, apart from this company's.
-fn others_keep_to(
-  before: State,
-  after: State,
-  company_id: Text?,
-  rule: fn(Order, Order) -> Bool,
-) -> Bool {
-  after.orders.all_changes(before.orders, (_, old_row, new_row) => {
-    (some(was), some(now)) = (old_row, new_row) else return true
-    rule(contents(was), contents(now)) or company_id == some(was.owner)
-  })
-}
-
-fn every_added(before: State, after: State, rule: fn(Order) -> Bool) -> Bool {
-  after.orders.all_changes(before.orders, (_, old_row, new_row) => {
-    (none, some(added)) = (old_row, new_row) else return true
-    rule(contents(added))
-  })
-}
-
-fn every_removed(before: State, after: State, rule: fn(Order) -> Bool) -> Bool {
-  after.orders.all_changes(before.orders, (_, old_row, new_row) => {
-    (some(gone), none) = (old_row, new_row) else return true
-    rule(contents(gone))
-  })
-}
-
-// Whether `rule` is true of each order that a change has edited, as it was and as it is now.
-fn every_edit(before: State, after: State, rule: fn(Order, Order) -> Bool) -> Bool {
-  after.orders.all_changes(before.orders, (_, old_row, new_row) => {
-    (some(was), some(now)) = (old_row, new_row) else return true
-    rule(contents(was), contents(now))
-  })
-}
-
-// Whether `fact` is true of each new order, and still true of each edited one. At a start every
-// order counts as new, so it's true of them all. A proof doesn't know that, and starts from any
-// rows, which is why this lets off an order of which it was already false.
-fn stays_true(before: State, after: State, fact: fn(Order) -> Bool) -> Bool {
-  every_added(before, after, fact)
-    and every_edit(before, after, (was, now) => fact(now) or not fact(was))
-}
-
-// The rules look inside every order. This isn't `pub`, so no query can.
-fn contents(stored: Private<Order>) -> read Order {
-  stored.read(private_rows.read_as(stored.owner)) else never
 }
