@@ -11,7 +11,7 @@ pub fn Order.correct(edit self, fabric: Fabric, limits: Limits, listed: [Roll], 
   claim if succeeds { order_rules.change_is_recorded(old self, self) }
   claim if succeeds { order_rules.changed_terms_are_told(old self, self) }
   claim if succeeds { redyeing_rules.rolls_leave_once(old self, self) }
-  claim if order_rules.count_matches_history(old self) { order_rules.count_matches_history(self) }
+  claim if offer_rules.count_matches_history(old self) { offer_rules.count_matches_history(self) }
   claim @offer is none or (@offer == old @offer and @rolls == old @rolls and @limits == old @limits)
   claim (old @history).is_prefix_of(@history)
   claim every line in @history[old @history.size..] {

@@ -1,9 +1,8 @@
 // How an order may change. `State.rules` holds every change to these. They're written apart from
 // order_changes.stet on purpose, so that a slip there breaks one of them.
-import ../share/matching { Band, best_band }
 import ../share/names
-import ../share/rolls { Limits, Roll, are_measured, labels_differ }
-import ./order { Event, Happening, Order, Stamp, roll_changes }
+import ../share/rolls { Roll, labels_differ }
+import ./order { Event, Order, Stamp, roll_changes }
 
 pub fn history_only_grows(was: Order, now: Order) -> Bool {
   was.history.size <= now.history.size and now.history[..was.history.size] == was.history
@@ -24,42 +23,6 @@ pub fn new_lines_are_by(author: Stamp, was: Order, now: Order) -> Bool {
 
 pub fn was_entered_by(author: Stamp, order: Order) -> Bool {
   order.history.first()?.what is some(:entered) and order.history.all(line => line.stamp == author)
-}
-
-// A manager chooses the name of someone they invite, so only the address tells who answered.
-pub fn only_answers_give(address: Text?, lines: [Event]) -> Bool {
-  lines.all(line => {
-    if line.what is :accepted(_) | :disputed(_, _) {
-      line.address == address
-    } else {
-      line.address is none
-    }
-  })
-}
-
-// The history is what both sides would point to in a quarrel. So an answer has its line, and no
-// line tells of an offer or an answer that wasn't given.
-pub fn offer_is_told_truly(was: Order, now: Order) -> Bool {
-  lines = new_lines(was, now)
-  lines.all(line => is_true_of(line.what, was, now))
-    and (leaves_answer_alone(was, now)
-      or lines.any(line => line.what is :accepted(_) | :disputed(_, _)))
-}
-
-fn is_true_of(what: Happening, was: Order, now: Order) -> Bool {
-  (standing, answer) = (now.offer?.number, now.offer?.answer)
-  match what {
-    :offered(told) => now.offers_made != was.offers_made
-      and now.offer is some(offer)
-      and (told.number, told.message) == (offer.number, offer.message)
-      and told.returned == offer.band.returned(now.rolls).map(roll => Text(roll.label))
-    :accepted(number) => now.offer != was.offer and standing == number and answer is some(:accepted)
-    :disputed(number, reason) =>
-      now.offer != was.offer and standing == number and answer == some(:disputed(reason))
-    :withdrew(number) | :canceled(number) => was.offer?.number == number and standing != number
-    :measured(_) => standing is none
-    else => true
-  }
 }
 
 // An offer's list of changes is read from the history, so no change may be left out of that.
@@ -156,86 +119,11 @@ pub fn complaint_stands(was: Order, now: Order) -> Bool {
   was.complaint is none or now.complaint == was.complaint
 }
 
-// Whether it has the same offer as before, or none either time.
-fn has_same_offer(was: Order, now: Order) -> Bool {
-  now.offer?.number == was.offer?.number
-    and now.offer?.band == was.offer?.band
-    and now.offer?.message == was.offer?.message
-}
-
-// The count goes up by one with each offer, which takes that number and starts out unanswered.
-// Nothing else moves it.
-pub fn offers_are_counted(was: Order, now: Order) -> Bool {
-  if now.offers_made <= was.offers_made {
-    return now.offers_made == was.offers_made and (now.offer is none or has_same_offer(was, now))
-  }
-
-  now.offers_made - 1 == was.offers_made
-    and now.offer is some(offer)
-    and offer.number == now.offers_made
-    and offer.answer is :waiting
-}
-
-pub fn offers_in(history: [Event]) -> Int { history.count(line => line.what is :offered(_)) }
-
-// The history is never rewritten, so an order can't lose count of an offer that it has had.
-pub fn count_matches_history(order: Order) -> Bool {
-  order.offers_made == offers_in(order.history)
-    and (order.offer is none
-      or (order.offer?.number == order.offers_made and order.offers_made > 0))
-}
-
-// Measuring a roll always changes it, since that counts the times.
-pub fn measuring_cancels_offer(was: Order, now: Order) -> Bool {
-  has_same_rolls(was, now) or now.offer is none
-}
-
-pub fn leaves_offer_alone(was: Order, now: Order) -> Bool {
-  has_same_offer(was, now) or (now.offer is none and not has_same_rolls(was, now))
-}
-
-pub fn new_offer_is_best(was: Order, now: Order) -> Bool {
-  offer = now.offer else return true
-  has_same_offer(was, now)
-    or (are_measured(now.rolls) and offer.band == best_band(now.rolls, now.limits))
-}
-
-// Nobody has answered, or the answer is the one that this offer had already.
-pub fn leaves_answer_alone(was: Order, now: Order) -> Bool {
-  now.offer == was.offer or now.offer?.answer is none | some(:waiting)
-}
-
-// Until the offer goes or the next one replaces it, its dispute can only become an acceptance.
-pub fn dispute_stands(was: Order, now: Order) -> Bool {
-  was.offer?.answer is not some(:disputed(_))
-    or now.offers_made != was.offers_made
-    or now.offer == was.offer
-    or now.offer?.answer is none | some(:accepted)
-}
-
-pub fn accepted_offer_is_final(was: Order, now: Order) -> Bool {
-  was.offer?.answer is not some(:accepted) or (now.offer == was.offer and has_same_rolls(was, now))
-}
-
 pub fn only_agreed_rolls_come_back(was: Order, now: Order) -> Bool {
   now.checked_in.all(label => {
     was.checked_in.has(label)
       or (now.offer is some(offer)
         and offer.answer is :accepted
         and now.rolls.any(roll => roll.label == label and not offer.band.holds(roll)))
-  })
-}
-
-// The brief's rule, tested on the rolls themselves, whatever picked them.
-pub fn kept_rolls_match(band: Band?, rolls: [Roll], limits: Limits) -> Bool {
-  claim if band is none { result }
-
-  kept = (band else return true).kept(rolls)
-  kept.all(roll => {
-    roll.shade is some(shade)
-      and shade.abs() <= limits.distance
-      and kept.all(
-        other => other.shade is some(other_shade) and shade - other_shade <= limits.spread
-      )
   })
 }

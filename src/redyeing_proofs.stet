@@ -2,13 +2,13 @@
 import ../share/matching_proofs { go_together, kept_rolls_go_together, no_group_keeps_more }
 import ../share/rolls { Roll }
 import ./order { Order }
-import ./order_rules
 import ./redyeing_rules
+import ./rules/offer_rules
 
 // `State.invariants` makes the last two conditions true of every saved order.
 pub proof fn held_rolls_go_together(order: Order) {
   require order.is_accepted()
-  require order_rules.kept_rolls_match(order.offer?.band, order.rolls, order.limits)
+  require offer_rules.kept_rolls_match(order.offer?.band, order.rolls, order.limits)
   require redyeing_rules.shipped_rolls_match(order)
   claim go_together(
     order.rolls

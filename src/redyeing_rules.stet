@@ -89,7 +89,7 @@ fn tells_of(what: Happening, label: Str) -> Bool {
 }
 
 // Each roll that's been shipped was measured after redyeing, is within the allowed distance, and is
-// within the allowed spread of every roll that the customer holds. `order_rules.kept_rolls_match`
+// within the allowed spread of every roll that the customer holds. `offer_rules.kept_rolls_match`
 // compares the kept rolls with each other.
 pub fn shipped_rolls_match(order: Order) -> Bool {
   if order.departed.is_empty() { return true }

@@ -3,11 +3,11 @@ import server/private_rows { Private }
 import ../share/rolls { Length, Limits }
 import ./order { Redyed }
 import ./rules/breaking { broken_by, broken_rule, recorded, try_edit }
-import ./rules/sample_orders { measured, new_order, redyed_order, shipped_a, wrote_off_c }
+import ./rules/sample_orders { new_order, redyed_order, remeasured, shipped_a, wrote_off_c }
 
 test "only staff measure or ship a redyed roll, and only a manager writes one off" {
   rule = "only staff measure or ship a redyed roll, and only a manager writes one off"
-  (was, now) = (redyed_order(), each(measured(redyed_order(), "C", 1, "ann"), shipped_a("ann")))
+  (was, now) = (redyed_order(), each(remeasured(redyed_order(), "C", 1, "ann"), shipped_a("ann")))
   expect broken_rule("ann", :technician, was, now) is none
   expect broken_rule("ann", :customer, was, now) == rule
   expect broken_rule("tom", :technician, was, wrote_off_c("tom")) == rule
@@ -89,10 +89,10 @@ test "a shipped roll matches all that the customer holds" {
   rule = "a shipped roll matches all that the customer holds"
   expect broken_by(redyed_order(), with_b_forced_out(redyed_order())) is none
   was = each(
-    shipped_a(),                       // B is too far from A,
-    measured(redyed_order(), "B", 4),  // or from K,
+    shipped_a(),                         // B is too far from A,
+    remeasured(redyed_order(), "B", 4),  // or from K,
     // or from the approved shade.
-    Order { ..measured(redyed_order(), "B", 2), limits: Limits { distance: 1, spread: 2 } },
+    Order { ..remeasured(redyed_order(), "B", 2), limits: Limits { distance: 1, spread: 2 } },
   )
   expect broken_by(was, with_b_forced_out(was)) == rule
 }

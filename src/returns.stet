@@ -6,8 +6,8 @@ import ../share/rolls { Limits, Meters }
 import ./access { Found }
 import ./companies
 import ./order { Fabric, Order, OrderId }
-import ./order_rules
 import ./redyeing_rules
+import ./rules/offer_rules
 import ./state { State }
 
 pub data AwaitedRoll {
@@ -38,7 +38,7 @@ fn awaited_from(found: Found, customer: Str) -> List<AwaitedRoll> {
   }
 
   // `State.invariants` makes the condition true of every saved order.
-  claim if order_rules.kept_rolls_match(
+  claim if offer_rules.kept_rolls_match(
     found.order.offer?.band,
     found.order.rolls,
     found.order.limits,
@@ -63,7 +63,7 @@ fn awaited_from(found: Found, customer: Str) -> List<AwaitedRoll> {
 
 fn safe_target(saved: Order) -> Band {
   claim if saved.is_accepted()
-      and order_rules.kept_rolls_match(saved.offer?.band, saved.rolls, saved.limits)
+      and offer_rules.kept_rolls_match(saved.offer?.band, saved.rolls, saved.limits)
       and redyeing_rules.shipped_rolls_match(saved) {
     is_safe_for(result, saved)
   }

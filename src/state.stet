@@ -11,6 +11,7 @@ import ./order { Message, Order, Stamp }
 import ./order_rules
 import ./redyeing_rules
 import ./roles { Role }
+import ./rules/offer_rules
 
 // A form shows the message that follows each `where`.
 pub type UserName = Text

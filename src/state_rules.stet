@@ -12,6 +12,7 @@ pub State is saved_state.Stored {
   fn rules(before: State, after: State, edit tx: saved_state.Tx) {
     State { names, companies, employers, orders: _, notes } = after
     change = Change { before, after }
+    offer_rules.check_change(change, edit tx)
     (is_staff, is_manager) = (is_by_staff(tx), is_by_manager(tx))
 
     only_own_name = names.all_changes(before.names, (member_id, _, _) => member_id == tx.user_id)
@@ -51,35 +52,6 @@ pub State is saved_state.Stored {
       tx.keeps_rule("only staff can change an order's rolls, measurements or limits", staff_measure)
     proved require kept_rolls
 
-    managers_offer = is_manager or change.every_edit(order_rules.leaves_offer_alone)
-    kept_offers = tx.keeps_rule("only a manager makes or withdraws an offer", managers_offer)
-    proved require kept_offers
-
-    is_best = change.every_added(added => added.offer is none)
-      and change.every_edit(order_rules.new_offer_is_best)
-    kept_best = tx.keeps_rule("an offer keeps the best group of fully measured rolls", is_best)
-    proved require kept_best
-
-    are_counted = change.every_edit(order_rules.offers_are_counted)
-    kept_count = tx.keeps_rule("each offer takes the next number", are_counted)
-    proved require kept_count
-
-    cancels = change.every_edit(order_rules.measuring_cancels_offer)
-    kept_cancels = tx.keeps_rule("a new measurement, roll or limit cancels the offer", cancels)
-    proved require kept_cancels
-
-    customers_answer = change.others_keep_to(tx, order_rules.leaves_answer_alone)
-    kept_answers = tx.keeps_rule("only the order's customer answers an offer", customers_answer)
-    proved require kept_answers
-
-    stands = change.every_edit(order_rules.dispute_stands)
-    kept_disputes = tx.keeps_rule("a dispute is never wiped out or reworded", stands)
-    proved require kept_disputes
-
-    is_final = change.every_edit(order_rules.accepted_offer_is_final)
-    kept_final = tx.keeps_rule("an accepted offer is final", is_final)
-    proved require kept_final
-
     were_agreed = change.every_added(added => added.checked_in.is_empty())
       and change.every_edit(order_rules.only_agreed_rolls_come_back)
     kept_returns =
@@ -115,10 +87,6 @@ pub State is saved_state.Stored {
     kept_authors = tx.keeps_rule("the history says who made each change, and when", are_signed)
     proved require kept_authors
 
-    are_true = change.every_edit(order_rules.offer_is_told_truly)
-    kept_truth = tx.keeps_rule("the history tells of offers and answers as they were", are_true)
-    proved require kept_truth
-
     terms_are_told = change.every_edit(order_rules.changed_terms_are_told)
     kept_terms =
       tx.keeps_rule("the history tells of each change to the limits or a roll", terms_are_told)
@@ -127,19 +95,6 @@ pub State is saved_state.Stored {
     shades_stay = change.every_edit(order_rules.measurements_stay)
     kept_shades = tx.keeps_rule("a roll that's still listed keeps its measurement", shades_stay)
     proved require kept_shades
-
-    address = tx.members.get(tx.user_id)?.name
-    are_addressed = change.every_added(
-      added => order_rules.only_answers_give(address, added.history)
-    )
-      and change.every_edit(
-        (was, now) => order_rules.only_answers_give(address, order_rules.new_lines(was, now))
-      )
-    kept_addresses = tx.keeps_rule(
-      "an answer's line has its account's address, and no other has one",
-      are_addressed,
-    )
-    proved require kept_addresses
 
     staff_redye = change.every_added(redyeing_rules.has_not_begun)
       and (is_staff or change.every_edit(redyeing_rules.leaves_redyeing_alone))
@@ -191,21 +146,12 @@ pub State is saved_state.Stored {
   // A release also tests this on the orders that it starts with.
   fn invariants(before: State, after: State, edit checks: saved_state.Checks) {
     change = Change { before, after }
-    all_match = change.every_new_value(
-      order => (order.offer?.band, order.rolls, order.limits),
-      ((band, rolls, limits)) => order_rules.kept_rolls_match(band, rolls, limits),
-    )
-    kept_match = checks.keeps_rule("an offer's kept rolls are within both limits", all_match)
-    proved require kept_match
+    offer_rules.check_rows(change, edit checks)
 
     shipped_match = change.stays_true(redyeing_rules.shipped_rolls_match)
     kept_shipped =
       checks.keeps_rule("a shipped roll matches all that the customer holds", shipped_match)
     proved require kept_shipped
-
-    counts_agree = change.stays_true(order_rules.count_matches_history)
-    kept_counts = checks.keeps_rule("an order counts the offers in its history", counts_agree)
-    proved require kept_counts
 
     labels_differ = change.stays_true(order_rules.has_unique_labels)
     kept_labels = checks.keeps_rule("each of an order's rolls has its own label", labels_differ)

@@ -50,10 +50,10 @@ pub fn redyed_order() -> Order {
   order.make_offer("", by("mia"))
   order.accept(by("ann"), none)
   for label in ["A", "B", "C"] { order.set_back(label, true, by("tom")) }
-  measured(measured(order, "A", 3), "B", -1)
+  remeasured(remeasured(order, "A", 3), "B", -1)
 }
 
-pub fn measured(take order: Order, label: Str, shade: Shade, user_id: Str = "mia") -> Order {
+pub fn remeasured(take order: Order, label: Str, shade: Shade, user_id: Str = "mia") -> Order {
   times_measured = order.redyed.get(label)?.times_measured else 1
   order.measure_redyed([RedyedReading { label, shade, meters: 30, times_measured }], by(user_id))
   order
