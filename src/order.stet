@@ -17,8 +17,8 @@ import ../share/rolls {
 }
 import ../share/same_roll
 import ./order_rules
-import ./redyeing_rules
 import ./rules/offer_rules
+import ./rules/redyeing_rules
 
 // It's part of the order's address, so it starts with a letter or a digit.
 pub type NumberText = Text

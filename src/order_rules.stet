@@ -118,12 +118,3 @@ pub fn has_unique_labels(order: Order) -> Bool {
 pub fn complaint_stands(was: Order, now: Order) -> Bool {
   was.complaint is none or now.complaint == was.complaint
 }
-
-pub fn only_agreed_rolls_come_back(was: Order, now: Order) -> Bool {
-  now.checked_in.all(label => {
-    was.checked_in.has(label)
-      or (now.offer is some(offer)
-        and offer.answer is :accepted
-        and now.rolls.any(roll => roll.label == label and not offer.band.holds(roll)))
-  })
-}

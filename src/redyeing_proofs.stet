@@ -2,8 +2,8 @@
 import ../share/matching_proofs { go_together, kept_rolls_go_together, no_group_keeps_more }
 import ../share/rolls { Roll }
 import ./order { Order }
-import ./redyeing_rules
 import ./rules/offer_rules
+import ./rules/redyeing_rules
 
 // `State.invariants` makes the last two conditions true of every saved order.
 pub proof fn held_rolls_go_together(order: Order) {

@@ -6,8 +6,8 @@ import ../share/rolls { Limits, Meters }
 import ./access { Found }
 import ./companies
 import ./order { Fabric, Order, OrderId }
-import ./redyeing_rules
 import ./rules/offer_rules
+import ./rules/redyeing_rules
 import ./state { State }
 
 pub data AwaitedRoll {

@@ -9,9 +9,10 @@ import server/saved_state
 import server/store
 import ./order { Message, Order, Stamp }
 import ./order_rules
-import ./redyeing_rules
 import ./roles { Role }
 import ./rules/offer_rules
+import ./rules/check_in_rules
+import ./rules/redyeing_rules
 
 // A form shows the message that follows each `where`.
 pub type UserName = Text

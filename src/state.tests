@@ -3,7 +3,7 @@ import ../share/packing_list
 import ../share/rolls { Label, Limits, Roll }
 import ./order { Event, Happening, RollChange, Stamp, roll_changes }
 import ./rules/breaking { broken_rule, is_allowed, recorded, try_edit, with_lines }
-import ./rules/sample_orders { accepted_order, by, measured_order, new_order, offered_order }
+import ./rules/sample_orders { by, measured_order, new_order, offered_order }
 
 test "only a manager can set someone else's name" {
   expect is_allowed("ann", :customer, db => db.names.put("ann", "Ann"))
@@ -210,28 +210,4 @@ test "staff enter orders, and a manager deletes one only before its first offer"
   expect not is_allowed("tom", :technician, db => db.orders.remove("N-1"))
   withdrawn = Order { ..offered_order(), offer: none }
   expect try_edit("mia", :admin, withdrawn, db => db.orders.remove("N-1")) is not none
-}
-
-test "only a roll that the customer agreed to send is checked in" {
-  (accepted, offered) = (accepted_order(), offered_order())
-  rule = "only a roll that the customer agreed to send is checked in"
-  expect broken_rule("tom", :technician, accepted, checked_in("tom", accepted, "A")) is none
-  expect broken_rule("tom", :technician, accepted, checked_in("tom", accepted, "B")) == rule
-  expect broken_rule("tom", :technician, offered, checked_in("tom", offered, "A")) == rule
-  entered = Private("alder", Order { ..new_order(), checked_in: ["A"] })
-  expect try_edit("tom", :technician, accepted, db => db.orders.put("N-2", entered)) == rule
-}
-
-test "only staff check a roll in, or undo that" {
-  (user_id, role) = each(("tom", Role.technician), ("ann", Role.customer))
-  is_back = each(true, false)
-  was = if is_back { accepted_order() } else { checked_in("tom", accepted_order(), "A") }
-  var now = copy was
-  now.set_back("A", is_back, by(user_id))
-  expect broken_rule(user_id, role, was, now)
-    == if role is :customer { "only staff check a roll in, or undo that" } else { none }
-}
-
-fn checked_in(user_id: Str, order: Order, label: Text) -> Order {
-  recorded(user_id, Order { ..order, checked_in: [label] }, :checked_in(label))
 }

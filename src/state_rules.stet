@@ -13,6 +13,8 @@ pub State is saved_state.Stored {
     State { names, companies, employers, orders: _, notes } = after
     change = Change { before, after }
     offer_rules.check_change(change, edit tx)
+    check_in_rules.check_change(change, edit tx)
+    redyeing_rules.check_change(change, edit tx)
     (is_staff, is_manager) = (is_by_staff(tx), is_by_manager(tx))
 
     only_own_name = names.all_changes(before.names, (member_id, _, _) => member_id == tx.user_id)
@@ -52,16 +54,6 @@ pub State is saved_state.Stored {
       tx.keeps_rule("only staff can change an order's rolls, measurements or limits", staff_measure)
     proved require kept_rolls
 
-    were_agreed = change.every_added(added => added.checked_in.is_empty())
-      and change.every_edit(order_rules.only_agreed_rolls_come_back)
-    kept_returns =
-      tx.keeps_rule("only a roll that the customer agreed to send is checked in", were_agreed)
-    proved require kept_returns
-
-    staff_check_in = is_staff or change.every_edit((was, now) => now.checked_in == was.checked_in)
-    kept_check_ins = tx.keeps_rule("only staff check a roll in, or undo that", staff_check_in)
-    proved require kept_check_ins
-
     managers_correct = is_manager or change.every_edit(order_rules.has_same_particulars)
     kept_particulars = tx.keeps_rule(
       "only a manager corrects an order's fabric, limits or packing list",
@@ -96,40 +88,6 @@ pub State is saved_state.Stored {
     kept_shades = tx.keeps_rule("a roll that's still listed keeps its measurement", shades_stay)
     proved require kept_shades
 
-    staff_redye = change.every_added(redyeing_rules.has_not_begun)
-      and (is_staff or change.every_edit(redyeing_rules.leaves_redyeing_alone))
-      and (is_manager or change.every_edit(redyeing_rules.writes_nothing_off))
-    kept_redyers = tx.keeps_rule(
-      "only staff measure or ship a redyed roll, and only a manager writes one off",
-      staff_redye,
-    )
-    proved require kept_redyers
-
-    are_here = change.every_edit(redyeing_rules.measures_only_at_dye_house)
-    kept_redyed = tx.keeps_rule(
-      "only a roll at the dye house is measured again, at no more than its delivered length",
-      are_here,
-    )
-    proved require kept_redyed
-
-    leave_once = change.every_edit(redyeing_rules.rolls_leave_once)
-    kept_departures = tx.keeps_rule(
-      "only a roll at the dye house is shipped or written off, and that's final",
-      leave_once,
-    )
-    proved require kept_departures
-
-    check_ins_stand = change.every_edit(redyeing_rules.check_ins_stand)
-    kept_arrivals = tx.keeps_rule("a check-in stands once something rests on it", check_ins_stand)
-    proved require kept_arrivals
-
-    departures_are_told = change.every_edit(redyeing_rules.departures_are_told_truly)
-    kept_shipments = tx.keeps_rule(
-      "the history tells of shipments and write-offs as they were",
-      departures_are_told,
-    )
-    proved require kept_shipments
-
     staff_write = notes.all_changes(before.notes, (_, _, _) => is_staff)
     kept_notes = tx.keeps_rule("only staff write notes", staff_write)
     proved require kept_notes
@@ -147,11 +105,7 @@ pub State is saved_state.Stored {
   fn invariants(before: State, after: State, edit checks: saved_state.Checks) {
     change = Change { before, after }
     offer_rules.check_rows(change, edit checks)
-
-    shipped_match = change.stays_true(redyeing_rules.shipped_rolls_match)
-    kept_shipped =
-      checks.keeps_rule("a shipped roll matches all that the customer holds", shipped_match)
-    proved require kept_shipped
+    redyeing_rules.check_rows(change, edit checks)
 
     labels_differ = change.stays_true(order_rules.has_unique_labels)
     kept_labels = checks.keeps_rule("each of an order's rolls has its own label", labels_differ)

@@ -1,9 +1,8 @@
-// As in state.tests, these break each rule on purpose.
 import server/private_rows { Private }
-import ../share/rolls { Length, Limits }
-import ./order { Redyed }
-import ./rules/breaking { broken_by, broken_rule, recorded, try_edit }
-import ./rules/sample_orders { new_order, redyed_order, remeasured, shipped_a, wrote_off_c }
+import ../../share/rolls { Length, Limits, Roll }
+import ../order { Redyed }
+import ./breaking { broken_by, broken_rule, recorded, try_edit }
+import ./sample_orders { new_order, redyed_order, remeasured, shipped_a, wrote_off_c }
 
 test "only staff measure or ship a redyed roll, and only a manager writes one off" {
   rule = "only staff measure or ship a redyed roll, and only a manager writes one off"
@@ -37,17 +36,6 @@ test "only a roll at the dye house is shipped or written off, and that's final" 
   now.departed[each("K", "D", "A")] = each(:written_off, :shipped(2))
   taken_back.departed.clear()
   expect broken_by(shipped_a(), now) == rule and broken_by(shipped_a(), taken_back) == rule
-}
-
-test "a check-in stands once something rests on it" {
-  rule = "a check-in stands once something rests on it"
-  settled = Order { ..redyed_order(), was_settled_at_check_in: true }
-  (was, label) = each((redyed_order(), "A"), (wrote_off_c(), "C"), (copy settled, "C"))
-  var now = recorded("mia", was)
-  now.checked_in.retain(other => other != label)
-  expect broken_by(was, now) == rule
-  expect broken_by(settled, recorded("mia", redyed_order())) == rule
-  expect broken_by(redyed_order(), recorded("mia", settled)) == rule
 }
 
 const told_truly = "the history tells of shipments and write-offs as they were"

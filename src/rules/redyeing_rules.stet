@@ -1,18 +1,55 @@
-// What may become of a returned roll. `State.rules` holds every change to these. They're written
-// apart from order_places.stet and order_redyeing.stet on purpose, so that a slip there breaks one.
-import ../share/matching { Band }
-import ../share/rolls { Roll, Shade }
-import ./order { Happening, Order }
-import ./order_rules { new_lines }
+// The rules about measuring a redyed roll, shipping it and writing it off.
+import server/saved_state { Checks, Tx }
+import ../../share/matching { Band }
+import ../../share/rolls { Roll, Shade }
+import ../order { Happening, Order }
+import ../order_rules { new_lines }
+import ../state { Change, is_by_manager, is_by_staff }
 
-pub fn has_not_begun(order: Order) -> Bool {
+pub fn check_change(change: Change, edit tx: Tx) {
+  staff_redye = tx.keeps_rule(
+    "only staff measure or ship a redyed roll, and only a manager writes one off",
+    change.every_added(has_not_begun)
+      and (is_by_staff(tx) or change.every_edit(leaves_redyeing_alone))
+      and (is_by_manager(tx) or change.every_edit(writes_nothing_off)),
+  )
+  proved require staff_redye
+
+  measured_at_dye_house = tx.keeps_rule(
+    "only a roll at the dye house is measured again, at no more than its delivered length",
+    change.every_edit(measures_only_at_dye_house),
+  )
+  proved require measured_at_dye_house
+
+  departures_are_final = tx.keeps_rule(
+    "only a roll at the dye house is shipped or written off, and that's final",
+    change.every_edit(rolls_leave_once),
+  )
+  proved require departures_are_final
+
+  departures_are_told = tx.keeps_rule(
+    "the history tells of shipments and write-offs as they were",
+    change.every_edit(departures_are_told_truly),
+  )
+  proved require departures_are_told
+}
+
+pub fn check_rows(change: Change, edit checks: Checks) {
+  shipments_match = checks.keeps_rule(
+    "a shipped roll matches all that the customer holds",
+    change.stays_true(shipped_rolls_match),
+  )
+  proved require shipments_match
+}
+
+fn has_not_begun(order: Order) -> Bool {
   order.redyed.is_empty()
     and order.departed.is_empty()
     and order.shipments_made == 0
     and not order.was_settled_at_check_in
 }
 
-pub fn leaves_redyeing_alone(was: Order, now: Order) -> Bool {
+fn leaves_redyeing_alone(was: Order, now: Order) -> Bool {
   now.redyed == was.redyed
     and now.departed == was.departed
     and now.shipments_made == was.shipments_made
@@ -29,7 +66,7 @@ fn is_at_dye_house(order: Order, label: Str) -> Bool {
 }
 
 // A measurement is never taken away either.
-pub fn measures_only_at_dye_house(was: Order, now: Order) -> Bool {
+fn measures_only_at_dye_house(was: Order, now: Order) -> Bool {
   was.redyed.all((label, _) => now.redyed.has(label)) and now.redyed.all((label, latest) => {
     was.redyed.get(label) == latest
       or (is_at_dye_house(was, label)
@@ -40,13 +77,6 @@ pub fn measures_only_at_dye_house(was: Order, now: Order) -> Bool {
 pub fn rolls_leave_once(was: Order, now: Order) -> Bool {
   was.departed.all((label, how) => now.departed.get(label) == how)
     and now.departed.all((label, _) => was.departed.has(label) or is_at_dye_house(was, label))
-}
-
-pub fn check_ins_stand(was: Order, now: Order) -> Bool {
-  now.was_settled_at_check_in == was.was_settled_at_check_in and was.checked_in.all(label => {
-    now.checked_in.has(label)
-      or not (now.redyed.has(label) or now.departed.has(label) or was.was_settled_at_check_in)
-  })
 }
 
 // A delivery note and a mail are drawn from these lines. So each roll that leaves has one, and none
