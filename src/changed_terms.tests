@@ -7,6 +7,9 @@ import ./answers
 import ./complaints
 import ./desk { Desk, open_desk }
 import ./main { play }
+import ./order { Happening }
+import ./rules/breaking { recorded }
+import ./rules/sample_orders { measured_order }
 
 with scenarios, test_tabs
 
@@ -146,4 +149,10 @@ test "a change that's made while the customer is confirming stops their acceptan
     tab.click("Accept")
     expect desk.order().is_accepted
   })
+}
+
+test "an offer lists a correction from before rolls were named" {
+  old_line: Happening = :changed_rolls(135, 90)
+  expect recorded("mia", measured_order(), old_line).changed_terms().map(line => line.what)
+    == [old_line]
 }

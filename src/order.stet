@@ -16,9 +16,10 @@ import ../share/rolls {
   Length, Limits, Meters, Roll, Shade, are_measured, labels_differ, total_meters,
 }
 import ../share/same_roll
-import ./order_rules
+import ./rules/history_rules
 import ./rules/offer_rules
 import ./rules/redyeing_rules
+import ./rules/roll_rules
 
 // It's part of the order's address, so it starts with a letter or a digit.
 pub type NumberText = Text

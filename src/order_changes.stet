@@ -30,7 +30,7 @@ pub fn Order.complain(edit self, complaint: Message, stamp: Stamp) {
 pub fn Order.measure(edit self, readings: [Reading], stamp: Stamp) {
   spec taken_before = measurements_taken(old @rolls)
   claim if succeeds { @offer is none and measurements_taken(@rolls) > taken_before }
-  claim order_rules.list_same_rolls(old @rolls, @rolls)
+  claim roll_rules.list_same_rolls(old @rolls, @rolls)
   claim if labels_differ(old @rolls) { labels_differ(@rolls) }
   claim if succeeds and labels_differ(old @rolls) { are_read_into(readings, old @rolls, @rolls) }
 

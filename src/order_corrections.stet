@@ -3,13 +3,13 @@ part of order
 
 // A roll that's still listed keeps its measurement, and takes the spelling that it's listed with.
 pub fn Order.correct(edit self, fabric: Fabric, limits: Limits, listed: [Roll], stamp: Stamp) {
-  claim if succeeds { order_rules.list_same_rolls(listed, @rolls) }
+  claim if succeeds { roll_rules.list_same_rolls(listed, @rolls) }
   claim if succeeds and labels_differ(listed) { labels_differ(@rolls) }
-  claim if succeeds { order_rules.none_is_lost(old @rolls, @rolls) }
+  claim if succeeds { roll_rules.none_is_lost(old @rolls, @rolls) }
 
   // These are what the proofs of `State.rules` need to know about the lines that it adds.
-  claim if succeeds { order_rules.change_is_recorded(old self, self) }
-  claim if succeeds { order_rules.changed_terms_are_told(old self, self) }
+  claim if succeeds { history_rules.change_is_recorded(old self, self) }
+  claim if succeeds { roll_rules.changed_terms_are_told(old self, self) }
   claim if succeeds { redyeing_rules.rolls_leave_once(old self, self) }
   claim if offer_rules.count_matches_history(old self) { offer_rules.count_matches_history(self) }
   claim @offer is none or (@offer == old @offer and @rolls == old @rolls and @limits == old @limits)
@@ -33,14 +33,14 @@ pub fn Order.correct(edit self, fabric: Fabric, limits: Limits, listed: [Roll], 
 }
 
 fn with_saved_measurements(listed: [Roll], saved: [Roll]) -> List<Roll> {
-  claim order_rules.list_same_rolls(listed, result) and order_rules.none_is_lost(saved, result)
+  claim roll_rules.list_same_rolls(listed, result) and roll_rules.none_is_lost(saved, result)
   claim if are_unmeasured(listed) and are_unmeasured(saved) { are_unmeasured(result) }
 
   keys = same_roll.keys_of(saved)
   var rolls = List<Roll>()
   for done, roll in listed {
-    invariant order_rules.list_same_rolls(listed[..done], rolls)
-    invariant every earlier in rolls { order_rules.has_its_measurement(earlier, saved) }
+    invariant roll_rules.list_same_rolls(listed[..done], rolls)
+    invariant every earlier in rolls { roll_rules.has_its_measurement(earlier, saved) }
     invariant if are_unmeasured(listed) and are_unmeasured(saved) { are_unmeasured(rolls) }
 
     rolls.push(match same_roll.position_of(roll.label, keys) {

@@ -6,9 +6,9 @@ import ./answers
 import ./offers
 import ./order { Message, Order, Remark }
 import ./order_entry
-import ./order_rules { change_is_recorded }
 import ./orders { Version }
 import ./redyeing
+import ./rules/history_rules { change_is_recorded }
 import ./state { State }
 
 // Every mutation that takes a `Seen`. Add a case for each new one.

@@ -2,7 +2,7 @@
 part of state
 
 // It can look inside every order. Only this module can make one, so no query can.
-pub check Change { before: read State, after: read State }
+pub check Change { pub readonly before: read State, pub readonly after: read State }
 
 pub fn is_by_staff(tx: saved_state.Tx) -> Bool { tx.role >= Role.technician.rank() }
 

@@ -3,8 +3,9 @@ import server/saved_state { Checks, Tx }
 import ../../share/matching { Band, best_band }
 import ../../share/rolls { Limits, Roll, are_measured }
 import ../order { Event, Happening, Order }
-import ../order_rules { has_same_rolls, new_lines }
 import ../state { Change, is_by_manager }
+import ./history_rules { new_lines }
+import ./roll_rules { has_same_rolls }
 
 pub fn check_change(change: Change, edit tx: Tx) {
   managers_offer = tx.keeps_rule(

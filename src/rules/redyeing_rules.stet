@@ -3,8 +3,8 @@ import server/saved_state { Checks, Tx }
 import ../../share/matching { Band }
 import ../../share/rolls { Roll, Shade }
 import ../order { Happening, Order }
-import ../order_rules { new_lines }
 import ../state { Change, is_by_manager, is_by_staff }
+import ./history_rules { new_lines }
 
 pub fn check_change(change: Change, edit tx: Tx) {
   staff_redye = tx.keeps_rule(
