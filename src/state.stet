@@ -9,11 +9,13 @@ import server/saved_state
 import server/store
 import ./order { Message, Order, Stamp }
 import ./roles { Role }
-import ./rules/offer_rules
 import ./rules/check_in_rules
-import ./rules/redyeing_rules
-import ./rules/order_rules
 import ./rules/history_rules
+import ./rules/note_rules
+import ./rules/offer_rules
+import ./rules/order_rules
+import ./rules/people_rules
+import ./rules/redyeing_rules
 import ./rules/roll_rules
 
 // A form shows the message that follows each `where`.
