@@ -127,6 +127,8 @@ pub fn change_order(
   db.orders.put(id.number, Private(found.company_id, found.order))
 }
 
+// ## A customer's people
+
 // The company whose offers this person may answer. Staff and disabled accounts keep their link.
 pub fn answers_for(db: State, member: members.Member) -> Text? {
   claim result
@@ -140,10 +142,22 @@ pub fn answers_for(db: State, member: members.Member) -> Text? {
   db.employers.get(member.id)
 }
 
-pub fn can_anyone_answer_for(db: State, tx: Tx, company_id: Str) -> Bool {
-  db.employers.all().keys().any(user_id => {
-    tx.members.get(user_id) is some(member) and answers_for(db, member) == company_id
-  })
+// The user ids of everyone who is linked to a company. Mail is queued for them all, since whether
+// one may be told is decided as it goes out.
+pub fn linked_to(db: State, company_id: Str) -> List<Text> {
+  var user_ids = List<Text>()
+  for row in db.employers.all() {
+    if row.value() == company_id { user_ids.push(row.key()) }
+  }
+
+  user_ids
+}
+
+// Those of them who may answer its offers.
+pub fn who_answers_for(db: State, accounts: members.Members, company_id: Str) -> List<members.Member> {
+  linked_to(db, company_id)
+    .filter_map(user_id => accounts.get(user_id))
+    .filter(member => answers_for(db, member) == company_id)
 }
 
 // For mail, which is sent some time after the offer was made, and to someone who isn't signed in.

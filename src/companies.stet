@@ -26,18 +26,11 @@ export query list(_: Staff) -> List<ListedCompany> {
   everyone = db.companies.all().map(row => ListedCompany {
     id: row.key(),
     name: row.value().name,
-    people: people_of(db, row.key()),
+    people: access.who_answers_for(db, database.members(), row.key())
+      .map(member => account.name_of(db, member.id)),
   })
 
   everyone.sorted_by(company => names.key_of(company.name))
-}
-
-fn people_of(db: State, id: Str) -> List<Text> {
-  user_ids = db.employers.all().keys().filter(user_id => db.employers.get(user_id) == id)
-  user_ids
-    .filter_map(user_id => database.members().get(user_id))
-    .filter(member => access.answers_for(db, member) == id)
-    .map(member => account.name_of(db, member.id))
 }
 
 export mutation add(_: Staff, edit db: State, edit tx: Tx, name: CompanyName) -> Text {

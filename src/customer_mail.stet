@@ -32,19 +32,17 @@ CustomerMails is jobs.Queue {
 
 // Call this in the change that it tells of, so that a crash can't save one without the other.
 pub fn queue(db: State, edit tx: Tx, company_id: Str, news: News) {
-  for row in db.employers.all() {
-    if row.value() != company_id { continue }
-    CustomerMails {}.add(edit tx, company_id, Notice {
-      user_id: row.key(),
-      company_id,
-      news: copy news,
-    })
+  for user_id in access.linked_to(db, company_id) {
+    CustomerMails {}.add(edit tx, company_id, Notice { user_id, company_id, news: copy news })
   }
 }
 
 // Runs until the server stops. `account_mail.send_links` logs what's wrong with the settings.
+//
+// Unlike an offer's mail, these are never given up. Each may be how a customer learns of something
+// that was done in their name or to their order, and a deletion leaves no other record.
 pub fn send_queued() {
-  (mailer, site_url) = (mail_settings.mailer(), mail_settings.site_url()) catch _ { return }
+  (mailer, site_url) = mail_settings.read() catch _ { return }
   CustomerMails {}.run_calls(
     database,
     :one_peer,

@@ -7,7 +7,7 @@
 // - SITE_URL: where links lead, if a mail has any, such as https://app.example.com. To use it in
 //   place of HOSTS as well, pass it as `public_url` in `http.Config`.
 //
-// To have the server refuse to start without them, call `mailer` in main too.
+// To have the server refuse to start without them, call `read` in main too.
 import error
 import settings
 import smtp
@@ -17,8 +17,11 @@ import server/mail
 
 pub type Mailer { pub readonly relay: mail.Relay, pub readonly sender: smtp.Address }
 
-// Fails if a setting is missing or wrong, with a message that names it.
-pub fn mailer() -> Mailer {
+// Returns the mailer and the site's address. It fails if a setting is missing or wrong, with a
+// message that names it.
+pub fn read() -> (Mailer, Href) { (mailer(), site_url()) }
+
+fn mailer() -> Mailer {
   relay = relay_from_settings()
   sender = Env.get("MAIL_FROM") else if prints_mail() { "app@example.com" } else { "" }
   address = smtp.Address.parse(sender)
@@ -27,7 +30,8 @@ pub fn mailer() -> Mailer {
   Mailer { relay, sender: address }
 }
 
-// For a job, which is tried again if this fails. `key` is the job's idempotency key.
+// For a job, which is tried again if this fails. `key` is the job's idempotency key, or is empty
+// if each try has different words.
 pub fn Mailer.send(self, to: Str, subject: Str, text: Str, key: Str) {
   address = smtp.Address.parse_international(to)
     else fail jobs.give_up(error.other("the address can't be mailed"))
@@ -42,7 +46,7 @@ pub fn Mailer.send(self, to: Str, subject: Str, text: Str, key: Str) {
 }
 
 // Start a link with this, as in "{site_url}/items/{id}", which escapes the values.
-pub fn site_url() -> Href {
+fn site_url() -> Href {
   url = settings.url("SITE_URL") catch invalid { fail error.other("mail: {invalid}") }
   if url is some(public_url) { return "{public_url}" }
   if not prints_mail() {

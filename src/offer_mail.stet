@@ -20,16 +20,23 @@ OfferMails is jobs.Queue {
 
 // Call this in the change that makes the offer, so that a crash can't save one without the other.
 pub fn queue(db: State, edit tx: Tx, number: Str, company_id: Str) {
-  for row in db.employers.all() {
-    if row.value() != company_id { continue }
-    OfferMails {}.add(edit tx, company_id, Notice { user_id: row.key(), number })
+  for user_id in access.linked_to(db, company_id) {
+    OfferMails {}.add(edit tx, company_id, Notice { user_id, number })
   }
 }
 
 // Runs until the server stops. `account_mail.send_links` logs what's wrong with the settings.
+//
+// A mail is given up after three days, where those in customer_mail.stet never are. That's why
+// there are two queues.
 pub fn send_queued() {
-  (mailer, site_url) = (mail_settings.mailer(), mail_settings.site_url()) catch _ { return }
-  OfferMails {}.run_calls(database, :one_peer, job => send(mailer, site_url, job))
+  (mailer, site_url) = mail_settings.read() catch _ { return }
+  OfferMails {}.run_calls(
+    database,
+    :one_peer,
+    job => send(mailer, site_url, job),
+    options: jobs.Options { give_up: :after(72h) },
+  )
 }
 
 // If this fails, it's called again later. So it looks each time at whether the mail is still due.

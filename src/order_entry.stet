@@ -93,7 +93,7 @@ fn mail_reason(db: State, edit tx: Tx, number: Str, company_id: Str, given: Mess
     "This order has a complaint, so give a reason for deleting it.",
     field: "reason",
   )
-  if not access.can_anyone_answer_for(db, tx, company_id) {
+  if access.who_answers_for(db, tx.members, company_id).is_empty() {
     fail calls.invalid(
       "Nobody at this customer can be mailed the reason. Invite or enable someone under People first."
     )
