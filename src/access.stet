@@ -114,17 +114,19 @@ pub fn order_to_change(db: State, tx: Tx, id: OrderId, action: Action) -> Found 
   found
 }
 
-// Every change to a saved order goes through here.
-pub fn change_order(
+// Every change to a saved order goes through here. It returns the id of the order's company, and
+// what `apply` returned, so that nobody has to look the order up again.
+pub fn change_order<T: Owned>(
   edit db: State,
   tx: Tx,
   id: OrderId,
   action: Action,
-  apply: fn(edit Order, Stamp) fails calls.CallError,
-) {
+  apply: fn(edit Order, Stamp) -> T fails calls.CallError,
+) -> ignorable (Text, T) {
   var found = order_to_change(db, tx, id, action)
-  apply(edit found.order, Stamp { by: tx.user_id, at: tx.now })
-  db.orders.put(id.number, Private(found.company_id, found.order))
+  outcome = apply(edit found.order, Stamp { by: tx.user_id, at: tx.now })
+  db.orders.put(id.number, Private(found.company_id, take found.order))
+  (found.company_id, outcome)
 }
 
 // ## A customer's people

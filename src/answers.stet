@@ -3,29 +3,31 @@ import calls { Seen }
 import server/backend { Tx }
 import ./access
 import ./account
-import ./customer_mail { Answered }
+import ./customer_mail { Answered, News }
 import ./order { Message, Order }
 import ./orders { Version }
 import ./state { State }
 
 export mutation accept(edit db: State, edit tx: Tx, seen: Seen<Version>) {
-  address = address_of_author(tx)
-  access.change_order(edit db, tx, seen.value.id, :answer, (order, stamp) => {
+  (name, address) = (account.name_of(db, tx.user_id), address_of_author(tx))
+  (company_id, news) = access.change_order(edit db, tx, seen.value.id, :answer, (order, stamp) => {
     check_is_what_they_saw(order, seen)
     order.accept(stamp, address)
+    news_of_answer(seen.value.id.number, order, name, address)
   })
 
-  mail_answer(db, edit tx, seen.value.id.number, address)
+  customer_mail.queue(db, edit tx, company_id, news)
 }
 
 export mutation dispute(edit db: State, edit tx: Tx, seen: Seen<Version>, reason: Message) {
-  address = address_of_author(tx)
-  access.change_order(edit db, tx, seen.value.id, :answer, (order, stamp) => {
+  (name, address) = (account.name_of(db, tx.user_id), address_of_author(tx))
+  (company_id, news) = access.change_order(edit db, tx, seen.value.id, :answer, (order, stamp) => {
     check_is_what_they_saw(order, seen)
     order.dispute(reason, stamp, address)
+    news_of_answer(seen.value.id.number, order, name, address)
   })
 
-  mail_answer(db, edit tx, seen.value.id.number, address)
+  customer_mail.queue(db, edit tx, company_id, news)
 }
 
 // If the offer has gone or is settled, that's more use to hear than that something has changed.
@@ -38,17 +40,9 @@ fn address_of_author(tx: Tx) -> Text {
   tx.members.get(tx.user_id)?.name else panic("whoever is signed in has an account")
 }
 
-// Tells of the answer that has just been saved.
-fn mail_answer(db: State, edit tx: Tx, number: Str, address: Str) {
-  found = access.find_order(db, access.author(db, tx), number)
-  offer = found.order.offer else panic("an offer stands once it's answered")
-  answered = Answered {
-    number,
-    offer: offer.number,
-    is_accepted: offer.answer is :accepted,
-    name: account.name_of(db, tx.user_id),
-    address,
-  }
-
-  customer_mail.queue(db, edit tx, found.company_id, :answered(answered))
+// Tells of the answer that has just been given, as the order has it.
+fn news_of_answer(number: Str, order: Order, name: Str, address: Str) -> News {
+  offer = order.offer else panic("an offer stands once it's answered")
+  is_accepted = offer.answer is :accepted
+  :answered(Answered { number, offer: offer.number, is_accepted, name, address })
 }

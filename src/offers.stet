@@ -10,12 +10,11 @@ import ./state { State }
 // The page doesn't send the group. The server works it out from what the manager was looking at.
 export mutation make(_: Staff, edit db: State, edit tx: Tx, seen: Seen<Version>, message: Remark) {
   number = seen.value.id.number
-  access.change_order(edit db, tx, seen.value.id, :offer, (order, stamp) => {
+  (company_id, _) = access.change_order(edit db, tx, seen.value.id, :offer, (order, stamp) => {
     seen.check_unchanged(Version(number, order))
     order.make_offer(message, stamp)
   })
 
-  company_id = access.find_order(db, access.author(db, tx), number).company_id
   offer_mail.queue(db, edit tx, number, company_id)
 }
 

@@ -47,12 +47,13 @@ export mutation correct(
   id: OrderId,
   change: Edit<Particulars>,
 ) -> Particulars {
-  access.change_order(edit db, tx, id, :correct, (order, stamp) => {
+  (_, saved) = access.change_order(edit db, tx, id, :correct, (order, stamp) => {
     typed = change.over(Particulars(order))
     order.correct(typed.fabric, typed.limits, typed.rolls(), stamp)
+    Particulars(order)
   })
 
-  Particulars(access.find_order(db, access.author(db, tx), id.number).order)
+  saved
 }
 
 // For an order that was entered under the wrong number or customer. Only one that has a complaint

@@ -8,7 +8,7 @@ import ../share/rolls { Meters }
 import ./access { Found }
 import ./companies
 import ./customer_mail { News, Shipped, WrittenOff }
-import ./order { Fabric, Finding, Message, OrderId, RedyedReading }
+import ./order { Fabric, Finding, Message, Order, OrderId, RedyedReading }
 import ./orders { Version }
 import ./state { State }
 
@@ -75,12 +75,13 @@ export mutation ship(
   }
 
   number = seen.value.id.number
-  access.change_order(edit db, tx, seen.value.id, :ship, (order, stamp) => {
+  (company_id, news) = access.change_order(edit db, tx, seen.value.id, :ship, (order, stamp) => {
     seen.check_unchanged(Version(number, order))
     order.ship(labels, stamp)
+    news_of_departure(number, order)
   })
 
-  mail_departure(db, edit tx, number)
+  customer_mail.queue(db, edit tx, company_id, news)
 }
 
 export mutation write_off(
@@ -102,23 +103,21 @@ export mutation write_off(
   }
 
   number = seen.value.id.number
-  access.change_order(edit db, tx, seen.value.id, :write_off, (order, stamp) => {
+  (company_id, news) = access.change_order(edit db, tx, seen.value.id, :write_off, (order, stamp) => {
     seen.check_unchanged(Version(number, order))
     order.write_off(label, reason, stamp)
+    news_of_departure(number, order)
   })
 
-  mail_departure(db, edit tx, number)
+  customer_mail.queue(db, edit tx, company_id, news)
 }
 
-// Tells of the shipment or the write-off that has just been saved, as the history has it.
-fn mail_departure(db: State, edit tx: Tx, number: Str) {
-  found = access.find_order(db, access.author(db, tx), number)
-  news: News = match found.order.history.last()?.what {
+// Tells of the shipment or the write-off that has just been made, as the history has it.
+fn news_of_departure(number: Str, order: Order) -> News {
+  match order.history.last()?.what {
     some(:shipped(shipment, rolls)) => :shipped(Shipped { number, shipment, rolls })
     some(:wrote_off(label, meters, reason)) =>
       :written_off(WrittenOff { number, label, meters, reason })
     else => panic("a shipment or a write-off has its line")
   }
-
-  customer_mail.queue(db, edit tx, found.company_id, news)
 }
