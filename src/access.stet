@@ -156,7 +156,11 @@ pub fn linked_to(db: State, company_id: Str) -> List<Text> {
 }
 
 // Those of them who may answer its offers.
-pub fn who_answers_for(db: State, accounts: members.Members, company_id: Str) -> List<members.Member> {
+pub fn who_answers_for(
+  db: State,
+  accounts: members.Members,
+  company_id: Str,
+) -> List<members.Member> {
   linked_to(db, company_id)
     .filter_map(user_id => accounts.get(user_id))
     .filter(member => answers_for(db, member) == company_id)

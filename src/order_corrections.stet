@@ -1,4 +1,5 @@
-// Correcting an order's fabric, limits or packing list, and what its history then says of the rolls.
+// Correcting an order's fabric, limits or packing list, and what its history then says of the
+// rolls.
 part of order
 
 // A roll that's still listed keeps its measurement, and takes the spelling that it's listed with.

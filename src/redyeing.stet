@@ -103,11 +103,17 @@ export mutation write_off(
   }
 
   number = seen.value.id.number
-  (company_id, news) = access.change_order(edit db, tx, seen.value.id, :write_off, (order, stamp) => {
-    seen.check_unchanged(Version(number, order))
-    order.write_off(label, reason, stamp)
-    news_of_departure(number, order)
-  })
+  (company_id, news) = access.change_order(
+    edit db,
+    tx,
+    seen.value.id,
+    :write_off,
+    (order, stamp) => {
+      seen.check_unchanged(Version(number, order))
+      order.write_off(label, reason, stamp)
+      news_of_departure(number, order)
+    },
+  )
 
   customer_mail.queue(db, edit tx, company_id, news)
 }

@@ -48,7 +48,9 @@ pub view ChangedTerms(lines: List<HistoryLine>) {
       for i, line in lines key i {
         <li>
           <p>{describe(line.what)}</p>
-          if describe_correction(line.what) is some(sentences) { <RollChanges sentences={sentences}/> }
+          if describe_correction(line.what) is some(sentences) {
+            <RollChanges sentences={sentences}/>
+          }
           <Byline line={line}/>
         </li>
       }
@@ -74,8 +76,9 @@ view RollChanges(sentences: List<Text>) {
 // There's a sentence for each roll that's named. A correction that names none says what it did.
 fn describe_correction(what: Happening) -> List<Text>? {
   match what {
-    :respelled_rolls(_) =>
-      ["The same rolls are listed, with the case or spaces of a label corrected."]
+    :respelled_rolls(_) => [
+      "The same rolls are listed, with the case or spaces of a label corrected.",
+    ]
     :corrected_rolls(_, _, []) => ["The same rolls are listed in another order."]
     :corrected_rolls(_, _, changes) => changes.map(describe_roll)
     else => none
