@@ -1,4 +1,4 @@
-// Compares an order with a slow, plain model that's written from the ticket's words.
+// Compares an order with a slow, plain model that's written from NOTES.md's rules on redyeing.
 import ../share/matching { Band }
 import ../share/rolls { Length, Limits, Meters, Roll, Shade }
 import ./desk { navy_poplin }

@@ -1,4 +1,4 @@
-// What the ticket about redyeing asks of any saved order, in its own terms. Nothing here runs.
+// What NOTES.md's rules on shipping ask of any saved order, in their own terms. Nothing here runs.
 import ../share/matching_proofs { go_together, kept_rolls_go_together, no_group_keeps_more }
 import ../share/rolls { Roll }
 import ./order { Order }
