@@ -3,7 +3,7 @@ import server/access_test { Customer }
 import server/scenarios { TestClient, anonymous }
 import server/two_worlds
 import ./account { joined, signed_in }
-import ./desk { first_readings, navy_poplin, open_desk, seen_by, usual_shades }
+import ./desk { desk_with_offer, first_readings, navy_poplin, open_desk, seen_by, usual_shades }
 import ./main { play }
 import ./measuring
 import ./order { OrderId, OrderNumber, RedyedReading }
@@ -61,9 +61,7 @@ test "a customer can't tell that another has an order" with scenarios {
 test "a customer can't tell that there's a note on their order" with scenarios {
   set_time_limit(5m)
   two_worlds.run(play, worlds => {
-    desk = open_desk()
-    desk.measure_all()
-    desk.offer()
+    desk = desk_with_offer()
     _ = worlds.secretly(
       owner: desk.tom,
       outsiders: [desk.ann, desk.bo],

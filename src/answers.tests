@@ -3,19 +3,12 @@ import tasks
 import test_tabs { css }
 import server/scenarios { becomes_true, wait }
 import ./complaints
-import ./desk { Desk, open_desk }
+import ./desk { desk_with_offer }
 import ./main { play }
 import ./offers
 import ./people { id_of }
 
 with scenarios
-
-fn desk_with_offer() -> Desk {
-  desk = open_desk()
-  desk.measure_all()
-  desk.offer()
-  desk
-}
 
 test "a customer accepts once, whatever the network does" with test_tabs {
   play(() => {

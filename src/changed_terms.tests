@@ -5,7 +5,7 @@ import server/scenarios { becomes_true }
 import ../share/rolls { Limits }
 import ./answers
 import ./complaints
-import ./desk { Desk, open_desk }
+import ./desk { Desk, desk_with_offer, open_desk, usual_terms }
 import ./main { play }
 import ./order { Happening }
 import ./rules/breaking { recorded }
@@ -15,7 +15,6 @@ with scenarios, test_tabs
 
 const widened = "Changed the limits from ±4 with a spread of 2 to ±6 with a spread of 8."
 const tightened = "Changed the limits from ±6 with a spread of 8 to ±4 with a spread of 2."
-const usual_terms = "The dye house takes back rolls A, B, C, and F to redye (4 rolls, 170.5 m). The rest stays (2 rolls, 135.5 m)."
 
 fn complain(desk: Desk) {
   desk.ann.send(Server.complaints.add(desk.id(), "It's patchy."))
@@ -129,9 +128,7 @@ test "a disputed offer still lists the changes, for repeating it or accepting it
 
 test "a change that's made while the customer is confirming stops their acceptance" {
   play(() => {
-    desk = open_desk()
-    desk.measure_all()
-    desk.offer()
+    desk = desk_with_offer()
     tab = desk.ann.open_tab("/orders/N-1")
     tab.click("Accept the offer")
     tab.hide()

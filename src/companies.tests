@@ -1,7 +1,7 @@
 import test_tabs { css }
 import server/scenarios
 import ./account { joined, signed_in }
-import ./desk { open_desk }
+import ./desk { desk_with_offer, open_desk }
 import ./main { play }
 import ./people { id_of, invited }
 import ./answers
@@ -71,9 +71,7 @@ type Fate = stays | disabled | enabled_again | made_staff | unlinked | moved
 test "someone is listed for a customer just if they can answer its offers" with scenarios {
   fate = each(Fate.all)
   play(() => {
-    (desk, admin) = (open_desk(), signed_in("admin"))
-    desk.measure_all()
-    desk.offer()
+    (desk, admin) = (desk_with_offer(), signed_in("admin"))
     (id, alder) = (id_of(admin, "Ann"), some(desk.alder))
     match fate {
       :stays => {}

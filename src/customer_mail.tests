@@ -1,9 +1,9 @@
 import calls { Edit, Seen }
 import tasks
-import server/scenarios { Checkpoint, Reply, checkpoint, kill, set_peer, start, wait }
+import server/scenarios { Reply, checkpoint, kill, set_peer, start, wait }
 import ./account { signed_in }
 import ./answers
-import ./desk { Desk, open_desk }
+import ./desk { Desk, mails_to, open_desk }
 import ./dye_house { check_in, measure }
 import ./main { play }
 import ./people { id_of }
@@ -12,12 +12,6 @@ import ./orders { Version }
 import ./redyeing
 
 with scenarios
-
-// The subject and the text of each mail that they've had.
-pub fn mails_to(name: Str, since: Checkpoint) -> List<(Text, Text)> {
-  since.outgoing_calls("MAIL {name}@example.com")
-    .map(sent => (sent.header("subject"), sent.body.replace("\r\n", "\n")))
-}
 
 // The offer's own mail has gone by the time that this returns.
 fn make_offer(desk: Desk) {

@@ -3,10 +3,8 @@ import tasks
 import test_tabs { css }
 import server/scenarios { checkpoint, set_peer, wait }
 import ./complaints
-import ./customer_mail { mails_to }
-import ./desk { open_desk }
+import ./desk { mails_to, open_desk }
 import ./main { play }
-import ./notes
 import ./order { Message }
 import ./order_entry
 import ./people { id_of }
@@ -22,7 +20,7 @@ test "the customer is mailed the reason and nothing else, even if the number goe
     desk = open_desk()
     _ = desk.add_other_ann()
     desk.log_complaint()
-    desk.tom.send(Server.notes.add(desk.id(), "Jet 3 ran cold."))
+    desk.add_note("N-1", "Jet 3 ran cold.")
     (tab, since) = (desk.mia.open_tab("/orders/N-1/correct"), checkpoint())
     set_peer("smtp", :down)
     tab.click("Delete the order")

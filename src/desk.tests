@@ -1,15 +1,17 @@
-// The people and the order that most scenes begin with.
+// The people and the order that most scenes begin with, and the steps that they share.
 import calls { Edit, Seen }
-import server/scenarios { TestClient }
+import test_tabs { BrowserTab }
+import server/scenarios { Checkpoint, TestClient }
 import ../share/rolls { Limits, Shade }
 import ./account { signed_in }
-import ./order { Fabric, OrderId, OrderNumber, Reading }
+import ./order { Fabric, Message, OrderId, OrderNumber, Reading }
 import ./order_entry { Particulars }
 import ./orders { ShownOrder, Version }
 import ./people { invited }
 import ./companies
 import ./complaints
 import ./measuring
+import ./notes
 import ./offers
 import ./answers
 
@@ -47,6 +49,14 @@ pub fn open_desk() -> Desk {
   desk
 }
 
+// N-1 has been measured at `usual_shades`, and its offer is waiting for an answer.
+pub fn desk_with_offer() -> Desk {
+  desk = open_desk()
+  desk.measure_all()
+  desk.offer()
+  desk
+}
+
 // Gives Alder a second account that's named Ann, other@example.com, and a third that's disabled.
 pub fn Desk.add_other_ann(self) -> TestClient {
   @mia.send(Server.people.set_disabled(invited("Lee", :customer, @alder).1, true))
@@ -63,6 +73,10 @@ pub fn Desk.id(self, number: Str = "N-1") -> OrderId { @order(number).id }
 
 pub fn Desk.log_complaint(self) { @tom.send(Server.complaints.add(@id(), "It's patchy.")) }
 
+pub fn Desk.add_note(self, number: Str, text: Message) {
+  @tom.send(Server.notes.add(@id(number), text))
+}
+
 // For rolls that haven't been measured before.
 pub fn first_readings(shades: [(Str, Shade)]) -> List<Reading> {
   shades.map(((label, shade)) => Reading { label, shade, times_measured: 0 })
@@ -73,6 +87,8 @@ pub fn first_readings(shades: [(Str, Shade)]) -> List<Reading> {
 pub const usual_shades: [(Str, Shade)] = [
   ("A", -1), ("B", -2), ("C", 0), ("D", 4), ("E", 3), ("F", 6),
 ]
+
+pub const usual_terms = "The dye house takes back rolls A, B, C, and F to redye (4 rolls, 170.5 m). The rest stays (2 rolls, 135.5 m)."
 
 pub fn Desk.measure_all(self, number: Str = "N-1") {
   @tom.send(Server.measuring.save(@id(number), first_readings(usual_shades)))
@@ -101,3 +117,30 @@ pub fn Desk.seen(self, number: Str = "N-1") -> Seen<Version> { seen_by(@mia, num
 pub fn Desk.offer(self, number: Str = "N-1") { @mia.send(Server.offers.make(@seen(number), "")) }
 
 pub fn Desk.accept(self, number: Str = "N-1") { @ann.send(Server.answers.accept(@seen(number))) }
+
+// Each save of measurements in the history, oldest first.
+pub fn Desk.saves(self, number: Str = "N-1") -> List<Text> {
+  @order(number).history.filter_map(line => match line.what {
+    :measured(readings) => readings.map(it => "{it.label} {it.shade}").join(", ")
+    :measured_redyed(readings) => readings.map(it => "{it.label} {it.shade} {it.meters}").join(", ")
+    else => none
+  })
+}
+
+// The subject and the text of each mail that they've had.
+pub fn mails_to(name: Str, since: Checkpoint) -> List<(Text, Text)> {
+  since.outgoing_calls("MAIL {name}@example.com")
+    .map(sent => (sent.header("subject"), sent.body.replace("\r\n", "\n")))
+}
+
+// Opens the form for a new order, and types one of Birch's.
+pub fn fill_in(tab: BrowserTab, number: Str, packed: Str) {
+  tab.click("Enter an order")
+  tab.type("Order number", number)
+  tab.type("Customer", "Birch Workwear")
+  tab.type("Fabric", "Canvas")
+  tab.type("Approved shade", "Moss")
+  tab.type("Allowed distance", "5")
+  tab.type("Allowed spread", "3")
+  tab.type("Packing list", packed)
+}

@@ -42,11 +42,11 @@ pub fn check_in(desk: Desk, labels: [Str], number: Str = "R-1") {
 
 pub fn measure(desk: Desk, taken: [(Str, Shade, Length)], number: Str = "R-1") {
   order = desk.order(number)
+  returned = order.returns?.rolls else panic("no offer has been accepted")
   readings = taken.map(((label, shade, meters)) => {
-    times_redyed = order.history.count(
-      line => line.what is :measured_redyed(earlier) and earlier.any(it => it.label == label)
-    )
-    RedyedReading { label, shade, meters, times_measured: 1 + times_redyed }
+    // Some scenes name a roll that wasn't returned, to see it refused.
+    times_measured = returned.first_where(roll => roll.label == label)?.times_measured else 0
+    RedyedReading { label, shade, meters, times_measured }
   })
 
   desk.mia.send(Server.redyeing.measure(order.id, readings))

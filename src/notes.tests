@@ -1,6 +1,6 @@
 import test_tabs { css }
 import server/scenarios
-import ./desk { open_desk }
+import ./desk { desk_with_offer, open_desk }
 import ./main { play }
 import ./answers
 
@@ -29,11 +29,9 @@ test "the staff share notes on an order, which its customer never sees" with tes
 
 test "a note doesn't disturb a customer who is about to accept" {
   play(() => {
-    desk = open_desk()
-    desk.measure_all()
-    desk.offer()
+    desk = desk_with_offer()
     seen = desk.seen()
-    desk.tom.send(Server.notes.add(desk.id(), "Jet 3 ran cold."))
+    desk.add_note("N-1", "Jet 3 ran cold.")
     desk.ann.send(Server.answers.accept(seen))
   })
 }

@@ -1,8 +1,7 @@
 import server/members
 import server/private_rows { Private }
 import server/scenarios { checkpoint, last_as_reply, set_peer, wait }
-import ./customer_mail { mails_to }
-import ./desk { open_desk }
+import ./desk { mails_to, open_desk }
 import ./main { play }
 import ./order { Order }
 import ./people { invited }

@@ -1,14 +1,12 @@
 import tasks
 import test_tabs { css }
 import server/scenarios { becomes_true }
-import ./desk { first_readings, open_desk }
+import ./desk { desk_with_offer, first_readings, open_desk, usual_terms }
 import ./main { play }
 import ./measuring
 import ./answers
 
 with scenarios
-
-const usual_terms = "The dye house takes back rolls A, B, C, and F to redye (4 rolls, 170.5 m). The rest stays (2 rolls, 135.5 m)."
 
 test "a manager makes an offer, which the customer sees, and then withdraws it" with test_tabs {
   play(() => {
@@ -48,9 +46,7 @@ test "a message is quoted if its box goes, and the box comes back empty" with te
 
 test "a manager can withdraw an offer that has been disputed" with test_tabs {
   play(() => {
-    desk = open_desk()
-    desk.measure_all()
-    desk.offer()
+    desk = desk_with_offer()
     desk.ann.send(Server.answers.dispute(desk.seen(), "No."))
     tab = desk.mia.open_tab("/orders/N-1")
     expect tab.is_visible("Withdraw the offer")
@@ -79,9 +75,7 @@ test "an offer can take back nothing, or everything" with test_tabs {
 
 test "a new measurement cancels the offer, even if it's the same number" with test_tabs {
   play(() => {
-    desk = open_desk()
-    desk.measure_all()
-    desk.offer()
+    desk = desk_with_offer()
     tab = desk.tom.open_tab("/orders/N-1/measure")
     expect tab.is_visible("Saving a measurement cancels offer 1.")
     tab.type("Shade of F", "6")
@@ -151,9 +145,7 @@ test "an offer that races a measurement never survives it" {
 
 test "a withdrawal that's late doesn't take away the next offer" {
   play(() => {
-    desk = open_desk()
-    desk.measure_all()
-    desk.offer()
+    desk = desk_with_offer()
     first = desk.seen()
     desk.remeasure("F", -1)
     desk.offer()

@@ -5,7 +5,6 @@ import server/scenarios
 import ./desk { Desk, open_desk }
 import ./dye_house { desk_with_r1_redyed, measure }
 import ./main { play }
-import ./saved_numbers { saves }
 
 with scenarios, test_tabs
 
@@ -34,7 +33,7 @@ test "numbers that an earlier build kept are back on the sheet, with their count
     tab.click("Save measurements")
     expect tab.has_text(css("form"), "measured roll B since")
     tab.click("Save measurements")
-    expect saves(desk) == ["A 0", "B 0", "A 1, B 2"]
+    expect desk.saves() == ["A 0", "B 0", "A 1, B 2"]
   })
 }
 
@@ -47,6 +46,6 @@ test "so are those for redyed rolls, apart from any that have been saved since" 
     expect ["A", "B", "C"].map(label => tab.value("Length of {label}")) == ["39", "42.5", ""]
     tab.type("Length of C", "38")
     tab.click("Save measurements")
-    expect saves(desk, "R-1")[2..] == ["B 2 42.5", "A 1 39.0"]
+    expect desk.saves("R-1")[2..] == ["B 2 42.5", "A 1 39.0"]
   })
 }

@@ -1,21 +1,10 @@
-import test_tabs { BrowserTab, css }
+import test_tabs { css }
 import server/scenarios
-import ./desk { navy_poplin, open_desk }
+import ./desk { desk_with_offer, fill_in, navy_poplin, open_desk }
 import ./main { play }
 import ./notes
 
 with scenarios
-
-pub fn fill_in(tab: BrowserTab, number: Str, packed: Str) {
-  tab.click("Enter an order")
-  tab.type("Order number", number)
-  tab.type("Customer", "Birch Workwear")
-  tab.type("Fabric", "Canvas")
-  tab.type("Approved shade", "Moss")
-  tab.type("Allowed distance", "5")
-  tab.type("Allowed spread", "3")
-  tab.type("Packing list", packed)
-}
 
 test "a technician enters an order, and its customer finds it" with test_tabs {
   play(() => {
@@ -52,9 +41,7 @@ test "a mistake in an order is explained, and what was typed stays" with test_ta
 test "a correction keeps the measurements, and cancels the offer if it changes the terms"
     with test_tabs {
   play(() => {
-    desk = open_desk()
-    desk.measure_all()
-    desk.offer()
+    desk = desk_with_offer()
     tab = desk.mia.open_tab("/orders/N-1")
     tab.click("Correct the order")
     tab.type("Fabric", "Organic poplin")
@@ -140,9 +127,7 @@ test "a manager deletes a mistaken order, and its notes don't pass to the next w
   play(() => {
     desk = open_desk()
     desk.enter("N-10", desk.alder)
-    for number in ["N-1", "N-10"] {
-      desk.tom.send(Server.notes.add(desk.id(number), "Jet 3 ran cold."))
-    }
+    for number in ["N-1", "N-10"] { desk.add_note(number, "Jet 3 ran cold.") }
 
     old_screen = desk.seen()
     tab = desk.mia.open_tab("/orders/N-1/correct")

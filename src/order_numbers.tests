@@ -1,10 +1,10 @@
 // An order's number is part of its address, so every number that's taken has to make one.
 import test_tabs { css }
 import server/scenarios { checkpoint, last_as_reply, wait }
-import ./desk { Desk, navy_poplin, open_desk }
+import ./desk { Desk, fill_in, navy_poplin, open_desk }
 import ./main { play }
 import ./order { OrderNumber }
-import ./order_entry { fill_in }
+import ./order_entry
 import ./orders
 
 with scenarios, test_tabs

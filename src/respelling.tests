@@ -13,7 +13,7 @@ fn desk_with_small_letters() -> Desk {
   desk
 }
 
-fn desk_with_offer() -> Desk {
+fn desk_with_offer_on_small_letters() -> Desk {
   desk = desk_with_small_letters()
   readings = first_readings([("a1", 1), ("a2", 2), ("Lot\u{a0}7", 6)])
   desk.tom.send(Server.measuring.save(desk.id(), readings))
@@ -27,7 +27,7 @@ fn rolls(desk: Desk) -> List<Text> {
 
 test "a respelled roll keeps its measurement, and is named only if its length changed" {
   play(() => {
-    desk = desk_with_offer()
+    desk = desk_with_offer_on_small_letters()
     tab = desk.mia.open_tab("/orders/N-1/correct")
     tab.type("Packing list", "A1 40\nA2 55\nLot 7 60")
     tab.click("Save the correction")
@@ -52,7 +52,7 @@ test "a respelled roll keeps its measurement, and is named only if its length ch
 
 test "respelling alone is a correction, which cancels the offer and names no roll" {
   play(() => {
-    desk = desk_with_offer()
+    desk = desk_with_offer_on_small_letters()
     desk.correct(typed => typed.packing_list = "A1 40\nA2 50\nLot 7 60")
     expect rolls(desk) == ["A1 at 1", "A2 at 2", "Lot 7 at 6"] and desk.order().stage is :ready
     desk.offer()

@@ -17,15 +17,6 @@ fn says_unsaved(tab: BrowserTab) -> Bool {
   ["hasn't been saved", "not have been saved", "wasn't saved"].any(it => tab.screen().contains(it))
 }
 
-// Each save of measurements in the history, oldest first.
-pub fn saves(desk: Desk, number: Str = "N-1") -> List<Text> {
-  desk.order(number).history.filter_map(line => match line.what {
-    :measured(readings) => readings.map(it => "{it.label} {it.shade}").join(", ")
-    :measured_redyed(readings) => readings.map(it => "{it.label} {it.shade} {it.meters}").join(", ")
-    else => none
-  })
-}
-
 fn sheet_with_six_numbers(desk: Desk) -> BrowserTab {
   tab = desk.tom.open_tab("/orders/N-1/measure")
   for label in labels { tab.type("Shade of {label}", "+1") }
@@ -47,12 +38,12 @@ test "after a lost reply and a reload, the sheet has nothing unsaved" {
     desk.offer()
     wait(5s)
     tab.click("Save measurements")
-    expect desk.order().stage is :offered and saves(desk) == [all_six]
+    expect desk.order().stage is :offered and desk.saves() == [all_six]
 
     tab.type("Shade of A", "+1")
     expect not says_unsaved(tab)
     tab.click("Save measurements")
-    expect desk.order().stage is :ready and saves(desk) == [all_six, "A 1"]
+    expect desk.order().stage is :ready and desk.saves() == [all_six, "A 1"]
   })
 }
 
@@ -65,7 +56,7 @@ test "after a lost request and a reload, every number is still unsaved" {
     tab.reload()
     expect typed(tab) == ["+1", "+1", "+1", "+1", "+1", "+1"] and says_unsaved(tab)
     tab.click("Save measurements")
-    expect saves(desk) == [all_six]
+    expect desk.saves() == [all_six]
   })
 }
 
@@ -81,9 +72,9 @@ test "a number that a colleague has saved goes, and the others stay with their w
     tab.reload()
     expect typed(tab) == ["", "+2", "+3", "", "", ""] and says_unsaved(tab)
     tab.click("Save measurements")
-    expect tab.has_text(css("form"), "measured roll B since") and saves(desk) == ["A 1, B 5"]
+    expect tab.has_text(css("form"), "measured roll B since") and desk.saves() == ["A 1, B 5"]
     tab.click("Save measurements")
-    expect saves(desk) == ["A 1, B 5", "B 2, C 3"]
+    expect desk.saves() == ["A 1, B 5", "B 2, C 3"]
   })
 }
 
@@ -100,7 +91,7 @@ test "a number that a colleague saved and then replaced goes from a hidden tab, 
     wait(5s)
     expect typed(tab) == ["", "+2", "", "", "", ""]
     tab.click("Save measurements")
-    expect saves(desk) == ["A 1", "A 4", "B 2"] and desk.order().rolls[0].shade == 4
+    expect desk.saves() == ["A 1", "A 4", "B 2"] and desk.order().rolls[0].shade == 4
   })
 }
 
@@ -122,12 +113,12 @@ test "after a lost reply and a reload, the sheet for redyed rolls has nothing un
     expect tab.value("Shade of A") == "" and tab.value("Length of A") == "38.5"
     expect not says_unsaved(tab)
     tab.click("Save measurements")
-    expect saves(desk, "R-1")[1..] == ["A 1 38.5"]
+    expect desk.saves("R-1")[1..] == ["A 1 38.5"]
 
     tab.type("Shade of A", "+1")
     expect not says_unsaved(tab)
     tab.click("Save measurements")
-    expect saves(desk, "R-1")[1..] == ["A 1 38.5", "A 1 38.5"]
+    expect desk.saves("R-1")[1..] == ["A 1 38.5", "A 1 38.5"]
   })
 }
 
@@ -140,7 +131,7 @@ test "a redyed roll's numbers are unsaved if a colleague saved only one of them"
     expect tab.value("Shade of A") == "+1" and tab.value("Length of A") == "38.5"
     expect says_unsaved(tab)
     tab.click("Save measurements")
-    expect tab.has_text(css("form"), "measured roll A since") and saves(desk, "R-1").size == 2
+    expect tab.has_text(css("form"), "measured roll A since") and desk.saves("R-1").size == 2
   })
 }
 
@@ -160,7 +151,7 @@ test "a shade that's typed with no length is saved only along with the length th
       "Someone has measured roll B since you typed. Save again to use the numbers that are on this sheet."
     )
     tab.click("Save measurements")
-    expect saves(desk, "R-1")[1..] == ["A 1 40.0, B 2 41.0", "B 2 41.0"]
+    expect desk.saves("R-1")[1..] == ["A 1 40.0, B 2 41.0", "B 2 41.0"]
   })
 }
 
@@ -225,10 +216,10 @@ test "a save that arrives late leaves out what has been saved meanwhile" {
     tab.set_network(:late_request(5s))
     tab.click("Save measurements")
     if is_redyed { measure(desk, [("A", -1, 40)]) } else { desk.remeasure("A", -1) }
-    before = saves(desk, number)
+    before = desk.saves(number)
     wait(15s)
     rest: List<Text> = if not has_more { [] } else if is_redyed { ["B 2 42.5"] } else { ["B 2"] }
-    expect tab.address() == "/orders/{number}" and saves(desk, number) == before + rest
+    expect tab.address() == "/orders/{number}" and desk.saves(number) == before + rest
   })
 }
 
@@ -241,7 +232,7 @@ test "two people who save the same number at once have measured the roll once" {
         people[i].send(Server.measuring.save(desk.id(), first_readings([("A", 1)])))
       })
 
-      expect saves(desk) == ["A 1"]
+      expect desk.saves() == ["A 1"]
     })
   })
 }
@@ -273,6 +264,6 @@ test "a roll that's removed and listed again has none of its old measurements" {
     tab = desk.tom.open_tab("/orders/N-1/measure")
     tab.type("Shade of A", "+1")
     tab.click("Save measurements")
-    expect saves(desk) == ["A 1", "A 1"]
+    expect desk.saves() == ["A 1", "A 1"]
   })
 }

@@ -1,47 +1,13 @@
 import server/scenarios { TestClient, anonymous }
 import ./account { joined }
-import ./desk { Desk, open_desk }
+import ./desk { open_desk }
 import ./main { play }
 import ./answers
-import ./complaints
 import ./notes
 import ./offers
-import ./order { Message }
-import ./order_entry
-import ./redyeing
-import ./returns
+import ./search_desk { desk_with_texts }
 
 with scenarios
-
-// S-1 and S-2 are Alder's, and S-3 is Birch's.
-pub fn desk_with_texts() -> Desk {
-  desk = open_desk()
-  desk.mia.send(Server.order_entry.delete(desk.seen()))
-  for (number, company_id) in [("S-1", desk.alder), ("S-2", desk.alder), ("S-3", desk.birch)] {
-    desk.enter(number, company_id)
-  }
-
-  desk.ann.send(Server.complaints.add(desk.id("S-1"), "Sleeves look streaky under daylight"))
-  desk.measure_all("S-1")
-  desk.mia.send(Server.offers.make(desk.seen("S-1"), "We will collect on Friday"))
-  desk.ann.send(Server.answers.dispute(desk.seen("S-1"), "The collars differ too"))
-  desk.mia.send(Server.offers.withdraw(desk.seen("S-1")))
-
-  add_note(desk, "S-2", "Jet 4 lost pressure")
-
-  desk.bo.send(Server.complaints.add(desk.id("S-3"), "Pockets are darker"))
-  add_note(desk, "S-3", "Jet 4 again, streaky at the tail")
-  desk.measure_all("S-3")
-  desk.offer("S-3")
-  desk.bo.send(Server.answers.accept(desk.seen("S-3")))
-  desk.tom.send(Server.returns.set_back(desk.id("S-3"), "A", true))
-  desk.mia.send(Server.redyeing.write_off(desk.seen("S-3"), "A", "Torn on the stenter"))
-  desk
-}
-
-pub fn add_note(desk: Desk, number: Str, text: Message) {
-  desk.tom.send(Server.notes.add(desk.id(number), text))
-}
 
 fn hits(person: TestClient, search: Str) -> List<Text> {
   words = search.split(' ').list().map(word => Text(word))
@@ -84,7 +50,7 @@ test "the message of an offer that was canceled or replaced is still found" {
 test "a customer's search looks in neither the notes nor another's orders" {
   play(() => {
     desk = desk_with_texts()
-    add_note(desk, "S-1", "Streaky from the jet")
+    desk.add_note("S-1", "Streaky from the jet")
     expect hits(desk.ann, "streaky jet pockets stenter")
       == ["S-1 has streaky. Complaint: Sleeves look streaky under daylight"]
     expect hits(desk.bo, "streaky jet pockets")

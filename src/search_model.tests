@@ -2,7 +2,7 @@
 import server/scenarios
 import ./desk { open_desk }
 import ./main { play }
-import ./search { Kind, add_note }
+import ./search { Kind }
 import ./answers
 import ./complaints
 import ./offers
@@ -51,7 +51,7 @@ test "the search finds what a plain model does" (steps: Steps, pair: (Word, Word
           :complaint
         }
         :note => {
-          add_note(desk, number, text)
+          desk.add_note(number, text)
           :note
         }
         :offer => {

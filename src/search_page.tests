@@ -2,9 +2,10 @@
 import test_tabs { BrowserTab, becomes_true, css }
 import server/scenarios
 import ./main { play }
-import ./search { add_note, desk_with_texts }
 import ./complaints
 import ./order_entry
+import ./search
+import ./search_desk { desk_with_texts }
 
 with scenarios, test_tabs
 
@@ -64,7 +65,7 @@ test "the day that an order was updated doesn't get it found" {
     for typed in ["jet 4", "jet 306"] { expect found(tab, typed) == ["S-3", tail, "S-2", pressure] }
     expect found(desk.ann.open_tab("/"), "2027").is_empty()
 
-    add_note(desk, "S-1", "Jet 7 in March 2027")
+    desk.add_note("S-1", "Jet 7 in March 2027")
     for typed in ["jet 7", "jet mar", "2027"] {
       expect found(tab, typed) == ["S-1", "Note: Jet 7 in March 2027"]
     }
@@ -118,7 +119,7 @@ test "a withdrawn offer, its dispute and a write-off are found" {
 test "a customer finds their own orders, and never by a note" {
   play(() => {
     desk = desk_with_texts()
-    add_note(desk, "S-1", "Sleeves were cut from the tail")
+    desk.add_note("S-1", "Sleeves were cut from the tail")
     tab = desk.ann.open_tab("/")
     expect found(tab, "sleeves daylight") == ["S-1", sleeves]
     for typed in ["jet", "sleeves tail", "pockets"] { expect found(tab, typed).is_empty() }
@@ -142,7 +143,7 @@ test "the search follows a new note, and forgets a deleted order's" {
   play(() => {
     desk = desk_with_texts()
     tab = desk.tom.open_tab("/?search=jet")
-    add_note(desk, "S-1", "Jet 2 this time")
+    desk.add_note("S-1", "Jet 2 this time")
     expect becomes_true(1s, () => {
       rows(tab) == ["S-3", tail, "S-1", "Note: Jet 2 this time", "S-2", pressure]
     })
@@ -159,7 +160,7 @@ test "a long text is cut around the word, and fits a phone" {
     complaint = "{"A dull hem. ".repeat(166)}selvedge"
     expect complaint.size == 2_000
     desk.tom.send(Server.complaints.add(desk.id("S-2"), complaint))
-    add_note(desk, "S-3", "W".repeat(2_000))
+    desk.add_note("S-3", "W".repeat(2_000))
     tab = desk.tom.open_tab("/")
     expect found(tab, "selvedge")
       == ["S-2", "Complaint: …A dull hem. A dull hem. A dull hem. A dull hem. selvedge"]
@@ -194,7 +195,7 @@ test "what's found is sorted and paged, and Back returns to the same page" {
     desk = desk_with_texts()
     for n in 10..35 {
       desk.enter("T-{n}", desk.alder)
-      add_note(desk, "T-{n}", "Jet {n}")
+      desk.add_note("T-{n}", "Jet {n}")
     }
 
     tab = desk.tom.open_tab("/?search=jet")

@@ -6,7 +6,6 @@ import ../share/rolls { Length }
 import ./desk { Desk, open_desk }
 import ./dye_house { check_in, desk_with_r1, measure }
 import ./main { play }
-import ./saved_numbers { saves }
 
 with scenarios, test_tabs
 
@@ -130,7 +129,7 @@ fn compare(is_redyed: Bool, steps: [Step]) {
     desk = if is_redyed { desk_with_r1() } else { open_desk() }
     if is_redyed { check_in(desk, ["A", "B"]) }
     (number, sheet) = if is_redyed { ("R-1", "redyed") } else { ("N-1", "measure") }
-    (tab, start) = (desk.tom.open_tab("/orders/{number}/{sheet}"), saves(desk, number).size)
+    (tab, start) = (desk.tom.open_tab("/orders/{number}/{sheet}"), desk.saves(number).size)
     var model = Model {
       is_redyed,
       rolls: Which.all.map(which => ModelRoll { which, length: which.delivered }),
@@ -148,7 +147,7 @@ fn compare(is_redyed: Bool, steps: [Step]) {
         }
       }
 
-      expect saves(desk, number)[start..] == model.history
+      expect desk.saves(number)[start..] == model.history
     }
   })
 }

@@ -2,13 +2,11 @@ import tasks
 import test_tabs { css }
 import server/scenarios { becomes_true, checkpoint, wait }
 import ../share/matching { Band }
-import ./customer_mail { mails_to }
-import ./desk { Desk }
+import ./desk { Desk, mails_to }
 import ./dye_house {
   accept_order, check_in, desk_with_r1, desk_with_r1_redyed, measure, passing, ship,
 }
 import ./main { play }
-import ./notes
 import ./people { id_of }
 import ./redyeing
 
@@ -149,7 +147,7 @@ test "a shipment has a delivery note and a mail, for its own customer and withou
   play(() => {
     desk = desk_with_r1_redyed()
     _ = desk.add_other_ann()
-    desk.tom.send(Server.notes.add(desk.id("R-1"), "Jet 3 ran cold."))
+    desk.add_note("R-1", "Jet 3 ran cold.")
     measure(desk, [("A", 2, 38.5)])
     wait(1m)
     since = checkpoint()

@@ -1,7 +1,7 @@
 import tasks
 import test_tabs { css }
 import server/scenarios { checkpoint, wait }
-import ./customer_mail { mails_to }
+import ./desk { mails_to }
 import ./dye_house { check_in, desk_with_r1, desk_with_r1_redyed, measure, ship, write_off }
 import ./main { play }
 import ./people { id_of }
