@@ -6,7 +6,7 @@ import extra/data_table
 import ../../share/rolls { Roll }
 import ../../src/orders { ShownOrder }
 import ./layout { Shell }
-import ./order_screen { OrderHeading }
+import ./order_titles { OrderHeading }
 import ./roll_table { RollRow, ShadeCell, all_rolls }
 import ./words
 

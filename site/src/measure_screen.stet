@@ -13,7 +13,7 @@ import ../../src/order { Reading }
 import ../../src/orders { ShownOrder }
 import ./layout { Shell }
 import ./lineup { Lineup }
-import ./order_screen { OrderHeading }
+import ./order_titles { OrderHeading }
 import ./roll_table { RollRow, ShadeCell, all_rolls }
 import ./sheet { ShadeField, read_shade }
 import ./words

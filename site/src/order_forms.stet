@@ -9,7 +9,7 @@ import ../../src/order { Message, OrderId }
 import ../../src/order_entry { Particulars }
 import ../../src/orders { ShownOrder }
 import ./layout { Field, Shell, TextBox }
-import ./order_screen { OrderHeading }
+import ./order_titles { OrderHeading }
 import ./words
 
 view NewOrderScreen() at "/new-order" in Shell {

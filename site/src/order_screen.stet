@@ -7,10 +7,10 @@ import ./layout { Shell }
 import ./lineup { Lineup }
 import ./next_step { NextStep }
 import ./notes_panel { NotesPanel }
+import ./order_titles { OrderHeading }
 import ./returned_rolls { ReturnedRolls }
 import ./roll_table { RollTable }
 import ./stage_badge { StageBadge }
-import ./swatch { Swatch }
 import ./words
 
 view OrderScreen(number: Text) at "/orders/{number}" in Shell {
@@ -65,16 +65,6 @@ view OrderScreen(number: Text) at "/orders/{number}" in Shell {
 fn shown_band(order: ShownOrder, is_staff: Bool) -> Band? {
   if order.offer is some(offer) { return offer.band }
   if is_staff and order.stage is :ready { best_band(order.rolls, order.limits) } else { none }
-}
-
-pub view OrderHeading(order: ShownOrder, title: Str) {
-  <div class="with-swatch order-heading">
-    <Swatch color={order.fabric.color}/>
-    <hgroup>
-      <h1>{title}</h1>
-      <p>"{order.customer} · {order.fabric.shade_name} · {order.fabric.name}"</p>
-    </hgroup>
-  </div>
 }
 
 view Terms(order: ShownOrder) {

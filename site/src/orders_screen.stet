@@ -5,14 +5,14 @@ import extra/data_table { FilterOption, Query }
 import widgets/relative_time { RelativeTime }
 import ../../src/account
 import ../../src/excerpt { Excerpt }
-import ../../src/order { Fabric, Stage }
+import ../../src/order { Stage }
 import ../../src/orders { Summary }
 import ../../src/search { Hit, Hits }
 import ./layout { Shell }
 import ./order_rows
+import ./order_titles { OrderLink }
 import ./queues { OffersToAnswer, Queues }
 import ./stage_badge { StageBadge, label_of }
-import ./swatch { Swatch }
 import ./words
 
 // The table's query is in the address, so that Back returns to the same rows.
@@ -120,17 +120,6 @@ view OrderTable(
       }
     }
   </data_table.DataTable>
-}
-
-pub view OrderLink(number: Text, fabric: Fabric, children: view()) {
-  <div class="with-swatch">
-    <Swatch color={fabric.color}/>
-    <div>
-      <a class="row-link" href="/orders/{number}">{number}</a>
-      <small>"{fabric.shade_name} · {fabric.name}"</small>
-      children()
-    </div>
-  </div>
 }
 
 // A hit may be for an earlier search, so it's only shown while it has one of these words.

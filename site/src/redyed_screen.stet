@@ -11,7 +11,7 @@ import ../../src/order { RedyedReading }
 import ../../src/orders { ReturnedRoll, Returns, ShownOrder }
 import ../../src/redyeing
 import ./layout { Shell }
-import ./order_screen { OrderHeading }
+import ./order_titles { OrderHeading }
 import ./returned_rolls { Aim }
 import ./roll_table { ShadeCell, all_rolls }
 import ./sheet { ShadeField, read_shade }

@@ -3,8 +3,8 @@ import extra/data_table { FilterOption }
 import ../../src/order { Finding }
 import ../../src/redyeing { RollToRedye }
 import ./layout { Shell }
-import ./orders_screen { OrderLink }
-import ./roll_table { FindingBadge, ShadeCell }
+import ./roll_lists { ListedRoll, RollCell, first_columns }
+import ./roll_table { FindingBadge }
 import ./words
 
 view RedyeingScreen() at "/redyeing" in Shell {
@@ -29,13 +29,7 @@ view RedyeingScreen() at "/redyeing" in Shell {
 
 view RedyeingTable(rolls: List<RollToRedye>) {
   live findings = Finding.all.map(it => FilterOption { value: it.name, label: it.label })
-  live columns = [
-    data_table.column("number", "Order", also_shows: ["fabric.name", "fabric.shade_name"]),
-    data_table.column("customer", "Customer", filter: true),
-    data_table.column("label", "Roll"),
-    data_table.column("meters", "Length"),
-    data_table.column("shade", "Shade"),
-    data_table.column("redye_to", "Redye to", numeric: true, has_data: false),
+  live columns = first_columns() + [
     data_table.column("passes_at", "Passing range", numeric: true, has_data: false),
     data_table.column("finding", "Result", options: @findings),
   ]
@@ -44,15 +38,15 @@ view RedyeingTable(rolls: List<RollToRedye>) {
   <data_table.DataTable table={@table} label="Rolls">
     view cell(roll, field) {
       match field {
-        "number" => <OrderLink number={roll.number} fabric={roll.fabric}/>
-        "label" => <strong>{roll.label}</strong>
-        "meters" => "{words.meters(roll.meters)}"
-        "shade" => <ShadeCell shade={roll.shade} color={roll.fabric.color}/>
-        "redye_to" => <span class="target">{words.range(roll.target)}</span>
         "passes_at" => <span class="passing-range">{words.range(roll.passing_range)}</span>
         "finding" => <FindingBadge finding={roll.finding}/>
-        else => "{@table.cell_text(roll, field)}"
+        else => <RollCell roll={listed(roll)} field={field}/>
       }
     }
   </data_table.DataTable>
+}
+
+fn listed(roll: RollToRedye) -> ListedRoll {
+  RollToRedye { number, customer, fabric, label, meters, shade, target, .. } = roll
+  ListedRoll { number, customer, fabric, label, meters, shade, target }
 }

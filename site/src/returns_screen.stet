@@ -6,8 +6,7 @@ import ../../src/account
 import ../../src/order { OrderId }
 import ../../src/returns { AwaitedRoll }
 import ./layout { Shell }
-import ./orders_screen { OrderLink }
-import ./roll_table { ShadeCell }
+import ./roll_lists { ListedRoll, RollCell, first_columns }
 import ./words
 
 view ReturnsScreen() at "/returns" in Shell {
@@ -33,25 +32,13 @@ view ReturnsScreen() at "/returns" in Shell {
 }
 
 view AwaitedTable(awaited: List<AwaitedRoll>, is_staff: Bool) {
-  live columns = [
-    data_table.column("number", "Order", also_shows: ["fabric.name", "fabric.shade_name"]),
-    data_table.column("customer", "Customer", filter: true),
-    data_table.column("label", "Roll"),
-    data_table.column("meters", "Length"),
-    data_table.column("shade", "Shade"),
-    data_table.column("redye_to", "Redye to", numeric: true, has_data: false),
-    data_table.actions_column("Check in", width: 120),
-  ].filter(column => is_staff or column.field is not "customer" | "actions")
+  live columns = (first_columns() + [data_table.actions_column("Check in", width: 120)])
+    .filter(column => is_staff or column.field is not "customer" | "actions")
   live table = data_table.table(awaited, roll => "{roll.number} {roll.label}", @columns)
 
   <data_table.DataTable table={@table} label="Rolls">
     view cell(roll, field) {
       match field {
-        "number" => <OrderLink number={roll.number} fabric={roll.fabric}/>
-        "label" => <strong>{roll.label}</strong>
-        "meters" => "{words.meters(roll.meters)}"
-        "shade" => <ShadeCell shade={roll.shade} color={roll.fabric.color}/>
-        "redye_to" => <span class="target">{words.range(roll.target)}</span>
         "actions" => {
           <button
             class="small"
@@ -61,10 +48,15 @@ view AwaitedTable(awaited: List<AwaitedRoll>, is_staff: Bool) {
             "Check in"
           </button>
         }
-        else => "{@table.cell_text(roll, field)}"
+        else => <RollCell roll={listed(roll)} field={field}/>
       }
     }
   </data_table.DataTable>
+}
+
+fn listed(roll: AwaitedRoll) -> ListedRoll {
+  AwaitedRoll { number, customer, fabric, label, meters, shade, target, .. } = roll
+  ListedRoll { number, customer, fabric, label, meters, shade, target }
 }
 
 // This isn't in a view, since the row goes as soon as it's saved, and Undo has to outlive that.
