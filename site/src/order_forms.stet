@@ -7,9 +7,10 @@ import ../../share/packing_list
 import ../../src/companies
 import ../../src/order { Message, OrderId }
 import ../../src/order_entry { Particulars }
-import ../../src/orders { ShownOrder }
-import ./layout { Field, Shell, TextBox }
+import ../../src/orders
+import ./layout { Field, Shell }
 import ./order_titles { OrderHeading }
+import ./reason_dialog { ReasonDialog }
 import ./words
 
 view NewOrderScreen() at "/new-order" in Shell {
@@ -111,30 +112,18 @@ view CorrectOrderScreen(number: Text) at "/orders/{number}/correct" in Shell {
   </form>
   if @asking_reason_for == @order.id {
     <ReasonDialog
-      order={@order}
-      on.delete={await delete(value)}
+      label="Delete the order"
+      order_id={@order.id}
+      question="Why is it being deleted?"
+      sent_how="mailed to {@order.customer}, with your name and the order's number"
+      button="Delete"
+      on.send={await delete(value)}
       on.close={@asking_reason_for = none}
-    />
-  }
-}
-
-view ReasonDialog(order: ShownOrder, on.delete: Message, on.close) {
-  fn send(reason: Message) { await on.delete(reason) }
-
-  <dialog.AlertDialog aria-label="Delete the order" on.close={on.close()}>
-    <form key={order.id} on.submit={await send(form)}>
-      <h2>"Delete order {order.number}?"</h2>
+    >
+      <h2>"Delete order {@order.number}?"</h2>
       <p>"Its complaint, measurements and notes go too. This can't be undone."</p>
-      <TextBox label="Why is it being deleted?" name="reason" required autofocus/>
-      <p class="muted">
-        "The customer will read this. It's mailed to {order.customer}, with your name and the order's number, so leave out other customers and the notes."
-      </p>
-      <footer>
-        <button type="button" on.click={on.close()}>"Cancel"</button>
-        <button class="danger">"Delete"</button>
-      </footer>
-    </form>
-  </dialog.AlertDialog>
+    </ReasonDialog>
+  }
 }
 
 view ParticularsFields(edit draft: Draft<Particulars>) {

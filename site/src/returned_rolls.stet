@@ -1,11 +1,10 @@
 // Where an accepted offer's rolls are now, as both sides see it.
 import calls
 import extra/data_table
-import widgets/dialog
-import ../../src/order { Figures, Message, Place }
+import ../../src/order { Figures, Place }
 import ../../src/orders { ReturnedRoll, Returns, ShownOrder }
 import ../../src/redyeing
-import ./layout { TextBox }
+import ./reason_dialog { ReasonDialog }
 import ./roll_table { FindingBadge, ShadeCell, all_rolls }
 import ./ship_form { ShipForm }
 import ./words
@@ -87,35 +86,23 @@ view PlaceTable(order: ShownOrder, returns: Returns) {
     }
   </data_table.Table>
   if @writing_off is some(roll) {
-    <WriteOffDialog
-      order={order}
-      roll={roll}
-      on.write_off={
+    <ReasonDialog
+      label="Write off the roll"
+      order_id={order.id}
+      roll={roll.label}
+      question="Why is it being written off?"
+      sent_how="mailed to {order.customer} and goes in the history"
+      button="Write it off"
+      on.send={
         await Server.redyeing.write_off(@decision.seen, roll.label, value)
         if @writing_off == roll { @writing_off = none }
       }
       on.close={@writing_off = none}
-    />
-  }
-}
-
-view WriteOffDialog(order: ShownOrder, roll: ReturnedRoll, on.write_off: Message, on.close) {
-  fn send(reason: Message) { await on.write_off(reason) }
-
-  <dialog.AlertDialog aria-label="Write off the roll" on.close={on.close()}>
-    <form key={(order.id, roll.label)} on.submit={await send(form)}>
+    >
       <h2>"Write off roll {roll.label}?"</h2>
       <p>"The customer won't get its {words.meters(roll.delivered)} back. This is final."</p>
-      <TextBox label="Why is it being written off?" name="reason" required autofocus/>
-      <p class="muted">
-        "The customer will read this. It's mailed to {order.customer} and goes in the history, so leave out other customers and the notes."
-      </p>
-      <footer>
-        <button type="button" on.click={on.close()}>"Cancel"</button>
-        <button class="danger">"Write it off"</button>
-      </footer>
-    </form>
-  </dialog.AlertDialog>
+    </ReasonDialog>
+  }
 }
 
 view DeliveryNotes(order: ShownOrder) {

@@ -32,8 +32,9 @@ view ReturnsScreen() at "/returns" in Shell {
 }
 
 view AwaitedTable(awaited: List<AwaitedRoll>, is_staff: Bool) {
-  live columns = (first_columns() + [data_table.actions_column("Check in", width: 120)])
-    .filter(column => is_staff or column.field is not "customer" | "actions")
+  live columns = (first_columns() + [data_table.actions_column("Check in", width: 120)]).filter(
+    column => is_staff or column.field is not "customer" | "actions"
+  )
   live table = data_table.table(awaited, roll => "{roll.number} {roll.label}", @columns)
 
   <data_table.DataTable table={@table} label="Rolls">
