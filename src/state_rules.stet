@@ -24,6 +24,10 @@ pub State is saved_state.Stored {
     roll_rules.check_change(change, edit tx)
     people_rules.check_change(change, edit tx)
     note_rules.check_change(change, edit tx)
+
+    // Only a function that has such a line passes its helpers' on, to be proved of each mutation.
+    // Without it, they'd have to be true of any two states at all.
+    proved require true
   }
 
   // A release also tests this on the orders that it starts with.
@@ -32,5 +36,6 @@ pub State is saved_state.Stored {
     offer_rules.check_rows(change, edit checks)
     redyeing_rules.check_rows(change, edit checks)
     roll_rules.check_rows(change, edit checks)
+    proved require true  // as in `rules`
   }
 }
