@@ -15,7 +15,7 @@ import ./layout { Shell }
 import ./lineup { Lineup }
 import ./order_titles { OrderHeading }
 import ./roll_table { RollRow, ShadeCell, all_rolls }
-import ./sheet { ShadeField, read_shade }
+import ./sheet { is_bad_shade, read_shade }
 import ./words
 
 view MeasureScreen(number: Text) at "/orders/{number}/measure" in Shell {
@@ -188,11 +188,14 @@ view MeasureTable(order: ShownOrder, edit draft: Draft<List<Entry>>) {
         "shade" => <ShadeCell shade={row.shade} color={order.fabric.color}/>
         else => {
           position = position_in(@draft, row.label) else return
-          <ShadeField
-            label={row.label}
-            typed={edit @draft[position].typed}
+          <input
             id="entry-{position}"
+            class="shade-entry"
+            aria-label="Shade of {row.label}"
+            aria-invalid={is_bad_shade(@draft[position].typed.text())}
+            autocomplete="off"
             autofocus={position == @first_unmeasured}
+            value={edit @draft[position].typed}
             on.input={@draft[position].times_measured.set(times_measured(order.rolls, row.label))}
             on.keydown.enter.prevent={Window.focus("entry-{position + 1}")}
           />

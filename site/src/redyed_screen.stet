@@ -14,7 +14,7 @@ import ./layout { Shell }
 import ./order_titles { OrderHeading }
 import ./returned_rolls { Aim }
 import ./roll_table { ShadeCell, all_rolls }
-import ./sheet { ShadeField, read_shade }
+import ./sheet { is_bad_shade, read_shade }
 import ./words
 
 view RedyedScreen(number: Text) at "/orders/{number}/redyed" in Shell {
@@ -194,10 +194,13 @@ view RedyedTable(rolls: List<ReturnedRoll>, color: Text, edit draft: Draft<List<
         "label" => <strong>{roll.label}</strong>
         "shade" => <ShadeCell shade={roll.shade} color={color}/>
         "new_shade" => {
-          <ShadeField
-            label={roll.label}
-            typed={edit @draft[position].shade}
+          <input
             id="shade-{position}"
+            class="shade-entry"
+            aria-label="Shade of {roll.label}"
+            aria-invalid={is_bad_shade(@draft[position].shade.text())}
+            autocomplete="off"
+            value={edit @draft[position].shade}
             on.input={note_typing(position)}
             on.keydown.enter.prevent={Window.focus("length-{position}")}
           />

@@ -13,7 +13,6 @@
 //   whatever was typed for a roll that has left.
 import browser { document }
 import calls { CallError }
-import editing { Draft }
 import notices
 import router
 import widgets/toasts
@@ -48,16 +47,8 @@ pub trait Row {
 // Takes the minus sign that the page itself writes, as well as a hyphen.
 pub fn read_shade(text: Str) -> Shade? { Shade.of(try text.trim().replace("−", "-").to_int()) }
 
-pub view ShadeField(label: Str, edit typed: Draft<Text>, ...input) {
-  <input
-    class="shade-entry"
-    aria-label="Shade of {label}"
-    aria-invalid={not @typed.text().is_blank() and read_shade(@typed.text()) is none}
-    autocomplete="off"
-    value={edit @typed}
-    ...
-  />
-}
+// The sheets each draw their own field for a shade, since a view for it slows typing on a long one.
+pub fn is_bad_shade(text: Str) -> Bool { not text.is_blank() and read_shade(text) is none }
 
 // Enter in the sheet's last field goes to the button that has `save_id`.
 pub view Footer(order: ShownOrder, save_id: HtmlName) {
